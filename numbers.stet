@@ -1,0 +1,121 @@
+// The kinds of field, and how a number is kept in one. Nothing here rounds or truncates: a number
+// is stored exactly, or not at all.
+//
+// A field's "bits" are its little-endian bytes, read as an unsigned number.
+
+pub type Width = Int where 1 <= it <= 8
+type Family = unsigned | signed | float | reference
+
+pub table Kind | size: Width | family: Family {
+  u8           | 1           | :unsigned
+  u16          | 2           | :unsigned
+  u32          | 4           | :unsigned
+  u64          | 8           | :unsigned
+  i8           | 1           | :signed
+  i16          | 2           | :signed
+  i32          | 4           | :signed
+  i64          | 8           | :signed
+  f32          | 4           | :float
+  f64          | 8           | :float
+  ref          | 4           | :reference
+}
+
+// Any value of an i64 or a u64.
+pub type Integer = i128 where -0x8000_0000_0000_0000 <= it <= 0xffff_ffff_ffff_ffff
+pub type Number = int(Integer) | float(F64)
+
+Number is Shown {
+  fn text(self) -> Text {
+    match self {
+      :int(value) => "{value}"
+      :float(value) => "{value}"
+    }
+  }
+}
+
+pub fn Kind.is_integer(self) -> Bool { @family is :unsigned | :signed }
+
+// The bits that a field of this kind has.
+pub fn Kind.mask(self) -> u64 { u64.max_value() >> (64 - 8 * @size) }
+
+fn Kind.sign_bit(self) -> u64 {
+  if @family is :signed { u64(1) << (8 * @size - 1) } else { 0 }
+}
+
+fn Kind.lowest(self) -> i128 { -i128(@sign_bit()) }
+
+fn Kind.highest(self) -> i128 { i128(@mask()) - @sign_bit() }
+
+// Returns the number that a field's bits stand for, or none if the field is a reference.
+pub fn Kind.decode(self, bits: u64) -> Number? {
+  require bits <= @mask()
+
+  match self {
+    :ref => none
+    :f32 => :float(F64(F32.from_bits(u32(bits))))
+    :f64 => :float(F64.from_bits(bits))
+    else => :int(if bits > @highest() { i128(bits) - @mask() - 1 } else { i128(bits) })
+  }
+}
+
+// Returns the bits that stand for exactly this number, or none if the kind has no such bits.
+pub fn Kind.encode(self, number: Number) -> u64? {
+  match self {
+    :ref => none
+    :f32 => {
+      wide = try exact_float(number)
+      narrow = F32(wide)
+      if F64(narrow) == wide or wide.is_nan() { u64(narrow.bits()) } else { none }
+    }
+    :f64 => (try exact_float(number)).bits()
+    else => {
+      value = try exact_integer(number)
+      if not @lowest() <= value <= @highest() { return none }
+      u64(if value < 0 { value + @mask() + 1 } else { value })
+    }
+  }
+}
+
+const two_to_63 = 9_223_372_036_854_775_808.0
+
+fn exact_integer(number: Number) -> i128? {
+  match number {
+    :int(value) => value
+    :float(value) if value.trunc() != value => none
+
+    // `to_int` stops at 2^63. Up to 2^64 the subtraction is exact, and past it `to_int` refuses.
+    :float(value) if value >= two_to_63 => i128(try (value - two_to_63).to_int()) + (i128(1) << 63)
+    :float(value) => i128(try value.to_int())
+  }
+}
+
+fn exact_float(number: Number) -> F64? {
+  match number {
+    :float(value) => value
+    :int(value) => if exact_integer(:float(F64(value))) == value { F64(value) } else { none }
+  }
+}
+
+// A conversion between two integer kinds, worked out once so that each value takes one comparison.
+// The values that both kinds can hold are `lowest` and the `span` values after it.
+pub type IntegerCast { pub readonly sign_bit: u64, lowest: u64, span: u64, pub readonly mask: u64 }
+
+pub fn IntegerCast.new(from: Kind, to: Kind) -> IntegerCast {
+  require from.is_integer(), to.is_integer()
+
+  lowest = max(from.lowest(), to.lowest())
+  highest = min(from.highest(), to.highest())
+  IntegerCast {
+    sign_bit: from.sign_bit(),
+    lowest: u64.wrap(lowest),
+    span: u64(highest - lowest),
+    mask: to.mask(),
+  }
+}
+
+// Returns the new field's bits, or none if the value doesn't fit.
+pub inline fn IntegerCast.apply(self, bits: u64) -> u64? {
+  // This is the value in 64-bit two's complement, so one that's too low wraps to a large offset.
+  extended = (bits ^ @sign_bit) -% @sign_bit
+  if extended -% @lowest <= @span { extended & @mask } else { none }
+}
