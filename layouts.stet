@@ -1,0 +1,65 @@
+// Types as a program declares them, and where that puts each field.
+import ./numbers { Kind }
+
+pub data Field { name: Text, kind: Kind }
+pub data Layout { name: Text, fields: List<Field> }
+
+pub fn Field.new(name: Str, kind: Kind) -> Field { Field { name, kind } }
+
+pub fn Layout.new(name: Str, fields: [Field]) -> Layout { Layout { name, fields: copy fields } }
+
+// Each field's name comes after its type's.
+pub type BadLayout = repeated_type(Text) | repeated_field(Text, Text)
+
+BadLayout is Shown {
+  fn text(self) -> Text {
+    match self {
+      :repeated_type(name) => "there are two types named {name}"
+      :repeated_field(type_name, field) => "{type_name} has two fields named {field}"
+    }
+  }
+}
+
+// A field, and its distance in bytes from the start of its row.
+pub data Slot { name: Text, kind: Kind, offset: Size }
+
+// A layout whose fields have been placed, as a C compiler would place a struct's.
+pub data Shape { name: Text, slots: List<Slot>, row_size: Size }
+
+fn Shape.new(layout: Layout) -> Shape {
+  var slots = List<Slot>(), names = Set<Text>(), end = 0, alignment = 1
+  for field in layout.fields {
+    if not names.add(field.name) { fail BadLayout.repeated_field(layout.name, field.name) }
+    offset = end.round_up(field.kind.size)
+    slots.push(Slot { name: field.name, kind: field.kind, offset })
+    end = offset + field.kind.size
+    alignment = max(alignment, field.kind.size)
+  }
+
+  Shape { name: layout.name, slots, row_size: end.round_up(alignment) }
+}
+
+pub fn Shape.slot(self, name: Str) -> read Slot? {
+  from self
+
+  @slots.first_where(slot => slot.name == name)
+}
+
+pub fn Shape.layout(self) -> Layout {
+  Layout { name: @name, fields: @slots.map(slot => Field(slot.name, slot.kind)) }
+}
+
+// All the types of one version of a program. A type's id is its position.
+pub type Schema { pub readonly shapes: List<Shape>, ids: Map<Text, u32> }
+
+pub fn Schema.new(layouts: [Layout]) -> Schema {
+  var ids = Map<Text, u32>()
+  for id, layout in layouts {
+    if ids.has(layout.name) { fail BadLayout.repeated_type(layout.name) }
+    ids[layout.name] = u32(id)
+  }
+
+  Schema { shapes: layouts.map(layout => Shape(layout)), ids }
+}
+
+pub fn Schema.id_of(self, type_name: Str) -> u32? { @ids.get(type_name) }
