@@ -33,10 +33,10 @@ Number is Shown {
   }
 }
 
-pub fn Kind.is_integer(self) -> Bool { @family is :unsigned | :signed }
+internal fn Kind.is_integer(self) -> Bool { @family is :unsigned | :signed }
 
 // The bits that a field of this kind has.
-pub fn Kind.mask(self) -> u64 { u64.max_value() >> (64 - 8 * @size) }
+internal fn Kind.mask(self) -> u64 { u64.max_value() >> (64 - 8 * @size) }
 
 fn Kind.sign_bit(self) -> u64 {
   if @family is :signed { u64(1) << (8 * @size - 1) } else { 0 }
@@ -47,7 +47,7 @@ fn Kind.lowest(self) -> i128 { -i128(@sign_bit()) }
 fn Kind.highest(self) -> i128 { i128(@mask()) - @sign_bit() }
 
 // Returns the number that a field's bits stand for, or none if the field is a reference.
-pub fn Kind.decode(self, bits: u64) -> Number? {
+internal fn Kind.decode(self, bits: u64) -> Number? {
   require bits <= @mask()
 
   match self {
@@ -59,7 +59,7 @@ pub fn Kind.decode(self, bits: u64) -> Number? {
 }
 
 // Returns the bits that stand for exactly this number, or none if the kind has no such bits.
-pub fn Kind.encode(self, number: Number) -> u64? {
+internal fn Kind.encode(self, number: Number) -> u64? {
   match self {
     :ref => none
     :f32 => {

@@ -1,0 +1,78 @@
+// The simulated heap's format. Everything is little-endian, and counted in words of 8 bytes.
+//
+// Word 0 is unused, so that the address 0 can mean null. Objects follow it with no gaps, each as:
+//
+//   4 bytes   its type's id
+//   4 bytes   how many rows it has, which is 1 for a plain record
+//   the rows  each with all the type's fields, and then padding up to a whole word
+//
+// A reference is 4 bytes, and holds the number of the word where its target starts.
+import bitset { BitSet }
+import ./layouts { Schema, Shape }
+import ./numbers { Width }
+
+pub const word_size = 8
+pub const null: Address = 0
+
+// This is all that a reference can reach, which is 32 GiB.
+pub const max_words = 1 << 32
+
+pub type Address = u32
+
+pub data Memory {
+  schema: Schema,
+  bytes: List<u8>,
+  roots: Map<Text, Address>,
+  starts: BitSet,  // The address of each object.
+}
+
+pub fn Memory.new(take schema: Schema) -> Memory {
+  Memory { schema, bytes: List.filled(word_size, u8(0)), roots: Map(), starts: BitSet() }
+}
+
+pub fn Memory.words(self) -> Size { @bytes.size / word_size }
+
+pub fn Memory.shape_at(self, address: Address) -> read Shape {
+  @schema.shapes[header_at(@bytes, address).type_id]
+}
+
+// Adds an object whose fields are all zero, or returns none if no reference could reach all of it.
+pub fn Memory.allocate(edit self, header: Header) -> Address? {
+  address = @words()
+  words = object_words(@schema.shapes[header.type_id].row_size, header.rows)
+  if words > max_words - address { return none }
+
+  @bytes.put_le64(header.bits())
+  @bytes.grow_by((words - 1) * word_size, 0)
+  @starts.add(address)
+  u32(address)
+}
+
+pub data Header { type_id: u32, rows: u32 }
+
+pub inline fn Header.bits(self) -> u64 { u64(@type_id) | (u64(@rows) << 32) }
+
+pub inline fn header_at(bytes: [u8], address: Address) -> Header {
+  bits = bytes.load_le64(start_of(address))
+  Header { type_id: u32.wrap(bits), rows: u32(bits >> 32) }
+}
+
+// These two return offsets in bytes.
+pub inline fn start_of(address: Address) -> Int { Int(address) * word_size }
+
+pub inline fn first_row_of(address: Address) -> Int { start_of(address) + word_size }
+
+// The size of an object, with its header.
+pub inline fn object_words(row_size: Size, rows: u32) -> Int {
+  1 + (row_size * rows + word_size - 1) / word_size
+}
+
+// Reads a field of any width without a branch, by loading the 8 bytes that end where it does. They
+// always exist, since a header comes before every field.
+pub inline fn load_bits(bytes: [u8], at: Int, size: Width) -> u64 {
+  bytes.load_le64(at + size - 8) >> (64 - 8 * size)
+}
+
+pub fn store_bits(edit bytes: [u8], at: Int, size: Width, bits: u64) {
+  bytes[at..at + size].copy_from(bits.le_bytes()[..size])
+}
