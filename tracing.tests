@@ -1,0 +1,56 @@
+import ./layouts { Field, Layout, Schema }
+import ./memory { Header }
+
+const old_types: List<Layout> = [Layout("Node", [Field("next", :ref), Field("spare", :ref)])]
+
+// Each item lists an object's `next` and `spare` for each row. They count objects from 1, and 0 is
+// null. The first object is the root.
+fn graph(objects: [List<Int>]) -> Memory {
+  var memory = Memory(Schema(old_types))
+  addresses = objects.map(targets => {
+    memory.allocate(Header { type_id: 0, rows: u32(targets.size / 2) }) else panic("it's small")
+  })
+
+  for i, targets in objects {
+    for k, target in targets {
+      if target == 0 { continue }
+      memory.bytes.store_le32(first_row_of(addresses[i]) + 4 * k, addresses[target - 1])
+    }
+  }
+
+  memory.roots["top"] = addresses[0]
+  memory
+}
+
+fn keep_all() -> Migration { Migration(Schema(old_types), Schema(old_types), []) }
+
+fn drop_spare() -> Migration {
+  new_types = [Layout("Node", [Field("next", :ref)])]
+  Migration(Schema(old_types), Schema(new_types), [:drop("Node", "spare")])
+}
+
+fn path_to_last(memory: Memory, migration: Migration) -> Text {
+  "{path_to(memory, migration, u32(memory.starts.last() else panic("there's a root")))}"
+}
+
+test "a dropped field keeps nothing alive" {
+  memory = graph([[2, 3], [1, 0], [4, 2], [0, 0], [1, 5]])
+  addresses = memory.starts.list()
+  expect find_live(memory, keep_all()).list() == addresses[..4]
+  expect find_live(memory, drop_spare()).list() == addresses[..2]
+}
+
+test "a path is a shortest one through fields that are kept" {
+  memory = graph([[2, 4], [0, 0, 3, 0], [4, 0], [1, 0]])
+  expect path_to_last(memory, keep_all()) == "top.spare"
+  expect path_to_last(memory, drop_spare()) == "top.next[1].next.next"
+}
+
+test "the path to a root's object is the root's name" {
+  expect path_to_last(graph([[1, 1]]), keep_all()) == "top"
+}
+
+test "a long chain's path is short to read" {
+  chain = List.filled_by(5000, i => [(i + 2) % 5001, 0].list())
+  expect path_to_last(graph(chain), keep_all()) == "top.next*4999"
+}
