@@ -2,10 +2,14 @@
 
 pub module
 
+import ./failures
 import ./layouts { Schema }
 import ./memory { Address, Header, Memory, first_row_of, header_at, load_bits, null }
 import ./memory { start_of, store_bits }
 import ./numbers
+import ./planning { Plan }
+import ./rules { Migration }
+import ./tracing
 
 pub type Kind = numbers.Kind
 pub type Width = numbers.Width
@@ -14,6 +18,15 @@ pub type Number = numbers.Number
 pub type Field = layouts.Field
 pub type Layout = layouts.Layout
 pub type BadLayout = layouts.BadLayout
+pub type Rule = rules.Rule
+pub type BadRules = rules.BadRules
+pub type Cost = planning.Cost
+pub type TooLarge = planning.TooLarge
+pub type Unconvertible = failures.Unconvertible
+pub type Reason = failures.Reason
+pub type Misfit = failures.Misfit
+pub type ObjectPath = tracing.ObjectPath
+pub type Step = tracing.Step
 
 // Refers to an object. Use it only with the heap that it came from.
 pub type Ref { address: Address }
@@ -49,9 +62,26 @@ BadAccess is Shown {
   }
 }
 
-pub type Heap { memory: Memory }
+// The plan is from the latest `measure`. It's kept here so that whatever would make it wrong can
+// discard it.
+pub type Heap { memory: Memory, plan: Plan? = none }
 
 pub fn Heap.new(types: [Layout]) -> Heap fails BadLayout { Heap { memory: Memory(Schema(types)) } }
+
+// Works out what it would take to upgrade the heap to these layouts, and prepares to do so. The
+// program can go on using the heap, but has to measure again if it allocates, links or changes a
+// root.
+pub fn Heap.measure(edit self, types: [Layout], changes: [Rule]) -> Cost
+    fails BadLayout | BadRules | Unconvertible | TooLarge {
+  claim identical(@memory, old @memory)
+
+  // If this call fails, an upgrade mustn't go ahead with an earlier call's layouts.
+  @plan = none
+  plan = Plan(@memory, Migration(@memory.schema, Schema(types), changes))
+  cost = plan.cost
+  @plan = plan
+  cost
+}
 
 pub fn Heap.layouts(self) -> List<Layout> { @memory.schema.shapes.map(shape => shape.layout()) }
 
@@ -66,6 +96,7 @@ pub fn Heap.object_count(self) -> Int { @memory.starts.count() }
 pub fn Heap.allocate(edit self, type_name: Str, rows: u32 = 1) -> Ref fails BadAccess {
   type_id = @memory.schema.id_of(type_name) else fail BadAccess.unknown_type(type_name)
   address = @memory.allocate(Header { type_id, rows }) else fail BadAccess.heap_full
+  @plan = none
   Ref { address }
 }
 
@@ -104,6 +135,7 @@ pub fn Heap.link(edit self, object: Ref, field: Str, target: Ref?, row: Int = 0)
   at = @locate_reference(object, field, row)
   address = if target is some(other) { @address_of(other) } else { null }
   @memory.bytes.store_le32(at, address)
+  @plan = none
 }
 
 pub fn Heap.root(self, name: Str) -> Ref? { Ref { address: try @memory.roots.get(name) } }
@@ -114,9 +146,19 @@ pub fn Heap.root_names(self) -> List<Text> { @memory.roots.keys() }
 pub fn Heap.set_root(edit self, name: Str, object: Ref) fails BadAccess {
   address = @address_of(object)
   @memory.roots[name] = address
+  @plan = none
 }
 
-pub fn Heap.remove_root(edit self, name: Str) { _ = @memory.roots.swap_remove(name) }
+pub fn Heap.remove_root(edit self, name: Str) {
+  if @memory.roots.swap_remove(name) is not none { @plan = none }
+}
+
+// Returns the object that a path leads to, or none if it meets a missing root or a null.
+pub fn Heap.object_at(self, path: ObjectPath) -> Ref? fails BadAccess {
+  var object = try @root(path.root)
+  for step in path.steps { object = try @follow(object, step.field, step.row) }
+  object
+}
 
 // Every Ref is checked here, so that not even one from another heap can corrupt this one.
 fn Heap.address_of(self, object: Ref) -> Address {

@@ -1,0 +1,44 @@
+import heapshift { BadRules, Cost, Field, Heap, Layout, TooLarge, Unconvertible }
+import ./farm { changes, farm, new_types, turbine_in }
+
+test "the cost, worked by hand" {
+  var heap = farm()
+  expect heap.measure(new_types, changes) == Cost {
+    new_heap_bytes: 8 + 2 * (8 + 24) + (8 + 16),
+    table_bytes: 16 + 3 * 4 + 8,
+    live_objects: 3,
+    dead_objects: 3,
+    fields: 2 * 4 + 3,
+  }
+
+  expect heap.bytes() == farm().bytes()
+}
+
+test "the rules are checked first" {
+  var heap = farm()
+  expect heap.measure(new_types, changes[..5]) fails BadRules.lost_field("Turbine", "log")
+}
+
+test "a live object whose type is removed is reported by its path" {
+  var heap = farm()
+  log = heap.allocate("Log")
+  heap.link(turbine_in(heap, 1), "peer", log)
+  _ = heap.measure(new_types, changes) catch Unconvertible(problem) {
+    expect "{problem}"
+      == "can't convert the Log at farm[1].turbine.peer: the update has no such type"
+    expect heap.object_at(problem.path) == log
+    return
+  }
+
+  expect false
+}
+
+test "a heap that would outgrow its references is refused before any of it is allocated" {
+  var heap = Heap([Layout("Empty", [])])
+  heap.set_root("all", heap.allocate("Empty", rows: 0xffff_fffe))
+  types = [Layout("Empty", [Field("x", :u64)])]
+  expect heap.measure(types, [:add("Empty", "x", :int(0))]).new_heap_bytes == 32 << 30
+
+  heap.set_root("one more", heap.allocate("Empty", rows: 0))
+  expect heap.measure(types, [:add("Empty", "x", :int(0))]) fails TooLarge {}
+}
