@@ -2,6 +2,7 @@
 
 pub module
 
+import ./copying { copy_live }
 import ./failures
 import ./layouts { Schema }
 import ./memory { Address, Header, Memory, first_row_of, header_at, load_bits, null }
@@ -28,8 +29,9 @@ pub type Misfit = failures.Misfit
 pub type ObjectPath = tracing.ObjectPath
 pub type Step = tracing.Step
 
-// Refers to an object. Use it only with the heap that it came from.
-pub type Ref { address: Address }
+// Refers to an object until the next upgrade moves it. After that it's refused, so find the object
+// again from a root. Use it only with the heap that it came from.
+pub type Ref { address: Address, generation: Int }
 
 Ref is Equal
 
@@ -56,15 +58,21 @@ BadAccess is Shown {
       :not_a_reference(type_name, field) => "{type_name}.{field} is a number, not a reference"
       :no_such_row(row) => "the object has no row {row}"
       :does_not_fit(number, kind) => "{number} doesn't fit in {kind.name}"
-      :stale_reference => "the reference doesn't lead to an object of this heap"
+      :stale_reference => "the reference is from before an upgrade, or from another heap"
       :heap_full => "the heap would be larger than the 32 GiB that references can reach"
     }
   }
 }
 
+pub data NotMeasured {}
+
+NotMeasured is Shown {
+  fn text(self) -> Text { "the heap has to be measured after its last change of shape" }
+}
+
 // The plan is from the latest `measure`. It's kept here so that whatever would make it wrong can
-// discard it.
-pub type Heap { memory: Memory, plan: Plan? = none }
+// discard it. The generation counts the upgrades so far.
+pub type Heap { memory: Memory, plan: Plan? = none, generation: Int = 0 }
 
 pub fn Heap.new(types: [Layout]) -> Heap fails BadLayout { Heap { memory: Memory(Schema(types)) } }
 
@@ -83,6 +91,21 @@ pub fn Heap.measure(edit self, types: [Layout], changes: [Rule]) -> Cost
   cost
 }
 
+// The pause. It carries out the upgrade that was last measured, on the numbers as they are now. If
+// one doesn't fit, nothing changes, so the program can mend it and call this again.
+pub fn Heap.upgrade(edit self) fails NotMeasured | Unconvertible {
+  claim if fails { identical(self, old self) }
+
+  bytes = copy_live(@memory, @plan else fail NotMeasured {})
+
+  // Nothing can fail from here on.
+  Plan { migration, forwarding, new_starts, .. } = @plan.take() else panic("it was just used")
+  var roots = copy @memory.roots
+  for _, edit address in roots { address = forwarding.new_address(address) }
+  @memory = Memory { schema: take migration.schema, bytes, roots, starts: new_starts }
+  @generation += 1
+}
+
 pub fn Heap.layouts(self) -> List<Layout> { @memory.schema.shapes.map(shape => shape.layout()) }
 
 // The whole heap, in the format that memory.stet describes.
@@ -97,7 +120,7 @@ pub fn Heap.allocate(edit self, type_name: Str, rows: u32 = 1) -> Ref fails BadA
   type_id = @memory.schema.id_of(type_name) else fail BadAccess.unknown_type(type_name)
   address = @memory.allocate(Header { type_id, rows }) else fail BadAccess.heap_full
   @plan = none
-  Ref { address }
+  @ref_to(address)
 }
 
 pub fn Heap.type_of(self, object: Ref) -> Str fails BadAccess {
@@ -127,7 +150,7 @@ pub fn Heap.set(edit self, object: Ref, field: Str, number: Number, row: Int = 0
 // Returns the object that a field refers to, or none if it's null.
 pub fn Heap.follow(self, object: Ref, field: Str, row: Int = 0) -> Ref? fails BadAccess {
   address = @memory.bytes.load_le32(@locate_reference(object, field, row))
-  if address == null { none } else { Ref { address } }
+  if address == null { none } else { @ref_to(address) }
 }
 
 // Makes a field refer to an object, or makes it null.
@@ -138,7 +161,7 @@ pub fn Heap.link(edit self, object: Ref, field: Str, target: Ref?, row: Int = 0)
   @plan = none
 }
 
-pub fn Heap.root(self, name: Str) -> Ref? { Ref { address: try @memory.roots.get(name) } }
+pub fn Heap.root(self, name: Str) -> Ref? { @ref_to(try @memory.roots.get(name)) }
 
 pub fn Heap.root_names(self) -> List<Text> { @memory.roots.keys() }
 
@@ -160,9 +183,14 @@ pub fn Heap.object_at(self, path: ObjectPath) -> Ref? fails BadAccess {
   object
 }
 
+fn Heap.ref_to(self, address: Address) -> Ref { Ref { address, generation: @generation } }
+
 // Every Ref is checked here, so that not even one from another heap can corrupt this one.
 fn Heap.address_of(self, object: Ref) -> Address {
-  if not @memory.starts.has(object.address) { fail BadAccess.stale_reference }
+  if object.generation != @generation or not @memory.starts.has(object.address) {
+    fail BadAccess.stale_reference
+  }
+
   object.address
 }
 
