@@ -1,47 +1,64 @@
 // The pause: copies each live object into its new shape. It only reads the old heap, so abandoning
 // the copy takes nothing more than dropping it.
+//
+// Rows are gathered in batches by type, and a batch is converted one field at a time. That makes
+// each inner loop short, with no choice to make in it, and lets its cache misses overlap.
 import hint
 import ./failures { Misfit, Unconvertible, unconvertible }
 import ./layouts { Shape, Slot }
-import ./memory { Address, Header, Memory, first_row_of, header_at, load_bits, start_of, word_size }
+import ./memory { Address, Header, Memory, first_row_of, header_at, load_bits, start_of }
+import ./memory { store_bits }
 import ./numbers { IntegerCast, Kind, Number, Width }
-import ./planning { Plan }
+import ./planning { Forwarding, Plan }
 import ./rules { Mapping }
+
+// A batch's rows should stay in the first-level cache from one field to the next.
+const batch_size = 128
+
+// Where a field is in its row.
+type Span { offset: Size, size: Width }
 
 type Change =
   | keep
   | forward
-  | constant(u64)
   | cast(IntegerCast)
-  | convert(Kind, Kind)  // At least one of them is a float.
+  | widen_float
+  | convert(Kind, Kind)  // Any other change to or from a float.
 
-// Reads `size` bytes at `from` in the old row, changes them, and writes at `to` in the new one.
-type Action { from: Int, size: Width, to: Size, change: Change }
+// Carries a field from the old row to the new one.
+type Move { from: Span, to: Span, change: Change }
 
-// How to convert one old type. The actions are in the order of the new fields.
+// How to convert one old type.
 type Recipe {
   type_id: u32,
   old_row_size: Size,
   new_row_size: Size,
-  actions: List<Action>,
-  is_verbatim: Bool,  // Whether its rows can be copied as they are.
+  moves: List<Move>,
+  constants: List<(Span, u64)>,  // The new heap starts as zeros, so these leave zeros out.
+  is_verbatim: Bool,             // Whether its rows can be copied as they are.
 }
 
+// A row's offsets in the old and new heaps, and the old object that it's part of.
+type Row { from: Size, to: Size, object: Address }
+
+// A value that didn't fit.
+type Refused { row: Row, move: Move }
+
 fn Recipe.new(before: Shape, after: Shape, mapping: Mapping) -> Recipe {
-  var actions = List<Action>(), is_verbatim = before.slots.size == after.slots.size
+  var moves = List<Move>(), constants = List<(Span, u64)>()
+  var is_verbatim = before.slots.size == after.slots.size
   for i, source in mapping.sources {
     slot = after.slots[i]
-    action = match source {
-      // The old row may be empty, so this reads the byte before it, and ignores that.
-      :constant(bits) => Action { from: -1, size: 1, to: slot.offset, change: :constant(bits) }
-      :field(old_slot) => field_action(old_slot, slot)
-    }
-
-    if action.change is not :keep or action.from != action.to { is_verbatim = false }
-    if edit actions.last() is some(last) and can_merge(last, action) {
-      last.size += action.size
-    } else {
-      actions.push(action)
+    match source {
+      :constant(bits) => {
+        is_verbatim = false
+        if bits != 0 { constants.push((span_of(slot), bits)) }
+      }
+      :field(old_slot) => {
+        change = change_between(old_slot.kind, slot.kind)
+        if change is not :keep or old_slot.offset != slot.offset { is_verbatim = false }
+        add_move(edit moves, Move { from: span_of(old_slot), to: span_of(slot), change })
+      }
     }
   }
 
@@ -49,33 +66,37 @@ fn Recipe.new(before: Shape, after: Shape, mapping: Mapping) -> Recipe {
     type_id: mapping.type_id,
     old_row_size: before.row_size,
     new_row_size: after.row_size,
-    actions,
+    moves,
+    constants,
     is_verbatim,
   }
 }
 
-fn field_action(from: Slot, to: Slot) -> Action {
-  change: Change = if from.kind is :ref {
-    :forward
-  } else if from.kind == to.kind {
-    :keep
-  } else if from.kind.is_integer() and to.kind.is_integer() {
-    :cast(IntegerCast(from.kind, to.kind))
-  } else {
-    :convert(from.kind, to.kind)
+fn span_of(slot: Slot) -> Span { Span { offset: slot.offset, size: slot.kind.size } }
+
+fn change_between(from: Kind, to: Kind) -> Change {
+  if from is :ref { return :forward }
+  if from == to { return :keep }
+  if from is :f32 and to is :f64 { return :widen_float }
+  if from.is_integer() and to.is_integer() { return :cast(IntegerCast(from, to)) }
+  :convert(from, to)
+}
+
+// Unchanged fields that are neighbors in both layouts are moved together, if one store can do it.
+fn add_move(edit moves: List<Move>, move: Move) {
+  if edit moves.last() is some(last) and last.change is :keep and move.change is :keep {
+    size = last.from.size + move.from.size
+    if size is 2 | 4 | 8 and touches(last.from, move.from) and touches(last.to, move.to) {
+      last.from.size = size
+      last.to.size = size
+      return
+    }
   }
 
-  Action { from: from.offset, size: from.kind.size, to: to.offset, change }
+  moves.push(move)
 }
 
-// Unchanged fields that are neighbors in both layouts are moved together, up to a word at a time.
-fn can_merge(first: Action, second: Action) -> Bool {
-  first.change is :keep
-    and second.change is :keep
-    and first.size + second.size <= word_size
-    and second.from == first.from + first.size
-    and second.to == first.to + first.size
-}
+fn touches(first: Span, second: Span) -> Bool { first.offset + first.size == second.offset }
 
 // Returns the upgraded heap's bytes.
 pub fn copy_live(memory: Memory, plan: Plan) -> List<u8> fails Unconvertible {
@@ -85,21 +106,22 @@ pub fn copy_live(memory: Memory, plan: Plan) -> List<u8> fails Unconvertible {
     })
   })
 
-  // Every field is written as a whole word, whatever its width. Writes go in ascending order, so
-  // the extra zeros only land on padding, on what's yet to be written, or on this spare word.
-  var space = List.filled(plan.cost.new_heap_bytes + word_size, u8(0))
-  copy_objects(memory, plan, recipes, edit space)
-  space.truncate(plan.cost.new_heap_bytes)
+  var space = List.filled(plan.cost.new_heap_bytes, u8(0))
+  copy_objects(memory.bytes, plan.forwarding, recipes, edit space) catch refused {
+    fail explain(memory, plan, refused)
+  }
+
   space
 }
 
-fn copy_objects(memory: Memory, plan: Plan, recipes: [Recipe?], edit space: [u8]) {
-  bytes = memory.bytes[..]
-  plan.forwarding.each_move((address, new_address) => {
-    header = header_at(bytes, address)
+fn copy_objects(bytes: [u8], forwarding: Forwarding, recipes: [Recipe?], edit space: [u8])
+    fails Refused {
+  var batches = List.filled(recipes.size, List<Row>())
+  forwarding.each_move((object, new_address) => {
+    header = header_at(bytes, object)
     recipe = recipes[header.type_id] else panic("a plan has no live object of a removed type")
     space.store_le64(start_of(new_address), Header { ..header, type_id: recipe.type_id }.bits())
-    var from = first_row_of(address), to = first_row_of(new_address)
+    var from = first_row_of(object), to = first_row_of(new_address)
     if recipe.is_verbatim {
       size = recipe.old_row_size * header.rows
       space[to..to + size].copy_from(bytes[from..from + size])
@@ -107,52 +129,91 @@ fn copy_objects(memory: Memory, plan: Plan, recipes: [Recipe?], edit space: [u8]
     }
 
     // Rows that have lost all their fields take no work, however many there are.
-    if recipe.actions.is_empty() { return }
-    for row in 0..header.rows {
-      for action in recipe.actions {
-        bits = load_bits(bytes, from + action.from, action.size)
-        changed: u64? = match action.change {
-          :keep => bits
-          :forward => u64(plan.forwarding.new_address(u32(bits)))
-          :constant(value) => value
-          :cast(cast) => cast.apply(bits)
-          :convert(from_kind, to_kind) => convert(bits, from_kind, to_kind)
-        }
-
-        word = changed else fail misfit(memory, plan, address, u32(row), action, bits)
-        space.store_le64(to + action.to, word)
+    if recipe.new_row_size == 0 { return }
+    edit batch = batches[header.type_id]
+    for _ in 0..header.rows {
+      batch.push(Row { from, to, object })
+      if batch.size == batch_size {
+        convert_rows(bytes, forwarding, recipe, batch, edit space)
+        batch.clear()
       }
 
       from += recipe.old_row_size
       to += recipe.new_row_size
     }
   })
+
+  for id, batch in batches {
+    if recipes[id] is some(recipe) { convert_rows(bytes, forwarding, recipe, batch, edit space) }
+  }
 }
 
-fn convert(bits: u64, from: Kind, to: Kind) -> u64? { to.encode(number_in(bits, from)) }
+fn convert_rows(bytes: [u8], forwarding: Forwarding, recipe: Recipe, rows: [Row], edit space: [u8])
+    fails Refused {
+  hint.no_inline()
+  for (span, bits) in recipe.constants {
+    for row in rows {
+      store_bits(edit space, row.to + span.offset, span.size, bits)
+    }
+  }
+
+  for move in recipe.moves {
+    match move.change {
+      :keep => move.apply(bytes, rows, edit space, bits => bits)
+      :forward => {
+        for row in rows {
+          forwarding.prefetch(bytes.load_le32(row.from + move.from.offset))
+        }
+
+        move.apply(bytes, rows, edit space, bits => u64(forwarding.new_address(u32(bits))))
+      }
+      :cast(cast) => move.apply(bytes, rows, edit space, bits => cast.apply(bits))
+      :widen_float =>
+        move.apply(bytes, rows, edit space, bits => F64(F32.from_bits(u32(bits))).bits())
+      :convert(from, to) =>
+        move.apply(bytes, rows, edit space, bits => to.encode(number_in(bits, from)))
+    }
+  }
+}
+
+inline fn Move.apply(self, bytes: [u8], rows: [Row], edit space: [u8], change: fn(u64) -> u64?)
+    fails Refused {
+  from = @from
+  to = @to
+  for row in rows {
+    bits = change(load_bits(bytes, row.from + from.offset, from.size))
+      else fail Refused { row, move: self }
+
+    store_bits(edit space, row.to + to.offset, to.size, bits)
+  }
+}
 
 fn number_in(bits: u64, kind: Kind) -> Number {
   kind.decode(bits) else panic("no rule converts a reference")
 }
 
-fn misfit(
-  memory: Memory,
-  plan: Plan,
-  address: Address,
-  row: u32,
-  action: Action,
-  bits: u64,
-) -> Unconvertible {
-  hint.no_inline()
-  mapping = plan.migration.mappings[header_at(memory.bytes, address).type_id]
+fn explain(memory: Memory, plan: Plan, refused: Refused) -> Unconvertible {
+  Refused { row, move } = refused
+  mapping = plan.migration.mappings[header_at(memory.bytes, row.object).type_id]
     else panic("a plan has no live object of a removed type")
 
-  from = slot_at(memory.shape_at(address), action.from)
-  to = slot_at(plan.migration.schema.shapes[mapping.type_id], action.to)
-  found = Misfit { field: from.name, row, value: number_in(bits, from.kind), kind: to.kind }
-  unconvertible(memory, plan.migration, address, :does_not_fit(found))
+  shape = memory.shape_at(row.object)
+  old_slot = slot_at(shape, move.from)
+  misfit = Misfit {
+    field: old_slot.name,
+    row: u32((row.from - first_row_of(row.object)) / shape.row_size),
+    value: number_in(
+      load_bits(memory.bytes, row.from + move.from.offset, move.from.size),
+      old_slot.kind,
+    ),
+    kind: slot_at(plan.migration.schema.shapes[mapping.type_id], move.to).kind,
+  }
+
+  unconvertible(memory, plan.migration, row.object, :does_not_fit(misfit))
 }
 
-fn slot_at(shape: Shape, offset: Int) -> read Slot {
-  shape.slots.first_where(slot => slot.offset == offset) else panic("an action starts at a field")
+fn slot_at(shape: Shape, span: Span) -> read Slot {
+  from shape
+
+  shape.slots.first_where(slot => slot.offset == span.offset) else panic("a move starts at a field")
 }

@@ -73,6 +73,11 @@ pub inline fn load_bits(bytes: [u8], at: Int, size: Width) -> u64 {
   bytes.load_le64(at + size - 8) >> (64 - 8 * size)
 }
 
-pub fn store_bits(edit bytes: [u8], at: Int, size: Width, bits: u64) {
-  bytes[at..at + size].copy_from(bits.le_bytes()[..size])
+pub inline fn store_bits(edit bytes: [u8], at: Int, size: Width, bits: u64) {
+  match size {
+    1 => bytes[at] = u8(bits)
+    2 => bytes.store_le16(at, u16(bits))
+    4 => bytes.store_le32(at, u32(bits))
+    else => bytes.store_le64(at, bits)
+  }
 }

@@ -3,7 +3,7 @@
 //
 // A field's "bits" are its little-endian bytes, read as an unsigned number.
 
-pub type Width = Int where 1 <= it <= 8
+pub type Width = Int where 1 <= it <= 8 and it is 1 | 2 | 4 | 8
 type Family = unsigned | signed | float | reference
 
 pub table Kind | size: Width | family: Family {

@@ -46,10 +46,18 @@ pub type Forwarding { blocks: List<Block>, new_addresses: List<Address> }
 
 // Takes the old address of a live object, or null.
 pub inline fn Forwarding.new_address(self, address: Address) -> Address {
-  if address == null { return null }
+  if address == null { null } else { @new_addresses[@live_before(address)] }
+}
+
+// Starts to load what `new_address` will read.
+pub inline fn Forwarding.prefetch(self, address: Address) {
+  @new_addresses.prefetch(@live_before(address))
+}
+
+inline fn Forwarding.live_before(self, address: Address) -> Int {
   block = @blocks[address / 64]
   earlier = block.live & ((u64(1) << (address % 64)) - 1)
-  @new_addresses[Int(block.live_before) + earlier.count_ones()]
+  Int(block.live_before) + earlier.count_ones()
 }
 
 // Calls visit with each live object's old and new address, in ascending order.

@@ -21,6 +21,12 @@ fn number_for(edit rng: Rng, kind: Kind, is_extreme: Bool) -> i128 {
   }
 }
 
+// A few arrays are long enough to span the copier's batches.
+fn row_count(edit rng: Rng) -> Int {
+  if rng.chance(0.7) { return 1 }
+  if rng.chance(0.03) { rng.between(120, 300) } else { rng.below(6) }
+}
+
 fn random_world(edit rng: Rng) -> World {
   types = List.filled_by(1 + rng.below(4), t => {
     Layout("T{t}", List.filled_by(rng.below(8), i => Field("f{i}", any_kind(edit rng))))
@@ -30,7 +36,7 @@ fn random_world(edit rng: Rng) -> World {
   extremes = [0.0, 0.03, 0.5][rng.below(3)]
   objects = List.filled_by(count, _ => {
     type_index = rng.below(types.size)
-    rows = List.filled_by(if rng.chance(0.7) { 1 } else { rng.below(6) }, _ => {
+    rows = List.filled_by(row_count(edit rng), _ => {
       types[type_index].fields.map(field => {
         if field.kind is not :ref {
           is_extreme = rng.chance(extremes)
