@@ -4,6 +4,7 @@ pub module
 
 import ./copying { copy_live }
 import ./failures
+import ./images
 import ./layouts { Schema }
 import ./memory { Address, Header, Memory, first_row_of, header_at, load_bits, null }
 import ./memory { start_of, store_bits }
@@ -19,6 +20,7 @@ pub type Number = numbers.Number
 pub type Field = layouts.Field
 pub type Layout = layouts.Layout
 pub type BadLayout = layouts.BadLayout
+pub type BadImage = images.BadImage
 pub type Rule = rules.Rule
 pub type BadRules = rules.BadRules
 pub type Cost = planning.Cost
@@ -75,6 +77,12 @@ NotMeasured is Shown {
 pub type Heap { memory: Memory, plan: Plan? = none, generation: Int = 0 }
 
 pub fn Heap.new(types: [Layout]) -> Heap fails BadLayout { Heap { memory: Memory(Schema(types)) } }
+
+// Takes a heap from bytes in the format that `bytes` returns. Each root is an object's offset.
+pub fn Heap.load(types: [Layout], bytes: [u8], roots: Map<Text, Int>) -> Heap
+    fails BadLayout | BadImage {
+  Heap { memory: images.load(Schema(types), copy bytes, roots) }
+}
 
 // Works out what it would take to upgrade the heap to these layouts, and prepares to do so. The
 // program can go on using the heap, but has to measure again if it allocates, links or changes a

@@ -1,0 +1,75 @@
+// Checks a heap that arrives as bytes. The collector relies on all that's checked here.
+import bitset { BitSet }
+import ./layouts { Schema }
+import ./memory { Address, Memory, first_row_of, header_at, max_words, null, object_words }
+import ./memory { start_of, word_size }
+
+// Each number is the offset of the header or the field at fault.
+pub type BadImage =
+  | bad_size
+  | unknown_type(Int)
+  | cut_short(Int)
+  | bad_reference(Int)
+  | bad_root(Text)
+
+BadImage is Shown {
+  fn text(self) -> Text {
+    match self {
+      :bad_size => "a heap is a whole number of 8-byte words, from one word up to 32 GiB"
+      :unknown_type(at) => "the object at byte {at} has a type that isn't in the layouts"
+      :cut_short(at) => "the object at byte {at} runs past the end of the heap"
+      :bad_reference(at) => "the reference at byte {at} doesn't lead to the start of an object"
+      :bad_root(name) => "the root {name} doesn't lead to the start of an object"
+    }
+  }
+}
+
+// Each root is given as an offset in the bytes.
+pub fn load(take schema: Schema, take bytes: List<u8>, root_offsets: Map<Text, Int>) -> Memory {
+  if bytes.size % word_size != 0 or not 1 <= bytes.size / word_size <= max_words {
+    fail BadImage.bad_size
+  }
+
+  starts = find_objects(schema, bytes)
+  check_references(schema, bytes, starts)
+  var roots = Map<Text, Address>()
+  for name, offset in root_offsets {
+    if offset % word_size != 0 or not starts.has(offset / word_size) {
+      fail BadImage.bad_root(name)
+    }
+
+    roots[name] = u32(offset / word_size)
+  }
+
+  Memory { schema, bytes, roots, starts }
+}
+
+fn find_objects(schema: Schema, bytes: [u8]) -> BitSet {
+  var starts = BitSet(), word = 1
+  while word < bytes.size / word_size {
+    address = u32(word)
+    header = header_at(bytes, address)
+    shape = schema.shapes.get(header.type_id) else fail BadImage.unknown_type(start_of(address))
+    size = object_words(shape.row_size, header.rows)
+    if size > bytes.size / word_size - word { fail BadImage.cut_short(start_of(address)) }
+    starts.add(address)
+    word += size
+  }
+
+  starts
+}
+
+fn check_references(schema: Schema, bytes: [u8], starts: BitSet) {
+  for word in starts.iter() {
+    header = header_at(bytes, u32(word))
+    shape = schema.shapes[header.type_id]
+    for slot in shape.slots {
+      if slot.kind is not :ref { continue }
+      for row in 0..header.rows {
+        at = first_row_of(u32(word)) + row * shape.row_size + slot.offset
+        target = bytes.load_le32(at)
+        if target != null and not starts.has(target) { fail BadImage.bad_reference(at) }
+      }
+    }
+  }
+}

@@ -1,0 +1,66 @@
+import heapshift { BadImage, Heap, Unconvertible }
+import ./farm { changes, farm, new_types, old_types, turbine_in }
+
+fn farm_roots() -> Map<Text, Int> {
+  Map.of_pairs([("farm", farm().root("farm")?.offset() else panic("the farm has a root"))])
+}
+
+fn upgraded(take heap: Heap) -> List<u8> {
+  _ = heap.measure(new_types, changes)
+  heap.upgrade()
+  copy heap.bytes()
+}
+
+fn with_u32(at: Int, value: u32) -> List<u8> {
+  var bytes = copy farm().bytes()
+  bytes.store_le32(at, value)
+  bytes
+}
+
+fn damage_in(bytes: [u8]) -> BadImage? {
+  _ = Heap.load(old_types, bytes, farm_roots()) catch BadImage(damage) { return damage }
+  none
+}
+
+test "a loaded heap upgrades as the original does" {
+  loaded = Heap.load(old_types, farm().bytes(), farm_roots())
+  expect loaded.bytes() == farm().bytes() and loaded.object_count() == 6
+  expect upgraded(loaded) == upgraded(farm())
+}
+
+test "a damaged heap is refused, with the place of the damage" {
+  at = turbine_in(farm(), 0).offset()
+  (bytes, damage) = each(
+    (List<u8>(), BadImage.bad_size),
+    (List.filled(9, u8(0)), BadImage.bad_size),
+    (with_u32(at, 3), BadImage.unknown_type(at)),
+    (with_u32(at + 4, 0xffff_ffff), BadImage.cut_short(at)),
+    (with_u32(at + 12, 2), BadImage.bad_reference(at + 12)),
+    (with_u32(at + 12, 0xffff_ffff), BadImage.bad_reference(at + 12)),
+  )
+
+  expect damage_in(bytes) == damage
+}
+
+test "a root has to be an object's offset" {
+  roots = Map<Text, Int>.of_pairs([("r", each(-8, 0, 9, 16, 1 << 40))])
+  expect Heap.load(old_types, farm().bytes(), roots) fails BadImage.bad_root("r")
+}
+
+test "whatever loads is either upgraded to a sound heap, or left as it was" {
+  original = copy farm().bytes()
+  for at in 0..original.size {
+    for value in [u8(0), 1, 2, 4, 0xff] {
+      var bytes = copy original
+      bytes[at] = value
+      var heap = Heap.load(old_types, bytes, farm_roots()) catch BadImage(_) { continue }
+      {
+        _ = heap.measure(new_types, changes)
+        heap.upgrade()
+        expect Heap.load(new_types, heap.bytes(), Map()).object_count() == heap.object_count()
+      } catch Unconvertible(_) {
+        expect heap.bytes() == bytes
+      }
+    }
+  }
+}
