@@ -3,7 +3,6 @@
 //
 // Rows are gathered in batches by type, and a batch is converted one field at a time. That makes
 // each inner loop short, with no choice to make in it, and lets its cache misses overlap.
-import hint
 import ./failures { Misfit, Unconvertible, unconvertible }
 import ./layouts { Shape, Slot }
 import ./memory { Address, Header, Memory, first_row_of, header_at, load_bits, start_of }
@@ -150,7 +149,6 @@ fn copy_objects(bytes: [u8], forwarding: Forwarding, recipes: [Recipe?], edit sp
 
 fn convert_rows(bytes: [u8], forwarding: Forwarding, recipe: Recipe, rows: [Row], edit space: [u8])
     fails Refused {
-  hint.no_inline()
   for (span, bits) in recipe.constants {
     for row in rows {
       store_bits(edit space, row.to + span.offset, span.size, bits)

@@ -68,8 +68,8 @@ test "a bad access is refused, and changes nothing" {
 }
 
 test "an object that references couldn't reach is refused" {
-  var heap = empty_heap()
-  expect heap.allocate("Node", rows: 0xffff_ffff) fails BadAccess.heap_full
+  var heap = Heap([Layout("Word", [Field("x", :u64)])])
+  expect heap.allocate("Word", rows: 0xffff_ffff) fails BadAccess.heap_full
 }
 
 test "a reference from another heap can't point into the middle of an object" {
