@@ -1,4 +1,4 @@
-import heapshift { BadAccess, BadRules, Field, Heap, Layout, NotMeasured, Unconvertible }
+import heapshift { BadAccess, BadRules, Field, Heap, Kind, Layout, NotMeasured, Unconvertible }
 import ./farm { changes, farm, new_types, old_types, turbine_in }
 
 fn measured_farm() -> Heap {
@@ -105,4 +105,25 @@ test "an empty type can gain its first field" {
   _ = heap.measure([Layout("T", [Field("x", :u8)])], [:add("T", "x", :int(7))])
   heap.upgrade()
   expect heap.bytes()[16..] == [7, 7, 0, 0, 0, 0, 0, 0]
+}
+
+test "a field can be added between two that would otherwise move together" {
+  kind = each(Kind.u8, Kind.u16, Kind.u32)
+  var heap = Heap([Layout("T", [Field("a", kind), Field("c", kind)])])
+  object = heap.allocate("T")
+  heap.set(object, "a", :int(1))
+  heap.set(object, "c", :int(3))
+  heap.set_root("t", object)
+  fields = [Field("a", kind), Field("b", kind), Field("c", kind)]
+  _ = heap.measure([Layout("T", fields)], [:add("T", "b", :int(2))])
+  heap.upgrade()
+  moved = try heap.root("t")
+  for i, field in fields { expect heap.get(moved, field.name) == :int(i + 1) }
+}
+
+test "an upgrade to the same layouts is a plain collection" {
+  var heap = farm()
+  expect heap.measure(heap.layouts(), []).dead_objects == 1
+  heap.upgrade()
+  expect heap.object_count() == 5 and heap.get(turbine_in(heap, 2), "rpm") == :int(65_535)
 }
