@@ -22,7 +22,8 @@ pub data Cost {
 
 Cost is Shown {
   fn text(self) -> Text {
-    "{@live_objects} objects with {@fields} fields to copy, {@dead_objects} to collect, "
+    "{@live_objects.with_noun("object", "objects")} with {@fields.with_noun("field", "fields")} "
+      + "to copy, {@dead_objects} to collect, "
       + "{@new_heap_bytes} bytes of new heap and {@table_bytes} of tables"
   }
 }
