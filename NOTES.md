@@ -19,3 +19,24 @@
 5. When an object can't be converted, I get a path that really leads to it from a root.
 6. The space and work that were measured are what the upgrade takes.
 7. No field is lost or made up unless one of my rules says so.
+
+## Other rules that a user would notice
+- Survivors keep their order in the heap, with no gaps.
+- A path is a shortest one through fields that the update keeps, and uses the old names. In its
+  text, a step that repeats has a count, as in `alarms.next*5000`.
+- If several objects can't be converted, one of them is reported, and not always the first.
+- `measure` doesn't look at numbers, so only `upgrade` finds a value that doesn't fit.
+- A failed `upgrade` keeps the measurement. A failed `measure` discards the one before it.
+- `Cost.table_bytes` is the tables that grow with the heap and are held until the pause ends. It
+  leaves out a few KB for each type, the queue that `measure` uses and frees (4 bytes for each live
+  object), and the search for a refusal's path.
+- `measure` fails with `TooLarge` if the new heap would pass 32 GiB.
+- `set` and a rule's starting value refuse to round too, so `:float(0.1)` can't go in an `f32`.
+- A NaN or an infinity fits either float kind and no integer kind. -0.0 becomes the integer 0.
+- A rule that matches nothing, or that repeats or contradicts another, is refused.
+- A field is reset by dropping it and adding one of the same name.
+- If a type is renamed to another old type's name, that other type counts as removed, unless it's
+  renamed too. Two types can't be merged.
+- A reference can lead to an object of any type, and never converts to or from a number.
+- A `Ref` from another heap is refused, unless it happens to match an object of this one.
+- `Heap.load` doesn't check that padding, or the unused first word, is zero.
