@@ -36,10 +36,9 @@ pub proof fn a_cast_never_truncates(from: Kind, to: Kind, bits: u64) {
     none => not fits(to, meaning(from, bits))
   } by {
     cast = IntegerCast(from, to)
-    prove Int(bits ^ cast.sign_bit) - cast.sign_bit == meaning(from, bits) by { cases from }
+    prove Int(bits ^ cast.sign_bit) - cast.sign_bit == meaning(from, bits)
     extended = (bits ^ cast.sign_bit) -% cast.sign_bit
     prove (extended & cast.mask) == extended % value_count(to) by { cases to }
-    cases to
   }
 }
 
