@@ -1,5 +1,7 @@
 import ./layouts { Field, Layout, Schema }
 import ./memory { Header }
+import ./plain
+import ./samples { sample }
 
 const old_types: List<Layout> = [Layout("Node", [Field("next", :ref), Field("spare", :ref)])]
 
@@ -54,3 +56,16 @@ test "a long chain's path is short to read" {
   chain = List.filled_by(5000, i => [(i + 2) % 5001, 0].list())
   expect path_to_last(graph(chain), keep_all()) == "top.next*4999"
 }
+
+fn expect_as_plain(seed: Int) {
+  (memory, migration) = sample(seed)
+  live = plain.live_objects(memory, migration)
+  expect find_live(memory, migration).list() == live.map(address => Int(address))
+  for goal in [live[0], live[live.size / 2], live[live.size - 1]] {
+    expect path_to(memory, migration, goal) == plain.path_to(memory, migration, goal)
+  }
+}
+
+test "the live objects and the paths are the plain search's" (seed: Int) { expect_as_plain(seed) }
+
+test "they're the plain search's for a fixed set of heaps" { expect_as_plain(each(0..100)) }

@@ -7,7 +7,7 @@ const number_kinds: List<Kind> = Kind.all.filter(kind => kind != :ref)
 
 fn number_kind(edit rng: Rng) -> Kind { number_kinds[rng.below(number_kinds.size)] }
 
-fn any_kind(edit rng: Rng) -> Kind {
+pub fn any_kind(edit rng: Rng) -> Kind {
   if rng.chance(0.35) { :ref } else { number_kind(edit rng) }
 }
 
@@ -104,7 +104,7 @@ fn random_fields(
   fields
 }
 
-fn random_update(edit rng: Rng, types: [Layout], tag: Str) -> (Update, List<Rule>) {
+pub fn random_update(edit rng: Rng, types: [Layout], tag: Str) -> (Update, List<Rule>) {
   var update = Update { types: [], successors: List.filled(types.size, none) }
   var order = List.filled_by(types.size, i => i), rules = List<Rule>()
   rng.shuffle(edit order)
