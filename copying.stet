@@ -3,12 +3,14 @@
 //
 // Rows are gathered in batches by type, and a batch is converted one field at a time. That makes
 // each inner loop short, with no choice to make in it, and lets its cache misses overlap.
+import bitset { BitSet }
 import ./failures { Misfit, Unconvertible, unconvertible }
+import ./forwarding { Forwarding }
 import ./layouts { Shape, Slot }
 import ./memory { Address, Header, Memory, first_row_of, header_at, load_bits, start_of }
 import ./memory { store_bits }
 import ./numbers { IntegerCast, Kind, Number, Width }
-import ./planning { Forwarding, Plan }
+import ./planning { Plan }
 import ./rules { Mapping }
 
 // A batch's rows should stay in the first-level cache from one field to the next.
@@ -97,26 +99,30 @@ fn add_move(edit moves: List<Move>, move: Move) {
 
 fn touches(first: Span, second: Span) -> Bool { first.offset + first.size == second.offset }
 
-// Returns the upgraded heap's bytes.
-pub fn copy_live(memory: Memory, plan: Plan) -> List<u8> fails Unconvertible {
+// Returns the upgraded heap's bytes, and the address of each object in it.
+pub fn copy_live(memory: Memory, plan: Plan) -> (List<u8>, BitSet) fails Unconvertible {
   recipes = List.filled_by(memory.schema.shapes.size, id => {
     plan.migration.mappings[id].map(mapping => {
       Recipe(memory.schema.shapes[id], plan.migration.schema.shapes[mapping.type_id], mapping)
     })
   })
 
-  var space = List.filled(plan.cost.new_heap_bytes, u8(0))
-  copy_objects(memory.bytes, plan.forwarding, recipes, edit space) catch refused {
+  var space = List.filled(plan.cost.new_heap_bytes, u8(0)), starts = BitSet()
+  copy_objects(memory.bytes, plan, recipes, edit space, edit starts) catch refused {
     fail explain(memory, plan, refused)
   }
 
-  space
+  (space, starts)
 }
 
-fn copy_objects(bytes: [u8], forwarding: Forwarding, recipes: [Recipe?], edit space: [u8])
+fn copy_objects(bytes: [u8], plan: Plan, recipes: [Recipe?], edit space: [u8], edit starts: BitSet)
     fails Refused {
+  forwarding = plan.forwarding
   var batches = List.filled(recipes.size, List<Row>())
-  forwarding.each_move((object, new_address) => {
+  for word in BitSet.of_words(plan.live).iter() {
+    object = u32(word)
+    new_address = forwarding.new_address(object)
+    starts.add(new_address)
     header = header_at(bytes, object)
     recipe = recipes[header.type_id] else panic("a plan has no live object of a removed type")
     space.store_le64(start_of(new_address), Header { ..header, type_id: recipe.type_id }.bits())
@@ -124,11 +130,11 @@ fn copy_objects(bytes: [u8], forwarding: Forwarding, recipes: [Recipe?], edit sp
     if recipe.is_verbatim {
       size = recipe.old_row_size * header.rows
       space[to..to + size].copy_from(bytes[from..from + size])
-      return
+      continue
     }
 
     // Rows that have lost all their fields take no work, however many there are.
-    if recipe.new_row_size == 0 { return }
+    if recipe.new_row_size == 0 { continue }
     edit batch = batches[header.type_id]
     for _ in 0..header.rows {
       batch.push(Row { from, to, object })
@@ -140,7 +146,7 @@ fn copy_objects(bytes: [u8], forwarding: Forwarding, recipes: [Recipe?], edit sp
       from += recipe.old_row_size
       to += recipe.new_row_size
     }
-  })
+  }
 
   for id, batch in batches {
     if recipes[id] is some(recipe) { convert_rows(bytes, forwarding, recipe, batch, edit space) }

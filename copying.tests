@@ -1,9 +1,10 @@
+import ./memory { Grain }
 import ./plain
 import ./rules { Migration }
 import ./samples { sample }
 
 fn upgraded(memory: Memory, migration: Migration) -> List<u8> {
-  copy_live(memory, Plan(memory, migration))
+  copy_live(memory, Plan(memory, migration, Grain { part_blocks: 2 })).0
 }
 
 fn expect_as_plain(seed: Int) {

@@ -104,13 +104,14 @@ pub fn Heap.measure(edit self, types: [Layout], changes: [Rule]) -> Cost
 pub fn Heap.upgrade(edit self) fails NotMeasured | Unconvertible {
   claim if fails { identical(self, old self) }
 
-  bytes = copy_live(@memory, @plan else fail NotMeasured {})
+  (bytes, starts) = copy_live(@memory, @plan else fail NotMeasured {})
 
   // Nothing can fail from here on.
-  Plan { migration, forwarding, new_starts, .. } = @plan.take() else panic("it was just used")
+  Plan { migration, forwarding, cost, .. } = @plan.take() else panic("it was just used")
   var roots = copy @memory.roots
   for _, edit address in roots { address = forwarding.new_address(address) }
-  @memory = Memory { schema: take migration.schema, bytes, roots, starts: new_starts }
+  objects = cost.live_objects
+  @memory = Memory { schema: take migration.schema, bytes, roots, starts, objects }
   @generation += 1
 }
 
@@ -120,7 +121,7 @@ pub fn Heap.layouts(self) -> List<Layout> { @memory.schema.shapes.map(shape => s
 pub fn Heap.bytes(self) -> [u8] { @memory.bytes }
 
 // This includes garbage that hasn't been collected yet.
-pub fn Heap.object_count(self) -> Int { @memory.starts.count() }
+pub fn Heap.object_count(self) -> Int { @memory.objects }
 
 // Adds an object whose numbers are 0 and whose references are null. With `rows`, it's an array,
 // and each row has all the type's fields.

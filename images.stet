@@ -41,7 +41,8 @@ pub fn load(take schema: Schema, take bytes: List<u8>, root_offsets: Map<Text, I
     roots[name] = u32(offset / word_size)
   }
 
-  Memory { schema, bytes, roots, starts }
+  objects = starts.count()
+  Memory { schema, bytes, roots, starts, objects }
 }
 
 fn find_objects(schema: Schema, bytes: [u8]) -> BitSet {

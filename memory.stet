@@ -17,13 +17,22 @@ pub const null: Address = 0
 // This is all that a reference can reach, which is 32 GiB.
 pub const max_words = 1 << 32
 
+// Side tables cover the heap in blocks, so that a u64 has a bit for each word of one.
+pub const block_words = 64
+
 pub type Address = u32
+
+// How work is divided among cores. It changes no answer, and only tests set it.
+pub data Grain {
+  part_blocks: Size = 1024,  // A core takes this much of the heap at a time.
+}
 
 pub data Memory {
   schema: Schema,
   bytes: List<u8>,
   roots: Map<Text, Address>,
   starts: BitSet,  // The address of each object.
+  objects: Size = 0,
 }
 
 pub fn Memory.new(take schema: Schema) -> Memory {
@@ -31,6 +40,8 @@ pub fn Memory.new(take schema: Schema) -> Memory {
 }
 
 pub fn Memory.words(self) -> Size { @bytes.size / word_size }
+
+pub fn Memory.blocks(self) -> Size { @words().ceil_div(block_words) }
 
 pub fn Memory.shape_at(self, address: Address) -> read Shape {
   @schema.shapes[header_at(@bytes, address).type_id]
@@ -45,6 +56,7 @@ pub fn Memory.allocate(edit self, header: Header) -> Address? {
   @bytes.put_le64(header.bits())
   @bytes.grow_by((words - 1) * word_size, 0)
   @starts.add(address)
+  @objects += 1
   u32(address)
 }
 
@@ -65,6 +77,13 @@ pub inline fn first_row_of(address: Address) -> Int { start_of(address) + word_s
 // The size of an object, with its header.
 pub inline fn object_words(row_size: Size, rows: u32) -> Int {
   1 + (row_size * rows + word_size - 1) / word_size
+}
+
+// For a pass over the live objects in order, starts to load a block that it will soon reach.
+pub inline fn prefetch_block(bytes: [u8], live: [u64], current: Int) {
+  block = current + 8
+  if block >= live.size or live[block] == 0 { return }
+  for line in 0..8 { bytes.prefetch(block * block_words * word_size + 64 * line) }
 }
 
 // Reads a field of any width without a branch, by loading the 8 bytes that end where it does. They

@@ -1,12 +1,10 @@
-// Measures an upgrade, and gives each live object its new address.
-//
-// A copying collector usually leaves a forwarding address in each object that it moves, but that
-// would spoil the old heap. So the addresses go in a table, in the objects' order, and an object's
-// place there is the number of live objects before it. Since they're all known before the pause,
-// the copy is one pass in address order, with no search.
-import bitset { BitSet }
+// Measures an upgrade, and gives each live object its new address. Since they're all known before
+// the pause, the copy needs no search, and each part of the heap can be copied by itself.
+import parallel
 import ./failures { unconvertible }
-import ./memory { Address, Memory, header_at, max_words, null, object_words, start_of, word_size }
+import ./forwarding { Block, Forwarding, empty_blocks }
+import ./memory { Address, Grain, Memory, block_words, header_at, max_words, object_words }
+import ./memory { prefetch_block, word_size }
 import ./rules { Migration }
 import ./tracing { find_live }
 
@@ -36,93 +34,133 @@ TooLarge is Shown {
   }
 }
 
-// Covers 64 words of the old heap, with a bit for each that starts a live object. The count sits
-// beside the bits so that a lookup touches one cache line here.
-type Block { live: u64, live_before: u32 }
-
-const block_bytes = 16
-const address_bytes = 4
-
-pub type Forwarding { blocks: List<Block>, new_addresses: List<Address> }
-
-// Takes the old address of a live object, or null.
-pub inline fn Forwarding.new_address(self, address: Address) -> Address {
-  if address == null { null } else { @new_addresses[@live_before(address)] }
-}
-
-// Starts to load what `new_address` will read.
-pub inline fn Forwarding.prefetch(self, address: Address) {
-  @new_addresses.prefetch(@live_before(address))
-}
-
-inline fn Forwarding.live_before(self, address: Address) -> Int {
-  block = @blocks[address / 64]
-  earlier = block.live & ((u64(1) << (address % 64)) - 1)
-  Int(block.live_before) + earlier.count_ones()
-}
-
-// Calls visit with each live object's old and new address, in ascending order.
-pub inline fn Forwarding.each_move<E>(self, visit: fn(Address, Address) fails E) fails E {
-  var moved = 0
-  for i, block in @blocks {
-    var left = block.live
-    while left != 0 {
-      visit(u32(i * 64 + left.trailing_zeros()), @new_addresses[moved])
-      left &= left - 1
-      moved += 1
-    }
-  }
-}
-
 // A plan holds for as long as the heap's objects, references and roots stay as they were. It
 // doesn't depend on any number field.
-pub data Plan { migration: Migration, forwarding: Forwarding, new_starts: BitSet, cost: Cost }
-
-pub fn Plan.new(memory: Memory, take migration: Migration) -> Plan {
-  live = find_live(memory, migration)
-  var new_addresses = List<Address>(), words = 1, fields = 0
-  new_addresses.reserve_exact(live.count())
-  for word in live.iter() {
-    address = u32(word)
-    header = header_at(memory.bytes, address)
-    mapping = migration.mappings[header.type_id]
-      else fail unconvertible(memory, migration, address, :type_removed)
-
-    shape = migration.schema.shapes[mapping.type_id]
-    size = object_words(shape.row_size, header.rows)
-    if size > max_words - words { fail TooLarge {} }
-    new_addresses.push(u32(words))
-    words += size
-    fields += shape.slots.size * header.rows
-  }
-
-  blocks = blocks_of(live)
-  new_starts = set_of(new_addresses)
-  cost = Cost {
-    new_heap_bytes: words * word_size,
-    table_bytes: blocks.size * block_bytes
-      + new_addresses.size * address_bytes
-      + new_starts.key().size * word_size,
-    live_objects: new_addresses.size,
-    dead_objects: memory.starts.count() - new_addresses.size,
-    fields,
-  }
-
-  Plan { migration, forwarding: Forwarding { blocks, new_addresses }, new_starts, cost }
+pub data Plan {
+  migration: Migration,
+  live: List<u64>,  // For each block, a bit for each word that starts a live object.
+  forwarding: Forwarding,
+  part_blocks: Size,
+  part_bounds: List<Int>,  // Where each part starts in the new heap's bytes, and the last one ends.
+  cost: Cost,
 }
 
-fn blocks_of(live: BitSet) -> List<Block> {
-  var count = 0
-  live.key().map(bits => {
-    block = Block { live: bits, live_before: u32(count) }
-    count += bits.count_ones()
-    block
+// What each row of an old type will take.
+type Footprint { row_size: Size, fields: Size }
+
+// What the live objects in one part of the heap will take. The count stops early at an object whose
+// type is removed, or once it's past what a heap can hold.
+type Tally {
+  words: Int = 0,
+  objects: Size = 0,
+  fields: Int = 0,
+  listed: List<Address> = [],
+  removed: Address? = none,
+}
+
+type Removed { address: Address }
+
+pub fn Plan.new(memory: Memory, take migration: Migration, grain: Grain = Grain {}) -> Plan {
+  var live = copy find_live(memory, migration).key()
+  live.grow_to(memory.blocks(), 0)
+  footprints = footprints_of(migration)
+  size = grain.part_blocks
+  var blocks = empty_blocks(live.size), tallies = List.filled(live.size.ceil_div(size), Tally {})
+  parallel.each_index(tallies.size, k => {
+    tallies[k] = lay_out(memory.bytes, footprints, live, k * size, edit blocks.chunk_up_to(k, size))
+  })
+
+  var words = 1, listed = List<Address>(), part_bounds = List<Int>(), listed_before = List<Size>()
+  for tally in tallies {
+    if tally.words > max_words - words { fail TooLarge {} }
+    if tally.removed is some(at) { fail unconvertible(memory, migration, at, :type_removed) }
+    part_bounds.push(words * word_size)
+    listed_before.push(listed.size)
+    for address in tally.listed { listed.push(u32(words + address)) }
+    words += tally.words
+  }
+
+  part_bounds.push(words * word_size)
+  blocks.parallel_chunks(size, (first, edit part) => {
+    k = first / size
+    if tallies[k].objects == 0 { return }
+    for edit block in part { block.shift(part_bounds[k] / word_size, listed_before[k]) }
+  })
+
+  forwarding = Forwarding { blocks, listed }
+  live_objects = tallies.sum(tally => tally.objects)
+  cost = Cost {
+    new_heap_bytes: words * word_size,
+    table_bytes: forwarding.size_in_bytes() + (live.size + words.ceil_div(block_words)) * word_size,
+    live_objects,
+    dead_objects: memory.objects - live_objects,
+    fields: tallies.sum(tally => tally.fields),
+  }
+
+  Plan { migration, live, forwarding, part_blocks: size, part_bounds, cost }
+}
+
+fn footprints_of(migration: Migration) -> List<Footprint?> {
+  migration.mappings.map(mapping => {
+    shape = migration.schema.shapes[(try mapping).type_id]
+    Footprint { row_size: shape.row_size, fields: shape.slots.size }
   })
 }
 
-fn set_of(ascending: [Address]) -> BitSet {
-  last = ascending.last() else return BitSet()
-  var words = List.filled(last / 64 + 1, u64(0))
-  for address in ascending { words[address / 64] |= u64(1) << (address % 64) }
-  BitSet.of_words(words)
+// Fills in the blocks of one part, as if its objects started at address 0.
+simd fn lay_out(
+  bytes: [u8],
+  footprints: [Footprint?],
+  live: [u64],
+  first_block: Size,
+  edit blocks: [Block],
+) -> Tally {
+  var words = 0, objects = 0, fields = 0, listed = List<Address>()
+  for i, edit block in blocks {
+    number = first_block + i
+    prefetch_block(bytes, live, number)
+    bits = live[number]
+    if bits == 0 { continue }
+    if words >= max_words { return Tally { words: max_words } }
+
+    base = words
+    fits = block.pack(bits, u32(base), position => {
+      address = u32(number * block_words + position)
+      header = header_at(bytes, address)
+      footprint = footprints[header.type_id] else fail Removed { address }
+      size = object_words(footprint.row_size, header.rows)
+      words += size
+      fields += footprint.fields * header.rows
+      size
+    }) catch removed {
+      return Tally { words, removed: removed.address }
+    }
+
+    objects += bits.count_ones()
+    if not fits {
+      if words > max_words { return Tally { words } }
+      block.list_from(bits, listed.size)
+      list_addresses(bytes, footprints, number, bits, base, edit listed)
+    }
+  }
+
+  Tally { words, objects, fields, listed }
+}
+
+fn list_addresses(
+  bytes: [u8],
+  footprints: [Footprint?],
+  block: Int,
+  live: u64,
+  base: Size,
+  edit listed: List<Address>,
+) {
+  var left = live, next = base
+  while left != 0 {
+    header = header_at(bytes, u32(block * block_words + left.trailing_zeros()))
+    footprint = footprints[header.type_id] else panic("the block was just measured")
+    listed.push(u32(next))
+    next += object_words(footprint.row_size, header.rows)
+    left &= left - 1
+  }
 }
