@@ -1,223 +1,257 @@
 // The pause: copies each live object into its new shape. It only reads the old heap, so abandoning
 // the copy takes nothing more than dropping it.
 //
-// Rows are gathered in batches by type, and a batch is converted one field at a time. That makes
-// each inner loop short, with no choice to make in it, and lets its cache misses overlap.
+// Each part of the heap is copied by itself, on any core. Its records are gathered in batches by
+// type, and each step of a recipe is done for a whole batch. That makes each inner loop short, with
+// no choice to make in it, and lets its cache misses overlap.
 import bitset { BitSet }
+import parallel
 import ./failures { Misfit, Unconvertible, unconvertible }
 import ./forwarding { Forwarding }
-import ./layouts { Shape, Slot }
-import ./memory { Address, Header, Memory, first_row_of, header_at, load_bits, start_of }
-import ./memory { store_bits }
-import ./numbers { IntegerCast, Kind, Number, Width }
+import ./memory { Address, Header, Memory, block_words, first_row_of, header_at, load_bits }
+import ./memory { object_words, prefetch_block, start_of, store_bits, word_size }
 import ./planning { Plan }
-import ./rules { Mapping }
+import ./recipes { Conversion, Piece, Recipe, Steps, recipes_for, widen_float, widest_piece }
 
-// A batch's rows should stay in the first-level cache from one field to the next.
-const batch_size = 128
+// These many rows should stay in the first-level cache from one step to the next.
+const batch_size = 64
+const array_batch_size = 512
 
-// Where a field is in its row.
-type Span { offset: Size, size: Width }
+// A record's old address, and its distance in words from the start of its part of the new heap.
+type Move { from: Address = 0, to: u32 = 0 }
+type Batch { count: Size = 0, moves: [Move; batch_size] = [Move {}; batch_size] }
 
-type Change =
-  | keep
-  | forward
-  | cast(IntegerCast)
-  | widen_float
-  | convert(Kind, Kind)  // Any other change to or from a float.
-
-// Carries a field from the old row to the new one.
-type Move { from: Span, to: Span, change: Change }
-
-// How to convert one old type.
-type Recipe {
-  type_id: u32,
-  old_row_size: Size,
-  new_row_size: Size,
-  moves: List<Move>,
-  constants: List<(Span, u64)>,  // The new heap starts as zeros, so these leave zeros out.
-  is_verbatim: Bool,             // Whether its rows can be copied as they are.
-}
-
-// A row's offsets in the old and new heaps, and the old object that it's part of.
-type Row { from: Size, to: Size, object: Address }
-
-// A value that didn't fit.
-type Refused { row: Row, move: Move }
-
-fn Recipe.new(before: Shape, after: Shape, mapping: Mapping) -> Recipe {
-  var moves = List<Move>(), constants = List<(Span, u64)>()
-  var is_verbatim = before.slots.size == after.slots.size
-  for i, source in mapping.sources {
-    slot = after.slots[i]
-    match source {
-      :constant(bits) => {
-        is_verbatim = false
-        if bits != 0 { constants.push((span_of(slot), bits)) }
-      }
-      :field(old_slot) => {
-        change = change_between(old_slot.kind, slot.kind)
-        if change is not :keep or old_slot.offset != slot.offset { is_verbatim = false }
-        add_move(edit moves, Move { from: span_of(old_slot), to: span_of(slot), change })
-      }
-    }
-  }
-
-  Recipe {
-    type_id: mapping.type_id,
-    old_row_size: before.row_size,
-    new_row_size: after.row_size,
-    moves,
-    constants,
-    is_verbatim,
-  }
-}
-
-fn span_of(slot: Slot) -> Span { Span { offset: slot.offset, size: slot.kind.size } }
-
-fn change_between(from: Kind, to: Kind) -> Change {
-  if from is :ref { return :forward }
-  if from == to { return :keep }
-  if from is :f32 and to is :f64 { return :widen_float }
-  if from.is_integer() and to.is_integer() { return :cast(IntegerCast(from, to)) }
-  :convert(from, to)
-}
-
-// Unchanged fields that are neighbors in both layouts are moved together, if one store can do it.
-fn add_move(edit moves: List<Move>, move: Move) {
-  if edit moves.last() is some(last) and last.change is :keep and move.change is :keep {
-    size = last.from.size + move.from.size
-    if size is 2 | 4 | 8 and touches(last.from, move.from) and touches(last.to, move.to) {
-      last.from.size = size
-      last.to.size = size
-      return
-    }
-  }
-
-  moves.push(move)
-}
-
-fn touches(first: Span, second: Span) -> Bool { first.offset + first.size == second.offset }
+// A value didn't fit, somewhere in this part.
+type PartRefused { part: Int }
+type Refused {}
 
 // Returns the upgraded heap's bytes, and the address of each object in it.
 pub fn copy_live(memory: Memory, plan: Plan) -> (List<u8>, BitSet) fails Unconvertible {
-  recipes = List.filled_by(memory.schema.shapes.size, id => {
-    plan.migration.mappings[id].map(mapping => {
-      Recipe(memory.schema.shapes[id], plan.migration.schema.shapes[mapping.type_id], mapping)
-    })
-  })
-
-  var space = List.filled(plan.cost.new_heap_bytes, u8(0)), starts = BitSet()
-  copy_objects(memory.bytes, plan, recipes, edit space, edit starts) catch refused {
-    fail explain(memory, plan, refused)
+  recipes = recipes_for(memory.schema.shapes, plan.migration)
+  var space = List.filled(plan.cost.new_heap_bytes, u8(0))
+  starts_by_part = parallel.map_parts(edit space, plan.part_bounds, (part, edit to) => {
+    copy_part(memory.bytes, plan, recipes, part, edit to) catch _ { fail PartRefused { part } }
+  }) catch refused {
+    fail first_misfit(memory, plan, recipes, refused.part)
   }
 
-  (space, starts)
+  var starts = List.filled((space.size / word_size).ceil_div(block_words), u64(0))
+  for part, bits in starts_by_part {
+    first = plan.part_bounds[part] / word_size / block_words
+    for i, edit word in starts[first..first + bits.size] { word |= bits[i] }
+  }
+
+  (space, BitSet.of_words(starts))
 }
 
-fn copy_objects(bytes: [u8], plan: Plan, recipes: [Recipe?], edit space: [u8], edit starts: BitSet)
-    fails Refused {
-  forwarding = plan.forwarding
-  var batches = List.filled(recipes.size, List<Row>())
-  for word in BitSet.of_words(plan.live).iter() {
-    object = u32(word)
-    new_address = forwarding.new_address(object)
-    starts.add(new_address)
-    header = header_at(bytes, object)
-    recipe = recipes[header.type_id] else panic("a plan has no live object of a removed type")
-    space.store_le64(start_of(new_address), Header { ..header, type_id: recipe.type_id }.bits())
-    var from = first_row_of(object), to = first_row_of(new_address)
-    if recipe.is_verbatim {
-      size = recipe.old_row_size * header.rows
-      space[to..to + size].copy_from(bytes[from..from + size])
-      continue
-    }
+// Returns a bit for each new object's address, from the block where the part starts.
+simd fn copy_part(
+  bytes: [u8],
+  plan: Plan,
+  recipes: [Recipe?],
+  part: Int,
+  edit space: [u8],
+) -> List<u64> fails Refused {
+  if space.is_empty() { return [] }
 
-    // Rows that have lost all their fields take no work, however many there are.
-    if recipe.new_row_size == 0 { continue }
-    edit batch = batches[header.type_id]
-    for _ in 0..header.rows {
-      batch.push(Row { from, to, object })
-      if batch.size == batch_size {
-        convert_rows(bytes, forwarding, recipe, batch, edit space)
-        batch.clear()
+  live = plan.live[..]
+  skipped = plan.part_bounds[part] / word_size % block_words
+  var starts = List.filled((skipped + space.size / word_size).ceil_div(block_words), u64(0))
+  var batches = List.filled(recipes.size, Batch {}), to: Size = 0
+  for block in plan.first_block(part)..plan.first_block(part + 1) {
+    prefetch_block(bytes, live, block)
+    var left = live[block]
+    while left != 0 {
+      object = u32(block * block_words + left.trailing_zeros())
+      left &= left - 1
+      header = header_at(bytes, object)
+      recipe = recipes[header.type_id] else panic("a plan has no live object of a removed type")
+      starts[(skipped + to) / block_words] |= u64(1) << ((skipped + to) % block_words)
+      space.prefetch(to * word_size + 512)
+      if header.rows != 1 {
+        end = to + object_words(recipe.new_row_size, header.rows)
+        copy_array(
+          bytes,
+          plan.forwarding,
+          recipe,
+          object,
+          edit space[to * word_size..end * word_size],
+        )
+        to = end
+        continue
       }
 
-      from += recipe.old_row_size
-      to += recipe.new_row_size
+      edit batch = batches[header.type_id]
+      batch.moves[batch.count] = Move { from: object, to: u32(to) }
+      batch.count += 1
+      to += recipe.record_words
+      if batch.count == batch_size {
+        copy_records(bytes, plan.forwarding, recipe.record, batch.moves, edit space)
+        batch.count = 0
+      }
     }
   }
 
   for id, batch in batches {
-    if recipes[id] is some(recipe) { convert_rows(bytes, forwarding, recipe, batch, edit space) }
-  }
-}
-
-fn convert_rows(bytes: [u8], forwarding: Forwarding, recipe: Recipe, rows: [Row], edit space: [u8])
-    fails Refused {
-  for (span, bits) in recipe.constants {
-    for row in rows {
-      store_bits(edit space, row.to + span.offset, span.size, bits)
+    if batch.count > 0 and recipes[id] is some(recipe) {
+      copy_records(bytes, plan.forwarding, recipe.record, batch.moves[..batch.count], edit space)
     }
   }
 
-  for move in recipe.moves {
-    match move.change {
-      :keep => move.apply(bytes, rows, edit space, bits => bits)
-      :forward => {
-        for row in rows {
-          forwarding.prefetch(bytes.load_le32(row.from + move.from.offset))
-        }
+  starts
+}
 
-        move.apply(bytes, rows, edit space, bits => u64(forwarding.new_address(u32(bits))))
+simd fn copy_records(
+  bytes: [u8],
+  forwarding: Forwarding,
+  steps: Steps,
+  moves: [Move],
+  edit space: [u8],
+) fails Refused {
+  convert(bytes, forwarding, steps, edit space, moves.size, i => {
+    (start_of(moves[i].from), start_of(moves[i].to))
+  })
+}
+
+// `space` is the new object's bytes.
+simd fn copy_array(
+  bytes: [u8],
+  forwarding: Forwarding,
+  recipe: Recipe,
+  object: Address,
+  edit space: [u8],
+) fails Refused {
+  rows = header_at(bytes, object).rows
+  old_size = recipe.old_row_size
+  new_size = recipe.new_row_size
+  space.store_le64(space.size - word_size, 0)  // The padding after the last row.
+  space.store_le64(0, Header { type_id: recipe.type_id, rows }.bits())
+
+  // Rows that have lost all their fields take no work, however many there are.
+  if new_size == 0 { return }
+  if recipe.is_verbatim {
+    from = first_row_of(object)
+    size = new_size * rows
+    space[word_size..word_size + size].copy_from(bytes[from..from + size])
+    return
+  }
+
+  for first in 0..Int(rows) by array_batch_size {
+    from = start_of(object) + first * old_size
+    to = word_size + first * new_size
+    convert(bytes, forwarding, recipe.row, edit space, min(rows - first, array_batch_size), i => {
+      (from + i * old_size, to + i * new_size)
+    })
+  }
+}
+
+// Does the steps for `count` rows. `place` gives a row's offsets in `bytes` and in `space`.
+inline fn convert(
+  bytes: [u8],
+  forwarding: Forwarding,
+  steps: Steps,
+  edit space: [u8],
+  count: Size,
+  place: fn(Size) -> (Size, Size),
+) fails Refused {
+  for link in steps.links {
+    from = link.from
+    for i in 0..count { forwarding.prefetch(bytes.load_le32(place(i).0 + from)) }
+  }
+
+  for piece in steps.pieces {
+    match piece.size {
+      1 => carry<1>(bytes, piece, edit space, count, place)
+      2 => carry<2>(bytes, piece, edit space, count, place)
+      4 => carry<4>(bytes, piece, edit space, count, place)
+      8 => carry<8>(bytes, piece, edit space, count, place)
+      16 => carry<16>(bytes, piece, edit space, count, place)
+      else => carry<widest_piece>(bytes, piece, edit space, count, place)
+    }
+  }
+
+  for step in steps.conversions {
+    match step.change {
+      :cast(cast) => change(bytes, step, edit space, count, place, bits => cast.apply(bits))
+      :widen_float => change(bytes, step, edit space, count, place, bits => widen_float(bits))
+      :convert => change(bytes, step, edit space, count, place, bits => step.apply(bits))
+    }
+  }
+
+  for link in steps.links {
+    from = link.from
+    to = link.to
+    for i in 0..count {
+      (old_row, new_row) = place(i)
+      space.store_le32(new_row + to, forwarding.new_address(bytes.load_le32(old_row + from)))
+    }
+  }
+}
+
+inline fn carry<n>(
+  bytes: [u8],
+  piece: Piece,
+  edit space: [u8],
+  count: Size,
+  place: fn(Size) -> (Size, Size),
+) {
+  from = piece.from
+  to = piece.to
+  var keep = [u8(0); n], fill = [u8(0); n]
+  for k in 0..n { (keep[k], fill[k]) = (piece.keep[k], piece.fill[k]) }
+  for i in 0..count {
+    (old_row, new_row) = place(i)
+    source = bytes[old_row + from..old_row + from + n]
+    edit target = space[new_row + to..new_row + to + n]
+    var lanes = [u8(0); n]
+    for k in 0..n { lanes[k] = (source[k] & keep[k]) | fill[k] }
+    for k in 0..n { target[k] = lanes[k] }
+  }
+}
+
+inline fn change(
+  bytes: [u8],
+  step: Conversion,
+  edit space: [u8],
+  count: Size,
+  place: fn(Size) -> (Size, Size),
+  apply: fn(u64) -> u64?,
+) fails Refused {
+  (from, old_size, to, new_size) = (step.from, step.field.kind.size, step.to, step.kind.size)
+  for i in 0..count {
+    (old_row, new_row) = place(i)
+    bits = apply(load_bits(bytes, old_row + from, old_size)) else fail Refused {}
+    store_bits(edit space, new_row + to, new_size, bits)
+  }
+}
+
+// Goes over a part that was refused, one value at a time, to find the first that doesn't fit.
+fn first_misfit(memory: Memory, plan: Plan, recipes: [Recipe?], part: Int) -> Unconvertible {
+  for word in plan.first_block(part) * block_words..plan.first_block(part + 1) * block_words {
+    if (plan.live[word / block_words] >> (word % block_words)) & 1 == 0 { continue }
+    if misfit_in(memory.bytes, recipes, u32(word)) is some(misfit) {
+      return unconvertible(memory, plan.migration, u32(word), :does_not_fit(misfit))
+    }
+  }
+
+  panic("a part is only refused for a value that doesn't fit")
+}
+
+fn misfit_in(bytes: [u8], recipes: [Recipe?], object: Address) -> Misfit? {
+  header = header_at(bytes, object)
+  recipe = recipes[header.type_id] else panic("a plan has no live object of a removed type")
+  if recipe.row.conversions.is_empty() { return none }
+
+  for row in 0..header.rows {
+    for step in recipe.row.conversions {
+      at = start_of(object) + row * recipe.old_row_size + step.from
+      bits = load_bits(bytes, at, step.field.kind.size)
+      if step.apply(bits) is none {
+        value = step.value_of(bits)
+        return Misfit { field: step.field.name, row: u32(row), value, kind: step.kind }
       }
-      :cast(cast) => move.apply(bytes, rows, edit space, bits => cast.apply(bits))
-      :widen_float =>
-        move.apply(bytes, rows, edit space, bits => F64(F32.from_bits(u32(bits))).bits())
-      :convert(from, to) =>
-        move.apply(bytes, rows, edit space, bits => to.encode(number_in(bits, from)))
     }
   }
-}
 
-inline fn Move.apply(self, bytes: [u8], rows: [Row], edit space: [u8], change: fn(u64) -> u64?)
-    fails Refused {
-  from = @from
-  to = @to
-  for row in rows {
-    bits = change(load_bits(bytes, row.from + from.offset, from.size))
-      else fail Refused { row, move: self }
-
-    store_bits(edit space, row.to + to.offset, to.size, bits)
-  }
-}
-
-fn number_in(bits: u64, kind: Kind) -> Number {
-  kind.decode(bits) else panic("no rule converts a reference")
-}
-
-fn explain(memory: Memory, plan: Plan, refused: Refused) -> Unconvertible {
-  Refused { row, move } = refused
-  mapping = plan.migration.mappings[header_at(memory.bytes, row.object).type_id]
-    else panic("a plan has no live object of a removed type")
-
-  shape = memory.shape_at(row.object)
-  old_slot = slot_at(shape, move.from)
-  misfit = Misfit {
-    field: old_slot.name,
-    row: u32((row.from - first_row_of(row.object)) / shape.row_size),
-    value: number_in(
-      load_bits(memory.bytes, row.from + move.from.offset, move.from.size),
-      old_slot.kind,
-    ),
-    kind: slot_at(plan.migration.schema.shapes[mapping.type_id], move.to).kind,
-  }
-
-  unconvertible(memory, plan.migration, row.object, :does_not_fit(misfit))
-}
-
-fn slot_at(shape: Shape, span: Span) -> read Slot {
-  from shape
-
-  shape.slots.first_where(slot => slot.offset == span.offset) else panic("a move starts at a field")
+  none
 }

@@ -3,18 +3,24 @@ import ./plain
 import ./rules { Migration }
 import ./samples { sample }
 
-fn upgraded(memory: Memory, migration: Migration) -> List<u8> {
-  copy_live(memory, Plan(memory, migration, Grain { part_blocks: 2 })).0
+fn upgraded(memory: Memory, migration: Migration) -> (List<u8>, BitSet) {
+  copy_live(memory, Plan(memory, migration, Grain { part_blocks: 2 }))
+}
+
+fn refusal(memory: Memory, migration: Migration) -> Text {
+  _ = upgraded(memory, migration) catch Unconvertible(problem) { return "{problem}" }
+  "upgraded"
 }
 
 fn expect_as_plain(seed: Int) {
   (memory, migration) = sample(seed)
-  (bytes, _) = plain.upgraded(memory, migration) catch Unconvertible(_) {
-    expect upgraded(memory, migration) fails Unconvertible { .. }
+  (bytes, moves) = plain.upgraded(memory, migration) catch Unconvertible(problem) {
+    expect refusal(memory, migration) == "{problem}"
     return
   }
 
-  expect upgraded(memory, migration) == bytes
+  (space, starts) = upgraded(memory, migration)
+  expect space == bytes and starts.list() == moves.values().map(address => Int(address))
 }
 
 test "the copy is the plain one, byte for byte" (seed: Int) { expect_as_plain(seed) }

@@ -35,6 +35,11 @@ Number is Shown {
 
 internal fn Kind.is_integer(self) -> Bool { @family is :unsigned | :signed }
 
+// Whether every value keeps its bits in the wider kind, with zeros above them.
+internal fn Kind.only_gains_zeros(self, wider: Kind) -> Bool {
+  @family is :unsigned and wider.is_integer() and wider.size > @size
+}
+
 // The bits that a field of this kind has.
 internal fn Kind.mask(self) -> u64 { u64.max_value() >> (64 - 8 * @size) }
 

@@ -45,6 +45,8 @@ pub data Plan {
   cost: Cost,
 }
 
+pub fn Plan.first_block(self, part: Int) -> Int { min(part * @part_blocks, @live.size) }
+
 // What each row of an old type will take.
 type Footprint { row_size: Size, fields: Size }
 
