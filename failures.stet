@@ -2,7 +2,7 @@
 import ./memory { Address, Memory }
 import ./numbers { Kind, Number }
 import ./rules { Migration }
-import ./tracing { ObjectPath, path_to }
+import ./paths { ObjectPath, path_to }
 
 // A value that its field's new kind can't hold. The field has its old name.
 pub data Misfit { field: Text, row: u32, value: Number, kind: Kind }

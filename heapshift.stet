@@ -9,9 +9,9 @@ import ./layouts { Schema }
 import ./memory { Address, Header, Memory, first_row_of, header_at, load_bits, null }
 import ./memory { start_of, store_bits }
 import ./numbers
+import ./paths
 import ./planning { Plan }
 import ./rules { Migration }
-import ./tracing
 
 pub type Kind = numbers.Kind
 pub type Width = numbers.Width
@@ -28,8 +28,8 @@ pub type TooLarge = planning.TooLarge
 pub type Unconvertible = failures.Unconvertible
 pub type Reason = failures.Reason
 pub type Misfit = failures.Misfit
-pub type ObjectPath = tracing.ObjectPath
-pub type Step = tracing.Step
+pub type ObjectPath = paths.ObjectPath
+pub type Step = paths.Step
 
 // Refers to an object until the next upgrade moves it. After that it's refused, so find the object
 // again from a root. Use it only with the heap that it came from.

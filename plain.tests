@@ -5,7 +5,7 @@ import ./layouts { Shape, Slot }
 import ./memory { Address, Header, Memory, first_row_of, header_at, load_bits, null }
 import ./memory { object_words, start_of, store_bits }
 import ./rules { Mapping, Migration }
-import ./tracing { ObjectPath, Step }
+import ./paths { ObjectPath, Step }
 
 // How a breadth-first search first reached an object.
 type Arrival = root(Text) | from(Address, Step)

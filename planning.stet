@@ -63,8 +63,7 @@ type Tally {
 type Removed { address: Address }
 
 pub fn Plan.new(memory: Memory, take migration: Migration, grain: Grain = Grain {}) -> Plan {
-  var live = copy find_live(memory, migration).key()
-  live.grow_to(memory.blocks(), 0)
+  live = find_live(memory, migration, grain)
   footprints = footprints_of(migration)
   size = grain.part_blocks
   var blocks = empty_blocks(live.size), tallies = List.filled(live.size.ceil_div(size), Tally {})

@@ -1,5 +1,7 @@
+import bitset { BitSet }
 import ./layouts { Field, Layout, Schema }
-import ./memory { Header }
+import ./memory { Header, first_row_of }
+import ./paths { path_to }
 import ./plain
 import ./samples { sample }
 
@@ -31,6 +33,11 @@ fn drop_spare() -> Migration {
   Migration(Schema(old_types), Schema(new_types), [:drop("Node", "spare")])
 }
 
+fn live_list(memory: Memory, migration: Migration) -> List<Size> {
+  grain = Grain { stripe_shift: 6, worth_sharing: each(1, 8, 1000) }
+  BitSet.of_words(find_live(memory, migration, grain)).list()
+}
+
 fn path_to_last(memory: Memory, migration: Migration) -> Text {
   "{path_to(memory, migration, u32(memory.starts.last() else panic("there's a root")))}"
 }
@@ -38,8 +45,8 @@ fn path_to_last(memory: Memory, migration: Migration) -> Text {
 test "a dropped field keeps nothing alive" {
   memory = graph([[2, 3], [1, 0], [4, 2], [0, 0], [1, 5]])
   addresses = memory.starts.list()
-  expect find_live(memory, keep_all()).list() == addresses[..4]
-  expect find_live(memory, drop_spare()).list() == addresses[..2]
+  expect live_list(memory, keep_all()) == addresses[..4]
+  expect live_list(memory, drop_spare()) == addresses[..2]
 }
 
 test "a path is a shortest one through fields that are kept" {
@@ -60,7 +67,7 @@ test "a long chain's path is short to read" {
 fn expect_as_plain(seed: Int) {
   (memory, migration) = sample(seed)
   live = plain.live_objects(memory, migration)
-  expect find_live(memory, migration).list() == live.map(address => Int(address))
+  expect live_list(memory, migration) == live.map(address => Int(address))
   for goal in [live[0], live[live.size / 2], live[live.size - 1]] {
     expect path_to(memory, migration, goal) == plain.path_to(memory, migration, goal)
   }
