@@ -81,6 +81,25 @@ pub inline fn object_words(row_size: Size, rows: u32) -> Int {
   1 + (row_size * rows + word_size - 1) / word_size
 }
 
+// An address's bit, in the word that covers its block.
+pub inline fn bit_of(address: Address) -> u64 { u64(1) << (address % block_words) }
+
+// Sets that bit, and returns true if it was clear.
+pub inline fn set_bit(edit word: u64, address: Address) -> Bool {
+  was_clear = word & bit_of(address) == 0
+  word |= bit_of(address)
+  was_clear
+}
+
+// Calls visit with the position of each bit that's set, from the lowest.
+pub inline fn each_bit<E>(bits: u64, visit: fn(Int) fails E) fails E {
+  var left = bits
+  while left != 0 {
+    visit(left.trailing_zeros())
+    left &= left - 1
+  }
+}
+
 // For a pass over the live objects in order, starts to load a block that it will soon reach.
 pub inline fn prefetch_block(bytes: [u8], live: [u64], current: Int) {
   block = current + 8

@@ -1,26 +1,35 @@
 // The references that an update keeps. Those in dropped fields are never followed.
 import ./layouts { Slot }
-import ./memory { Address, Memory, first_row_of, header_at, null, start_of, word_size }
+import ./memory { Address, Memory, each_bit, first_row_of, header_at, null, start_of, word_size }
 import ./rules { Migration }
 
 // A record with up to this many references is read with no branch that depends on its type.
-pub const quick_links = 4
+const quick_links = 4
 
-// The references of an old type that are in its new layout too. `quick` has the first few offsets
-// from the object's start, and then zeros.
-pub type Outline { row_size: Size, kept: List<Slot>, quick: [Size; quick_links] }
+// The references of an old type that are in its new layout too. If there are few enough, `offsets`
+// has their distances from a record's start, and `masks` has ones for each that's in use.
+pub type Outline {
+  row_size: Size,
+  kept: List<Slot> = [],
+  offsets: [Size; quick_links] = [0; quick_links],
+  masks: [u32; quick_links] = [0; quick_links],
+}
 
 pub fn outlines_of(memory: Memory, migration: Migration) -> List<Outline> {
   List.filled_by(memory.schema.shapes.size, id => {
-    var kept = List<Slot>(), quick: [Size; quick_links] = [0; quick_links]
-    if migration.mappings[id] is some(mapping) {
-      for source in mapping.sources {
-        if source is :field(slot) and slot.kind is :ref { kept.push(slot) }
-      }
+    var outline = Outline { row_size: memory.schema.shapes[id].row_size }
+    mapping = migration.mappings[id] else return outline
+    for source in mapping.sources {
+      if source is :field(slot) and slot.kind is :ref { outline.kept.push(slot) }
     }
 
-    for i, slot in kept.first_items(quick_links) { quick[i] = word_size + slot.offset }
-    Outline { row_size: memory.schema.shapes[id].row_size, kept, quick }
+    if outline.kept.size > quick_links { return outline }
+    for i in 0..outline.kept.size {
+      outline.offsets[i] = word_size + outline.kept[i].offset
+      outline.masks[i] = u32.max_value()
+    }
+
+    outline
   })
 }
 
@@ -46,42 +55,45 @@ pub inline fn each_target(
   }
 }
 
-// Writes the kept references of some objects, in order, from `targets[count]` on, and returns the
-// new count. Nulls may be among them. `targets` grows if it has to.
+// Replaces `targets` with the kept references of some objects, in no fixed order and mixed with
+// nulls. It starts to load the `upcoming` objects as it goes.
 pub inline fn gather(
   bytes: [u8],
   outlines: [Outline],
   objects: [Address],
+  upcoming: [Address],
   edit targets: List<Address>,
-) -> Size {
-  var count: Size = 0
-  for address in objects {
+) {
+  require objects.size <= 64
+
+  targets.truncate(objects.size * quick_links)
+  targets.grow_to(objects.size * quick_links, null)
+  edit slots = targets[..]
+  var slow: u64 = 0
+  for i, address in objects {
+    if i < upcoming.size { prefetch_object(bytes, upcoming[i]) }
     header = header_at(bytes, address)
     outline = outlines[header.type_id]
-    if (header.rows == 1)
-        & (outline.kept.size <= quick_links)
-        & (count + quick_links <= targets.size) {
-      edit room = targets[count..count + quick_links]
+    var found = [null; quick_links]
+    if header.rows == 1 {
       for k in 0..quick_links {
-        room[k] = bytes.load_le32(start_of(address) + outline.quick[k])
+        found[k] = bytes.load_le32(start_of(address) + outline.offsets[k])
       }
-
-      count += outline.kept.size
-      continue
     }
 
-    targets.grow_to(count + outline.kept.size * header.rows + quick_links, null)
-    each_target(bytes, outlines, address, (_, _, target) => {
-      targets[count] = target
-      count += 1
-    })
+    edit room = slots.chunk(i, quick_links)
+    for k in 0..quick_links { room[k] = found[k] & outline.masks[k] }
+    slow |= u64((header.rows != 1) | (outline.kept.size > quick_links)) << i
   }
 
-  count
+  for i in objects.size..upcoming.size { prefetch_object(bytes, upcoming[i]) }
+  each_bit(slow, i => {
+    each_target(bytes, outlines, objects[i], (_, _, target) => targets.push(target))
+  })
 }
 
-// Starts to load an object, as far as most objects' references go.
+// Starts to load an object's first 64 bytes, which are usually in two cache lines.
 pub inline fn prefetch_object(bytes: [u8], address: Address) {
   bytes.prefetch(start_of(address))
-  bytes.prefetch(start_of(address) + 32)
+  bytes.prefetch(start_of(address) + 63)
 }

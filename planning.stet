@@ -4,7 +4,7 @@ import parallel
 import ./failures { unconvertible }
 import ./forwarding { Block, Forwarding, empty_blocks }
 import ./memory { Address, Grain, Memory, block_words, header_at, max_words, object_words }
-import ./memory { prefetch_block, word_size }
+import ./memory { each_bit, prefetch_block, word_size }
 import ./rules { Migration }
 import ./tracing { find_live }
 
@@ -156,12 +156,11 @@ fn list_addresses(
   base: Size,
   edit listed: List<Address>,
 ) {
-  var left = live, next = base
-  while left != 0 {
-    header = header_at(bytes, u32(block * block_words + left.trailing_zeros()))
+  var next = base
+  each_bit(live, position => {
+    header = header_at(bytes, u32(block * block_words + position))
     footprint = footprints[header.type_id] else panic("the block was just measured")
     listed.push(u32(next))
     next += object_words(footprint.row_size, header.rows)
-    left &= left - 1
-  }
+  })
 }

@@ -5,77 +5,55 @@
 // as long as they stay in its own stripes, and mails the rest to their markers for the next round.
 // While there's too little to share out, as along one long list, one core does it all.
 import parallel
-import ./memory { Address, Grain, Memory, block_words, null }
+import ./memory { Address, Grain, Memory, bit_of, block_words, each_bit, null, set_bit }
 import ./outlines { Outline, each_target, gather, outlines_of, prefetch_object }
 import ./rules { Migration }
 
 const markers = 16
 
 // A marker fetches this many objects while it reads the ones before them.
-const batch_size = 32
-
-type Shift = Int where 6 <= it <= 24
+const batch_size = 48
 
 // A stripe has `1 << shift` words. The marks have a bit for each word, with all of a marker's
 // stripes side by side, so that each marker's share is one slice.
-type Stripes { shift: Shift, share: u32 }
+type Stripes { shift: Int where 6 <= it <= 24, share: u32 }
 
-inline fn Stripes.owner(self, address: Address) -> Int { (address >> @shift) % markers }
+inline fn Stripes.blocks(self) -> u32 { u32(1) << (@shift - 6) }
 
-// Where an address's mark is, in its marker's share.
-inline fn Stripes.index_in_share(self, address: Address) -> Int {
-  stripe = Int(address >> @shift)
-  (((stripe / markers) << @shift) + (address & ((1 << @shift) - 1))) / block_words
+inline fn Stripes.owner(self, address: Address) -> u32 { (address >> @shift) % markers }
+
+// Which word of its marker's share has an address's mark.
+inline fn Stripes.index_in_share(self, address: Address) -> u32 {
+  block = address / block_words
+  within = @blocks() - 1
+  ((block / markers) & ~within) | (block & within)
 }
 
 inline fn Stripes.index(self, address: Address) -> Int {
-  @owner(address) * @share + @index_in_share(address)
+  Int(@owner(address)) * @share + @index_in_share(address)
 }
 
-inline fn bit_of(address: Address) -> u64 { u64(1) << (address % block_words) }
-
-// A list of addresses for each marker, and a last one for nulls.
+// What one marker has sent to each of the others: objects that are live, and may be marked already.
 type Mail = List<List<Address>>
-
-type Marker {
-  stack: List<Address> = [],  // Objects that are marked, but whose references haven't been read.
-  outbox: Mail = [],
-  targets: List<Address> = [],
-}
 
 // Returns a bit for each word of the heap, which is set if a live object starts there.
 pub fn find_live(memory: Memory, migration: Migration, grain: Grain = Grain {}) -> List<u64> {
   outlines = outlines_of(memory, migration)
-  shift = grain.stripe_shift
-  stripe_blocks = (1 << shift) / block_words
+  stripe_blocks = (1 << grain.stripe_shift) / block_words
+  if memory.blocks() <= stripe_blocks {
+    // A single stripe's marks are already in the heap's order.
+    var live = List.filled(memory.blocks(), u64(0))
+    stripes = Stripes { shift: grain.stripe_shift, share: u32(live.size) }
+    _ = trace_alone(memory.bytes, outlines, stripes, memory.roots.values(), none, edit live)
+    return live
+  }
+
   share = memory.blocks().ceil_div(markers * stripe_blocks) * stripe_blocks
-  stripes = Stripes { shift, share: u32(share) }
-  var marks = List.filled(markers * share, u64(0)), waiting = memory.roots.values()
-  var team = List.filled(markers, Marker { outbox: List.filled(markers + 1, []) })
-  var mail = team.map(marker => marker.outbox)
-  while not waiting.is_empty() {
-    trace_alone(memory.bytes, outlines, stripes, grain.worth_sharing, edit marks, edit waiting)
-    for address in waiting { team[stripes.owner(address)].stack.push(address) }
-    var count = waiting.size
-    waiting.clear()
-    while count > 0 {
-      parallel.each_index(markers, k => {
-        team[k].run(memory.bytes, outlines, stripes, k, mail, edit marks.chunk(k, share))
-      })
-
-      for k, edit marker in team { swap(edit marker.outbox, edit mail[k]) }
-      count = mail.sum(boxes => boxes.sum(box => box.size))
-      if count < grain.worth_sharing / 2 {
-        for edit boxes in mail {
-          for edit box in boxes {
-            waiting.extend(box)
-            box.clear()
-          }
-        }
-
-        break
-      }
-    }
+  stripes = Stripes { shift: grain.stripe_shift, share: u32(share) }
+  var marks = List.filled(markers * share, u64(0)), reached = memory.roots.values()
+  while not reached.is_empty() {
+    reached = trace_alone(memory.bytes, outlines, stripes, reached, grain.worth_sharing, edit marks)
+    reached = trace_together(memory.bytes, outlines, stripes, reached, grain, edit marks)
   }
 
   var live = List.filled(memory.blocks(), u64(0))
@@ -87,82 +65,133 @@ pub fn find_live(memory: Memory, migration: Migration, grain: Grain = Grain {}) 
   live
 }
 
-// Marks the waiting objects and those that they lead to, until there are none left to read or
-// `limit` of them. Those are left in `waiting`.
+// Marks the objects that were reached, and those that they lead to. If it finds `limit` or more
+// that are still to be read, it returns them unmarked.
 simd fn trace_alone(
   bytes: [u8],
   outlines: [Outline],
   stripes: Stripes,
-  limit: Size,
+  take reached: List<Address>,
+  limit: Size?,
   edit marks: [u64],
-  edit waiting: List<Address>,
-) {
-  waiting.retain(address => add(edit marks[stripes.index(address)], address))
-  var found = List<Address>()
-  while 0 < waiting.size < limit {
-    for address in waiting {
+) -> List<Address> {
+  var unread = reached, found = List<Address>()
+  unread.retain(address => set_bit(edit marks[stripes.index(address)], address))
+  while 0 < unread.size < (limit else Int.max_value()) {
+    for address in unread {
       each_target(bytes, outlines, address, (_, _, target) => {
-        if add(edit marks[stripes.index(target)], target) {
+        if set_bit(edit marks[stripes.index(target)], target) {
           prefetch_object(bytes, target)
           found.push(target)
         }
       })
     }
 
-    swap(edit waiting, edit found)
+    swap(edit unread, edit found)
     found.clear()
   }
+
+  for address in unread { marks[stripes.index(address)] &= ~bit_of(address) }
+  unread
 }
 
-// Sets an address's bit, and returns true if it was clear.
-inline fn add(edit word: u64, address: Address) -> Bool {
-  is_new = word & bit_of(address) == 0
-  word |= bit_of(address)
-  is_new
-}
-
-// One marker's part in a round.
-simd fn Marker.run(
-  edit self,
+// Runs rounds for as long as there's enough mail, and returns what's left of it.
+fn trace_together(
   bytes: [u8],
   outlines: [Outline],
   stripes: Stripes,
-  number: Int,
+  reached: [Address],
+  grain: Grain,
+  edit marks: [u64],
+) -> List<Address> {
+  var mail = List.filled(markers, Mail.filled(markers, [])), sent = copy mail
+  for address in reached { mail[0][stripes.owner(address)].push(address) }
+  share = Int(stripes.share)
+  while 2 * mail.sum(boxes => boxes.sum(box => box.size)) >= grain.worth_sharing {
+    parallel.each_index(markers, k => {
+      run_marker(bytes, outlines, stripes, u32(k), mail, edit marks.chunk(k, share), edit sent[k])
+    })
+
+    swap(edit mail, edit sent)
+  }
+
+  mail.flat_map(boxes => boxes.flatten())
+}
+
+// One marker's part in a round. It reads its mail a little at a time, so that the objects near one
+// that it was sent are read while they're still in the cache.
+simd fn run_marker(
+  bytes: [u8],
+  outlines: [Outline],
+  stripes: Stripes,
+  number: u32,
   mail: [Mail],
   edit marks: [u64],
+  edit outbox: Mail,
 ) {
-  for edit box in @outbox { box.clear() }
-  for boxes in mail { mark(boxes[number], stripes, edit marks, edit @stack) }
+  for edit box in outbox { box.clear() }
+  var unread = List<Address>(), targets = List<Address>(), sender = 0, opened: Size = 0
+  var batch = [null; batch_size], size: Size = 0
+  loop {
+    while unread.size < batch_size and sender < mail.size {
+      inbox = mail[sender][number][opened..]
+      group = inbox.first_items(32)
+      for soon in inbox[group.size..].first_items(32) {
+        marks.prefetch(stripes.index_in_share(soon))
+      }
 
-  var batch = [null; batch_size], size = 0
-  while size > 0 or not @stack.is_empty() {
-    count = gather(bytes, outlines, batch[..size], edit @targets)
-    size = min(@stack.size, batch_size)
-    for i, address in @stack.last_items(size) {
-      batch[i] = address
-      prefetch_object(bytes, address)
+      mark(group, (u64(1) << group.size) - 1, stripes, edit marks, edit unread)
+      (sender, opened) = if inbox.size > 32 { (sender, opened + 32) } else { (sender + 1, 0) }
     }
 
-    @stack.truncate(@stack.size - size)
-    for target in @targets[..count] {
-      @outbox[stripes.owner(target) + Int(target == null) * markers].push(target)
-    }
+    if size == 0 and unread.is_empty() { return }
 
-    mark(@outbox[number], stripes, edit marks, edit @stack)
-    @outbox[number].clear()
-    @outbox[markers].clear()
+    next = unread.last_items(batch_size)
+    gather(bytes, outlines, batch[..size], next, edit targets)
+    size = next.size
+    batch[..size].copy_from(next)
+    unread.truncate(unread.size - size)
+
+    targets.grow_to(targets.size.round_up(64), null)
+    for at in 0..targets.size by 64 {
+      group = targets[at..at + 64]
+      linked = which(group, target => target != null)
+      mine = which(group, target => stripes.owner(target) == number)
+      mark(group, linked & mine, stripes, edit marks, edit unread)
+      each_bit(linked & ~mine, k => outbox[stripes.owner(group[k])].push(group[k]))
+    }
   }
 }
 
-// Marks some of a marker's own objects, and stacks the ones that are new.
-inline fn mark(targets: [Address], stripes: Stripes, edit marks: [u64], edit stack: List<Address>) {
-  var count = stack.size
-  stack.grow_by(targets.size, null)
-  edit room = stack[..]
-  for target in targets {
-    room[count] = target
-    count += Int(add(edit marks[stripes.index_in_share(target)], target))
+// Returns a bit for each of 64 addresses, which is set if it passes the test.
+inline fn which(group: [Address], test: fn(Address) -> Bool) -> u64 {
+  require group.size == 64
+
+  var low: u32 = 0, high: u32 = 0
+  for k in 0..32 {
+    low |= if test(group[k]) { u32(1) << k } else { 0 }
   }
 
-  stack.truncate(count)
+  for k in 0..32 {
+    high |= if test(group[32 + k]) { u32(1) << k } else { 0 }
+  }
+
+  u64(low) | (u64(high) << 32)
+}
+
+// Marks the chosen addresses, and adds the new ones to `unread`. Whether one is new can't be
+// predicted, so that's kept as a bit and not branched on.
+inline fn mark(
+  group: [Address],
+  chosen: u64,
+  stripes: Stripes,
+  edit marks: [u64],
+  edit unread: List<Address>,
+) {
+  var fresh: u64 = 0
+  each_bit(chosen, k => {
+    fresh |= u64(set_bit(edit marks[stripes.index_in_share(group[k])], group[k])) << k
+  })
+
+  each_bit(fresh, k => unread.push(group[k]))
 }
