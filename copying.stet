@@ -29,16 +29,21 @@ type Refused {}
 pub fn copy_live(memory: Memory, plan: Plan) -> (List<u8>, BitSet) fails Unconvertible {
   recipes = recipes_for(memory.schema.shapes, plan.migration)
   var space = List.filled(plan.cost.new_heap_bytes, u8(0))
-  starts_by_part = parallel.map_parts(edit space, plan.part_bounds, (part, edit to) => {
-    copy_part(memory.bytes, plan, recipes, part, edit to) catch _ { fail PartRefused { part } }
-  }) catch refused {
-    fail first_misfit(memory, plan, recipes, refused.part)
-  }
-
   var starts = List.filled((space.size / word_size).ceil_div(block_words), u64(0))
-  for part, bits in starts_by_part {
-    first = plan.part_bounds[part] / word_size / block_words
-    for i, edit word in starts[first..first + bits.size] { word |= bits[i] }
+  for first in 0..plan.part_bounds.size - 1 by plan.grain.parts_at_once {
+    bounds = plan.part_bounds[first..].first_items(plan.grain.parts_at_once + 1)
+    starts_by_part = parallel.map_parts(edit space, bounds, (k, edit to) => {
+      part = first + k
+      copy_part(memory.bytes, plan, recipes, part, edit to) catch _ { fail PartRefused { part } }
+    }) catch refused {
+      space = []  // The search for a path needs memory of its own.
+      fail first_misfit(memory, plan, recipes, refused.part)
+    }
+
+    for k, bits in starts_by_part {
+      block = bounds[k] / word_size / block_words
+      for i, edit word in starts[block..block + bits.size] { word |= bits[i] }
+    }
   }
 
   (space, BitSet.of_words(starts))

@@ -4,7 +4,7 @@ import ./rules { Migration }
 import ./samples { sample }
 
 fn upgraded(memory: Memory, migration: Migration) -> (List<u8>, BitSet) {
-  copy_live(memory, Plan(memory, migration, Grain { part_blocks: 2 }))
+  copy_live(memory, Plan(memory, migration, Grain { part_blocks: 2, parts_at_once: 3 }))
 }
 
 fn refusal(memory: Memory, migration: Migration) -> Text {

@@ -25,6 +25,7 @@ pub type Address = u32
 // How work is divided among cores. It changes no answer, and only tests set it.
 pub data Grain {
   part_blocks: Size = 1024,   // A core takes this much of the heap at a time.
+  parts_at_once: Size = 256,  // A refusal can't stop the other cores, so they're given this many.
   stripe_shift: Int = 16,     // The heap is marked in stripes of `1 << stripe_shift` words.
   worth_sharing: Size = 256,  // Fewer objects than this are read on one core.
 }

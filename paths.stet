@@ -1,11 +1,15 @@
 // Finds the way from a root to a live object, for the report of a refusal.
-import bitset { BitSet }
-import ./memory { Address, Memory, header_at, start_of }
-import ./outlines { Outline, each_target, outlines_of }
+import ./memory { Address, Grain, Memory, bit_of, block_words, each_bit, header_at, set_bit }
+import ./outlines { Outline, each_target, outlines_of, prefetch_object }
 import ./rules { Migration }
 
-// How many places ahead in the queue an object is fetched, so that cache misses overlap.
-const lookahead = 16
+// How many places ahead in a list something is fetched, so that cache misses overlap.
+const lookahead = 48
+
+// The queue is read in waves of at most this many objects, which are shared among this many
+// readers.
+const wave_size = 1 << 15
+const readers = 16
 
 // A field in one row of an object that has `rows` rows.
 pub data Step { field: Text, row: u32, rows: u32 }
@@ -37,23 +41,16 @@ type Visit { address: Address, parent: u32 }
 
 // Returns a shortest path to a live object. This is a second search, so that an upgrade that
 // succeeds doesn't pay to remember how it reached each object.
-pub fn path_to(memory: Memory, migration: Migration, goal: Address) -> ObjectPath {
+pub fn path_to(
+  memory: Memory,
+  migration: Migration,
+  goal: Address,
+  grain: Grain = Grain {},
+) -> ObjectPath {
   outlines = outlines_of(memory, migration)
-  var seen = BitSet(), queue = List<Visit>(), next = 0
-  for _, address in memory.roots {
-    if seen.add(address) { queue.push(Visit { address, parent: u32(queue.size) }) }
-  }
-
-  while queue[next].address != goal {
-    if queue.get(next + lookahead) is some(soon) { memory.bytes.prefetch(start_of(soon.address)) }
-    each_target(memory.bytes, outlines, queue[next].address, (_, _, target) => {
-      if seen.add(target) { queue.push(Visit { address: target, parent: u32(next) }) }
-    })
-
-    next += 1
-  }
-
-  var steps = List<Step>(), at = next
+  queue = search(memory, outlines, goal, grain)
+  var steps = List<Step>()
+  var at = queue.find_last_where(visit => visit.address == goal) else panic("it was seen")
   while queue[at].parent != at {
     parent = queue[at].parent
     steps.push(step_between(memory.bytes, outlines, queue[parent].address, queue[at].address))
@@ -66,6 +63,82 @@ pub fn path_to(memory: Memory, migration: Migration, goal: Address) -> ObjectPat
   }
 
   panic("an object with no parent is a root's")
+}
+
+// Searches breadth first until it has seen the goal, and returns its queue. All cores read a wave's
+// objects, but one adds what they found, in order, so the queue is that of a plain search. Having
+// the readers skip what's been seen is slower, since `seen` then moves from core to core.
+simd fn search(memory: Memory, outlines: [Outline], goal: Address, grain: Grain) -> List<Visit> {
+  bytes = memory.bytes[..]
+  var seen = List.filled(memory.blocks(), u64(0)), queue = List<Visit>(), next: Size = 0
+  var found = List.filled(readers, List<Visit>())
+  queue.reserve_exact(memory.objects)
+  for _, address in memory.roots {
+    if set_bit(edit seen[address / block_words], address) {
+      queue.push(Visit { address, parent: u32(queue.size) })
+    }
+  }
+
+  while seen[goal / block_words] & bit_of(goal) == 0 {
+    if queue.size - next < grain.worth_sharing {
+      each_target(bytes, outlines, queue[next].address, (_, _, address) => {
+        if set_bit(edit seen[address / block_words], address) {
+          prefetch_object(bytes, address)
+          queue.push(Visit { address, parent: u32(next) })
+        }
+      })
+
+      next += 1
+      continue
+    }
+
+    wave = queue[next..].first_items(wave_size)
+    found.parallel_each((k, edit visits) => {
+      (start, end) = (wave.size * k / readers, wave.size * (k + 1) / readers)
+      read_targets(bytes, outlines, wave[start..end], next + start, edit visits)
+    })
+
+    next += wave.size
+    for visits in found { add_unseen(visits, edit seen, edit queue) }
+  }
+
+  queue
+}
+
+// Replaces `found` with the objects that these parents lead to.
+// `first` is the first parent's position in the queue.
+simd fn read_targets(
+  bytes: [u8],
+  outlines: [Outline],
+  parents: [Visit],
+  first: Size,
+  edit found: List<Visit>,
+) {
+  var visits = found.take()
+  visits.clear()
+  for soon in parents.first_items(lookahead) { prefetch_object(bytes, soon.address) }
+  for i, parent in parents {
+    if parents.get(i + lookahead) is some(soon) { prefetch_object(bytes, soon.address) }
+    each_target(bytes, outlines, parent.address, (_, _, address) => {
+      visits.push(Visit { address, parent: u32(first + i) })
+    })
+  }
+
+  found = visits
+}
+
+// Whether an object is new can't be predicted, so that's kept as a bit and not branched on.
+simd fn add_unseen(visits: [Visit], edit seen: [u64], edit queue: List<Visit>) {
+  for first in 0..visits.size by 64 {
+    rest = visits[first..]
+    var fresh: u64 = 0
+    for k, visit in rest.first_items(64) {
+      if rest.get(k + lookahead) is some(soon) { seen.prefetch(soon.address / block_words) }
+      fresh |= u64(set_bit(edit seen[visit.address / block_words], visit.address)) << k
+    }
+
+    each_bit(fresh, k => queue.push(rest[k]))
+  }
 }
 
 fn step_between(bytes: [u8], outlines: [Outline], parent: Address, child: Address) -> Step {

@@ -40,12 +40,12 @@ pub data Plan {
   migration: Migration,
   live: List<u64>,  // For each block, a bit for each word that starts a live object.
   forwarding: Forwarding,
-  part_blocks: Size,
+  grain: Grain,
   part_bounds: List<Int>,  // Where each part starts in the new heap's bytes, and the last one ends.
   cost: Cost,
 }
 
-pub fn Plan.first_block(self, part: Int) -> Int { min(part * @part_blocks, @live.size) }
+pub fn Plan.first_block(self, part: Int) -> Int { min(part * @grain.part_blocks, @live.size) }
 
 // What each row of an old type will take.
 type Footprint { row_size: Size, fields: Size }
@@ -98,7 +98,7 @@ pub fn Plan.new(memory: Memory, take migration: Migration, grain: Grain = Grain 
     fields: tallies.sum(tally => tally.fields),
   }
 
-  Plan { migration, live, forwarding, part_blocks: size, part_bounds, cost }
+  Plan { migration, live, forwarding, grain, part_bounds, cost }
 }
 
 fn footprints_of(migration: Migration) -> List<Footprint?> {

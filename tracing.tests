@@ -69,7 +69,10 @@ fn expect_as_plain(seed: Int) {
   live = plain.live_objects(memory, migration)
   expect live_list(memory, migration) == live.map(address => Int(address))
   for goal in [live[0], live[live.size / 2], live[live.size - 1]] {
-    expect path_to(memory, migration, goal) == plain.path_to(memory, migration, goal)
+    path = plain.path_to(memory, migration, goal)
+    for worth_sharing in [1, 8, 1000] {
+      expect path_to(memory, migration, goal, Grain { worth_sharing }) == path
+    }
   }
 }
 
