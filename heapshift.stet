@@ -110,8 +110,15 @@ pub fn Heap.upgrade(edit self) fails NotMeasured | Unconvertible {
   Plan { migration, forwarding, cost, .. } = @plan.take() else panic("it was just used")
   var roots = copy @memory.roots
   for _, edit address in roots { address = forwarding.new_address(address) }
-  objects = cost.live_objects
-  @memory = Memory { schema: take migration.schema, bytes, roots, starts, objects }
+  @memory = Memory {
+    schema: take migration.schema,
+    bytes,
+    roots,
+    starts,
+    objects: cost.live_objects,
+    is_all_live: true,
+  }
+
   @generation += 1
 }
 
@@ -128,7 +135,7 @@ pub fn Heap.object_count(self) -> Int { @memory.objects }
 pub fn Heap.allocate(edit self, type_name: Str, rows: u32 = 1) -> Ref fails BadAccess {
   type_id = @memory.schema.id_of(type_name) else fail BadAccess.unknown_type(type_name)
   address = @memory.allocate(Header { type_id, rows }) else fail BadAccess.heap_full
-  @plan = none
+  @note_new_shape()
   @ref_to(address)
 }
 
@@ -167,7 +174,7 @@ pub fn Heap.link(edit self, object: Ref, field: Str, target: Ref?, row: Int = 0)
   at = @locate_reference(object, field, row)
   address = if target is some(other) { @address_of(other) } else { null }
   @memory.bytes.store_le32(at, address)
-  @plan = none
+  @note_new_shape()
 }
 
 pub fn Heap.root(self, name: Str) -> Ref? { @ref_to(try @memory.roots.get(name)) }
@@ -178,11 +185,11 @@ pub fn Heap.root_names(self) -> List<Text> { @memory.roots.keys() }
 pub fn Heap.set_root(edit self, name: Str, object: Ref) fails BadAccess {
   address = @address_of(object)
   @memory.roots[name] = address
-  @plan = none
+  @note_new_shape()
 }
 
 pub fn Heap.remove_root(edit self, name: Str) {
-  if @memory.roots.swap_remove(name) is not none { @plan = none }
+  if @memory.roots.swap_remove(name) is not none { @note_new_shape() }
 }
 
 // Returns the object that a path leads to, or none if it meets a missing root or a null.
@@ -190,6 +197,12 @@ pub fn Heap.object_at(self, path: ObjectPath) -> Ref? fails BadAccess {
   var object = try @root(path.root)
   for step in path.steps { object = try @follow(object, step.field, step.row) }
   object
+}
+
+// Forgets what was known about which objects are live, after an object, link or root has changed.
+fn Heap.note_new_shape(edit self) {
+  @plan = none
+  @memory.is_all_live = false
 }
 
 fn Heap.ref_to(self, address: Address) -> Ref { Ref { address, generation: @generation } }

@@ -36,6 +36,7 @@ pub data Memory {
   roots: Map<Text, Address>,
   starts: BitSet,  // The address of each object.
   objects: Size = 0,
+  is_all_live: Bool = false,  // Whether it's known that every object can be reached from a root.
 }
 
 pub fn Memory.new(take schema: Schema) -> Memory {

@@ -33,6 +33,14 @@ pub fn outlines_of(memory: Memory, migration: Migration) -> List<Outline> {
   })
 }
 
+pub fn keeps_every_link(memory: Memory, outlines: [Outline]) -> Bool {
+  for id, shape in memory.schema.shapes {
+    if outlines[id].kept.size != shape.slots.count(slot => slot.kind is :ref) { return false }
+  }
+
+  true
+}
+
 // Calls visit with the row, field and target of each kept reference that isn't null.
 pub inline fn each_target(
   bytes: [u8],

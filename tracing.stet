@@ -6,7 +6,7 @@
 // While there's too little to share out, as along one long list, one core does it all.
 import parallel
 import ./memory { Address, Grain, Memory, bit_of, block_words, each_bit, null, set_bit }
-import ./outlines { Outline, each_target, gather, outlines_of, prefetch_object }
+import ./outlines { Outline, each_target, gather, keeps_every_link, outlines_of, prefetch_object }
 import ./rules { Migration }
 
 const markers = 16
@@ -39,6 +39,12 @@ type Mail = List<List<Address>>
 // Returns a bit for each word of the heap, which is set if a live object starts there.
 pub fn find_live(memory: Memory, migration: Migration, grain: Grain = Grain {}) -> List<u64> {
   outlines = outlines_of(memory, migration)
+  if memory.is_all_live and keeps_every_link(memory, outlines) {
+    var live = copy memory.starts.key()
+    live.grow_to(memory.blocks(), 0)
+    return live
+  }
+
   stripe_blocks = (1 << grain.stripe_shift) / block_words
   if memory.blocks() <= stripe_blocks {
     // A single stripe's marks are already in the heap's order.

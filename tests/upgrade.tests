@@ -1,4 +1,5 @@
-import heapshift { BadAccess, BadRules, Field, Heap, Kind, Layout, NotMeasured, Unconvertible }
+import heapshift { BadAccess, BadRules, Field, Heap, Kind, Layout, NotMeasured, Rule }
+import heapshift { Unconvertible }
 import ./farm { changes, farm, new_types, old_types, turbine_in }
 
 fn measured_farm() -> Heap {
@@ -126,4 +127,35 @@ test "an upgrade to the same layouts is a plain collection" {
   expect heap.measure(heap.layouts(), []).dead_objects == 1
   heap.upgrade()
   expect heap.object_count() == 5 and heap.get(turbine_in(heap, 2), "rpm") == :int(65_535)
+}
+
+type Sequel = nothing | allocate | unlink | move_root | remove_root | drop_field
+
+test "garbage that's made after a collection is found by the next one" {
+  var heap = farm(), types = copy old_types, rules = List<Rule>()
+  _ = heap.measure(types, rules)
+  heap.upgrade()
+  (sequel, dead) = each(
+    (Sequel.nothing, 0),
+    (Sequel.allocate, 1),
+    (Sequel.unlink, 1),
+    (Sequel.move_root, 1),
+    (Sequel.remove_root, 5),
+    (Sequel.drop_field, 2),
+  )
+
+  turbine = turbine_in(heap, 0)
+  match sequel {
+    :nothing => {}
+    :allocate => _ = heap.allocate("Log")
+    :unlink => heap.link(turbine, "log", none)
+    :move_root => heap.set_root("farm", turbine)
+    :remove_root => heap.remove_root("farm")
+    :drop_field => {
+      types[1].fields.pop()
+      rules.push(:drop("Turbine", "log"))
+    }
+  }
+
+  expect heap.measure(types, rules).dead_objects == dead
 }
