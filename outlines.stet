@@ -105,3 +105,16 @@ pub inline fn prefetch_object(bytes: [u8], address: Address) {
   bytes.prefetch(start_of(address))
   bytes.prefetch(start_of(address) + 63)
 }
+
+// A search that has no more objects than this waiting is held up by each one's cache miss.
+pub const few_lists = 4
+
+// A search along one list has no other misses to overlap with. But a list that was built over time
+// runs one way through the heap, so after a short step, this starts to load what's further that
+// way.
+pub inline fn prefetch_onward(bytes: [u8], from: Address, to: Address) {
+  step = start_of(to) - start_of(from)
+  if step.abs() > 2048 { return }
+  ahead = start_of(to) + if step < 0 { -2048 } else { 1536 }
+  for line in 0..8 { bytes.prefetch(ahead + 64 * line) }
+}

@@ -1,6 +1,6 @@
 // Finds the way from a root to a live object, for the report of a refusal.
 import ./memory { Address, Grain, Memory, bit_of, block_words, each_bit, header_at, set_bit }
-import ./outlines { Outline, each_target, outlines_of, prefetch_object }
+import ./outlines { Outline, each_target, few_lists, outlines_of, prefetch_object, prefetch_onward }
 import ./rules { Migration }
 
 // How many places ahead in a list something is fetched, so that cache misses overlap.
@@ -84,6 +84,7 @@ simd fn search(memory: Memory, outlines: [Outline], goal: Address, grain: Grain)
       each_target(bytes, outlines, queue[next].address, (_, _, address) => {
         if set_bit(edit seen[address / block_words], address) {
           prefetch_object(bytes, address)
+          if queue.size - next <= few_lists { prefetch_onward(bytes, queue[next].address, address) }
           queue.push(Visit { address, parent: u32(next) })
         }
       })

@@ -7,6 +7,7 @@
 import parallel
 import ./memory { Address, Grain, Memory, bit_of, block_words, each_bit, null, set_bit }
 import ./outlines { Outline, each_target, gather, keeps_every_link, outlines_of, prefetch_object }
+import ./outlines { few_lists, prefetch_onward }
 import ./rules { Migration }
 
 const markers = 16
@@ -57,8 +58,9 @@ pub fn find_live(memory: Memory, migration: Migration, grain: Grain = Grain {}) 
   share = memory.blocks().ceil_div(markers * stripe_blocks) * stripe_blocks
   stripes = Stripes { shift: grain.stripe_shift, share: u32(share) }
   var marks = List.filled(markers * share, u64(0)), reached = memory.roots.values()
-  while not reached.is_empty() {
+  loop {
     reached = trace_alone(memory.bytes, outlines, stripes, reached, grain.worth_sharing, edit marks)
+    if reached.is_empty() { break }
     reached = trace_together(memory.bytes, outlines, stripes, reached, grain, edit marks)
   }
 
@@ -88,6 +90,7 @@ simd fn trace_alone(
       each_target(bytes, outlines, address, (_, _, target) => {
         if set_bit(edit marks[stripes.index(target)], target) {
           prefetch_object(bytes, target)
+          if unread.size <= few_lists { prefetch_onward(bytes, address, target) }
           found.push(target)
         }
       })
@@ -101,7 +104,7 @@ simd fn trace_alone(
   unread
 }
 
-// Runs rounds for as long as there's enough mail, and returns what's left of it.
+// Runs rounds for as long as their mail brings enough new objects, and returns what's left of it.
 fn trace_together(
   bytes: [u8],
   outlines: [Outline],
@@ -113,19 +116,21 @@ fn trace_together(
   var mail = List.filled(markers, Mail.filled(markers, [])), sent = copy mail
   for address in reached { mail[0][stripes.owner(address)].push(address) }
   share = Int(stripes.share)
-  while 2 * mail.sum(boxes => boxes.sum(box => box.size)) >= grain.worth_sharing {
+  var arrivals = [0; markers]
+  loop {
     parallel.each_index(markers, k => {
-      run_marker(bytes, outlines, stripes, u32(k), mail, edit marks.chunk(k, share), edit sent[k])
+      arrivals[k] =
+        run_marker(bytes, outlines, stripes, u32(k), mail, edit marks.chunk(k, share), edit sent[k])
     })
 
     swap(edit mail, edit sent)
+    if 2 * arrivals.sum() < grain.worth_sharing { return mail.flat_map(boxes => boxes.flatten()) }
   }
-
-  mail.flat_map(boxes => boxes.flatten())
 }
 
 // One marker's part in a round. It reads its mail a little at a time, so that the objects near one
-// that it was sent are read while they're still in the cache.
+// that it was sent are read while they're still in the cache. Returns how many of those that it
+// was sent were new.
 simd fn run_marker(
   bytes: [u8],
   outlines: [Outline],
@@ -134,10 +139,10 @@ simd fn run_marker(
   mail: [Mail],
   edit marks: [u64],
   edit outbox: Mail,
-) {
+) -> Int {
   for edit box in outbox { box.clear() }
   var unread = List<Address>(), targets = List<Address>(), sender = 0, opened: Size = 0
-  var batch = [null; batch_size], size: Size = 0
+  var batch = [null; batch_size], size: Size = 0, arrivals = 0
   loop {
     while unread.size < batch_size and sender < mail.size {
       inbox = mail[sender][number][opened..]
@@ -146,11 +151,11 @@ simd fn run_marker(
         marks.prefetch(stripes.index_in_share(soon))
       }
 
-      mark(group, (u64(1) << group.size) - 1, stripes, edit marks, edit unread)
+      arrivals += mark(group, (u64(1) << group.size) - 1, stripes, edit marks, edit unread)
       (sender, opened) = if inbox.size > 32 { (sender, opened + 32) } else { (sender + 1, 0) }
     }
 
-    if size == 0 and unread.is_empty() { return }
+    if size == 0 and unread.is_empty() { return arrivals }
 
     next = unread.last_items(batch_size)
     gather(bytes, outlines, batch[..size], next, edit targets)
@@ -163,7 +168,7 @@ simd fn run_marker(
       group = targets[at..at + 64]
       linked = which(group, target => target != null)
       mine = which(group, target => stripes.owner(target) == number)
-      mark(group, linked & mine, stripes, edit marks, edit unread)
+      _ = mark(group, linked & mine, stripes, edit marks, edit unread)
       each_bit(linked & ~mine, k => outbox[stripes.owner(group[k])].push(group[k]))
     }
   }
@@ -185,19 +190,20 @@ inline fn which(group: [Address], test: fn(Address) -> Bool) -> u64 {
   u64(low) | (u64(high) << 32)
 }
 
-// Marks the chosen addresses, and adds the new ones to `unread`. Whether one is new can't be
-// predicted, so that's kept as a bit and not branched on.
+// Marks the chosen addresses, adds the new ones to `unread` and counts them. Whether one is new
+// can't be predicted, so that's kept as a bit and not branched on.
 inline fn mark(
   group: [Address],
   chosen: u64,
   stripes: Stripes,
   edit marks: [u64],
   edit unread: List<Address>,
-) {
+) -> Int {
   var fresh: u64 = 0
   each_bit(chosen, k => {
     fresh |= u64(set_bit(edit marks[stripes.index_in_share(group[k])], group[k])) << k
   })
 
   each_bit(fresh, k => unread.push(group[k]))
+  fresh.count_ones()
 }
