@@ -18,7 +18,7 @@ fn row_count(edit rng: Rng) -> u32 {
     if rng.chance(0.85) {
       1
     } else {
-      rng.below(if rng.chance(0.02) { 300 } else { 5 })
+      rng.below(if rng.chance(0.02) { 700 } else { 5 })
     }
   )
 }
@@ -49,7 +49,7 @@ pub fn sample(seed: Int) -> (Memory, Migration) {
   var rng = random.new(seed)
   types = random_types(edit rng)
   var memory = Memory(Schema(types))
-  objects = List.filled_by(1 + rng.below(300), _ => {
+  objects = List.filled_by(1 + rng.below(if rng.chance(0.1) { 1500 } else { 300 }), _ => {
     header = Header { type_id: u32(rng.below(types.size)), rows: row_count(edit rng) }
     memory.allocate(header) else panic("it's small")
   })

@@ -1,4 +1,4 @@
-import heapshift { BadRules, Cost, Field, Heap, Layout, TooLarge, Unconvertible }
+import heapshift { BadRules, Cost, Field, Heap, Kind, Layout, TooLarge, Unconvertible }
 import ./farm { changes, farm, new_types, turbine_in }
 
 test "the cost, worked by hand" {
@@ -40,5 +40,17 @@ test "a heap that would outgrow its references is refused before any of it is al
   expect heap.measure(types, [:add("Empty", "x", :int(0))]).new_heap_bytes == 32 << 30
 
   heap.set_root("one more", heap.allocate("Empty", rows: 0))
+  expect heap.measure(types, [:add("Empty", "x", :int(0))]) fails TooLarge {}
+}
+
+test "a heap is too large wherever it passes the limit" {
+  var heap = Heap([Layout("Empty", [])])
+  gap = each(0, 64, 70_000)
+  for i in 0..3 {
+    heap.set_root("r{i}", heap.allocate("Empty", rows: 0xffff_ffff))
+    for _ in 0..gap { _ = heap.allocate("Empty") }
+  }
+
+  types = [Layout("Empty", [Field("x", each(Kind.u32, Kind.u64))])]
   expect heap.measure(types, [:add("Empty", "x", :int(0))]) fails TooLarge {}
 }
