@@ -1,8 +1,9 @@
 // Checks a heap that arrives as bytes. The collector relies on all that's checked here.
 import bitset { BitSet }
+import parallel
 import ./layouts { Schema }
 import ./memory { Address, Memory, first_row_of, header_at, max_words, null, object_words }
-import ./memory { start_of, word_size }
+import ./memory { Grain, block_words, each_bit, start_of, word_size }
 
 // Each number is the offset of the header or the field at fault.
 pub type BadImage =
@@ -49,6 +50,7 @@ fn find_objects(schema: Schema, bytes: [u8]) -> BitSet {
   var starts = BitSet(), word = 1
   while word < bytes.size / word_size {
     address = u32(word)
+    bytes.prefetch(start_of(address) + 2048)
     header = header_at(bytes, address)
     shape = schema.shapes.get(header.type_id) else fail BadImage.unknown_type(start_of(address))
     size = object_words(shape.row_size, header.rows)
@@ -60,17 +62,24 @@ fn find_objects(schema: Schema, bytes: [u8]) -> BitSet {
   starts
 }
 
+// Fails at the first bad reference, though it checks the heap's parts on all cores.
 fn check_references(schema: Schema, bytes: [u8], starts: BitSet) {
-  for word in starts.iter() {
-    header = header_at(bytes, u32(word))
-    shape = schema.shapes[header.type_id]
-    for slot in shape.slots {
-      if slot.kind is not :ref { continue }
-      for row in 0..header.rows {
-        at = first_row_of(u32(word)) + row * shape.row_size + slot.offset
-        target = bytes.load_le32(at)
-        if target != null and not starts.has(target) { fail BadImage.bad_reference(at) }
-      }
+  links = schema.shapes.map(shape => shape.slots.filter(slot => slot.kind is :ref))
+  size = Grain {}.part_blocks
+  parallel.each_index(starts.key().size.ceil_div(size), part => {
+    for i, bits in starts.key().chunk_up_to(part, size) {
+      each_bit(bits, position => {
+        address = u32((part * size + i) * block_words + position)
+        header = header_at(bytes, address)
+        row_size = schema.shapes[header.type_id].row_size
+        for slot in links[header.type_id] {
+          for row in 0..header.rows {
+            at = first_row_of(address) + row * row_size + slot.offset
+            target = bytes.load_le32(at)
+            if target != null and not starts.has(target) { fail BadImage.bad_reference(at) }
+          }
+        }
+      })
     }
-  }
+  })
 }

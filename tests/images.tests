@@ -1,4 +1,4 @@
-import heapshift { BadImage, Heap, Unconvertible }
+import heapshift { BadImage, Field, Heap, Layout, Unconvertible }
 import ./farm { changes, farm, new_types, old_types, turbine_in }
 
 fn farm_roots() -> Map<Text, Int> {
@@ -63,4 +63,14 @@ test "whatever loads is either upgraded to a sound heap, or left as it was" {
       }
     }
   }
+}
+
+test "the first bad reference is found in any part of a large heap" {
+  types = [Layout("Link", [Field("next", :ref)])]
+  var heap = Heap(types)
+  links = List.filled_by(70_000, _ => heap.allocate("Link"))
+  first = links[each(0, 32_767, 32_768, 69_999)]
+  var bytes = copy heap.bytes()
+  for link in [first, links[69_999]] { bytes.store_le32(link.offset() + 8, 2) }
+  expect Heap.load(types, bytes, Map()) fails BadImage.bad_reference(first.offset() + 8)
 }
