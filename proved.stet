@@ -42,7 +42,15 @@ pub proof fn a_cast_never_truncates(from: Kind, to: Kind, bits: u64) {
   }
 }
 
-// The same goes for storing an integer.
+// The copier skips the cast for a widening that only adds zeros, which keeps the value too.
+pub proof fn adding_zeros_keeps_the_value(from: Kind, to: Kind, bits: u64) {
+  require from.only_gains_zeros(to), bits <= from.mask()
+
+  claim bits < value_count(from) and bits < value_count(to)
+  claim meaning(to, bits) == meaning(from, bits)
+}
+
+// Storing an integer keeps its value, and is refused exactly when it doesn't fit.
 pub proof fn storing_never_truncates(kind: Kind, value: Integer) {
   require value_count(kind) > 0
 
