@@ -24,12 +24,13 @@
 - Survivors keep their order in the heap, with no gaps.
 - A path is a shortest one through fields that the update keeps, and uses the old names. In its
   text, a step that repeats has a count, as in `alarms.next*5000`.
-- If several objects can't be converted, one of them is reported, and not always the first.
+- If several objects can't be converted, the first in the heap is reported. Within it, that's the
+  first row with a value that doesn't fit, and that row's first such field in the new layout.
 - `measure` doesn't look at numbers, so only `upgrade` finds a value that doesn't fit.
 - A failed `upgrade` keeps the measurement. A failed `measure` discards the one before it.
 - `Cost.table_bytes` is the tables that grow with the heap and are held until the pause ends. It
-  leaves out a few KB for each type, the queue that `measure` uses and frees (4 bytes for each live
-  object), and the search for a refusal's path.
+  leaves out a few KB for each type, what `measure` uses and frees (a bit for each word of the
+  heap, and a few bytes for each reference), and the search for a refusal's path.
 - `measure` fails with `TooLarge` if the new heap would pass 32 GiB.
 - `set` and a rule's starting value refuse to round too, so `:float(0.1)` can't go in an `f32`.
 - A NaN or an infinity fits either float kind and no integer kind. -0.0 becomes the integer 0.

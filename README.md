@@ -79,17 +79,25 @@ A value fits only if its new kind holds it exactly, so -1 doesn't fit a `u32`, 2
 objects is still live, `measure` fails with that object's path.
 
 ## Speed
-These are rough times on one core of a shared Xeon, for a million objects of seven fields (30 MiB).
-They grow about in proportion, up to the 100 million objects that were tried. A refusal takes
-longer than an upgrade, since it searches for the path.
+`measure` and `upgrade` use every core, up to `STET_CORES`. Where Stet runs parallel loops in order,
+as in a server's request, they use one. The answers are the same on any number.
 
-| Heap | `measure` | `upgrade` | Refused at the last object |
-|-|-|-|-|
-| A chain | 30 ms | 35 ms | 90 ms |
-| A tree | 20 ms | 35 ms | 45 ms |
-| A tree scattered at random | 55 ms | 60 ms | 90 ms |
+These are rough times on four cores of a shared Xeon, for a wind farm of 10 million objects of 12
+types (571 MiB). On one core they're about three times as long.
 
-To time your machine, run `stet build test/large_heaps.stet -o tmp/large`, and then `tmp/large`.
+| Step | Time |
+|-|-|
+| `measure` | 105 ms |
+| `measure`, if the update drops no reference, and no object, link or root has changed since the last upgrade | 25 ms |
+| `upgrade` | 90 ms |
+| An `upgrade` that's refused, with its search for the path | 180 ms |
+
+The pause needs the old heap, the new one, and tables of about 6% of the old one's size. Times grow
+about in proportion, up to the 100 million objects that were tried. One long list is traced on one
+core, and one large array is copied on one.
+
+To time your machine, run `stet build test/wind_farm.stet -o tmp/farm`, and then `tmp/farm`.
+test/large_heaps.stet times a chain, two trees and an array.
 
 ## What's proved, and what's tested
 Proved, for every call that returns:
@@ -101,5 +109,6 @@ Proved, for every call that returns:
 
 Everything else is only tested: float conversions, the rules, sharing and cycles, which objects
 survive, paths, costs and loading. The main test upgrades random heaps by random rules, and compares
-the result with a plain model's, byte for byte. Indexes and sums that aren't proved safe are checked
-at run time.
+the result with a plain model's, byte for byte. The tuned tracer, copier and path search are also
+compared with plain ones (plain.tests), with the work cut into small parts. Only the scripts in
+test/ run on several cores at once. Indexes and sums that aren't proved safe are checked at run time.
