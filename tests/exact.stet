@@ -142,6 +142,11 @@ pub fn value_of(number: Number) -> Real {
   }
 }
 
+// Unlike `==`, this tells -0.0 from 0.0, and takes a NaN to be the same as a NaN.
+pub fn is_same(a: Number, b: Number) -> Bool {
+  (a is :int(_)) == (b is :int(_)) and value_of(a) == value_of(b)
+}
+
 // The numbers on either side of each kind's limits, with both signs.
 pub const edges: List<Real> = list_edges()
 

@@ -1,10 +1,10 @@
 // A plain version of an upgrade, written from the spec. Its heap is a list of objects that hold
-// values, and it calls the package only to build a real heap to compare with.
-import heapshift { Field, Heap, Kind, Layout, Number }
+// values, and it calls the package only in `build`.
+import heapshift { Field, Heap, Layout }
+import ./exact { Real }
 
-// A number is a count of quarters, which covers every integer and some floats that aren't whole.
 // A link is a position in the list of objects.
-pub type Value = quarters(i128) | link(Int) | null
+pub type Value = number(Real) | link(Int) | null
 pub data Object { type_index: Int, rows: List<List<Value>> }
 pub data World { types: List<Layout>, objects: List<Object>, roots: Map<Text, Int> }
 
@@ -12,30 +12,6 @@ pub data World { types: List<Layout>, objects: List<Object>, roots: Map<Text, In
 pub type Origin = old_field(Int) | initial(Value)
 pub data Successor { type_index: Int, origins: List<Origin> }
 pub data Update { types: List<Layout>, successors: List<Successor?> }
-
-pub fn fits(quarters: i128, kind: Kind) -> Bool {
-  var odd_part = quarters.abs()
-  while odd_part != 0 and odd_part % 2 == 0 { odd_part /= 2 }
-  is_whole = quarters % 4 == 0
-  value = quarters / 4
-  match kind {
-    :u8 => is_whole and 0 <= value < 256
-    :u16 => is_whole and 0 <= value < 65_536
-    :u32 => is_whole and 0 <= value < 4_294_967_296
-    :u64 => is_whole and 0 <= value < 18_446_744_073_709_551_616
-    :i8 => is_whole and -128 <= value < 128
-    :i16 => is_whole and -32_768 <= value < 32_768
-    :i32 => is_whole and -2_147_483_648 <= value < 2_147_483_648
-    :i64 => is_whole and -9_223_372_036_854_775_808 <= value < 9_223_372_036_854_775_808
-    :f32 => odd_part < 1 << 24
-    :f64 => odd_part < 1 << 53
-    :ref => false
-  }
-}
-
-pub fn number_of(quarters: i128, kind: Kind) -> Number {
-  if kind is :f32 | :f64 { :float(F64(quarters) / 4.0) } else { :int(quarters / 4) }
-}
 
 // Returns an object in its new shape, with its links as they were, or none if its type is removed.
 fn reshaped(object: Object, update: Update) -> Object? {
@@ -69,39 +45,75 @@ pub fn survivors(world: World, update: Update) -> Map<Int, Int> {
   distances
 }
 
-pub fn can_convert(old_object: Object, update: Update) -> Bool {
-  object = reshaped(old_object, update) else return false
-  for row in object.rows {
+// Returns an object as the new heap holds it, but with its old links, or none if it can't.
+fn converted(old_object: Object, update: Update) -> Object? {
+  var object = try reshaped(old_object, update)
+  for edit row in object.rows {
     for i, field in update.types[object.type_index].fields {
-      if row[i] is :quarters(quarters) and not fits(quarters, field.kind) { return false }
+      if row[i] is :number(real) { row[i] = :number(try exact.stored(real, field.kind)) }
     }
   }
 
-  true
+  object
 }
+
+pub fn can_convert(object: Object, update: Update) -> Bool { converted(object, update) is not none }
 
 // Returns the world after the update, or none if a survivor can't be converted.
 pub fn upgraded(world: World, update: Update) -> World? {
   kept = survivors(world, update).keys().sorted()
-  var objects = List<Object>(), roots = Map<Text, Int>()
+  var positions = Map<Int, Int>(), objects = List<Object>(), roots = Map<Text, Int>()
+  for position, index in kept { positions[index] = position }
   for index in kept {
-    if not can_convert(world.objects[index], update) { return none }
-    var object = try reshaped(world.objects[index], update)
+    var object = try converted(world.objects[index], update)
     for edit row in object.rows {
       for edit value in row {
-        if value is :link(target) { value = :link(kept.count(other => other < target)) }
+        if value is :link(target) { value = :link(positions[target]) }
       }
     }
 
     objects.push(object)
   }
 
-  for name, index in world.roots { roots[name] = kept.count(other => other < index) }
+  for name, index in world.roots { roots[name] = positions[index] }
   World { types: update.types, objects, roots }
 }
 
-// Builds a world as a real heap, and returns each object's offset too.
-pub fn build(world: World) -> (Heap, List<Int>) {
+// Returns the bytes that memory.stet says a world has, and each object's offset in them.
+pub fn image(world: World) -> (List<u8>, List<Int>) {
+  var bytes = List.filled(8, u8(0)), offsets = List<Int>(), links = List<(Int, Int)>()
+  for object in world.objects {
+    offsets.push(bytes.size)
+    bytes.put_le32(u32(object.type_index))
+    bytes.put_le32(u32(object.rows.size))
+    fields = world.types[object.type_index].fields
+    alignment = fields.map(field => exact.size_of(field.kind)).max() else 1
+    for row in object.rows {
+      for i, field in fields {
+        size = exact.size_of(field.kind)
+        bytes.grow_to(bytes.size.round_up(size), 0)
+        var bits: u64 = 0
+        match row[i] {
+          :number(real) => bits = exact.bits_of(real, field.kind) else panic("its field holds it")
+          :link(target) => links.push((bytes.size, target))
+          :null => {}
+        }
+
+        bytes.extend(bits.le_bytes()[..size])
+      }
+
+      bytes.grow_to(bytes.size.round_up(alignment), 0)
+    }
+
+    bytes.grow_to(bytes.size.round_up(8), 0)
+  }
+
+  for (at, target) in links { bytes.store_le32(at, u32(offsets[target] / 8)) }
+  (bytes, offsets)
+}
+
+// Builds a world as a real heap.
+pub fn build(world: World) -> Heap {
   var heap = Heap(world.types)
   refs = world.objects.map(object => {
     heap.allocate(world.types[object.type_index].name, u32(object.rows.size))
@@ -111,7 +123,7 @@ pub fn build(world: World) -> (Heap, List<Int>) {
     for row, values in object.rows {
       for i, Field { name, kind } in world.types[object.type_index].fields {
         match values[i] {
-          :quarters(quarters) => heap.set(refs[index], name, number_of(quarters, kind), row)
+          :number(real) => heap.set(refs[index], name, exact.number_of(real, kind), row)
           :link(target) => heap.link(refs[index], name, refs[target], row)
           :null => {}
         }
@@ -120,5 +132,5 @@ pub fn build(world: World) -> (Heap, List<Int>) {
   }
 
   for name, index in world.roots { heap.set_root(name, refs[index]) }
-  (heap, refs.map(object => object.offset()))
+  heap
 }

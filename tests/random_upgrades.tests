@@ -1,6 +1,7 @@
 // Upgrades random heaps by random rules, and compares each result with the model's, byte for byte.
 import heapshift { Field, Heap, Kind, Layout, Rule, Unconvertible }
 import random { Rng }
+import ./exact { Real }
 import ./model { Object, Origin, Successor, Update, Value, World }
 
 const number_kinds: List<Kind> = Kind.all.filter(kind => kind != :ref)
@@ -11,13 +12,11 @@ pub fn any_kind(edit rng: Rng) -> Kind {
   if rng.chance(0.35) { :ref } else { number_kind(edit rng) }
 }
 
-// Returns a number that the kind holds. With `is_extreme`, it's near a power of two.
-fn number_for(edit rng: Rng, kind: Kind, is_extreme: Bool) -> i128 {
-  if not is_extreme { return 4 * rng.below(128) }
+// Returns a number that the kind holds. With `is_extreme`, it's at the limit of some kind.
+fn number_for(edit rng: Rng, kind: Kind, is_extreme: Bool) -> Real {
+  if not is_extreme { return exact.whole(rng.below(128)) }
   loop {
-    edge = i128(4) << [0, 7, 8, 15, 16, 24, 31, 32, 53, 63, 64][rng.below(11)]
-    quarters = (if rng.chance(0.5) { edge } else { -edge }) + [-4, 0, 4, 1][rng.below(4)]
-    if model.fits(quarters, kind) { return quarters }
+    if exact.stored(exact.edges[rng.below(exact.edges.size)], kind) is some(real) { return real }
   }
 }
 
@@ -40,7 +39,7 @@ fn random_world(edit rng: Rng) -> World {
       types[type_index].fields.map(field => {
         if field.kind is not :ref {
           is_extreme = rng.chance(extremes)
-          return Value.quarters(number_for(edit rng, field.kind, is_extreme))
+          return Value.number(number_for(edit rng, field.kind, is_extreme))
         }
 
         if rng.chance(0.85) { Value.link(rng.below(count)) } else { Value.null }
@@ -92,9 +91,9 @@ fn random_fields(
     if field.kind is :ref {
       rules.push(:add_ref(layout.name, field.name))
     } else {
-      quarters = number_for(edit rng, field.kind, true)
-      rules.push(:add(layout.name, field.name, model.number_of(quarters, field.kind)))
-      value = :quarters(quarters)
+      real = number_for(edit rng, field.kind, true)
+      rules.push(:add(layout.name, field.name, exact.number_of(real, field.kind)))
+      value = :number(real)
     }
 
     fields.insert(rng.below(fields.size + 1), (field, :initial(value)))
@@ -124,8 +123,8 @@ pub fn random_update(edit rng: Rng, types: [Layout], tag: Str) -> (Update, List<
 }
 
 fn expect_same(heap: Heap, world: World) {
-  (expected, offsets) = model.build(world)
-  expect heap.bytes() == expected.bytes() and heap.layouts() == world.types
+  (bytes, offsets) = model.image(world)
+  expect heap.bytes() == bytes and heap.layouts() == world.types
   expect heap.object_count() == world.objects.size and heap.root_names() == world.roots.keys()
   for name, index in world.roots {
     expect heap.root(name) is some(object)
@@ -158,11 +157,11 @@ fn expect_true(problem: Unconvertible, heap: Heap, world: World, update: Update)
     :type_removed => expect update.successors[object.type_index] is none
     :does_not_fit(misfit) => {
       i = position_of(misfit.field, layout)
-      :quarters(quarters) = object.rows[misfit.row][i] else panic("a link was blamed")
-      expect not model.fits(quarters, misfit.kind)
-      expect misfit.value == model.number_of(quarters, layout.fields[i].kind)
+      :number(real) = object.rows[misfit.row][i] else panic("a link was blamed")
+      expect exact.stored(real, misfit.kind) is none
+      expect exact.is_same(misfit.value, exact.number_of(real, layout.fields[i].kind))
       expect heap.object_at(problem.path) is some(found)
-        and heap.get(found, misfit.field, misfit.row) == misfit.value
+        and exact.is_same(heap.get(found, misfit.field, misfit.row), misfit.value)
     }
   }
 }
@@ -171,7 +170,7 @@ fn expect_true(problem: Unconvertible, heap: Heap, world: World, update: Update)
 fn upgrade_randomly(seed: Int) -> List<Text> {
   var rng = random.new(seed), endings = List<Text>()
   var world = random_world(edit rng)
-  var heap = model.build(world).0
+  var heap = model.build(world)
   for round in 0..3 {
     (update, rules) = random_update(edit rng, world.types, "_{round}")
     expected = model.upgraded(world, update)
