@@ -1,5 +1,5 @@
 // An upgrade done in the plainest way on the heap's own bytes, which the tuned code is compared
-// with. Unlike tests/model.tests, it fixes which path is reported and what becomes of padding.
+// with. Unlike tests/model.stet, it fixes which path is reported and what becomes of padding.
 import ./failures { Misfit, Reason, Unconvertible }
 import ./layouts { Shape, Slot }
 import ./memory { Address, Header, Memory, first_row_of, header_at, load_bits, null }

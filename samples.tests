@@ -4,7 +4,7 @@ import random { Rng }
 import ./layouts { Field, Layout, Schema }
 import ./memory { Address, Header, Memory, first_row_of, header_at, null, start_of, store_bits }
 import ./rules { Migration }
-import ./tests/random_upgrades { any_kind, random_update }
+import ./tests/random_worlds { any_kind, random_update }
 
 fn random_types(edit rng: Rng) -> List<Layout> {
   List.filled_by(1 + rng.below(5), t => {
