@@ -13,7 +13,7 @@ pub fn any_kind(edit rng: Rng) -> Kind {
 }
 
 // Returns a number that the kind holds. With `is_extreme`, it's at the limit of some kind.
-fn number_for(edit rng: Rng, kind: Kind, is_extreme: Bool) -> Real {
+pub fn number_for(edit rng: Rng, kind: Kind, is_extreme: Bool) -> Real {
   if not is_extreme { return exact.whole(rng.below(128)) }
   loop {
     if exact.stored(exact.edges[rng.below(exact.edges.size)], kind) is some(real) { return real }

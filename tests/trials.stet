@@ -2,6 +2,7 @@
 // Tests run this on small heaps, and test/random_heaps.stet on large ones, so a difference panics.
 import heapshift { Cost, Heap, Layout, Unconvertible }
 import random
+import ./edits { Edit }
 import ./exact
 import ./model { Update, World }
 import ./random_worlds { random_update, random_world }
@@ -82,24 +83,29 @@ fn check_refusal(problem: Unconvertible, heap: Heap, world: World, update: Updat
   }
 }
 
-// Tries three updates in a row on one heap, which starts with `count` objects.
+// Tries three updates in a row on one heap, which starts with `count` objects. The program may edit
+// the heap before each, and set a number between measuring and the pause.
 pub fn run(seed: Int, count: Int) -> List<Outcome> {
   var rng = random.new(seed), outcomes = List<Outcome>()
   var world = random_world(edit rng, count)
   var heap = model.build(world)
   for round in 0..3 {
+    while rng.chance(0.5) {
+      edits.apply(Edit.all[rng.below(Edit.all.size)], edit rng, edit heap, edit world)
+    }
+
     (update, rules) = random_update(edit rng, world.types, "_{round}")
     survivors = model.survivors(world, update).size
-    expected = model.upgraded(world, update)
     {
       cost = heap.measure(update.types, rules)
+      if rng.chance(0.3) { edits.apply(:set, edit rng, edit heap, edit world) }
       heap.upgrade()
-      after = expected else panic("the upgrade should have been refused")
+      after = model.upgraded(world, update) else panic("the upgrade should have been refused")
       check_cost(cost, heap, world, after)
       world = after
       outcomes.push(Outcome { ending: :upgraded, survivors })
     } catch Unconvertible(problem) {
-      insist(expected is none, "an upgrade is only refused if it has to be")
+      insist(model.upgraded(world, update) is none, "an upgrade is only refused if it has to be")
       check_refusal(problem, heap, world, update)
       ending: Ending = if problem.reason is :type_removed { :removed } else { :misfit }
       outcomes.push(Outcome { ending, survivors })
