@@ -28,8 +28,8 @@
   first row with a value that doesn't fit, and that row's first such field in the new layout.
 - `measure` doesn't look at numbers, so only `upgrade` finds a value that doesn't fit.
 - A failed `upgrade` keeps the measurement. A failed `measure` discards the one before it.
-- `Cost.table_bytes` is the tables that grow with the heap and are held until the pause ends. It
-  leaves out a few KB for each type, what `measure` uses and frees (a bit for each word of the
+- `Cost.table_bytes` is the most that the pause holds at once in tables that grow with the heap. It
+  leaves out a few KB for each type and core, what `measure` uses and frees (a bit for each word of the
   heap, and a few bytes for each reference), and the search for a refusal's path.
 - `measure` fails with `TooLarge` if the new heap would pass 32 GiB.
 - `set` and a rule's starting value refuse to round too, so `:float(0.1)` can't go in an `f32`.

@@ -10,7 +10,7 @@ import ./failures { Misfit, Unconvertible, unconvertible }
 import ./forwarding { Forwarding }
 import ./memory { Address, Header, Memory, block_words, first_row_of, header_at, load_bits }
 import ./memory { object_words, prefetch_block, start_of, store_bits, word_size }
-import ./planning { Plan }
+import ./planning { Plan, blocks_between }
 import ./recipes { Conversion, Piece, Recipe, Steps, recipes_for, widen_float, widest_piece }
 
 // These many rows should stay in the first-level cache from one step to the next.
@@ -29,7 +29,7 @@ type Refused {}
 pub fn copy_live(memory: Memory, plan: Plan) -> (List<u8>, BitSet) fails Unconvertible {
   recipes = recipes_for(memory.schema.shapes, plan.migration)
   var space = List.filled(plan.cost.new_heap_bytes, u8(0))
-  var starts = List.filled((space.size / word_size).ceil_div(block_words), u64(0))
+  var starts = List.filled(blocks_between(0, space.size), u64(0))
   for first in 0..plan.part_bounds.size - 1 by plan.grain.parts_at_once {
     bounds = plan.part_bounds[first..].first_items(plan.grain.parts_at_once + 1)
     starts_by_part = parallel.map_parts(edit space, bounds, (k, edit to) => {
@@ -60,8 +60,9 @@ simd fn copy_part(
   if space.is_empty() { return [] }
 
   live = plan.live[..]
-  skipped = plan.part_bounds[part] / word_size % block_words
-  var starts = List.filled((skipped + space.size / word_size).ceil_div(block_words), u64(0))
+  start = plan.part_bounds[part]
+  skipped = start / word_size % block_words
+  var starts = List.filled(blocks_between(start, start + space.size), u64(0))
   var batches = List.filled(recipes.size, Batch {}), to: Size = 0
   for block in plan.first_block(part)..plan.first_block(part + 1) {
     prefetch_block(bytes, live, block)

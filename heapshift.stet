@@ -108,7 +108,7 @@ pub fn Heap.upgrade(edit self) fails NotMeasured | Unconvertible {
 
   // Nothing can fail from here on.
   Plan { migration, forwarding, cost, .. } = @plan.take() else panic("it was just used")
-  var roots = copy @memory.roots
+  var roots = replace(edit @memory.roots, Map())
   for _, edit address in roots { address = forwarding.new_address(address) }
   @memory = Memory {
     schema: take migration.schema,

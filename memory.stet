@@ -22,7 +22,7 @@ pub const block_words = 64
 
 pub type Address = u32
 
-// How work is divided among cores. It changes no answer, and only tests set it.
+// How work is divided among cores. It changes no answer but `table_bytes`. Only tests set it.
 pub data Grain {
   part_blocks: Size = 1024,   // A core takes this much of the heap at a time.
   parts_at_once: Size = 256,  // A refusal can't stop the other cores, so they're given this many.

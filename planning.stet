@@ -72,6 +72,8 @@ pub fn Plan.new(memory: Memory, take migration: Migration, grain: Grain = Grain 
   })
 
   var words = 1, listed = List<Address>(), part_bounds = List<Int>(), listed_before = List<Size>()
+  listed.reserve_exact(tallies.sum(tally => tally.listed.size))
+  part_bounds.reserve_exact(tallies.size + 1)
   for tally in tallies {
     if tally.words > max_words - words { fail TooLarge {} }
     if tally.removed is some(at) { fail unconvertible(memory, migration, at, :type_removed) }
@@ -92,13 +94,31 @@ pub fn Plan.new(memory: Memory, take migration: Migration, grain: Grain = Grain 
   live_objects = tallies.sum(tally => tally.objects)
   cost = Cost {
     new_heap_bytes: words * word_size,
-    table_bytes: forwarding.size_in_bytes() + (live.size + words.ceil_div(block_words)) * word_size,
+    table_bytes: forwarding.size_in_bytes()
+      + (live.size + part_bounds.size + start_words(part_bounds, grain)) * word_size,
     live_objects,
     dead_objects: memory.objects - live_objects,
     fields: tallies.sum(tally => tally.fields),
   }
 
   Plan { migration, live, forwarding, grain, part_bounds, cost }
+}
+
+// How many blocks of the new heap these of its bytes are in.
+pub fn blocks_between(from: Size, to: Size) -> Int {
+  if from == to { return 0 }
+  (to / word_size).ceil_div(block_words) - from / word_size / block_words
+}
+
+// The pause marks where the new objects start, in a word for each block. The parts that it copies
+// at once have words of their own too, until they're merged.
+fn start_words(part_bounds: [Int], grain: Grain) -> Int {
+  by_part = List.filled_by(part_bounds.size - 1, k => {
+    blocks_between(part_bounds[k], part_bounds[k + 1])
+  })
+
+  at_once = by_part.chunks(grain.parts_at_once).map(parts => parts.sum()).max() else 0
+  blocks_between(0, part_bounds[part_bounds.size - 1]) + at_once
 }
 
 fn footprints_of(migration: Migration) -> List<Footprint?> {

@@ -41,8 +41,8 @@ type Mail = List<List<Address>>
 pub fn find_live(memory: Memory, migration: Migration, grain: Grain = Grain {}) -> List<u64> {
   outlines = outlines_of(memory, migration)
   if memory.is_all_live and keeps_every_link(memory, outlines) {
-    var live = copy memory.starts.key()
-    live.grow_to(memory.blocks(), 0)
+    var live = List.filled(memory.blocks(), u64(0))
+    live[..memory.starts.key().size].copy_from(memory.starts.key())
     return live
   }
 

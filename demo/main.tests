@@ -5,7 +5,7 @@ test "the farm is upgraded on the second try" {
   code = with Console = edit stdout, Log = FakeLog.new() { main() }
   expect code == 0
   expect stdout.out.utf8_lossy() == """
-    measured: 7 objects with 18 fields to copy, 4 to collect, 160 bytes of new heap and 176 of tables
+    measured: 7 objects with 18 fields to copy, 4 to collect, 160 bytes of new heap and 200 of tables
     refused: can't convert the Mast at farm[2].turbine.mast: wind is -1, which doesn't fit in u32
     the old heap is unchanged: true
     upgraded: 3392 bytes became 160

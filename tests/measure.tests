@@ -5,7 +5,9 @@ test "the cost, worked by hand" {
   var heap = farm()
   expect heap.measure(new_types, changes) == Cost {
     new_heap_bytes: 8 + 2 * (8 + 24) + (8 + 16),
-    table_bytes: 16 + 8 + 8,
+
+    // A block's addresses and live objects, a part's two bounds, and its new starts, twice.
+    table_bytes: 16 + 8 + 2 * 8 + 2 * 8,
     live_objects: 3,
     dead_objects: 3,
     fields: 2 * 4 + 3,

@@ -1,0 +1,72 @@
+// Compares a measured cost with what the runtime says that the pause holds. Each upgrade has to
+// finish in the memory that was reported, and has to run out with a little less. So the log
+// shows one stopped task for each heap.
+import heapshift { Cost, Field, Heap, Layout, Rule }
+import runtime
+import tasks
+
+// This covers what NOTES.md says that a cost leaves out, and the allocator's rounding. Each table
+// of these heaps that has an entry for every block is at least twice as large.
+const allowance = 64 << 10
+
+const objects = 1_000_000
+const node_fields: List<Field> = [Field("next", :ref), Field("x", :u32)]
+
+// `grown` objects outgrow the forwarding table's digits, and `collected` ones aren't traced again.
+type Form = records | garbage | array | rooted | grown | collected
+
+fn build(form: Form) -> Heap {
+  var heap = Heap([Layout("Node", node_fields)])
+  var last = heap.allocate("Node", if form is :array { u32(2 * objects) } else { 1 })
+  for i in 1..if form is :array { 1 } else { objects } {
+    next = heap.allocate("Node")
+    if form is :garbage and i % 2 == 0 { continue }
+    if form is :rooted and i % 10 == 0 { heap.set_root("root{i}", next) }
+    heap.link(next, "next", last)
+    last = next
+  }
+
+  heap.set_root("last", last)
+  if form is :collected {
+    // The last blocks then have no object's start.
+    heap.set_root("tail", heap.allocate("Node", 1000))
+    _ = heap.measure(heap.layouts(), [])
+    heap.upgrade()
+  }
+
+  heap
+}
+
+fn measure(edit heap: Heap, form: Form) -> Cost {
+  added = List.filled_by(if form is :grown { 9 } else { 1 }, i => Field("new{i}", :u64))
+  rules = added.map(field => Rule.add("Node", field.name, :int(0)))
+  heap.measure([Layout("Node", node_fields + added)], rules)
+}
+
+fn memory_left() -> Int {
+  runtime.read(:memory_left) else panic("the call has a limit")
+}
+
+// Whether the pause fits in the old heap's memory, the cost's, and this many bytes more.
+fn fits(original: Heap, form: Form, spare: Int) -> Bool {
+  tasks.isolated(limits: tasks.Limits { memory: 256 << 20 }, () => {
+    var heap = copy original
+    before = memory_left()
+    cost = measure(edit heap, form)
+    ballast = List.filled(before - cost.new_heap_bytes - cost.table_bytes - spare, u8(0))
+    heap.upgrade()
+    ballast.sum() == 0
+  }) catch tasks.StopReport(stop) {
+    if stop.reason is not :memory { panic("{stop}") }
+    false
+  }
+}
+
+fn main() {
+  for form in Form.all {
+    heap = build(form)
+    if not fits(heap, form, allowance) { panic("{form.name}: the pause holds more than its cost") }
+    if fits(heap, form, -allowance) { panic("{form.name}: the pause holds less than its cost") }
+    Console.print("{form.name}: as measured")
+  }
+}
