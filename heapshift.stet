@@ -7,7 +7,7 @@ import ./failures
 import ./images
 import ./layouts { Schema }
 import ./memory { Address, Header, Memory, first_row_of, header_at, load_bits, null }
-import ./memory { start_of, store_bits }
+import ./memory { is_in_field, only_numbers_differ, start_of, store_bits }
 import ./numbers
 import ./paths
 import ./planning { Plan }
@@ -75,6 +75,13 @@ NotMeasured is Shown {
 // The plan is from the latest `measure`. It's kept here so that whatever would make it wrong can
 // discard it. The generation counts the upgrades so far.
 pub type Heap { memory: Memory, plan: Plan? = none, generation: Int = 0 }
+  // Any call, even one that's added later, either changes nothing but numbers, or discards both the
+  // measurement and the mark that lets `measure` skip its trace.
+  claim every pub method except [measure, upgrade] {
+    if @plan is not none or @memory.is_all_live {
+      identical(@plan, old @plan) and only_numbers_differ(old @memory, @memory)
+    }
+  }
 
 pub fn Heap.new(types: [Layout]) -> Heap fails BadLayout { Heap { memory: Memory(Schema(types)) } }
 
@@ -90,6 +97,7 @@ pub fn Heap.load(types: [Layout], bytes: [u8], roots: Map<Text, Int>) -> Heap
 pub fn Heap.measure(edit self, types: [Layout], changes: [Rule]) -> Cost
     fails BadLayout | BadRules | Unconvertible | TooLarge {
   claim identical(@memory, old @memory)
+  claim fails == (@plan is none)
 
   // If this call fails, an upgrade mustn't go ahead with an earlier call's layouts.
   @plan = none
@@ -103,6 +111,8 @@ pub fn Heap.measure(edit self, types: [Layout], changes: [Rule]) -> Cost
 // one doesn't fit, nothing changes, so the program can mend it and call this again.
 pub fn Heap.upgrade(edit self) fails NotMeasured | Unconvertible {
   claim if fails { identical(self, old self) }
+  claim if old @plan is none { fails NotMeasured }
+  claim if succeeds { @plan is none }
 
   (bytes, starts) = copy_live(@memory, @plan else fail NotMeasured {})
 
@@ -157,6 +167,8 @@ pub fn Heap.get(self, object: Ref, field: Str, row: Int = 0) -> Number fails Bad
 
 // Stores a number, or fails if the field can't hold it exactly.
 pub fn Heap.set(edit self, object: Ref, field: Str, number: Number, row: Int = 0) fails BadAccess {
+  claim identical(@plan, old @plan) and only_numbers_differ(old @memory, @memory)
+
   (at, kind) = @locate(object, field, row)
   if kind is :ref { fail BadAccess.not_a_number(@type_of(object), field) }
   bits = kind.encode(number) else fail BadAccess.does_not_fit(number, kind)
@@ -218,6 +230,12 @@ fn Heap.address_of(self, object: Ref) -> Address {
 
 // Returns a field's offset in the heap's bytes, and its kind.
 fn Heap.locate(self, object: Ref, field: Str, row: Int) -> (Int, Kind) {
+  claim if succeeds {
+    every at in result.0..result.0 + result.1.size {
+      is_in_field(@memory, object.address, row, result.1, at)
+    }
+  }
+
   address = @address_of(object)
   shape = @memory.shape_at(address)
   slot = shape.slot(field) else fail BadAccess.unknown_field(shape.name, field)

@@ -24,7 +24,19 @@ BadLayout is Shown {
 pub data Slot { name: Text, kind: Kind, offset: Size }
 
 // A layout whose fields have been placed, as a C compiler would place a struct's.
-pub data Shape { name: Text, slots: List<Slot>, row_size: Size }
+pub type Shape {
+  pub readonly name: Text,
+  pub readonly slots: List<Slot>,
+  pub readonly row_size: Size,
+}
+  // Each field has a name and bytes of its own, within the row.
+  claim every slot in @slots { slot.offset + slot.kind.size <= @row_size }
+  claim every j in 0..@slots.size {
+    every i in 0..j {
+      @slots[i].name != @slots[j].name
+        and @slots[i].offset + @slots[i].kind.size <= @slots[j].offset
+    }
+  }
 
 fn Shape.new(layout: Layout) -> Shape {
   var slots = List<Slot>(), names = Set<Text>(), end = 0, alignment = 1

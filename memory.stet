@@ -9,7 +9,7 @@
 // A reference is 4 bytes, and holds the number of the word where its target starts.
 import bitset { BitSet }
 import ./layouts { Schema, Shape }
-import ./numbers { Width }
+import ./numbers { Kind, Width }
 
 pub const word_size = 8
 pub const null: Address = 0
@@ -64,6 +64,30 @@ pub fn Memory.allocate(edit self, header: Header) -> Address? {
   u32(address)
 }
 
+// Whether the byte at this offset is in a field of this kind, in one row of an object.
+pub spec fn is_in_field(memory: Memory, object: Address, row: Int, kind: Kind, at: Int) -> Bool {
+  start = 8 * object
+  if not memory.starts.has(object) or start + 8 > memory.bytes.size { return false }
+  header = header_at(memory.bytes, object)
+  shape = memory.schema.shapes.get(header.type_id) else return false
+  within = at - (start + 8 + row * shape.row_size)
+  0 <= row < header.rows
+    and any slot in shape.slots { slot.kind == kind and 0 <= within - slot.offset < kind.size }
+}
+
+// Whether two heaps have the same layouts, objects and roots, and differ only in number fields.
+pub spec fn only_numbers_differ(before: Memory, after: Memory) -> Bool {
+  identical(before, Memory { ..after, bytes: before.bytes })
+    and after.bytes.size == before.bytes.size
+    and every at in 0..before.bytes.size {
+      after.bytes[at] == before.bytes[at] or any object: Address {
+        any row: Int {
+          any kind: Kind { kind != :ref and is_in_field(before, object, row, kind, at) }
+        }
+      }
+    }
+}
+
 pub data Header { type_id: u32, rows: u32 }
 
 pub inline fn Header.bits(self) -> u64 { u64(@type_id) | (u64(@rows) << 32) }
@@ -116,6 +140,9 @@ pub inline fn load_bits(bytes: [u8], at: Int, size: Width) -> u64 {
 }
 
 pub inline fn store_bits(edit bytes: [u8], at: Int, size: Width, bits: u64) {
+  claim bytes.size == old bytes.size
+  claim every k in 0..bytes.size { at <= k < at + size or bytes[k] == old bytes[k] }
+
   match size {
     1 => bytes[at] = u8(bits)
     2 => bytes.store_le16(at, u16(bits))
