@@ -117,6 +117,13 @@ pub inline fn set_bit(edit word: u64, address: Address) -> Bool {
   was_clear
 }
 
+// How many bits are set below this position.
+pub spec fn rank(bits: u64, position: Int) -> Int {
+  require 0 <= position < 64
+
+  (bits & ((u64(1) << position) - 1)).count_ones()
+}
+
 // Calls visit with the position of each bit that's set, from the lowest.
 pub inline fn each_bit<E>(bits: u64, visit: fn(Int) fails E) fails E {
   var left = bits

@@ -145,27 +145,56 @@ simd fn lay_out(
     if words >= max_words { return Tally { words: max_words } }
 
     base = words
-    fits = block.pack(bits, u32(base), position => {
-      address = u32(number * block_words + position)
-      header = header_at(bytes, address)
-      footprint = footprints[header.type_id] else fail Removed { address }
-      size = object_words(footprint.row_size, header.rows)
-      words += size
-      fields += footprint.fields * header.rows
-      size
-    }) catch removed {
+    fits = pack(
+      bytes,
+      footprints,
+      number,
+      bits,
+      edit block,
+      edit words,
+      edit fields,
+    ) catch removed {
       return Tally { words, removed: removed.address }
     }
 
     objects += bits.count_ones()
     if not fits {
       if words > max_words { return Tally { words } }
-      block.list_from(bits, listed.size)
+      block = Block.listed_from(bits, listed.size)
       list_addresses(bytes, footprints, number, bits, base, edit listed)
     }
   }
 
   Tally { words, objects, fields, listed }
+}
+
+// Lays out a block's live objects from the address `words`, and adds them to the totals. Returns
+// false if the block has to be listed.
+inline fn pack(
+  bytes: [u8],
+  footprints: [Footprint?],
+  number: Size,
+  live: u64,
+  edit block: Block,
+  edit words: Int,
+  edit fields: Int,
+) -> Bool fails Removed {
+  var left = live, packed = Block(u32(words)), fits = true
+  loop {
+    position = left.trailing_zeros()
+    address = u32(number * block_words + position)
+    header = header_at(bytes, address)
+    footprint = footprints[header.type_id] else fail Removed { address }
+    size = object_words(footprint.row_size, header.rows)
+    words += size
+    fields += footprint.fields * header.rows
+    left &= left - 1
+    if left == 0 { break }
+    if not packed.pack(position, size, left.trailing_zeros()) { fits = false }
+  }
+
+  block = packed
+  fits
 }
 
 fn list_addresses(
