@@ -27,6 +27,8 @@ type Refused {}
 
 // Returns the upgraded heap's bytes, and the address of each object in it.
 pub fn copy_live(memory: Memory, plan: Plan) -> (List<u8>, BitSet) fails Unconvertible {
+  claim if succeeds { result.0.size == plan.cost.new_heap_bytes }
+
   recipes = recipes_for(memory.schema.shapes, plan.migration)
   var space = List.filled(plan.cost.new_heap_bytes, u8(0))
   var starts = List.filled(blocks_between(0, space.size), u64(0))

@@ -98,6 +98,9 @@ pub fn Heap.measure(edit self, types: [Layout], changes: [Rule]) -> Cost
     fails BadLayout | BadRules | Unconvertible | TooLarge {
   claim identical(@memory, old @memory)
   claim fails == (@plan is none)
+  claim if succeeds {
+    @plan is some(plan) and plan.is_right_for(@memory) and result == plan.cost
+  }
 
   // If this call fails, an upgrade mustn't go ahead with an earlier call's layouts.
   @plan = none
@@ -113,6 +116,7 @@ pub fn Heap.upgrade(edit self) fails NotMeasured | Unconvertible {
   claim if fails { identical(self, old self) }
   claim if old @plan is none { fails NotMeasured }
   claim if succeeds { @plan is none }
+  claim if succeeds and old @plan is some(plan) { @memory.bytes.size == plan.cost.new_heap_bytes }
 
   (bytes, starts) = copy_live(@memory, @plan else fail NotMeasured {})
 

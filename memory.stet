@@ -93,6 +93,10 @@ pub data Header { type_id: u32, rows: u32 }
 pub inline fn Header.bits(self) -> u64 { u64(@type_id) | (u64(@rows) << 32) }
 
 pub inline fn header_at(bytes: [u8], address: Address) -> Header {
+  claim 8 * address + 8 <= bytes.size
+  claim result.type_id == bytes.load_le32(8 * address)
+  claim result.rows == bytes.load_le32(8 * address + 4)
+
   bits = bytes.load_le64(start_of(address))
   Header { type_id: u32.wrap(bits), rows: u32(bits >> 32) }
 }

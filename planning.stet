@@ -4,9 +4,12 @@ import parallel
 import ./failures { unconvertible }
 import ./forwarding { Block, Forwarding, empty_blocks }
 import ./memory { Address, Grain, Memory, block_words, header_at, max_words, object_words }
-import ./memory { each_bit, prefetch_block, word_size }
+import ./memory { prefetch_block, rank, word_size }
 import ./rules { Migration }
+import ./survivors { Survivors, Totals }
 import ./tracing { find_live }
+
+part proofs/planning
 
 // What an upgrade takes. The old heap, the new one and the tables are all in memory during the
 // pause. The work is counted in objects and fields.
@@ -62,33 +65,78 @@ type Tally {
 
 type Removed { address: Address }
 
+pub spec fn Plan.survivors(self, bytes: [u8]) -> Survivors {
+  Survivors { bytes, migration: @migration, live: @live }
+}
+
+// Whether a plan's addresses and cost are right for the objects that it takes to be live.
+pub spec fn Plan.is_right_for(self, memory: Memory) -> Bool {
+  heap = @survivors(memory.bytes)
+  all = heap.all()
+  all.removed == 0
+    and @cost.new_heap_bytes == 8 * (1 + all.words)
+    and @cost.live_objects == all.objects
+    and @cost.dead_objects == memory.objects - all.objects
+    and @cost.fields == all.fields
+    and every address in 0..64 * @live.size {
+      if heap.has(address) { @forwarding.leads(address, heap.new_address(address)) }
+    }
+}
+
 pub fn Plan.new(memory: Memory, take migration: Migration, grain: Grain = Grain {}) -> Plan {
+  claim if succeeds {
+    result.is_right_for(memory) and identical(result.migration, migration)
+  }
+
   live = find_live(memory, migration, grain)
   footprints = footprints_of(migration)
+  spec heap = Survivors { bytes: memory.bytes, migration, live }
   size = grain.part_blocks
-  var blocks = empty_blocks(live.size), tallies = List.filled(live.size.ceil_div(size), Tally {})
-  parallel.each_index(tallies.size, k => {
-    tallies[k] = lay_out(memory.bytes, footprints, live, k * size, edit blocks.chunk_up_to(k, size))
-  })
-
+  var (blocks, tallies) = lay_out_parts(memory.bytes, footprints, live, size, proof_only(heap))
   var words = 1, listed = List<Address>(), part_bounds = List<Int>(), listed_before = List<Size>()
   listed.reserve_exact(tallies.sum(tally => tally.listed.size))
   part_bounds.reserve_exact(tallies.size + 1)
-  for tally in tallies {
+  for k, tally in tallies {
+    invariant words >= 1, part_bounds.size == k, listed_before.size == k
+    invariant add_up(
+      heap,
+      0,
+      min(k * size, live.size),
+      words - 1,
+      tallies[..k].sum(part => part.objects),
+      tallies[..k].sum(part => part.fields),
+    )
+    invariant every j in 0..k {
+      is_joined(heap, j * size, tallies[j], part_bounds[j], listed_before[j], listed)
+    }
+
     if tally.words > max_words - words { fail TooLarge {} }
     if tally.removed is some(at) { fail unconvertible(memory, migration, at, :type_removed) }
     part_bounds.push(words * word_size)
     listed_before.push(listed.size)
-    for address in tally.listed { listed.push(u32(words + address)) }
+    add_shifted(tally.listed, words, edit listed)
     words += tally.words
   }
 
   part_bounds.push(words * word_size)
-  blocks.parallel_chunks(size, (first, edit part) => {
-    k = first / size
-    if tallies[k].objects == 0 { return }
-    for edit block in part { block.shift(part_bounds[k] / word_size, listed_before[k]) }
-  })
+  spec unshifted = blocks
+  shift_parts(edit blocks, size, tallies, part_bounds, listed_before)
+  prove every number in 0..live.size {
+    is_laid_out(heap, 0, 1, number, blocks[number], listed)
+  } by {
+    k = number / size
+    shifting_a_block(
+      heap,
+      k * size,
+      number,
+      tallies[k],
+      unshifted[number],
+      blocks[number],
+      part_bounds[k],
+      listed_before[k],
+      listed,
+    )
+  }
 
   forwarding = Forwarding { blocks, listed }
   live_objects = tallies.sum(tally => tally.objects)
@@ -102,6 +150,61 @@ pub fn Plan.new(memory: Memory, take migration: Migration, grain: Grain = Grain 
   }
 
   Plan { migration, live, forwarding, grain, part_bounds, cost }
+}
+
+// Lays out each part of `size` blocks by itself.
+fn lay_out_parts(
+  bytes: [u8],
+  footprints: [Footprint?],
+  live: [u64],
+  size: Size,
+  heap: ProofOnly<Survivors>,
+) -> (List<Block>, List<Tally>) {
+  proved require heap.bytes == bytes, heap.live == live, are_footprints(footprints, heap.migration)
+  claim size > 0, result.0.size == live.size, result.1.size == live.size.ceil_div(size)
+  claim every k, tally in result.1 {
+    is_tallied(heap, k * size, min(k * size + size, live.size), tally, result.0)
+  }
+
+  var blocks = empty_blocks(live.size), tallies = List.filled(live.size.ceil_div(size), Tally {})
+  parallel.each_index(tallies.size, k => {
+    invariant every j in 0..k {
+      is_tallied(heap, j * size, min(j * size + size, live.size), tallies[j], blocks)
+    }
+
+    tallies[k] = lay_out(bytes, footprints, live, k * size, edit blocks.chunk_up_to(k, size), heap)
+  })
+
+  (blocks, tallies)
+}
+
+fn add_shifted(addresses: [Address], words: Int, edit listed: List<Address>) {
+  claim listed.size == old listed.size + addresses.size, (old listed).is_prefix_of(listed)
+  claim every i, address in addresses { listed[old listed.size + i] == words + address }
+
+  for address in addresses { listed.push(u32(words + address)) }
+}
+
+// Moves each part's blocks to their place.
+fn shift_parts(
+  edit blocks: [Block],
+  size: Size,
+  tallies: [Tally],
+  part_bounds: [Int],
+  listed_before: [Size],
+) {
+  proved require size > 0, tallies.size == blocks.size.ceil_div(size)
+  proved require part_bounds.size > tallies.size, listed_before.size == tallies.size
+  claim every i, block in blocks {
+    tallies[i / size].objects == 0
+      or block.is_shifted((old blocks)[i], part_bounds[i / size] / 8, listed_before[i / size])
+  }
+
+  blocks.parallel_chunks(size, (first, edit part) => {
+    k = first / size
+    if tallies[k].objects == 0 { return }
+    for edit block in part { block.shift(part_bounds[k] / word_size, listed_before[k]) }
+  })
 }
 
 // How many blocks of the new heap these of its bytes are in.
@@ -122,6 +225,8 @@ fn start_words(part_bounds: [Int], grain: Grain) -> Int {
 }
 
 fn footprints_of(migration: Migration) -> List<Footprint?> {
+  claim are_footprints(result, migration)
+
   migration.mappings.map(mapping => {
     shape = migration.schema.shapes[(try mapping).type_id]
     Footprint { row_size: shape.row_size, fields: shape.slots.size }
@@ -135,12 +240,38 @@ simd fn lay_out(
   live: [u64],
   first_block: Size,
   edit blocks: [Block],
+  heap: ProofOnly<Survivors>,
 ) -> Tally {
+  proved require heap.bytes == bytes, heap.live == live, are_footprints(footprints, heap.migration)
+  claim if result.removed is none and result.words < max_words {
+    result.words >= 0
+      and add_up(
+        heap,
+        first_block,
+        first_block + blocks.size,
+        result.words,
+        result.objects,
+        result.fields,
+      )
+      and every i, block in blocks {
+        is_laid_out(heap, first_block, 0, first_block + i, block, result.listed)
+      }
+      and (result.objects > 0 or every i in 0..blocks.size { live[first_block + i] == 0 })
+  }
+
   var words = 0, objects = 0, fields = 0, listed = List<Address>()
   for i, edit block in blocks {
+    invariant add_up(heap, first_block, first_block + i, words, objects, fields)
+    invariant every j in 0..i {
+      is_laid_out(heap, first_block, 0, first_block + j, blocks[j], listed)
+    }
+
+    invariant objects > 0 or objects == 0 and every j in 0..i { live[first_block + j] == 0 }
+
     number = first_block + i
     prefetch_block(bytes, live, number)
     bits = live[number]
+    proof first_object(heap, number)
     if bits == 0 { continue }
     if words >= max_words { return Tally { words: max_words } }
 
@@ -153,6 +284,7 @@ simd fn lay_out(
       edit block,
       edit words,
       edit fields,
+      heap,
     ) catch removed {
       return Tally { words, removed: removed.address }
     }
@@ -161,11 +293,32 @@ simd fn lay_out(
     if not fits {
       if words > max_words { return Tally { words } }
       block = Block.listed_from(bits, listed.size)
-      list_addresses(bytes, footprints, number, bits, base, edit listed)
+      list_addresses(bytes, footprints, number, bits, base, edit listed, heap)
     }
+
+    prove is_laid_out(heap, first_block, 0, number, block, listed)
   }
 
   Tally { words, objects, fields, listed }
+}
+
+// Returns the new size of the object at this address, in words and in fields.
+inline fn measure_object(
+  bytes: [u8],
+  footprints: [Footprint?],
+  address: Address,
+  heap: ProofOnly<Survivors>,
+) -> (Int, Int) fails Removed {
+  proved require heap.bytes == bytes, are_footprints(footprints, heap.migration)
+  claim if succeeds {
+    heap.needs(address) == Totals { words: result.0, objects: 1, fields: result.1 }
+  } by {
+    unfold heap.needs(address)
+  }
+
+  header = header_at(bytes, address)
+  footprint = footprints[header.type_id] else fail Removed { address }
+  (object_words(footprint.row_size, header.rows), footprint.fields * header.rows)
 }
 
 // Lays out a block's live objects from the address `words`, and adds them to the totals. Returns
@@ -178,16 +331,47 @@ inline fn pack(
   edit block: Block,
   edit words: Int,
   edit fields: Int,
+  heap: ProofOnly<Survivors>,
 ) -> Bool fails Removed {
+  proved require heap.bytes == bytes, are_footprints(footprints, heap.migration)
+  proved require number < heap.live.size, heap.live[number] == live, live != 0
+  claim words >= old words
+  claim if succeeds {
+    add_up(heap, number, number + 1, words - old words, live.count_ones(), fields - old fields)
+  }
+
+  claim if succeeds and result {
+    not block.is_listed() and is_laid_out(heap, number, old words, number, block, [])
+  }
+
   var left = live, packed = Block(u32(words)), fits = true
+  proof first_object(heap, number)
   loop {
+    spec at = left.trailing_zeros()
+
+    invariant left != 0, at < 64, is_rest(left, live, at)
+    invariant heap.before(64 * number + at) == heap.before(64 * number).plus(Totals {
+      words: words - old words,
+      objects: live.count_ones() - left.count_ones(),
+      fields: fields - old fields,
+    })
+
+    invariant if fits {
+      not packed.is_listed()
+        and packed.is_open_at(at)
+        and packed.entry(at) == words
+        and every k in 0..=at {
+          if has_bit(live, k) {
+            packed.entry(k) == old words + words_from(heap, number, number, k)
+          }
+        }
+    }
+
+    proof next_object(heap, number, left)
     position = left.trailing_zeros()
-    address = u32(number * block_words + position)
-    header = header_at(bytes, address)
-    footprint = footprints[header.type_id] else fail Removed { address }
-    size = object_words(footprint.row_size, header.rows)
+    (size, count) = measure_object(bytes, footprints, u32(number * block_words + position), heap)
     words += size
-    fields += footprint.fields * header.rows
+    fields += count
     left &= left - 1
     if left == 0 { break }
     if not packed.pack(position, size, left.trailing_zeros()) { fits = false }
@@ -200,16 +384,46 @@ inline fn pack(
 fn list_addresses(
   bytes: [u8],
   footprints: [Footprint?],
-  block: Int,
+  number: Size,
   live: u64,
   base: Size,
   edit listed: List<Address>,
+  heap: ProofOnly<Survivors>,
 ) {
-  var next = base
-  each_bit(live, position => {
-    header = header_at(bytes, u32(block * block_words + position))
-    footprint = footprints[header.type_id] else panic("the block was just measured")
+  proved require heap.bytes == bytes, are_footprints(footprints, heap.migration)
+  proved require number < heap.live.size, heap.live[number] == live
+  claim (old listed).is_prefix_of(listed)
+  claim every k in 0..64 {
+    if has_bit(live, k) {
+      index = old listed.size + rank(live, k)
+      index < listed.size and listed[index] == base + words_from(heap, number, number, k)
+    }
+  }
+
+  var left = live, next = base
+  proof first_object(heap, number)
+  while left != 0 {
+    spec at = left.trailing_zeros()
+
+    invariant is_rest(left, live, at), (left == 0) == (at == 64), (old listed).is_prefix_of(listed)
+    invariant listed.size == old listed.size + live.count_ones() - left.count_ones()
+    invariant next == base + words_from(heap, number, number, at)
+    invariant every k in 0..at {
+      if has_bit(live, k) {
+        index = old listed.size + rank(live, k)
+        index < listed.size and listed[index] == base + words_from(heap, number, number, k)
+      }
+    }
+
+    proof next_object(heap, number, left)
+    proof rank_counts_the_rest(left, live, at)
+    address = u32(number * block_words + left.trailing_zeros())
+    (size, _) = measure_object(bytes, footprints, address, heap) catch _ {
+      panic("the block was just measured")
+    }
+
     listed.push(u32(next))
-    next += object_words(footprint.row_size, header.rows)
-  })
+    next += size
+    left &= left - 1
+  }
 }

@@ -1,6 +1,10 @@
-// Laws about integers, stated against the textbook ranges and two's complement. Nothing imports
-// this file, and its definitions share nothing with the code that they judge.
+// Laws about integers, stated against the textbook ranges and two's complement, and about new
+// addresses. Nothing imports this file, and its definitions share nothing with the code that they
+// judge.
+import ./memory { Address, Memory, null }
 import ./numbers { Integer, IntegerCast, Kind }
+import ./planning { Plan }
+import ./survivors { Survivors }
 
 // How many values an integer kind has. It's 0 for the other kinds.
 spec fn value_count(kind: Kind) -> Int {
@@ -64,4 +68,29 @@ pub proof fn reading_gives_the_value(kind: Kind, bits: u64) {
   require bits < value_count(kind)
 
   claim kind.decode(bits) is some(:int(value)) and value == meaning(kind, bits)
+}
+
+// No two live objects are merged or overlap, and none becomes null or lies outside the new heap.
+// `Heap.measure` proves the first `require` of each plan that it makes.
+pub proof fn each_survivor_has_its_own_place(plan: Plan, memory: Memory, a: Address, b: Address) {
+  spec heap = plan.survivors(memory.bytes)
+
+  require plan.is_right_for(memory), heap.has(a), heap.has(b), null < a <= b
+
+  claim if plan.forwarding.new_address(a) returns start {
+    start != null and 8 * (start + heap.needs(a).words) <= plan.cost.new_heap_bytes
+  }
+
+  claim if plan.forwarding.new_address(a) returns start
+      and plan.forwarding.new_address(b) returns later {
+    a == b or start + heap.needs(a).words <= later
+  }
+
+  if a < b { totals_only_grow(heap, a + 1, b) }
+  totals_only_grow(heap, a + 1, 64 * heap.live.size)
+}
+
+proof fn totals_only_grow(heap: Survivors, from: Int, to: Int) {
+  require from <= to
+  claim heap.before(from).words <= heap.before(to).words
 }

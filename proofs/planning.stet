@@ -1,0 +1,178 @@
+// Why the parts' tallies and blocks add up to the whole heap's.
+part of planning
+
+spec fn are_footprints(footprints: [Footprint?], migration: Migration) -> Bool {
+  footprints.size == migration.mappings.size and every id, footprint in footprints {
+    if footprint is some(found) {
+      migration.mappings[id] is some(mapping)
+        and migration.schema.shapes.get(mapping.type_id) is some(shape)
+        and found.row_size == shape.row_size
+        and found.fields == shape.slots.size
+    }
+  }
+}
+
+// The words that the live objects take, from a block's start up to a position in a later one.
+spec fn words_from(heap: Survivors, first: Int, block: Int, position: Int) -> Int {
+  heap.before(64 * block + position).words - heap.before(64 * first).words
+}
+
+// Whether a block is right, for addresses that count from `origin` at the block `first`.
+spec fn is_laid_out(
+  heap: Survivors,
+  first: Int,
+  origin: Int,
+  number: Int,
+  block: Block,
+  listed: [Address],
+) -> Bool {
+  0 <= number < heap.live.size and every position in 0..64 {
+    if has_bit(heap.live[number], position) {
+      block.gives(listed, position, origin + words_from(heap, first, number, position))
+    }
+  }
+}
+
+// Whether these are the totals from the start of one block to the start of another.
+spec fn add_up(
+  heap: Survivors,
+  first: Int,
+  end: Int,
+  words: Int,
+  objects: Int,
+  fields: Int,
+) -> Bool {
+  heap.before(64 * end) == heap.before(64 * first).plus(Totals { words, objects, fields })
+}
+
+// What's left of a block's bits at this position.
+spec fn is_rest(left: u64, bits: u64, position: Int) -> Bool {
+  0 <= position <= 64
+    and every k in 0..64 { has_bit(left, k) == (has_bit(bits, k) and k >= position) }
+}
+
+proof fn lowest_bit(bits: u64) {
+  claim if bits == 0 { bits.trailing_zeros() == 64 } else { has_bit(bits, bits.trailing_zeros()) }
+  claim every k in 0..64 {
+    if k < bits.trailing_zeros() { not has_bit(bits, k) }
+  }
+}
+
+proof fn without_lowest_bit(bits: u64) {
+  require bits != 0
+  claim every k in 0..64 {
+    has_bit(bits & (bits - 1), k) == (has_bit(bits, k) and k != bits.trailing_zeros())
+  }
+
+  claim (bits & (bits - 1)).count_ones() == bits.count_ones() - 1
+}
+
+proof fn dead_words_add_nothing(heap: Survivors, block: Int, from: Int, to: Int) {
+  require 0 <= block < heap.live.size, 0 <= from <= to <= 64
+  require every k in from..to { not has_bit(heap.live[block], k) }
+  decreases to - from
+  claim heap.before(64 * block + to) == heap.before(64 * block + from)
+
+  if from < to {
+    dead_words_add_nothing(heap, block, from, to - 1)
+    prove not heap.has(64 * block + to - 1)
+  }
+}
+
+// A walk over a block's live objects starts at the first of them.
+proof fn first_object(heap: Survivors, block: Int) {
+  require 0 <= block < heap.live.size
+
+  spec bits = heap.live[block]
+  claim is_rest(bits, bits, bits.trailing_zeros())
+  claim heap.before(64 * block + bits.trailing_zeros()) == heap.before(64 * block)
+  claim (bits == 0) == (bits.trailing_zeros() == 64)
+  claim every k in 0..bits.trailing_zeros() { not has_bit(bits, k) }
+
+  lowest_bit(bits)
+  dead_words_add_nothing(heap, block, 0, bits.trailing_zeros())
+}
+
+// Each step of that walk passes just one object.
+proof fn next_object(heap: Survivors, block: Int, left: u64) {
+  require 0 <= block < heap.live.size, left != 0
+  require is_rest(left, heap.live[block], left.trailing_zeros())
+
+  spec position = left.trailing_zeros()
+  spec rest = left & (left - 1)
+  spec next = rest.trailing_zeros()
+  claim position < next, (rest == 0) == (next == 64), is_rest(rest, heap.live[block], next)
+  claim rest.count_ones() == left.count_ones() - 1
+  claim every k in position + 1..next { not has_bit(heap.live[block], k) }
+  claim heap.before(64 * block + next)
+    == heap.before(64 * block + position).plus(heap.needs(64 * block + position))
+
+  lowest_bit(left)
+  without_lowest_bit(left)
+  lowest_bit(rest)
+  prove position < next
+  prove heap.has(64 * block + position)
+  dead_words_add_nothing(heap, block, position + 1, next)
+  prove heap.before(64 * block + position + 1)
+    == heap.before(64 * block + position).plus(heap.needs(64 * block + position))
+}
+
+proof fn rank_counts_the_rest(left: u64, bits: u64, position: Int) {
+  require 0 <= position < 64, is_rest(left, bits, position)
+  claim rank(bits, position) == bits.count_ones() - left.count_ones()
+
+  prove left == bits & ~((u64(1) << position) - 1) by bits
+  prove (bits & ((u64(1) << position) - 1)).count_ones()
+        + (bits & ~((u64(1) << position) - 1)).count_ones()
+      == bits.count_ones() by {
+    cases position
+  }
+}
+
+// Whether a part's tally and blocks are right, unless its count stopped early.
+spec fn is_tallied(heap: Survivors, first: Int, end: Int, tally: Tally, blocks: [Block]) -> Bool {
+  if tally.removed is none and tally.words < max_words {
+    0 <= first <= end <= min(blocks.size, heap.live.size)
+      and add_up(heap, first, end, tally.words, tally.objects, tally.fields)
+      and tally.words >= 0
+      and every number in first..end {
+        is_laid_out(heap, first, 0, number, blocks[number], tally.listed)
+          and (tally.objects > 0 or heap.live[number] == 0)
+      }
+  }
+}
+
+// Whether a part has its place in the new heap, and its listed addresses in the whole list.
+spec fn is_joined(
+  heap: Survivors,
+  first: Int,
+  tally: Tally,
+  bound: Int,
+  start: Int,
+  listed: [Address],
+) -> Bool {
+  tally.removed is none
+    and tally.words < max_words
+    and bound == 8 * heap.new_address(64 * first)
+    and 0 <= start <= listed.size - tally.listed.size
+    and every i, address in tally.listed { listed[start + i] == bound / 8 + address }
+}
+
+proof fn shifting_a_block(
+  heap: Survivors,
+  first: Int,
+  number: Int,
+  tally: Tally,
+  before: Block,
+  after: Block,
+  bound: Int,
+  start: Int,
+  listed: [Address],
+) {
+  require is_laid_out(heap, first, 0, number, before, tally.listed)
+  require is_joined(heap, first, tally, bound, start, listed)
+  require heap.live[number] == 0 or after.is_shifted(before, bound / 8, start)
+  claim is_laid_out(heap, 0, 1, number, after, listed)
+
+  zero_has_no_bits()
+}
