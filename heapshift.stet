@@ -102,6 +102,10 @@ pub fn Heap.measure(edit self, types: [Layout], changes: [Rule]) -> Cost
     @plan is some(plan) and plan.is_right_for(@memory) and result == plan.cost
   }
 
+  claim if @plan is some(plan) {
+    plan.migration.schema.is_for(types) and plan.migration.obeys(@memory.schema, changes)
+  }
+
   // If this call fails, an upgrade mustn't go ahead with an earlier call's layouts.
   @plan = none
   plan = Plan(@memory, Migration(@memory.schema, Schema(types), changes))

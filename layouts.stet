@@ -38,7 +38,15 @@ pub type Shape {
     }
   }
 
+pub spec fn Shape.is_for(self, layout: Layout) -> Bool {
+  @name == layout.name and @slots.size == layout.fields.size and every i, field in layout.fields {
+    @slots[i].name == field.name and @slots[i].kind == field.kind
+  }
+}
+
 fn Shape.new(layout: Layout) -> Shape {
+  claim if succeeds { result.is_for(layout) }
+
   var slots = List<Slot>(), names = Set<Text>(), end = 0, alignment = 1
   for field in layout.fields {
     if not names.add(field.name) { fail BadLayout.repeated_field(layout.name, field.name) }
@@ -53,6 +61,10 @@ fn Shape.new(layout: Layout) -> Shape {
 
 pub fn Shape.slot(self, name: Str) -> read Slot? {
   from self
+  claim match result {
+    some(found) => found.name == name and @slots.has(found)
+    none => every slot in @slots { slot.name != name }
+  }
 
   @slots.first_where(slot => slot.name == name)
 }
@@ -63,10 +75,23 @@ pub fn Shape.layout(self) -> Layout {
 
 // All the types of one version of a program. A type's id is its position.
 pub type Schema { pub readonly shapes: List<Shape>, ids: Map<Text, u32> }
+  claim every name, id in @ids { id < @shapes.size and @shapes[id].name == name }
+  claim every id, shape in @shapes { @ids.get(shape.name) is some(found) and found == id }
+
+pub spec fn Schema.is_for(self, layouts: [Layout]) -> Bool {
+  @shapes.size == layouts.size and every id, layout in layouts { @shapes[id].is_for(layout) }
+}
 
 pub fn Schema.new(layouts: [Layout]) -> Schema {
+  claim if succeeds { result.is_for(layouts) }
+
   var ids = Map<Text, u32>()
   for id, layout in layouts {
+    invariant every name, found in ids { found < id and layouts[found].name == name }
+    invariant every earlier in 0..id {
+      ids.get(layouts[earlier].name) is some(found) and found == earlier
+    }
+
     if ids.has(layout.name) { fail BadLayout.repeated_type(layout.name) }
     ids[layout.name] = u32(id)
   }
@@ -74,4 +99,8 @@ pub fn Schema.new(layouts: [Layout]) -> Schema {
   Schema { shapes: layouts.map(layout => Shape(layout)), ids }
 }
 
-pub fn Schema.id_of(self, type_name: Str) -> u32? { @ids.get(type_name) }
+pub fn Schema.id_of(self, type_name: Str) -> u32? {
+  claim if result is some(id) { id < @shapes.size and @shapes[id].name == type_name }
+
+  @ids.get(type_name)
+}

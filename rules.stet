@@ -4,6 +4,8 @@
 import ./layouts { Schema, Shape, Slot }
 import ./numbers { Number }
 
+part proofs/rules
+
 // A rule starts with a type's old name. Next comes a field's old name, unless the field is new.
 pub type Rule =
   | rename_type(Text, Text)
@@ -57,10 +59,93 @@ pub data Mapping { type_id: u32, sources: List<Source> }
 // There's a mapping for each old type, by its id. It's none if the update removes that type.
 pub data Migration { schema: Schema, mappings: List<Mapping?> }
 
+// Whether the rules allow a new field to get its value from this source.
+spec fn is_allowed(before: Shape, slot: Slot, source: Source, rules: [Rule]) -> Bool {
+  match source {
+    :constant(bits) => any rule in rules { adds(rule, before.name, slot, bits) }
+    :field(field) => before.slots.has(field)
+      and (field.name == slot.name
+        or any rule in rules { renames(rule, before.name, field.name, slot.name) })
+      and (field.kind == slot.kind or any rule in rules { converts(rule, before.name, field.name) })
+      and not any rule in rules { drops(rule, before.name, field.name) }
+  }
+}
+
+spec fn adds(rule: Rule, type_name: Str, slot: Slot, bits: u64) -> Bool {
+  match rule {
+    :add(name, field, number) =>
+      name == type_name and field == slot.name and slot.kind.encode(number) == bits
+    :add_ref(name, field) =>
+      name == type_name and field == slot.name and slot.kind is :ref and bits == 0
+    else => false
+  }
+}
+
+spec fn renames(rule: Rule, type_name: Str, old_name: Str, new_name: Str) -> Bool {
+  rule is :rename(name, from, to) and name == type_name and from == old_name and to == new_name
+}
+
+spec fn converts(rule: Rule, type_name: Str, old_name: Str) -> Bool {
+  rule is :widen(name, field) | :convert(name, field) and name == type_name and field == old_name
+}
+
+spec fn drops(rule: Rule, type_name: Str, old_name: Str) -> Bool {
+  rule is :drop(name, field) and name == type_name and field == old_name
+}
+
+// Whether no field of a type is made up, changed or lost, unless a rule says so.
+spec fn obeys(before: Shape, after: Shape, sources: [Source], rules: [Rule]) -> Bool {
+  sources.size == after.slots.size
+    and (every i, source in sources { is_allowed(before, after.slots[i], source, rules) })
+    and every field in before.slots {
+      sources.has(:field(field)) or any rule in rules { drops(rule, before.name, field.name) }
+    }
+}
+
+// Whether each new field has a source, and no reference becomes a number or a number a reference.
+pub spec fn keeps_links_apart(after: [Slot], sources: [Source]) -> Bool {
+  sources.size == after.size and every i, source in sources {
+    if source is :field(field) { (field.kind is :ref) == (after[i].kind is :ref) }
+  }
+}
+
+spec fn may_become(old_name: Str, new_name: Str, rules: [Rule]) -> Bool {
+  old_name == new_name or any rule in rules {
+    rule is :rename_type(from, to) and from == old_name and to == new_name
+  }
+}
+
+// Whether each type that's kept has its name or the one that a rule gave it, and obeys the rules.
+pub spec fn Migration.obeys(self, before: Schema, rules: [Rule]) -> Bool {
+  @is_sound_for(before) and every id, shape in before.shapes {
+    if @mappings[id] is some(mapping) {
+      after = @schema.shapes[mapping.type_id]
+      may_become(shape.name, after.name, rules) and obeys(shape, after, mapping.sources, rules)
+    }
+  }
+}
+
+// This is as much of that as the copier relies on.
+pub spec fn Migration.is_sound_for(self, before: Schema) -> Bool {
+  @mappings.size == before.shapes.size and every kept in @mappings {
+    if kept is some(mapping) {
+      mapping.type_id < @schema.shapes.size
+        and keeps_links_apart(@schema.shapes[mapping.type_id].slots, mapping.sources)
+    }
+  }
+}
+
 pub fn Migration.new(before: Schema, take after: Schema, rules: [Rule]) -> Migration {
+  claim if succeeds {
+    result.obeys(before, rules) and identical(result.schema, after)
+  }
+
   successors = match_types(before, after, rules)
   var rules_by_type = List.filled(before.shapes.size, List<Rule>())
-  for rule in rules {
+  for at, rule in rules {
+    invariant rules_by_type.size == before.shapes.size
+    invariant every id, list in rules_by_type { are_for(before.shapes[id].name, list, rules[..at]) }
+
     id = before.id_of(rule.type_name()) else fail BadRules.mismatch(rule)
     if successors[id] is none { fail BadRules.mismatch(rule) }
     rules_by_type[id].push(rule)
@@ -68,6 +153,13 @@ pub fn Migration.new(before: Schema, take after: Schema, rules: [Rule]) -> Migra
 
   mappings = List.filled_by(before.shapes.size, id => successors[id].map(type_id => {
     sources = match_fields(before.shapes[id], after.shapes[type_id], rules_by_type[id])
+    proof other_types_rules_are_ignored(
+      before.shapes[id],
+      after.shapes[type_id],
+      sources,
+      rules_by_type[id],
+      rules,
+    )
     Mapping { type_id, sources }
   }))
 
@@ -83,6 +175,15 @@ fn Rule.type_name(self) -> Str {
 
 // Returns each old type's new id, if it has one.
 fn match_types(before: Schema, after: Schema, rules: [Rule]) -> List<u32?> {
+  claim if succeeds {
+    result.size == before.shapes.size and every id, successor in result {
+      if successor is some(new_id) {
+        new_id < after.shapes.size
+          and may_become(before.shapes[id].name, after.shapes[new_id].name, rules)
+      }
+    }
+  }
+
   var successors = List<u32?>.filled(before.shapes.size, none), taken = Set<u32>()
   for rule in rules {
     :rename_type(name, new_name) = rule else continue
@@ -101,9 +202,24 @@ fn match_types(before: Schema, after: Schema, rules: [Rule]) -> List<u32?> {
 }
 
 fn match_fields(before: Shape, after: Shape, rules: [Rule]) -> List<Source> {
+  proved require every rule in rules { rule.type_name() == before.name }
+  claim if succeeds {
+    obeys(before, after, result, rules) and keeps_links_apart(after.slots, result)
+  }
+
   var sources = Map<Text, Source>()  // By new name.
   var used = Set<Text>()             // The old fields that a rule has renamed or dropped.
-  for rule in rules {
+  for at, rule in rules {
+    invariant are_given(before, after, sources, rules[..at]), is_one_to_one(sources)
+    invariant every _, source in sources {
+      if source is :field(field) { used.has(field.name) }
+    }
+
+    invariant every name in used { is_settled(before, name, sources, rules[..at]) }
+    invariant every earlier in rules[..at] {
+      if earlier is :drop(_, name) { used.has(name) }
+    }
+
     if old_name_given_up(rule) is some(field) {
       if before.slot(field) is none { fail BadRules.mismatch(rule) }
       if not used.add(field) { fail BadRules.conflict(rule) }
@@ -114,7 +230,15 @@ fn match_fields(before: Shape, after: Shape, rules: [Rule]) -> List<Source> {
     sources[field] = source
   }
 
-  for slot in before.slots {
+  for at, slot in before.slots {
+    invariant are_given(before, after, sources, rules), is_one_to_one(sources)
+    invariant every _, source in sources {
+      if source is :field(field) { used.has(field.name) or before.slots[..at].has(field) }
+    }
+
+    invariant every name in used { is_settled(before, name, sources, rules) }
+    invariant every field in before.slots[..at] { is_settled(before, field.name, sources, rules) }
+
     if used.has(slot.name) { continue }
     if after.slot(slot.name) is none or sources.has(slot.name) {
       fail BadRules.lost_field(before.name, slot.name)
@@ -127,6 +251,8 @@ fn match_fields(before: Shape, after: Shape, rules: [Rule]) -> List<Source> {
     copy (sources.get(slot.name) else fail BadRules.unfilled_field(before.name, slot.name))
   })
 
+  prove ordered.size == after.slots.size
+  prove every i, slot in after.slots { sources.get(slot.name) == ordered[i] }
   check_kinds(before.name, ordered, after.slots, rules)
   ordered
 }
@@ -137,6 +263,20 @@ fn old_name_given_up(rule: Rule) -> Str? {
 
 // If a rule fills a new field, returns that field's name and its source.
 fn source_given(rule: Rule, before: Shape, after: Shape) -> (Text, Source)? {
+  claim if succeeds {
+    match result {
+      some((name, :field(field))) => rule is :rename(_, from, to)
+        and field.name == from
+        and name == to
+        and before.slots.has(field)
+        and any slot in after.slots { slot.name == name }
+      some((name, :constant(bits))) => any slot in after.slots {
+        slot.name == name and adds(rule, rule.type_name(), slot, bits)
+      }
+      none => rule is not :rename(_, _, _)
+    }
+  }
+
   match rule {
     :rename(_, field, new_field) => {
       slot = before.slot(field) else fail BadRules.mismatch(rule)
@@ -157,8 +297,30 @@ fn source_given(rule: Rule, before: Shape, after: Shape) -> (Text, Source)? {
 
 // Checks that the fields whose kind changes are just those that have a rule for it.
 fn check_kinds(type_name: Str, sources: [Source], new_slots: [Slot], rules: [Rule]) {
+  proved require sources.size == new_slots.size,
+    every rule in rules { rule.type_name() == type_name }
+  proved require every j in 0..sources.size {
+    every i in 0..j { not share_a_field(sources[i], sources[j]) }
+  }
+
+  claim if succeeds {
+    every i, source in sources {
+      if source is :field(slot) and slot.kind != new_slots[i].kind {
+        slot.kind != :ref
+          and new_slots[i].kind != :ref
+          and any rule in rules { converts(rule, type_name, slot.name) }
+      }
+    }
+  }
+
   var changes = Map<Text, (Slot, Slot)>()
   for i, source in sources {
+    invariant every j in 0..i {
+      if sources[j] is :field(slot) and slot.kind != new_slots[j].kind {
+        changes.get(slot.name) == (slot, new_slots[j])
+      }
+    }
+
     if source is :field(slot) and slot.kind != new_slots[i].kind {
       changes[slot.name] = (slot, new_slots[i])
     }
@@ -166,6 +328,13 @@ fn check_kinds(type_name: Str, sources: [Source], new_slots: [Slot], rules: [Rul
 
   var allowed = Set<Text>()
   for rule in rules {
+    invariant every name in allowed {
+      changes.get(name) is some((from, to))
+        and from.kind != :ref
+        and to.kind != :ref
+        and any other in rules { converts(other, type_name, name) }
+    }
+
     :widen(_, field) | :convert(_, field) = rule else continue
     (from, to) = changes.get(field) else fail BadRules.mismatch(rule)
     if from.kind is :ref or to.kind is :ref { fail BadRules.mismatch(rule) }

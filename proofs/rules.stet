@@ -1,0 +1,57 @@
+// Why matching fields by name obeys the rules.
+part of rules
+
+// Whether `chosen` has just those of the rules that are about this type.
+spec fn are_for(type_name: Str, chosen: [Rule], rules: [Rule]) -> Bool {
+  (every rule in chosen {
+    rule.type_name() == type_name and any other in rules { identical(other, rule) }
+  })
+    and every rule in rules {
+      if rule.type_name() == type_name {
+        any other in chosen { identical(other, rule) }
+      }
+    }
+}
+
+proof fn other_types_rules_are_ignored(
+  before: Shape,
+  after: Shape,
+  sources: [Source],
+  chosen: [Rule],
+  rules: [Rule],
+) {
+  require are_for(before.name, chosen, rules), obeys(before, after, sources, chosen)
+  claim obeys(before, after, sources, rules)
+}
+
+// Whether the rules so far allow each of these sources, apart from its kind.
+spec fn are_given(before: Shape, after: Shape, sources: Map<Text, Source>, rules: [Rule]) -> Bool {
+  every name, source in sources {
+    match source {
+      :constant(bits) => any slot in after.slots {
+        slot.name == name and any rule in rules { adds(rule, before.name, slot, bits) }
+      }
+      :field(field) => before.slots.has(field)
+        and (any slot in after.slots { slot.name == name })
+        and (field.name == name
+          or any rule in rules { renames(rule, before.name, field.name, name) })
+        and not any rule in rules { drops(rule, before.name, field.name) }
+    }
+  }
+}
+
+spec fn share_a_field(a: Source, b: Source) -> Bool {
+  a is :field(first) and b is :field(second) and first.name == second.name
+}
+
+spec fn is_one_to_one(sources: Map<Text, Source>) -> Bool {
+  every name, source in sources {
+    every other_name, other in sources { name == other_name or not share_a_field(source, other) }
+  }
+}
+
+// Whether an old field has been dropped, or given to a new one.
+spec fn is_settled(before: Shape, name: Str, sources: Map<Text, Source>, rules: [Rule]) -> Bool {
+  (any rule in rules { drops(rule, before.name, name) })
+    or any _, source in sources { source is :field(field) and field.name == name }
+}
