@@ -1,50 +1,9 @@
-// Laws about integers, stated against the textbook ranges and two's complement, and about new
-// addresses. Nothing imports this file, and its definitions share nothing with the code that they
-// judge.
+// Laws about integers and new addresses. Nothing imports this file.
+import ./meanings { fits, meaning, value_count }
 import ./memory { Address, Memory, null }
-import ./numbers { Integer, IntegerCast, Kind }
+import ./numbers { Integer, Kind }
 import ./planning { Plan }
 import ./survivors { Survivors }
-
-// How many values an integer kind has. It's 0 for the other kinds.
-spec fn value_count(kind: Kind) -> Int {
-  match kind {
-    :u8 | :i8 => 256
-    :u16 | :i16 => 65_536
-    :u32 | :i32 => 4_294_967_296
-    :u64 | :i64 => 4_294_967_296 * 4_294_967_296
-    :f32 | :f64 | :ref => 0
-  }
-}
-
-spec fn is_signed(kind: Kind) -> Bool { kind is :i8 | :i16 | :i32 | :i64 }
-
-spec fn fits(kind: Kind, value: Int) -> Bool {
-  if is_signed(kind) {
-    -value_count(kind) <= 2 * value < value_count(kind)
-  } else {
-    0 <= value < value_count(kind)
-  }
-}
-
-spec fn meaning(kind: Kind, bits: Int) -> Int {
-  if is_signed(kind) and 2 * bits >= value_count(kind) { bits - value_count(kind) } else { bits }
-}
-
-// Changing a field's integer kind keeps its value, and is refused exactly when it doesn't fit.
-pub proof fn a_cast_never_truncates(from: Kind, to: Kind, bits: u64) {
-  require value_count(to) > 0, bits < value_count(from)
-
-  claim match IntegerCast(from, to).apply(bits) {
-    some(cast) => cast < value_count(to) and meaning(to, cast) == meaning(from, bits)
-    none => not fits(to, meaning(from, bits))
-  } by {
-    cast = IntegerCast(from, to)
-    prove Int(bits ^ cast.sign_bit) - cast.sign_bit == meaning(from, bits)
-    extended = (bits ^ cast.sign_bit) -% cast.sign_bit
-    prove (extended & cast.mask) == extended % value_count(to) by { cases to }
-  }
-}
 
 // The copier skips the cast for a widening that only adds zeros, which keeps the value too.
 pub proof fn adding_zeros_keeps_the_value(from: Kind, to: Kind, bits: u64) {

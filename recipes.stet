@@ -2,9 +2,12 @@
 // that only move, so those are carried in wide pieces. References and numbers that change kind are
 // then written over them.
 import ./layouts { Shape, Slot }
+import ./meanings { casting_converts, converted }
 import ./memory { Header, object_words, word_size }
 import ./numbers { IntegerCast, Kind, Number, Width }
 import ./rules { Mapping, Migration }
+
+part proofs/recipes
 
 pub const widest_piece = 32
 
@@ -23,6 +26,14 @@ pub type Change =
   | cast(IntegerCast)
   | widen_float
   | convert  // Any other change to or from a float.
+
+pub spec fn Change.is_between(self, from: Kind, to: Kind) -> Bool {
+  match self {
+    :cast(cast) => from.is_integer() and to.is_integer() and cast == IntegerCast(from, to)
+    :widen_float => from is :f32 and to is :f64
+    :convert => not (from.is_integer() and to.is_integer())
+  }
+}
 
 // A number whose kind changes.
 pub data Conversion { from: Size, to: Size, field: Slot, kind: Kind, change: Change }
@@ -113,6 +124,8 @@ fn Draft.add_field(edit self, field: Slot, slot: Slot) {
 }
 
 fn change_between(from: Kind, to: Kind) -> Change {
+  claim result.is_between(from, to)
+
   if from is :f32 and to is :f64 { return :widen_float }
   if from.is_integer() and to.is_integer() { :cast(IntegerCast(from, to)) } else { :convert }
 }
@@ -185,6 +198,19 @@ fn shift_of(bytes: [Byte], start: Size) -> Int? {
 
 // Returns the new field's bits, or none if the value doesn't fit.
 pub fn Conversion.apply(self, bits: u64) -> u64? {
+  claim if @change.is_between(@field.kind, @kind)
+      and @field.kind != @kind
+      and bits <= @field.kind.mask() {
+    result == converted(@field.kind, @kind, bits)
+  }
+
+  proof if @change is :cast(_)
+      and @change.is_between(@field.kind, @kind)
+      and @field.kind != @kind
+      and bits <= @field.kind.mask() {
+    casting_converts(@field.kind, @kind, bits)
+  }
+
   match @change {
     :cast(cast) => cast.apply(bits)
     :widen_float => widen_float(bits)

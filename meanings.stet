@@ -1,0 +1,162 @@
+// What a field's bytes mean, for claims to use. Integers are stated against the textbook ranges and
+// two's complement, and share nothing with the code that they judge.
+import ./numbers { IntegerCast, Kind }
+
+// How many values an integer kind has. It's 0 for the other kinds.
+pub spec fn value_count(kind: Kind) -> Int {
+  match kind {
+    :u8 | :i8 => 256
+    :u16 | :i16 => 65_536
+    :u32 | :i32 => 4_294_967_296
+    :u64 | :i64 => 4_294_967_296 * 4_294_967_296
+    :f32 | :f64 | :ref => 0
+  }
+}
+
+spec fn is_signed(kind: Kind) -> Bool { kind is :i8 | :i16 | :i32 | :i64 }
+
+pub spec fn fits(kind: Kind, value: Int) -> Bool {
+  if is_signed(kind) {
+    -value_count(kind) <= 2 * value < value_count(kind)
+  } else {
+    0 <= value < value_count(kind)
+  }
+}
+
+pub spec fn meaning(kind: Kind, bits: Int) -> Int {
+  if is_signed(kind) and 2 * bits >= value_count(kind) { bits - value_count(kind) } else { bits }
+}
+
+// The bits that a number has in its new kind, or none if it doesn't fit. To or from a float, that's
+// whatever `decode` and `encode` say, which is only tested.
+pub spec fn converted(from: Kind, to: Kind, bits: u64) -> u64? {
+  opaque
+
+  if from == to { return bits }
+  if value_count(from) == 0 or value_count(to) == 0 { return through_a_number(from, to, bits) }
+  value = meaning(from, bits)
+  if fits(to, value) {
+    u64.of(if value < 0 { value + value_count(to) } else { value })
+  } else {
+    none
+  }
+}
+
+pub fn through_a_number(from: Kind, to: Kind, bits: u64) -> u64? {
+  if bits > from.mask() { none } else { to.encode(try from.decode(bits)) }
+}
+
+pub spec fn byte_at(bytes: [u8], at: Int) -> u8 {
+  if 0 <= at < bytes.size { bytes[at] } else { 0 }
+}
+
+// The little-endian number in `size` bytes.
+pub spec fn bits_at(bytes: [u8], at: Int, size: Int) -> u64 {
+  opaque
+
+  word_of(
+    byte_at(bytes, at),
+    if size > 1 { byte_at(bytes, at + 1) } else { 0 },
+    if size > 2 { byte_at(bytes, at + 2) } else { 0 },
+    if size > 3 { byte_at(bytes, at + 3) } else { 0 },
+    if size > 4 { byte_at(bytes, at + 4) } else { 0 },
+    if size > 5 { byte_at(bytes, at + 5) } else { 0 },
+    if size > 6 { byte_at(bytes, at + 6) } else { 0 },
+    if size > 7 { byte_at(bytes, at + 7) } else { 0 },
+  )
+}
+
+spec fn word_of(a: u8, b: u8, c: u8, d: u8, e: u8, f: u8, g: u8, h: u8) -> u64 {
+  u64(a)
+    | (u64(b) << 8)
+    | (u64(c) << 16)
+    | (u64(d) << 24)
+    | (u64(e) << 32)
+    | (u64(f) << 40)
+    | (u64(g) << 48)
+    | (u64(h) << 56)
+}
+
+// Whether `size` bytes are the low ones of these bits.
+pub spec fn holds(bytes: [u8], at: Int, size: Int, bits: u64) -> Bool {
+  0 <= at <= bytes.size - size
+    and size <= 8
+    and every k in 0..size { bytes[at + k] == byte_of(bits, k) }
+}
+
+pub proof fn bytes_of_a_field(bytes: [u8], at: Int, size: Int) {
+  require 1 <= size <= 8
+  claim every k in 0..8 {
+    byte_of(bits_at(bytes, at, size), k) == if k < size { byte_at(bytes, at + k) } else { 0 }
+  } by {
+    unfold bits_at(bytes, at, size)
+    cases k
+  }
+}
+
+pub proof fn a_field_fits_its_kind(bytes: [u8], at: Int, kind: Kind) {
+  claim bits_at(bytes, at, kind.size) <= kind.mask() by {
+    unfold bits_at(bytes, at, kind.size)
+    cases kind
+  }
+}
+
+pub proof fn same_bytes_are_equal(a: u64, b: u64) {
+  require every k in 0..8 { byte_of(a, k) == byte_of(b, k) }
+  claim a == b by bits
+}
+
+// A word that ends with a field has that field in its top bytes.
+pub proof fn loading_a_field(bytes: [u8], at: Int, size: Int) {
+  require 1 <= size <= 8, 8 <= at + size <= bytes.size
+
+  spec word = bytes.load_le64(at + size - 8)
+  claim word >> (64 - 8 * size) == bits_at(bytes, at, size)
+
+  loaded_word_has_bytes(bytes, at + size - 8)
+  bytes_of_a_field(bytes, at, size)
+  shifting_bytes(word, size)
+  same_bytes_are_equal(word >> (64 - 8 * size), bits_at(bytes, at, size))
+}
+
+proof fn shifting_bytes(word: u64, size: Int) {
+  require 1 <= size <= 8
+  claim every k in 0..8 {
+    byte_of(word >> (64 - 8 * size), k) == if k < size { byte_of(word, k + 8 - size) } else { 0 }
+  } by {
+    cases size, k
+  }
+}
+
+pub proof fn loading_four_bytes(bytes: [u8], at: Int) {
+  require 0 <= at <= bytes.size - 4
+  claim bytes.load_le32(at) == bits_at(bytes, at, 4) by { unfold bits_at(bytes, at, 4) }
+}
+
+pub proof fn casting_converts(from: Kind, to: Kind, bits: u64) {
+  require from.is_integer(), to.is_integer(), from != to, bits <= from.mask()
+  claim IntegerCast(from, to).apply(bits) == converted(from, to, bits)
+
+  a_cast_never_truncates(from, to, bits)
+  unfold converted(from, to, bits)
+}
+
+pub proof fn adding_zeros_converts(from: Kind, to: Kind, bits: u64) {
+  require from == to or from.only_gains_zeros(to), bits <= from.mask()
+  claim converted(from, to, bits) == bits by { unfold converted(from, to, bits) }
+}
+
+// Changing a field's integer kind keeps its value, and is refused exactly when it doesn't fit.
+pub proof fn a_cast_never_truncates(from: Kind, to: Kind, bits: u64) {
+  require value_count(to) > 0, bits < value_count(from)
+
+  claim match IntegerCast(from, to).apply(bits) {
+    some(cast) => cast < value_count(to) and meaning(to, cast) == meaning(from, bits)
+    none => not fits(to, meaning(from, bits))
+  } by {
+    cast = IntegerCast(from, to)
+    prove Int(bits ^ cast.sign_bit) - cast.sign_bit == meaning(from, bits)
+    extended = (bits ^ cast.sign_bit) -% cast.sign_bit
+    prove (extended & cast.mask) == extended % value_count(to) by { cases to }
+  }
+}
