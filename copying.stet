@@ -27,6 +27,7 @@ type Refused {}
 
 // Returns the upgraded heap's bytes, and the address of each object in it.
 pub fn copy_live(memory: Memory, plan: Plan) -> (List<u8>, BitSet) fails Unconvertible {
+  proved require plan.migration.is_sound_for(memory.schema.shapes)
   claim if succeeds { result.0.size == plan.cost.new_heap_bytes }
 
   recipes = recipes_for(memory.schema.shapes, plan.migration)

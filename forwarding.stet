@@ -159,9 +159,28 @@ pub spec fn Forwarding.leads(self, from: Int, to: Int) -> Bool {
   0 <= from < 64 * @blocks.size and @blocks[from / 64].gives(@listed, from % 64, to)
 }
 
+// What a reference becomes, if the table has an entry for it.
+pub spec fn Forwarding.target(self, from: Int) -> u64? {
+  opaque
+
+  claim if from == null {
+    result == 0
+  } else {
+    every to: Address { @leads(from, to) == (result == u64(to)) }
+  }
+
+  if from == null { return 0 }
+  if not 0 <= from < 64 * @blocks.size { return none }
+  block = @blocks[from / 64]
+  entry = block.entry(from % 64)
+  if not block.is_listed() { return u64.of(entry) }
+  if 0 <= entry < @listed.size { u64(@listed[entry]) } else { none }
+}
+
 // Takes the old address of a live object, or null.
 pub inline fn Forwarding.new_address(self, address: Address) -> Address {
   claim if address == null { result == null } else { @leads(address, result) }
+  claim @target(address) == u64(result)
 
   block = @blocks[address / block_words]
   position = address % block_words

@@ -75,6 +75,8 @@ NotMeasured is Shown {
 // The plan is from the latest `measure`. It's kept here so that whatever would make it wrong can
 // discard it. The generation counts the upgrades so far.
 pub type Heap { memory: Memory, plan: Plan? = none, generation: Int = 0 }
+  claim if @plan is some(plan) { plan.migration.is_sound_for(@memory.schema.shapes) }
+
   // Any call, even one that's added later, either changes nothing but numbers, or discards both the
   // measurement and the mark that lets `measure` skip its trace.
   claim every pub method except [measure, upgrade] {

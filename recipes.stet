@@ -1,11 +1,15 @@
 // Works out how to turn an old row into a new one in as few steps as it can. Most of a row is bytes
 // that only move, so those are carried in wide pieces. References and numbers that change kind are
 // then written over them.
+import ./copies { Original }
 import ./layouts { Shape, Slot }
-import ./meanings { casting_converts, converted }
+import ./meanings {
+  a_field_fits_its_kind, adding_zeros_converts, bits_at, byte_at, bytes_of_a_field,
+}
+import ./meanings { casting_converts, converted, holds }
 import ./memory { Header, object_words, word_size }
 import ./numbers { IntegerCast, Kind, Number, Width }
-import ./rules { Mapping, Migration }
+import ./rules { Mapping, Migration, Source, keeps_links_apart }
 
 part proofs/recipes
 
@@ -40,7 +44,15 @@ pub data Conversion { from: Size, to: Size, field: Slot, kind: Kind, change: Cha
 
 // Every byte is written by one of these, padding included. An offset `from` counts from the word
 // before the old row, which always exists, and is a record's header.
-pub data Steps { pieces: List<Piece>, links: List<Link>, conversions: List<Conversion> }
+pub type Steps {
+  pub readonly pieces: List<Piece>,
+  pub readonly links: List<Link>,
+  pub readonly conversions: List<Conversion>,
+  pub readonly bytes: ProofOnly<List<Byte>>,  // What they leave in each byte.
+}
+  claim every piece in @pieces { piece.is_within(@bytes.size) }
+  claim every at, byte in @bytes { leaves(@pieces, at, byte) }
+  claim fill_the_rest(@links, @conversions, @bytes)
 
 // How to convert one old type.
 pub data Recipe {
@@ -55,18 +67,33 @@ pub data Recipe {
 
 // Returns a recipe for each old type that the update keeps.
 pub fn recipes_for(before: [Shape], migration: Migration) -> List<Recipe?> {
+  proved require migration.is_sound_for(before)
+  claim are_recipes(result, before, migration)
+
   List.filled_by(before.size, id => migration.mappings[id].map(mapping => {
     Recipe(before[id], migration.schema.shapes[mapping.type_id], mapping)
   }))
 }
 
 fn Recipe.new(before: Shape, after: Shape, mapping: Mapping) -> Recipe {
+  proved require keeps_links_apart(after.slots, mapping.sources)
+  claim result.is_for(before, after, mapping)
+
   is_verbatim = is_unchanged(before, after, mapping)
   var row = Draft { bytes: List.filled(after.row_size, Byte.fixed(0)) }
   for i, source in mapping.sources {
+    invariant row.bytes.size == after.row_size
+      and fill_the_rest(row.links, row.conversions, row.bytes)
+    invariant every j in 0..i { has_field(row.bytes, 0, after.slots[j], mapping.sources[j]) }
+    invariant every j in i..after.slots.size {
+      is_blank(row.bytes, after.slots[j].offset, after.slots[j].kind.size)
+    }
+
+    invariant if is_verbatim { row.links.is_empty() and row.conversions.is_empty() }
+
     slot = after.slots[i]
     match source {
-      :constant(bits) => row.set_fixed(slot.offset, bits.le_bytes()[..slot.kind.size])
+      :constant(bits) => row.set_fixed(slot.offset, slot.kind.size, bits)
       :field(field) => row.add_field(field, slot)
     }
   }
@@ -86,28 +113,59 @@ fn Recipe.new(before: Shape, after: Shape, mapping: Mapping) -> Recipe {
 }
 
 fn is_unchanged(before: Shape, after: Shape, mapping: Mapping) -> Bool {
+  claim if result {
+    before.row_size == after.row_size and every i, slot in after.slots {
+      i < mapping.sources.size
+        and mapping.sources[i] is :field(field)
+        and slot.kind != :ref
+        and field.kind == slot.kind
+        and field.offset == slot.offset
+    }
+  }
+
   for i, slot in after.slots {
     :field(field) = mapping.sources[i] else return false
     if slot.kind is :ref or field.kind != slot.kind or field.offset != slot.offset { return false }
   }
 
-  before.slots.size == after.slots.size
+  before.slots.size == after.slots.size and before.row_size == after.row_size
 }
 
 // What goes in one new byte: the old one at an offset, a constant, or whatever a later step writes.
-type Byte = moved(Size) | fixed(u8) | later
+pub type Byte = moved(Size) | fixed(u8) | later(ProofOnly<Part>)
+
+// One byte of what the field at the offset `from` becomes.
+pub spec data Part { from: Int, old_kind: Kind, kind: Kind, index: Int }
 
 type Draft { bytes: List<Byte>, links: List<Link> = [], conversions: List<Conversion> = [] }
 
-fn Draft.set_fixed(edit self, to: Size, values: [u8]) {
-  for i, value in values { @bytes[to + i] = :fixed(value) }
+fn Draft.set_fixed(edit self, to: Size, size: Width, bits: u64) {
+  claim identical(@links, old @links), identical(@conversions, old @conversions)
+  claim differ_only_in(old @bytes, @bytes, to, size), is_constant(@bytes, to, size, bits)
+
+  for i in 0..size { @bytes[to + i] = :fixed(u8.wrap(bits >> (8 * i))) }
 }
 
 fn Draft.set_moved(edit self, from: Size, to: Size, size: Size) {
+  claim identical(@links, old @links), identical(@conversions, old @conversions)
+  claim differ_only_in(old @bytes, @bytes, to, size)
+  claim every at in to..to + size {
+    at < @bytes.size and @bytes[at] is :moved(found) and found == from + at - to
+  }
+
   for i in 0..size { @bytes[to + i] = :moved(from + i) }
 }
 
 fn Draft.add_field(edit self, field: Slot, slot: Slot) {
+  proved require (field.kind is :ref) == (slot.kind is :ref)
+  proved require is_blank(@bytes, slot.offset, slot.kind.size),
+    fill_the_rest(@links, @conversions, @bytes)
+  claim differ_only_in(old @bytes, @bytes, slot.offset, slot.kind.size)
+  claim has_field(@bytes, 0, slot, :field(field)), fill_the_rest(@links, @conversions, @bytes)
+  claim if only_moves(field.kind, slot.kind) {
+    identical(@links, old @links) and identical(@conversions, old @conversions)
+  }
+
   from = word_size + field.offset
   to = slot.offset
   if field.kind is :ref {
@@ -120,7 +178,13 @@ fn Draft.add_field(edit self, field: Slot, slot: Slot) {
     @conversions.push(Conversion { from, to, field, kind: slot.kind, change })
   }
 
-  @bytes[to..to + slot.kind.size].fill(:later)
+  for index in 0..slot.kind.size {
+    invariant differ_only_in(old @bytes, @bytes, to, index)
+    invariant every k in 0..index { is_part(@bytes[to + k], from, field.kind, slot.kind, k) }
+
+    @bytes[to + index] =
+      :later(proof_only(Part { from, old_kind: field.kind, kind: slot.kind, index }))
+  }
 }
 
 fn change_between(from: Kind, to: Kind) -> Change {
@@ -132,35 +196,58 @@ fn change_between(from: Kind, to: Kind) -> Change {
 
 // Puts a header before a row, and padding after it.
 fn Draft.as_record(self, header: Header, words: Size) -> Draft {
+  proved require fill_the_rest(@links, @conversions, @bytes), 8 + @bytes.size <= 8 * words
+  claim result.bytes.size == 8 * words,
+    fill_the_rest(result.links, result.conversions, result.bytes)
+  claim is_constant(result.bytes, 0, 8, header.bits())
+  claim every at, byte in @bytes { identical(result.bytes[8 + at], byte) }
+
   var record = Draft {
-    bytes: List.filled(word_size, Byte.later) + @bytes,
+    bytes: List.filled(word_size, Byte.fixed(0)) + @bytes,
     links: @links.map(link => Link { ..link, to: word_size + link.to }),
     conversions: @conversions.map(step => Conversion { ..step, to: word_size + step.to }),
   }
 
-  record.set_fixed(0, header.bits().le_bytes())
+  record.set_fixed(0, word_size, header.bits())
   record.bytes.grow_to(words * word_size, :fixed(0))
   record
 }
 
 // Covers the bytes with pieces, none of which reads past the offset `readable`.
 fn Draft.finish(take self, readable: Size) -> Steps {
+  proved require fill_the_rest(@links, @conversions, @bytes)
+  claim identical(result.bytes, @bytes)
+
   var pieces = List<Piece>(), done = 0
-  while @bytes[done..].find_where(byte => byte is not :later) is some(skipped) {
+  while @bytes[done..].find_where(byte => byte is not :later(_)) is some(skipped) {
+    invariant 0 <= done <= @bytes.size and every piece in pieces { piece.is_within(@bytes.size) }
+    invariant every at in 0..done { leaves(pieces, at, @bytes[at]) }
+
     done += skipped
     (piece, end) = best_piece(@bytes, done, readable)
     pieces.push(piece)
     done = end
   }
 
-  Steps { pieces, links: take @links, conversions: take @conversions }
+  Steps { pieces, links: take @links, conversions: take @conversions, bytes: proof_only(@bytes) }
 }
 
 // Returns the narrowest of the pieces that get furthest from `next`, and where it stops being
 // right. The pieces after it write over the rest.
 fn best_piece(bytes: [Byte], next: Size, readable: Size) -> (Piece, Size) {
+  claim result.0.is_within(bytes.size)
+    and result.0.to <= next < result.1 <= result.0.to + result.0.size
+  claim every at in result.0.to..result.1 { result.0.writes(at, bytes[at]) }
+
   var best = Piece { from: 0, to: next, size: 0 }, best_end = next
   for size in [1, 2, 4, 8, 16, widest_piece] {
+    invariant best_end >= next and is_blank_piece(best)
+    invariant best_end == next
+      or best.is_within(bytes.size)
+        and best.to <= next
+        and best_end <= best.to + best.size
+        and is_in_step(bytes, best.to, best_end, best.from - best.to)
+
     if size > min(bytes.size, readable) { break }
 
     // Near the end of either row, a piece starts early, and writes some bytes again.
@@ -170,17 +257,28 @@ fn best_piece(bytes: [Byte], next: Size, readable: Size) -> (Piece, Size) {
     if to < 0 or to + shift < 0 { continue }
 
     var end = to
-    while end < to + size and not (bytes[end] is :moved(at) and at != end + shift) { end += 1 }
+    while end < to + size and not (bytes[end] is :moved(at) and at != end + shift) {
+      invariant to <= end <= to + size and is_in_step(bytes, to, end, shift)
+
+      end += 1
+    }
+
     if end > best_end {
       (best, best_end) = (Piece { from: to + shift, to, size }, end)
     }
   }
 
+  if best_end == next { panic("a piece of one byte always gets further") }
+  spec chosen = best
   for i, byte in bytes[best.to..best_end] {
+    invariant (best.from, best.to, best.size) == (chosen.from, chosen.to, chosen.size)
+    invariant every k in i..widest_piece { best.keep[k] == 0 and best.fill[k] == 0 }
+    invariant every at in best.to..best.to + i { best.writes(at, bytes[at]) }
+
     match byte {
       :moved(_) => best.keep[i] = 0xff
       :fixed(value) => best.fill[i] = value
-      :later => {}
+      :later(_) => {}
     }
   }
 

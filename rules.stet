@@ -117,7 +117,7 @@ spec fn may_become(old_name: Str, new_name: Str, rules: [Rule]) -> Bool {
 
 // Whether each type that's kept has its name or the one that a rule gave it, and obeys the rules.
 pub spec fn Migration.obeys(self, before: Schema, rules: [Rule]) -> Bool {
-  @is_sound_for(before) and every id, shape in before.shapes {
+  @is_sound_for(before.shapes) and every id, shape in before.shapes {
     if @mappings[id] is some(mapping) {
       after = @schema.shapes[mapping.type_id]
       may_become(shape.name, after.name, rules) and obeys(shape, after, mapping.sources, rules)
@@ -126,8 +126,8 @@ pub spec fn Migration.obeys(self, before: Schema, rules: [Rule]) -> Bool {
 }
 
 // This is as much of that as the copier relies on.
-pub spec fn Migration.is_sound_for(self, before: Schema) -> Bool {
-  @mappings.size == before.shapes.size and every kept in @mappings {
+pub spec fn Migration.is_sound_for(self, before: [Shape]) -> Bool {
+  @mappings.size == before.size and every kept in @mappings {
     if kept is some(mapping) {
       mapping.type_id < @schema.shapes.size
         and keeps_links_apart(@schema.shapes[mapping.type_id].slots, mapping.sources)

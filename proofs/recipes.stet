@@ -1,2 +1,208 @@
 // Why a recipe's steps write what each field should get.
 part of recipes
+
+pub spec fn Piece.is_within(self, size: Int) -> Bool {
+  @size is 1 | 2 | 4 | 8 | 16 | 32 and @to + @size <= size
+}
+
+pub spec fn Piece.covers(self, at: Int) -> Bool { @to <= at < @to + @size }
+
+// Whether a piece writes what this byte should get. Any value will do if a later step replaces it.
+pub spec fn Piece.writes(self, at: Int, byte: Byte) -> Bool {
+  i = at - @to
+  0 <= i < min(@size, widest_piece) and match byte {
+    :moved(from) => @keep[i] == 0xff and @fill[i] == 0 and @from + i == from
+    :fixed(value) => @keep[i] == 0 and @fill[i] == value
+    :later(_) => true
+  }
+}
+
+// Whether the last of the pieces to cover a byte writes what it should get.
+pub spec fn leaves(pieces: [Piece], at: Int, byte: Byte) -> Bool {
+  claim if byte is :later(_) { result }
+
+  if byte is :later(_) { return true }
+  last = pieces.last() else return false
+  if last.covers(at) { last.writes(at, byte) } else { leaves(pieces[..pieces.size - 1], at, byte) }
+}
+
+spec fn is_blank_piece(piece: Piece) -> Bool {
+  every k in 0..widest_piece { piece.keep[k] == 0 and piece.fill[k] == 0 }
+}
+
+// Whether all the moved bytes in a range come from the same distance away.
+spec fn is_in_step(bytes: [Byte], start: Int, end: Int, shift: Int) -> Bool {
+  0 <= start and end <= bytes.size and every at in start..end {
+    if bytes[at] is :moved(from) { from == at + shift }
+  }
+}
+
+pub spec fn is_part(byte: Byte, from: Int, old_kind: Kind, kind: Kind, index: Int) -> Bool {
+  byte is :later(part)
+    and part.from == from
+    and part.old_kind == old_kind
+    and part.kind == kind
+    and part.index == index
+}
+
+// Whether the bytes from `to` on are all that one field becomes.
+pub spec fn are_parts(bytes: [Byte], to: Int, from: Int, old_kind: Kind, kind: Kind) -> Bool {
+  0 <= to <= bytes.size - kind.size
+    and every at in to..to + kind.size { is_part(bytes[at], from, old_kind, kind, at - to) }
+}
+
+pub spec fn Link.covers(self, at: Int) -> Bool { @to <= at < @to + 4 }
+
+pub spec fn Conversion.covers(self, at: Int) -> Bool { @to <= at < @to + @kind.size }
+
+pub spec fn Conversion.is_sound(self) -> Bool {
+  @field.kind != :ref and @field.kind != @kind and @change.is_between(@field.kind, @kind)
+}
+
+// Whether the links and conversions write just the bytes that the pieces leave for later.
+pub spec fn fill_the_rest(links: [Link], conversions: [Conversion], bytes: [Byte]) -> Bool {
+  (every link in links { are_parts(bytes, link.to, link.from, :ref, :ref) })
+    and (every step in conversions {
+      step.is_sound() and are_parts(bytes, step.to, step.from, step.field.kind, step.kind)
+    })
+    and every at, byte in bytes {
+      if byte is :later(_) {
+        (any link in links { link.covers(at) }) or any step in conversions { step.covers(at) }
+      }
+    }
+}
+
+spec fn differ_only_in(before: [Byte], after: [Byte], to: Int, size: Int) -> Bool {
+  after.size == before.size
+    and every at, byte in after { to <= at < to + size or identical(byte, before[at]) }
+}
+
+pub spec fn is_constant(bytes: [Byte], to: Int, size: Int, bits: u64) -> Bool {
+  0 <= to <= bytes.size - size and size <= 8 and every at in to..to + size {
+    bytes[at] is :fixed(value) and value == byte_of(bits, at - to)
+  }
+}
+
+spec fn is_blank(bytes: [Byte], to: Int, size: Int) -> Bool {
+  0 <= to <= bytes.size - size and every at in to..to + size { bytes[at] is :fixed(0) }
+}
+
+spec fn only_moves(from: Kind, to: Kind) -> Bool {
+  from != :ref and (from == to or from.only_gains_zeros(to))
+}
+
+// Whether a field's bytes, in a row that begins at `start`, come from its source.
+spec fn has_field(bytes: [Byte], start: Int, slot: Slot, source: Source) -> Bool {
+  to = start + slot.offset
+  match source {
+    :constant(bits) => is_constant(bytes, to, slot.kind.size, bits)
+    :field(field) if only_moves(field.kind, slot.kind) => 0 <= to <= bytes.size - slot.kind.size
+      and every at in to..to + slot.kind.size {
+        if at - to < field.kind.size {
+          bytes[at] is :moved(from) and from == 8 + field.offset + at - to
+        } else {
+          bytes[at] is :fixed(0)
+        }
+      }
+    :field(field) => are_parts(bytes, to, 8 + field.offset, field.kind, slot.kind)
+  }
+}
+
+pub spec fn has_fields(bytes: [Byte], start: Int, after: Shape, sources: [Source]) -> Bool {
+  sources.size == after.slots.size
+    and every i, slot in after.slots { has_field(bytes, start, slot, sources[i]) }
+}
+
+pub spec fn Recipe.is_for(self, before: Shape, after: Shape, mapping: Mapping) -> Bool {
+  @type_id == mapping.type_id
+    and (@old_row_size, @new_row_size) == (before.row_size, after.row_size)
+    and @record_words == 1 + (after.row_size + 7) / 8
+    and @record.bytes.size == 8 * @record_words
+    and is_constant(@record.bytes, 0, 8, u64(mapping.type_id) | (u64(1) << 32))
+    and has_fields(@record.bytes, 8, after, mapping.sources)
+    and @row.bytes.size == after.row_size
+    and has_fields(@row.bytes, 0, after, mapping.sources)
+    and if @is_verbatim {
+      before.row_size == after.row_size
+        and every at, byte in @row.bytes { byte is :moved(from) and from == 8 + at }
+    }
+}
+
+pub spec fn are_recipes(recipes: [Recipe?], before: [Shape], migration: Migration) -> Bool {
+  recipes.size == before.size
+    and recipes.size == migration.mappings.size
+    and every id, found in recipes {
+      if found is some(recipe) {
+        migration.mappings[id] is some(mapping)
+          and mapping.type_id < migration.schema.shapes.size
+          and recipe.is_for(before[id], migration.schema.shapes[mapping.type_id], mapping)
+      }
+    }
+}
+
+// Whether a new byte has what it should, when offsets in the old heap count from `from`.
+pub spec fn Byte.is_right(self, original: Original, from: Int, value: u8) -> Bool {
+  match self {
+    :moved(at) => value == byte_at(original.bytes, from + at)
+    :fixed(constant) => value == constant
+    :later(part) => 0 <= part.index < 8
+      and original.new_bits(from + part.from, part.old_kind, part.kind) is some(bits)
+      and value == byte_of(bits, part.index)
+  }
+}
+
+pub spec fn are_right(bytes: [Byte], original: Original, from: Int, space: [u8], to: Int) -> Bool {
+  0 <= to <= space.size - bytes.size
+    and every at, byte in bytes { byte.is_right(original, from, space[to + at]) }
+}
+
+proof fn right_bytes_make_a_field(
+  bytes: [Byte],
+  start: Int,
+  slot: Slot,
+  source: Source,
+  original: Original,
+  from: Int,
+  space: [u8],
+  to: Int,
+) {
+  require has_field(bytes, start, slot, source), are_right(bytes, original, from, space, to)
+  claim original.bits_from(source, from + 8, slot.kind) is some(bits)
+    and holds(space, to + start + slot.offset, slot.kind.size, bits)
+
+  prove every k in 0..slot.kind.size {
+    bytes[start + slot.offset + k].is_right(original, from, space[to + start + slot.offset + k])
+  }
+
+  prove bytes[start + slot.offset].is_right(original, from, space[to + start + slot.offset])
+
+  if source is :field(field) and only_moves(field.kind, slot.kind) {
+    at = from + 8 + field.offset
+    a_field_fits_its_kind(original.bytes, at, field.kind)
+    adding_zeros_converts(field.kind, slot.kind, bits_at(original.bytes, at, field.kind.size))
+    bytes_of_a_field(original.bytes, at, field.kind.size)
+  }
+}
+
+pub proof fn right_bytes_make_a_row(
+  bytes: [Byte],
+  start: Int,
+  after: Shape,
+  sources: [Source],
+  original: Original,
+  from: Int,
+  space: [u8],
+  to: Int,
+) {
+  require has_fields(bytes, start, after, sources), are_right(bytes, original, from, space, to)
+  claim original.is_row(from + 8, after, sources, space, to + start)
+
+  prove every i, slot in after.slots {
+    original.bits_from(sources[i], from + 8, slot.kind) is some(bits)
+      and holds(space, to + start + slot.offset, slot.kind.size, bits)
+  } by {
+    right_bytes_make_a_field(bytes, start, slot, sources[i], original, from, space, to)
+  }
+
+  unfold original.is_row(from + 8, after, sources, space, to + start)
+}
