@@ -5,7 +5,8 @@ import ./forwarding { Forwarding }
 import ./layouts { Shape }
 import ./meanings { bits_at, converted, holds }
 import ./numbers { Kind }
-import ./rules { Mapping, Migration, Source }
+import ./rules { Mapping, Source }
+import ./survivors { Survivors }
 
 // The old heap's bytes, and each live object's new address.
 pub spec data Original { bytes: List<u8>, forwarding: Forwarding }
@@ -40,17 +41,19 @@ pub spec fn Original.is_row(
   }
 }
 
+// An old type, and what the update makes of it.
+pub spec data Succession { before: Shape, after: Shape, mapping: Mapping }
+
 // Whether `space` has, from `start` on, the new header and every row of the object at an address.
 pub spec fn Original.is_object(
   self,
   object: Int,
-  before: Shape,
-  after: Shape,
-  mapping: Mapping,
+  types: Succession,
   space: [u8],
   start: Int,
 ) -> Bool {
   if not 0 <= 8 * object <= @bytes.size - 8 { return false }
+  Succession { before, after, mapping } = types
   rows = @bytes.load_le32(8 * object + 4)
   holds(space, start, 8, u64(mapping.type_id) | (u64(rows) << 32)) and every row in 0..rows {
     @is_row(
@@ -63,28 +66,38 @@ pub spec fn Original.is_object(
   }
 }
 
-// The same, by the shapes that its type has before and after an update.
-pub spec fn Original.is_copy(
-  self,
-  object: Int,
-  shapes: [Shape],
-  migration: Migration,
-  space: [u8],
-  start: Int,
-) -> Bool {
+// The live objects, their old types and the table of their new addresses.
+pub spec data Upgrade { heap: Survivors, shapes: List<Shape>, forwarding: Forwarding }
+
+pub spec fn Upgrade.original(self) -> Original {
+  Original { bytes: @heap.bytes, forwarding: @forwarding }
+}
+
+pub spec fn Upgrade.succession(self, object: Int) -> Succession? {
+  if not 0 <= 8 * object <= @heap.bytes.size - 8 { return none }
+  type_id = @heap.bytes.load_le32(8 * object)
+  if type_id >= min(@shapes.size, @heap.migration.mappings.size) { return none }
+  mapping = try @heap.migration.mappings[type_id]
+  if mapping.type_id >= @heap.migration.schema.shapes.size { return none }
+  Succession {
+    before: @shapes[type_id],
+    after: @heap.migration.schema.shapes[mapping.type_id],
+    mapping,
+  }
+}
+
+pub spec fn Upgrade.is_copy(self, object: Int, space: [u8], start: Int) -> Bool {
   opaque
 
-  if not 0 <= 8 * object <= @bytes.size - 8 { return false }
-  type_id = @bytes.load_le32(8 * object)
-  type_id < min(shapes.size, migration.mappings.size)
-    and migration.mappings[type_id] is some(mapping)
-    and mapping.type_id < migration.schema.shapes.size
-    and @is_object(
-      object,
-      shapes[type_id],
-      migration.schema.shapes[mapping.type_id],
-      mapping,
-      space,
-      start,
-    )
+  @succession(object) is some(types) and @original().is_object(object, types, space, start)
+}
+
+// Whether each live object in a range of old addresses has a true copy at its new address.
+// `space` is the new heap from the address `origin` on.
+pub spec fn Upgrade.has_copies(self, from: Int, to: Int, space: [u8], origin: Int) -> Bool {
+  every object in from..to {
+    if @heap.has(object) {
+      @is_copy(object, space, 8 * (@heap.new_address(object) - origin))
+    }
+  }
 }

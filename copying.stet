@@ -6,12 +6,19 @@
 // no choice to make in it, and lets its cache misses overlap.
 import bitset { BitSet }
 import parallel
+import ./copies { Original, Succession, Upgrade }
 import ./failures { Misfit, Unconvertible, unconvertible }
 import ./forwarding { Forwarding }
+import ./meanings { a_field_fits_its_kind, byte_at, converted, holds, loading_four_bytes }
+import ./meanings { casting_converts }
 import ./memory { Address, Header, Memory, block_words, first_row_of, header_at, load_bits }
 import ./memory { object_words, prefetch_block, start_of, store_bits, word_size }
-import ./planning { Plan, blocks_between }
+import ./numbers { Kind }
+import ./planning { Plan, blocks_between, first_object, is_rest, next_object, totals_only_grow }
 import ./recipes { Conversion, Piece, Recipe, Steps, recipes_for, widen_float, widest_piece }
+import ./recipes { Link, are_parts, are_recipes, are_right, leaves, right_bytes_make_a_row }
+
+part proofs/steps, proofs/copying
 
 // These many rows should stay in the first-level cache from one step to the next.
 const batch_size = 64
@@ -27,29 +34,109 @@ type Refused {}
 
 // Returns the upgraded heap's bytes, and the address of each object in it.
 pub fn copy_live(memory: Memory, plan: Plan) -> (List<u8>, BitSet) fails Unconvertible {
-  proved require plan.migration.is_sound_for(memory.schema.shapes)
-  claim if succeeds { result.0.size == plan.cost.new_heap_bytes }
+  spec upgrade = plan.upgrade_of(memory)
+  proved require plan.migration.is_sound_for(memory.schema.shapes), plan.is_right_for(memory)
+  claim if succeeds {
+    result.0.size == plan.cost.new_heap_bytes
+      and upgrade.has_copies(0, 64 * plan.live.size, result.0, 0)
+  }
 
   recipes = recipes_for(memory.schema.shapes, plan.migration)
   var space = List.filled(plan.cost.new_heap_bytes, u8(0))
   var starts = List.filled(blocks_between(0, space.size), u64(0))
-  for first in 0..plan.part_bounds.size - 1 by plan.grain.parts_at_once {
-    bounds = plan.part_bounds[first..].first_items(plan.grain.parts_at_once + 1)
-    starts_by_part = parallel.map_parts(edit space, bounds, (k, edit to) => {
-      part = first + k
-      copy_part(memory.bytes, plan, recipes, part, edit to) catch _ { fail PartRefused { part } }
-    }) catch refused {
+  var first: Size = 0
+  bounds = plan.part_bounds[..]
+  while first < bounds.size - 1 {
+    invariant first < bounds.size, space.size == plan.cost.new_heap_bytes
+    invariant upgrade.has_copies(0, first_word(plan, first), space[..bounds[first]], 0)
+
+    end = min(first + plan.grain.parts_at_once, bounds.size - 1)
+    spec before = space
+    starts_by_part = copy_parts(
+      memory.bytes,
+      plan,
+      recipes,
+      first,
+      end,
+      edit space[bounds[first]..bounds[end]],
+      proof_only(upgrade),
+    ) catch refused {
       space = []  // The search for a path needs memory of its own.
       fail first_misfit(memory, plan, recipes, refused.part)
     }
 
+    proof joining_copies(
+      upgrade,
+      0,
+      first_word(plan, first),
+      first_word(plan, end),
+      0,
+      before[..bounds[first]],
+      space[bounds[first]..bounds[end]],
+      space[..bounds[end]],
+    )
     for k, bits in starts_by_part {
-      block = bounds[k] / word_size / block_words
+      block = bounds[first + k] / word_size / block_words
       for i, edit word in starts[block..block + bits.size] { word |= bits[i] }
     }
+
+    first = end
   }
 
+  prove space[..bounds[first]] == space
   (space, BitSet.of_words(starts))
+}
+
+// Copies the parts `first..end` on all cores, into the `space` that's theirs. This divides them by
+// hand, since a proof can't follow `parallel.map_parts`.
+fn copy_parts(
+  bytes: [u8],
+  plan: Plan,
+  recipes: [Recipe?],
+  first: Size,
+  end: Size,
+  edit space: [u8],
+  upgrade: ProofOnly<Upgrade>,
+) -> List<List<u64>> fails PartRefused {
+  require first < end
+  decreases end - first
+  spec origin = upgrade.heap.new_address(first_word(plan, first))
+  proved require is_ready(upgrade, bytes, plan, recipes), end < plan.part_bounds.size
+  proved require space.size == plan.part_bounds[end] - plan.part_bounds[first]
+  claim if succeeds {
+    upgrade.has_copies(first_word(plan, first), first_word(plan, end), space, origin)
+  }
+
+  if end == first + 1 {
+    starts = copy_part(bytes, plan, recipes, first, edit space, upgrade) catch _ {
+      fail PartRefused { part: first }
+    }
+
+    return [starts]
+  }
+
+  middle = (first + end) / 2
+  cut = plan.part_bounds[middle] - plan.part_bounds[first]
+  var (starts, later) = space.edit_split(
+    cut,
+    (edit front, edit back) => parallel.both_complete(
+      () => copy_parts(bytes, plan, recipes, first, middle, edit front, upgrade),
+      () => copy_parts(bytes, plan, recipes, middle, end, edit back, upgrade),
+    ),
+  )
+
+  proof joining_copies(
+    upgrade,
+    first_word(plan, first),
+    first_word(plan, middle),
+    first_word(plan, end),
+    origin,
+    space[..cut],
+    space[cut..],
+    space,
+  )
+  starts.append(later)
+  starts
 }
 
 // Returns a bit for each new object's address, from the block where the part starts.
@@ -57,9 +144,16 @@ simd fn copy_part(
   bytes: [u8],
   plan: Plan,
   recipes: [Recipe?],
-  part: Int,
+  part: Size,
   edit space: [u8],
+  upgrade: ProofOnly<Upgrade>,
 ) -> List<u64> fails Refused {
+  spec job = Job { upgrade, recipes, from: first_word(plan, part), to: first_word(plan, part + 1) }
+  proved require is_ready(upgrade, bytes, plan, recipes), part + 1 < plan.part_bounds.size
+  proved require space.size == plan.part_bounds[part + 1] - plan.part_bounds[part]
+  claim if succeeds { upgrade.has_copies(job.from, job.to, space, job.origin()) }
+
+  proof if space.is_empty() { an_empty_part_has_no_objects(job) }
   if space.is_empty() { return [] }
 
   live = plan.live[..]
@@ -67,59 +161,150 @@ simd fn copy_part(
   skipped = start / word_size % block_words
   var starts = List.filled(blocks_between(start, start + space.size), u64(0))
   var batches = List.filled(recipes.size, Batch {}), to: Size = 0
+  proof before_any_object(job, batches, space)
   for block in plan.first_block(part)..plan.first_block(part + 1) {
+    invariant job.has_reached(64 * block, batches, space) and 8 * to == job.offset(64 * block)
+
     prefetch_block(bytes, live, block)
     var left = live[block]
+    proof first_object(upgrade.heap, block)
+    proof skipping_dead_words(job, block, 0, left.trailing_zeros(), batches, space)
     while left != 0 {
+      spec at = left.trailing_zeros()
+
+      invariant is_rest(left, live[block], at) and (left == 0) == (at == 64)
+      invariant job.has_reached(64 * block + at, batches, space)
+        and 8 * to == job.offset(64 * block + at)
+
+      proof next_object(upgrade.heap, block, left)
       object = u32(block * block_words + left.trailing_zeros())
       left &= left - 1
-      header = header_at(bytes, object)
-      recipe = recipes[header.type_id] else panic("a plan has no live object of a removed type")
       starts[(skipped + to) / block_words] |= u64(1) << ((skipped + to) % block_words)
       space.prefetch(to * word_size + 512)
-      if header.rows != 1 {
-        end = to + object_words(recipe.new_row_size, header.rows)
-        copy_array(
-          bytes,
-          plan.forwarding,
-          recipe,
-          object,
-          edit space[to * word_size..end * word_size],
-        )
-        to = end
-        continue
-      }
-
-      edit batch = batches[header.type_id]
-      batch.moves[batch.count] = Move { from: object, to: u32(to) }
-      batch.count += 1
-      to += recipe.record_words
-      if batch.count == batch_size {
-        copy_records(bytes, plan.forwarding, recipe.record, batch.moves, edit space)
-        batch.count = 0
-      }
+      to += copy_object(
+        bytes,
+        plan.forwarding,
+        recipes,
+        object,
+        to,
+        edit batches,
+        edit space,
+        proof_only(job),
+      )
+      proof skipping_dead_words(job, block, at + 1, left.trailing_zeros(), batches, space)
     }
   }
 
-  for id, batch in batches {
-    if batch.count > 0 and recipes[id] is some(recipe) {
-      copy_records(bytes, plan.forwarding, recipe.record, batch.moves[..batch.count], edit space)
-    }
+  proof reaching(job, job.to, batches, space)
+  for id in 0..recipes.size {
+    invariant job.has_reached(job.to, batches, space) and batches.size == recipes.size
+    invariant every earlier in 0..id { batches[earlier].count == 0 }
+
+    if batches[id].count == 0 { continue }
+    flush(
+      bytes,
+      plan.forwarding,
+      recipes,
+      id,
+      edit batches,
+      edit space,
+      proof_only(job),
+      proof_only(job.to),
+    )
   }
 
+  proof after_every_object(job, batches, space)
   starts
 }
 
-simd fn copy_records(
+// Copies an array to the word `to`, or adds a record to its type's batch. Returns its new size.
+inline fn copy_object(
   bytes: [u8],
   forwarding: Forwarding,
-  steps: Steps,
-  moves: [Move],
+  recipes: [Recipe?],
+  object: Address,
+  to: Size,
+  edit batches: [Batch],
   edit space: [u8],
+  job: ProofOnly<Job>,
+) -> Size fails Refused {
+  proved require job.is_on(bytes, forwarding, recipes), job.has_reached(object, batches, space)
+  proved require object < job.to, job.upgrade.heap.has(object), 8 * to == job.offset(object)
+  claim if succeeds {
+    job.has_reached(object + 1, batches, space) and result == job.upgrade.heap.needs(object).words
+  }
+
+  header = header_at(bytes, object)
+  recipe = recipes[header.type_id] else panic("a plan has no live object of a removed type")
+  proof reaching(job, object, batches, space)
+  proof a_recipe_gives_the_size(job, object, recipe)
+  proof places_are_in_order(job, object, job.to)
+  if header.rows != 1 {
+    words = object_words(recipe.new_row_size, header.rows)
+    spec before = space
+    copy_array(
+      bytes,
+      forwarding,
+      recipe,
+      object,
+      edit space[to * word_size..(to + words) * word_size],
+      proof_only(job.types(object)),
+    )
+    proof after_an_array(job, object, batches, before, space)
+    return words
+  }
+
+  spec waiting = batches
+  edit batch = batches[header.type_id]
+  batch.moves[batch.count] = Move { from: object, to: u32(to) }
+  batch.count += 1
+  is_full = batch.count == batch_size
+  proof after_a_record(job, object, header.type_id, waiting, batches, space)
+  if is_full {
+    flush(
+      bytes,
+      forwarding,
+      recipes,
+      header.type_id,
+      edit batches,
+      edit space,
+      job,
+      proof_only(object + 1),
+    )
+  }
+
+  recipe.record_words
+}
+
+// Copies the records in one type's batch, and empties it.
+simd fn flush(
+  bytes: [u8],
+  forwarding: Forwarding,
+  recipes: [Recipe?],
+  id: Size,
+  edit batches: [Batch],
+  edit space: [u8],
+  job: ProofOnly<Job>,
+  reached: ProofOnly<Int>,
 ) fails Refused {
-  convert(bytes, forwarding, steps, edit space, moves.size, i => {
+  proved require job.is_on(bytes, forwarding, recipes),
+    job.has_reached(reached, batches, space),
+    id < batches.size
+  claim if succeeds {
+    job.has_reached(reached, batches, space) and is_emptied(old batches, batches, id)
+  }
+
+  recipe = recipes[id] else panic("a batch's type has a recipe")
+  proof reaching(job, reached, batches, space)
+  moves = batches[id].moves[..batches[id].count]
+  spec rows = rows_of(moves, recipe.record.bytes.size)
+  proof a_batch_is_apart(job, reached, id, recipe, batches, space)
+  convert(bytes, forwarding, recipe.record, edit space, moves.size, i => {
     (start_of(moves[i].from), start_of(moves[i].to))
-  })
+  }, proof_only(rows))
+
+  batches[id].count = 0
+  proof after_a_batch(job, reached, id, recipe, old batches, batches, old space, space)
 }
 
 // `space` is the new object's bytes.
@@ -129,29 +314,49 @@ simd fn copy_array(
   recipe: Recipe,
   object: Address,
   edit space: [u8],
+  types: ProofOnly<Succession>,
 ) fails Refused {
+  spec original = Original { bytes, forwarding }
+  proved require recipe.is_for(types.before, types.after, types.mapping)
+  proved require 8 * object + 8 <= bytes.size,
+    space.size >= 8 + bytes.load_le32(8 * object + 4) * recipe.new_row_size
+  claim if succeeds { original.is_object(object, types, space, 0) }
+
   rows = header_at(bytes, object).rows
   old_size = recipe.old_row_size
   new_size = recipe.new_row_size
   space.store_le64(space.size - word_size, 0)  // The padding after the last row.
-  space.store_le64(0, Header { type_id: recipe.type_id, rows }.bits())
+  store_bits(edit space, 0, word_size, Header { type_id: recipe.type_id, rows }.bits())
+  spec headed = space
 
   // Rows that have lost all their fields take no work, however many there are.
-  if new_size == 0 { return }
-  if recipe.is_verbatim {
+  if recipe.is_verbatim and new_size > 0 {
     from = first_row_of(object)
     size = new_size * rows
     space[word_size..word_size + size].copy_from(bytes[from..from + size])
-    return
+    proof verbatim_rows(original, object, recipe, rows, space)
+  } else if new_size > 0 {
+    var first = 0
+    while first < rows {
+      invariant 0 <= first <= rows, space.size == headed.size, space[..8] == headed[..8]
+      invariant have_rows(original, object, recipe, first, space)
+
+      from = start_of(object) + first * old_size
+      to = word_size + first * new_size
+      count = min(rows - first, array_batch_size)
+      spec batch = rows_in_turn(from, old_size, to, new_size, count)
+      spec before = space
+      proof rows_in_turn_are_apart(from, old_size, first, new_size, count, rows, space.size)
+      convert(bytes, forwarding, recipe.row, edit space, count, i => {
+        (from + i * old_size, to + i * new_size)
+      }, proof_only(batch))
+
+      proof more_rows(original, object, recipe, first, count, before, space)
+      first += count
+    }
   }
 
-  for first in 0..Int(rows) by array_batch_size {
-    from = start_of(object) + first * old_size
-    to = word_size + first * new_size
-    convert(bytes, forwarding, recipe.row, edit space, min(rows - first, array_batch_size), i => {
-      (from + i * old_size, to + i * new_size)
-    })
-  }
+  proof rows_make_an_object(original, object, types, recipe, rows, space)
 }
 
 // Does the steps for `count` rows. `place` gives a row's offsets in `bytes` and in `space`.
@@ -162,39 +367,96 @@ inline fn convert(
   edit space: [u8],
   count: Size,
   place: fn(Size) -> (Size, Size),
+  rows: ProofOnly<Rows>,
 ) fails Refused {
+  spec original = Original { bytes, forwarding }
+  proved require rows.size == steps.bytes.size, rows.are_apart(count, space.size)
+  proved require every i in 0..count {
+    if place(i) returns (from, to) { from == rows.from[i] and to == rows.to[i] }
+  }
+
+  claim if succeeds { rows.are_written(steps, original, old space, space) }
+
   for link in steps.links {
     from = link.from
     for i in 0..count { forwarding.prefetch(bytes.load_le32(place(i).0 + from)) }
   }
 
-  for piece in steps.pieces {
+  proof before_any_step(rows, steps, original, space)
+  for done, piece in steps.pieces {
+    invariant rows.are_done(steps, done, 0, 0, original, old space, space)
+
+    spec before = space
     match piece.size {
-      1 => carry<1>(bytes, piece, edit space, count, place)
-      2 => carry<2>(bytes, piece, edit space, count, place)
-      4 => carry<4>(bytes, piece, edit space, count, place)
-      8 => carry<8>(bytes, piece, edit space, count, place)
-      16 => carry<16>(bytes, piece, edit space, count, place)
-      else => carry<widest_piece>(bytes, piece, edit space, count, place)
+      1 => carry<1>(bytes, piece, edit space, count, place, rows)
+      2 => carry<2>(bytes, piece, edit space, count, place, rows)
+      4 => carry<4>(bytes, piece, edit space, count, place, rows)
+      8 => carry<8>(bytes, piece, edit space, count, place, rows)
+      16 => carry<16>(bytes, piece, edit space, count, place, rows)
+      else => carry<widest_piece>(bytes, piece, edit space, count, place, rows)
     }
+
+    proof after_a_piece(rows, steps, done, original, old space, before, space)
   }
 
-  for step in steps.conversions {
+  for done, step in steps.conversions {
+    invariant rows.are_done(steps, steps.pieces.size, done, 0, original, old space, space)
+
+    spec before = space
+    proof changes_convert(step)
     match step.change {
-      :cast(cast) => change(bytes, step, edit space, count, place, bits => cast.apply(bits))
-      :widen_float => change(bytes, step, edit space, count, place, bits => widen_float(bits))
-      :convert => change(bytes, step, edit space, count, place, bits => step.apply(bits))
+      :cast(cast) => change(
+        bytes,
+        step,
+        edit space,
+        count,
+        place,
+        rows,
+        proof_only(original),
+        bits => cast.apply(bits),
+      )
+      :widen_float => change(
+        bytes,
+        step,
+        edit space,
+        count,
+        place,
+        rows,
+        proof_only(original),
+        bits => widen_float(bits),
+      )
+      :convert => change(
+        bytes,
+        step,
+        edit space,
+        count,
+        place,
+        rows,
+        proof_only(original),
+        bits => step.apply(bits),
+      )
     }
+
+    proof after_a_conversion(rows, steps, done, original, old space, before, space)
   }
 
-  for link in steps.links {
-    from = link.from
-    to = link.to
-    for i in 0..count {
-      (old_row, new_row) = place(i)
-      space.store_le32(new_row + to, forwarding.new_address(bytes.load_le32(old_row + from)))
-    }
+  for done, link in steps.links {
+    invariant rows.are_done(
+      steps,
+      steps.pieces.size,
+      steps.conversions.size,
+      done,
+      original,
+      old space,
+      space,
+    )
+
+    spec before = space
+    redirect(bytes, forwarding, link, edit space, count, place, rows)
+    proof after_a_link(rows, steps, done, original, old space, before, space)
   }
+
+  proof after_every_step(rows, steps, original, old space, space)
 }
 
 inline fn carry<n>(
@@ -203,19 +465,44 @@ inline fn carry<n>(
   edit space: [u8],
   count: Size,
   place: fn(Size) -> (Size, Size),
+  rows: ProofOnly<Rows>,
 ) {
+  proved require piece.size == n, piece.is_within(rows.size), rows.are_apart(count, space.size)
+  proved require every i in 0..count {
+    if place(i) returns (from, to) { from == rows.from[i] and to == rows.to[i] }
+  }
+
+  claim rows.change_only(count, piece.to, n, old space, space)
+  claim rows.have_piece(count, bytes, piece, space)
+
   from = piece.from
   to = piece.to
   var keep = [u8(0); n], fill = [u8(0); n]
   for k in 0..n { (keep[k], fill[k]) = (piece.keep[k], piece.fill[k]) }
   for i in 0..count {
+    invariant rows.change_only(i, piece.to, n, old space, space)
+    invariant rows.have_piece(i, bytes, piece, space)
+
+    spec before = space
     (old_row, new_row) = place(i)
-    source = bytes[old_row + from..old_row + from + n]
-    edit target = space[new_row + to..new_row + to + n]
-    var lanes = [u8(0); n]
-    for k in 0..n { lanes[k] = (source[k] & keep[k]) | fill[k] }
-    for k in 0..n { target[k] = lanes[k] }
+    mask<n>(
+      bytes[old_row + from..old_row + from + n],
+      keep,
+      fill,
+      edit space[new_row + to..new_row + to + n],
+    )
+    proof one_more_row(rows, i, to, n, old space, before, space)
+    proof one_more_piece(rows, i, bytes, piece, before, space)
   }
+}
+
+inline fn mask<n>(source: [u8], keep: [u8; n], fill: [u8; n], edit target: [u8]) {
+  proved require source.size == n, target.size == n
+  claim every k in 0..n { target[k] == (source[k] & keep[k]) | fill[k] }
+
+  var lanes = [u8(0); n]
+  for k in 0..n { lanes[k] = (source[k] & keep[k]) | fill[k] }
+  for k in 0..n { target[k] = lanes[k] }
 }
 
 inline fn change(
@@ -224,13 +511,75 @@ inline fn change(
   edit space: [u8],
   count: Size,
   place: fn(Size) -> (Size, Size),
+  rows: ProofOnly<Rows>,
+  original: ProofOnly<Original>,
   apply: fn(u64) -> u64?,
 ) fails Refused {
+  proved require original.bytes == bytes,
+    step.is_sound(),
+    step.to + step.kind.size <= rows.size,
+    rows.are_apart(count, space.size)
+  proved require every i in 0..count {
+    if place(i) returns (from, to) { from == rows.from[i] and to == rows.to[i] }
+  }
+
+  proved require every bits: u64 {
+    if bits <= step.field.kind.mask() and apply(bits) returns found {
+      found == converted(step.field.kind, step.kind, bits)
+    }
+  }
+
+  claim if succeeds {
+    rows.change_only(count, step.to, step.kind.size, old space, space)
+      and rows.have_field(count, original, step.from, step.field.kind, step.to, step.kind, space)
+  }
+
   (from, old_size, to, new_size) = (step.from, step.field.kind.size, step.to, step.kind.size)
   for i in 0..count {
+    invariant rows.change_only(i, to, new_size, old space, space)
+    invariant rows.have_field(i, original, from, step.field.kind, to, step.kind, space)
+
     (old_row, new_row) = place(i)
+    proof a_field_fits_its_kind(bytes, old_row + from, step.field.kind)
     bits = apply(load_bits(bytes, old_row + from, old_size)) else fail Refused {}
+    spec before = space
     store_bits(edit space, new_row + to, new_size, bits)
+    proof one_more_row(rows, i, to, new_size, old space, before, space)
+    proof one_more_field(rows, i, original, from, step.field.kind, to, step.kind, before, space)
+  }
+}
+
+inline fn redirect(
+  bytes: [u8],
+  forwarding: Forwarding,
+  link: Link,
+  edit space: [u8],
+  count: Size,
+  place: fn(Size) -> (Size, Size),
+  rows: ProofOnly<Rows>,
+) {
+  spec original = Original { bytes, forwarding }
+  proved require link.to + 4 <= rows.size, rows.are_apart(count, space.size)
+  proved require every i in 0..count {
+    if place(i) returns (from, to) { from == rows.from[i] and to == rows.to[i] }
+  }
+
+  claim rows.change_only(count, link.to, 4, old space, space)
+  claim rows.have_field(count, original, link.from, :ref, link.to, :ref, space)
+
+  from = link.from
+  to = link.to
+  for i in 0..count {
+    invariant rows.change_only(i, to, 4, old space, space)
+    invariant rows.have_field(i, original, from, :ref, to, :ref, space)
+
+    (old_row, new_row) = place(i)
+    target = bytes.load_le32(old_row + from)
+    proof loading_four_bytes(bytes, old_row + from)
+    spec before = space
+    store_bits(edit space, new_row + to, 4, forwarding.new_address(target))
+    proof one_more_row(rows, i, to, 4, old space, before, space)
+    proof one_more_field(rows, i, original, from, :ref, to, :ref, before, space)
   }
 }
 

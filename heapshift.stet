@@ -10,7 +10,7 @@ import ./memory { Address, Header, Memory, first_row_of, header_at, load_bits, n
 import ./memory { is_in_field, only_numbers_differ, start_of, store_bits }
 import ./numbers
 import ./paths
-import ./planning { Plan }
+import ./planning { Plan, a_plan_depends_on_headers }
 import ./rules { Migration }
 
 pub type Kind = numbers.Kind
@@ -75,7 +75,10 @@ NotMeasured is Shown {
 // The plan is from the latest `measure`. It's kept here so that whatever would make it wrong can
 // discard it. The generation counts the upgrades so far.
 pub type Heap { memory: Memory, plan: Plan? = none, generation: Int = 0 }
-  claim if @plan is some(plan) { plan.migration.is_sound_for(@memory.schema.shapes) }
+  // A measurement that's kept is always right for the heap as it is now.
+  claim if @plan is some(plan) {
+    plan.migration.is_sound_for(@memory.schema.shapes) and plan.is_right_for(@memory)
+  }
 
   // Any call, even one that's added later, either changes nothing but numbers, or discards both the
   // measurement and the mark that lets `measure` skip its trace.
@@ -122,7 +125,16 @@ pub fn Heap.upgrade(edit self) fails NotMeasured | Unconvertible {
   claim if fails { identical(self, old self) }
   claim if old @plan is none { fails NotMeasured }
   claim if succeeds { @plan is none }
-  claim if succeeds and old @plan is some(plan) { @memory.bytes.size == plan.cost.new_heap_bytes }
+  claim if succeeds and old @plan is some(plan) {
+    @memory.bytes.size == plan.cost.new_heap_bytes
+      and @memory.objects == plan.cost.live_objects
+      and identical(@memory.schema, plan.migration.schema)
+      and plan.upgrade_of(old @memory).has_copies(0, 64 * plan.live.size, @memory.bytes, 0)
+      and @memory.roots.size == old @memory.roots.size
+      and every name, address in old @memory.roots {
+        @memory.roots.get(name) is some(moved) and plan.forwarding.target(address) == u64(moved)
+      }
+  }
 
   (bytes, starts) = copy_live(@memory, @plan else fail NotMeasured {})
 
@@ -155,7 +167,7 @@ pub fn Heap.object_count(self) -> Int { @memory.objects }
 pub fn Heap.allocate(edit self, type_name: Str, rows: u32 = 1) -> Ref fails BadAccess {
   type_id = @memory.schema.id_of(type_name) else fail BadAccess.unknown_type(type_name)
   address = @memory.allocate(Header { type_id, rows }) else fail BadAccess.heap_full
-  @note_new_shape()
+  note_new_shape(edit @plan, edit @memory)
   @ref_to(address)
 }
 
@@ -182,7 +194,16 @@ pub fn Heap.set(edit self, object: Ref, field: Str, number: Number, row: Int = 0
   (at, kind) = @locate(object, field, row)
   if kind is :ref { fail BadAccess.not_a_number(@type_of(object), field) }
   bits = kind.encode(number) else fail BadAccess.does_not_fit(number, kind)
+
+  // A plan stays right as long as its objects' headers do, and this test stands in for a proof that
+  // objects never overlap.
+  if @plan is some(plan) and (plan.has_header_at(at) or plan.has_header_at(at + kind.size - 1)) {
+    panic("a field is never in a header")
+  }
+
+  spec before = @memory
   store_bits(edit @memory.bytes, at, kind.size, bits)
+  proof if @plan is some(plan) { a_plan_depends_on_headers(plan, before, @memory) }
 }
 
 // Returns the object that a field refers to, or none if it's null.
@@ -196,7 +217,7 @@ pub fn Heap.link(edit self, object: Ref, field: Str, target: Ref?, row: Int = 0)
   at = @locate_reference(object, field, row)
   address = if target is some(other) { @address_of(other) } else { null }
   @memory.bytes.store_le32(at, address)
-  @note_new_shape()
+  note_new_shape(edit @plan, edit @memory)
 }
 
 pub fn Heap.root(self, name: Str) -> Ref? { @ref_to(try @memory.roots.get(name)) }
@@ -207,11 +228,11 @@ pub fn Heap.root_names(self) -> List<Text> { @memory.roots.keys() }
 pub fn Heap.set_root(edit self, name: Str, object: Ref) fails BadAccess {
   address = @address_of(object)
   @memory.roots[name] = address
-  @note_new_shape()
+  note_new_shape(edit @plan, edit @memory)
 }
 
 pub fn Heap.remove_root(edit self, name: Str) {
-  if @memory.roots.swap_remove(name) is not none { @note_new_shape() }
+  if @memory.roots.swap_remove(name) is not none { note_new_shape(edit @plan, edit @memory) }
 }
 
 // Returns the object that a path leads to, or none if it meets a missing root or a null.
@@ -222,9 +243,10 @@ pub fn Heap.object_at(self, path: ObjectPath) -> Ref? fails BadAccess {
 }
 
 // Forgets what was known about which objects are live, after an object, link or root has changed.
-fn Heap.note_new_shape(edit self) {
-  @plan = none
-  @memory.is_all_live = false
+// It takes the fields, since the Heap's claims don't hold again until it's done.
+fn note_new_shape(edit plan: Plan?, edit memory: Memory) {
+  plan = none
+  memory.is_all_live = false
 }
 
 fn Heap.ref_to(self, address: Address) -> Ref { Ref { address, generation: @generation } }

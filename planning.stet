@@ -1,6 +1,7 @@
 // Measures an upgrade, and gives each live object its new address. Since they're all known before
 // the pause, the copy needs no search, and each part of the heap can be copied by itself.
 import parallel
+import ./copies { Upgrade }
 import ./failures { unconvertible }
 import ./forwarding { Block, Forwarding, empty_blocks }
 import ./memory { Address, Grain, Memory, block_words, header_at, max_words, object_words }
@@ -48,6 +49,14 @@ pub data Plan {
   cost: Cost,
 }
 
+// Whether a live object's header has the byte at this offset.
+pub fn Plan.has_header_at(self, at: Size) -> Bool {
+  claim result == (at / 8 < 64 * @live.size and has_bit(@live[at / 8 / 64], at / 8 % 64))
+
+  word = at / word_size
+  (@live[word / block_words] >> (word % block_words)) & 1 == 1
+}
+
 pub fn Plan.first_block(self, part: Int) -> Int { min(part * @grain.part_blocks, @live.size) }
 
 // What each row of an old type will take.
@@ -69,11 +78,16 @@ pub spec fn Plan.survivors(self, bytes: [u8]) -> Survivors {
   Survivors { bytes, migration: @migration, live: @live }
 }
 
+pub spec fn Plan.upgrade_of(self, memory: Memory) -> Upgrade {
+  Upgrade { heap: @survivors(memory.bytes), shapes: memory.schema.shapes, forwarding: @forwarding }
+}
+
 // Whether a plan's addresses and cost are right for the objects that it takes to be live.
 pub spec fn Plan.is_right_for(self, memory: Memory) -> Bool {
   heap = @survivors(memory.bytes)
   all = heap.all()
   all.removed == 0
+    and @has_bounds_for(heap)
     and @cost.new_heap_bytes == 8 * (1 + all.words)
     and @cost.live_objects == all.objects
     and @cost.dead_objects == memory.objects - all.objects

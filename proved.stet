@@ -2,8 +2,7 @@
 import ./meanings { fits, meaning, value_count }
 import ./memory { Address, Memory, null }
 import ./numbers { Integer, Kind }
-import ./planning { Plan }
-import ./survivors { Survivors }
+import ./planning { Plan, totals_only_grow }
 
 // The copier skips the cast for a widening that only adds zeros, which keeps the value too.
 pub proof fn adding_zeros_keeps_the_value(from: Kind, to: Kind, bits: u64) {
@@ -47,9 +46,4 @@ pub proof fn each_survivor_has_its_own_place(plan: Plan, memory: Memory, a: Addr
 
   if a < b { totals_only_grow(heap, a + 1, b) }
   totals_only_grow(heap, a + 1, 64 * heap.live.size)
-}
-
-proof fn totals_only_grow(heap: Survivors, from: Int, to: Int) {
-  require from <= to
-  claim heap.before(from).words <= heap.before(to).words
 }

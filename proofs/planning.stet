@@ -46,7 +46,7 @@ spec fn add_up(
 }
 
 // What's left of a block's bits at this position.
-spec fn is_rest(left: u64, bits: u64, position: Int) -> Bool {
+pub spec fn is_rest(left: u64, bits: u64, position: Int) -> Bool {
   0 <= position <= 64
     and every k in 0..64 { has_bit(left, k) == (has_bit(bits, k) and k >= position) }
 }
@@ -80,7 +80,7 @@ proof fn dead_words_add_nothing(heap: Survivors, block: Int, from: Int, to: Int)
 }
 
 // A walk over a block's live objects starts at the first of them.
-proof fn first_object(heap: Survivors, block: Int) {
+pub proof fn first_object(heap: Survivors, block: Int) {
   require 0 <= block < heap.live.size
 
   spec bits = heap.live[block]
@@ -94,7 +94,7 @@ proof fn first_object(heap: Survivors, block: Int) {
 }
 
 // Each step of that walk passes just one object.
-proof fn next_object(heap: Survivors, block: Int, left: u64) {
+pub proof fn next_object(heap: Survivors, block: Int, left: u64) {
   require 0 <= block < heap.live.size, left != 0
   require is_rest(left, heap.live[block], left.trailing_zeros())
 
@@ -175,4 +175,62 @@ proof fn shifting_a_block(
   claim is_laid_out(heap, 0, 1, number, after, listed)
 
   zero_has_no_bits()
+}
+
+pub proof fn totals_only_grow(heap: Survivors, from: Int, to: Int) {
+  require from <= to
+  claim heap.before(from).words <= heap.before(to).words
+}
+
+// Whether each part of the old heap has the bounds in the new one that its objects need.
+pub spec fn Plan.has_bounds_for(self, heap: Survivors) -> Bool {
+  size = @grain.part_blocks
+  size > 0
+    and @part_bounds.size == @live.size.ceil_div(size) + 1
+    and every part, bound in @part_bounds {
+      bound == 8 * heap.new_address(64 * min(part * size, @live.size))
+    }
+}
+
+// Whether two heaps have the same header at each address that a plan takes to be live.
+spec fn have_same_headers(a: Survivors, b: Survivors) -> Bool {
+  a.live == b.live
+    and identical(a.migration, b.migration)
+    and a.bytes.size == b.bytes.size
+    and every at in 0..a.bytes.size { a.bytes[at] == b.bytes[at] or not a.has(at / 8) }
+}
+
+proof fn totals_depend_on_headers(a: Survivors, b: Survivors, address: Int) {
+  require have_same_headers(a, b)
+  decreases address
+  claim a.before(address) == b.before(address)
+
+  if address > 0 {
+    totals_depend_on_headers(a, b, address - 1)
+    object = address - 1
+    if a.has(object) {
+      if 8 * object + 8 <= a.bytes.size {
+        prove every at in 8 * object..8 * object + 8 { a.bytes[at] == b.bytes[at] }
+        prove a.bytes.load_le32(8 * object) == b.bytes.load_le32(8 * object)
+        prove a.bytes.load_le32(8 * object + 4) == b.bytes.load_le32(8 * object + 4)
+      }
+
+      unfold a.needs(object)
+      unfold b.needs(object)
+      prove a.needs(object) == b.needs(object)
+    }
+  }
+}
+
+pub proof fn a_plan_depends_on_headers(plan: Plan, before: Memory, after: Memory) {
+  spec a = plan.survivors(before.bytes)
+  spec b = plan.survivors(after.bytes)
+
+  require plan.is_right_for(before), before.objects == after.objects, have_same_headers(a, b)
+
+  claim plan.is_right_for(after)
+
+  prove every address in 0..=64 * plan.live.size { a.before(address) == b.before(address) } by {
+    totals_depend_on_headers(a, b, address)
+  }
 }

@@ -1,0 +1,387 @@
+// Why steps that are done a batch at a time give each row its bytes.
+part of copying
+
+// The offsets of some rows of `size` bytes, in the old heap and in the new space.
+spec data Rows { from: List<Int>, to: List<Int>, size: Int }
+
+spec fn Rows.are_apart(self, count: Int, room: Int) -> Bool {
+  @from.size == count
+    and @to.size == count
+    and @size >= 0
+    and (every to in @to { 0 <= to <= room - @size })
+    and every j in 0..count {
+      every i in 0..j { @to[i] + @size <= @to[j] }
+    }
+}
+
+spec fn Rows.cover(self, at: Int) -> Bool {
+  any to in @to { to <= at < to + @size }
+}
+
+// Whether nothing has changed but `size` bytes at an offset in each of the first `done` rows.
+spec fn Rows.change_only(
+  self,
+  done: Int,
+  offset: Int,
+  size: Int,
+  before: [u8],
+  after: [u8],
+) -> Bool {
+  opaque
+
+  after.size == before.size
+    and @are_apart(@to.size, after.size)
+    and (every at in 0..after.size { @cover(at) or after[at] == before[at] })
+    and every i, to in @to {
+      every at in to..to + @size {
+        i < done and offset <= at - to < offset + size or after[at] == before[at]
+      }
+    }
+}
+
+// Whether the first `done` rows have what a link or a conversion should write.
+spec fn Rows.have_field(
+  self,
+  done: Int,
+  original: Original,
+  from: Int,
+  old_kind: Kind,
+  to: Int,
+  kind: Kind,
+  space: [u8],
+) -> Bool {
+  opaque
+
+  done <= min(@from.size, @to.size) and every i in 0..done {
+    original.new_bits(@from[i] + from, old_kind, kind) is some(bits)
+      and holds(space, @to[i] + to, kind.size, bits)
+  }
+}
+
+spec fn Rows.have_piece(self, done: Int, bytes: [u8], piece: Piece, space: [u8]) -> Bool {
+  opaque
+
+  done <= min(@from.size, @to.size) and piece.size <= widest_piece and every i in 0..done {
+    0 <= @to[i] and @to[i] + piece.to + piece.size <= space.size and every k in 0..piece.size {
+      space[@to[i] + piece.to + k]
+        == (byte_at(bytes, @from[i] + piece.from + k) & piece.keep[k]) | piece.fill[k]
+    }
+  }
+}
+
+// Whether a byte is final once these first pieces, conversions and links are done.
+spec fn is_final(steps: Steps, pieces: Int, conversions: Int, links: Int, at: Int) -> Bool {
+  require 0 <= pieces <= steps.pieces.size, 0 <= conversions <= steps.conversions.size
+  require 0 <= links <= steps.links.size, 0 <= at < steps.bytes.size
+
+  if steps.bytes[at] is not :later(_) { return leaves(steps.pieces[..pieces], at, steps.bytes[at]) }
+  (any i in 0..conversions { steps.conversions[i].covers(at) })
+    or any i in 0..links { steps.links[i].covers(at) }
+}
+
+spec fn Rows.are_done(
+  self,
+  steps: Steps,
+  pieces: Int,
+  conversions: Int,
+  links: Int,
+  original: Original,
+  before: [u8],
+  space: [u8],
+) -> Bool {
+  opaque
+
+  0 <= pieces <= steps.pieces.size
+    and 0 <= conversions <= steps.conversions.size
+    and 0 <= links <= steps.links.size
+    and @size == steps.bytes.size
+    and space.size == before.size
+    and @are_apart(@to.size, space.size)
+    and (every at in 0..space.size { @cover(at) or space[at] == before[at] })
+    and every i in 0..@to.size {
+      every at in 0..@size {
+        if is_final(steps, pieces, conversions, links, at) {
+          steps.bytes[at].is_right(original, @from[i], space[@to[i] + at])
+        }
+      }
+    }
+}
+
+proof fn before_any_step(rows: Rows, steps: Steps, original: Original, space: [u8]) {
+  require rows.size == steps.bytes.size, rows.are_apart(rows.to.size, space.size)
+  claim rows.are_done(steps, 0, 0, 0, original, space, space) by {
+    unfold rows.are_done(steps, 0, 0, 0, original, space, space)
+  }
+}
+
+proof fn masking(byte: u8, fill: u8) { claim (byte & 0xff) | 0 == byte, (byte & 0) | fill == fill }
+
+proof fn after_a_piece(
+  rows: Rows,
+  steps: Steps,
+  done: Int,
+  original: Original,
+  first: [u8],
+  before: [u8],
+  after: [u8],
+) {
+  require 0 <= done < steps.pieces.size, rows.are_done(steps, done, 0, 0, original, first, before)
+
+  spec piece = steps.pieces[done]
+
+  require rows.change_only(rows.to.size, piece.to, piece.size, before, after)
+  require rows.have_piece(rows.to.size, original.bytes, piece, after)
+
+  claim rows.are_done(steps, done + 1, 0, 0, original, first, after)
+
+  unfold rows.are_done(steps, done, 0, 0, original, first, before)
+  prove steps.pieces[..done + 1][..done] == steps.pieces[..done]
+  prove every i in 0..rows.to.size {
+    every at in 0..rows.size {
+      if is_final(steps, done + 1, 0, 0, at) {
+        steps.bytes[at].is_right(original, rows.from[i], after[rows.to[i] + at])
+      }
+    }
+  } by {
+    if piece.covers(at) {
+      prove piece.writes(at, steps.bytes[at])
+      masking(
+        byte_at(original.bytes, rows.from[i] + piece.from + at - piece.to),
+        piece.fill[at - piece.to],
+      )
+      prove after[rows.to[i] + piece.to + (at - piece.to)]
+        == (byte_at(original.bytes, rows.from[i] + piece.from + (at - piece.to))
+            & piece.keep[at - piece.to])
+          | piece.fill[at - piece.to]
+    } else {
+      prove is_final(steps, done, 0, 0, at)
+    }
+  }
+
+  unfold rows.are_done(steps, done + 1, 0, 0, original, first, after)
+}
+
+proof fn after_a_conversion(
+  rows: Rows,
+  steps: Steps,
+  done: Int,
+  original: Original,
+  first: [u8],
+  before: [u8],
+  after: [u8],
+) {
+  require 0 <= done < steps.conversions.size,
+    rows.are_done(steps, steps.pieces.size, done, 0, original, first, before)
+
+  spec step = steps.conversions[done]
+
+  require rows.change_only(rows.to.size, step.to, step.kind.size, before, after)
+  require rows.have_field(
+    rows.to.size, original, step.from, step.field.kind, step.to, step.kind, after,
+  )
+
+  claim rows.are_done(steps, steps.pieces.size, done + 1, 0, original, first, after)
+
+  unfold rows.are_done(steps, steps.pieces.size, done, 0, original, first, before)
+  prove are_parts(steps.bytes, step.to, step.from, step.field.kind, step.kind)
+  prove every i in 0..rows.to.size {
+    every at in 0..rows.size {
+      if is_final(steps, steps.pieces.size, done + 1, 0, at) {
+        steps.bytes[at].is_right(original, rows.from[i], after[rows.to[i] + at])
+      }
+    }
+  } by {
+    if not step.covers(at) { prove is_final(steps, steps.pieces.size, done, 0, at) }
+  }
+
+  unfold rows.are_done(steps, steps.pieces.size, done + 1, 0, original, first, after)
+}
+
+proof fn after_a_link(
+  rows: Rows,
+  steps: Steps,
+  done: Int,
+  original: Original,
+  first: [u8],
+  before: [u8],
+  after: [u8],
+) {
+  spec (pieces, conversions) = (steps.pieces.size, steps.conversions.size)
+
+  require 0 <= done < steps.links.size,
+    rows.are_done(steps, pieces, conversions, done, original, first, before)
+
+  spec link = steps.links[done]
+
+  require rows.change_only(rows.to.size, link.to, 4, before, after)
+  require rows.have_field(rows.to.size, original, link.from, :ref, link.to, :ref, after)
+
+  claim rows.are_done(steps, pieces, conversions, done + 1, original, first, after)
+
+  unfold rows.are_done(steps, pieces, conversions, done, original, first, before)
+  prove are_parts(steps.bytes, link.to, link.from, :ref, :ref)
+  prove every i in 0..rows.to.size {
+    every at in 0..rows.size {
+      if is_final(steps, pieces, conversions, done + 1, at) {
+        steps.bytes[at].is_right(original, rows.from[i], after[rows.to[i] + at])
+      }
+    }
+  } by {
+    if not link.covers(at) { prove is_final(steps, pieces, conversions, done, at) }
+  }
+
+  unfold rows.are_done(steps, pieces, conversions, done + 1, original, first, after)
+}
+
+// Whether each row has all its bytes, and nothing else has changed.
+spec fn Rows.are_written(
+  self,
+  steps: Steps,
+  original: Original,
+  before: [u8],
+  space: [u8],
+) -> Bool {
+  space.size == before.size
+    and @from.size == @to.size
+    and (every at in 0..space.size { @cover(at) or space[at] == before[at] })
+    and every i in 0..@to.size { are_right(steps.bytes, original, @from[i], space, @to[i]) }
+}
+
+proof fn after_every_step(rows: Rows, steps: Steps, original: Original, first: [u8], space: [u8]) {
+  spec (pieces, conversions, links) = (steps.pieces.size, steps.conversions.size, steps.links.size)
+
+  require rows.are_done(steps, pieces, conversions, links, original, first, space)
+
+  claim rows.are_written(steps, original, first, space)
+
+  unfold rows.are_done(steps, pieces, conversions, links, original, first, space)
+  prove steps.pieces[..pieces] == steps.pieces
+  prove every at in 0..steps.bytes.size { is_final(steps, pieces, conversions, links, at) }
+}
+
+spec fn rows_of(moves: [Move], size: Int) -> Rows {
+  Rows {
+    from: moves.map(move => 8 * Int(move.from)),
+    to: moves.map(move => 8 * Int(move.to)),
+    size,
+  }
+}
+
+spec fn rows_in_turn(from: Int, old_size: Int, to: Int, size: Int, count: Int) -> Rows {
+  Rows {
+    from: range_list(0, count).map(i => from + i * old_size),
+    to: range_list(0, count).map(i => to + i * size),
+    size,
+  }
+}
+
+spec fn differ_only_in(before: [u8], after: [u8], start: Int, end: Int) -> Bool {
+  after.size == before.size
+    and every at in 0..after.size { start <= at < end or after[at] == before[at] }
+}
+
+proof fn one_more_row(
+  rows: Rows,
+  done: Int,
+  offset: Int,
+  size: Int,
+  first: [u8],
+  before: [u8],
+  after: [u8],
+) {
+  require 0 <= done < rows.to.size, 0 <= offset, offset + size <= rows.size
+  require rows.change_only(done, offset, size, first, before)
+  require differ_only_in(before, after, rows.to[done] + offset, rows.to[done] + offset + size)
+  claim rows.change_only(done + 1, offset, size, first, after)
+  claim every i in 0..done { rows.to[i] + rows.size <= rows.to[done] }
+
+  unfold rows.change_only(done, offset, size, first, before)
+  prove every at in 0..after.size { rows.cover(at) or after[at] == before[at] }
+  prove every i, to in rows.to {
+    every at in to..to + rows.size {
+      i < done + 1 and offset <= at - to < offset + size or after[at] == first[at]
+    }
+  } by {
+    prove before[at] == first[at] or i < done and offset <= at - to < offset + size
+    prove i == done or to + rows.size <= rows.to[done] or rows.to[done] + rows.size <= to
+  }
+
+  unfold rows.change_only(done + 1, offset, size, first, after)
+}
+
+proof fn one_more_field(
+  rows: Rows,
+  done: Int,
+  original: Original,
+  from: Int,
+  old_kind: Kind,
+  to: Int,
+  kind: Kind,
+  before: [u8],
+  after: [u8],
+) {
+  require 0 <= done < min(rows.from.size, rows.to.size), 0 <= to, to + kind.size <= rows.size
+  require every i in 0..done { rows.to[i] + rows.size <= rows.to[done] }
+  require rows.have_field(done, original, from, old_kind, to, kind, before)
+  require differ_only_in(before, after, rows.to[done] + to, rows.to[done] + to + kind.size)
+  require original.new_bits(rows.from[done] + from, old_kind, kind) is some(bits)
+    and holds(after, rows.to[done] + to, kind.size, bits)
+  claim rows.have_field(done + 1, original, from, old_kind, to, kind, after)
+
+  unfold rows.have_field(done, original, from, old_kind, to, kind, before)
+  unfold rows.have_field(done + 1, original, from, old_kind, to, kind, after)
+}
+
+proof fn one_more_piece(
+  rows: Rows,
+  done: Int,
+  bytes: [u8],
+  piece: Piece,
+  before: [u8],
+  after: [u8],
+) {
+  require 0 <= done < min(rows.from.size, rows.to.size), piece.is_within(rows.size)
+  require every i in 0..done { rows.to[i] + rows.size <= rows.to[done] }
+  require rows.have_piece(done, bytes, piece, before)
+
+  spec start = rows.to[done] + piece.to
+
+  require 0 <= rows.to[done],
+    start + piece.size <= after.size,
+    differ_only_in(before, after, start, start + piece.size)
+  require every k in 0..piece.size {
+    after[start + k]
+      == (byte_at(bytes, rows.from[done] + piece.from + k) & piece.keep[k]) | piece.fill[k]
+  }
+
+  claim rows.have_piece(done + 1, bytes, piece, after)
+
+  unfold rows.have_piece(done, bytes, piece, before)
+  prove every i in 0..done {
+    every k in 0..piece.size {
+      after[rows.to[i] + piece.to + k] == before[rows.to[i] + piece.to + k]
+    }
+  }
+
+  unfold rows.have_piece(done + 1, bytes, piece, after)
+}
+
+// Each of the ways that `convert` changes a number is the one that `converted` means.
+proof fn changes_convert(step: Conversion) {
+  require step.is_sound()
+  claim every bits: u64 {
+    if bits <= step.field.kind.mask() and step.change is :cast(cast) {
+      cast.apply(bits) == converted(step.field.kind, step.kind, bits)
+    }
+  } by {
+    casting_converts(step.field.kind, step.kind, bits)
+  }
+
+  claim every bits: u64 {
+    if bits <= step.field.kind.mask() and step.change is :widen_float {
+      converted(step.field.kind, step.kind, bits) == widen_float(bits)
+    }
+  } by {
+    unfold converted(step.field.kind, step.kind, bits)
+  }
+}
