@@ -7,7 +7,7 @@
 import bitset { BitSet }
 import parallel
 import ./copies { Original, Succession, Upgrade }
-import ./failures { Misfit, Unconvertible, unconvertible }
+import ./failures { Misfit, Reason, Unconvertible, unconvertible }
 import ./forwarding { Forwarding }
 import ./meanings { a_field_fits_its_kind, byte_at, converted, holds, loading_four_bytes }
 import ./meanings { casting_converts }
@@ -17,6 +17,7 @@ import ./numbers { Kind }
 import ./planning { Plan, blocks_between, first_object, is_rest, next_object, totals_only_grow }
 import ./recipes { Conversion, Piece, Recipe, Steps, recipes_for, widen_float, widest_piece }
 import ./recipes { Link, are_parts, are_recipes, are_right, leaves, right_bytes_make_a_row }
+import ./rules { Migration }
 
 part proofs/steps, proofs/copying
 
@@ -40,6 +41,8 @@ pub fn copy_live(memory: Memory, plan: Plan) -> (List<u8>, BitSet) fails Unconve
     result.0.size == plan.cost.new_heap_bytes
       and upgrade.has_copies(0, 64 * plan.live.size, result.0, 0)
   }
+
+  claim if fails problem { problem.is_true(memory, plan.migration) }
 
   recipes = recipes_for(memory.schema.shapes, plan.migration)
   var space = List.filled(plan.cost.new_heap_bytes, u8(0))
@@ -585,9 +588,12 @@ inline fn redirect(
 
 // Goes over a part that was refused, one value at a time, to find the first that doesn't fit.
 fn first_misfit(memory: Memory, plan: Plan, recipes: [Recipe?], part: Int) -> Unconvertible {
+  proved require are_recipes(recipes, memory.schema.shapes, plan.migration)
+  claim result.is_true(memory, plan.migration)
+
   for word in plan.first_block(part) * block_words..plan.first_block(part + 1) * block_words {
     if (plan.live[word / block_words] >> (word % block_words)) & 1 == 0 { continue }
-    if misfit_in(memory.bytes, recipes, u32(word)) is some(misfit) {
+    if misfit_in(memory, recipes, u32(word), proof_only(plan.migration)) is some(misfit) {
       return unconvertible(memory, plan.migration, u32(word), :does_not_fit(misfit))
     }
   }
@@ -595,7 +601,18 @@ fn first_misfit(memory: Memory, plan: Plan, recipes: [Recipe?], part: Int) -> Un
   panic("a part is only refused for a value that doesn't fit")
 }
 
-fn misfit_in(bytes: [u8], recipes: [Recipe?], object: Address) -> Misfit? {
+fn misfit_in(
+  memory: Memory,
+  recipes: [Recipe?],
+  object: Address,
+  migration: ProofOnly<Migration>,
+) -> Misfit? {
+  proved require are_recipes(recipes, memory.schema.shapes, migration)
+  claim if result is some(misfit) {
+    Reason.does_not_fit(misfit).is_true_of(memory, migration, object)
+  }
+
+  bytes = memory.bytes[..]
   header = header_at(bytes, object)
   recipe = recipes[header.type_id] else panic("a plan has no live object of a removed type")
   if recipe.row.conversions.is_empty() { return none }
@@ -603,6 +620,7 @@ fn misfit_in(bytes: [u8], recipes: [Recipe?], object: Address) -> Misfit? {
   for row in 0..header.rows {
     for step in recipe.row.conversions {
       at = start_of(object) + row * recipe.old_row_size + step.from
+      proof a_field_fits_its_kind(bytes, at, step.field.kind)
       bits = load_bits(bytes, at, step.field.kind.size)
       if step.apply(bits) is none {
         value = step.value_of(bits)

@@ -1,4 +1,6 @@
 // What the operator is told when an object can't be converted.
+import ./graphs { graph_of }
+import ./meanings { bits_at, converted }
 import ./memory { Address, Memory }
 import ./numbers { Kind, Number }
 import ./rules { Migration }
@@ -26,12 +28,47 @@ Unconvertible is Shown {
   }
 }
 
+// Whether the object at this address can't be converted, for just this reason.
+internal spec fn Reason.is_true_of(
+  self,
+  memory: Memory,
+  migration: Migration,
+  object: Address,
+) -> Bool {
+  graph = graph_of(memory, migration)
+  if graph.type_of(object) >= migration.mappings.size { return false }
+  mapping = migration.mappings[graph.type_of(object)] else return self is :type_removed
+  :does_not_fit(misfit) = self else return false
+  after = migration.schema.shapes.get(mapping.type_id) else return false
+  misfit.row < graph.rows(object) and any i in 0..min(mapping.sources.size, after.slots.size) {
+    mapping.sources[i] is :field(field)
+      and field.name == misfit.field
+      and field.kind != :ref
+      and after.slots[i].kind == misfit.kind
+      and converted(
+        field.kind,
+        misfit.kind,
+        bits_at(memory.bytes, graph.row_start(object, misfit.row) + field.offset, field.kind.size),
+      ) is none
+  }
+}
+
+// Whether the path leads to an object that has this fault.
+internal spec fn Unconvertible.is_true(self, memory: Memory, migration: Migration) -> Bool {
+  any object: Address {
+    @path.leads_to(memory, migration, object) and @reason.is_true_of(memory, migration, object)
+  }
+}
+
 pub fn unconvertible(
   memory: Memory,
   migration: Migration,
   address: Address,
   take reason: Reason,
 ) -> Unconvertible {
+  proved require reason.is_true_of(memory, migration, address)
+  claim result.is_true(memory, migration)
+
   path = path_to(memory, migration, address)
   Unconvertible { path, type_name: memory.shape_at(address).name, reason }
 }

@@ -111,6 +111,12 @@ pub fn Heap.measure(edit self, types: [Layout], changes: [Rule]) -> Cost
     plan.migration.schema.is_for(types) and plan.migration.obeys(@memory.schema, changes)
   }
 
+  claim if fails Unconvertible(problem) {
+    if Migration(@memory.schema, Schema(types), changes) returns migration {
+      problem.is_true(@memory, migration)
+    }
+  }
+
   // If this call fails, an upgrade mustn't go ahead with an earlier call's layouts.
   @plan = none
   plan = Plan(@memory, Migration(@memory.schema, Schema(types), changes))
@@ -123,7 +129,11 @@ pub fn Heap.measure(edit self, types: [Layout], changes: [Rule]) -> Cost
 // one doesn't fit, nothing changes, so the program can mend it and call this again.
 pub fn Heap.upgrade(edit self) fails NotMeasured | Unconvertible {
   claim if fails { identical(self, old self) }
-  claim if old @plan is none { fails NotMeasured }
+  claim (fails NotMeasured) == (old @plan is none)
+  claim if fails Unconvertible(problem) {
+    @plan is some(plan) and problem.is_true(@memory, plan.migration)
+  }
+
   claim if succeeds { @plan is none }
   claim if succeeds and old @plan is some(plan) {
     @memory.bytes.size == plan.cost.new_heap_bytes

@@ -1,4 +1,5 @@
 // The references that an update keeps. Those in dropped fields are never followed.
+import ./graphs { Graph, graph_of, links_in }
 import ./layouts { Slot }
 import ./memory { Address, Memory, each_bit, first_row_of, header_at, null, start_of, word_size }
 import ./rules { Migration }
@@ -9,17 +10,39 @@ const quick_links = 4
 // The references of an old type that are in its new layout too. If there are few enough, `offsets`
 // has their distances from a record's start, and `masks` has ones for each that's in use.
 pub type Outline {
-  row_size: Size,
-  kept: List<Slot> = [],
+  pub readonly row_size: Size,
+  pub readonly kept: List<Slot> = [],
   offsets: [Size; quick_links] = [0; quick_links],
   masks: [u32; quick_links] = [0; quick_links],
 }
 
+pub spec fn Outline.is_for(self, graph: Graph, type_id: Int) -> Bool {
+  0 <= type_id < graph.shapes.size
+    and @row_size == graph.shapes[type_id].row_size
+    and @kept == graph.kept(type_id)
+    and every k in 0..quick_links {
+      if k < @kept.size <= quick_links {
+        @offsets[k] == 8 + @kept[k].offset and @masks[k] == 0xffff_ffff
+      } else {
+        @masks[k] == 0
+      }
+    }
+}
+
+pub spec fn are_outlines(outlines: [Outline], bytes: [u8], graph: Graph) -> Bool {
+  graph.bytes == bytes and every id, outline in outlines { outline.is_for(graph, id) }
+}
+
 pub fn outlines_of(memory: Memory, migration: Migration) -> List<Outline> {
+  claim are_outlines(result, memory.bytes, graph_of(memory, migration))
+
   List.filled_by(memory.schema.shapes.size, id => {
     var outline = Outline { row_size: memory.schema.shapes[id].row_size }
     mapping = migration.mappings[id] else return outline
-    for source in mapping.sources {
+    for at, source in mapping.sources {
+      invariant outline.kept == links_in(mapping.sources[..at])
+
+      prove mapping.sources[..at + 1][..at] == mapping.sources[..at]
       if source is :field(slot) and slot.kind is :ref { outline.kept.push(slot) }
     }
 
@@ -54,6 +77,8 @@ pub inline fn each_target(
 
   var row_start = first_row_of(address)
   for row in 0..header.rows {
+    invariant row_start == first_row_of(address) + row * outline.row_size
+
     for slot in outline.kept {
       target = bytes.load_le32(row_start + slot.offset)
       if target != null { visit(u32(row), slot, target) }

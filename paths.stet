@@ -1,6 +1,8 @@
 // Finds the way from a root to a live object, for the report of a refusal.
+import ./graphs { Graph, graph_of }
 import ./memory { Address, Grain, Memory, bit_of, block_words, each_bit, header_at, set_bit }
 import ./outlines { Outline, each_target, few_lists, outlines_of, prefetch_object, prefetch_onward }
+import ./outlines { are_outlines }
 import ./rules { Migration }
 
 // How many places ahead in a list something is fetched, so that cache misses overlap.
@@ -35,6 +37,33 @@ ObjectPath is Shown {
   }
 }
 
+// Whether a step leads from one object to another, by a reference that the update keeps.
+spec fn Step.leads(self, graph: Graph, from: Address, to: Address) -> Bool {
+  @rows == graph.rows(from)
+    and @row < @rows
+    and to != 0
+    and any slot in graph.kept(graph.type_of(from)) {
+      slot.name == @field and graph.target(from, @row, slot) == to
+    }
+}
+
+spec fn lead(steps: [Step], graph: Graph, from: Address, to: Address) -> Bool {
+  first = steps.first() else return from == to
+  any next: Address {
+    first.leads(graph, from, next) and lead(steps[1..], graph, next, to)
+  }
+}
+
+// Whether a path leads from its root to this object.
+internal spec fn ObjectPath.leads_to(
+  self,
+  memory: Memory,
+  migration: Migration,
+  goal: Address,
+) -> Bool {
+  memory.roots.get(@root) is some(start) and lead(@steps, graph_of(memory, migration), start, goal)
+}
+
 // An object that a search has reached, and the position in its queue of the one that led there.
 // A root's object is its own parent.
 type Visit { address: Address, parent: u32 }
@@ -47,13 +76,27 @@ pub fn path_to(
   goal: Address,
   grain: Grain = Grain {},
 ) -> ObjectPath {
+  spec graph = graph_of(memory, migration)
+  claim result.leads_to(memory, migration, goal)
+
   outlines = outlines_of(memory, migration)
   queue = search(memory, outlines, goal, grain)
   var steps = List<Step>()
   var at = queue.find_last_where(visit => visit.address == goal) else panic("it was seen")
   while queue[at].parent != at {
+    invariant 0 <= at < queue.size and lead(steps.reversed(), graph, queue[at].address, goal)
+
     parent = queue[at].parent
-    steps.push(step_between(memory.bytes, outlines, queue[parent].address, queue[at].address))
+    step = step_between(
+      memory.bytes,
+      outlines,
+      queue[parent].address,
+      queue[at].address,
+      proof_only(graph),
+    )
+    prove (steps + [step]).reversed() == [step] + steps.reversed()
+    prove ([step] + steps.reversed())[1..] == steps.reversed()
+    steps.push(step)
     at = parent
   }
 
@@ -142,10 +185,21 @@ simd fn add_unseen(visits: [Visit], edit seen: [u64], edit queue: List<Visit>) {
   }
 }
 
-fn step_between(bytes: [u8], outlines: [Outline], parent: Address, child: Address) -> Step {
+fn step_between(
+  bytes: [u8],
+  outlines: [Outline],
+  parent: Address,
+  child: Address,
+  graph: ProofOnly<Graph>,
+) -> Step {
+  proved require are_outlines(outlines, bytes, graph)
+  claim result.leads(graph, parent, child)
+
   rows = header_at(bytes, parent).rows
   var found: Step? = none
   each_target(bytes, outlines, parent, (row, slot, target) => {
+    invariant if found is some(step) { step.leads(graph, parent, child) }
+
     if target == child and found is none { found = Step { field: slot.name, row, rows } }
   })
 

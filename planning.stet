@@ -2,7 +2,7 @@
 // the pause, the copy needs no search, and each part of the heap can be copied by itself.
 import parallel
 import ./copies { Upgrade }
-import ./failures { unconvertible }
+import ./failures { Unconvertible, unconvertible }
 import ./forwarding { Block, Forwarding, empty_blocks }
 import ./memory { Address, Grain, Memory, block_words, header_at, max_words, object_words }
 import ./memory { prefetch_block, rank, word_size }
@@ -101,6 +101,8 @@ pub fn Plan.new(memory: Memory, take migration: Migration, grain: Grain = Grain 
   claim if succeeds {
     result.is_right_for(memory) and identical(result.migration, migration)
   }
+
+  claim if fails Unconvertible(problem) { problem.is_true(memory, migration) }
 
   live = find_live(memory, migration, grain)
   footprints = footprints_of(migration)
@@ -257,6 +259,7 @@ simd fn lay_out(
   heap: ProofOnly<Survivors>,
 ) -> Tally {
   proved require heap.bytes == bytes, heap.live == live, are_footprints(footprints, heap.migration)
+  claim if result.removed is some(address) { heap.is_removed(address) }
   claim if result.removed is none and result.words < max_words {
     result.words >= 0
       and add_up(
@@ -324,6 +327,7 @@ inline fn measure_object(
   heap: ProofOnly<Survivors>,
 ) -> (Int, Int) fails Removed {
   proved require heap.bytes == bytes, are_footprints(footprints, heap.migration)
+  claim if fails removed { heap.is_removed(removed.address) }
   claim if succeeds {
     heap.needs(address) == Totals { words: result.0, objects: 1, fields: result.1 }
   } by {
@@ -350,6 +354,7 @@ inline fn pack(
   proved require heap.bytes == bytes, are_footprints(footprints, heap.migration)
   proved require number < heap.live.size, heap.live[number] == live, live != 0
   claim words >= old words
+  claim if fails removed { heap.is_removed(removed.address) }
   claim if succeeds {
     add_up(heap, number, number + 1, words - old words, live.count_ones(), fields - old fields)
   }

@@ -89,6 +89,7 @@ fn Recipe.new(before: Shape, after: Shape, mapping: Mapping) -> Recipe {
       is_blank(row.bytes, after.slots[j].offset, after.slots[j].kind.size)
     }
 
+    invariant come_from(row.conversions, after, mapping.sources)
     invariant if is_verbatim { row.links.is_empty() and row.conversions.is_empty() }
 
     slot = after.slots[i]
@@ -162,6 +163,7 @@ fn Draft.add_field(edit self, field: Slot, slot: Slot) {
     fill_the_rest(@links, @conversions, @bytes)
   claim differ_only_in(old @bytes, @bytes, slot.offset, slot.kind.size)
   claim has_field(@bytes, 0, slot, :field(field)), fill_the_rest(@links, @conversions, @bytes)
+  claim every step in @conversions { step.is_of(field, slot) or (old @conversions).has(step) }
   claim if only_moves(field.kind, slot.kind) {
     identical(@links, old @links) and identical(@conversions, old @conversions)
   }
@@ -216,7 +218,7 @@ fn Draft.as_record(self, header: Header, words: Size) -> Draft {
 // Covers the bytes with pieces, none of which reads past the offset `readable`.
 fn Draft.finish(take self, readable: Size) -> Steps {
   proved require fill_the_rest(@links, @conversions, @bytes)
-  claim identical(result.bytes, @bytes)
+  claim identical(result.bytes, @bytes), identical(result.conversions, @conversions)
 
   var pieces = List<Piece>(), done = 0
   while @bytes[done..].find_where(byte => byte is not :later(_)) is some(skipped) {

@@ -1,5 +1,6 @@
 // What a plan has to say about the live objects, for claims to use. This reads the heap's format
 // for itself, and shares no code with the planner.
+import ./memory { Address }
 import ./rules { Migration }
 
 // `removed` counts objects whose type the update doesn't have.
@@ -10,6 +11,13 @@ pub spec data Survivors { bytes: List<u8>, migration: Migration, live: List<u64>
 
 pub spec fn Survivors.has(self, address: Int) -> Bool {
   0 <= address < 64 * @live.size and has_bit(@live[address / 64], address % 64)
+}
+
+// Whether the update has no type for the object at this address.
+pub spec fn Survivors.is_removed(self, address: Address) -> Bool {
+  8 * address + 8 <= @bytes.size
+    and @bytes.load_le32(8 * address) < @migration.mappings.size
+    and @migration.mappings[@bytes.load_le32(8 * address)] is none
 }
 
 // What the object at this address takes in the new heap.

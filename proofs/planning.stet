@@ -8,6 +8,8 @@ spec fn are_footprints(footprints: [Footprint?], migration: Migration) -> Bool {
         and migration.schema.shapes.get(mapping.type_id) is some(shape)
         and found.row_size == shape.row_size
         and found.fields == shape.slots.size
+    } else {
+      migration.mappings[id] is none
     }
   }
 }
@@ -131,7 +133,8 @@ proof fn rank_counts_the_rest(left: u64, bits: u64, position: Int) {
 
 // Whether a part's tally and blocks are right, unless its count stopped early.
 spec fn is_tallied(heap: Survivors, first: Int, end: Int, tally: Tally, blocks: [Block]) -> Bool {
-  if tally.removed is none and tally.words < max_words {
+  if tally.removed is some(address) { return heap.is_removed(address) }
+  if tally.words < max_words {
     0 <= first <= end <= min(blocks.size, heap.live.size)
       and add_up(heap, first, end, tally.words, tally.objects, tally.fields)
       and tally.words >= 0

@@ -113,6 +113,19 @@ pub spec fn has_fields(bytes: [Byte], start: Int, after: Shape, sources: [Source
     and every i, slot in after.slots { has_field(bytes, start, slot, sources[i]) }
 }
 
+spec fn Conversion.is_of(self, field: Slot, slot: Slot) -> Bool {
+  @field == field and @from == 8 + field.offset and @kind == slot.kind
+}
+
+// Whether each conversion is of a field that the update keeps.
+spec fn come_from(conversions: [Conversion], after: Shape, sources: [Source]) -> Bool {
+  every step in conversions {
+    any i in 0..min(sources.size, after.slots.size) {
+      sources[i] is :field(field) and step.is_of(field, after.slots[i])
+    }
+  }
+}
+
 pub spec fn Recipe.is_for(self, before: Shape, after: Shape, mapping: Mapping) -> Bool {
   @type_id == mapping.type_id
     and (@old_row_size, @new_row_size) == (before.row_size, after.row_size)
@@ -120,6 +133,7 @@ pub spec fn Recipe.is_for(self, before: Shape, after: Shape, mapping: Mapping) -
     and @record.bytes.size == 8 * @record_words
     and is_constant(@record.bytes, 0, 8, u64(mapping.type_id) | (u64(1) << 32))
     and has_fields(@record.bytes, 8, after, mapping.sources)
+    and come_from(@row.conversions, after, mapping.sources)
     and @row.bytes.size == after.row_size
     and has_fields(@row.bytes, 0, after, mapping.sources)
     and if @is_verbatim {
