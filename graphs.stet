@@ -56,3 +56,104 @@ pub spec fn Graph.row_start(self, object: Int, row: Int) -> Int {
 pub spec fn Graph.target(self, object: Int, row: Int, slot: Slot) -> Address {
   @u32_at(@row_start(object, row) + slot.offset)
 }
+
+// Whether an object has a reference to this one, in a field that the update keeps.
+pub spec fn Graph.links(self, from: Int, to: Address) -> Bool {
+  opaque
+
+  claim if result { to != 0 }
+
+  kept = @kept(@type_of(from))
+  to != 0 and any row in 0..@rows(from) {
+    any k in 0..kept.size { @target(from, row, kept[k]) == to }
+  }
+}
+
+// A count that has no limit.
+spec data Distance { steps: Int }
+
+spec fn Graph.is_within(self, steps: Int, object: Address) -> Bool {
+  decreases steps
+
+  @roots.has(object)
+    or steps > 0
+      and any parent: Address { @links(parent, object) and @is_within(steps - 1, parent) }
+}
+
+// Whether some path from a root leads to an object.
+pub spec fn Graph.reaches(self, object: Address) -> Bool {
+  opaque
+
+  any distance: Distance { @is_within(distance.steps, object) }
+}
+
+// Whether these bits are set for just the objects that can be reached.
+pub spec fn Graph.has_survivors(self, live: [u64]) -> Bool {
+  every object: Address { is_set(live, object) == @reaches(object) }
+}
+
+pub spec fn is_set(bits: [u64], address: Address) -> Bool {
+  address / 64 < bits.size and has_bit(bits[address / 64], address % 64)
+}
+
+proof fn reaching_within(graph: Graph, distance: Distance, object: Address) {
+  require graph.is_within(distance.steps, object)
+  claim graph.reaches(object) by { unfold graph.reaches(object) }
+}
+
+pub proof fn roots_are_reached(graph: Graph) {
+  claim every root in graph.roots { graph.reaches(root) } by {
+    reaching_within(graph, Distance { steps: 0 }, root)
+  }
+}
+
+pub proof fn targets_are_reached(graph: Graph, parent: Address, child: Address) {
+  about graph.reaches(parent), graph.links(parent, child)
+  claim if graph.reaches(parent) and graph.links(parent, child) { graph.reaches(child) } by {
+    unfold graph.reaches(parent)
+    prove every distance: Distance {
+      if graph.is_within(distance.steps, parent) { graph.reaches(child) }
+    } by {
+      steps = max(distance.steps, 0)
+      prove graph.is_within(steps, parent)
+      reaching_within(graph, Distance { steps: steps + 1 }, child)
+    }
+  }
+}
+
+pub spec fn Graph.is_closed(self, live: [u64]) -> Bool {
+  (every root in @roots { is_set(live, root) }) and every parent: Address {
+    every child: Address {
+      if is_set(live, parent) and @links(parent, child) { is_set(live, child) }
+    }
+  }
+}
+
+proof fn a_closed_set_has_all_within(graph: Graph, live: [u64], steps: Int, object: Address) {
+  require graph.is_closed(live)
+  decreases steps
+  claim if graph.is_within(steps, object) { is_set(live, object) }
+
+  if steps > 0 {
+    prove every parent: Address {
+      if graph.is_within(steps - 1, parent) { is_set(live, parent) }
+    } by {
+      a_closed_set_has_all_within(graph, live, steps - 1, parent)
+    }
+  }
+}
+
+// A set that has the roots, and that no link leaves, has every object that can be reached.
+pub proof fn a_closed_set_has_all(graph: Graph, live: [u64]) {
+  require graph.is_closed(live)
+  claim every object: Address {
+    if graph.reaches(object) { is_set(live, object) }
+  } by {
+    unfold graph.reaches(object)
+    prove every distance: Distance {
+      if graph.is_within(distance.steps, object) { is_set(live, object) }
+    } by {
+      a_closed_set_has_all_within(graph, live, distance.steps, object)
+    }
+  }
+}

@@ -1,8 +1,11 @@
 // The references that an update keeps. Those in dropped fields are never followed.
 import ./graphs { Graph, graph_of, links_in }
 import ./layouts { Slot }
-import ./memory { Address, Memory, each_bit, first_row_of, header_at, null, start_of, word_size }
+import ./memory { Address, Memory, first_row_of, header_at, null, start_of, word_size }
+import ./planning { without_lowest_bit }
 import ./rules { Migration }
+
+part proofs/outlines
 
 // A record with up to this many references is read with no branch that depends on its type.
 const quick_links = 4
@@ -88,6 +91,19 @@ pub inline fn each_target(
   }
 }
 
+// Whether the header of each of these objects is in the heap, and `targets` has their kept
+// references and nothing else but nulls.
+pub spec fn are_targets(graph: Graph, objects: [Address], targets: [Address]) -> Bool {
+  (every object in objects {
+    8 * object < graph.bytes.size and every child: Address {
+      if graph.links(object, child) { targets.has(child) }
+    }
+  })
+    and every target in targets {
+      target == null or any object in objects { graph.links(object, target) }
+    }
+}
+
 // Replaces `targets` with the kept references of some objects, in no fixed order and mixed with
 // nulls. It starts to load the `upcoming` objects as it goes.
 pub inline fn gather(
@@ -96,33 +112,146 @@ pub inline fn gather(
   objects: [Address],
   upcoming: [Address],
   edit targets: List<Address>,
+  graph: ProofOnly<Graph>,
 ) {
   require objects.size <= 64
+  proved require are_outlines(outlines, bytes, graph)
+  claim are_targets(graph, objects, targets)
 
   targets.truncate(objects.size * quick_links)
   targets.grow_to(objects.size * quick_links, null)
   edit slots = targets[..]
   var slow: u64 = 0
+  proof zero_has_no_bits()
   for i, address in objects {
-    if i < upcoming.size { prefetch_object(bytes, upcoming[i]) }
-    header = header_at(bytes, address)
-    outline = outlines[header.type_id]
-    var found = [null; quick_links]
-    if header.rows == 1 {
-      for k in 0..quick_links {
-        found[k] = bytes.load_le32(start_of(address) + outline.offsets[k])
-      }
+    invariant slots.size == 4 * objects.size
+    invariant every j in i..64 { not has_bit(slow, j) }
+    invariant every j in 0..i {
+      are_quick_targets(
+        graph,
+        objects[j],
+        has_bit(slow, j),
+        slots[4 * j],
+        slots[4 * j + 1],
+        slots[4 * j + 2],
+        slots[4 * j + 3],
+      )
     }
 
+    if i < upcoming.size { prefetch_object(bytes, upcoming[i]) }
+    (found, is_slow) = quick_targets(bytes, outlines, address, graph)
     edit room = slots.chunk(i, quick_links)
-    for k in 0..quick_links { room[k] = found[k] & outline.masks[k] }
-    slow |= u64((header.rows != 1) | (outline.kept.size > quick_links)) << i
+    for k in 0..quick_links { room[k] = found[k] }
+    proof setting_a_bit(slow, i, is_slow)
+    slow |= u64(is_slow) << i
   }
 
   for i in objects.size..upcoming.size { prefetch_object(bytes, upcoming[i]) }
-  each_bit(slow, i => {
-    each_target(bytes, outlines, objects[i], (_, _, target) => targets.push(target))
-  })
+  proof after_the_quick_targets(graph, objects, slow, targets)
+  while slow != 0 {
+    invariant has_gathered(graph, objects, slow, targets)
+
+    spec before = targets
+    push_targets(bytes, outlines, objects[slow.trailing_zeros()], edit targets, graph)
+    proof after_a_slow_object(graph, objects, slow, before, targets)
+    slow &= slow - 1
+  }
+
+  proof after_the_slow_targets(graph, objects, targets)
+}
+
+// Returns a record's kept references and nulls, or says that the object needs `push_targets`.
+inline fn quick_targets(
+  bytes: [u8],
+  outlines: [Outline],
+  address: Address,
+  graph: ProofOnly<Graph>,
+) -> ([Address; quick_links], Bool) {
+  proved require are_outlines(outlines, bytes, graph)
+  claim are_quick_targets(
+    graph,
+    address,
+    result.1,
+    result.0[0],
+    result.0[1],
+    result.0[2],
+    result.0[3],
+  )
+
+  header = header_at(bytes, address)
+  outline = outlines[header.type_id]
+  var found = [null; quick_links]
+  if header.rows == 1 {
+    for k in 0..quick_links {
+      found[k] = bytes.load_le32(start_of(address) + outline.offsets[k])
+    }
+  }
+
+  spec loaded = found
+  for k in 0..quick_links { found[k] &= outline.masks[k] }
+  prove outline.is_for(graph, header.type_id)
+  prove every k in 0..quick_links {
+    found[k]
+      == if header.rows == 1 and k < outline.kept.size <= 4 {
+        graph.target(address, 0, outline.kept[k])
+      } else {
+        0
+      }
+  } by {
+    cases k
+  }
+
+  proof reading_a_record(graph, address, found)
+  (found, (header.rows != 1) | (outline.kept.size > quick_links))
+}
+
+// Adds an object's kept references that aren't null. A proof can't tell that `each_target` misses
+// none, so this has loops of its own.
+inline fn push_targets(
+  bytes: [u8],
+  outlines: [Outline],
+  address: Address,
+  edit targets: List<Address>,
+  graph: ProofOnly<Graph>,
+) {
+  proved require are_outlines(outlines, bytes, graph)
+  claim (old targets).is_prefix_of(targets)
+  claim every i in old targets.size..targets.size { graph.links(address, targets[i]) }
+  claim every child: Address {
+    if graph.links(address, child) { targets.has(child) }
+  } by {
+    unfold graph.links(address, child)
+  }
+
+  header = header_at(bytes, address)
+  outline = outlines[header.type_id]
+  prove outline.is_for(graph, header.type_id)
+  if outline.kept.is_empty() { return }
+
+  for row in 0..header.rows {
+    invariant (old targets).is_prefix_of(targets)
+    invariant every i in old targets.size..targets.size { graph.links(address, targets[i]) }
+    invariant every r in 0..row {
+      every k in 0..outline.kept.size {
+        graph.target(address, r, outline.kept[k]) == null
+          or targets.has(graph.target(address, r, outline.kept[k]))
+      }
+    }
+
+    spec before = targets
+    for k, slot in outline.kept {
+      invariant before.is_prefix_of(targets)
+      invariant every i in old targets.size..targets.size { graph.links(address, targets[i]) }
+      invariant every j in 0..k {
+        graph.target(address, row, outline.kept[j]) == null
+          or targets.has(graph.target(address, row, outline.kept[j]))
+      }
+
+      target = bytes.load_le32(first_row_of(address) + row * outline.row_size + slot.offset)
+      proof a_target_is_a_link(graph, address, row, k)
+      if target != null { targets.push(target) }
+    }
+  }
 }
 
 // Starts to load an object's first 64 bytes, which are usually in two cache lines.

@@ -5,9 +5,10 @@
 // as long as they stay in its own stripes, and mails the rest to their markers for the next round.
 // While there's too little to share out, as along one long list, one core does it all.
 import parallel
+import ./graphs { Graph, graph_of }
 import ./memory { Address, Grain, Memory, bit_of, block_words, each_bit, null, set_bit }
 import ./outlines { Outline, each_target, gather, keeps_every_link, outlines_of, prefetch_object }
-import ./outlines { few_lists, prefetch_onward }
+import ./outlines { are_outlines, few_lists, prefetch_onward }
 import ./rules { Migration }
 
 const markers = 16
@@ -39,6 +40,7 @@ type Mail = List<List<Address>>
 
 // Returns a bit for each word of the heap, which is set if a live object starts there.
 pub fn find_live(memory: Memory, migration: Migration, grain: Grain = Grain {}) -> List<u64> {
+  spec graph = graph_of(memory, migration)
   outlines = outlines_of(memory, migration)
   if memory.is_all_live and keeps_every_link(memory, outlines) {
     var live = List.filled(memory.blocks(), u64(0))
@@ -61,7 +63,8 @@ pub fn find_live(memory: Memory, migration: Migration, grain: Grain = Grain {}) 
   loop {
     reached = trace_alone(memory.bytes, outlines, stripes, reached, grain.worth_sharing, edit marks)
     if reached.is_empty() { break }
-    reached = trace_together(memory.bytes, outlines, stripes, reached, grain, edit marks)
+    reached =
+      trace_together(memory.bytes, outlines, stripes, reached, grain, edit marks, proof_only(graph))
   }
 
   var live = List.filled(memory.blocks(), u64(0))
@@ -112,15 +115,26 @@ fn trace_together(
   reached: [Address],
   grain: Grain,
   edit marks: [u64],
+  graph: ProofOnly<Graph>,
 ) -> List<Address> {
+  proved require are_outlines(outlines, bytes, graph)
+
   var mail = List.filled(markers, Mail.filled(markers, [])), sent = copy mail
   for address in reached { mail[0][stripes.owner(address)].push(address) }
   share = Int(stripes.share)
   var arrivals = [0; markers]
   loop {
     parallel.each_index(markers, k => {
-      arrivals[k] =
-        run_marker(bytes, outlines, stripes, u32(k), mail, edit marks.chunk(k, share), edit sent[k])
+      arrivals[k] = run_marker(
+        bytes,
+        outlines,
+        stripes,
+        u32(k),
+        mail,
+        edit marks.chunk(k, share),
+        edit sent[k],
+        graph,
+      )
     })
 
     swap(edit mail, edit sent)
@@ -139,7 +153,10 @@ simd fn run_marker(
   mail: [Mail],
   edit marks: [u64],
   edit outbox: Mail,
+  graph: ProofOnly<Graph>,
 ) -> Int {
+  proved require are_outlines(outlines, bytes, graph)
+
   for edit box in outbox { box.clear() }
   var unread = List<Address>(), targets = List<Address>(), sender = 0, opened: Size = 0
   var batch = [null; batch_size], size: Size = 0, arrivals = 0
@@ -158,7 +175,7 @@ simd fn run_marker(
     if size == 0 and unread.is_empty() { return arrivals }
 
     next = unread.last_items(batch_size)
-    gather(bytes, outlines, batch[..size], next, edit targets)
+    gather(bytes, outlines, batch[..size], next, edit targets, graph)
     size = next.size
     batch[..size].copy_from(next)
     unread.truncate(unread.size - size)

@@ -53,14 +53,14 @@ pub spec fn is_rest(left: u64, bits: u64, position: Int) -> Bool {
     and every k in 0..64 { has_bit(left, k) == (has_bit(bits, k) and k >= position) }
 }
 
-proof fn lowest_bit(bits: u64) {
+pub proof fn lowest_bit(bits: u64) {
   claim if bits == 0 { bits.trailing_zeros() == 64 } else { has_bit(bits, bits.trailing_zeros()) }
   claim every k in 0..64 {
     if k < bits.trailing_zeros() { not has_bit(bits, k) }
   }
 }
 
-proof fn without_lowest_bit(bits: u64) {
+pub proof fn without_lowest_bit(bits: u64) {
   require bits != 0
   claim every k in 0..64 {
     has_bit(bits & (bits - 1), k) == (has_bit(bits, k) and k != bits.trailing_zeros())

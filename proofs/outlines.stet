@@ -1,0 +1,150 @@
+// Why gathering a batch's references misses none, and adds none.
+part of outlines
+
+pub proof fn setting_a_bit(bits: u64, position: Int, is_set: Bool) {
+  require 0 <= position < 64
+  claim every k in 0..64 {
+    has_bit(bits | (u64(is_set) <<% position), k) == (has_bit(bits, k) or is_set and k == position)
+  }
+}
+
+pub proof fn a_target_is_a_link(graph: Graph, object: Address, row: Int, k: Int) {
+  spec kept = graph.kept(graph.type_of(object))
+
+  require 0 <= row < graph.rows(object), 0 <= k < kept.size
+
+  spec target = graph.target(object, row, kept[k])
+  claim target == null or graph.links(object, target) by { unfold graph.links(object, target) }
+}
+
+// Whether four addresses are nulls or an object's targets, and are all of those unless it's slow.
+spec fn are_quick_targets(
+  graph: Graph,
+  object: Address,
+  is_slow: Bool,
+  a: Address,
+  b: Address,
+  c: Address,
+  d: Address,
+) -> Bool {
+  8 * object < graph.bytes.size
+    and (a == null or graph.links(object, a))
+    and (b == null or graph.links(object, b))
+    and (c == null or graph.links(object, c))
+    and (d == null or graph.links(object, d))
+    and (is_slow or every child: Address {
+      if graph.links(object, child) { child == a or child == b or child == c or child == d }
+    })
+}
+
+proof fn reading_a_record(graph: Graph, object: Address, found: [Address; quick_links]) {
+  spec kept = graph.kept(graph.type_of(object))
+  spec is_quick = graph.rows(object) == 1 and kept.size <= 4
+
+  require 8 * object < graph.bytes.size
+  require every k in 0..4 {
+    found[k] == if is_quick and k < kept.size { graph.target(object, 0, kept[k]) } else { 0 }
+  }
+
+  claim are_quick_targets(graph, object, not is_quick, found[0], found[1], found[2], found[3])
+
+  if is_quick {
+    prove every k in 0..4 { found[k] == null or graph.links(object, found[k]) } by {
+      if k < kept.size { a_target_is_a_link(graph, object, 0, k) }
+    }
+
+    prove every child: Address {
+      if graph.links(object, child) {
+        any k in 0..4 { found[k] == child }
+      }
+    } by {
+      unfold graph.links(object, child)
+    }
+  }
+}
+
+// Whether `targets` is right, apart from the objects that still have a bit in `slow`.
+spec fn has_gathered(graph: Graph, objects: [Address], slow: u64, targets: [Address]) -> Bool {
+  opaque
+
+  (every i, object in objects {
+    8 * object < graph.bytes.size
+      and (has_bit(slow, i) or every child: Address {
+        if graph.links(object, child) { targets.has(child) }
+      })
+  })
+    and every target in targets {
+      target == null or any object in objects { graph.links(object, target) }
+    }
+}
+
+proof fn after_the_quick_targets(graph: Graph, objects: [Address], slow: u64, targets: [Address]) {
+  require targets.size == 4 * objects.size
+  require every j, object in objects {
+    are_quick_targets(
+      graph,
+      object,
+      has_bit(slow, j),
+      targets[4 * j],
+      targets[4 * j + 1],
+      targets[4 * j + 2],
+      targets[4 * j + 3],
+    )
+  }
+
+  claim has_gathered(graph, objects, slow, targets)
+
+  prove every at, target in targets { target == null or graph.links(objects[at / 4], target) } by {
+    j = at / 4
+    prove are_quick_targets(
+      graph,
+      objects[j],
+      has_bit(slow, j),
+      targets[4 * j],
+      targets[4 * j + 1],
+      targets[4 * j + 2],
+      targets[4 * j + 3],
+    )
+    cases at % 4
+  }
+
+  unfold has_gathered(graph, objects, slow, targets)
+}
+
+proof fn after_a_slow_object(
+  graph: Graph,
+  objects: [Address],
+  slow: u64,
+  before: [Address],
+  after: [Address],
+) {
+  require slow != 0,
+    slow.trailing_zeros() < objects.size,
+    has_gathered(graph, objects, slow, before)
+
+  spec object = objects[slow.trailing_zeros()]
+
+  require before.is_prefix_of(after),
+    every i in before.size..after.size { graph.links(object, after[i]) }
+  require every child: Address {
+    if graph.links(object, child) { after.has(child) }
+  }
+
+  claim has_gathered(graph, objects, slow & (slow - 1), after)
+
+  without_lowest_bit(slow)
+  unfold has_gathered(graph, objects, slow, before)
+  prove every child: Address {
+    if before.has(child) { after.has(child) }
+  }
+
+  unfold has_gathered(graph, objects, slow & (slow - 1), after)
+}
+
+proof fn after_the_slow_targets(graph: Graph, objects: [Address], targets: [Address]) {
+  require has_gathered(graph, objects, 0, targets)
+  claim are_targets(graph, objects, targets)
+
+  zero_has_no_bits()
+  unfold has_gathered(graph, objects, 0, targets)
+}
