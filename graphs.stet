@@ -39,6 +39,12 @@ pub spec fn Graph.kept(self, type_id: Int) -> [Slot] {
   links_in(mapping.sources)
 }
 
+pub spec fn Graph.drops_no_link(self) -> Bool {
+  every id, shape in @shapes {
+    every slot in shape.slots { slot.kind != :ref or @kept(id).has(slot) }
+  }
+}
+
 pub spec fn Graph.u32_at(self, at: Int) -> u32 {
   if 0 <= at <= @bytes.size - 4 { @bytes.load_le32(at) } else { 0 }
 }

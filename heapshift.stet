@@ -104,7 +104,10 @@ pub fn Heap.measure(edit self, types: [Layout], changes: [Rule]) -> Cost
   claim identical(@memory, old @memory)
   claim fails == (@plan is none)
   claim if succeeds {
-    @plan is some(plan) and plan.is_right_for(@memory) and result == plan.cost
+    @plan is some(plan)
+      and plan.has_traced(@memory)
+      and plan.is_right_for(@memory)
+      and result == plan.cost
   }
 
   claim if @plan is some(plan) {

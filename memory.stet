@@ -117,9 +117,22 @@ pub inline fn bit_of(address: Address) -> u64 { u64(1) << (address % block_words
 
 // Sets that bit, and returns true if it was clear.
 pub inline fn set_bit(edit word: u64, address: Address) -> Bool {
+  claim result != has_bit(old word, address % 64)
+  claim every k in 0..64 {
+    has_bit(word, k) == (k == address % 64 or has_bit(old word, k))
+  }
+
   was_clear = word & bit_of(address) == 0
   word |= bit_of(address)
   was_clear
+}
+
+pub inline fn clear_bit(edit word: u64, address: Address) {
+  claim every k in 0..64 {
+    has_bit(word, k) == (k != address % 64 and has_bit(old word, k))
+  }
+
+  word &= ~bit_of(address)
 }
 
 // How many bits are set below this position.

@@ -59,9 +59,15 @@ pub fn outlines_of(memory: Memory, migration: Migration) -> List<Outline> {
   })
 }
 
-pub fn keeps_every_link(memory: Memory, outlines: [Outline]) -> Bool {
+pub fn keeps_every_link(memory: Memory, outlines: [Outline], graph: ProofOnly<Graph>) -> Bool {
+  proved require are_outlines(outlines, memory.bytes, graph),
+    identical(graph.shapes, memory.schema.shapes)
+  claim if result { graph.drops_no_link() }
+
   for id, shape in memory.schema.shapes {
-    if outlines[id].kept.size != shape.slots.count(slot => slot.kind is :ref) { return false }
+    if shape.slots.any(slot => slot.kind is :ref and not outlines[id].kept.has(slot)) {
+      return false
+    }
   }
 
   true
@@ -95,7 +101,7 @@ pub inline fn each_target(
 // references and nothing else but nulls.
 pub spec fn are_targets(graph: Graph, objects: [Address], targets: [Address]) -> Bool {
   (every object in objects {
-    8 * object < graph.bytes.size and every child: Address {
+    8 * object + 8 <= graph.bytes.size and every child: Address {
       if graph.links(object, child) { targets.has(child) }
     }
   })
@@ -228,7 +234,9 @@ inline fn push_targets(
   prove outline.is_for(graph, header.type_id)
   if outline.kept.is_empty() { return }
 
+  var row_start = first_row_of(address)
   for row in 0..header.rows {
+    invariant row_start == graph.row_start(address, row)
     invariant (old targets).is_prefix_of(targets)
     invariant every i in old targets.size..targets.size { graph.links(address, targets[i]) }
     invariant every r in 0..row {
@@ -247,10 +255,12 @@ inline fn push_targets(
           or targets.has(graph.target(address, row, outline.kept[j]))
       }
 
-      target = bytes.load_le32(first_row_of(address) + row * outline.row_size + slot.offset)
+      target = bytes.load_le32(row_start + slot.offset)
       proof a_target_is_a_link(graph, address, row, k)
       if target != null { targets.push(target) }
     }
+
+    row_start += outline.row_size
   }
 }
 

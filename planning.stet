@@ -4,6 +4,7 @@ import parallel
 import ./copies { Upgrade }
 import ./failures { Unconvertible, unconvertible }
 import ./forwarding { Block, Forwarding, empty_blocks }
+import ./graphs { graph_of }
 import ./memory { Address, Grain, Memory, block_words, header_at, max_words, object_words }
 import ./memory { prefetch_block, rank, word_size }
 import ./rules { Migration }
@@ -97,9 +98,18 @@ pub spec fn Plan.is_right_for(self, memory: Memory) -> Bool {
     }
 }
 
+// Whether a plan's live objects are just those that can be reached. That isn't proved where the
+// trace is skipped.
+pub spec fn Plan.has_traced(self, memory: Memory) -> Bool {
+  graph = graph_of(memory, @migration)
+  graph.has_survivors(@live) or memory.is_all_live and graph.drops_no_link()
+}
+
 pub fn Plan.new(memory: Memory, take migration: Migration, grain: Grain = Grain {}) -> Plan {
   claim if succeeds {
-    result.is_right_for(memory) and identical(result.migration, migration)
+    result.has_traced(memory)
+      and result.is_right_for(memory)
+      and identical(result.migration, migration)
   }
 
   claim if fails Unconvertible(problem) { problem.is_true(memory, migration) }

@@ -5,11 +5,20 @@
 // as long as they stay in its own stripes, and mails the rest to their markers for the next round.
 // While there's too little to share out, as along one long list, one core does it all.
 import parallel
-import ./graphs { Graph, graph_of }
-import ./memory { Address, Grain, Memory, bit_of, block_words, each_bit, null, set_bit }
-import ./outlines { Outline, each_target, gather, keeps_every_link, outlines_of, prefetch_object }
-import ./outlines { are_outlines, few_lists, prefetch_onward }
+import ./graphs {
+  Graph, a_closed_set_has_all, graph_of, is_set, roots_are_reached, targets_are_reached,
+}
+import ./memory {
+  Address, Grain, Memory, block_words, clear_bit, first_row_of, header_at, null, set_bit,
+}
+import ./outlines { Outline, gather, keeps_every_link, outlines_of, prefetch_object }
+import ./outlines {
+  a_target_is_a_link, are_outlines, are_targets, few_lists, prefetch_onward, setting_a_bit,
+}
+import ./planning { lowest_bit, without_lowest_bit }
 import ./rules { Migration }
+
+part proofs/tracing, proofs/markers
 
 const markers = 16
 
@@ -32,7 +41,30 @@ inline fn Stripes.index_in_share(self, address: Address) -> u32 {
 }
 
 inline fn Stripes.index(self, address: Address) -> Int {
+  require @index_in_share(address) < @share
+
   Int(@owner(address)) * @share + @index_in_share(address)
+}
+
+// Marks an object, and returns true if it wasn't marked.
+inline fn Stripes.mark(self, address: Address, edit marks: [u64]) -> Bool {
+  claim result != @has(old marks, address)
+  claim every other: Address {
+    @has(marks, other) == (other == address or @has(old marks, other))
+  }
+
+  was_clear = set_bit(edit marks[@index(address)], address)
+  proof changing_a_mark(self, address, true, old marks, marks)
+  was_clear
+}
+
+inline fn Stripes.unmark(self, address: Address, edit marks: [u64]) {
+  claim every other: Address {
+    @has(marks, other) == (other != address and @has(old marks, other))
+  }
+
+  clear_bit(edit marks[@index(address)], address)
+  proof changing_a_mark(self, address, false, old marks, marks)
 }
 
 // What one marker has sent to each of the others: objects that are live, and may be marked already.
@@ -41,8 +73,10 @@ type Mail = List<List<Address>>
 // Returns a bit for each word of the heap, which is set if a live object starts there.
 pub fn find_live(memory: Memory, migration: Migration, grain: Grain = Grain {}) -> List<u64> {
   spec graph = graph_of(memory, migration)
+  claim graph.has_survivors(result) or memory.is_all_live and graph.drops_no_link()
+
   outlines = outlines_of(memory, migration)
-  if memory.is_all_live and keeps_every_link(memory, outlines) {
+  if memory.is_all_live and keeps_every_link(memory, outlines, proof_only(graph)) {
     var live = List.filled(memory.blocks(), u64(0))
     live[..memory.starts.key().size].copy_from(memory.starts.key())
     return live
@@ -53,23 +87,68 @@ pub fn find_live(memory: Memory, migration: Migration, grain: Grain = Grain {}) 
     // A single stripe's marks are already in the heap's order.
     var live = List.filled(memory.blocks(), u64(0))
     stripes = Stripes { shift: grain.stripe_shift, share: u32(live.size) }
-    _ = trace_alone(memory.bytes, outlines, stripes, memory.roots.values(), none, edit live)
+    proof before_any_mark(graph, stripes, live)
+    _ = trace_alone(
+      memory.bytes,
+      outlines,
+      stripes,
+      memory.roots.values(),
+      none,
+      edit live,
+      proof_only(graph),
+    )
+    proof one_stripe_is_in_order(stripes, live)
+    proof after_every_mark(graph, stripes, live, live)
     return live
   }
 
   share = memory.blocks().ceil_div(markers * stripe_blocks) * stripe_blocks
   stripes = Stripes { shift: grain.stripe_shift, share: u32(share) }
   var marks = List.filled(markers * share, u64(0)), reached = memory.roots.values()
+  proof before_any_mark(graph, stripes, marks)
   loop {
-    reached = trace_alone(memory.bytes, outlines, stripes, reached, grain.worth_sharing, edit marks)
+    invariant is_tracing(graph, stripes, marks, reached, []) and marks.size == markers * share
+
+    reached = trace_alone(
+      memory.bytes,
+      outlines,
+      stripes,
+      reached,
+      grain.worth_sharing,
+      edit marks,
+      proof_only(graph),
+    )
     if reached.is_empty() { break }
     reached =
       trace_together(memory.bytes, outlines, stripes, reached, grain, edit marks, proof_only(graph))
   }
 
-  var live = List.filled(memory.blocks(), u64(0))
-  live.parallel_chunks(stripe_blocks, (first, edit stripe) => {
-    from = stripes.index(u32(first * block_words))
+  live = in_heap_order(stripes, marks, memory.blocks())
+  proof after_every_mark(graph, stripes, marks, live)
+  live
+}
+
+fn in_heap_order(stripes: Stripes, marks: [u64], blocks: Size) -> List<u64> {
+  claim result.size == blocks
+  claim every object: Address {
+    if object / 64 < blocks { is_set(result, object) == stripes.has(marks, object) }
+  } by {
+    if object / 64 < blocks { a_stripe_is_in_order(stripes, object) }
+    unfold stripes.has(marks, object)
+  }
+
+  var live = List.filled(blocks, u64(0))
+  live.parallel_chunks(stripes.blocks(), (first, edit stripe) => {
+    invariant every block in 0..min(first, blocks) {
+      is_copied_mark(stripes, marks, block, live[block])
+    }
+
+    address = u32(first * block_words)
+    if stripes.index_in_share(address) + stripe.size > stripes.share {
+      panic("a share has whole stripes")
+    }
+
+    from = stripes.index(address)
     stripe.copy_from(marks[from..from + stripe.size])
   })
 
@@ -82,29 +161,124 @@ simd fn trace_alone(
   bytes: [u8],
   outlines: [Outline],
   stripes: Stripes,
-  take reached: List<Address>,
+  reached: [Address],
   limit: Size?,
   edit marks: [u64],
+  graph: ProofOnly<Graph>,
 ) -> List<Address> {
-  var unread = reached, found = List<Address>()
-  unread.retain(address => set_bit(edit marks[stripes.index(address)], address))
+  proved require are_outlines(outlines, bytes, graph),
+    is_tracing(graph, stripes, marks, reached, [])
+  claim is_tracing(graph, stripes, marks, result, []), limit is not none or result.is_empty()
+
+  var unread = List<Address>(), found = List<Address>()
+  for i, address in reached {
+    invariant has_marked(stripes, old marks, marks, [], unread)
+    invariant (every earlier in reached[..i] { stripes.has(marks, earlier) })
+      and every object in unread { reached.has(object) }
+
+    if stripes.mark(address, edit marks) { unread.push(address) }
+  }
+
+  proof after_marking_the_reached(graph, stripes, old marks, marks, reached, unread)
   while 0 < unread.size < (limit else Int.max_value()) {
-    for address in unread {
-      each_target(bytes, outlines, address, (_, _, target) => {
-        if set_bit(edit marks[stripes.index(target)], target) {
-          prefetch_object(bytes, target)
-          if unread.size <= few_lists { prefetch_onward(bytes, address, target) }
-          found.push(target)
-        }
-      })
+    invariant is_tracing(graph, stripes, marks, [], unread) and found.is_empty()
+
+    prove unread[0..] + found == unread
+    for i, address in unread {
+      invariant is_tracing(graph, stripes, marks, [], unread[i..] + found)
+
+      spec (before, earlier) = (marks, found)
+      mark_targets(
+        bytes,
+        outlines,
+        stripes,
+        address,
+        unread.size <= few_lists,
+        edit marks,
+        edit found,
+        graph,
+      )
+      proof after_reading_an_object(graph, stripes, before, marks, unread, i, earlier, found)
     }
 
+    prove unread[unread.size..] + found == found
     swap(edit unread, edit found)
     found.clear()
   }
 
-  for address in unread { marks[stripes.index(address)] &= ~bit_of(address) }
+  spec marked = marks
+  for i, address in unread {
+    invariant every object: Address {
+      stripes.has(marks, object) == (stripes.has(marked, object) and not unread[..i].has(object))
+    }
+
+    stripes.unmark(address, edit marks)
+  }
+
+  proof after_unmarking(graph, stripes, marked, marks, unread)
   unread
+}
+
+// Marks an object's targets, and adds the new ones to `found`. A proof can't tell that
+// `each_target` misses none, so this has loops of its own.
+inline fn mark_targets(
+  bytes: [u8],
+  outlines: [Outline],
+  stripes: Stripes,
+  address: Address,
+  is_on_a_list: Bool,
+  edit marks: [u64],
+  edit found: List<Address>,
+  graph: ProofOnly<Graph>,
+) {
+  proved require are_outlines(outlines, bytes, graph)
+  claim has_marked(stripes, old marks, marks, old found, found), 8 * address + 8 <= bytes.size
+  claim every i in old found.size..found.size { graph.links(address, found[i]) }
+  claim every child: Address {
+    if graph.links(address, child) { stripes.has(marks, child) }
+  } by {
+    unfold graph.links(address, child)
+  }
+
+  header = header_at(bytes, address)
+  outline = outlines[header.type_id]
+  prove outline.is_for(graph, header.type_id)
+  if outline.kept.is_empty() { return }
+
+  var row_start = first_row_of(address)
+  for row in 0..header.rows {
+    invariant row_start == graph.row_start(address, row)
+    invariant has_marked(stripes, old marks, marks, old found, found)
+    invariant every i in old found.size..found.size { graph.links(address, found[i]) }
+    invariant every r in 0..row {
+      every k in 0..outline.kept.size {
+        stripes.covers(marks, graph.target(address, r, outline.kept[k]))
+      }
+    }
+
+    spec before = marks
+    for k, slot in outline.kept {
+      invariant has_marked(stripes, old marks, marks, old found, found)
+      invariant every i in old found.size..found.size { graph.links(address, found[i]) }
+      invariant every object: Address {
+        if stripes.has(before, object) { stripes.has(marks, object) }
+      }
+
+      invariant every j in 0..k {
+        stripes.covers(marks, graph.target(address, row, outline.kept[j]))
+      }
+
+      target = bytes.load_le32(row_start + slot.offset)
+      proof a_target_is_a_link(graph, address, row, k)
+      if target != null and stripes.mark(target, edit marks) {
+        prefetch_object(bytes, target)
+        if is_on_a_list { prefetch_onward(bytes, address, target) }
+        found.push(target)
+      }
+    }
+
+    row_start += outline.row_size
+  }
 }
 
 // Runs rounds for as long as their mail brings enough new objects, and returns what's left of it.
@@ -117,14 +291,36 @@ fn trace_together(
   edit marks: [u64],
   graph: ProofOnly<Graph>,
 ) -> List<Address> {
-  proved require are_outlines(outlines, bytes, graph)
+  proved require are_outlines(outlines, bytes, graph), marks.size == markers * stripes.share
+  proved require is_tracing(graph, stripes, marks, reached, [])
+  claim is_tracing(graph, stripes, marks, result, [])
 
   var mail = List.filled(markers, Mail.filled(markers, [])), sent = copy mail
-  for address in reached { mail[0][stripes.owner(address)].push(address) }
+  mail[0] = addressed(stripes, reached)
+  proof the_first_mail(graph, stripes, marks, reached, mail)
   share = Int(stripes.share)
   var arrivals = [0; markers]
   loop {
+    invariant is_tracing(graph, stripes, marks, all_in(mail), []) and is_post(graph, stripes, mail)
+    invariant sent.size == markers and every outbox in sent { outbox.size == markers }
+
+    spec before = marks
     parallel.each_index(markers, k => {
+      invariant marks.size == before.size
+        and every at in k * share..marks.size { marks[at] == before[at] }
+      invariant sent.size == markers and every outbox in sent { outbox.size == markers }
+      invariant every j in 0..k {
+        has_run(
+          graph,
+          stripes,
+          j,
+          mail,
+          share_of(before, j, share),
+          share_of(marks, j, share),
+          sent[j],
+        )
+      }
+
       arrivals[k] = run_marker(
         bytes,
         outlines,
@@ -137,9 +333,31 @@ fn trace_together(
       )
     })
 
+    proof after_a_round(graph, stripes, before, marks, mail, sent)
     swap(edit mail, edit sent)
     if 2 * arrivals.sum() < grain.worth_sharing { return mail.flat_map(boxes => boxes.flatten()) }
   }
+}
+
+fn addressed(stripes: Stripes, objects: [Address]) -> Mail {
+  claim result.size == markers
+  claim every object in objects { result[stripes.owner(object)].has(object) }
+  claim every k, box in result {
+    every object in box { stripes.owner(object) == k and objects.has(object) }
+  }
+
+  var boxes = Mail.filled(markers, [])
+  for i, address in objects {
+    invariant boxes.size == markers
+      and every object in objects[..i] { boxes[stripes.owner(object)].has(object) }
+    invariant every k, box in boxes {
+      every object in box { stripes.owner(object) == k and objects.has(object) }
+    }
+
+    boxes[stripes.owner(address)].push(address)
+  }
+
+  boxes
 }
 
 // One marker's part in a round. It reads its mail a little at a time, so that the objects near one
@@ -155,55 +373,128 @@ simd fn run_marker(
   edit outbox: Mail,
   graph: ProofOnly<Graph>,
 ) -> Int {
-  proved require are_outlines(outlines, bytes, graph)
+  spec marker = Marker { graph, stripes, number, first: old marks }
+  proved require are_outlines(outlines, bytes, graph), is_post(graph, stripes, mail)
+  proved require number < markers, outbox.size == markers
+  claim has_run(graph, stripes, number, mail, old marks, marks, outbox), outbox.size == markers
 
   for edit box in outbox { box.clear() }
   var unread = List<Address>(), targets = List<Address>(), sender = 0, opened: Size = 0
   var batch = [null; batch_size], size: Size = 0, arrivals = 0
+  proof before_any_mail(marker, outbox, batch[..size], unread)
   loop {
+    invariant size <= batch_size and marker.is_working(marks, outbox, unread, batch[..size], [])
+    invariant marker.has_opened(mail, sender, opened, marks)
+
     while unread.size < batch_size and sender < mail.size {
+      invariant marker.is_working(marks, outbox, unread, batch[..size], [])
+      invariant marker.has_opened(mail, sender, opened, marks)
+
       inbox = mail[sender][number][opened..]
       group = inbox.first_items(32)
       for soon in inbox[group.size..].first_items(32) {
         marks.prefetch(stripes.index_in_share(soon))
       }
 
-      arrivals += mark(group, (u64(1) << group.size) - 1, stripes, edit marks, edit unread)
+      spec (before, earlier) = (marks, unread)
+      all = (u64(1) << group.size) - 1
+      proof low_bits(group.size)
+      arrivals += mark(group, all, stripes, edit marks, edit unread, proof_only(marker))
+      proof after_opening_mail(
+        marker,
+        mail,
+        sender,
+        opened,
+        group,
+        all,
+        before,
+        marks,
+        outbox,
+        earlier,
+        unread,
+        batch[..size],
+      )
       (sender, opened) = if inbox.size > 32 { (sender, opened + 32) } else { (sender + 1, 0) }
     }
 
-    if size == 0 and unread.is_empty() { return arrivals }
+    if size == 0 and unread.is_empty() {
+      proof after_all_the_mail(marker, mail, sender, opened, marks, outbox, unread, batch[..size])
+      return arrivals
+    }
 
+    spec (was_unread, was_read, unswept) = (unread, batch[..size], marks)
     next = unread.last_items(batch_size)
     gather(bytes, outlines, batch[..size], next, edit targets, graph)
     size = next.size
     batch[..size].copy_from(next)
     unread.truncate(unread.size - size)
 
+    spec gathered = targets
     targets.grow_to(targets.size.round_up(64), null)
-    for at in 0..targets.size by 64 {
-      group = targets[at..at + 64]
+    proof after_gathering(
+      marker,
+      marks,
+      outbox,
+      was_unread,
+      was_read,
+      unread,
+      batch[..size],
+      gathered,
+      targets,
+    )
+    for part in 0..targets.size / 64 {
+      invariant marker.is_working(marks, outbox, unread, batch[..size], targets[64 * part..])
+      invariant marker.keeps(unswept, marks)
+
+      group = targets[64 * part..64 * part + 64]
       linked = which(group, target => target != null)
       mine = which(group, target => stripes.owner(target) == number)
-      _ = mark(group, linked & mine, stripes, edit marks, edit unread)
-      each_bit(linked & ~mine, k => outbox[stripes.owner(group[k])].push(group[k]))
+      spec (before, earlier, unsent) = (marks, unread, outbox)
+      proof dividing_bits(linked, mine)
+      _ = mark(group, linked & mine, stripes, edit marks, edit unread, proof_only(marker))
+      send(group, linked & ~mine, stripes, edit outbox)
+      proof after_a_group(
+        marker,
+        targets,
+        64 * part,
+        linked & mine,
+        linked & ~mine,
+        before,
+        marks,
+        unsent,
+        outbox,
+        earlier,
+        unread,
+        batch[..size],
+      )
     }
+
+    prove targets[64 * (targets.size / 64)..] == []
   }
 }
 
 // Returns a bit for each of 64 addresses, which is set if it passes the test.
 inline fn which(group: [Address], test: fn(Address) -> Bool) -> u64 {
   require group.size == 64
+  claim every k in 0..64 { has_bit(result, k) == test(group[k]) }
 
   var low: u32 = 0, high: u32 = 0
+  proof zero_has_no_bits()
   for k in 0..32 {
+    invariant every j in 0..32 { has_bit32(low, j) == (j < k and test(group[j])) }
+
+    proof set_bit_if32(low, k, test(group[k]))
     low |= if test(group[k]) { u32(1) << k } else { 0 }
   }
 
   for k in 0..32 {
+    invariant every j in 0..32 { has_bit32(high, j) == (j < k and test(group[32 + j])) }
+
+    proof set_bit_if32(high, k, test(group[32 + k]))
     high |= if test(group[32 + k]) { u32(1) << k } else { 0 }
   }
 
+  proof joining_halves(low, high)
   u64(low) | (u64(high) << 32)
 }
 
@@ -215,12 +506,82 @@ inline fn mark(
   stripes: Stripes,
   edit marks: [u64],
   edit unread: List<Address>,
+  marker: ProofOnly<Marker>,
 ) -> Int {
-  var fresh: u64 = 0
-  each_bit(chosen, k => {
-    fresh |= u64(set_bit(edit marks[stripes.index_in_share(group[k])], group[k])) << k
-  })
+  proved require marker.stripes == stripes
+  proved require every k, object in group {
+    if has_bit(chosen, k) { stripes.owner(object) == marker.number }
+  }
 
-  each_bit(fresh, k => unread.push(group[k]))
+  claim marker.has_marked(group, chosen, old marks, marks, old unread, unread)
+
+  var fresh: u64 = 0, left = chosen
+  proof zero_has_no_bits()
+  while left != 0 {
+    invariant every k in 0..64 {
+      if has_bit(left, k) or has_bit(fresh, k) { has_bit(chosen, k) }
+    }
+
+    invariant every k, object in group {
+      if has_bit(chosen, k) and not has_bit(left, k) { marker.has(marks, object) }
+    }
+
+    invariant marker.keeps(old marks, marks)
+    invariant every object: Address {
+      if marker.has(marks, object) and not marker.has(old marks, object) {
+        is_chosen(group, fresh, object)
+      }
+    }
+
+    k = left.trailing_zeros()
+    proof lowest_bit(left)
+    proof without_lowest_bit(left)
+    spec before = marks
+    was_clear = set_bit(edit marks[stripes.index_in_share(group[k])], group[k])
+    proof marking_in_a_share(marker, group[k], before, marks)
+    proof setting_a_bit(fresh, k, was_clear)
+    fresh |= u64(was_clear) << k
+    left &= left - 1
+  }
+
+  left = fresh
+  while left != 0 {
+    invariant every k in 0..64 {
+      if has_bit(left, k) { has_bit(fresh, k) }
+    }
+
+    invariant (old unread).is_prefix_of(unread)
+    invariant every i in old unread.size..unread.size { is_chosen(group, chosen, unread[i]) }
+    invariant every k, object in group {
+      if has_bit(fresh, k) and not has_bit(left, k) { unread.has(object) }
+    }
+
+    proof lowest_bit(left)
+    proof without_lowest_bit(left)
+    unread.push(group[left.trailing_zeros()])
+    left &= left - 1
+  }
+
   fresh.count_ones()
+}
+
+// Mails the chosen addresses to their markers.
+inline fn send(group: [Address], chosen: u64, stripes: Stripes, edit outbox: Mail) {
+  proved require outbox.size == markers
+  claim has_sent(stripes, group, chosen, 0, old outbox, outbox)
+
+  var left = chosen
+  while left != 0 {
+    invariant every k in 0..64 {
+      if has_bit(left, k) { has_bit(chosen, k) }
+    }
+
+    invariant has_sent(stripes, group, chosen, left, old outbox, outbox)
+
+    proof lowest_bit(left)
+    proof without_lowest_bit(left)
+    object = group[left.trailing_zeros()]
+    outbox[stripes.owner(object)].push(object)
+    left &= left - 1
+  }
 }

@@ -27,7 +27,7 @@ spec fn are_quick_targets(
   c: Address,
   d: Address,
 ) -> Bool {
-  8 * object < graph.bytes.size
+  8 * object + 8 <= graph.bytes.size
     and (a == null or graph.links(object, a))
     and (b == null or graph.links(object, b))
     and (c == null or graph.links(object, c))
@@ -41,7 +41,7 @@ proof fn reading_a_record(graph: Graph, object: Address, found: [Address; quick_
   spec kept = graph.kept(graph.type_of(object))
   spec is_quick = graph.rows(object) == 1 and kept.size <= 4
 
-  require 8 * object < graph.bytes.size
+  require 8 * object + 8 <= graph.bytes.size
   require every k in 0..4 {
     found[k] == if is_quick and k < kept.size { graph.target(object, 0, kept[k]) } else { 0 }
   }
@@ -68,7 +68,7 @@ spec fn has_gathered(graph: Graph, objects: [Address], slow: u64, targets: [Addr
   opaque
 
   (every i, object in objects {
-    8 * object < graph.bytes.size
+    8 * object + 8 <= graph.bytes.size
       and (has_bit(slow, i) or every child: Address {
         if graph.links(object, child) { targets.has(child) }
       })
