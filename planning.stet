@@ -89,6 +89,7 @@ pub spec fn Plan.is_right_for(self, memory: Memory) -> Bool {
   all = heap.all()
   all.removed == 0
     and @has_bounds_for(heap)
+    and 1 + all.words <= 1 << 32
     and @cost.new_heap_bytes == 8 * (1 + all.words)
     and @cost.live_objects == all.objects
     and @cost.dead_objects == memory.objects - all.objects
@@ -123,7 +124,7 @@ pub fn Plan.new(memory: Memory, take migration: Migration, grain: Grain = Grain 
   listed.reserve_exact(tallies.sum(tally => tally.listed.size))
   part_bounds.reserve_exact(tallies.size + 1)
   for k, tally in tallies {
-    invariant words >= 1, part_bounds.size == k, listed_before.size == k
+    invariant 1 <= words <= max_words, part_bounds.size == k, listed_before.size == k
     invariant add_up(
       heap,
       0,

@@ -1,4 +1,5 @@
 // Laws about integers and new addresses. Nothing imports this file.
+import ./graphs { graph_of, is_set, targets_are_reached }
 import ./meanings { fits, meaning, value_count }
 import ./memory { Address, Memory, null }
 import ./numbers { Integer, Kind }
@@ -46,4 +47,28 @@ pub proof fn each_survivor_has_its_own_place(plan: Plan, memory: Memory, a: Addr
 
   if a < b { totals_only_grow(heap, a + 1, b) }
   totals_only_grow(heap, a + 1, 64 * heap.live.size)
+}
+
+// No reference is left dangling, and sharing and cycles survive: whichever live object has a
+// reference that's kept, its target is live too, and the reference becomes that target's place.
+pub proof fn a_reference_follows_its_target(
+  plan: Plan,
+  memory: Memory,
+  parent: Address,
+  child: Address,
+) {
+  spec heap = plan.survivors(memory.bytes)
+  spec graph = graph_of(memory, plan.migration)
+
+  require plan.is_right_for(memory), graph.has_survivors(plan.live)
+  require heap.has(parent), graph.links(parent, child)
+
+  claim heap.has(child)
+  claim plan.forwarding.target(child) is some(moved) and moved == heap.new_address(child)
+
+  prove graph.reaches(parent) by { prove is_set(plan.live, parent) }
+  targets_are_reached(graph, parent, child)
+  prove is_set(plan.live, child)
+  totals_only_grow(heap, child + 1, 64 * heap.live.size)
+  prove plan.forwarding.leads(child, u32(heap.new_address(child)))
 }

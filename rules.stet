@@ -66,6 +66,7 @@ spec fn is_allowed(before: Shape, slot: Slot, source: Source, rules: [Rule]) -> 
     :field(field) => before.slots.has(field)
       and (field.name == slot.name
         or any rule in rules { renames(rule, before.name, field.name, slot.name) })
+      and not (any rule in rules { renames_otherwise(rule, before.name, field.name, slot.name) })
       and (field.kind == slot.kind or any rule in rules { converts(rule, before.name, field.name) })
       and not any rule in rules { drops(rule, before.name, field.name) }
   }
@@ -83,6 +84,10 @@ spec fn adds(rule: Rule, type_name: Str, slot: Slot, bits: u64) -> Bool {
 
 spec fn renames(rule: Rule, type_name: Str, old_name: Str, new_name: Str) -> Bool {
   rule is :rename(name, from, to) and name == type_name and from == old_name and to == new_name
+}
+
+spec fn renames_otherwise(rule: Rule, type_name: Str, old_name: Str, new_name: Str) -> Bool {
+  rule is :rename(name, from, to) and name == type_name and from == old_name and to != new_name
 }
 
 spec fn converts(rule: Rule, type_name: Str, old_name: Str) -> Bool {
@@ -110,9 +115,12 @@ pub spec fn keeps_links_apart(after: [Slot], sources: [Source]) -> Bool {
 }
 
 spec fn may_become(old_name: Str, new_name: Str, rules: [Rule]) -> Bool {
-  old_name == new_name or any rule in rules {
+  (old_name == new_name or any rule in rules {
     rule is :rename_type(from, to) and from == old_name and to == new_name
-  }
+  })
+    and every rule in rules {
+      if rule is :rename_type(from, to) and from == old_name { to == new_name }
+    }
 }
 
 // Whether each type that's kept has its name or the one that a rule gave it, and obeys the rules.
@@ -185,7 +193,12 @@ fn match_types(before: Schema, after: Schema, rules: [Rule]) -> List<u32?> {
   }
 
   var successors = List<u32?>.filled(before.shapes.size, none), taken = Set<u32>()
-  for rule in rules {
+  for at, rule in rules {
+    invariant successors.size == before.shapes.size
+    invariant every id, shape in before.shapes {
+      is_renamed_by(rules[..at], shape.name, successors[id], after)
+    }
+
     :rename_type(name, new_name) = rule else continue
     id = before.id_of(name) else fail BadRules.mismatch(rule)
     new_id = after.id_of(new_name) else fail BadRules.mismatch(rule)
@@ -217,7 +230,7 @@ fn match_fields(before: Shape, after: Shape, rules: [Rule]) -> List<Source> {
 
     invariant every name in used { is_settled(before, name, sources, rules[..at]) }
     invariant every earlier in rules[..at] {
-      if earlier is :drop(_, name) { used.has(name) }
+      if earlier is :drop(_, name) | :rename(_, name, _) { used.has(name) }
     }
 
     if old_name_given_up(rule) is some(field) {

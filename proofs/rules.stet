@@ -35,6 +35,7 @@ spec fn are_given(before: Shape, after: Shape, sources: Map<Text, Source>, rules
         and (any slot in after.slots { slot.name == name })
         and (field.name == name
           or any rule in rules { renames(rule, before.name, field.name, name) })
+        and not (any rule in rules { renames_otherwise(rule, before.name, field.name, name) })
         and not any rule in rules { drops(rule, before.name, field.name) }
     }
   }
@@ -54,4 +55,12 @@ spec fn is_one_to_one(sources: Map<Text, Source>) -> Bool {
 spec fn is_settled(before: Shape, name: Str, sources: Map<Text, Source>, rules: [Rule]) -> Bool {
   (any rule in rules { drops(rule, before.name, name) })
     or any _, source in sources { source is :field(field) and field.name == name }
+}
+
+// Whether a type has a successor just if these rules rename it, and that's the one that they name.
+spec fn is_renamed_by(rules: [Rule], name: Str, successor: u32?, after: Schema) -> Bool {
+  match successor {
+    some(id) => id < after.shapes.size and may_become(name, after.shapes[id].name, rules)
+    none => not any rule in rules { rule is :rename_type(from, _) and from == name }
+  }
 }
