@@ -48,7 +48,22 @@ fn Shape.new(layout: Layout) -> Shape {
   claim if succeeds { result.is_for(layout) }
 
   var slots = List<Slot>(), names = Set<Text>(), end = 0, alignment = 1
-  for field in layout.fields {
+  for at, field in layout.fields {
+    // The prover can find these itself, but only by a long search.
+    invariant slots.size == at and end >= 0 and alignment >= 1
+    invariant every i, slot in slots {
+      slot.name == layout.fields[i].name
+        and slot.kind == layout.fields[i].kind
+        and names.has(slot.name)
+        and slot.offset + slot.kind.size <= end
+    }
+
+    invariant every j in 0..at {
+      every i in 0..j {
+        slots[i].name != slots[j].name and slots[i].offset + slots[i].kind.size <= slots[j].offset
+      }
+    }
+
     if not names.add(field.name) { fail BadLayout.repeated_field(layout.name, field.name) }
     offset = end.round_up(field.kind.size)
     slots.push(Slot { name: field.name, kind: field.kind, offset })
