@@ -16,7 +16,7 @@ import ./memory { object_words, prefetch_block, start_of, store_bits, word_size 
 import ./numbers { Kind }
 import ./planning { Plan, blocks_between, first_object, is_rest, next_object, totals_only_grow }
 import ./recipes { Conversion, Piece, Recipe, Steps, recipes_for, widen_float, widest_piece }
-import ./recipes { Link, are_parts, are_recipes, are_right, leaves, right_bytes_make_a_row }
+import ./recipes { Link, are_recipes, are_right, leaves, right_bytes_make_a_row }
 import ./rules { Migration }
 
 part proofs/steps, proofs/copying
@@ -50,8 +50,9 @@ pub fn copy_live(memory: Memory, plan: Plan) -> (List<u8>, BitSet) fails Unconve
   var first: Size = 0
   bounds = plan.part_bounds[..]
   while first < bounds.size - 1 {
-    invariant first < bounds.size, space.size == plan.cost.new_heap_bytes
-    invariant upgrade.has_copies(0, first_word(plan, first), space[..bounds[first]], 0)
+    // The parts so far have their copies, which later parts leave alone.
+    invariant first < bounds.size
+      and upgrade.has_copies(0, first_word(plan, first), space[..bounds[first]], 0)
 
     end = min(first + plan.grain.parts_at_once, bounds.size - 1)
     spec before = space
@@ -86,7 +87,6 @@ pub fn copy_live(memory: Memory, plan: Plan) -> (List<u8>, BitSet) fails Unconve
     first = end
   }
 
-  prove space[..bounds[first]] == space
   (space, BitSet.of_words(starts))
 }
 
@@ -164,7 +164,6 @@ simd fn copy_part(
   skipped = start / word_size % block_words
   var starts = List.filled(blocks_between(start, start + space.size), u64(0))
   var batches = List.filled(recipes.size, Batch {}), to: Size = 0
-  proof before_any_object(job, batches, space)
   for block in plan.first_block(part)..plan.first_block(part + 1) {
     invariant job.has_reached(64 * block, batches, space) and 8 * to == job.offset(64 * block)
 
@@ -198,10 +197,8 @@ simd fn copy_part(
     }
   }
 
-  proof reaching(job, job.to, batches, space)
   for id in 0..recipes.size {
     invariant job.has_reached(job.to, batches, space) and batches.size == recipes.size
-    invariant every earlier in 0..id { batches[earlier].count == 0 }
 
     if batches[id].count == 0 { continue }
     flush(
@@ -239,9 +236,7 @@ inline fn copy_object(
 
   header = header_at(bytes, object)
   recipe = recipes[header.type_id] else panic("a plan has no live object of a removed type")
-  proof reaching(job, object, batches, space)
   proof a_recipe_gives_the_size(job, object, recipe)
-  proof places_are_in_order(job, object, job.to)
   if header.rows != 1 {
     words = object_words(recipe.new_row_size, header.rows)
     spec before = space
@@ -257,12 +252,10 @@ inline fn copy_object(
     return words
   }
 
-  spec waiting = batches
   edit batch = batches[header.type_id]
   batch.moves[batch.count] = Move { from: object, to: u32(to) }
   batch.count += 1
   is_full = batch.count == batch_size
-  proof after_a_record(job, object, header.type_id, waiting, batches, space)
   if is_full {
     flush(
       bytes,
@@ -298,7 +291,6 @@ simd fn flush(
   }
 
   recipe = recipes[id] else panic("a batch's type has a recipe")
-  proof reaching(job, reached, batches, space)
   moves = batches[id].moves[..batches[id].count]
   spec rows = rows_of(moves, recipe.record.bytes.size)
   proof a_batch_is_apart(job, reached, id, recipe, batches, space)
@@ -332,7 +324,8 @@ simd fn copy_array(
   store_bits(edit space, 0, word_size, Header { type_id: recipe.type_id, rows }.bits())
   spec headed = space
 
-  // Rows that have lost all their fields take no work, however many there are.
+  // Rows that have lost all their fields take no work, however many there are, so both ways skip
+  // them.
   if recipe.is_verbatim and new_size > 0 {
     from = first_row_of(object)
     size = new_size * rows
@@ -454,12 +447,8 @@ inline fn convert(
       space,
     )
 
-    spec before = space
     redirect(bytes, forwarding, link, edit space, count, place, rows)
-    proof after_a_link(rows, steps, done, original, old space, before, space)
   }
-
-  proof after_every_step(rows, steps, original, old space, space)
 }
 
 inline fn carry<n>(
@@ -495,7 +484,6 @@ inline fn carry<n>(
       edit space[new_row + to..new_row + to + n],
     )
     proof one_more_row(rows, i, to, n, old space, before, space)
-    proof one_more_piece(rows, i, bytes, piece, before, space)
   }
 }
 
@@ -539,7 +527,6 @@ inline fn change(
 
   (from, old_size, to, new_size) = (step.from, step.field.kind.size, step.to, step.kind.size)
   for i in 0..count {
-    invariant rows.change_only(i, to, new_size, old space, space)
     invariant rows.have_field(i, original, from, step.field.kind, to, step.kind, space)
 
     (old_row, new_row) = place(i)
@@ -548,7 +535,6 @@ inline fn change(
     spec before = space
     store_bits(edit space, new_row + to, new_size, bits)
     proof one_more_row(rows, i, to, new_size, old space, before, space)
-    proof one_more_field(rows, i, original, from, step.field.kind, to, step.kind, before, space)
   }
 }
 
@@ -573,16 +559,12 @@ inline fn redirect(
   from = link.from
   to = link.to
   for i in 0..count {
-    invariant rows.change_only(i, to, 4, old space, space)
-    invariant rows.have_field(i, original, from, :ref, to, :ref, space)
-
     (old_row, new_row) = place(i)
     target = bytes.load_le32(old_row + from)
     proof loading_four_bytes(bytes, old_row + from)
     spec before = space
     store_bits(edit space, new_row + to, 4, forwarding.new_address(target))
     proof one_more_row(rows, i, to, 4, old space, before, space)
-    proof one_more_field(rows, i, original, from, :ref, to, :ref, before, space)
   }
 }
 
@@ -620,7 +602,6 @@ fn misfit_in(
   for row in 0..header.rows {
     for step in recipe.row.conversions {
       at = start_of(object) + row * recipe.old_row_size + step.from
-      proof a_field_fits_its_kind(bytes, at, step.field.kind)
       bits = load_bits(bytes, at, step.field.kind.size)
       if step.apply(bits) is none {
         value = step.value_of(bits)

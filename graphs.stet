@@ -104,13 +104,7 @@ pub spec fn is_set(bits: [u64], address: Address) -> Bool {
 
 proof fn reaching_within(graph: Graph, distance: Distance, object: Address) {
   require graph.is_within(distance.steps, object)
-  claim graph.reaches(object) by { unfold graph.reaches(object) }
-}
-
-pub proof fn roots_are_reached(graph: Graph) {
-  claim every root in graph.roots { graph.reaches(root) } by {
-    reaching_within(graph, Distance { steps: 0 }, root)
-  }
+  claim graph.reaches(object)
 }
 
 pub proof fn targets_are_reached(graph: Graph, parent: Address, child: Address) {
@@ -155,7 +149,6 @@ pub proof fn a_closed_set_has_all(graph: Graph, live: [u64]) {
   claim every object: Address {
     if graph.reaches(object) { is_set(live, object) }
   } by {
-    unfold graph.reaches(object)
     prove every distance: Distance {
       if graph.is_within(distance.steps, object) { is_set(live, object) }
     } by {

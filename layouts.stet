@@ -58,12 +58,6 @@ fn Shape.new(layout: Layout) -> Shape {
         and slot.offset + slot.kind.size <= end
     }
 
-    invariant every j in 0..at {
-      every i in 0..j {
-        slots[i].name != slots[j].name and slots[i].offset + slots[i].kind.size <= slots[j].offset
-      }
-    }
-
     if not names.add(field.name) { fail BadLayout.repeated_field(layout.name, field.name) }
     offset = end.round_up(field.kind.size)
     slots.push(Slot { name: field.name, kind: field.kind, offset })

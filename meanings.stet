@@ -88,49 +88,16 @@ pub proof fn bytes_of_a_field(bytes: [u8], at: Int, size: Int) {
   require 1 <= size <= 8
   claim every k in 0..8 {
     byte_of(bits_at(bytes, at, size), k) == if k < size { byte_at(bytes, at + k) } else { 0 }
-  } by {
-    unfold bits_at(bytes, at, size)
-    cases k
   }
 }
 
 pub proof fn a_field_fits_its_kind(bytes: [u8], at: Int, kind: Kind) {
-  claim bits_at(bytes, at, kind.size) <= kind.mask() by {
-    unfold bits_at(bytes, at, kind.size)
-    cases kind
-  }
-}
-
-pub proof fn same_bytes_are_equal(a: u64, b: u64) {
-  require every k in 0..8 { byte_of(a, k) == byte_of(b, k) }
-  claim a == b by bits
-}
-
-// A word that ends with a field has that field in its top bytes.
-pub proof fn loading_a_field(bytes: [u8], at: Int, size: Int) {
-  require 1 <= size <= 8, 8 <= at + size <= bytes.size
-
-  spec word = bytes.load_le64(at + size - 8)
-  claim word >> (64 - 8 * size) == bits_at(bytes, at, size)
-
-  loaded_word_has_bytes(bytes, at + size - 8)
-  bytes_of_a_field(bytes, at, size)
-  shifting_bytes(word, size)
-  same_bytes_are_equal(word >> (64 - 8 * size), bits_at(bytes, at, size))
-}
-
-proof fn shifting_bytes(word: u64, size: Int) {
-  require 1 <= size <= 8
-  claim every k in 0..8 {
-    byte_of(word >> (64 - 8 * size), k) == if k < size { byte_of(word, k + 8 - size) } else { 0 }
-  } by {
-    cases size, k
-  }
+  claim bits_at(bytes, at, kind.size) <= kind.mask()
 }
 
 pub proof fn loading_four_bytes(bytes: [u8], at: Int) {
   require 0 <= at <= bytes.size - 4
-  claim bytes.load_le32(at) == bits_at(bytes, at, 4) by { unfold bits_at(bytes, at, 4) }
+  claim bytes.load_le32(at) == bits_at(bytes, at, 4)
 }
 
 pub proof fn casting_converts(from: Kind, to: Kind, bits: u64) {
@@ -138,12 +105,11 @@ pub proof fn casting_converts(from: Kind, to: Kind, bits: u64) {
   claim IntegerCast(from, to).apply(bits) == converted(from, to, bits)
 
   a_cast_never_truncates(from, to, bits)
-  unfold converted(from, to, bits)
 }
 
 pub proof fn adding_zeros_converts(from: Kind, to: Kind, bits: u64) {
   require from == to or from.only_gains_zeros(to), bits <= from.mask()
-  claim converted(from, to, bits) == bits by { unfold converted(from, to, bits) }
+  claim converted(from, to, bits) == bits
 }
 
 // Changing a field's integer kind keeps its value, and is refused exactly when it doesn't fit.

@@ -9,7 +9,7 @@
 // A reference is 4 bytes, and holds the number of the word where its target starts.
 import bitset { BitSet }
 import ./layouts { Schema, Shape }
-import ./meanings { bits_at, holds, loading_a_field }
+import ./meanings { bits_at, holds }
 import ./numbers { Kind, Width }
 
 pub const word_size = 8
@@ -161,7 +161,7 @@ pub inline fn prefetch_block(bytes: [u8], live: [u64], current: Int) {
 // Reads a field of any width without a branch, by loading the 8 bytes that end where it does. They
 // always exist, since a header comes before every field.
 pub inline fn load_bits(bytes: [u8], at: Int, size: Width) -> u64 {
-  claim result == bits_at(bytes, at, size) by { loading_a_field(bytes, at, size) }
+  claim result == bits_at(bytes, at, size)
 
   bytes.load_le64(at + size - 8) >> (64 - 8 * size)
 }

@@ -2,7 +2,6 @@
 import ./graphs { Graph, graph_of, links_in }
 import ./layouts { Slot }
 import ./memory { Address, Memory, first_row_of, header_at, null, start_of, word_size }
-import ./planning { without_lowest_bit }
 import ./rules { Migration }
 
 part proofs/outlines
@@ -45,7 +44,6 @@ pub fn outlines_of(memory: Memory, migration: Migration) -> List<Outline> {
     for at, source in mapping.sources {
       invariant outline.kept == links_in(mapping.sources[..at])
 
-      prove mapping.sources[..at + 1][..at] == mapping.sources[..at]
       if source is :field(slot) and slot.kind is :ref { outline.kept.push(slot) }
     }
 
@@ -128,42 +126,22 @@ pub inline fn gather(
   targets.grow_to(objects.size * quick_links, null)
   edit slots = targets[..]
   var slow: u64 = 0
-  proof zero_has_no_bits()
   for i, address in objects {
-    invariant slots.size == 4 * objects.size
-    invariant every j in i..64 { not has_bit(slow, j) }
-    invariant every j in 0..i {
-      are_quick_targets(
-        graph,
-        objects[j],
-        has_bit(slow, j),
-        slots[4 * j],
-        slots[4 * j + 1],
-        slots[4 * j + 2],
-        slots[4 * j + 3],
-      )
-    }
-
     if i < upcoming.size { prefetch_object(bytes, upcoming[i]) }
     (found, is_slow) = quick_targets(bytes, outlines, address, graph)
     edit room = slots.chunk(i, quick_links)
     for k in 0..quick_links { room[k] = found[k] }
-    proof setting_a_bit(slow, i, is_slow)
     slow |= u64(is_slow) << i
   }
 
   for i in objects.size..upcoming.size { prefetch_object(bytes, upcoming[i]) }
   proof after_the_quick_targets(graph, objects, slow, targets)
   while slow != 0 {
-    invariant has_gathered(graph, objects, slow, targets)
-
     spec before = targets
     push_targets(bytes, outlines, objects[slow.trailing_zeros()], edit targets, graph)
     proof after_a_slow_object(graph, objects, slow, before, targets)
     slow &= slow - 1
   }
-
-  proof after_the_slow_targets(graph, objects, targets)
 }
 
 // Returns a record's kept references and nulls, or says that the object needs `push_targets`.
@@ -196,16 +174,6 @@ inline fn quick_targets(
   spec loaded = found
   for k in 0..quick_links { found[k] &= outline.masks[k] }
   prove outline.is_for(graph, header.type_id)
-  prove every k in 0..quick_links {
-    found[k]
-      == if header.rows == 1 and k < outline.kept.size <= 4 {
-        graph.target(address, 0, outline.kept[k])
-      } else {
-        0
-      }
-  } by {
-    cases k
-  }
 
   proof reading_a_record(graph, address, found)
   (found, (header.rows != 1) | (outline.kept.size > quick_links))
@@ -225,20 +193,15 @@ inline fn push_targets(
   claim every i in old targets.size..targets.size { graph.links(address, targets[i]) }
   claim every child: Address {
     if graph.links(address, child) { targets.has(child) }
-  } by {
-    unfold graph.links(address, child)
   }
 
   header = header_at(bytes, address)
   outline = outlines[header.type_id]
-  prove outline.is_for(graph, header.type_id)
   if outline.kept.is_empty() { return }
 
   var row_start = first_row_of(address)
   for row in 0..header.rows {
     invariant row_start == graph.row_start(address, row)
-    invariant (old targets).is_prefix_of(targets)
-    invariant every i in old targets.size..targets.size { graph.links(address, targets[i]) }
     invariant every r in 0..row {
       every k in 0..outline.kept.size {
         graph.target(address, r, outline.kept[k]) == null
@@ -246,9 +209,7 @@ inline fn push_targets(
       }
     }
 
-    spec before = targets
     for k, slot in outline.kept {
-      invariant before.is_prefix_of(targets)
       invariant every i in old targets.size..targets.size { graph.links(address, targets[i]) }
       invariant every j in 0..k {
         graph.target(address, row, outline.kept[j]) == null
@@ -256,7 +217,6 @@ inline fn push_targets(
       }
 
       target = bytes.load_le32(row_start + slot.offset)
-      proof a_target_is_a_link(graph, address, row, k)
       if target != null { targets.push(target) }
     }
 

@@ -95,7 +95,6 @@ pub fn path_to(
       proof_only(graph),
     )
     prove (steps + [step]).reversed() == [step] + steps.reversed()
-    prove ([step] + steps.reversed())[1..] == steps.reversed()
     steps.push(step)
     at = parent
   }

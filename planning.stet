@@ -195,10 +195,6 @@ fn lay_out_parts(
 
   var blocks = empty_blocks(live.size), tallies = List.filled(live.size.ceil_div(size), Tally {})
   parallel.each_index(tallies.size, k => {
-    invariant every j in 0..k {
-      is_tallied(heap, j * size, min(j * size + size, live.size), tallies[j], blocks)
-    }
-
     tallies[k] = lay_out(bytes, footprints, live, k * size, edit blocks.chunk_up_to(k, size), heap)
   })
 
@@ -341,8 +337,6 @@ inline fn measure_object(
   claim if fails removed { heap.is_removed(removed.address) }
   claim if succeeds {
     heap.needs(address) == Totals { words: result.0, objects: 1, fields: result.1 }
-  } by {
-    unfold heap.needs(address)
   }
 
   header = header_at(bytes, address)
@@ -379,7 +373,6 @@ inline fn pack(
   loop {
     spec at = left.trailing_zeros()
 
-    invariant left != 0, at < 64, is_rest(left, live, at)
     invariant heap.before(64 * number + at) == heap.before(64 * number).plus(Totals {
       words: words - old words,
       objects: live.count_ones() - left.count_ones(),

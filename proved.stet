@@ -1,5 +1,5 @@
 // Laws about integers and new addresses. Nothing imports this file.
-import ./graphs { graph_of, is_set, targets_are_reached }
+import ./graphs { graph_of, is_set }
 import ./meanings { fits, meaning, value_count }
 import ./memory { Address, Memory, null }
 import ./numbers { Integer, Kind }
@@ -67,8 +67,5 @@ pub proof fn a_reference_follows_its_target(
   claim plan.forwarding.target(child) is some(moved) and moved == heap.new_address(child)
 
   prove graph.reaches(parent) by { prove is_set(plan.live, parent) }
-  targets_are_reached(graph, parent, child)
-  prove is_set(plan.live, child)
   totals_only_grow(heap, child + 1, 64 * heap.live.size)
-  prove plan.forwarding.leads(child, u32(heap.new_address(child)))
 }

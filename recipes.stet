@@ -82,8 +82,6 @@ fn Recipe.new(before: Shape, after: Shape, mapping: Mapping) -> Recipe {
   is_verbatim = is_unchanged(before, after, mapping)
   var row = Draft { bytes: List.filled(after.row_size, Byte.fixed(0)) }
   for i, source in mapping.sources {
-    invariant row.bytes.size == after.row_size
-      and fill_the_rest(row.links, row.conversions, row.bytes)
     invariant every j in 0..i { has_field(row.bytes, 0, after.slots[j], mapping.sources[j]) }
     invariant every j in i..after.slots.size {
       is_blank(row.bytes, after.slots[j].offset, after.slots[j].kind.size)
@@ -181,7 +179,6 @@ fn Draft.add_field(edit self, field: Slot, slot: Slot) {
   }
 
   for index in 0..slot.kind.size {
-    invariant differ_only_in(old @bytes, @bytes, to, index)
     invariant every k in 0..index { is_part(@bytes[to + k], from, field.kind, slot.kind, k) }
 
     @bytes[to + index] =
@@ -222,8 +219,8 @@ fn Draft.finish(take self, readable: Size) -> Steps {
 
   var pieces = List<Piece>(), done = 0
   while @bytes[done..].find_where(byte => byte is not :later(_)) is some(skipped) {
-    invariant 0 <= done <= @bytes.size and every piece in pieces { piece.is_within(@bytes.size) }
-    invariant every at in 0..done { leaves(pieces, at, @bytes[at]) }
+    // A piece may write over bytes before `done`, but only with what they should get.
+    invariant done <= @bytes.size and every at in 0..done { leaves(pieces, at, @bytes[at]) }
 
     done += skipped
     (piece, end) = best_piece(@bytes, done, readable)
@@ -259,11 +256,7 @@ fn best_piece(bytes: [Byte], next: Size, readable: Size) -> (Piece, Size) {
     if to < 0 or to + shift < 0 { continue }
 
     var end = to
-    while end < to + size and not (bytes[end] is :moved(at) and at != end + shift) {
-      invariant to <= end <= to + size and is_in_step(bytes, to, end, shift)
-
-      end += 1
-    }
+    while end < to + size and not (bytes[end] is :moved(at) and at != end + shift) { end += 1 }
 
     if end > best_end {
       (best, best_end) = (Piece { from: to + shift, to, size }, end)
@@ -271,12 +264,7 @@ fn best_piece(bytes: [Byte], next: Size, readable: Size) -> (Piece, Size) {
   }
 
   if best_end == next { panic("a piece of one byte always gets further") }
-  spec chosen = best
   for i, byte in bytes[best.to..best_end] {
-    invariant (best.from, best.to, best.size) == (chosen.from, chosen.to, chosen.size)
-    invariant every k in i..widest_piece { best.keep[k] == 0 and best.fill[k] == 0 }
-    invariant every at in best.to..best.to + i { best.writes(at, bytes[at]) }
-
     match byte {
       :moved(_) => best.keep[i] = 0xff
       :fixed(value) => best.fill[i] = value

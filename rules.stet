@@ -151,7 +151,6 @@ pub fn Migration.new(before: Schema, take after: Schema, rules: [Rule]) -> Migra
   successors = match_types(before, after, rules)
   var rules_by_type = List.filled(before.shapes.size, List<Rule>())
   for at, rule in rules {
-    invariant rules_by_type.size == before.shapes.size
     invariant every id, list in rules_by_type { are_for(before.shapes[id].name, list, rules[..at]) }
 
     id = before.id_of(rule.type_name()) else fail BadRules.mismatch(rule)
@@ -194,7 +193,6 @@ fn match_types(before: Schema, after: Schema, rules: [Rule]) -> List<u32?> {
 
   var successors = List<u32?>.filled(before.shapes.size, none), taken = Set<u32>()
   for at, rule in rules {
-    invariant successors.size == before.shapes.size
     invariant every id, shape in before.shapes {
       is_renamed_by(rules[..at], shape.name, successors[id], after)
     }

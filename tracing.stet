@@ -5,16 +5,11 @@
 // as long as they stay in its own stripes, and mails the rest to their markers for the next round.
 // While there's too little to share out, as along one long list, one core does it all.
 import parallel
-import ./graphs {
-  Graph, a_closed_set_has_all, graph_of, is_set, roots_are_reached, targets_are_reached,
-}
-import ./memory {
-  Address, Grain, Memory, block_words, clear_bit, first_row_of, header_at, null, set_bit,
-}
-import ./outlines { Outline, gather, keeps_every_link, outlines_of, prefetch_object }
-import ./outlines {
-  a_target_is_a_link, are_outlines, are_targets, few_lists, prefetch_onward, setting_a_bit,
-}
+import ./graphs { Graph, a_closed_set_has_all, graph_of, is_set }
+import ./memory { Address, Grain, Memory, block_words, clear_bit, first_row_of, header_at, null }
+import ./memory { set_bit }
+import ./outlines { Outline, few_lists, gather, keeps_every_link, outlines_of, prefetch_object }
+import ./outlines { a_target_is_a_link, are_outlines, are_targets, prefetch_onward }
 import ./planning { lowest_bit, without_lowest_bit }
 import ./rules { Migration }
 
@@ -87,7 +82,6 @@ pub fn find_live(memory: Memory, migration: Migration, grain: Grain = Grain {}) 
     // A single stripe's marks are already in the heap's order.
     var live = List.filled(memory.blocks(), u64(0))
     stripes = Stripes { shift: grain.stripe_shift, share: u32(live.size) }
-    proof before_any_mark(graph, stripes, live)
     _ = trace_alone(
       memory.bytes,
       outlines,
@@ -105,9 +99,9 @@ pub fn find_live(memory: Memory, migration: Migration, grain: Grain = Grain {}) 
   share = memory.blocks().ceil_div(markers * stripe_blocks) * stripe_blocks
   stripes = Stripes { shift: grain.stripe_shift, share: u32(share) }
   var marks = List.filled(markers * share, u64(0)), reached = memory.roots.values()
-  proof before_any_mark(graph, stripes, marks)
   loop {
-    invariant is_tracing(graph, stripes, marks, reached, []) and marks.size == markers * share
+    // Each marked object can be reached, and its targets are marked or are in `reached`.
+    invariant is_tracing(graph, stripes, marks, reached, [])
 
     reached = trace_alone(
       memory.bytes,
@@ -134,7 +128,6 @@ fn in_heap_order(stripes: Stripes, marks: [u64], blocks: Size) -> List<u64> {
     if object / 64 < blocks { is_set(result, object) == stripes.has(marks, object) }
   } by {
     if object / 64 < blocks { a_stripe_is_in_order(stripes, object) }
-    unfold stripes.has(marks, object)
   }
 
   var live = List.filled(blocks, u64(0))
@@ -172,7 +165,6 @@ simd fn trace_alone(
 
   var unread = List<Address>(), found = List<Address>()
   for i, address in reached {
-    invariant has_marked(stripes, old marks, marks, [], unread)
     invariant (every earlier in reached[..i] { stripes.has(marks, earlier) })
       and every object in unread { reached.has(object) }
 
@@ -183,11 +175,9 @@ simd fn trace_alone(
   while 0 < unread.size < (limit else Int.max_value()) {
     invariant is_tracing(graph, stripes, marks, [], unread) and found.is_empty()
 
-    prove unread[0..] + found == unread
     for i, address in unread {
       invariant is_tracing(graph, stripes, marks, [], unread[i..] + found)
 
-      spec (before, earlier) = (marks, found)
       mark_targets(
         bytes,
         outlines,
@@ -198,10 +188,8 @@ simd fn trace_alone(
         edit found,
         graph,
       )
-      proof after_reading_an_object(graph, stripes, before, marks, unread, i, earlier, found)
     }
 
-    prove unread[unread.size..] + found == found
     swap(edit unread, edit found)
     found.clear()
   }
@@ -215,7 +203,6 @@ simd fn trace_alone(
     stripes.unmark(address, edit marks)
   }
 
-  proof after_unmarking(graph, stripes, marked, marks, unread)
   unread
 }
 
@@ -248,7 +235,6 @@ inline fn mark_targets(
   var row_start = first_row_of(address)
   for row in 0..header.rows {
     invariant row_start == graph.row_start(address, row)
-    invariant has_marked(stripes, old marks, marks, old found, found)
     invariant every i in old found.size..found.size { graph.links(address, found[i]) }
     invariant every r in 0..row {
       every k in 0..outline.kept.size {
@@ -259,7 +245,6 @@ inline fn mark_targets(
     spec before = marks
     for k, slot in outline.kept {
       invariant has_marked(stripes, old marks, marks, old found, found)
-      invariant every i in old found.size..found.size { graph.links(address, found[i]) }
       invariant every object: Address {
         if stripes.has(before, object) { stripes.has(marks, object) }
       }
@@ -301,8 +286,8 @@ fn trace_together(
   share = Int(stripes.share)
   var arrivals = [0; markers]
   loop {
+    // Between rounds, whatever has been reached and isn't marked is in the mail.
     invariant is_tracing(graph, stripes, marks, all_in(mail), []) and is_post(graph, stripes, mail)
-    invariant sent.size == markers and every outbox in sent { outbox.size == markers }
 
     spec before = marks
     parallel.each_index(markers, k => {
@@ -347,15 +332,7 @@ fn addressed(stripes: Stripes, objects: [Address]) -> Mail {
   }
 
   var boxes = Mail.filled(markers, [])
-  for i, address in objects {
-    invariant boxes.size == markers
-      and every object in objects[..i] { boxes[stripes.owner(object)].has(object) }
-    invariant every k, box in boxes {
-      every object in box { stripes.owner(object) == k and objects.has(object) }
-    }
-
-    boxes[stripes.owner(address)].push(address)
-  }
+  for address in objects { boxes[stripes.owner(address)].push(address) }
 
   boxes
 }
@@ -381,46 +358,23 @@ simd fn run_marker(
   for edit box in outbox { box.clear() }
   var unread = List<Address>(), targets = List<Address>(), sender = 0, opened: Size = 0
   var batch = [null; batch_size], size: Size = 0, arrivals = 0
-  proof before_any_mail(marker, outbox, batch[..size], unread)
   loop {
     invariant size <= batch_size and marker.is_working(marks, outbox, unread, batch[..size], [])
     invariant marker.has_opened(mail, sender, opened, marks)
 
     while unread.size < batch_size and sender < mail.size {
-      invariant marker.is_working(marks, outbox, unread, batch[..size], [])
-      invariant marker.has_opened(mail, sender, opened, marks)
-
       inbox = mail[sender][number][opened..]
       group = inbox.first_items(32)
       for soon in inbox[group.size..].first_items(32) {
         marks.prefetch(stripes.index_in_share(soon))
       }
 
-      spec (before, earlier) = (marks, unread)
       all = (u64(1) << group.size) - 1
-      proof low_bits(group.size)
       arrivals += mark(group, all, stripes, edit marks, edit unread, proof_only(marker))
-      proof after_opening_mail(
-        marker,
-        mail,
-        sender,
-        opened,
-        group,
-        all,
-        before,
-        marks,
-        outbox,
-        earlier,
-        unread,
-        batch[..size],
-      )
       (sender, opened) = if inbox.size > 32 { (sender, opened + 32) } else { (sender + 1, 0) }
     }
 
-    if size == 0 and unread.is_empty() {
-      proof after_all_the_mail(marker, mail, sender, opened, marks, outbox, unread, batch[..size])
-      return arrivals
-    }
+    if size == 0 and unread.is_empty() { return arrivals }
 
     spec (was_unread, was_read, unswept) = (unread, batch[..size], marks)
     next = unread.last_items(batch_size)
@@ -444,13 +398,11 @@ simd fn run_marker(
     )
     for part in 0..targets.size / 64 {
       invariant marker.is_working(marks, outbox, unread, batch[..size], targets[64 * part..])
-      invariant marker.keeps(unswept, marks)
 
       group = targets[64 * part..64 * part + 64]
       linked = which(group, target => target != null)
       mine = which(group, target => stripes.owner(target) == number)
       spec (before, earlier, unsent) = (marks, unread, outbox)
-      proof dividing_bits(linked, mine)
       _ = mark(group, linked & mine, stripes, edit marks, edit unread, proof_only(marker))
       send(group, linked & ~mine, stripes, edit outbox)
       proof after_a_group(
@@ -468,8 +420,6 @@ simd fn run_marker(
         batch[..size],
       )
     }
-
-    prove targets[64 * (targets.size / 64)..] == []
   }
 }
 
@@ -479,22 +429,18 @@ inline fn which(group: [Address], test: fn(Address) -> Bool) -> u64 {
   claim every k in 0..64 { has_bit(result, k) == test(group[k]) }
 
   var low: u32 = 0, high: u32 = 0
-  proof zero_has_no_bits()
   for k in 0..32 {
     invariant every j in 0..32 { has_bit32(low, j) == (j < k and test(group[j])) }
 
-    proof set_bit_if32(low, k, test(group[k]))
     low |= if test(group[k]) { u32(1) << k } else { 0 }
   }
 
   for k in 0..32 {
     invariant every j in 0..32 { has_bit32(high, j) == (j < k and test(group[32 + j])) }
 
-    proof set_bit_if32(high, k, test(group[32 + k]))
     high |= if test(group[32 + k]) { u32(1) << k } else { 0 }
   }
 
-  proof joining_halves(low, high)
   u64(low) | (u64(high) << 32)
 }
 
@@ -516,7 +462,6 @@ inline fn mark(
   claim marker.has_marked(group, chosen, old marks, marks, old unread, unread)
 
   var fresh: u64 = 0, left = chosen
-  proof zero_has_no_bits()
   while left != 0 {
     invariant every k in 0..64 {
       if has_bit(left, k) or has_bit(fresh, k) { has_bit(chosen, k) }
@@ -534,30 +479,21 @@ inline fn mark(
     }
 
     k = left.trailing_zeros()
-    proof lowest_bit(left)
-    proof without_lowest_bit(left)
     spec before = marks
     was_clear = set_bit(edit marks[stripes.index_in_share(group[k])], group[k])
     proof marking_in_a_share(marker, group[k], before, marks)
-    proof setting_a_bit(fresh, k, was_clear)
     fresh |= u64(was_clear) << k
     left &= left - 1
   }
 
   left = fresh
   while left != 0 {
-    invariant every k in 0..64 {
-      if has_bit(left, k) { has_bit(fresh, k) }
-    }
-
     invariant (old unread).is_prefix_of(unread)
     invariant every i in old unread.size..unread.size { is_chosen(group, chosen, unread[i]) }
     invariant every k, object in group {
       if has_bit(fresh, k) and not has_bit(left, k) { unread.has(object) }
     }
 
-    proof lowest_bit(left)
-    proof without_lowest_bit(left)
     unread.push(group[left.trailing_zeros()])
     left &= left - 1
   }

@@ -33,12 +33,6 @@ proof fn verbatim_rows(original: Original, object: Int, recipe: Recipe, count: I
   require every at in 8..8 + count * size { space[at] == byte_at(original.bytes, 8 * object + at) }
 
   claim have_rows(original, object, recipe, count, space)
-
-  prove every row in 0..count {
-    are_right(recipe.row.bytes, original, 8 * object + row * size, space, 8 + row * size)
-  } by {
-    rows_are_in_order(size, row, count)
-  }
 }
 
 proof fn rows_in_turn_are_apart(
@@ -52,16 +46,6 @@ proof fn rows_in_turn_are_apart(
 ) {
   require size >= 0, first >= 0, count >= 0, first + count <= total, 8 + total * size <= room
   claim rows_in_turn(from, old_size, 8 + first * size, size, count).are_apart(count, room)
-
-  prove every i in 0..count { 0 <= (first + i) * size <= total * size - size } by {
-    rows_are_in_order(size, first + i, total)
-  }
-
-  prove every j in 0..count {
-    every i in 0..j { i * size + size <= j * size }
-  } by {
-    rows_are_in_order(size, i, j)
-  }
 }
 
 proof fn more_rows(
@@ -82,24 +66,10 @@ proof fn more_rows(
 
   claim have_rows(original, object, recipe, first + count, after), after[..8] == before[..8]
 
-  prove every to in batch.to { to >= 8 + first * size }
-  prove every at in 0..min(8 + first * size, after.size) { after[at] == before[at] }
   prove every row in 0..first + count {
     are_right(recipe.row.bytes, original, 8 * object + row * old_size, after, 8 + row * size)
   } by {
-    if row < first {
-      rows_are_in_order(size, row, first)
-      prove are_right(
-        recipe.row.bytes,
-        original,
-        8 * object + row * old_size,
-        before,
-        8 + row * size,
-      )
-    } else {
-      prove batch.from[row - first] == 8 * object + row * old_size
-      prove batch.to[row - first] == 8 + row * size
-    }
+    if row < first {} else { prove batch.from[row - first] == 8 * object + row * old_size }
   }
 }
 
@@ -147,27 +117,6 @@ spec fn are_same(a: [u8], a_start: Int, b: [u8], b_start: Int, size: Int) -> Boo
     and every at in b_start..b_start + size { b[at] == a[at - b_start + a_start] }
 }
 
-proof fn a_row_is_its_bytes(
-  original: Original,
-  old_row: Int,
-  types: Succession,
-  a: [u8],
-  a_start: Int,
-  b: [u8],
-  b_start: Int,
-) {
-  require original.is_row(old_row, types.after, types.mapping.sources, a, a_start)
-  require are_same(a, a_start, b, b_start, types.after.row_size)
-  claim original.is_row(old_row, types.after, types.mapping.sources, b, b_start)
-
-  unfold original.is_row(old_row, types.after, types.mapping.sources, a, a_start)
-  prove every slot in types.after.slots {
-    every k in 0..slot.kind.size { b[b_start + slot.offset + k] == a[a_start + slot.offset + k] }
-  }
-
-  unfold original.is_row(old_row, types.after, types.mapping.sources, b, b_start)
-}
-
 // A copy stays true wherever its own bytes are, whatever is around them.
 proof fn a_copy_is_its_bytes(
   upgrade: Upgrade,
@@ -185,11 +134,7 @@ proof fn a_copy_is_its_bytes(
   if upgrade.succession(object) is some(types) {
     count = upgrade.heap.bytes.load_le32(8 * object + 4)
     size = types.after.row_size
-    prove 8 + count * size <= 8 * upgrade.heap.needs(object).words by {
-      unfold upgrade.heap.needs(object)
-    }
 
-    prove every k in 0..8 { b[b_start + k] == a[a_start + k] }
     prove every row in 0..count {
       upgrade.original().is_row(
         8 * object + 8 + row * types.before.row_size,
@@ -200,19 +145,8 @@ proof fn a_copy_is_its_bytes(
       )
     } by {
       rows_are_in_order(size, row, count)
-      a_row_is_its_bytes(
-        upgrade.original(),
-        8 * object + 8 + row * types.before.row_size,
-        types,
-        a,
-        a_start + 8 + row * size,
-        b,
-        b_start + 8 + row * size,
-      )
     }
   }
-
-  unfold upgrade.is_copy(object, b, b_start)
 }
 
 spec fn first_word(plan: Plan, part: Int) -> Int {
@@ -285,16 +219,6 @@ spec fn Job.has_reached(self, reached: Int, batches: [Batch], space: [u8]) -> Bo
     }
 }
 
-proof fn reaching(job: Job, reached: Int, batches: [Batch], space: [u8]) {
-  require job.has_reached(reached, batches, space)
-  claim job.from <= reached <= job.to,
-    space.size == job.offset(job.to),
-    batches.size == job.recipes.size
-  claim every batch in batches { batch.count <= batch_size }
-
-  unfold job.has_reached(reached, batches, space)
-}
-
 // A live object's place ends before that of any later one starts.
 proof fn places_are_in_order(job: Job, object: Int, later: Int) {
   require job.upgrade.heap.has(object), job.from <= object < later
@@ -302,21 +226,12 @@ proof fn places_are_in_order(job: Job, object: Int, later: Int) {
     job.offset(object) + 8 * job.upgrade.heap.needs(object).words <= job.offset(later)
 
   totals_only_grow(job.upgrade.heap, job.from, object)
-  totals_only_grow(job.upgrade.heap, object + 1, later)
 }
 
 proof fn an_empty_part_has_no_objects(job: Job) {
   require job.offset(job.to) == 0
   claim every object in job.from..job.to { not job.upgrade.heap.has(object) } by {
     places_are_in_order(job, object, job.to)
-  }
-}
-
-proof fn before_any_object(job: Job, batches: [Batch], space: [u8]) {
-  require job.from <= job.to, space.size == job.offset(job.to), batches.size == job.recipes.size
-  require every batch in batches { batch.count == 0 }
-  claim job.has_reached(job.from, batches, space) by {
-    unfold job.has_reached(job.from, batches, space)
   }
 }
 
@@ -332,13 +247,6 @@ proof fn skipping_dead_words(
   require job.has_reached(64 * block + from, batches, space)
   require every k in from..to { not has_bit(job.upgrade.heap.live[block], k) }
   claim job.has_reached(64 * block + to, batches, space)
-
-  unfold job.has_reached(64 * block + from, batches, space)
-  prove every object in 64 * block + from..64 * block + to { not job.upgrade.heap.has(object) } by {
-    prove object / 64 == block and from <= object % 64 < to
-  }
-
-  unfold job.has_reached(64 * block + to, batches, space)
 }
 
 spec fn Job.types(self, object: Int) -> Succession {
@@ -358,8 +266,6 @@ proof fn a_recipe_gives_the_size(job: Job, object: Int, recipe: Recipe) {
     and recipe.is_for(types.before, types.after, types.mapping)
   claim job.upgrade.heap.needs(object).words
     == 1 + (bytes.load_le32(8 * object + 4) * recipe.new_row_size + 7) / 8
-
-  unfold job.upgrade.heap.needs(object)
 }
 
 proof fn after_an_array(job: Job, object: Int, batches: [Batch], before: [u8], after: [u8]) {
@@ -372,11 +278,6 @@ proof fn after_an_array(job: Job, object: Int, batches: [Batch], before: [u8], a
     and job.upgrade.original().is_object(object, types, after[start..end], 0)
 
   claim job.has_reached(object + 1, batches, after)
-
-  unfold job.has_reached(object, batches, before)
-  prove job.upgrade.is_copy(object, after[start..end], 0) by {
-    unfold job.upgrade.is_copy(object, after[start..end], 0)
-  }
 
   a_copy_is_its_bytes(job.upgrade, object, after[start..end], 0, after, start)
   prove every earlier in job.from..object {
@@ -394,42 +295,6 @@ proof fn after_an_array(job: Job, object: Int, batches: [Batch], before: [u8], a
       job.offset(earlier),
     )
   }
-
-  unfold job.has_reached(object + 1, batches, after)
-}
-
-proof fn after_a_record(
-  job: Job,
-  object: Int,
-  id: Int,
-  before: [Batch],
-  after: [Batch],
-  space: [u8],
-) {
-  require job.has_reached(object, before, space), object < job.to, job.is_record(object, id)
-  require 0 <= id < before.size, after.size == before.size, before[id].count < batch_size
-  require every other in 0..after.size { other == id or identical(after[other], before[other]) }
-
-  spec count = before[id].count
-
-  require after[id].count == count + 1,
-    every i in 0..count { after[id].moves[i] == before[id].moves[i] }
-  require after[id].moves[count].from == object, 8 * after[id].moves[count].to == job.offset(object)
-
-  claim job.has_reached(object + 1, after, space)
-
-  unfold job.has_reached(object, before, space)
-  prove job.is_batch(object, id, before[id])
-  prove job.is_batch(object + 1, id, after[id])
-  prove every other, batch in after { job.is_batch(object + 1, other, batch) }
-  prove after[id].has(object)
-  prove every other in 0..after.size {
-    every earlier in job.from..object {
-      if before[other].has(earlier) { after[other].has(earlier) }
-    }
-  }
-
-  unfold job.has_reached(object + 1, after, space)
 }
 
 spec fn Job.has_recipe(self, id: Int, recipe: Recipe) -> Bool {
@@ -442,8 +307,6 @@ spec fn Job.has_recipe(self, id: Int, recipe: Recipe) -> Bool {
 proof fn a_record_has_its_size(job: Job, object: Int, id: Int, recipe: Recipe) {
   require job.has_recipe(id, recipe), job.is_record(object, id)
   claim 8 * job.upgrade.heap.needs(object).words == recipe.record.bytes.size
-
-  a_recipe_gives_the_size(job, object, recipe)
 }
 
 proof fn a_batch_is_apart(
@@ -463,10 +326,7 @@ proof fn a_batch_is_apart(
   spec size = recipe.record.bytes.size
   claim rows_of(moves, size).are_apart(moves.size, space.size)
 
-  unfold job.has_reached(reached, batches, space)
-  prove job.is_batch(reached, id, batches[id])
   prove every move in moves { 8 * move.to + size <= space.size } by {
-    a_record_has_its_size(job, move.from, id, recipe)
     places_are_in_order(job, move.from, job.to)
   }
 
@@ -474,7 +334,6 @@ proof fn a_batch_is_apart(
     every i in 0..j { 8 * moves[i].to + size <= 8 * moves[j].to }
   } by {
     a_record_has_its_size(job, moves[i].from, id, recipe)
-    places_are_in_order(job, moves[i].from, moves[j].from)
   }
 }
 
@@ -492,7 +351,6 @@ proof fn right_bytes_make_a_record(job: Job, object: Int, id: Int, recipe: Recip
 
   claim job.is_copied(object, space)
 
-  a_recipe_gives_the_size(job, object, recipe)
   types = job.types(object)
   right_bytes_make_a_row(
     recipe.record.bytes,
@@ -504,13 +362,8 @@ proof fn right_bytes_make_a_record(job: Job, object: Int, id: Int, recipe: Recip
     space,
     job.offset(object),
   )
-  prove every k in 0..8 {
-    recipe.record.bytes[k].is_right(original, 8 * object, space[job.offset(object) + k])
-  }
 
-  prove holds(space, job.offset(object), 8, u64(types.mapping.type_id) | (u64(1) << 32))
   prove original.is_object(object, types, space, job.offset(object))
-  unfold job.upgrade.is_copy(object, space, job.offset(object))
 }
 
 // Copying a batch leaves alone each copy that isn't in it.
@@ -546,14 +399,8 @@ proof fn a_batch_spares_others(
   prove every i in 0..moves.size { rows.to[i] + rows.size <= start or end <= rows.to[i] } by {
     other = batch.moves[i].from
     a_record_has_its_size(job, other, id, recipe)
-    if other < object {
-      places_are_in_order(job, other, object)
-    } else {
-      places_are_in_order(job, object, other)
-    }
   }
 
-  prove every at in start..end { not rows.cover(at) }
   a_copy_is_its_bytes(job.upgrade, object, before, start, after, start)
 }
 
@@ -580,10 +427,7 @@ proof fn after_a_batch(
 
   claim job.has_reached(reached, emptied, after)
 
-  unfold job.has_reached(reached, full, before)
-  prove job.is_batch(reached, id, full[id])
   prove every i in 0..moves.size { job.is_copied(full[id].moves[i].from, after) } by {
-    prove rows.from[i] == 8 * moves[i].from and rows.to[i] == job.offset(moves[i].from)
     right_bytes_make_a_record(job, moves[i].from, id, recipe, after)
   }
 
@@ -595,21 +439,12 @@ proof fn after_a_batch(
     if not full[id].has(object) and job.is_copied(object, before) {
       a_batch_spares_others(job, reached, id, recipe, full[id], object, before, after)
     }
-
-    prove every other in 0..full.size {
-      other == id or full[other].has(object) == emptied[other].has(object)
-    }
   }
-
-  prove every other, batch in emptied { job.is_batch(reached, other, batch) }
-  unfold job.has_reached(reached, emptied, after)
 }
 
 proof fn after_every_object(job: Job, batches: [Batch], space: [u8]) {
   require job.has_reached(job.to, batches, space), every batch in batches { batch.count == 0 }
   claim job.upgrade.has_copies(job.from, job.to, space, job.origin())
-
-  unfold job.has_reached(job.to, batches, space)
 }
 
 // The copies of two ranges of objects, side by side, are those of both.
@@ -639,7 +474,6 @@ proof fn joining_copies(
     } by {
       start = 8 * (heap.new_address(object) - origin)
       if object < middle {
-        totals_only_grow(heap, from, object)
         totals_only_grow(heap, object + 1, middle)
         a_copy_is_its_bytes(upgrade, object, front, start, both, start)
       } else {

@@ -29,12 +29,8 @@ proof fn adding_bits(plane: u32, bits: u32, digit: Int, end: Int) {
     ones_before(plane | (bits <<% digit), earlier) == ones_before(plane, earlier)
   }
 
-  prove (plane | (bits <<% digit)).count_ones() == plane.count_ones() + bits.count_ones() by {
-    cases digit
-  }
+  prove (plane | (bits <<% digit)).count_ones() == plane.count_ones() + bits.count_ones()
 
-  prove (plane | (bits <<% digit)) & ((u32(1) << end) - 1) == plane | (bits <<% digit) by bits
-  prove plane & ((u32(1) << digit) - 1) == plane by bits
   prove every earlier in 0..32 {
     if earlier <= digit {
       (plane | (bits <<% digit)) & ((u32(1) << earlier) - 1) == plane & ((u32(1) << earlier) - 1)

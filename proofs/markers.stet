@@ -31,15 +31,11 @@ proof fn marking_in_a_share(marker: Marker, object: Address, before: [u64], afte
     has_bit(after[index], k) == (k == object % 64 or has_bit(before[index], k))
   }
 
-  claim marker.has(before, object) == has_bit(before[index], object % 64) by {
-    unfold marker.has(before, object)
-  }
+  claim marker.has(before, object) == has_bit(before[index], object % 64)
 
   claim every other: Address {
     marker.has(after, other) == (other == object or marker.has(before, other))
   } by {
-    unfold marker.has(after, other)
-    unfold marker.has(before, other)
     if marker.stripes.owner(other) == marker.number
         and marker.stripes.index_in_share(other) == index
         and other % 64 == object % 64 {
@@ -174,108 +170,6 @@ spec fn has_run(
   marker.has_opened(mail, mail.size, 0, after) and marker.is_working(after, outbox, [], [], [])
 }
 
-proof fn before_any_mail(
-  marker: Marker,
-  outbox: [List<Address>],
-  batch: [Address],
-  unread: [Address],
-) {
-  require outbox.size == markers,
-    every box in outbox { box.size == 0 },
-    batch.size == 0,
-    unread.size == 0
-  claim marker.is_working(marker.first, outbox, unread, batch, []) by {
-    unfold marker.is_working(marker.first, outbox, unread, batch, [])
-  }
-}
-
-proof fn low_bits(count: Int) {
-  require 0 <= count <= 32
-  claim every k in 0..64 { has_bit((u64(1) << count) - 1, k) == (k < count) }
-}
-
-proof fn dividing_bits(linked: u64, mine: u64) {
-  claim every k in 0..64 {
-    has_bit(linked & mine, k) == (has_bit(linked, k) and has_bit(mine, k))
-  }
-
-  claim every k in 0..64 {
-    has_bit(linked & ~mine, k) == (has_bit(linked, k) and not has_bit(mine, k))
-  }
-}
-
-proof fn joining_halves(low: u32, high: u32) {
-  claim every k in 0..32 {
-    has_bit(u64(low) | (u64(high) << 32), k) == has_bit32(low, k)
-  }
-
-  claim every k in 32..64 {
-    has_bit(u64(low) | (u64(high) << 32), k) == has_bit32(high, k - 32)
-  }
-}
-
-proof fn after_opening_mail(
-  marker: Marker,
-  mail: [Mail],
-  sender: Int,
-  opened: Int,
-  group: [Address],
-  all: u64,
-  before: [u64],
-  after: [u64],
-  outbox: [List<Address>],
-  earlier: [Address],
-  unread: [Address],
-  batch: [Address],
-) {
-  require is_post(marker.graph, marker.stripes, mail),
-    0 <= sender < markers,
-    0 <= marker.number < markers
-
-  spec inbox = mail[sender][marker.number]
-
-  require 0 <= opened <= inbox.size - group.size, group == inbox[opened..opened + group.size]
-  require every k in 0..group.size { has_bit(all, k) }
-  require marker.is_working(before, outbox, earlier, batch, []),
-    marker.has_opened(mail, sender, opened, before)
-  require marker.has_marked(group, all, before, after, earlier, unread)
-
-  claim marker.is_working(after, outbox, unread, batch, [])
-  claim marker.has_opened(mail, sender, opened + group.size, after)
-
-  unfold marker.is_working(before, outbox, earlier, batch, [])
-  prove every i in opened..opened + group.size { marker.has(after, inbox[i]) } by {
-    prove inbox[i] == group[i - opened]
-  }
-
-  prove every object in group { marker.graph.reaches(object) }
-  prove every object in unread { marker.graph.reaches(object) }
-  prove every object in earlier { unread.has(object) }
-  unfold marker.is_working(after, outbox, unread, batch, [])
-}
-
-proof fn after_all_the_mail(
-  marker: Marker,
-  mail: [Mail],
-  sender: Int,
-  opened: Int,
-  marks: [u64],
-  outbox: [List<Address>],
-  unread: [Address],
-  batch: [Address],
-) {
-  require sender >= mail.size,
-    marker.has_opened(mail, sender, opened, marks),
-    unread.size == 0,
-    batch.size == 0
-  require marker.is_working(marks, outbox, unread, batch, [])
-  claim has_run(marker.graph, marker.stripes, marker.number, mail, marker.first, marks, outbox)
-
-  prove unread == [] and batch == []
-
-  unfold has_run(marker.graph, marker.stripes, marker.number, mail, marker.first, marks, outbox)
-}
-
 proof fn after_gathering(
   marker: Marker,
   marks: [u64],
@@ -297,16 +191,10 @@ proof fn after_gathering(
     every child in gathered {
       if marker.graph.links(object, child) { marker.graph.reaches(child) }
     }
-  } by {
-    targets_are_reached(marker.graph, object, child)
   }
 
   prove every object in targets { object == null or marker.graph.reaches(object) }
-  prove every object in gathered { targets.has(object) }
   prove every object in was_unread { unread.has(object) or batch.has(object) }
-  prove every object in unread { was_unread.has(object) }
-  prove every object in batch { was_unread.has(object) }
-  unfold marker.is_working(marks, outbox, unread, batch, targets)
 }
 
 proof fn after_a_group(
@@ -334,7 +222,6 @@ proof fn after_a_group(
 
   claim marker.is_working(after, outbox, unread, batch, targets[at + 64..])
 
-  zero_has_no_bits()
   unfold marker.is_working(before, unsent, earlier, batch, targets[at..])
   prove every k, object in group { object == null or marker.graph.reaches(object) } by {
     prove object == targets[at..][k]
@@ -342,7 +229,6 @@ proof fn after_a_group(
 
   prove every object in unread { marker.graph.reaches(object) }
   prove every object in earlier { unread.has(object) }
-  prove is_outbox(marker.graph, marker.stripes, outbox)
   prove every object: Address {
     if is_in(marker.stripes, unsent, object) { is_in(marker.stripes, outbox, object) }
   }
@@ -353,22 +239,8 @@ proof fn after_a_group(
       or is_in(marker.stripes, outbox, object)
       or targets[at + 64..].has(object)
   } by {
-    if i < 64 { prove object == group[i] } else { prove object == targets[at + 64..][i - 64] }
+    if i < 64 { prove object == group[i] }
   }
-
-  prove every i, object in targets[at + 64..] {
-    object == null or marker.graph.reaches(object)
-  } by {
-    prove object == targets[at..][i + 64]
-  }
-
-  prove every object: Address {
-    if marker.has_read(before, unsent, targets[at..], object) {
-      marker.has_read(after, outbox, targets[at + 64..], object)
-    }
-  }
-
-  unfold marker.is_working(after, outbox, unread, batch, targets[at + 64..])
 }
 
 spec fn all_in(mail: [Mail]) -> [Address] { mail.flat_map(boxes => boxes.flat_map(box => box)) }
@@ -406,11 +278,8 @@ proof fn the_first_mail(
 
   claim is_post(graph, stripes, mail), is_tracing(graph, stripes, marks, all_in(mail), [])
 
-  unfold is_tracing(graph, stripes, marks, reached, [])
   prove is_post(graph, stripes, mail)
-  the_mail_is_its_boxes(graph, stripes, mail)
   prove every object in reached { all_in(mail).has(object) }
-  unfold is_tracing(graph, stripes, marks, all_in(mail), [])
 }
 
 spec fn share_of(marks: [u64], number: Int, share: Int) -> [u64] {
@@ -430,10 +299,6 @@ proof fn a_share_has_its_marks(marker: Marker, marks: [u64]) {
   claim every object: Address {
     marker.has(share, object)
       == (stripes.owner(object) == marker.number and stripes.has(marks, object))
-  } by {
-    prove marker.number * stripes.share + stripes.share <= marks.size
-    unfold marker.has(share, object)
-    unfold stripes.has(marks, object)
   }
 }
 
@@ -480,8 +345,6 @@ proof fn after_one_marker(
   }
 
   unfold has_run(graph, stripes, number, mail, marker.first, marks, outbox)
-  unfold marker.is_working(marks, outbox, [], [], [])
-  a_share_has_its_marks(marker, before)
   a_share_has_its_marks(marker, after)
 }
 
@@ -509,10 +372,6 @@ proof fn after_a_round(
 
   claim is_post(graph, stripes, sent), is_tracing(graph, stripes, after, all_in(sent), [])
 
-  prove every k, outbox in sent { is_outbox(graph, stripes, outbox) } by {
-    after_one_marker(graph, stripes, k, before, after, mail, outbox)
-  }
-
   prove every object: Address {
     is_handled(graph, stripes, before, after, mail, sent[stripes.owner(object)], object)
   } by {
@@ -529,16 +388,4 @@ proof fn after_a_round(
 
   the_mail_is_its_boxes(graph, stripes, mail)
   the_mail_is_its_boxes(graph, stripes, sent)
-  prove every object: Address {
-    if stripes.has(before, object) or all_in(mail).has(object) { stripes.has(after, object) }
-  }
-
-  prove every outbox in sent {
-    every child: Address {
-      if is_in(stripes, outbox, child) { all_in(sent).has(child) }
-    }
-  }
-
-  unfold is_tracing(graph, stripes, before, all_in(mail), [])
-  unfold is_tracing(graph, stripes, after, all_in(sent), [])
 }

@@ -1,20 +1,13 @@
 // Why gathering a batch's references misses none, and adds none.
 part of outlines
 
-pub proof fn setting_a_bit(bits: u64, position: Int, is_set: Bool) {
-  require 0 <= position < 64
-  claim every k in 0..64 {
-    has_bit(bits | (u64(is_set) <<% position), k) == (has_bit(bits, k) or is_set and k == position)
-  }
-}
-
 pub proof fn a_target_is_a_link(graph: Graph, object: Address, row: Int, k: Int) {
   spec kept = graph.kept(graph.type_of(object))
 
   require 0 <= row < graph.rows(object), 0 <= k < kept.size
 
   spec target = graph.target(object, row, kept[k])
-  claim target == null or graph.links(object, target) by { unfold graph.links(object, target) }
+  claim target == null or graph.links(object, target)
 }
 
 // Whether four addresses are nulls or an object's targets, and are all of those unless it's slow.
@@ -47,20 +40,6 @@ proof fn reading_a_record(graph: Graph, object: Address, found: [Address; quick_
   }
 
   claim are_quick_targets(graph, object, not is_quick, found[0], found[1], found[2], found[3])
-
-  if is_quick {
-    prove every k in 0..4 { found[k] == null or graph.links(object, found[k]) } by {
-      if k < kept.size { a_target_is_a_link(graph, object, 0, k) }
-    }
-
-    prove every child: Address {
-      if graph.links(object, child) {
-        any k in 0..4 { found[k] == child }
-      }
-    } by {
-      unfold graph.links(object, child)
-    }
-  }
 }
 
 // Whether `targets` is right, apart from the objects that still have a bit in `slow`.
@@ -93,22 +72,6 @@ proof fn after_the_quick_targets(graph: Graph, objects: [Address], slow: u64, ta
   }
 
   claim has_gathered(graph, objects, slow, targets)
-
-  prove every at, target in targets { target == null or graph.links(objects[at / 4], target) } by {
-    j = at / 4
-    prove are_quick_targets(
-      graph,
-      objects[j],
-      has_bit(slow, j),
-      targets[4 * j],
-      targets[4 * j + 1],
-      targets[4 * j + 2],
-      targets[4 * j + 3],
-    )
-    cases at % 4
-  }
-
-  unfold has_gathered(graph, objects, slow, targets)
 }
 
 proof fn after_a_slow_object(
@@ -132,19 +95,7 @@ proof fn after_a_slow_object(
 
   claim has_gathered(graph, objects, slow & (slow - 1), after)
 
-  without_lowest_bit(slow)
-  unfold has_gathered(graph, objects, slow, before)
   prove every child: Address {
     if before.has(child) { after.has(child) }
   }
-
-  unfold has_gathered(graph, objects, slow & (slow - 1), after)
-}
-
-proof fn after_the_slow_targets(graph: Graph, objects: [Address], targets: [Address]) {
-  require has_gathered(graph, objects, 0, targets)
-  claim are_targets(graph, objects, targets)
-
-  zero_has_no_bits()
-  unfold has_gathered(graph, objects, 0, targets)
 }

@@ -75,10 +75,7 @@ proof fn dead_words_add_nothing(heap: Survivors, block: Int, from: Int, to: Int)
   decreases to - from
   claim heap.before(64 * block + to) == heap.before(64 * block + from)
 
-  if from < to {
-    dead_words_add_nothing(heap, block, from, to - 1)
-    prove not heap.has(64 * block + to - 1)
-  }
+  if from < to { dead_words_add_nothing(heap, block, from, to - 1) }
 }
 
 // A walk over a block's live objects starts at the first of them.
@@ -91,7 +88,6 @@ pub proof fn first_object(heap: Survivors, block: Int) {
   claim (bits == 0) == (bits.trailing_zeros() == 64)
   claim every k in 0..bits.trailing_zeros() { not has_bit(bits, k) }
 
-  lowest_bit(bits)
   dead_words_add_nothing(heap, block, 0, bits.trailing_zeros())
 }
 
@@ -109,14 +105,10 @@ pub proof fn next_object(heap: Survivors, block: Int, left: u64) {
   claim heap.before(64 * block + next)
     == heap.before(64 * block + position).plus(heap.needs(64 * block + position))
 
-  lowest_bit(left)
   without_lowest_bit(left)
   lowest_bit(rest)
   prove position < next
-  prove heap.has(64 * block + position)
   dead_words_add_nothing(heap, block, position + 1, next)
-  prove heap.before(64 * block + position + 1)
-    == heap.before(64 * block + position).plus(heap.needs(64 * block + position))
 }
 
 proof fn rank_counts_the_rest(left: u64, bits: u64, position: Int) {
@@ -176,8 +168,6 @@ proof fn shifting_a_block(
   require is_joined(heap, first, tally, bound, start, listed)
   require heap.live[number] == 0 or after.is_shifted(before, bound / 8, start)
   claim is_laid_out(heap, 0, 1, number, after, listed)
-
-  zero_has_no_bits()
 }
 
 pub proof fn totals_only_grow(heap: Survivors, from: Int, to: Int) {
@@ -214,13 +204,7 @@ proof fn totals_depend_on_headers(a: Survivors, b: Survivors, address: Int) {
     if a.has(object) {
       if 8 * object + 8 <= a.bytes.size {
         prove every at in 8 * object..8 * object + 8 { a.bytes[at] == b.bytes[at] }
-        prove a.bytes.load_le32(8 * object) == b.bytes.load_le32(8 * object)
-        prove a.bytes.load_le32(8 * object + 4) == b.bytes.load_le32(8 * object + 4)
       }
-
-      unfold a.needs(object)
-      unfold b.needs(object)
-      prove a.needs(object) == b.needs(object)
     }
   }
 }

@@ -184,15 +184,8 @@ proof fn right_bytes_make_a_field(
   claim original.bits_from(source, from + 8, slot.kind) is some(bits)
     and holds(space, to + start + slot.offset, slot.kind.size, bits)
 
-  prove every k in 0..slot.kind.size {
-    bytes[start + slot.offset + k].is_right(original, from, space[to + start + slot.offset + k])
-  }
-
-  prove bytes[start + slot.offset].is_right(original, from, space[to + start + slot.offset])
-
   if source is :field(field) and only_moves(field.kind, slot.kind) {
     at = from + 8 + field.offset
-    a_field_fits_its_kind(original.bytes, at, field.kind)
     adding_zeros_converts(field.kind, slot.kind, bits_at(original.bytes, at, field.kind.size))
     bytes_of_a_field(original.bytes, at, field.kind.size)
   }
@@ -217,6 +210,4 @@ pub proof fn right_bytes_make_a_row(
   } by {
     right_bytes_make_a_field(bytes, start, slot, sources[i], original, from, space, to)
   }
-
-  unfold original.is_row(from + 8, after, sources, space, to + start)
 }

@@ -109,12 +109,8 @@ spec fn Rows.are_done(
 
 proof fn before_any_step(rows: Rows, steps: Steps, original: Original, space: [u8]) {
   require rows.size == steps.bytes.size, rows.are_apart(rows.to.size, space.size)
-  claim rows.are_done(steps, 0, 0, 0, original, space, space) by {
-    unfold rows.are_done(steps, 0, 0, 0, original, space, space)
-  }
+  claim rows.are_done(steps, 0, 0, 0, original, space, space)
 }
-
-proof fn masking(byte: u8, fill: u8) { claim (byte & 0xff) | 0 == byte, (byte & 0) | fill == fill }
 
 proof fn after_a_piece(
   rows: Rows,
@@ -133,32 +129,6 @@ proof fn after_a_piece(
   require rows.have_piece(rows.to.size, original.bytes, piece, after)
 
   claim rows.are_done(steps, done + 1, 0, 0, original, first, after)
-
-  unfold rows.are_done(steps, done, 0, 0, original, first, before)
-  prove steps.pieces[..done + 1][..done] == steps.pieces[..done]
-  prove every i in 0..rows.to.size {
-    every at in 0..rows.size {
-      if is_final(steps, done + 1, 0, 0, at) {
-        steps.bytes[at].is_right(original, rows.from[i], after[rows.to[i] + at])
-      }
-    }
-  } by {
-    if piece.covers(at) {
-      prove piece.writes(at, steps.bytes[at])
-      masking(
-        byte_at(original.bytes, rows.from[i] + piece.from + at - piece.to),
-        piece.fill[at - piece.to],
-      )
-      prove after[rows.to[i] + piece.to + (at - piece.to)]
-        == (byte_at(original.bytes, rows.from[i] + piece.from + (at - piece.to))
-            & piece.keep[at - piece.to])
-          | piece.fill[at - piece.to]
-    } else {
-      prove is_final(steps, done, 0, 0, at)
-    }
-  }
-
-  unfold rows.are_done(steps, done + 1, 0, 0, original, first, after)
 }
 
 proof fn after_a_conversion(
@@ -181,56 +151,6 @@ proof fn after_a_conversion(
   )
 
   claim rows.are_done(steps, steps.pieces.size, done + 1, 0, original, first, after)
-
-  unfold rows.are_done(steps, steps.pieces.size, done, 0, original, first, before)
-  prove are_parts(steps.bytes, step.to, step.from, step.field.kind, step.kind)
-  prove every i in 0..rows.to.size {
-    every at in 0..rows.size {
-      if is_final(steps, steps.pieces.size, done + 1, 0, at) {
-        steps.bytes[at].is_right(original, rows.from[i], after[rows.to[i] + at])
-      }
-    }
-  } by {
-    if not step.covers(at) { prove is_final(steps, steps.pieces.size, done, 0, at) }
-  }
-
-  unfold rows.are_done(steps, steps.pieces.size, done + 1, 0, original, first, after)
-}
-
-proof fn after_a_link(
-  rows: Rows,
-  steps: Steps,
-  done: Int,
-  original: Original,
-  first: [u8],
-  before: [u8],
-  after: [u8],
-) {
-  spec (pieces, conversions) = (steps.pieces.size, steps.conversions.size)
-
-  require 0 <= done < steps.links.size,
-    rows.are_done(steps, pieces, conversions, done, original, first, before)
-
-  spec link = steps.links[done]
-
-  require rows.change_only(rows.to.size, link.to, 4, before, after)
-  require rows.have_field(rows.to.size, original, link.from, :ref, link.to, :ref, after)
-
-  claim rows.are_done(steps, pieces, conversions, done + 1, original, first, after)
-
-  unfold rows.are_done(steps, pieces, conversions, done, original, first, before)
-  prove are_parts(steps.bytes, link.to, link.from, :ref, :ref)
-  prove every i in 0..rows.to.size {
-    every at in 0..rows.size {
-      if is_final(steps, pieces, conversions, done + 1, at) {
-        steps.bytes[at].is_right(original, rows.from[i], after[rows.to[i] + at])
-      }
-    }
-  } by {
-    if not link.covers(at) { prove is_final(steps, pieces, conversions, done, at) }
-  }
-
-  unfold rows.are_done(steps, pieces, conversions, done + 1, original, first, after)
 }
 
 // Whether each row has all its bytes, and nothing else has changed.
@@ -245,18 +165,6 @@ spec fn Rows.are_written(
     and @from.size == @to.size
     and (every at in 0..space.size { @cover(at) or space[at] == before[at] })
     and every i in 0..@to.size { are_right(steps.bytes, original, @from[i], space, @to[i]) }
-}
-
-proof fn after_every_step(rows: Rows, steps: Steps, original: Original, first: [u8], space: [u8]) {
-  spec (pieces, conversions, links) = (steps.pieces.size, steps.conversions.size, steps.links.size)
-
-  require rows.are_done(steps, pieces, conversions, links, original, first, space)
-
-  claim rows.are_written(steps, original, first, space)
-
-  unfold rows.are_done(steps, pieces, conversions, links, original, first, space)
-  prove steps.pieces[..pieces] == steps.pieces
-  prove every at in 0..steps.bytes.size { is_final(steps, pieces, conversions, links, at) }
 }
 
 spec fn rows_of(moves: [Move], size: Int) -> Rows {
@@ -294,76 +202,6 @@ proof fn one_more_row(
   require differ_only_in(before, after, rows.to[done] + offset, rows.to[done] + offset + size)
   claim rows.change_only(done + 1, offset, size, first, after)
   claim every i in 0..done { rows.to[i] + rows.size <= rows.to[done] }
-
-  unfold rows.change_only(done, offset, size, first, before)
-  prove every at in 0..after.size { rows.cover(at) or after[at] == before[at] }
-  prove every i, to in rows.to {
-    every at in to..to + rows.size {
-      i < done + 1 and offset <= at - to < offset + size or after[at] == first[at]
-    }
-  } by {
-    prove before[at] == first[at] or i < done and offset <= at - to < offset + size
-    prove i == done or to + rows.size <= rows.to[done] or rows.to[done] + rows.size <= to
-  }
-
-  unfold rows.change_only(done + 1, offset, size, first, after)
-}
-
-proof fn one_more_field(
-  rows: Rows,
-  done: Int,
-  original: Original,
-  from: Int,
-  old_kind: Kind,
-  to: Int,
-  kind: Kind,
-  before: [u8],
-  after: [u8],
-) {
-  require 0 <= done < min(rows.from.size, rows.to.size), 0 <= to, to + kind.size <= rows.size
-  require every i in 0..done { rows.to[i] + rows.size <= rows.to[done] }
-  require rows.have_field(done, original, from, old_kind, to, kind, before)
-  require differ_only_in(before, after, rows.to[done] + to, rows.to[done] + to + kind.size)
-  require original.new_bits(rows.from[done] + from, old_kind, kind) is some(bits)
-    and holds(after, rows.to[done] + to, kind.size, bits)
-  claim rows.have_field(done + 1, original, from, old_kind, to, kind, after)
-
-  unfold rows.have_field(done, original, from, old_kind, to, kind, before)
-  unfold rows.have_field(done + 1, original, from, old_kind, to, kind, after)
-}
-
-proof fn one_more_piece(
-  rows: Rows,
-  done: Int,
-  bytes: [u8],
-  piece: Piece,
-  before: [u8],
-  after: [u8],
-) {
-  require 0 <= done < min(rows.from.size, rows.to.size), piece.is_within(rows.size)
-  require every i in 0..done { rows.to[i] + rows.size <= rows.to[done] }
-  require rows.have_piece(done, bytes, piece, before)
-
-  spec start = rows.to[done] + piece.to
-
-  require 0 <= rows.to[done],
-    start + piece.size <= after.size,
-    differ_only_in(before, after, start, start + piece.size)
-  require every k in 0..piece.size {
-    after[start + k]
-      == (byte_at(bytes, rows.from[done] + piece.from + k) & piece.keep[k]) | piece.fill[k]
-  }
-
-  claim rows.have_piece(done + 1, bytes, piece, after)
-
-  unfold rows.have_piece(done, bytes, piece, before)
-  prove every i in 0..done {
-    every k in 0..piece.size {
-      after[rows.to[i] + piece.to + k] == before[rows.to[i] + piece.to + k]
-    }
-  }
-
-  unfold rows.have_piece(done + 1, bytes, piece, after)
 }
 
 // Each of the ways that `convert` changes a number is the one that `converted` means.
@@ -381,7 +219,5 @@ proof fn changes_convert(step: Conversion) {
     if bits <= step.field.kind.mask() and step.change is :widen_float {
       converted(step.field.kind, step.kind, bits) == widen_float(bits)
     }
-  } by {
-    unfold converted(step.field.kind, step.kind, bits)
   }
 }

@@ -17,7 +17,7 @@ proof fn each_object_has_its_own_mark(stripes: Stripes, a: Address, b: Address) 
   require stripes.owner(a) == stripes.owner(b),
     stripes.index_in_share(a) == stripes.index_in_share(b),
     a % 64 == b % 64
-  claim a == b by { cases stripes.shift }
+  claim a == b
 }
 
 proof fn changing_a_mark(
@@ -37,19 +37,14 @@ proof fn changing_a_mark(
     has_bit(after[index], k) == if k == object % 64 { is_set } else { has_bit(before[index], k) }
   }
 
-  claim stripes.has(before, object) == has_bit(before[index], object % 64) by {
-    unfold stripes.has(before, object)
-  }
+  claim stripes.has(before, object) == has_bit(before[index], object % 64)
 
   claim every other: Address {
     stripes.has(after, other) == if other == object { is_set } else { stripes.has(before, other) }
   } by {
-    unfold stripes.has(after, other)
-    unfold stripes.has(before, other)
     if stripes.index_in_share(other) < stripes.share
         and Int(stripes.owner(other)) * stripes.share + stripes.index_in_share(other) == index
         and other % 64 == object % 64 {
-      prove stripes.owner(other) == stripes.owner(object)
       each_object_has_its_own_mark(stripes, object, other)
     }
   }
@@ -78,19 +73,6 @@ spec fn is_tracing(
             })
       }
     }
-}
-
-proof fn before_any_mark(graph: Graph, stripes: Stripes, marks: [u64]) {
-  require every word in marks { word == 0 }
-  claim is_tracing(graph, stripes, marks, graph.roots, [])
-
-  zero_has_no_bits()
-  roots_are_reached(graph)
-  prove every object: Address { not stripes.has(marks, object) } by {
-    unfold stripes.has(marks, object)
-  }
-
-  unfold is_tracing(graph, stripes, marks, graph.roots, [])
 }
 
 // Whether the objects that were added to a list are just those whose marks were added.
@@ -126,63 +108,6 @@ proof fn after_marking_the_reached(
   require every object in reached { stripes.has(after, object) }
   require every object in unread { reached.has(object) }
   claim is_tracing(graph, stripes, after, [], unread)
-
-  unfold is_tracing(graph, stripes, before, reached, [])
-  unfold is_tracing(graph, stripes, after, [], unread)
-}
-
-proof fn after_reading_an_object(
-  graph: Graph,
-  stripes: Stripes,
-  before: [u64],
-  after: [u64],
-  unread: [Address],
-  at: Int,
-  earlier: [Address],
-  found: [Address],
-) {
-  require 0 <= at < unread.size, is_tracing(graph, stripes, before, [], unread[at..] + earlier)
-
-  spec parent = unread[at]
-
-  require has_marked(stripes, before, after, earlier, found), 8 * parent + 8 <= graph.bytes.size
-  require every i in earlier.size..found.size { graph.links(parent, found[i]) }
-  require every child: Address {
-    if graph.links(parent, child) { stripes.has(after, child) }
-  }
-
-  claim is_tracing(graph, stripes, after, [], unread[at + 1..] + found)
-
-  (was, now) = (unread[at..] + earlier, unread[at + 1..] + found)
-  unfold is_tracing(graph, stripes, before, [], was)
-  prove was[0] == parent and graph.reaches(parent)
-  prove every i in earlier.size..found.size { graph.reaches(found[i]) } by {
-    targets_are_reached(graph, parent, found[i])
-  }
-
-  prove now == was[1..] + found[earlier.size..]
-  prove every object in was { object == parent or now.has(object) }
-  prove every object in found { now.has(object) }
-  prove every object in now { stripes.has(after, object) }
-  unfold is_tracing(graph, stripes, after, [], now)
-}
-
-proof fn after_unmarking(
-  graph: Graph,
-  stripes: Stripes,
-  before: [u64],
-  after: [u64],
-  unread: [Address],
-) {
-  require is_tracing(graph, stripes, before, [], unread)
-  require every object: Address {
-    stripes.has(after, object) == (stripes.has(before, object) and not unread.has(object))
-  }
-
-  claim is_tracing(graph, stripes, after, unread, [])
-
-  unfold is_tracing(graph, stripes, before, [], unread)
-  unfold is_tracing(graph, stripes, after, unread, [])
 }
 
 proof fn after_every_mark(graph: Graph, stripes: Stripes, marks: [u64], live: [u64]) {
@@ -192,9 +117,6 @@ proof fn after_every_mark(graph: Graph, stripes: Stripes, marks: [u64], live: [u
   }
 
   claim if graph.bytes.size / 8 <= 64 * live.size { graph.has_survivors(live) } by {
-    unfold is_tracing(graph, stripes, marks, [], [])
-    prove every object: Address { is_set(live, object) == stripes.has(marks, object) }
-    prove graph.is_closed(live)
     a_closed_set_has_all(graph, live)
   }
 }
@@ -204,11 +126,7 @@ proof fn one_stripe_is_in_order(stripes: Stripes, marks: [u64]) {
   claim every object: Address {
     if object / 64 < marks.size { is_set(marks, object) == stripes.has(marks, object) }
   } by {
-    prove stripes.owner(object) == 0 and stripes.index_in_share(object) == object / 64 by {
-      cases stripes.shift
-    }
-
-    unfold stripes.has(marks, object)
+    prove stripes.owner(object) == 0 and stripes.index_in_share(object) == object / 64
   }
 }
 
@@ -225,8 +143,6 @@ spec fn is_copied_mark(stripes: Stripes, marks: [u64], block: Int, word: u64) ->
 proof fn a_stripe_is_in_order(stripes: Stripes, object: Address) {
   spec within = object / 64 % stripes.blocks()
   spec first = u32(64 * (object / 64 - within))
-  claim stripes.owner(object) == stripes.owner(first) by { cases stripes.shift }
-  claim stripes.index_in_share(object) == stripes.index_in_share(first) + within by {
-    cases stripes.shift
-  }
+  claim stripes.owner(object) == stripes.owner(first)
+  claim stripes.index_in_share(object) == stripes.index_in_share(first) + within
 }
