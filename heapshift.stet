@@ -88,11 +88,17 @@ pub type Heap { memory: Memory, plan: Plan? = none, generation: Int = 0 }
     }
   }
 
-pub fn Heap.new(types: [Layout]) -> Heap fails BadLayout { Heap { memory: Memory(Schema(types)) } }
+pub fn Heap.new(types: [Layout]) -> Heap fails BadLayout {
+  claim if succeeds { result.plan is none and not result.memory.is_all_live }
+
+  Heap { memory: Memory(Schema(types)) }
+}
 
 // Takes a heap from bytes in the format that `bytes` returns. Each root is an object's offset.
 pub fn Heap.load(types: [Layout], bytes: [u8], roots: Map<Text, Int>) -> Heap
     fails BadLayout | BadImage {
+  claim if succeeds { result.plan is none and not result.memory.is_all_live }
+
   Heap { memory: images.load(Schema(types), copy bytes, roots) }
 }
 

@@ -28,6 +28,11 @@ test "a loaded heap upgrades as the original does" {
   expect upgraded(loaded) == upgraded(farm())
 }
 
+test "a loaded heap's garbage is found by a plain collection" {
+  var heap = Heap.load(old_types, farm().bytes(), farm_roots())
+  expect heap.measure(old_types, []).dead_objects == 1
+}
+
 test "a damaged heap is refused, with the place of the damage" {
   at = turbine_in(farm(), 0).offset()
   (bytes, damage) = each(
