@@ -34,6 +34,7 @@
 - `measure` fails with `TooLarge` if the new heap would pass 32 GiB.
 - `set` and a rule's starting value refuse to round too, so `:float(0.1)` can't go in an `f32`.
 - A NaN or an infinity fits either float kind and no integer kind. -0.0 becomes the integer 0.
+- A NaN that changes kind stays a NaN, but its payload may change.
 - A rule that matches nothing, or that repeats or contradicts another, is refused.
 - A field is reset by dropping it and adding one of the same name.
 - If a type is renamed to another old type's name, that other type counts as removed, unless it's

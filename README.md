@@ -100,15 +100,42 @@ To time your machine, run `stet build test/wind_farm.stet -o tmp/farm`, and then
 test/large_heaps.stet times a chain, two trees and an array.
 
 ## What's proved, and what's tested
-Proved, for every call that returns:
-- A failed `upgrade` leaves the heap exactly as it was, byte for byte.
-- `measure` never changes the heap's bytes, roots or layouts.
-- The arithmetic that reads an integer, stores one, or changes its integer kind keeps the exact
-  value, and refuses it exactly when it doesn't fit (proved.stet). That the copier applies it to
-  the right fields is only tested.
+The numbers are those of the rules in NOTES.md. The proofs are about calls that return, so they
+don't rule out a panic or a hang. They assume that parallel work has a plain loop's result.
 
-Everything else is only tested: float conversions, the rules, sharing and cycles, which objects
-survive, paths, costs and loading. The main test upgrades random heaps by random rules, and compares
-the result with a plain model's, byte for byte. The tuned tracer, copier and path search are also
-compared with plain ones (plain.tests), with the work cut into small parts. Only the scripts in
-test/ run on several cores at once. Indexes and sums that aren't proved safe are checked at run time.
+| Rule | Proved | Only tested |
+|-|-|-|
+| 1 | A failed `upgrade` leaves the heap exactly as it was. `measure` never changes its bytes, roots or layouts. | |
+| 2 | After an `upgrade`, each field of each row of each live object has its old bits, its starting value or its converted value. An integer that changes to another integer kind keeps its exact value. | That a conversion to or from a float is exact. The proof only shows that the right one is applied. Padding. |
+| 3 | Each live object gets a place of its own, in order and with no gaps, and is copied there. Each kept reference to it, and each root, gets that address. | The new heap's index of where objects start, which checks each `Ref`. |
+| 4 | `measure` takes as live just the objects that a root reaches through fields that are kept. | The same where it skips the trace: when no reference is dropped, and no object, link or root has changed since the last upgrade. Rule 3's proof about references stops there too. |
+| 5 | A refusal's path leads from a root, through fields that are kept, to an object whose type is removed or whose named field and row don't fit. So `upgrade` never refuses a measured heap without cause. | That the path is a shortest one, and the object the first. The value and the type's name in the report. |
+| 6 | The cost's bytes of new heap, live objects and fields are the totals for the live objects. The new heap has just that size. | `table_bytes`, and the heap's count of objects, which `dead_objects` comes from. |
+| 7 | A new field comes from the old one that the rules name, or else the one of its own name, or from a rule that adds it. No field of a kept type is lost or changes kind without a rule. | That `measure` accepts valid layouts and rules, and refuses needless or conflicting rules. That `widen` can't narrow. |
+
+It's also proved that each other method of `Heap`, even one that's added later, either changes only
+bytes of number fields, or discards the measurement and makes the next `measure` trace. That objects
+never overlap, so that those bytes are no reference's, is only tested. So are `Heap.load`'s checks,
+and that the calls which read and write a heap find the right field.
+
+Some things are **checked on every call,** which panics if they're wrong, and the proofs rely on that:
+- A refusal's fault, and each step of its path, are confirmed in the heap as the report is made.
+- `set` never writes in a measured object's header.
+- Indexes and sums that aren't proved safe are in range.
+
+The claims are in heapshift.stet and proved.stet. Their terms are defined in meanings.stet,
+graphs.stet, survivors.stet, copies.stet, rules.stet, failures.stet and paths.stet, and proofs/ has
+most of the lemmas. A proof from nothing takes about two minutes on four cores.
+
+### The tests
+- tests/trials.stet edits random heaps and upgrades them by random rules, and compares each result
+  with a plain model's, byte for byte. The model writes its own bytes, and judges numbers in integer
+  arithmetic, including NaNs, infinities, -0.0 and subnormals.
+- test/random_heaps.stet does the same on all cores, with up to 200,000 objects. For a longer search,
+  build it and give it a count of heaps and a first seed. Only the scripts in test/ use several
+  cores, and only those that are idle.
+- tests/conversions.tests takes each kind's limits through an upgrade to every other kind.
+- plain.tests is compared with the tuned tracer, copier and path search, with the work cut into small
+  parts.
+- test/pause_memory.stet checks, for six large heaps on one core, that the pause holds what its cost
+  says, to within 64 KB.
