@@ -79,3 +79,12 @@ test "the first bad reference is found in any part of a large heap" {
   for link in [first, links[69_999]] { bytes.store_le32(link.offset() + 8, 2) }
   expect Heap.load(types, bytes, Map()) fails BadImage.bad_reference(first.offset() + 8)
 }
+
+test "the first bad reference in an array is found, whichever field it's in" {
+  types = [Layout("Pair", [Field("left", :ref), Field("right", :ref)])]
+  var heap = Heap(types)
+  first_row = heap.allocate("Pair", rows: 2).offset() + 8
+  var bytes = copy heap.bytes()
+  for at in [first_row + 4, first_row + 8] { bytes.store_le32(at, 2) }
+  expect Heap.load(types, bytes, Map()) fails BadImage.bad_reference(first_row + 4)
+}
