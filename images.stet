@@ -71,9 +71,13 @@ fn check_references(schema: Schema, bytes: [u8], starts: BitSet) {
       each_bit(bits, position => {
         address = u32((part * size + i) * block_words + position)
         header = header_at(bytes, address)
+
+        // A type with no fields can have billions of rows in one word.
+        if links[header.type_id].is_empty() { return }
+
         row_size = schema.shapes[header.type_id].row_size
-        for slot in links[header.type_id] {
-          for row in 0..header.rows {
+        for row in 0..header.rows {
+          for slot in links[header.type_id] {
             at = first_row_of(address) + row * row_size + slot.offset
             target = bytes.load_le32(at)
             if target != null and not starts.has(target) { fail BadImage.bad_reference(at) }

@@ -88,3 +88,9 @@ test "the first bad reference in an array is found, whichever field it's in" {
   for at in [first_row + 4, first_row + 8] { bytes.store_le32(at, 2) }
   expect Heap.load(types, bytes, Map()) fails BadImage.bad_reference(first_row + 4)
 }
+
+test "rows with no fields take no time to check" {
+  var heap = Heap([Layout("Empty", [])])
+  for _ in 0..1000 { _ = heap.allocate("Empty", rows: 0xffff_ffff) }
+  expect Heap.load(heap.layouts(), heap.bytes(), Map()).object_count() == 1000
+}
