@@ -1,22 +1,35 @@
 // Compares a measured cost with what the runtime says that the pause holds. Each upgrade has to
 // finish in the memory that was reported, and has to run out with a little less. So the log
 // shows one stopped task for each heap.
-import heapshift { Cost, Field, Heap, Layout, Rule }
+import heapshift { Field, Heap, Layout, Rule }
 import runtime
 import tasks
 
 // This covers what NOTES.md says that a cost leaves out, and the allocator's rounding. Each table
 // of these heaps that has an entry for every block is at least twice as large.
-const allowance = 64 << 10
+fn allowance(heap: Heap) -> Int { (64 << 10) + 600 * heap.layouts().size }
 
 const objects = 1_000_000
 const node_fields: List<Field> = [Field("next", :ref), Field("x", :u32)]
 
 // `grown` objects outgrow the forwarding table's digits, and `collected` ones aren't traced again.
-type Form = records | garbage | array | rooted | grown | collected
+type Form = records | garbage | array | rooted | grown | collected | many_types
 
-fn build(form: Form) -> Heap {
-  var heap = Heap([Layout("Node", node_fields)])
+// A heap, and the update that it's about to get.
+data Trial { heap: Heap, types: List<Layout>, rules: List<Rule> }
+
+// Types that a large program would have, though this heap has none of their objects.
+fn other_types(count: Int, fields: Int) -> List<Layout> {
+  List.filled_by(count, t => Layout("T{t}", List.filled_by(fields, i => Field("f{i}", :u32))))
+}
+
+fn reordered(types: [Layout]) -> List<Layout> {
+  types.map(layout => Layout(layout.name, layout.fields.reversed()))
+}
+
+fn build(form: Form) -> Trial {
+  others = other_types(if form is :many_types { 1000 } else { 0 }, 40)
+  var heap = Heap(others + [Layout("Node", node_fields)])
   var last = heap.allocate("Node", if form is :array { u32(2 * objects) } else { 1 })
   for i in 1..if form is :array { 1 } else { objects } {
     next = heap.allocate("Node")
@@ -34,25 +47,32 @@ fn build(form: Form) -> Heap {
     heap.upgrade()
   }
 
-  heap
-}
-
-fn measure(edit heap: Heap, form: Form) -> Cost {
   added = List.filled_by(if form is :grown { 9 } else { 1 }, i => Field("new{i}", :u64))
   rules = added.map(field => Rule.add("Node", field.name, :int(0)))
-  heap.measure([Layout("Node", node_fields + added)], rules)
+  Trial { heap, types: reordered(others) + [Layout("Node", node_fields + added)], rules }
 }
 
 fn memory_left() -> Int {
   runtime.read(:memory_left) else panic("the call has a limit")
 }
 
+// What `measure` keeps about the layouts and rules, which is the same for an empty heap.
+fn kept_for_layouts(trial: Trial) -> Int {
+  var empty = Heap(trial.heap.layouts())
+  before = memory_left()
+  _ = empty.measure(trial.types, trial.rules)
+  kept = before - memory_left()
+  empty.upgrade()
+  kept
+}
+
 // Whether the pause fits in the old heap's memory, the cost's, and this many bytes more.
-fn fits(original: Heap, form: Form, spare: Int) -> Bool {
+fn fits(trial: Trial, spare: Int) -> Bool {
   tasks.isolated(limits: tasks.Limits { memory: 256 << 20 }, () => {
-    var heap = copy original
-    before = memory_left()
-    cost = measure(edit heap, form)
+    var heap = copy trial.heap
+    kept = kept_for_layouts(trial)
+    before = memory_left() - kept
+    cost = heap.measure(trial.types, trial.rules)
     ballast = List.filled(before - cost.new_heap_bytes - cost.table_bytes - spare, u8(0))
     heap.upgrade()
     ballast.sum() == 0
@@ -64,9 +84,10 @@ fn fits(original: Heap, form: Form, spare: Int) -> Bool {
 
 fn main() {
   for form in Form.all {
-    heap = build(form)
-    if not fits(heap, form, allowance) { panic("{form.name}: the pause holds more than its cost") }
-    if fits(heap, form, -allowance) { panic("{form.name}: the pause holds less than its cost") }
+    trial = build(form)
+    spare = allowance(trial.heap)
+    if not fits(trial, spare) { panic("{form.name}: the pause holds more than its cost") }
+    if fits(trial, -spare) { panic("{form.name}: the pause holds less than its cost") }
     Console.print("{form.name}: as measured")
   }
 }
