@@ -1,9 +1,11 @@
 // Compares a measured cost with what the runtime says that the pause holds. Each upgrade has to
-// finish in the memory that was reported, and has to run out with a little less. So the log
-// shows one stopped task for each heap.
+// finish in the memory that was reported, and each fixed heap's has to run out with a little less.
+// So the log shows stopped tasks.
 import heapshift { Field, Heap, Layout, Rule }
+import random { Rng }
 import runtime
 import tasks
+import ../tests/random_worlds { any_kind, random_update }
 
 // This covers what NOTES.md says that a cost leaves out, and the allocator's rounding. Each table
 // of these heaps that has an entry for every block is at least twice as large.
@@ -52,6 +54,47 @@ fn build(form: Form) -> Trial {
   Trial { heap, types: reordered(others) + [Layout("Node", node_fields + added)], rules }
 }
 
+// Draws few or many types, narrow or wide, and an update for them.
+fn drawn_types(edit rng: Rng) -> Trial {
+  (count, width) = ([1, 30, 300][rng.below(3)], [4, 40, 400][rng.below(3)])
+  types = List.filled_by(count, t => {
+    Layout("T{t}", List.filled_by(rng.below(width), i => Field("f{i}", any_kind(edit rng))))
+  })
+
+  (update, rules) = random_update(edit rng, types, "_new")
+  var heap = Heap(types + [Layout("Node", node_fields)])
+  for index, layout in types {
+    if update.successors[index] is none or rng.chance(0.5) { continue }
+    heap.set_root(layout.name, heap.allocate(layout.name, u32(rng.below(3))))
+  }
+
+  Trial { heap, types: update.types + [Layout("Node", node_fields)], rules }
+}
+
+// Adds a tree of records or arrays, among any amount of garbage. The root has a row for each of its
+// children, and every other row leads to a new child or to the root.
+fn drawn(seed: Int) -> Trial {
+  var rng = random.new(seed)
+  var trial = drawn_types(edit rng)
+  edit heap = trial.heap
+  rows = [1, 3, 400][rng.below(3)]
+  garbage = [0.0, 0.5, 0.999][rng.below(3)]
+  root = heap.allocate("Node", u32([1, 300, 100_000][rng.below(3)]))
+  heap.set_root("tree", root)
+  var vacancies = List.filled_by(heap.rows(root), row => (root, row)), filled = 0
+  for _ in 0..rng.below(400_000 / rows) {
+    node = heap.allocate("Node", u32(rows))
+    if rng.chance(garbage) { continue }
+    (parent, row) = vacancies[filled]
+    filled += 1
+    heap.link(parent, "next", node, row)
+    for own in 0..rows { vacancies.push((node, own)) }
+  }
+
+  for (node, row) in vacancies[filled..] { heap.link(node, "next", root, row) }
+  trial
+}
+
 fn memory_left() -> Int {
   runtime.read(:memory_left) else panic("the call has a limit")
 }
@@ -89,5 +132,13 @@ fn main() {
     if not fits(trial, spare) { panic("{form.name}: the pause holds more than its cost") }
     if fits(trial, -spare) { panic("{form.name}: the pause holds less than its cost") }
     Console.print("{form.name}: as measured")
+  }
+
+  for seed in 0..100 {
+    trial = drawn(seed)
+    if not fits(trial, allowance(trial.heap)) {
+      Console.print("seed {seed}")
+      panic("a drawn heap's pause holds more than its cost")
+    }
   }
 }
