@@ -29,8 +29,9 @@
 - `measure` doesn't look at numbers, so only `upgrade` finds a value that doesn't fit.
 - A failed `upgrade` keeps the measurement. A failed `measure` discards the one before it.
 - `Cost.table_bytes` is the most that the pause holds at once in tables that grow with the heap. It
-  leaves out a few KB for each type and core, what `measure` uses and frees (a bit for each word of the
-  heap, and a few bytes for each reference), and the search for a refusal's path.
+  leaves out half a KB for each type and core, and the search for a refusal's path.
+- No cost counts what `measure` takes for itself. It frees a bit for each word of the heap and a few
+  bytes for each reference, and keeps a few hundred bytes for each field of the layouts.
 - `measure` fails with `TooLarge` if the new heap would pass 32 GiB.
 - `set` and a rule's starting value refuse to round too, so `:float(0.1)` can't go in an `f32`.
 - A NaN or an infinity fits either float kind and no integer kind. -0.0 becomes the integer 0.

@@ -15,7 +15,7 @@ import ./memory { Address, Header, Memory, block_words, first_row_of, header_at,
 import ./memory { object_words, prefetch_block, start_of, store_bits, word_size }
 import ./numbers { Kind }
 import ./planning { Plan, blocks_between, first_object, is_rest, next_object, totals_only_grow }
-import ./recipes { Conversion, Piece, Recipe, Steps, recipes_for, widen_float, widest_piece }
+import ./recipes { Conversion, Piece, Recipe, Steps, widen_float, widest_piece }
 import ./recipes { Link, are_recipes, are_right, leaves, right_bytes_make_a_row }
 import ./rules { Migration }
 
@@ -44,7 +44,6 @@ pub fn copy_live(memory: Memory, plan: Plan) -> (List<u8>, BitSet) fails Unconve
 
   claim if fails problem { problem.is_true(memory, plan.migration) }
 
-  recipes = recipes_for(memory.schema.shapes, plan.migration)
   var space = List.filled(plan.cost.new_heap_bytes, u8(0))
   var starts = List.filled(blocks_between(0, space.size), u64(0))
   var first: Size = 0
@@ -59,14 +58,13 @@ pub fn copy_live(memory: Memory, plan: Plan) -> (List<u8>, BitSet) fails Unconve
     starts_by_part = copy_parts(
       memory.bytes,
       plan,
-      recipes,
       first,
       end,
       edit space[bounds[first]..bounds[end]],
       proof_only(upgrade),
     ) catch refused {
       space = []  // The search for a path needs memory of its own.
-      fail first_misfit(memory, plan, recipes, refused.part)
+      fail first_misfit(memory, plan, refused.part)
     }
 
     proof joining_copies(
@@ -95,7 +93,6 @@ pub fn copy_live(memory: Memory, plan: Plan) -> (List<u8>, BitSet) fails Unconve
 fn copy_parts(
   bytes: [u8],
   plan: Plan,
-  recipes: [Recipe?],
   first: Size,
   end: Size,
   edit space: [u8],
@@ -104,14 +101,14 @@ fn copy_parts(
   require first < end
   decreases end - first
   spec origin = upgrade.heap.new_address(first_word(plan, first))
-  proved require is_ready(upgrade, bytes, plan, recipes), end < plan.part_bounds.size
+  proved require is_ready(upgrade, bytes, plan), end < plan.part_bounds.size
   proved require space.size == plan.part_bounds[end] - plan.part_bounds[first]
   claim if succeeds {
     upgrade.has_copies(first_word(plan, first), first_word(plan, end), space, origin)
   }
 
   if end == first + 1 {
-    starts = copy_part(bytes, plan, recipes, first, edit space, upgrade) catch _ {
+    starts = copy_part(bytes, plan, first, edit space, upgrade) catch _ {
       fail PartRefused { part: first }
     }
 
@@ -123,8 +120,8 @@ fn copy_parts(
   var (starts, later) = space.edit_split(
     cut,
     (edit front, edit back) => parallel.both_complete(
-      () => copy_parts(bytes, plan, recipes, first, middle, edit front, upgrade),
-      () => copy_parts(bytes, plan, recipes, middle, end, edit back, upgrade),
+      () => copy_parts(bytes, plan, first, middle, edit front, upgrade),
+      () => copy_parts(bytes, plan, middle, end, edit back, upgrade),
     ),
   )
 
@@ -146,20 +143,25 @@ fn copy_parts(
 simd fn copy_part(
   bytes: [u8],
   plan: Plan,
-  recipes: [Recipe?],
   part: Size,
   edit space: [u8],
   upgrade: ProofOnly<Upgrade>,
 ) -> List<u64> fails Refused {
-  spec job = Job { upgrade, recipes, from: first_word(plan, part), to: first_word(plan, part + 1) }
-  proved require is_ready(upgrade, bytes, plan, recipes), part + 1 < plan.part_bounds.size
+  spec job = Job {
+    upgrade,
+    recipes: plan.recipes,
+    from: first_word(plan, part),
+    to: first_word(plan, part + 1),
+  }
+
+  proved require is_ready(upgrade, bytes, plan), part + 1 < plan.part_bounds.size
   proved require space.size == plan.part_bounds[part + 1] - plan.part_bounds[part]
   claim if succeeds { upgrade.has_copies(job.from, job.to, space, job.origin()) }
 
   proof if space.is_empty() { an_empty_part_has_no_objects(job) }
   if space.is_empty() { return [] }
 
-  live = plan.live[..]
+  (live, recipes) = (plan.live[..], plan.recipes[..])
   start = plan.part_bounds[part]
   skipped = start / word_size % block_words
   var starts = List.filled(blocks_between(start, start + space.size), u64(0))
@@ -569,13 +571,13 @@ inline fn redirect(
 }
 
 // Goes over a part that was refused, one value at a time, to find the first that doesn't fit.
-fn first_misfit(memory: Memory, plan: Plan, recipes: [Recipe?], part: Int) -> Unconvertible {
-  proved require are_recipes(recipes, memory.schema.shapes, plan.migration)
+fn first_misfit(memory: Memory, plan: Plan, part: Int) -> Unconvertible {
+  proved require are_recipes(plan.recipes, memory.schema.shapes, plan.migration)
   claim result.is_true(memory, plan.migration)
 
   for word in plan.first_block(part) * block_words..plan.first_block(part + 1) * block_words {
     if (plan.live[word / block_words] >> (word % block_words)) & 1 == 0 { continue }
-    if misfit_in(memory, recipes, u32(word), proof_only(plan.migration)) is some(misfit) {
+    if misfit_in(memory, plan.recipes, u32(word), proof_only(plan.migration)) is some(misfit) {
       return unconvertible(memory, plan.migration, u32(word), :does_not_fit(misfit))
     }
   }

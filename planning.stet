@@ -7,6 +7,7 @@ import ./forwarding { Block, Forwarding, empty_blocks }
 import ./graphs { graph_of }
 import ./memory { Address, Grain, Memory, block_words, header_at, max_words, object_words }
 import ./memory { prefetch_block, rank, word_size }
+import ./recipes { Recipe, are_recipes, recipes_for }
 import ./rules { Migration }
 import ./survivors { Survivors, Totals }
 import ./tracing { find_live }
@@ -43,7 +44,8 @@ TooLarge is Shown {
 // doesn't depend on any number field.
 pub data Plan {
   migration: Migration,
-  live: List<u64>,  // For each block, a bit for each word that starts a live object.
+  recipes: List<Recipe?>,  // Made ahead, since the pause mustn't do work that no cost counts.
+  live: List<u64>,         // For each block, a bit for each word that starts a live object.
   forwarding: Forwarding,
   grain: Grain,
   part_bounds: List<Int>,  // Where each part starts in the new heap's bytes, and the last one ends.
@@ -83,11 +85,12 @@ pub spec fn Plan.upgrade_of(self, memory: Memory) -> Upgrade {
   Upgrade { heap: @survivors(memory.bytes), shapes: memory.schema.shapes, forwarding: @forwarding }
 }
 
-// Whether a plan's addresses and cost are right for the objects that it takes to be live.
+// Whether a plan's recipes, addresses and cost are right for the objects that it takes to be live.
 pub spec fn Plan.is_right_for(self, memory: Memory) -> Bool {
   heap = @survivors(memory.bytes)
   all = heap.all()
   all.removed == 0
+    and are_recipes(@recipes, memory.schema.shapes, @migration)
     and @has_bounds_for(heap)
     and 1 + all.words <= 1 << 32
     and @cost.new_heap_bytes == 8 * (1 + all.words)
@@ -107,6 +110,7 @@ pub spec fn Plan.has_traced(self, memory: Memory) -> Bool {
 }
 
 pub fn Plan.new(memory: Memory, take migration: Migration, grain: Grain = Grain {}) -> Plan {
+  proved require migration.is_sound_for(memory.schema.shapes)
   claim if succeeds {
     result.has_traced(memory)
       and result.is_right_for(memory)
@@ -176,7 +180,8 @@ pub fn Plan.new(memory: Memory, take migration: Migration, grain: Grain = Grain 
     fields: tallies.sum(tally => tally.fields),
   }
 
-  Plan { migration, live, forwarding, grain, part_bounds, cost }
+  recipes = recipes_for(memory.schema.shapes, migration)
+  Plan { migration, recipes, live, forwarding, grain, part_bounds, cost }
 }
 
 // Lays out each part of `size` blocks by itself.

@@ -153,11 +153,11 @@ spec fn first_word(plan: Plan, part: Int) -> Int {
   64 * min(part * plan.grain.part_blocks, plan.live.size)
 }
 
-spec fn is_ready(upgrade: Upgrade, bytes: [u8], plan: Plan, recipes: [Recipe?]) -> Bool {
+spec fn is_ready(upgrade: Upgrade, bytes: [u8], plan: Plan) -> Bool {
   identical(upgrade.heap, plan.survivors(bytes))
     and identical(upgrade.forwarding, plan.forwarding)
     and plan.has_bounds_for(upgrade.heap)
-    and are_recipes(recipes, upgrade.shapes, plan.migration)
+    and are_recipes(plan.recipes, upgrade.shapes, plan.migration)
 }
 
 // The copying of one part, whose old addresses are `from..to`.

@@ -214,6 +214,7 @@ pub proof fn a_plan_depends_on_headers(plan: Plan, before: Memory, after: Memory
   spec b = plan.survivors(after.bytes)
 
   require plan.is_right_for(before), before.objects == after.objects, have_same_headers(a, b)
+  require identical(before.schema, after.schema)
 
   claim plan.is_right_for(after)
 
