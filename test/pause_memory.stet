@@ -1,7 +1,7 @@
 // Compares a measured cost with what the runtime says that the pause holds. Each upgrade has to
 // finish in the memory that was reported, and each fixed heap's has to run out with a little less.
 // So the log shows stopped tasks.
-import heapshift { Field, Heap, Layout, Rule }
+import heapshift { Field, Heap, Layout, Ref, Rule, Unconvertible }
 import random { Rng }
 import runtime
 import tasks
@@ -18,7 +18,15 @@ const node_fields: List<Field> = [Field("next", :ref), Field("x", :u32)]
 type Form = records | garbage | array | rooted | grown | collected | many_types
 
 // A heap, and the update that it's about to get.
-data Trial { heap: Heap, types: List<Layout>, rules: List<Rule> }
+data Trial { heap: Heap, types: List<Layout>, rules: List<Rule>, is_refused: Bool = false }
+
+// Narrows `x` in the last type, which is Node, and gives this node a value that won't fit.
+fn Trial.spoil(edit self, node: Ref) {
+  @heap.set(node, "x", :int(1 << 31))
+  @types[@types.size - 1].fields[1].kind = :i32
+  @rules.push(:convert("Node", "x"))
+  @is_refused = true
+}
 
 // Types that a large program would have, though this heap has none of their objects.
 fn other_types(count: Int, fields: Int) -> List<Layout> {
@@ -52,6 +60,31 @@ fn build(form: Form) -> Trial {
   added = List.filled_by(if form is :grown { 9 } else { 1 }, i => Field("new{i}", :u64))
   rules = added.map(field => Rule.add("Node", field.name, :int(0)))
   Trial { heap, types: reordered(others) + [Layout("Node", node_fields + added)], rules }
+}
+
+// One live object among many dead ones.
+fn refused_among_garbage() -> Trial {
+  var heap = Heap([Layout("Node", node_fields)])
+  nodes = List.filled_by(objects, _ => heap.allocate("Node"))
+  heap.set_root("only", nodes[0])
+  var trial = Trial { types: heap.layouts(), heap, rules: [] }
+  trial.spoil(nodes[0])
+  trial
+}
+
+// Enough arrays to be searched on all cores, whose rows all lead to one object.
+fn refused_behind_arrays() -> Trial {
+  var heap = Heap([Layout("Node", node_fields)])
+  goal = heap.allocate("Node")
+  for i in 0..300 {
+    array = heap.allocate("Node", 5000)
+    for row in 0..5000 { heap.link(array, "next", goal, row) }
+    heap.set_root("array{i}", array)
+  }
+
+  var trial = Trial { types: heap.layouts(), heap, rules: [] }
+  trial.spoil(goal)
+  trial
 }
 
 // Draws few or many types, narrow or wide, and an update for them.
@@ -109,6 +142,11 @@ fn kept_for_layouts(trial: Trial) -> Int {
   kept
 }
 
+fn refusal_of(edit heap: Heap) -> Unconvertible? {
+  heap.upgrade() catch Unconvertible(problem) { return problem }
+  none
+}
+
 // Whether the pause fits in the old heap's memory, the cost's, and this many bytes more.
 fn fits(trial: Trial, spare: Int) -> Bool {
   tasks.isolated(limits: tasks.Limits { memory: 256 << 20 }, () => {
@@ -117,7 +155,7 @@ fn fits(trial: Trial, spare: Int) -> Bool {
     before = memory_left() - kept
     cost = heap.measure(trial.types, trial.rules)
     ballast = List.filled(before - cost.new_heap_bytes - cost.table_bytes - spare, u8(0))
-    heap.upgrade()
+    if (refusal_of(edit heap) is not none) != trial.is_refused { panic("it ended the wrong way") }
     ballast.sum() == 0
   }) catch tasks.StopReport(stop) {
     if stop.reason is not :memory { panic("{stop}") }
@@ -132,6 +170,10 @@ fn main() {
     if not fits(trial, spare) { panic("{form.name}: the pause holds more than its cost") }
     if fits(trial, -spare) { panic("{form.name}: the pause holds less than its cost") }
     Console.print("{form.name}: as measured")
+  }
+
+  for trial in [refused_among_garbage(), refused_behind_arrays()] {
+    if not fits(trial, allowance(trial.heap)) { panic("a refusal holds more than the cost") }
   }
 
   for seed in 0..100 {
