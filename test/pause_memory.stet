@@ -9,7 +9,17 @@ import ../tests/random_worlds { any_kind, random_update }
 
 // This covers what NOTES.md says that a cost leaves out, and the allocator's rounding. Each table
 // of these heaps that has an entry for every block is at least twice as large.
-fn allowance(heap: Heap) -> Int { (64 << 10) + 600 * heap.layouts().size }
+fn allowance(trial: Trial) -> Int {
+  types = trial.heap.layouts()
+  always = (64 << 10) + 600 * types.size
+  if not trial.is_refused { return always }
+
+  var heap = copy trial.heap
+  _ = heap.measure(trial.types, trial.rules)
+  problem = refusal_of(edit heap) else panic("it has a value that won't fit")
+  links = types.sum(layout => layout.fields.count(field => field.kind is :ref))
+  always + 100 * links + 50 * problem.path.steps.size
+}
 
 const objects = 1_000_000
 const node_fields: List<Field> = [Field("next", :ref), Field("x", :u32)]
@@ -105,7 +115,8 @@ fn drawn_types(edit rng: Rng) -> Trial {
 }
 
 // Adds a tree of records or arrays, among any amount of garbage. The root has a row for each of its
-// children, and every other row leads to a new child or to the root.
+// children, and every other row leads to a new child or to the root. Half the time, the last child
+// can't be converted.
 fn drawn(seed: Int) -> Trial {
   var rng = random.new(seed)
   var trial = drawn_types(edit rng)
@@ -125,6 +136,7 @@ fn drawn(seed: Int) -> Trial {
   }
 
   for (node, row) in vacancies[filled..] { heap.link(node, "next", root, row) }
+  if rng.chance(0.5) { trial.spoil(vacancies[vacancies.size - 1].0) }
   trial
 }
 
@@ -166,19 +178,19 @@ fn fits(trial: Trial, spare: Int) -> Bool {
 fn main() {
   for form in Form.all {
     trial = build(form)
-    spare = allowance(trial.heap)
+    spare = allowance(trial)
     if not fits(trial, spare) { panic("{form.name}: the pause holds more than its cost") }
     if fits(trial, -spare) { panic("{form.name}: the pause holds less than its cost") }
     Console.print("{form.name}: as measured")
   }
 
   for trial in [refused_among_garbage(), refused_behind_arrays()] {
-    if not fits(trial, allowance(trial.heap)) { panic("a refusal holds more than the cost") }
+    if not fits(trial, allowance(trial)) { panic("a refusal holds more than the cost") }
   }
 
   for seed in 0..100 {
     trial = drawn(seed)
-    if not fits(trial, allowance(trial.heap)) {
+    if not fits(trial, allowance(trial)) {
       Console.print("seed {seed}")
       panic("a drawn heap's pause holds more than its cost")
     }
