@@ -28,8 +28,10 @@
   first row with a value that doesn't fit, and that row's first such field in the new layout.
 - `measure` doesn't look at numbers, so only `upgrade` finds a value that doesn't fit.
 - A failed `upgrade` keeps the measurement. A failed `measure` discards the one before it.
-- `Cost.table_bytes` is the most that the pause holds at once in tables that grow with the heap. It
-  leaves out half a KB for each type and core, and the search for a refusal's path.
+- `Cost.table_bytes` is the most that the pause holds at once, beyond the new heap's size, in tables
+  that grow with the heap. That covers a refusal's search too. It leaves out half a KB for each type
+  and core, and in a refusal, about 100 bytes for each reference field of the layouts and 50 for each
+  step of the path.
 - No cost counts what `measure` takes for itself. It frees a bit for each word of the heap and a few
   bytes for each reference, and keeps a few hundred bytes for each field of the layouts.
 - `measure` fails with `TooLarge` if the new heap would pass 32 GiB.

@@ -137,6 +137,6 @@ most of the lemmas. A proof from nothing takes about two minutes on four cores.
 - tests/conversions.tests takes each kind's limits through an upgrade to every other kind.
 - plain.tests is compared with the tuned tracer, copier and path search, with the work cut into small
   parts.
-- test/pause_memory.stet checks, for seven large heaps on one core, that the pause holds what its
-  cost says, and for a hundred drawn ones that it holds no more. It allows 64 KB, and what NOTES.md
-  says that a cost leaves out.
+- test/pause_memory.stet checks, for eight large heaps on one core, that the pause holds what its
+  cost says, and for a hundred drawn ones that it holds no more, whether or not it's refused. It
+  allows 64 KB, and what NOTES.md says that a cost leaves out.

@@ -63,7 +63,9 @@ pub fn copy_live(memory: Memory, plan: Plan) -> (List<u8>, BitSet) fails Unconve
       edit space[bounds[first]..bounds[end]],
       proof_only(upgrade),
     ) catch refused {
-      space = []  // The search for a path needs memory of its own.
+      // The cost counts on the search for a path having this memory.
+      space = []
+      starts = []
       fail first_misfit(memory, plan, refused.part)
     }
 
@@ -578,7 +580,7 @@ fn first_misfit(memory: Memory, plan: Plan, part: Int) -> Unconvertible {
   for word in plan.first_block(part) * block_words..plan.first_block(part + 1) * block_words {
     if (plan.live[word / block_words] >> (word % block_words)) & 1 == 0 { continue }
     if misfit_in(memory, plan.recipes, u32(word), proof_only(plan.migration)) is some(misfit) {
-      return unconvertible(memory, plan.migration, u32(word), :does_not_fit(misfit))
+      return unconvertible(memory, plan.migration, plan.live, u32(word), :does_not_fit(misfit))
     }
   }
 

@@ -60,15 +60,17 @@ internal spec fn Unconvertible.is_true(self, memory: Memory, migration: Migratio
   }
 }
 
+// `live` has a bit for each live object.
 pub fn unconvertible(
   memory: Memory,
   migration: Migration,
+  live: [u64],
   address: Address,
   take reason: Reason,
 ) -> Unconvertible {
   proved require reason.is_true_of(memory, migration, address)
   claim result.is_true(memory, migration)
 
-  path = path_to(memory, migration, address)
+  path = path_to(memory, migration, address, live.sum(bits => bits.count_ones()))
   Unconvertible { path, type_name: memory.shape_at(address).name, reason }
 }

@@ -1,6 +1,7 @@
 // Finds the way from a root to a live object, for the report of a refusal.
 import ./graphs { Graph, graph_of }
 import ./memory { Address, Grain, Memory, bit_of, block_words, each_bit, header_at, set_bit }
+import ./memory { word_size }
 import ./outlines { Outline, each_target, few_lists, outlines_of, prefetch_object, prefetch_onward }
 import ./outlines { are_outlines }
 import ./rules { Migration }
@@ -12,6 +13,9 @@ const lookahead = 48
 // readers.
 const wave_size = 1 << 15
 const readers = 16
+
+// A reader keeps at most this many of the targets that it finds in a wave.
+const most_per_reader = 1 << 14
 
 // A field in one row of an object that has `rows` rows.
 pub data Step { field: Text, row: u32, rows: u32 }
@@ -68,21 +72,36 @@ internal spec fn ObjectPath.leads_to(
 // A root's object is its own parent.
 type Visit { address: Address, parent: u32 }
 
+const visit_bytes = 8
+
+// What a reader found in its share of a wave. It had no room to finish the objects at the positions
+// `unread..end` in the queue.
+type Reading { visits: List<Visit> = [], unread: Size = 0, end: Size = 0 }
+
+fn room_per_reader(live_objects: Size) -> Size { min(live_objects / readers, most_per_reader) }
+
+// The most that a search's tables hold, in a heap of this many blocks.
+pub fn search_bytes(blocks: Size, live_objects: Size) -> Int {
+  blocks * word_size + (live_objects + readers * room_per_reader(live_objects)) * visit_bytes
+}
+
 // Returns a shortest path to a live object. This is a second search, so that an upgrade that
-// succeeds doesn't pay to remember how it reached each object.
+// succeeds doesn't pay to remember how it reached each object. `live_objects` sizes its tables.
 pub fn path_to(
   memory: Memory,
   migration: Migration,
   goal: Address,
+  live_objects: Size,
   grain: Grain = Grain {},
 ) -> ObjectPath {
   spec graph = graph_of(memory, migration)
   claim result.leads_to(memory, migration, goal)
 
   outlines = outlines_of(memory, migration)
-  queue = search(memory, outlines, goal, grain)
+  queue = search(memory, outlines, goal, live_objects, grain)
   var steps = List<Step>()
   var at = queue.find_last_where(visit => visit.address == goal) else panic("it was seen")
+  steps.reserve_exact(depth_of(queue, at))
   while queue[at].parent != at {
     invariant 0 <= at < queue.size and lead(steps.reversed(), graph, queue[at].address, goal)
 
@@ -107,14 +126,28 @@ pub fn path_to(
   panic("an object with no parent is a root's")
 }
 
+// How many steps lead from a root to the object at this position.
+fn depth_of(queue: [Visit], position: Int) -> Int {
+  var at = position, depth = 0
+  while queue[at].parent != at { (at, depth) = (queue[at].parent, depth + 1) }
+  depth
+}
+
 // Searches breadth first until it has seen the goal, and returns its queue. All cores read a wave's
 // objects, but one adds what they found, in order, so the queue is that of a plain search. Having
 // the readers skip what's been seen is slower, since `seen` then moves from core to core.
-simd fn search(memory: Memory, outlines: [Outline], goal: Address, grain: Grain) -> List<Visit> {
+simd fn search(
+  memory: Memory,
+  outlines: [Outline],
+  goal: Address,
+  live_objects: Size,
+  grain: Grain,
+) -> List<Visit> {
   bytes = memory.bytes[..]
   var seen = List.filled(memory.blocks(), u64(0)), queue = List<Visit>(), next: Size = 0
-  var found = List.filled(readers, List<Visit>())
-  queue.reserve_exact(memory.objects)
+  var readings = List.filled(readers, Reading {})
+  room = room_per_reader(live_objects)
+  queue.reserve_exact(live_objects)
   for _, address in memory.roots {
     if set_bit(edit seen[address / block_words], address) {
       queue.push(Visit { address, parent: u32(queue.size) })
@@ -123,51 +156,72 @@ simd fn search(memory: Memory, outlines: [Outline], goal: Address, grain: Grain)
 
   while seen[goal / block_words] & bit_of(goal) == 0 {
     if queue.size - next < grain.worth_sharing {
-      each_target(bytes, outlines, queue[next].address, (_, _, address) => {
-        if set_bit(edit seen[address / block_words], address) {
-          prefetch_object(bytes, address)
-          if queue.size - next <= few_lists { prefetch_onward(bytes, queue[next].address, address) }
-          queue.push(Visit { address, parent: u32(next) })
-        }
-      })
-
+      read_alone(bytes, outlines, next, edit seen, edit queue)
       next += 1
       continue
     }
 
     wave = queue[next..].first_items(wave_size)
-    found.parallel_each((k, edit visits) => {
+    readings.parallel_each((k, edit reading) => {
       (start, end) = (wave.size * k / readers, wave.size * (k + 1) / readers)
-      read_targets(bytes, outlines, wave[start..end], next + start, edit visits)
+      reading.read(bytes, outlines, wave[start..end], next + start, room)
     })
 
     next += wave.size
-    for visits in found { add_unseen(visits, edit seen, edit queue) }
+    for reading in readings {
+      add_unseen(reading.visits, edit seen, edit queue)
+      for parent in reading.unread..reading.end {
+        read_alone(bytes, outlines, parent, edit seen, edit queue)
+      }
+    }
   }
 
   queue
 }
 
-// Replaces `found` with the objects that these parents lead to.
+// Adds the unseen targets of the object at this position in the queue.
+inline fn read_alone(
+  bytes: [u8],
+  outlines: [Outline],
+  parent: Size,
+  edit seen: [u64],
+  edit queue: List<Visit>,
+) {
+  from = queue[parent].address
+  each_target(bytes, outlines, from, (_, _, address) => {
+    if set_bit(edit seen[address / block_words], address) {
+      prefetch_object(bytes, address)
+      if queue.size - parent <= few_lists { prefetch_onward(bytes, from, address) }
+      queue.push(Visit { address, parent: u32(parent) })
+    }
+  })
+}
+
+// Finds the objects that these parents lead to, until it has `room` of them.
 // `first` is the first parent's position in the queue.
-simd fn read_targets(
+simd fn Reading.read(
+  edit self,
   bytes: [u8],
   outlines: [Outline],
   parents: [Visit],
   first: Size,
-  edit found: List<Visit>,
+  room: Size,
 ) {
-  var visits = found.take()
+  var visits = @visits.take(), finished: Size = 0
   visits.clear()
+  visits.reserve_exact(room)
   for soon in parents.first_items(lookahead) { prefetch_object(bytes, soon.address) }
   for i, parent in parents {
     if parents.get(i + lookahead) is some(soon) { prefetch_object(bytes, soon.address) }
     each_target(bytes, outlines, parent.address, (_, _, address) => {
-      visits.push(Visit { address, parent: u32(first + i) })
+      if visits.size < room { visits.push(Visit { address, parent: u32(first + i) }) }
     })
+
+    if visits.size == room { break }
+    finished = i + 1
   }
 
-  found = visits
+  self = Reading { visits, unread: first + finished, end: first + parents.size }
 }
 
 // Whether an object is new can't be predicted, so that's kept as a bit and not branched on.

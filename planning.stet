@@ -7,6 +7,7 @@ import ./forwarding { Block, Forwarding, empty_blocks }
 import ./graphs { graph_of }
 import ./memory { Address, Grain, Memory, block_words, header_at, max_words, object_words }
 import ./memory { prefetch_block, rank, word_size }
+import ./paths { search_bytes }
 import ./recipes { Recipe, are_recipes, recipes_for }
 import ./rules { Migration }
 import ./survivors { Survivors, Totals }
@@ -142,7 +143,10 @@ pub fn Plan.new(memory: Memory, take migration: Migration, grain: Grain = Grain 
     }
 
     if tally.words > max_words - words { fail TooLarge {} }
-    if tally.removed is some(at) { fail unconvertible(memory, migration, at, :type_removed) }
+    if tally.removed is some(at) {
+      fail unconvertible(memory, migration, live, at, :type_removed)
+    }
+
     part_bounds.push(words * word_size)
     listed_before.push(listed.size)
     add_shifted(tally.listed, words, edit listed)
@@ -173,8 +177,7 @@ pub fn Plan.new(memory: Memory, take migration: Migration, grain: Grain = Grain 
   live_objects = tallies.sum(tally => tally.objects)
   cost = Cost {
     new_heap_bytes: words * word_size,
-    table_bytes: forwarding.size_in_bytes()
-      + (live.size + part_bounds.size + start_words(part_bounds, grain)) * word_size,
+    table_bytes: table_bytes(forwarding, part_bounds, live_objects, grain),
     live_objects,
     dead_objects: memory.objects - live_objects,
     fields: tallies.sum(tally => tally.fields),
@@ -239,6 +242,21 @@ fn shift_parts(
 pub fn blocks_between(from: Size, to: Size) -> Int {
   if from == to { return 0 }
   (to / word_size).ceil_div(block_words) - from / word_size / block_words
+}
+
+// The most that the pause holds beside the two heaps, however it ends. A refusal frees the new heap
+// and its starts before it searches for the path.
+fn table_bytes(
+  forwarding: Forwarding,
+  part_bounds: [Int],
+  live_objects: Size,
+  grain: Grain,
+) -> Int {
+  blocks = forwarding.blocks.size
+  planned = forwarding.size_in_bytes() + (blocks + part_bounds.size) * word_size
+  copying = start_words(part_bounds, grain) * word_size
+  refusing = search_bytes(blocks, live_objects) - part_bounds[part_bounds.size - 1]
+  planned + max(copying, refusing)
 }
 
 // The pause marks where the new objects start, in a word for each block. The parts that it copies

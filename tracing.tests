@@ -39,7 +39,8 @@ fn live_list(memory: Memory, migration: Migration) -> List<Size> {
 }
 
 fn path_to_last(memory: Memory, migration: Migration) -> Text {
-  "{path_to(memory, migration, u32(memory.starts.last() else panic("there's a root")))}"
+  last = u32(memory.starts.last() else panic("there's a root"))
+  "{path_to(memory, migration, last, memory.objects)}"
 }
 
 test "a dropped field keeps nothing alive" {
@@ -71,7 +72,10 @@ fn expect_as_plain(seed: Int) {
   for goal in [live[0], live[live.size / 2], live[live.size - 1]] {
     path = plain.path_to(memory, migration, goal)
     for worth_sharing in [1, 8, 1000] {
-      expect path_to(memory, migration, goal, Grain { worth_sharing }) == path
+      // With these counts, the readers have no room, run out of it, and have plenty.
+      for count in [0, live.size, 1 << 14] {
+        expect path_to(memory, migration, goal, count, Grain { worth_sharing }) == path
+      }
     }
   }
 }

@@ -188,6 +188,10 @@ fn main() {
     if not fits(trial, allowance(trial)) { panic("a refusal holds more than the cost") }
   }
 
+  // Here the cost is the search's, since the copy would take less.
+  sparse = refused_among_garbage()
+  if fits(sparse, -allowance(sparse)) { panic("a refusal holds less than the cost") }
+
   for seed in 0..100 {
     trial = drawn(seed)
     if not fits(trial, allowance(trial)) {
