@@ -122,7 +122,7 @@ pub fn Heap.measure(edit self, types: [Layout], changes: [Rule]) -> Cost
 
   claim if fails Unconvertible(problem) {
     if Migration(@memory.schema, Schema(types), changes) returns migration {
-      problem.is_true(@memory, migration)
+      problem.is_true(@memory, migration) and migration.obeys(@memory.schema, changes)
     }
   }
 

@@ -110,6 +110,9 @@ pub fn Schema.new(layouts: [Layout]) -> Schema {
 
 pub fn Schema.id_of(self, type_name: Str) -> u32? {
   claim if result is some(id) { id < @shapes.size and @shapes[id].name == type_name }
+  claim if result is none {
+    every shape in @shapes { shape.name != type_name }
+  }
 
   @ids.get(type_name)
 }

@@ -123,12 +123,30 @@ spec fn may_become(old_name: Str, new_name: Str, rules: [Rule]) -> Bool {
     }
 }
 
-// Whether each type that's kept has its name or the one that a rule gave it, and obeys the rules.
+// Whether no rule renames a type, and its name is gone or has been given to another.
+spec fn is_removed(name: Str, after: Schema, rules: [Rule]) -> Bool {
+  not (any rule in rules { rule is :rename_type(from, _) and from == name })
+    and ((every shape in after.shapes { shape.name != name })
+      or any rule in rules { rule is :rename_type(_, to) and to == name })
+}
+
+spec fn are_distinct(successors: [u32?]) -> Bool {
+  every j in 0..successors.size {
+    every i in 0..j { successors[i] is none or successors[i] != successors[j] }
+  }
+}
+
+// Whether each type that isn't removed has its name or the one that a rule gave it, and obeys the
+// rules, and no two are merged.
 pub spec fn Migration.obeys(self, before: Schema, rules: [Rule]) -> Bool {
   @is_sound_for(before.shapes) and every id, shape in before.shapes {
     if @mappings[id] is some(mapping) {
       after = @schema.shapes[mapping.type_id]
-      may_become(shape.name, after.name, rules) and obeys(shape, after, mapping.sources, rules)
+      may_become(shape.name, after.name, rules)
+        and obeys(shape, after, mapping.sources, rules)
+        and every other in 0..id { @mappings[other]?.type_id != mapping.type_id }
+    } else {
+      is_removed(shape.name, @schema, rules)
     }
   }
 }
@@ -187,15 +205,21 @@ fn match_types(before: Schema, after: Schema, rules: [Rule]) -> List<u32?> {
       if successor is some(new_id) {
         new_id < after.shapes.size
           and may_become(before.shapes[id].name, after.shapes[new_id].name, rules)
+      } else {
+        is_removed(before.shapes[id].name, after, rules)
       }
     }
   }
+
+  claim if succeeds { are_distinct(result) }
 
   var successors = List<u32?>.filled(before.shapes.size, none), taken = Set<u32>()
   for at, rule in rules {
     invariant every id, shape in before.shapes {
       is_renamed_by(rules[..at], shape.name, successors[id], after)
     }
+
+    invariant are_distinct(successors) and are_taken(successors, taken, rules[..at], after)
 
     :rename_type(name, new_name) = rule else continue
     id = before.id_of(name) else fail BadRules.mismatch(rule)
@@ -204,7 +228,19 @@ fn match_types(before: Schema, after: Schema, rules: [Rule]) -> List<u32?> {
     successors[id] = new_id
   }
 
+  spec renamed = successors
   for id, shape in before.shapes {
+    invariant successors.size == renamed.size and every i, successor in successors {
+      name = before.shapes[i].name
+      if i >= id or renamed[i] is not none {
+        successor == renamed[i]
+      } else if successor is some(new_id) {
+        new_id < after.shapes.size and after.shapes[new_id].name == name and not taken.has(new_id)
+      } else {
+        is_removed(name, after, rules)
+      }
+    }
+
     new_id = after.id_of(shape.name) else continue
     if successors[id] is none and not taken.has(new_id) { successors[id] = new_id }
   }

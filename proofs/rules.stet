@@ -64,3 +64,14 @@ spec fn is_renamed_by(rules: [Rule], name: Str, successor: u32?, after: Schema) 
     none => not any rule in rules { rule is :rename_type(from, _) and from == name }
   }
 }
+
+// Whether `taken` has each successor so far, and only types that these rules rename another to.
+spec fn are_taken(successors: [u32?], taken: Set<u32>, rules: [Rule], after: Schema) -> Bool {
+  (every successor in successors {
+    if successor is some(id) { taken.has(id) }
+  })
+    and every id in taken {
+      id < after.shapes.size
+        and any rule in rules { rule is :rename_type(_, to) and to == after.shapes[id].name }
+    }
+}
