@@ -135,6 +135,8 @@ most of the lemmas. A proof from nothing takes about two minutes on four cores.
   build it and give it a count of heaps and a first seed. Only the scripts in test/ use several
   cores, and only those that are idle.
 - tests/conversions.tests takes each kind's limits through an upgrade to every other kind.
+- tests/any_rules.tests judges valid rules and their near misses by the words of this page, on
+  layouts whose fields swap and reuse names.
 - plain.tests is compared with the tuned tracer, copier and path search, with the work cut into small
   parts.
 - test/pause_memory.stet checks, for eight large heaps on one core, that the pause holds what its
