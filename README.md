@@ -60,7 +60,8 @@ it has to measure again.
 
 `upgrade()` is the pause: one pass over the live objects. It fails with `Unconvertible`, or with
 `NotMeasured` if there's no current measurement. A `Ref` from before an upgrade that succeeded is
-refused. For a plain collection, measure with `heap.layouts()` and no rules.
+refused. Use a `Ref` only with its own heap, since another may take it for one of its objects. For a
+plain collection, measure with `heap.layouts()` and no rules.
 
 Types and fields are matched by name, and can be reordered freely. Any other change to a field
 needs a rule. Rules use the **old** names of types and fields.
@@ -107,11 +108,11 @@ don't rule out a panic or a hang. They assume that parallel work has a plain loo
 |-|-|-|
 | 1 | A failed `upgrade` leaves the heap exactly as it was. `measure` never changes its bytes, roots or layouts. | |
 | 2 | After an `upgrade`, each field of each row of each live object has its old bits, its starting value or its converted value. An integer that changes to another integer kind keeps its exact value. | That a conversion to or from a float is exact. The proof only shows that the right one is applied. Padding. |
-| 3 | Each live object gets a place of its own, in order and with no gaps, and is copied there. Each kept reference to it, and each root, gets that address. | The new heap's index of where objects start, which checks each `Ref`. |
+| 3 | Each live object gets a place of its own, in order and with no gaps, and is copied there. Each kept reference to it, and each root, gets that address. | The new heap's index of where objects start, which checks each `Ref`. That a `Ref` from before the upgrade is refused. |
 | 4 | `measure` takes as live just the objects that a root reaches through fields that are kept. | The same where it skips the trace: when no reference is dropped, and no object, link or root has changed since the last upgrade. Rule 3's proof about references stops there too. |
-| 5 | A refusal's path leads from a root, through fields that are kept, to an object whose type is removed or whose named field and row don't fit. So `upgrade` never refuses a measured heap without cause. | That the path is a shortest one, and the object the first. The value and the type's name in the report. |
-| 6 | The cost's bytes of new heap, live objects and fields are the totals for the live objects. The new heap has just that size. | `table_bytes`, and the heap's count of objects, which `dead_objects` comes from. |
-| 7 | A new field comes from the old one that the rules name, or else the one of its own name, or from a rule that adds it. No field of a kept type is lost or changes kind without a rule. | That `measure` accepts valid layouts and rules, and refuses needless or conflicting rules. That `widen` can't narrow. |
+| 5 | A refusal's path leads from a root, through fields that are kept, to an object whose type is removed or whose named field and row don't fit. A type counts as removed only if no rule renames it, and its name is gone or was given to another. So `upgrade` never refuses a measured heap without cause. | That the path is a shortest one, and the object the first. The value and the type's name in the report. |
+| 6 | The cost's bytes of new heap, live objects and fields are the totals for the live objects. The new heap has just that size. | `table_bytes`, and the heap's count of objects, which `dead_objects` comes from. That `TooLarge` is reported only past 32 GiB. |
+| 7 | A new field comes from the old one that the rules name, or else the one of its own name, or from a rule that adds it. No field of a kept type is lost or changes kind without a rule, and no two types are merged. | That `measure` accepts valid layouts and rules, and refuses rules that match nothing or conflict. That `widen` can't narrow. |
 
 It's also proved that each other method of `Heap`, even one that's added later, either changes only
 bytes of number fields, or discards the measurement and makes the next `measure` trace. That objects
@@ -135,6 +136,7 @@ most of the lemmas. A proof from nothing takes about two minutes on four cores.
   build it and give it a count of heaps and a first seed. Only the scripts in test/ use several
   cores, and only those that are idle.
 - tests/conversions.tests takes each kind's limits through an upgrade to every other kind.
+- tests/damage.tests compares `Heap.load` with a plain reading of randomly damaged heaps.
 - tests/any_rules.tests judges valid rules and their near misses by the words of this page, on
   layouts whose fields swap and reuse names.
 - plain.tests is compared with the tuned tracer, copier and path search, with the work cut into small
