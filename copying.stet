@@ -240,7 +240,6 @@ inline fn copy_object(
 
   header = header_at(bytes, object)
   recipe = recipes[header.type_id] else panic("a plan has no live object of a removed type")
-  proof a_recipe_gives_the_size(job, object, recipe)
   if header.rows != 1 {
     words = object_words(recipe.new_row_size, header.rows)
     spec before = space
@@ -476,6 +475,7 @@ inline fn carry<n>(
   var keep = [u8(0); n], fill = [u8(0); n]
   for k in 0..n { (keep[k], fill[k]) = (piece.keep[k], piece.fill[k]) }
   for i in 0..count {
+    // The rows so far have this piece, and nothing else has changed.
     invariant rows.change_only(i, piece.to, n, old space, space)
     invariant rows.have_piece(i, bytes, piece, space)
 

@@ -210,6 +210,7 @@ inline fn push_targets(
     }
 
     for k, slot in outline.kept {
+      // Only links have been added, and none of this row's so far was missed.
       invariant every i in old targets.size..targets.size { graph.links(address, targets[i]) }
       invariant every j in 0..k {
         graph.target(address, row, outline.kept[j]) == null

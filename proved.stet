@@ -66,6 +66,7 @@ pub proof fn a_reference_follows_its_target(
   claim heap.has(child)
   claim plan.forwarding.target(child) is some(moved) and moved == heap.new_address(child)
 
+  // The parent can be reached, so its child can, and the child's place is within the new heap.
   prove graph.reaches(parent) by { prove is_set(plan.live, parent) }
   totals_only_grow(heap, child + 1, 64 * heap.live.size)
 }

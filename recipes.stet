@@ -82,12 +82,12 @@ fn Recipe.new(before: Shape, after: Shape, mapping: Mapping) -> Recipe {
   is_verbatim = is_unchanged(before, after, mapping)
   var row = Draft { bytes: List.filled(after.row_size, Byte.fixed(0)) }
   for i, source in mapping.sources {
+    // The fields so far have their bytes, and the rest are still blank.
     invariant every j in 0..i { has_field(row.bytes, 0, after.slots[j], mapping.sources[j]) }
     invariant every j in i..after.slots.size {
       is_blank(row.bytes, after.slots[j].offset, after.slots[j].kind.size)
     }
 
-    invariant come_from(row.conversions, after, mapping.sources)
     invariant if is_verbatim { row.links.is_empty() and row.conversions.is_empty() }
 
     slot = after.slots[i]
@@ -179,8 +179,6 @@ fn Draft.add_field(edit self, field: Slot, slot: Slot) {
   }
 
   for index in 0..slot.kind.size {
-    invariant every k in 0..index { is_part(@bytes[to + k], from, field.kind, slot.kind, k) }
-
     @bytes[to + index] =
       :later(proof_only(Part { from, old_kind: field.kind, kind: slot.kind, index }))
   }

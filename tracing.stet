@@ -173,6 +173,7 @@ simd fn trace_alone(
 
   proof after_marking_the_reached(graph, stripes, old marks, marks, reached, unread)
   while 0 < unread.size < (limit else Int.max_value()) {
+    // Each marked object has had its targets marked, unless it's in `unread`.
     invariant is_tracing(graph, stripes, marks, [], unread) and found.is_empty()
 
     for i, address in unread {
@@ -242,12 +243,8 @@ inline fn mark_targets(
       }
     }
 
-    spec before = marks
     for k, slot in outline.kept {
       invariant has_marked(stripes, old marks, marks, old found, found)
-      invariant every object: Address {
-        if stripes.has(before, object) { stripes.has(marks, object) }
-      }
 
       invariant every j in 0..k {
         stripes.covers(marks, graph.target(address, row, outline.kept[j]))
@@ -471,7 +468,6 @@ inline fn mark(
       if has_bit(chosen, k) and not has_bit(left, k) { marker.has(marks, object) }
     }
 
-    invariant marker.keeps(old marks, marks)
     invariant every object: Address {
       if marker.has(marks, object) and not marker.has(old marks, object) {
         is_chosen(group, fresh, object)
@@ -488,8 +484,6 @@ inline fn mark(
 
   left = fresh
   while left != 0 {
-    invariant (old unread).is_prefix_of(unread)
-    invariant every i in old unread.size..unread.size { is_chosen(group, chosen, unread[i]) }
     invariant every k, object in group {
       if has_bit(fresh, k) and not has_bit(left, k) { unread.has(object) }
     }

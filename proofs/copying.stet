@@ -20,11 +20,6 @@ spec fn have_rows(
   }
 }
 
-proof fn rows_are_in_order(size: Int, earlier: Int, later: Int) {
-  require size >= 0, 0 <= earlier < later
-  claim 0 <= earlier * size, earlier * size + size <= later * size
-}
-
 proof fn verbatim_rows(original: Original, object: Int, recipe: Recipe, count: Int, space: [u8]) {
   spec size = recipe.new_row_size
 
@@ -130,7 +125,6 @@ proof fn a_copy_is_its_bytes(
     are_same(a, a_start, b, b_start, 8 * upgrade.heap.needs(object).words)
   claim upgrade.is_copy(object, b, b_start)
 
-  unfold upgrade.is_copy(object, a, a_start)
   if upgrade.succession(object) is some(types) {
     count = upgrade.heap.bytes.load_le32(8 * object + 4)
     size = types.after.row_size
@@ -143,8 +137,6 @@ proof fn a_copy_is_its_bytes(
         b,
         b_start + 8 + row * size,
       )
-    } by {
-      rows_are_in_order(size, row, count)
     }
   }
 }
@@ -253,19 +245,6 @@ spec fn Job.types(self, object: Int) -> Succession {
   require @upgrade.succession(object) is not none
 
   @upgrade.succession(object) else never
-}
-
-proof fn a_recipe_gives_the_size(job: Job, object: Int, recipe: Recipe) {
-  spec bytes = job.upgrade.heap.bytes
-
-  require are_recipes(job.recipes, job.upgrade.shapes, job.upgrade.heap.migration)
-  require 0 <= 8 * object <= bytes.size - 8, bytes.load_le32(8 * object) < job.recipes.size
-  require job.recipes[bytes.load_le32(8 * object)] is some(found) and identical(found, recipe)
-
-  claim job.upgrade.succession(object) is some(types)
-    and recipe.is_for(types.before, types.after, types.mapping)
-  claim job.upgrade.heap.needs(object).words
-    == 1 + (bytes.load_le32(8 * object + 4) * recipe.new_row_size + 7) / 8
 }
 
 proof fn after_an_array(job: Job, object: Int, batches: [Batch], before: [u8], after: [u8]) {

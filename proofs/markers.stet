@@ -222,7 +222,6 @@ proof fn after_a_group(
 
   claim marker.is_working(after, outbox, unread, batch, targets[at + 64..])
 
-  unfold marker.is_working(before, unsent, earlier, batch, targets[at..])
   prove every k, object in group { object == null or marker.graph.reaches(object) } by {
     prove object == targets[at..][k]
   }
@@ -290,18 +289,6 @@ spec fn share_of(marks: [u64], number: Int, share: Int) -> [u64] {
   }
 }
 
-proof fn a_share_has_its_marks(marker: Marker, marks: [u64]) {
-  spec stripes = marker.stripes
-
-  require 0 <= marker.number < markers, marks.size == markers * stripes.share
-
-  spec share = share_of(marks, marker.number, stripes.share)
-  claim every object: Address {
-    marker.has(share, object)
-      == (stripes.owner(object) == marker.number and stripes.has(marks, object))
-  }
-}
-
 // What a round did with one object, which is all its own marker's doing.
 spec fn is_handled(
   graph: Graph,
@@ -343,9 +330,6 @@ proof fn after_one_marker(
       is_handled(graph, stripes, before, after, mail, outbox, object)
     }
   }
-
-  unfold has_run(graph, stripes, number, mail, marker.first, marks, outbox)
-  a_share_has_its_marks(marker, after)
 }
 
 proof fn after_a_round(

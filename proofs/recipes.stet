@@ -187,6 +187,8 @@ proof fn right_bytes_make_a_field(
   if source is :field(field) and only_moves(field.kind, slot.kind) {
     at = from + 8 + field.offset
     adding_zeros_converts(field.kind, slot.kind, bits_at(original.bytes, at, field.kind.size))
+
+    // The old bits are the old bytes, with zeros above them.
     bytes_of_a_field(original.bytes, at, field.kind.size)
   }
 }
