@@ -1,7 +1,7 @@
 // Compares a measured cost with what the runtime says that the pause holds. Each upgrade has to
 // finish in the memory that was reported, and each fixed heap's has to run out with a little less.
 // So the log shows stopped tasks.
-import heapshift { Field, Heap, Layout, Ref, Rule, Unconvertible }
+import heapshift { Cost, Field, Heap, Layout, Ref, Rule, Unconvertible }
 import random { Rng }
 import runtime
 import tasks
@@ -159,20 +159,129 @@ fn refusal_of(edit heap: Heap) -> Unconvertible? {
   none
 }
 
-// Whether the pause fits in the old heap's memory, the cost's, and this many bytes more.
-fn fits(trial: Trial, spare: Int) -> Bool {
+// Measures a copy of the heap, and calls `pause` with only the old heap's memory, the cost's, and
+// this many bytes more.
+fn in_measured_room<R: Copy + Owned, E: Copy>(
+  trial: Trial,
+  spare: Int,
+  pause: fn(edit Heap, Cost) -> R fails E,
+) -> R {
   tasks.isolated(limits: tasks.Limits { memory: 256 << 20 }, () => {
     var heap = copy trial.heap
     kept = kept_for_layouts(trial)
     before = memory_left() - kept
     cost = heap.measure(trial.types, trial.rules)
     ballast = List.filled(before - cost.new_heap_bytes - cost.table_bytes - spare, u8(0))
+    outcome = pause(edit heap, cost)
+    if ballast.sum() != 0 { panic("this keeps the ballast until the pause is over") }
+    outcome
+  })
+}
+
+fn fits(trial: Trial, spare: Int) -> Bool {
+  in_measured_room(trial, spare, (edit heap, _) => {
     if (refusal_of(edit heap) is not none) != trial.is_refused { panic("it ended the wrong way") }
-    ballast.sum() == 0
+    true
   }) catch tasks.StopReport(stop) {
     if stop.reason is not :memory { panic("{stop}") }
     false
   }
+}
+
+// A list of Alarms, whose `code` becomes a u32. Alarm k leads on by field k of `ways` in row k,
+// each taken in a circle. The last row of the last Alarm has this code.
+fn alarms(count: Int, links: [Str], ways: [Str], rows: Int = 1, code: Int = -1) -> Trial {
+  fields = links.map(name => Field(name, :ref))
+  var heap = Heap([Layout("Alarm", fields + [Field("code", :i32)])])
+  var last = heap.allocate("Alarm", u32(rows))
+  heap.set_root("alarms", last)
+  for k in 0..count - 1 {
+    next = heap.allocate("Alarm", u32(rows))
+    heap.link(last, ways[k % ways.size], next, k % rows)
+    last = next
+  }
+
+  heap.set(last, "code", :int(code), rows - 1)
+  types = [Layout("Alarm", fields + [Field("code", :u32)])].list()
+  Trial { heap, types, rules: [:convert("Alarm", "code")], is_refused: code < 0 }
+}
+
+// What a list of Alarms may take beyond its cost.
+const alarms_allowance = 64 << 10
+
+fn insist(holds: Bool, rule: Str) {
+  if not holds { panic("it's not true that {rule}") }
+}
+
+// Returns the cost and the refusal of a list of Alarms, which has to name the last one.
+fn refused_alarms(trial: Trial) -> (Cost, Unconvertible) {
+  in_measured_room(trial, alarms_allowance, (edit heap, cost) => {
+    problem = refusal_of(edit heap) else panic("-1 was accepted as a u32")
+    insist(heap.bytes() == trial.heap.bytes(), "a refusal leaves the heap as it was")
+    found = heap.object_at(problem.path) else panic("the path leads nowhere")
+    code = heap.get(found, "code", heap.rows(found) - 1)
+    insist(code == :int(-1), "the path finds the last Alarm")
+    (cost, problem)
+  })
+}
+
+fn check_a_short_list() {
+  trial = alarms(3000, ["next", "other"], ["next"])
+  (cost, problem) = refused_alarms(trial)
+  insist((cost.new_heap_bytes, cost.table_bytes) == (72_008, 5656), "3,000 Alarms have their cost")
+  insist(
+    "{problem}"
+      == "can't convert the Alarm at alarms.next*2999: code is -1, which doesn't fit in u32",
+    "3,000 Alarms have their refusal",
+  )
+
+  size = in_measured_room(trial, alarms_allowance, (edit heap, _) => {
+    path = refusal_of(edit heap)?.path else panic("-1 was accepted as a u32")
+    heap.set(heap.object_at(path) else panic("the path leads nowhere"), "code", :int(7))
+    heap.upgrade()
+    heap.bytes().size
+  })
+
+  insist(size == 72_008, "3,000 Alarms upgrade once they're mended")
+}
+
+fn check_a_long_name() {
+  name = "previous_alarm_in_this_turbines_history"
+  (cost, problem) = refused_alarms(alarms(objects, [name, "other"], [name]))
+  insist("{problem.path}" == "alarms.{name}*999999", "a long name is in the path")
+  insist(cost.new_heap_bytes == 24_000_008, "an Alarm with two references takes 24 bytes")
+  insist(cost.table_bytes <= 9_875_656, "a path adds at most 8 bytes for each Alarm")
+}
+
+fn check_steps_that_alternate() {
+  (_, problem) = refused_alarms(alarms(objects, ["next", "other"], ["next", "other"]))
+  insist(problem.path.steps.size == 999_999, "a path has every step")
+  insist("{problem.path}" == "alarms" + ".next.other".repeat(499_999) + ".next", "steps alternate")
+}
+
+fn check_small_alarms() {
+  (cost, problem) = refused_alarms(alarms(objects, ["next"], ["next"]))
+  insist(cost.new_heap_bytes == 16_000_008, "an Alarm with one reference takes 16 bytes")
+  insist("{problem.path}" == "alarms.next*999999", "small Alarms have their path")
+
+  sound = alarms(objects, ["next"], ["next"], code: 0)
+  survivors = in_measured_room(sound, alarms_allowance, (edit heap, _) => {
+    heap.upgrade()
+    heap.object_count()
+  })
+
+  insist(survivors == objects, "every small Alarm survives")
+}
+
+fn check_a_list_of_arrays() {
+  (_, problem) = refused_alarms(alarms(100_000, ["next", "other"], ["next"], rows: 3))
+  insist(problem.path.steps.size == 99_999, "a path has a step for each array")
+  path = "alarms" + "[0].next[1].next[2].next".repeat(33_333)
+  insist(
+    "{problem}"
+      == "can't convert the Alarm at {path}: code in row 2 is -1, which doesn't fit in u32",
+    "a refusal names each row",
+  )
 }
 
 fn main() {
@@ -191,6 +300,12 @@ fn main() {
   // Here the cost is the search's, since the copy would take less.
   sparse = refused_among_garbage()
   if fits(sparse, -allowance(sparse)) { panic("a refusal holds less than the cost") }
+
+  check_a_short_list()
+  check_a_long_name()
+  check_steps_that_alternate()
+  check_small_alarms()
+  check_a_list_of_arrays()
 
   for seed in 0..100 {
     trial = drawn(seed)
