@@ -12,13 +12,8 @@ import ../tests/random_worlds { any_kind, random_update }
 fn allowance(trial: Trial) -> Int {
   types = trial.heap.layouts()
   always = (64 << 10) + 600 * types.size
-  if not trial.is_refused { return always }
-
-  var heap = copy trial.heap
-  _ = heap.measure(trial.types, trial.rules)
-  problem = refusal_of(edit heap) else panic("it has a value that won't fit")
   links = types.sum(layout => layout.fields.count(field => field.kind is :ref))
-  always + 100 * links + 50 * problem.path.steps.size
+  if trial.is_refused { always + 100 * links } else { always }
 }
 
 const objects = 1_000_000
@@ -137,6 +132,39 @@ fn drawn(seed: Int) -> Trial {
 
   for (node, row) in vacancies[filled..] { heap.link(node, "next", root, row) }
   if rng.chance(0.5) { trial.spoil(vacancies[vacancies.size - 1].0) }
+  trial
+}
+
+// Draws a list of any length, whose last object can't be converted. Its links are often as small as
+// an object with a reference can be, or become so, which leaves the least room for the path. Its
+// steps take any field and row, its fields' names may be huge, and it may hold many empty objects.
+fn drawn_list(seed: Int) -> Trial {
+  var rng = random.new(seed)
+  letters = [1, 40, 200_000][rng.below(3)]
+  links = List.filled_by([1, 2, 5][rng.below(3)], i => Field("{i}".pad_start(letters, 'n'), :ref))
+  dropped = List.filled_by([0, 4][rng.below(2)], i => Field("old{i}", :u64))
+  others = [Layout("Empty", []), Layout("Node", node_fields)]
+  var heap = Heap([Layout("Link", links + dropped)] + others)
+
+  // Following a field by a huge name is slow, so those lists are shorter.
+  length = rng.between(1, min(1 << rng.between(8, 19), 400_000_000 / letters))
+  most_rows = [1, 1, 2, 9][rng.below(4)]
+  goal = heap.allocate("Node")
+  var first = goal
+  for _ in 0..length {
+    link = heap.allocate("Link", u32(rng.between(1, most_rows)))
+    heap.link(link, links[rng.below(links.size)].name, first, rng.below(heap.rows(link)))
+    first = link
+  }
+
+  heap.set_root("list", first)
+  shelf = heap.allocate("Node", u32([0, 0, length][rng.below(3)]))
+  for row in 0..heap.rows(shelf) { heap.link(shelf, "next", heap.allocate("Empty"), row) }
+  heap.set_root("shelf", shelf)
+
+  rules = dropped.map(field => Rule.drop("Link", field.name))
+  var trial = Trial { heap, types: [Layout("Link", links)] + others, rules }
+  trial.spoil(goal)
   trial
 }
 
@@ -284,6 +312,13 @@ fn check_a_list_of_arrays() {
   )
 }
 
+fn check_drawn(trial: Trial, name: Str) {
+  if not fits(trial, allowance(trial)) {
+    Console.print(name)
+    panic("a drawn heap's pause holds more than its cost")
+  }
+}
+
 fn main() {
   for form in Form.all {
     trial = build(form)
@@ -308,10 +343,7 @@ fn main() {
   check_a_list_of_arrays()
 
   for seed in 0..100 {
-    trial = drawn(seed)
-    if not fits(trial, allowance(trial)) {
-      Console.print("seed {seed}")
-      panic("a drawn heap's pause holds more than its cost")
-    }
+    check_drawn(drawn(seed), "heap {seed}")
+    check_drawn(drawn_list(seed), "list {seed}")
   }
 }
