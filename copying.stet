@@ -63,7 +63,7 @@ pub fn copy_live(memory: Memory, plan: Plan) -> (List<u8>, BitSet) fails Unconve
       edit space[bounds[first]..bounds[end]],
       proof_only(upgrade),
     ) catch refused {
-      // The cost counts on the search for a path having this memory.
+      // The cost counts on the path, and the search for it, having this memory.
       space = []
       starts = []
       fail first_misfit(memory, plan, refused.part)

@@ -20,8 +20,9 @@ BadLayout is Shown {
   }
 }
 
-// A field, and its distance in bytes from the start of its row.
-pub data Slot { name: Text, kind: Kind, offset: Size }
+// A field, and its distance in bytes from the start of its row. Its name is shared, so that a
+// refusal's path can name it at every step without a copy, which no cost would count.
+pub data Slot { name: Frozen<Text>, kind: Kind, offset: Size }
 
 // A layout whose fields have been placed, as a C compiler would place a struct's.
 pub type Shape {
@@ -60,7 +61,7 @@ fn Shape.new(layout: Layout) -> Shape {
 
     if not names.add(field.name) { fail BadLayout.repeated_field(layout.name, field.name) }
     offset = end.round_up(field.kind.size)
-    slots.push(Slot { name: field.name, kind: field.kind, offset })
+    slots.push(Slot { name: Frozen.of(field.name), kind: field.kind, offset })
     end = offset + field.kind.size
     alignment = max(alignment, field.kind.size)
   }
@@ -75,7 +76,7 @@ pub fn Shape.slot(self, name: Str) -> read Slot? {
     none => every slot in @slots { slot.name != name }
   }
 
-  @slots.first_where(slot => slot.name == name)
+  @slots.first_where(slot => slot.name.value == name)
 }
 
 pub fn Shape.layout(self) -> Layout {

@@ -18,7 +18,9 @@ const readers = 16
 const most_per_reader = 1 << 14
 
 // A field in one row of an object that has `rows` rows.
-pub data Step { field: Text, row: u32, rows: u32 }
+pub data Step { field: Frozen<Text>, row: u32, rows: u32 }
+
+const step_bytes = 16
 
 Step is Shown {
   fn text(self) -> Text {
@@ -83,6 +85,17 @@ fn room_per_reader(live_objects: Size) -> Size { min(live_objects / readers, mos
 // The most that a search's tables hold, in a heap of this many blocks.
 pub fn search_bytes(blocks: Size, live_objects: Size) -> Int {
   blocks * word_size + (live_objects + readers * room_per_reader(live_objects)) * visit_bytes
+}
+
+// The most that a path and the queue that it's read from hold, if the new heap would have this many
+// words. Each live object takes a word of it, and one that a step leaves takes another at least,
+// for the reference that it keeps.
+pub fn path_bytes(live_objects: Size, new_words: Size) -> Int {
+  // In the new heap's room, a path needs at most 8 bytes more for each live object.
+  claim result <= 8 * new_words + 8 * live_objects
+
+  most_steps = min(live_objects, new_words - live_objects)
+  live_objects * visit_bytes + most_steps * step_bytes
 }
 
 // Returns a shortest path to a live object. This is a second search, so that an upgrade that

@@ -7,7 +7,7 @@ import ./forwarding { Block, Forwarding, empty_blocks }
 import ./graphs { graph_of }
 import ./memory { Address, Grain, Memory, block_words, header_at, max_words, object_words }
 import ./memory { prefetch_block, rank, word_size }
-import ./paths { search_bytes }
+import ./paths { path_bytes, search_bytes }
 import ./recipes { Recipe, are_recipes, recipes_for }
 import ./rules { Migration }
 import ./survivors { Survivors, Totals }
@@ -245,7 +245,7 @@ pub fn blocks_between(from: Size, to: Size) -> Int {
 }
 
 // The most that the pause holds beside the two heaps, however it ends. A refusal frees the new heap
-// and its starts before it searches for the path.
+// and its starts before it searches, and all of the search but its queue before it makes the path.
 fn table_bytes(
   forwarding: Forwarding,
   part_bounds: [Int],
@@ -255,8 +255,9 @@ fn table_bytes(
   blocks = forwarding.blocks.size
   planned = forwarding.size_in_bytes() + (blocks + part_bounds.size) * word_size
   copying = start_words(part_bounds, grain) * word_size
-  refusing = search_bytes(blocks, live_objects) - part_bounds[part_bounds.size - 1]
-  planned + max(copying, refusing)
+  new_size = part_bounds[part_bounds.size - 1]
+  refusing = max(search_bytes(blocks, live_objects), path_bytes(live_objects, new_size / word_size))
+  planned + max(copying, refusing - new_size)
 }
 
 // The pause marks where the new objects start, in a word for each block. The parts that it copies

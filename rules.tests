@@ -8,7 +8,7 @@ fn sources(fields: [Field], rules: [Rule]) -> Text {
   mapping = migration.mappings[0] else return "removed"
   mapping.sources
     .map(source => match source {
-      :field(slot) => slot.name
+      :field(slot) => slot.name.value
       :constant(bits) => "{bits}"
     })
     .join(" ")

@@ -267,6 +267,7 @@ fn check_a_short_list() {
     path = refusal_of(edit heap)?.path else panic("-1 was accepted as a u32")
     heap.set(heap.object_at(path) else panic("the path leads nowhere"), "code", :int(7))
     heap.upgrade()
+    insist(heap.object_at(path) is not none, "the path still leads to an Alarm")
     heap.bytes().size
   })
 
@@ -332,9 +333,10 @@ fn main() {
     if not fits(trial, allowance(trial)) { panic("a refusal holds more than the cost") }
   }
 
-  // Here the cost is the search's, since the copy would take less.
-  sparse = refused_among_garbage()
-  if fits(sparse, -allowance(sparse)) { panic("a refusal holds less than the cost") }
+  // Here the cost is the search's, and then the path's, since the copy would take less.
+  for trial in [refused_among_garbage(), alarms(objects, ["next"], ["next"])] {
+    if fits(trial, -allowance(trial)) { panic("a refusal holds less than the cost") }
+  }
 
   check_a_short_list()
   check_a_long_name()
