@@ -277,6 +277,7 @@ fn match_fields(before: Shape, after: Shape, rules: [Rule]) -> List<Source> {
     sources[field] = source
   }
 
+  new_names = Set.of(after.slots.map(slot => slot.name))
   for at, slot in before.slots {
     invariant are_given(before, after, sources, rules), is_one_to_one(sources)
     invariant every _, source in sources {
@@ -287,7 +288,7 @@ fn match_fields(before: Shape, after: Shape, rules: [Rule]) -> List<Source> {
     invariant every field in before.slots[..at] { is_settled(before, field.name, sources, rules) }
 
     if used.has(slot.name) { continue }
-    if after.slot(slot.name) is none or sources.has(slot.name) {
+    if not new_names.has(slot.name) or sources.has(slot.name) {
       fail BadRules.lost_field(before.name, slot.name)
     }
 
