@@ -313,6 +313,18 @@ fn check_a_list_of_arrays() {
   )
 }
 
+// A report has its own copy of its root's name, its type's and its misfit's, and just one of each.
+fn check_the_names_in_a_report() {
+  name = "n".repeat(1 << 20)
+  var heap = Heap([Layout(name, [Field(name, :i32)])])
+  object = heap.allocate(name)
+  heap.set(object, name, :int(-1))
+  heap.set_root(name, object)
+  types = [Layout(name, [Field(name, :u32)])].list()
+  trial = Trial { heap, types, rules: [:convert(name, name)], is_refused: true }
+  insist(fits(trial, allowance(trial) + 3 * name.size), "a report copies only its three names")
+}
+
 fn check_drawn(trial: Trial, name: Str) {
   if not fits(trial, allowance(trial)) {
     Console.print(name)
@@ -343,6 +355,7 @@ fn main() {
   check_steps_that_alternate()
   check_small_alarms()
   check_a_list_of_arrays()
+  check_the_names_in_a_report()
 
   for seed in 0..100 {
     check_drawn(drawn(seed), "heap {seed}")

@@ -240,6 +240,10 @@ const expected_checksums: List<u64> = [
   0xceb9_588e_d7ce_582d,
 ]
 
+// The most that each update's tables may take. This heap's objects are large enough that the new
+// heap's room holds any path.
+const most_table_bytes: List<Int> = [37_437_464, 33_913_760, 36_490_152, 36_308_208, 36_558_320]
+
 fn checksum(bytes: [u8]) -> u64 {
   var sum: u64 = 0
   for at in 0..bytes.size by 8 {
@@ -283,6 +287,10 @@ fn main() {
     Log.line("measure {measured - start}, refusal {resumed - measured}, pause {end - resumed}")
     sum = checksum(heap.bytes())
     if Env.args().is_empty() and sum != expected_checksums[number] { panic("the heap is wrong") }
+    if Env.args().is_empty() and cost.table_bytes > most_table_bytes[number] {
+      panic("the tables have grown")
+    }
+
     Console.print(
       "{cost.live_objects} live, {cost.dead_objects} dead, {cost.fields} fields, "
         + "{cost.new_heap_bytes} bytes, checksum {sum.hex(16)}"
