@@ -201,7 +201,7 @@ fn in_measured_room<R: Copy + Owned, E: Copy>(
     cost = heap.measure(trial.types, trial.rules)
     ballast = List.filled(before - cost.new_heap_bytes - cost.table_bytes - spare, u8(0))
     outcome = pause(edit heap, cost)
-    if ballast.sum() != 0 { panic("this keeps the ballast until the pause is over") }
+    if ballast.last() != 0 { panic("this keeps the ballast until the pause is over") }
     outcome
   })
 }
