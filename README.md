@@ -60,8 +60,14 @@ it has to measure again.
 
 `upgrade()` is the pause: one pass over the live objects. It fails with `Unconvertible`, or with
 `NotMeasured` if there's no current measurement. A `Ref` from before an upgrade that succeeded is
-refused. Use a `Ref` only with its own heap, since another may take it for one of its objects. For a
-plain collection, measure with `heap.layouts()` and no rules.
+refused. Use a `Ref` only with its own heap, since another may take it for one of its objects, and
+read or write that. For a plain collection, measure with `heap.layouts()` and no rules.
+
+A refusal's `path` has a `root` and all its `steps`, each with a `field`, a `row` and its object's
+count of `rows`. `field` is a `Frozen<Text>`, so compare its `.value`. The measured memory covers
+the path, however long it is, and NOTES.md lists the little that it leaves out. It doesn't cover the
+path's text. Nor does it cover a path that you still hold, at 16 bytes a step, when you try again.
+So if memory is tight, let go of the refusal before you call `upgrade` again.
 
 Types and fields are matched by name, and can be reordered freely. Any other change to a field
 needs a rule. Rules use the **old** names of types and fields.
@@ -76,8 +82,9 @@ needs a rule. Rules use the **old** names of types and fields.
 | `:rename_type(type, new_name)` | Its objects become the new type |
 
 A value fits only if its new kind holds it exactly, so -1 doesn't fit a `u32`, 2.5 doesn't fit an
-`i64`, and 0.1 doesn't fit an `f32`. A type can be left out of the new layouts, but if one of its
-objects is still live, `measure` fails with that object's path.
+`i64`, and 0.1 doesn't fit an `f32`. But -0.0 may become the integer 0, and a NaN's payload isn't
+part of its value, so a NaN that changes kind may lose it. A type can be left out of the new
+layouts, but if one of its objects is still live, `measure` fails with that object's path.
 
 ## Speed
 `measure` and `upgrade` use every core, up to `STET_CORES`. Where Stet runs parallel loops in order,
@@ -93,9 +100,14 @@ types (571 MiB). On one core they're about three times as long.
 | `upgrade` | 90 ms |
 | An `upgrade` that's refused, with its search for the path | 180 ms |
 
-The pause needs the old heap, the new one, and tables of about 6% of the old one's size. Times grow
-about in proportion, up to the 100 million objects that were tried. One long list is traced on one
-core, and one large array is copied on one.
+The pause needs the old heap, the new one, and tables of about 6% of the old one's size. Where
+objects average under 24 bytes, the tables take up to 8 bytes more for each, as room for a path.
+Times grow about in proportion, up to the 100 million objects that were tried. One long list is
+traced on one core, and one large array is copied on one.
+
+The package sets no limit on a pause's length: it reports the work, and you decide. That work is the
+copy's. It doesn't count the roots (about 18 ms for a million), or a refusal's search, which can
+take five times as long as the copy.
 
 To time your machine, run `stet build test/wind_farm.stet -o tmp/farm`, and then `tmp/farm`.
 test/large_heaps.stet times a chain, two trees and an array.
@@ -111,7 +123,7 @@ don't rule out a panic or a hang. They assume that parallel work has a plain loo
 | 3 | Each live object gets a place of its own, in order and with no gaps, and is copied there. Each kept reference to it, and each root, gets that address. | The new heap's index of where objects start, which checks each `Ref`. That a `Ref` from before the upgrade is refused. |
 | 4 | `measure` takes as live just the objects that a root reaches through fields that are kept. | The same where it skips the trace: when no reference is dropped, and no object, link or root has changed since the last upgrade. Rule 3's proof about references stops there too. |
 | 5 | A refusal's path leads from a root, through fields that are kept, to an object whose type is removed or whose named field and row don't fit. A type counts as removed only if no rule renames it, and its name is gone or was given to another. So `upgrade` never refuses a measured heap without cause. | That the path is a shortest one, and the object the first. The value and the type's name in the report. |
-| 6 | The cost's bytes of new heap, live objects and fields are the totals for the live objects. The new heap has just that size. | `table_bytes`, and the heap's count of objects, which `dead_objects` comes from. That `TooLarge` is reported only past 32 GiB. |
+| 6 | The cost's bytes of new heap, live objects and fields are the totals for the live objects. The new heap has just that size. | `table_bytes`, and so that a refusal and its path fit in it. The heap's count of objects, which `dead_objects` comes from. That `TooLarge` is reported only past 32 GiB. |
 | 7 | A new field comes from the old one that the rules name, or else the one of its own name, or from a rule that adds it. No field of a kept type is lost or changes kind without a rule, and no two types are merged. | That `measure` accepts valid layouts and rules, and refuses rules that match nothing or conflict. That `widen` can't narrow. |
 
 It's also proved that each other method of `Heap`, even one that's added later, either changes only
@@ -142,5 +154,6 @@ most of the lemmas. A proof from nothing takes about two minutes on four cores.
 - plain.tests is compared with the tuned tracer, copier and path search, with the work cut into small
   parts.
 - test/pause_memory.stet checks, for eight large heaps on one core, that the pause holds what its
-  cost says, and for a hundred drawn ones that it holds no more, whether or not it's refused. It
-  allows 64 KB, and what NOTES.md says that a cost leaves out.
+  cost says, and for two hundred drawn ones that it holds no more, whether or not it's refused. Its
+  paths have up to a million steps, through any fields and rows, and names of up to 200,000 letters.
+  It allows 64 KB, and what NOTES.md says that a cost leaves out, which is nothing for a step.
