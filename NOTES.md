@@ -1,21 +1,25 @@
 # Notes
 
 ## Open questions about the spec
-- **Should the cost cover a root's name?** Assumed not. A refusal holds one copy of it, so a name of
-  a megabyte needs a megabyte more than was measured. Counting it could add more than 8 bytes for
-  each live object, and `measure` would have to read every root's name. Sharing it, as fields' names
-  are, would change the type of `path.root`.
+- **Is a survey to be as quick as the pause whatever its limit?** Assumed only for a list that a
+  person would read or mend. Counting is, however many values are bad. But each value that's listed
+  takes time as well as memory, so listing millions takes longer than the pause.
 
 ## Rules that must always hold
 1. A failed upgrade leaves my heap byte for byte as it was.
-2. No value is truncated or rounded. It arrives as it was, or the upgrade stops.
+2. No value is truncated or rounded. It arrives as it was, or as a rule for that very value says, or
+   the upgrade stops.
 3. What was one object is still one object, so sharing and cycles survive.
 4. Everything that I can still reach survives, and nothing else does. What was reachable only
    through dropped fields is gone, and can't stop the upgrade.
 5. When an object can't be converted, I get a path that really leads to it from a root.
 6. The space and work that were measured are what the upgrade takes. If I have that memory, I get
-   the upgraded heap or the whole path, however long, and never a crash.
+   the upgraded heap or the whole path, however long, and never a crash. A survey, or a path that I
+   ask for, fits in it too, with a little for each listed value and for the layouts.
 7. No field is lost or made up unless one of my rules says so.
+8. If I change nothing after a survey, the upgrade succeeds if it counted nothing, and otherwise is
+   refused for the first value that it would list.
+9. A survey, or asking for a path, changes neither my heap nor my measurement.
 
 ## Other rules that a user would notice
 - Survivors keep their order in the heap, with no gaps.
@@ -24,7 +28,13 @@
 - If several objects can't be converted, the first in the heap whose type is removed is reported, or
   else the first with a value that doesn't fit. Within it, that's the first row with such a value,
   and that row's first such field in the new layout.
-- `measure` doesn't look at numbers, so only `upgrade` finds a value that doesn't fit.
+- `measure` doesn't look at numbers, so only `survey` and `upgrade` find a value that doesn't fit.
+- A survey lists values in that same order, but its summaries are in the old layouts' order. A NaN
+  counts as highest, whatever its sign, and is the lowest too if there's nothing else.
+- Without a current measurement, `path_to` fails with `NotMeasured`, even if its `Ref` is stale too.
+- Replacing changes no figure of the cost.
+- A rule that replaces a value is a `conflict` if an earlier one names the same old value of that
+  field, and a `mismatch` for any other fault of its own. It needn't match any value in the heap.
 - A failed `upgrade` keeps the measurement. A failed `measure` discards the one before it.
 - `Cost.table_bytes` is the most that the pause holds at once, beyond the new heap's size, in tables
   that grow with the heap. That covers a refusal's search and its path too. It leaves out half a KB
@@ -33,12 +43,13 @@
 - Room for a path adds at most 8 bytes to `table_bytes` for each live object, and nothing if they
   average 24 bytes or more in the new heap.
 - No cost counts what `measure` takes for itself. It frees a bit for each word of the heap and a few
-  bytes for each reference, and keeps a few hundred bytes for each field of the layouts.
+  bytes for each reference, and keeps a few hundred bytes for each field of the layouts and each
+  value that a rule replaces.
 - `measure` fails with `TooLarge` if the new heap would pass 32 GiB.
 - `set` and a rule's starting value refuse to round too, so `:float(0.1)` can't go in an `f32`.
 - A NaN or an infinity fits either float kind and no integer kind.
-- A rule that matches nothing, or that repeats or contradicts another, is refused. Renaming
-  something to its own name is allowed.
+- A rule that matches nothing in the layouts, or that repeats or contradicts another, is refused.
+  Renaming something to its own name is allowed, and so is replacing a value by itself.
 - A field is reset by dropping it and adding one of the same name.
 - If a type is renamed to another old type's name, that other type counts as removed, unless it's
   renamed too. Two types can't be merged.
