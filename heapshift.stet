@@ -173,6 +173,21 @@ pub fn Heap.upgrade(edit self) fails NotMeasured | Unconvertible {
   @generation += 1
 }
 
+// Returns the path that a refusal of this object would give, or none if the object won't survive
+// the update that was last measured.
+pub fn Heap.path_to(self, object: Ref) -> ObjectPath? fails NotMeasured | BadAccess {
+  claim (fails NotMeasured) == (@plan is none)
+  claim if succeeds and @plan is some(plan) {
+    (result is not none) == plan.survivors(@memory.bytes).has(object.address)
+      and if result is some(path) { path.leads_to(@memory, plan.migration, object.address) }
+  }
+
+  plan = @plan else fail NotMeasured {}
+  address = @address_of(object)
+  if not plan.has_header_at(start_of(address)) { return none }
+  paths.path_to(@memory, plan.migration, address, plan.cost.live_objects)
+}
+
 pub fn Heap.layouts(self) -> List<Layout> { @memory.schema.shapes.map(shape => shape.layout()) }
 
 // The whole heap, in the format that memory.stet describes.

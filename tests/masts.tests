@@ -1,0 +1,36 @@
+// A farm whose masts hold markers that an unsigned field can't, which several tests share.
+import heapshift { Field, Heap, Layout, Ref, Rule, Unconvertible }
+
+pub const unsigned_types: List<Layout> = [
+  Layout("Turbine", [Field("mast", :ref)]),
+  Layout("Mast", [Field("wind", :u16)]),
+]
+
+pub const to_unsigned: List<Rule> = [:drop("Turbine", "spare"), :convert("Mast", "wind")]
+
+// Returns the heap, and its Masts A to F. Only a `spare` leads to E, and nothing leads to F.
+pub fn marked_farm() -> (Heap, List<Ref>) {
+  var heap = Heap([
+    Layout("Turbine", [Field("mast", :ref), Field("spare", :ref)]),
+    Layout("Mast", [Field("wind", :i16)]),
+  ])
+
+  farm = heap.allocate("Turbine", rows: 5)
+  heap.set_root("farm", farm)
+  masts = List.filled_by(6, _ => heap.allocate("Mast"))
+  for i, wind in [-1, 7, -999, -1, -2, -3] { heap.set(masts[i], "wind", :int(wind)) }
+  for row, i in [3, 0, 0, 1, 2] { heap.link(farm, "mast", masts[i], row) }
+  heap.link(farm, "spare", masts[4])
+  (heap, masts)
+}
+
+pub fn measured_farm() -> (Heap, List<Ref>) {
+  var (heap, masts) = marked_farm()
+  _ = heap.measure(unsigned_types, to_unsigned)
+  (heap, masts)
+}
+
+pub fn refusal(edit heap: Heap) -> Text {
+  heap.upgrade() catch Unconvertible(problem) { return "{problem}" }
+  "upgraded"
+}
