@@ -13,6 +13,7 @@ import ./meanings { a_field_fits_its_kind, byte_at, converted, holds, loading_fo
 import ./meanings { casting_converts }
 import ./memory { Address, Header, Memory, block_words, first_row_of, header_at, load_bits }
 import ./memory { object_words, prefetch_block, start_of, store_bits, word_size }
+import ./misfits { Place, next_misfit, recipe_at }
 import ./numbers { Kind }
 import ./planning { Plan, blocks_between, first_object, is_rest, next_object, totals_only_grow }
 import ./recipes { Conversion, Piece, Recipe, Steps, widen_float, widest_piece }
@@ -599,20 +600,9 @@ fn misfit_in(
   }
 
   bytes = memory.bytes[..]
-  header = header_at(bytes, object)
-  recipe = recipes[header.type_id] else panic("a plan has no live object of a removed type")
-  if recipe.row.conversions.is_empty() { return none }
-
-  for row in 0..header.rows {
-    for step in recipe.row.conversions {
-      at = start_of(object) + row * recipe.old_row_size + step.from
-      bits = load_bits(bytes, at, step.field.kind.size)
-      if step.apply(bits) is none {
-        value = step.value_of(bits)
-        return Misfit { field: step.field.name, row: u32(row), value, kind: step.kind }
-      }
-    }
-  }
-
-  none
+  recipe = recipe_at(bytes, recipes, object)
+  place = try next_misfit(bytes, recipe, Place { object })
+  step = recipe.row.conversions[place.step]
+  value = step.value_of(place.bits(bytes, recipe))
+  Misfit { field: step.field.name, row: place.row, value, kind: step.kind }
 }

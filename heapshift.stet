@@ -12,6 +12,7 @@ import ./numbers
 import ./paths
 import ./planning { Plan, a_plan_depends_on_headers }
 import ./rules { Migration }
+import ./surveys
 
 pub type Kind = numbers.Kind
 pub type Width = numbers.Width
@@ -30,15 +31,10 @@ pub type Reason = failures.Reason
 pub type Misfit = failures.Misfit
 pub type ObjectPath = paths.ObjectPath
 pub type Step = paths.Step
-
-// Refers to an object until the next upgrade moves it. After that it's refused, so find the object
-// again from a root. Use it only with the heap that it came from.
-pub type Ref { address: Address, generation: Int }
-
-Ref is Equal
-
-// Where the object starts in its heap's bytes.
-pub fn Ref.offset(self) -> Int { start_of(@address) }
+pub type Ref = memory.Ref
+pub type Survey = surveys.Survey
+pub type Summary = surveys.Summary
+pub type Finding = surveys.Finding
 
 // Why a call that reads or changes a heap was refused. A field's name comes after its type's.
 pub type BadAccess =
@@ -171,6 +167,15 @@ pub fn Heap.upgrade(edit self) fails NotMeasured | Unconvertible {
   }
 
   @generation += 1
+}
+
+// Finds every value that would stop the upgrade that was last measured, in the numbers as they are
+// now. It lists at most `limit` of them, in the order in which upgrades would refuse them.
+pub fn Heap.survey(self, limit: Int) -> Survey fails NotMeasured {
+  require limit >= 0
+  claim fails == (@plan is none)
+
+  surveys.survey(@memory, @plan else fail NotMeasured {}, limit, @generation)
 }
 
 // Returns the path that a refusal of this object would give, or none if the object won't survive

@@ -24,9 +24,10 @@ BadLayout is Shown {
 // refusal's path can name it at every step without a copy, which no cost would count.
 pub data Slot { name: Frozen<Text>, kind: Kind, offset: Size }
 
-// A layout whose fields have been placed, as a C compiler would place a struct's.
+// A layout whose fields have been placed, as a C compiler would place a struct's. Its name is
+// shared too, for each value that a survey lists.
 pub type Shape {
-  pub readonly name: Text,
+  pub readonly name: Frozen<Text>,
   pub readonly slots: List<Slot>,
   pub readonly row_size: Size,
 }
@@ -66,7 +67,7 @@ fn Shape.new(layout: Layout) -> Shape {
     alignment = max(alignment, field.kind.size)
   }
 
-  Shape { name: layout.name, slots, row_size: end.round_up(alignment) }
+  Shape { name: Frozen.of(layout.name), slots, row_size: end.round_up(alignment) }
 }
 
 pub fn Shape.slot(self, name: Str) -> read Slot? {

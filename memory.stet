@@ -23,6 +23,15 @@ pub const block_words = 64
 
 pub type Address = u32
 
+// Refers to an object until the next upgrade moves it. After that it's refused, so find the object
+// again from a root. Use it only with the heap that it came from.
+pub type Ref { internal address: Address, internal generation: Int }
+
+Ref is Equal
+
+// Where the object starts in its heap's bytes.
+pub fn Ref.offset(self) -> Int { start_of(@address) }
+
 // How work is divided among cores. It changes no answer but `table_bytes`. Only tests set it.
 pub data Grain {
   part_blocks: Size = 1024,   // A core takes this much of the heap at a time.

@@ -43,8 +43,10 @@ internal fn Kind.only_gains_zeros(self, wider: Kind) -> Bool {
 // The bits that a field of this kind has.
 internal fn Kind.mask(self) -> u64 { u64.max_value() >> (64 - 8 * @size) }
 
+fn Kind.top_bit(self) -> u64 { u64(1) << (8 * @size - 1) }
+
 fn Kind.sign_bit(self) -> u64 {
-  if @family is :signed { u64(1) << (8 * @size - 1) } else { 0 }
+  if @family is :signed { @top_bit() } else { 0 }
 }
 
 fn Kind.lowest(self) -> i128 { -i128(@sign_bit()) }
@@ -78,6 +80,26 @@ internal fn Kind.encode(self, number: Number) -> u64? {
       if not @lowest() <= value <= @highest() { return none }
       u64(if value < 0 { value + @mask() + 1 } else { value })
     }
+  }
+}
+
+// Numbers a field's values from the lowest up, so that they can be compared as u64s. A NaN loses
+// its sign, and so comes after infinity.
+internal inline fn Kind.to_ordinal(self, bits: u64) -> u64 {
+  if @family is not :float { return bits ^ @sign_bit() }
+  if bits < @top_bit() or @is_nan(bits) { bits | @top_bit() } else { bits ^ @mask() }
+}
+
+internal fn Kind.from_ordinal(self, ordinal: u64) -> u64 {
+  if @family is not :float { return ordinal ^ @sign_bit() }
+  if ordinal >= @top_bit() { ordinal ^ @top_bit() } else { ordinal ^ @mask() }
+}
+
+inline fn Kind.is_nan(self, bits: u64) -> Bool {
+  match self {
+    :f32 => F32.from_bits(u32(bits)).is_nan()
+    :f64 => F64.from_bits(bits).is_nan()
+    else => false
   }
 }
 

@@ -1,0 +1,95 @@
+import heapshift { Field, Heap, Layout, NotMeasured, Survey }
+import ./masts { marked_farm, measured_farm, refusal, to_unsigned, unsigned_types }
+
+fn summaries(survey: Survey) -> List<Text> { survey.summaries.map(summary => "{summary}") }
+
+fn listed(survey: Survey) -> List<Text> {
+  survey.listed.map(found => {
+    "{found.type_name}[{found.row}].{found.field} = {found.value} as {found.kind.name}"
+  })
+}
+
+test "a survey counts each live value that won't fit once, and lists the first of them" {
+  (heap, masts) = measured_farm()
+  limit = each(0, 1, 3, 10, Int.max_value())
+  survey = heap.survey(limit)
+  expect survey.count == 3
+  expect summaries(survey) == ["Mast.wind: 3 won't fit in u16, from -999 to -1"]
+  expect survey.listed.map(found => found.object) == [masts[0], masts[2], masts[3]][..min(limit, 3)]
+  expect listed(survey) == [-1, -999, -1][..min(limit, 3)].map(n => "Mast[0].wind = {n} as u16")
+}
+
+test "a survey judges the numbers as they are now, and leaves the measurement" {
+  var (heap, masts) = measured_farm()
+  for found in heap.survey(10).listed { heap.set(found.object, found.field, :int(0), found.row) }
+  expect heap.survey(10) == Survey { count: 0, summaries: [], listed: [] }
+
+  heap.set(masts[1], "wind", :int(-4))
+  expect heap.survey(10).listed.map(found => found.object) == [masts[1]]
+  expect refusal(edit heap)
+    == "can't convert the Mast at farm[3].mast: wind is -4, which doesn't fit in u16"
+
+  heap.set(masts[1], "wind", :int(7))
+  heap.upgrade()
+  expect heap.survey(10) fails NotMeasured {}
+}
+
+test "a survey needs a current measurement" {
+  var (heap, masts) = marked_farm()
+  expect heap.survey(0) fails NotMeasured {}
+
+  _ = heap.measure(unsigned_types, to_unsigned)
+  heap.link(try heap.root("farm"), "mast", masts[1])
+  expect heap.survey(0) fails NotMeasured {}
+}
+
+test "summaries are in the old layouts' order, and values in the order of their refusals" {
+  var heap = Heap([
+    Layout("A", [Field("x", :i8), Field("gone", :i8), Field("y", :u64)]),
+    Layout("B", [Field("z", :f32)]),
+  ])
+
+  (b, a) = (heap.allocate("B"), heap.allocate("A", rows: 2))
+  heap.set_root("a", a)
+  heap.set_root("b", b)
+  heap.set(b, "z", :float(-F64.infinity()))
+  for row in 0..2 {
+    heap.set(a, "x", :int(-1 - row), row)
+    heap.set(a, "gone", :int(-1), row)
+    heap.set(a, "y", :int([i128(u64.max_value()), 128][row]), row)
+  }
+
+  types = [Layout("B", [Field("z", :i64)]), Layout("C", [Field("w", :i8), Field("x", :u8)])]
+  _ = heap.measure(types, [
+    :rename_type("A", "C"),
+    :rename("A", "y", "w"),
+    :drop("A", "gone"),
+    :convert("A", "x"),
+    :convert("A", "y"),
+    :convert("B", "z"),
+  ])
+
+  expect summaries(heap.survey(0)) == [
+    "A.x: 2 won't fit in u8, from -2 to -1",
+    "A.y: 2 won't fit in i8, from 128 to 18446744073709551615",
+    "B.z: 1 won't fit in i64, from -Infinity to -Infinity",
+  ]
+
+  expect listed(heap.survey(4)) == [
+    "B[0].z = -Infinity as i64",
+    "A[0].y = 18446744073709551615 as i8",
+    "A[0].x = -1 as u8",
+    "A[1].y = 128 as i8",
+  ]
+}
+
+test "a survey takes no time over rows that have no fields" {
+  var heap = Heap([Layout("Empty", [])])
+  expect heap.measure(heap.layouts(), []).live_objects == 0 and heap.survey(1).count == 0
+
+  for i in 0..100 {
+    heap.set_root("{i}", heap.allocate("Empty", u32.max_value()))
+  }
+
+  expect heap.measure(heap.layouts(), []).live_objects == 100 and heap.survey(1).count == 0
+}
