@@ -1,3 +1,5 @@
+import ./tests/exact
+
 const integer_kinds: List<Kind> = Kind.all.filter(kind => kind.is_integer())
 
 test "each integer kind holds its own range, and nothing outside it" {
@@ -74,4 +76,12 @@ test "a cast agrees with decoding and encoding, around every power of two" {
       expect cast.apply(bits) == to.encode(try from.decode(bits))
     }
   }
+}
+
+test "ordinals are in the numbers' order, with every NaN last" (a: u64, b: u64) {
+  kind = each(Kind.all.filter(kind => kind != :ref))
+  (x, y) = (a >> (64 - 8 * kind.size), b >> (64 - 8 * kind.size))
+  (first, second) = (exact.real_of(x, kind), exact.real_of(y, kind))
+  expect exact.real_of(kind.from_ordinal(kind.to_ordinal(x)), kind) == first
+  expect exact.rank(first) >= exact.rank(second) or kind.to_ordinal(x) < kind.to_ordinal(y)
 }

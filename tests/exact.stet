@@ -147,6 +147,20 @@ pub fn is_same(a: Number, b: Number) -> Bool {
   (a is :int(_)) == (b is :int(_)) and value_of(a) == value_of(b)
 }
 
+// A key that sorts numbers from the lowest, with a NaN last. It goes by the sign, then by the place
+// of the first digit, and then by the digits.
+pub fn rank(real: Real) -> (Int, Int, i128) {
+  match real {
+    :nan => (3, 0, 0)
+    :infinity(is_negative) => (if is_negative { -2 } else { 2 }, 0, 0)
+    :finite(Finite { is_negative, odd, exponent }) => {
+      sign = if odd == 0 { 0 } else if is_negative { -1 } else { 1 }
+      digits = digits_in(odd)
+      (sign, sign * (exponent + digits), sign * odd * two_to(64 - digits))
+    }
+  }
+}
+
 // The numbers on either side of each kind's limits, with both signs.
 pub const edges: List<Real> = list_edges()
 

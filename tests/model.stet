@@ -1,6 +1,6 @@
 // A plain version of an upgrade, written from the spec. Its heap is a list of objects that hold
 // values, and it calls the package only in `build`.
-import heapshift { Field, Heap, Layout }
+import heapshift { Field, Heap, Kind, Layout }
 import ./exact { Real }
 
 // A link is a position in the list of objects.
@@ -58,6 +58,28 @@ fn converted(old_object: Object, update: Update) -> Object? {
 }
 
 pub fn can_convert(object: Object, update: Update) -> Bool { converted(object, update) is not none }
+
+// A value that its new kind can't hold. `field` is a position in the old layout.
+pub data Misfit { object: Int, row: Int, field: Int, value: Real, kind: Kind }
+
+// Returns the survivors' misfits by object, then by row, and then in the new layout's order.
+pub fn misfits(world: World, update: Update) -> List<Misfit> {
+  var found = List<Misfit>()
+  for index in survivors(world, update).keys().sorted() {
+    successor = update.successors[world.objects[index].type_index] else continue
+    object = reshaped(world.objects[index], update) else continue
+    for row, values in object.rows {
+      for i, Field { kind, .. } in update.types[object.type_index].fields {
+        :old_field(field) = successor.origins[i] else continue
+        if values[i] is :number(value) and exact.stored(value, kind) is none {
+          found.push(Misfit { object: index, row, field, value, kind })
+        }
+      }
+    }
+  }
+
+  found
+}
 
 // Returns the world after the update, or none if a survivor can't be converted.
 pub fn upgraded(world: World, update: Update) -> World? {

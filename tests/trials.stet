@@ -1,10 +1,10 @@
 // Upgrades a random heap by random rules, and compares each result with the model's, byte for byte.
 // Tests run this on small heaps, and test/random_heaps.stet on large ones, so a difference panics.
-import heapshift { Cost, Heap, Layout, Unconvertible }
+import heapshift { Cost, Heap, Layout, Survey, Unconvertible }
 import random
 import ./edits { Edit }
 import ./exact
-import ./model { Update, World }
+import ./model { Misfit, Update, World }
 import ./random_worlds { random_update, random_world }
 
 pub type Ending = upgraded | removed | misfit
@@ -83,8 +83,55 @@ fn check_refusal(problem: Unconvertible, heap: Heap, world: World, update: Updat
   }
 }
 
+fn summaries_of(misfits: [Misfit], world: World) -> List<Text> {
+  by_field = misfits.group_by(misfit => (world.objects[misfit.object].type_index, misfit.field))
+  by_field.keys().sorted().map(((type_index, i)) => {
+    found = by_field[(type_index, i)].sorted_by(misfit => exact.rank(misfit.value))
+    field = world.types[type_index].fields[i]
+    "{world.types[type_index].name}.{field.name}: {found.size} won't fit in {found[0].kind.name}, "
+      + "from {exact.number_of(found[0].value, field.kind)} "
+      + "to {exact.number_of(found[found.size - 1].value, field.kind)}"
+  })
+}
+
+fn check_survey(heap: Heap, limit: Int, world: World, update: Update) -> Survey {
+  survey = heap.survey(limit)
+  misfits = model.misfits(world, update)
+  (_, offsets) = model.image(world)
+  summaries = survey.summaries.map(summary => "{summary}")
+  insist(survey.count == misfits.size, "a survey counts every misfit")
+  insist(summaries == summaries_of(misfits, world), "the summaries are the model's")
+  insist(survey.listed.size == min(limit, misfits.size), "a survey lists up to its limit")
+  for k, found in survey.listed {
+    Misfit { object, row, field, value, kind } = misfits[k]
+    layout = world.types[world.objects[object].type_index]
+    number = exact.number_of(value, layout.fields[field].kind)
+    insist(
+      found.object.offset() == offsets[object]
+        and found.type_name.value == layout.name
+        and found.field.value == layout.fields[field].name
+        and found.row == row
+        and found.kind == kind
+        and exact.is_same(found.value, number),
+      "the listed values are the model's",
+    )
+  }
+
+  survey
+}
+
+// A refusal is for the value that a survey lists first, and has its object's path.
+fn check_foreseen(problem: Unconvertible, survey: Survey, heap: Heap) {
+  :does_not_fit(misfit) = problem.reason else panic("only measuring finds a removed type")
+  insist(survey.count > 0, "an upgrade succeeds if a survey counted nothing")
+  first = survey.listed.first() else return
+  insist(heap.path_to(first.object) == problem.path, "the first listed object is refused")
+  insist(misfit.field == first.field.value and misfit.row == first.row, "for the listed value")
+}
+
 // Tries three updates in a row on one heap, which starts with `count` objects. The program may edit
-// the heap before each, and set a number between measuring and the pause.
+// the heap before each, and set a number between measuring and the survey that comes before the
+// pause.
 pub fn run(seed: Int, count: Int) -> List<Outcome> {
   var rng = random.new(seed), outcomes = List<Outcome>()
   var world = random_world(edit rng, count)
@@ -99,7 +146,13 @@ pub fn run(seed: Int, count: Int) -> List<Outcome> {
     {
       cost = heap.measure(update.types, rules)
       if rng.chance(0.3) { edits.apply(:set, edit rng, edit heap, edit world) }
-      heap.upgrade()
+      survey = check_survey(heap, [0, 1, 5, 1 << 40][rng.below(4)], world, update)
+      heap.upgrade() catch Unconvertible(problem) {
+        check_foreseen(problem, survey, heap)
+        fail problem
+      }
+
+      insist(survey.count == 0, "an upgrade is refused if a survey counted something")
       after = model.upgraded(world, update) else panic("the upgrade should have been refused")
       check_cost(cost, heap, world, after)
       world = after
