@@ -405,6 +405,16 @@ inline fn convert(
     spec before = space
     proof changes_convert(step)
     match step.change {
+      _ if not step.replacements.is_empty() => change(
+        bytes,
+        step,
+        edit space,
+        count,
+        place,
+        rows,
+        proof_only(original),
+        bits => step.new_bits(bits),
+      )
       :cast(cast) => change(
         bytes,
         step,
@@ -425,7 +435,7 @@ inline fn convert(
         proof_only(original),
         bits => widen_float(bits),
       )
-      :convert => change(
+      :keep | :convert => change(
         bytes,
         step,
         edit space,

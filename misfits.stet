@@ -32,7 +32,7 @@ pub inline fn next_misfit(bytes: [u8], recipe: Recipe, start: Place) -> Place? {
   var place = start
   while place.row < rows {
     while place.step < steps.size {
-      if steps[place.step].apply(place.bits(bytes, recipe)) is none { return place }
+      if steps[place.step].refuses(place.bits(bytes, recipe)) { return place }
       place.step += 1
     }
 

@@ -95,6 +95,12 @@ internal fn Kind.from_ordinal(self, ordinal: u64) -> u64 {
   if ordinal >= @top_bit() { ordinal ^ @top_bit() } else { ordinal ^ @mask() }
 }
 
+// Returns the same bits for all that match as numbers, which are 0 and -0.0, and any two NaNs.
+internal inline fn Kind.canonical(self, bits: u64) -> u64 {
+  if @family is not :float { return bits }
+  if @is_nan(bits) { @mask() } else if bits == @top_bit() { 0 } else { bits }
+}
+
 inline fn Kind.is_nan(self, bits: u64) -> Bool {
   match self {
     :f32 => F32.from_bits(u32(bits)).is_nan()
@@ -122,6 +128,9 @@ fn exact_float(number: Number) -> F64? {
     :int(value) => if exact_integer(:float(F64(value))) == value { F64(value) } else { none }
   }
 }
+
+// The new bits for each old value of a field that a rule replaces, by that value's canonical bits.
+pub type Replacements = Map<u64, u64>
 
 // A conversion between two integer kinds, worked out once so that each value takes one comparison.
 // The values that both kinds can hold are `lowest` and the `span` values after it.

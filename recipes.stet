@@ -1,6 +1,6 @@
 // Works out how to turn an old row into a new one in as few steps as it can. Most of a row is bytes
-// that only move, so those are carried in wide pieces. References and numbers that change kind are
-// then written over them.
+// that only move, so those are carried in wide pieces. References, and numbers that change kind or
+// may be replaced, are then written over them.
 import ./copies { Original }
 import ./layouts { Shape, Slot }
 import ./meanings {
@@ -8,7 +8,7 @@ import ./meanings {
 }
 import ./meanings { casting_converts, converted, holds }
 import ./memory { Header, object_words, word_size }
-import ./numbers { IntegerCast, Kind, Number, Width }
+import ./numbers { IntegerCast, Kind, Number, Replacements, Width }
 import ./rules { Mapping, Migration, Source, keeps_links_apart }
 
 part proofs/recipes
@@ -27,20 +27,29 @@ pub data Piece {
 pub data Link { from: Size, to: Size }
 
 pub type Change =
+  | keep  // The kind stays, so this is only for a field that has replacements.
   | cast(IntegerCast)
   | widen_float
   | convert  // Any other change to or from a float.
 
 pub spec fn Change.is_between(self, from: Kind, to: Kind) -> Bool {
   match self {
+    :keep => from == to
     :cast(cast) => from.is_integer() and to.is_integer() and cast == IntegerCast(from, to)
     :widen_float => from is :f32 and to is :f64
     :convert => not (from.is_integer() and to.is_integer())
   }
 }
 
-// A number whose kind changes.
-pub data Conversion { from: Size, to: Size, field: Slot, kind: Kind, change: Change }
+// A number whose kind changes, or that has replacements. `change` is for its other values.
+pub data Conversion {
+  from: Size,
+  to: Size,
+  field: Slot,
+  kind: Kind,
+  change: Change,
+  replacements: Replacements,
+}
 
 // Every byte is written by one of these, padding included. An offset `from` counts from the word
 // before the old row, which always exists, and is a record's header.
@@ -93,7 +102,7 @@ fn Recipe.new(before: Shape, after: Shape, mapping: Mapping) -> Recipe {
     slot = after.slots[i]
     match source {
       :constant(bits) => row.set_fixed(slot.offset, slot.kind.size, bits)
-      :field(field) => row.add_field(field, slot)
+      :field(field) => row.add_field(field, slot, mapping.replacements[i])
     }
   }
 
@@ -125,6 +134,7 @@ fn is_unchanged(before: Shape, after: Shape, mapping: Mapping) -> Bool {
   for i, slot in after.slots {
     :field(field) = mapping.sources[i] else return false
     if slot.kind is :ref or field.kind != slot.kind or field.offset != slot.offset { return false }
+    if not mapping.replacements[i].is_empty() { return false }
   }
 
   before.slots.size == after.slots.size and before.row_size == after.row_size
@@ -155,7 +165,7 @@ fn Draft.set_moved(edit self, from: Size, to: Size, size: Size) {
   for i in 0..size { @bytes[to + i] = :moved(from + i) }
 }
 
-fn Draft.add_field(edit self, field: Slot, slot: Slot) {
+fn Draft.add_field(edit self, field: Slot, slot: Slot, replacements: Replacements) {
   proved require (field.kind is :ref) == (slot.kind is :ref)
   proved require is_blank(@bytes, slot.offset, slot.kind.size),
     fill_the_rest(@links, @conversions, @bytes)
@@ -170,12 +180,13 @@ fn Draft.add_field(edit self, field: Slot, slot: Slot) {
   to = slot.offset
   if field.kind is :ref {
     @links.push(Link { from, to })
-  } else if field.kind == slot.kind or field.kind.only_gains_zeros(slot.kind) {
+  } else if replacements.is_empty()
+      and (field.kind == slot.kind or field.kind.only_gains_zeros(slot.kind)) {
     @set_moved(from, to, field.kind.size)
     return
   } else {
     change = change_between(field.kind, slot.kind)
-    @conversions.push(Conversion { from, to, field, kind: slot.kind, change })
+    @conversions.push(Conversion { from, to, field, kind: slot.kind, change, replacements })
   }
 
   for index in 0..slot.kind.size {
@@ -187,6 +198,7 @@ fn Draft.add_field(edit self, field: Slot, slot: Slot) {
 fn change_between(from: Kind, to: Kind) -> Change {
   claim result.is_between(from, to)
 
+  if from == to { return :keep }
   if from is :f32 and to is :f64 { return :widen_float }
   if from.is_integer() and to.is_integer() { :cast(IntegerCast(from, to)) } else { :convert }
 }
@@ -282,7 +294,19 @@ fn shift_of(bytes: [Byte], start: Size) -> Int? {
   none
 }
 
-// Returns the new field's bits, or none if the value doesn't fit.
+// Returns the new field's bits, or none if the value doesn't fit and no rule replaces it.
+pub inline fn Conversion.new_bits(self, bits: u64) -> u64? { @replacement(bits) else @apply(bits) }
+
+// Whether that's none. Most values fit, so this looks for a replacement last.
+pub inline fn Conversion.refuses(self, bits: u64) -> Bool {
+  @apply(bits) is none and @replacement(bits) is none
+}
+
+inline fn Conversion.replacement(self, bits: u64) -> u64? {
+  @replacements.get(@field.kind.canonical(bits))
+}
+
+// Returns the value's bits in the new kind, or none if it doesn't fit.
 pub fn Conversion.apply(self, bits: u64) -> u64? {
   claim if @change.is_between(@field.kind, @kind)
       and @field.kind != @kind
@@ -298,6 +322,7 @@ pub fn Conversion.apply(self, bits: u64) -> u64? {
   }
 
   match @change {
+    :keep => bits
     :cast(cast) => cast.apply(bits)
     :widen_float => widen_float(bits)
     :convert => @kind.encode(@value_of(bits))

@@ -2,7 +2,7 @@
 // value comes from. Types and fields are matched by name, and every other difference between two
 // matched types needs a rule, so that a slip in a layout can't silently lose or reset a field.
 import ./layouts { Schema, Shape, Slot }
-import ./numbers { Number }
+import ./numbers { Kind, Number, Replacements }
 
 part proofs/rules
 
@@ -15,6 +15,7 @@ pub type Rule =
   | widen(Text, Text)        // A number field whose new kind has more bytes.
   | convert(Text, Text)      // A number field whose kind changes in any way.
   | drop(Text, Text)
+  | replace(Text, Text, Number, Number)  // One old value of a number field, and what it becomes.
 
 // Types are named as they were before the update, and so are fields that aren't new.
 pub type BadRules =
@@ -34,6 +35,7 @@ Rule is Shown {
       :widen(name, field) => "widen {name}.{field}"
       :convert(name, field) => "convert {name}.{field}"
       :drop(name, field) => "drop {name}.{field}"
+      :replace(name, field, from, to) => "replace {from} by {to} in {name}.{field}"
     }
   }
 }
@@ -53,8 +55,9 @@ BadRules is Shown {
 // Where a new field's value comes from: an old field, or the same bits in every row.
 pub type Source = field(Slot) | constant(u64)
 
-// What an old type becomes. It has a source for each of the new type's fields, in their order.
-pub data Mapping { type_id: u32, sources: List<Source> }
+// What an old type becomes. For each of the new type's fields, in their order, it has a source, and
+// the values of that source that are replaced.
+pub data Mapping { type_id: u32, sources: List<Source>, replacements: List<Replacements> }
 
 // There's a mapping for each old type, by its id. It's none if the update removes that type.
 pub data Migration { schema: Schema, mappings: List<Mapping?> }
@@ -185,7 +188,8 @@ pub fn Migration.new(before: Schema, take after: Schema, rules: [Rule]) -> Migra
       rules_by_type[id],
       rules,
     )
-    Mapping { type_id, sources }
+    replacements = match_values(sources, after.shapes[type_id].slots, rules_by_type[id])
+    Mapping { type_id, sources, replacements }
   }))
 
   Migration { schema: after, mappings }
@@ -194,7 +198,7 @@ pub fn Migration.new(before: Schema, take after: Schema, rules: [Rule]) -> Migra
 fn Rule.type_name(self) -> Str {
   match self {
     :rename_type(name, _) | :rename(name, _, _) | :add(name, _, _) | :add_ref(name, _) => name
-    :widen(name, _) | :convert(name, _) | :drop(name, _) => name
+    :widen(name, _) | :convert(name, _) | :drop(name, _) | :replace(name, _, _, _) => name
   }
 }
 
@@ -339,7 +343,7 @@ fn source_given(rule: Rule, before: Shape, after: Shape) -> (Text, Source)? {
       if after.slot(field)?.kind != :ref { fail BadRules.mismatch(rule) }
       (field, :constant(0))
     }
-    :rename_type(_, _) | :widen(_, _) | :convert(_, _) | :drop(_, _) => none
+    :rename_type(_, _) | :widen(_, _) | :convert(_, _) | :drop(_, _) | :replace(_, _, _, _) => none
   }
 }
 
@@ -393,4 +397,26 @@ fn check_kinds(type_name: Str, sources: [Source], new_slots: [Slot], rules: [Rul
   for field, _ in changes {
     if not allowed.has(field) { fail BadRules.changed_kind(type_name, field) }
   }
+}
+
+// Returns the values that the rules replace, for each new field.
+fn match_values(sources: [Source], new_slots: [Slot], rules: [Rule]) -> List<Replacements> {
+  var replacements = List.filled(sources.size, Replacements())
+  if not rules.any(rule => rule is :replace(_, _, _, _)) { return replacements }
+
+  var kept = Map<Text, (Size, Kind)>()  // Each kept field's new position and old kind, by old name.
+  for i, source in sources {
+    if source is :field(slot) { kept[slot.name] = (i, slot.kind) }
+  }
+
+  for rule in rules {
+    :replace(_, field, from, to) = rule else continue
+    (i, kind) = kept.get(field) else fail BadRules.mismatch(rule)
+    old_bits = kind.canonical(kind.encode(from) else fail BadRules.mismatch(rule))
+    new_bits = new_slots[i].kind.encode(to) else fail BadRules.mismatch(rule)
+    if replacements[i].has(old_bits) { fail BadRules.conflict(rule) }
+    replacements[i][old_bits] = new_bits
+  }
+
+  replacements
 }
