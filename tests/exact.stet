@@ -147,6 +147,11 @@ pub fn is_same(a: Number, b: Number) -> Bool {
   (a is :int(_)) == (b is :int(_)) and value_of(a) == value_of(b)
 }
 
+// Two numbers match if this makes them the same.
+pub fn without_signed_zero(real: Real) -> Real {
+  if real is :finite(Finite { odd: 0, .. }) { whole(0) } else { real }
+}
+
 // A key that sorts numbers from the lowest, with a NaN last. It goes by the sign, then by the place
 // of the first digit, and then by the digits.
 pub fn rank(real: Real) -> (Int, Int, i128) {

@@ -10,14 +10,22 @@ pub data World { types: List<Layout>, objects: List<Object>, roots: Map<Text, In
 
 // An update says outright what each old type becomes, and where each new field comes from.
 pub type Origin = old_field(Int) | initial(Value)
-pub data Successor { type_index: Int, origins: List<Origin> }
+pub data Successor { type_index: Int, origins: List<Origin>, replacements: Replacements = Map() }
 pub data Update { types: List<Layout>, successors: List<Successor?> }
+
+// What each replaced value becomes, by its field's position in the old layout.
+pub type Replacements = Map<(Int, Real), Real>
+
+fn Successor.replaced(self, field: Int, value: Value) -> Value {
+  :number(real) = value else return value
+  :number(@replacements.get((field, exact.without_signed_zero(real))) else real)
+}
 
 // Returns an object in its new shape, with its links as they were, or none if its type is removed.
 fn reshaped(object: Object, update: Update) -> Object? {
   successor = try update.successors[object.type_index]
   rows = object.rows.map(row => successor.origins.map(origin => match origin {
-    :old_field(i) => row[i]
+    :old_field(i) => successor.replaced(i, row[i])
     :initial(value) => value
   }))
 

@@ -1,5 +1,5 @@
 // Random heaps and updates, in the model's terms.
-import heapshift { Field, Kind, Layout, Rule }
+import heapshift { Field, Kind, Layout, Number, Rule }
 import random { Rng }
 import ./exact { Real }
 import ./model { Object, Origin, Successor, Update, Value, World }
@@ -124,4 +124,44 @@ pub fn random_update(edit rng: Rng, types: [Layout], tag: Str) -> (Update, List<
 
   rng.shuffle(edit rules)
   (update, rules)
+}
+
+// Gives a number as an integer or as a float, if it can be either.
+fn any_spelling(edit rng: Rng, real: Real) -> Number {
+  kinds = [Kind.i64, Kind.u64, Kind.f64].filter(kind => exact.stored(real, kind) == real)
+  exact.number_of(real, kinds[rng.below(kinds.size)])
+}
+
+// Has an update replace a few or many values in some of the number fields that it keeps.
+pub fn add_replacements(
+  edit rng: Rng,
+  types: [Layout],
+  edit update: Update,
+  edit rules: List<Rule>,
+) {
+  rate = [0.0, 0.2, 0.8][rng.below(3)]
+  for index, layout in types {
+    edit successor = update.successors[index] else continue
+    for i in 0..successor.origins.size {
+      :old_field(field) = successor.origins[i] else continue
+      Field { name, kind } = layout.fields[field]
+      if kind is :ref or not rng.chance(rate) { continue }
+      for _ in 0..[1, 3, 60][rng.below(3)] {
+        from = number_for(edit rng, kind, rng.chance(0.5))
+        to = number_for(
+          edit rng,
+          update.types[successor.type_index].fields[i].kind,
+          rng.chance(0.5),
+        )
+        key = (field, exact.without_signed_zero(from))
+        if successor.replacements.has(key) { continue }
+        successor.replacements[key] = to
+        rules.push(
+          :replace(layout.name, name, any_spelling(edit rng, from), any_spelling(edit rng, to))
+        )
+      }
+    }
+  }
+
+  rng.shuffle(edit rules)
 }

@@ -5,7 +5,7 @@ import random
 import ./edits { Edit }
 import ./exact
 import ./model { Misfit, Update, World }
-import ./random_worlds { random_update, random_world }
+import ./random_worlds { add_replacements, random_update, random_world }
 
 pub type Ending = upgraded | removed | misfit
 
@@ -141,7 +141,8 @@ pub fn run(seed: Int, count: Int) -> List<Outcome> {
       edits.apply(Edit.all[rng.below(Edit.all.size)], edit rng, edit heap, edit world)
     }
 
-    (update, rules) = random_update(edit rng, world.types, "_{round}")
+    var (update, rules) = random_update(edit rng, world.types, "_{round}")
+    add_replacements(edit rng, world.types, edit update, edit rules)
     survivors = model.survivors(world, update).size
     {
       cost = heap.measure(update.types, rules)
