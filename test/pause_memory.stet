@@ -1,6 +1,6 @@
 // Compares a measured cost with what the runtime says that the pause holds. Each upgrade has to
 // finish in the memory that was reported, and each fixed heap's has to run out with a little less.
-// So the log shows stopped tasks.
+// So the log shows stopped tasks. Surveys, and paths that are asked for, get the same room.
 import heapshift { Cost, Field, Heap, Layout, Ref, Rule, Unconvertible }
 import random { Rng }
 import runtime
@@ -325,7 +325,79 @@ fn check_the_names_in_a_report() {
   insist(fits(trial, allowance(trial) + 3 * name.size), "a report copies only its three names")
 }
 
+fn check_a_survey_of_alarms() {
+  var trial = alarms(objects, ["next"], ["next"])
+  var alarm = trial.heap.root("alarms") else panic("the list has a root"), first = List<Ref>()
+  while trial.heap.follow(alarm, "next") is some(next) {
+    trial.heap.set(alarm, "code", :int(-1))
+    if first.size < 100 { first.push(alarm) }
+    alarm = next
+  }
+
+  (survey, path) = in_measured_room(trial, alarms_allowance, (edit heap, _) => {
+    (heap.survey(100), heap.path_to(alarm) else panic("the last Alarm survives"))
+  })
+
+  insist(survey.count == objects, "a survey counts every Alarm")
+  insist(survey.listed.map(found => found.object) == first, "a survey lists the first 100")
+  insist("{path}" == "alarms.next*999999", "the last Alarm has its path")
+
+  var unlimited = copy trial.heap
+  _ = unlimited.measure(trial.types, trial.rules)
+  insist(unlimited.survey(100) == survey, "a survey is the same on all cores")
+
+  trial.rules.push(:replace("Alarm", "code", :int(-1), :int(0)))
+  size = in_measured_room(trial, alarms_allowance, (edit heap, _) => {
+    heap.upgrade()
+    heap.bytes().size
+  })
+
+  insist(size == 16_000_008, "one upgrade replaces every code")
+}
+
+// What README.md says that a survey may take beyond the cost.
+const bytes_per_finding = 80
+const bytes_per_converted_field = 500
+
+// Surveys objects of one type, whose every value is a -1 that has to become a u8. It doesn't get
+// the new heap's room, which would hide a few copies of a name.
+fn check_a_survey(layout: Layout, count: Int, limit: Int) {
+  width = layout.fields.size
+  var bytes = List.filled(8, u8(0)), roots = Map<Text, Int>()
+  for i in 0..count {
+    roots["{i}"] = bytes.size
+    bytes.put_le64(1 << 32)
+    bytes.grow_by(8 * width, 0xff)
+  }
+
+  trial = Trial {
+    heap: Heap.load([layout], bytes, roots),
+    types: [Layout(layout.name, layout.fields.map(field => Field(field.name, :u8)))],
+    rules: layout.fields.map(field => Rule.convert(layout.name, field.name)),
+  }
+
+  new_heap_bytes = count * (8 + width.round_up(8))
+  spare = bytes_per_converted_field * width + bytes_per_finding * limit - new_heap_bytes
+  survey = in_measured_room(trial, allowance(trial) + spare, (edit heap, _) => heap.survey(limit))
+  insist(survey.summaries.size == width and survey.listed.size == limit, "every field is bad")
+}
+
+// The first has names that are too long to copy, and the second has many fields in many parts.
+fn check_large_surveys() {
+  name = "n".repeat(1 << 20)
+  check_a_survey(Layout(name, [Field(name, :i64)]), 50_000, 50_000)
+  check_a_survey(Layout("Wide", List.filled_by(2000, i => Field("f{i}", :i64))), 2000, 0)
+}
+
 fn check_drawn(trial: Trial, name: Str) {
+  in_measured_room(trial, allowance(trial), (edit heap, _) => {
+    survey = heap.survey(10)
+    insist(survey.count == Int(trial.is_refused), "a survey of {name} finds what was spoiled")
+    for found in survey.listed {
+      insist(heap.path_to(found.object) is not none, "it has a path")
+    }
+  })
+
   if not fits(trial, allowance(trial)) {
     Console.print(name)
     panic("a drawn heap's pause holds more than its cost")
@@ -356,6 +428,8 @@ fn main() {
   check_small_alarms()
   check_a_list_of_arrays()
   check_the_names_in_a_report()
+  check_a_survey_of_alarms()
+  check_large_surveys()
 
   for seed in 0..100 {
     check_drawn(drawn(seed), "heap {seed}")

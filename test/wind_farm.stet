@@ -1,5 +1,5 @@
-// Builds a wind farm's heap, takes it through five updates and prints the times. It uses the
-// package as any caller would. The arguments are all optional:
+// Builds a wind farm's heap, takes it through five updates and a survey, and prints the times. It
+// uses the package as any caller would. The arguments are all optional:
 //
 //   wind_farm OBJECTS FAR_PERCENT ALARM_LISTS
 import heapshift { Field, Heap, Kind, Layout, Ref, Rule, Unconvertible }
@@ -253,6 +253,33 @@ fn checksum(bytes: [u8]) -> u64 {
   sum
 }
 
+// Gives every row of every History a marker, and then surveys the markers and replaces them.
+fn replace_markers(edit heap: Heap) {
+  var layouts = heap.layouts()
+  at = layouts.find_where(layout => layout.name == "History") else panic("no type")
+  layouts[at].fields.push(Field("marker", :i16))
+  unmarked = heap.measure(heap.layouts(), []).fields
+  rows = heap.measure(layouts, [:add("History", "marker", :int(-1))]).fields - unmarked
+  heap.upgrade()
+
+  layouts[at].fields[position(layouts[at], "marker")].kind = :u16
+  cost = heap.measure(layouts, [:convert("History", "marker")])
+  start = Clock.monotonic()
+  survey = heap.survey(1000)
+  surveying = Clock.monotonic() - start
+  if survey.count != rows { panic("the survey missed a marker") }
+  for summary in survey.summaries { Console.print("{summary}") }
+
+  rules: List<Rule> = [
+    :convert("History", "marker"),
+    :replace("History", "marker", :int(-1), :int(0)),
+  ]
+  if heap.measure(layouts, rules) != cost { panic("replacing changed the cost") }
+  resumed = Clock.monotonic()
+  heap.upgrade()
+  Log.line("with every marker bad: survey {surveying}, pause {Clock.monotonic() - resumed}")
+}
+
 fn argument(index: Int, default: Int) -> Int {
   text = Env.args().get(index) else return default
   text.to_int() else panic("the arguments are numbers")
@@ -298,4 +325,5 @@ fn main() {
   }
 
   Log.line("five updates in {total}")
+  replace_markers(edit heap)
 }
