@@ -1,5 +1,5 @@
-// Updates a wind farm's controller without restarting it. The first try is refused, because one
-// sensor has stored a negative wind speed.
+// Updates a wind farm's controller without restarting it. Its sensors have stored negative wind
+// speeds, so a survey finds them, a rule replaces one, and the other is refused until it's mended.
 import heapshift { Field, Heap, Layout, Rule, Unconvertible }
 
 const version_1: List<Layout> = [
@@ -29,8 +29,8 @@ fn running_farm() -> Heap {
   bays = heap.allocate("Bay", rows: 4)
   heap.set_root("farm", bays)
   masts = [heap.allocate("Mast"), heap.allocate("Mast")]
-  heap.set(masts[0], "wind", :int(11))
-  heap.set(masts[1], "wind", :int(-1))
+  heap.set(masts[0], "wind", :int(-1))
+  heap.set(masts[1], "wind", :int(-999))
   for row in 0..4 {
     turbine = heap.allocate("Turbine")
     heap.set(turbine, "kwh", :int(4_000_000_000 + row))
@@ -54,10 +54,26 @@ fn print_turbines(heap: Heap) {
   }
 }
 
+fn print_survey(heap: Heap) {
+  survey = heap.survey(10)
+  for summary in survey.summaries { Console.print("surveyed: {summary}") }
+  for found in survey.listed {
+    path = heap.path_to(found.object) else panic("a survey lists only live objects")
+    Console.print("  {found.field} is {found.value} at {path}")
+  }
+}
+
 fn main() {
   var heap = running_farm()
   cost = heap.measure(version_2, changes)
   Console.print("measured: {cost}")
+  print_survey(heap)
+
+  // -1 means "no reading", and the sensors may write more of those before the pause.
+  no_reading = Rule.replace("Mast", "wind", :int(-1), :int(u32.max_value()))
+  _ = heap.measure(version_2, changes + [no_reading])
+  Console.print("added a rule: {no_reading}")
+  print_survey(heap)
 
   before = copy heap.bytes()
   heap.upgrade() catch Unconvertible(problem) {
