@@ -3,8 +3,8 @@
 // out.
 import ./forwarding { Forwarding }
 import ./layouts { Shape }
-import ./meanings { bits_at, converted, holds }
-import ./numbers { Kind }
+import ./meanings { bits_at, holds, updated }
+import ./numbers { Kind, Replacements }
 import ./rules { Mapping, Source }
 import ./survivors { Survivors }
 
@@ -12,15 +12,27 @@ import ./survivors { Survivors }
 pub spec data Original { bytes: List<u8>, forwarding: Forwarding }
 
 // What the old field at this offset becomes, or none if it doesn't fit.
-pub spec fn Original.new_bits(self, at: Int, from: Kind, to: Kind) -> u64? {
+pub spec fn Original.new_bits(
+  self,
+  at: Int,
+  from: Kind,
+  to: Kind,
+  replacements: Replacements,
+) -> u64? {
   bits = bits_at(@bytes, at, from.size)
-  if from is :ref { @forwarding.target(bits) } else { converted(from, to, bits) }
+  if from is :ref { @forwarding.target(bits) } else { updated(from, to, replacements, bits) }
 }
 
-pub spec fn Original.bits_from(self, source: Source, old_row: Int, kind: Kind) -> u64? {
+pub spec fn Original.bits_from(
+  self,
+  source: Source,
+  replacements: Replacements,
+  old_row: Int,
+  kind: Kind,
+) -> u64? {
   match source {
     :constant(bits) => bits
-    :field(field) => @new_bits(old_row + field.offset, field.kind, kind)
+    :field(field) => @new_bits(old_row + field.offset, field.kind, kind, replacements)
   }
 }
 
@@ -29,14 +41,14 @@ pub spec fn Original.is_row(
   self,
   old_row: Int,
   after: Shape,
-  sources: [Source],
+  mapping: Mapping,
   space: [u8],
   new_row: Int,
 ) -> Bool {
   opaque
 
-  sources.size == after.slots.size and every i, slot in after.slots {
-    @bits_from(sources[i], old_row, slot.kind) is some(bits)
+  mapping.has_size(after.slots.size) and every i, slot in after.slots {
+    @bits_from(mapping.sources[i], mapping.replacements[i], old_row, slot.kind) is some(bits)
       and holds(space, new_row + slot.offset, slot.kind.size, bits)
   }
 }
@@ -59,7 +71,7 @@ pub spec fn Original.is_object(
     @is_row(
       8 * object + 8 + row * before.row_size,
       after,
-      mapping.sources,
+      mapping,
       space,
       start + 8 + row * after.row_size,
     )

@@ -10,11 +10,11 @@ import ./copies { Original, Succession, Upgrade }
 import ./failures { Misfit, Reason, Unconvertible, unconvertible }
 import ./forwarding { Forwarding }
 import ./meanings { a_field_fits_its_kind, byte_at, converted, holds, loading_four_bytes }
-import ./meanings { casting_converts }
+import ./meanings { casting_converts, updated }
 import ./memory { Address, Header, Memory, block_words, first_row_of, header_at, load_bits }
 import ./memory { object_words, prefetch_block, start_of, store_bits, word_size }
 import ./misfits { Place, next_misfit, recipe_at }
-import ./numbers { Kind }
+import ./numbers { Kind, Replacements }
 import ./planning { Plan, blocks_between, first_object, is_rest, next_object, totals_only_grow }
 import ./recipes { Conversion, Piece, Recipe, Steps, widen_float, widest_piece }
 import ./recipes { Link, are_recipes, are_right, leaves, right_bytes_make_a_row }
@@ -531,18 +531,22 @@ inline fn change(
 
   proved require every bits: u64 {
     if bits <= step.field.kind.mask() and apply(bits) returns found {
-      found == converted(step.field.kind, step.kind, bits)
+      found == updated(step.field.kind, step.kind, step.replacements, bits)
     }
   }
 
   claim if succeeds {
     rows.change_only(count, step.to, step.kind.size, old space, space)
-      and rows.have_field(count, original, step.from, step.field.kind, step.to, step.kind, space)
+      and rows.have_field(
+        count, original, step.from, step.field.kind, step.to, step.kind, step.replacements, space,
+      )
   }
 
   (from, old_size, to, new_size) = (step.from, step.field.kind.size, step.to, step.kind.size)
   for i in 0..count {
-    invariant rows.have_field(i, original, from, step.field.kind, to, step.kind, space)
+    invariant rows.have_field(
+      i, original, from, step.field.kind, to, step.kind, step.replacements, space,
+    )
 
     (old_row, new_row) = place(i)
     proof a_field_fits_its_kind(bytes, old_row + from, step.field.kind)
@@ -569,7 +573,7 @@ inline fn redirect(
   }
 
   claim rows.change_only(count, link.to, 4, old space, space)
-  claim rows.have_field(count, original, link.from, :ref, link.to, :ref, space)
+  claim rows.have_field(count, original, link.from, :ref, link.to, :ref, Map(), space)
 
   from = link.from
   to = link.to

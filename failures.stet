@@ -1,6 +1,6 @@
 // What the operator is told when an object can't be converted.
 import ./graphs { graph_of }
-import ./meanings { bits_at, converted }
+import ./meanings { bits_at, updated }
 import ./memory { Address, Memory }
 import ./numbers { Kind, Number }
 import ./rules { Migration }
@@ -40,17 +40,24 @@ internal spec fn Reason.is_true_of(
   mapping = migration.mappings[graph.type_of(object)] else return self is :type_removed
   :does_not_fit(misfit) = self else return false
   after = migration.schema.shapes.get(mapping.type_id) else return false
-  misfit.row < graph.rows(object) and any i in 0..min(mapping.sources.size, after.slots.size) {
-    mapping.sources[i] is :field(field)
-      and field.name == misfit.field
-      and field.kind != :ref
-      and after.slots[i].kind == misfit.kind
-      and converted(
-        field.kind,
-        misfit.kind,
-        bits_at(memory.bytes, graph.row_start(object, misfit.row) + field.offset, field.kind.size),
-      ) is none
-  }
+  misfit.row < graph.rows(object)
+    and mapping.has_size(after.slots.size)
+    and any i in 0..after.slots.size {
+      mapping.sources[i] is :field(field)
+        and field.name == misfit.field
+        and field.kind != :ref
+        and after.slots[i].kind == misfit.kind
+        and updated(
+          field.kind,
+          misfit.kind,
+          mapping.replacements[i],
+          bits_at(
+            memory.bytes,
+            graph.row_start(object, misfit.row) + field.offset,
+            field.kind.size,
+          ),
+        ) is none
+    }
 }
 
 // Whether the path leads to an object that has this fault.

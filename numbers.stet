@@ -101,12 +101,9 @@ internal inline fn Kind.canonical(self, bits: u64) -> u64 {
   if @is_nan(bits) { @mask() } else if bits == @top_bit() { 0 } else { bits }
 }
 
+// This is only for a float kind. Without its sign, a NaN's bits are above an infinity's.
 inline fn Kind.is_nan(self, bits: u64) -> Bool {
-  match self {
-    :f32 => F32.from_bits(u32(bits)).is_nan()
-    :f64 => F64.from_bits(bits).is_nan()
-    else => false
-  }
+  (bits & ~@top_bit()) > if self is :f32 { 0x7f80_0000 } else { 0x7ff0_0000_0000_0000 }
 }
 
 const two_to_63 = 9_223_372_036_854_775_808.0

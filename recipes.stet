@@ -6,7 +6,7 @@ import ./layouts { Shape, Slot }
 import ./meanings {
   a_field_fits_its_kind, adding_zeros_converts, bits_at, byte_at, bytes_of_a_field,
 }
-import ./meanings { casting_converts, converted, holds }
+import ./meanings { casting_converts, converted, holds, updated }
 import ./memory { Header, object_words, word_size }
 import ./numbers { IntegerCast, Kind, Number, Replacements, Width }
 import ./rules { Mapping, Migration, Source, keeps_links_apart }
@@ -35,9 +35,10 @@ pub type Change =
 pub spec fn Change.is_between(self, from: Kind, to: Kind) -> Bool {
   match self {
     :keep => from == to
-    :cast(cast) => from.is_integer() and to.is_integer() and cast == IntegerCast(from, to)
+    :cast(cast) =>
+      from != to and from.is_integer() and to.is_integer() and cast == IntegerCast(from, to)
     :widen_float => from is :f32 and to is :f64
-    :convert => not (from.is_integer() and to.is_integer())
+    :convert => from != to and not (from.is_integer() and to.is_integer())
   }
 }
 
@@ -85,14 +86,17 @@ pub fn recipes_for(before: [Shape], migration: Migration) -> List<Recipe?> {
 }
 
 fn Recipe.new(before: Shape, after: Shape, mapping: Mapping) -> Recipe {
-  proved require keeps_links_apart(after.slots, mapping.sources)
+  proved require keeps_links_apart(after.slots, mapping.sources), mapping.has_size(after.slots.size)
   claim result.is_for(before, after, mapping)
 
   is_verbatim = is_unchanged(before, after, mapping)
   var row = Draft { bytes: List.filled(after.row_size, Byte.fixed(0)) }
   for i, source in mapping.sources {
     // The fields so far have their bytes, and the rest are still blank.
-    invariant every j in 0..i { has_field(row.bytes, 0, after.slots[j], mapping.sources[j]) }
+    invariant every j in 0..i {
+      has_field(row.bytes, 0, after.slots[j], mapping.sources[j], mapping.replacements[j])
+    }
+
     invariant every j in i..after.slots.size {
       is_blank(row.bytes, after.slots[j].offset, after.slots[j].kind.size)
     }
@@ -123,7 +127,8 @@ fn Recipe.new(before: Shape, after: Shape, mapping: Mapping) -> Recipe {
 fn is_unchanged(before: Shape, after: Shape, mapping: Mapping) -> Bool {
   claim if result {
     before.row_size == after.row_size and every i, slot in after.slots {
-      i < mapping.sources.size
+      i < min(mapping.sources.size, mapping.replacements.size)
+        and mapping.replacements[i].is_empty()
         and mapping.sources[i] is :field(field)
         and slot.kind != :ref
         and field.kind == slot.kind
@@ -144,7 +149,7 @@ fn is_unchanged(before: Shape, after: Shape, mapping: Mapping) -> Bool {
 pub type Byte = moved(Size) | fixed(u8) | later(ProofOnly<Part>)
 
 // One byte of what the field at the offset `from` becomes.
-pub spec data Part { from: Int, old_kind: Kind, kind: Kind, index: Int }
+pub spec data Part { from: Int, old_kind: Kind, kind: Kind, replacements: Replacements, index: Int }
 
 type Draft { bytes: List<Byte>, links: List<Link> = [], conversions: List<Conversion> = [] }
 
@@ -170,9 +175,14 @@ fn Draft.add_field(edit self, field: Slot, slot: Slot, replacements: Replacement
   proved require is_blank(@bytes, slot.offset, slot.kind.size),
     fill_the_rest(@links, @conversions, @bytes)
   claim differ_only_in(old @bytes, @bytes, slot.offset, slot.kind.size)
-  claim has_field(@bytes, 0, slot, :field(field)), fill_the_rest(@links, @conversions, @bytes)
-  claim every step in @conversions { step.is_of(field, slot) or (old @conversions).has(step) }
-  claim if only_moves(field.kind, slot.kind) {
+  claim has_field(@bytes, 0, slot, :field(field), replacements),
+    fill_the_rest(@links, @conversions, @bytes)
+  claim every step in @conversions {
+    step.is_of(field, slot, replacements)
+      or any other in old @conversions { identical(other, step) }
+  }
+
+  claim if only_moves(field.kind, slot.kind, replacements) {
     identical(@links, old @links) and identical(@conversions, old @conversions)
   }
 
@@ -191,7 +201,7 @@ fn Draft.add_field(edit self, field: Slot, slot: Slot, replacements: Replacement
 
   for index in 0..slot.kind.size {
     @bytes[to + index] =
-      :later(proof_only(Part { from, old_kind: field.kind, kind: slot.kind, index }))
+      :later(proof_only(Part { from, old_kind: field.kind, kind: slot.kind, replacements, index }))
   }
 }
 
@@ -295,10 +305,20 @@ fn shift_of(bytes: [Byte], start: Size) -> Int? {
 }
 
 // Returns the new field's bits, or none if the value doesn't fit and no rule replaces it.
-pub inline fn Conversion.new_bits(self, bits: u64) -> u64? { @replacement(bits) else @apply(bits) }
+pub inline fn Conversion.new_bits(self, bits: u64) -> u64? {
+  claim if @is_sound() and bits <= @field.kind.mask() {
+    result == updated(@field.kind, @kind, @replacements, bits)
+  }
+
+  @replacement(bits) else @apply(bits)
+}
 
 // Whether that's none. Most values fit, so this looks for a replacement last.
 pub inline fn Conversion.refuses(self, bits: u64) -> Bool {
+  claim if @is_sound() and bits <= @field.kind.mask() {
+    result == (updated(@field.kind, @kind, @replacements, bits) is none)
+  }
+
   @apply(bits) is none and @replacement(bits) is none
 }
 
@@ -308,15 +328,12 @@ inline fn Conversion.replacement(self, bits: u64) -> u64? {
 
 // Returns the value's bits in the new kind, or none if it doesn't fit.
 pub fn Conversion.apply(self, bits: u64) -> u64? {
-  claim if @change.is_between(@field.kind, @kind)
-      and @field.kind != @kind
-      and bits <= @field.kind.mask() {
+  claim if @change.is_between(@field.kind, @kind) and bits <= @field.kind.mask() {
     result == converted(@field.kind, @kind, bits)
   }
 
   proof if @change is :cast(_)
       and @change.is_between(@field.kind, @kind)
-      and @field.kind != @kind
       and bits <= @field.kind.mask() {
     casting_converts(@field.kind, @kind, bits)
   }

@@ -59,6 +59,10 @@ pub type Source = field(Slot) | constant(u64)
 // the values of that source that are replaced.
 pub data Mapping { type_id: u32, sources: List<Source>, replacements: List<Replacements> }
 
+pub spec fn Mapping.has_size(self, fields: Int) -> Bool {
+  @sources.size == fields and @replacements.size == fields
+}
+
 // There's a mapping for each old type, by its id. It's none if the update removes that type.
 pub data Migration { schema: Schema, mappings: List<Mapping?> }
 
@@ -110,6 +114,44 @@ spec fn obeys(before: Shape, after: Shape, sources: [Source], rules: [Rule]) -> 
     }
 }
 
+// Whether a rule says that the old value with these canonical bits gets these new ones.
+pub spec fn replaces(
+  rule: Rule,
+  type_name: Str,
+  field: Slot,
+  kind: Kind,
+  old_bits: u64,
+  new_bits: u64,
+) -> Bool {
+  rule is :replace(name, old_name, from, to)
+    and name == type_name
+    and old_name == field.name
+    and field.kind.encode(from) is some(bits)
+    and field.kind.canonical(bits) == old_bits
+    and kind.encode(to) == new_bits
+}
+
+// Whether each field that's kept has just the replacements that the rules give it.
+pub spec fn are_replaced(
+  type_name: Str,
+  after: [Slot],
+  sources: [Source],
+  replacements: [Replacements],
+  rules: [Rule],
+) -> Bool {
+  sources.size == after.size and replacements.size == after.size and every i, source in sources {
+    if source is :field(field) {
+      every old_bits: u64 {
+        every new_bits: u64 {
+          (replacements[i].get(old_bits) == new_bits) == any rule in rules {
+            replaces(rule, type_name, field, after[i].kind, old_bits, new_bits)
+          }
+        }
+      }
+    }
+  }
+}
+
 // Whether each new field has a source, and no reference becomes a number or a number a reference.
 pub spec fn keeps_links_apart(after: [Slot], sources: [Source]) -> Bool {
   sources.size == after.size and every i, source in sources {
@@ -147,6 +189,7 @@ pub spec fn Migration.obeys(self, before: Schema, rules: [Rule]) -> Bool {
       after = @schema.shapes[mapping.type_id]
       may_become(shape.name, after.name, rules)
         and obeys(shape, after, mapping.sources, rules)
+        and are_replaced(shape.name, after.slots, mapping.sources, mapping.replacements, rules)
         and every other in 0..id { @mappings[other]?.type_id != mapping.type_id }
     } else {
       is_removed(shape.name, @schema, rules)
@@ -159,6 +202,7 @@ pub spec fn Migration.is_sound_for(self, before: [Shape]) -> Bool {
   @mappings.size == before.size and every kept in @mappings {
     if kept is some(mapping) {
       mapping.type_id < @schema.shapes.size
+        and mapping.replacements.size == mapping.sources.size
         and keeps_links_apart(@schema.shapes[mapping.type_id].slots, mapping.sources)
     }
   }
@@ -181,14 +225,16 @@ pub fn Migration.new(before: Schema, take after: Schema, rules: [Rule]) -> Migra
 
   mappings = List.filled_by(before.shapes.size, id => successors[id].map(type_id => {
     sources = match_fields(before.shapes[id], after.shapes[type_id], rules_by_type[id])
+    replacements =
+      match_values(before.shapes[id].name, sources, after.shapes[type_id].slots, rules_by_type[id])
     proof other_types_rules_are_ignored(
       before.shapes[id],
       after.shapes[type_id],
       sources,
+      replacements,
       rules_by_type[id],
       rules,
     )
-    replacements = match_values(sources, after.shapes[type_id].slots, rules_by_type[id])
     Mapping { type_id, sources, replacements }
   }))
 
@@ -255,7 +301,9 @@ fn match_types(before: Schema, after: Schema, rules: [Rule]) -> List<u32?> {
 fn match_fields(before: Shape, after: Shape, rules: [Rule]) -> List<Source> {
   proved require every rule in rules { rule.type_name() == before.name }
   claim if succeeds {
-    obeys(before, after, result, rules) and keeps_links_apart(after.slots, result)
+    obeys(before, after, result, rules)
+      and keeps_links_apart(after.slots, result)
+      and share_no_field(result)
   }
 
   var sources = Map<Text, Source>()  // By new name.
@@ -351,9 +399,7 @@ fn source_given(rule: Rule, before: Shape, after: Shape) -> (Text, Source)? {
 fn check_kinds(type_name: Str, sources: [Source], new_slots: [Slot], rules: [Rule]) {
   proved require sources.size == new_slots.size,
     every rule in rules { rule.type_name() == type_name }
-  proved require every j in 0..sources.size {
-    every i in 0..j { not share_a_field(sources[i], sources[j]) }
-  }
+  proved require share_no_field(sources)
 
   claim if succeeds {
     every i, source in sources {
@@ -400,16 +446,29 @@ fn check_kinds(type_name: Str, sources: [Source], new_slots: [Slot], rules: [Rul
 }
 
 // Returns the values that the rules replace, for each new field.
-fn match_values(sources: [Source], new_slots: [Slot], rules: [Rule]) -> List<Replacements> {
+fn match_values(
+  type_name: Str,
+  sources: [Source],
+  new_slots: [Slot],
+  rules: [Rule],
+) -> List<Replacements> {
+  proved require sources.size == new_slots.size, share_no_field(sources)
+  proved require every rule in rules { rule.type_name() == type_name }
+  claim if succeeds { are_replaced(type_name, new_slots, sources, result, rules) }
+
   var replacements = List.filled(sources.size, Replacements())
   if not rules.any(rule => rule is :replace(_, _, _, _)) { return replacements }
 
   var kept = Map<Text, (Size, Kind)>()  // Each kept field's new position and old kind, by old name.
   for i, source in sources {
+    invariant are_kept(kept, sources[..i])
+
     if source is :field(slot) { kept[slot.name] = (i, slot.kind) }
   }
 
-  for rule in rules {
+  for at, rule in rules {
+    invariant are_replaced(type_name, new_slots, sources, replacements, rules[..at])
+
     :replace(_, field, from, to) = rule else continue
     (i, kind) = kept.get(field) else fail BadRules.mismatch(rule)
     old_bits = kind.canonical(kind.encode(from) else fail BadRules.mismatch(rule))

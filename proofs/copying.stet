@@ -87,7 +87,7 @@ proof fn rows_make_an_object(
     original.is_row(
       8 * object + 8 + row * types.before.row_size,
       types.after,
-      types.mapping.sources,
+      types.mapping,
       space,
       8 + row * types.after.row_size,
     )
@@ -96,7 +96,7 @@ proof fn rows_make_an_object(
       recipe.row.bytes,
       0,
       types.after,
-      types.mapping.sources,
+      types.mapping,
       original,
       8 * object + row * recipe.old_row_size,
       space,
@@ -133,7 +133,7 @@ proof fn a_copy_is_its_bytes(
       upgrade.original().is_row(
         8 * object + 8 + row * types.before.row_size,
         types.after,
-        types.mapping.sources,
+        types.mapping,
         b,
         b_start + 8 + row * size,
       )
@@ -335,7 +335,7 @@ proof fn right_bytes_make_a_record(job: Job, object: Int, id: Int, recipe: Recip
     recipe.record.bytes,
     8,
     types.after,
-    types.mapping.sources,
+    types.mapping,
     original,
     8 * object,
     space,

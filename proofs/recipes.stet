@@ -37,18 +37,34 @@ spec fn is_in_step(bytes: [Byte], start: Int, end: Int, shift: Int) -> Bool {
   }
 }
 
-pub spec fn is_part(byte: Byte, from: Int, old_kind: Kind, kind: Kind, index: Int) -> Bool {
+pub spec fn is_part(
+  byte: Byte,
+  from: Int,
+  old_kind: Kind,
+  kind: Kind,
+  replacements: Replacements,
+  index: Int,
+) -> Bool {
   byte is :later(part)
     and part.from == from
     and part.old_kind == old_kind
     and part.kind == kind
+    and (old_kind is :ref or identical(part.replacements, replacements))
     and part.index == index
 }
 
 // Whether the bytes from `to` on are all that one field becomes.
-pub spec fn are_parts(bytes: [Byte], to: Int, from: Int, old_kind: Kind, kind: Kind) -> Bool {
-  0 <= to <= bytes.size - kind.size
-    and every at in to..to + kind.size { is_part(bytes[at], from, old_kind, kind, at - to) }
+pub spec fn are_parts(
+  bytes: [Byte],
+  to: Int,
+  from: Int,
+  old_kind: Kind,
+  kind: Kind,
+  replacements: Replacements,
+) -> Bool {
+  0 <= to <= bytes.size - kind.size and every at in to..to + kind.size {
+    is_part(bytes[at], from, old_kind, kind, replacements, at - to)
+  }
 }
 
 pub spec fn Link.covers(self, at: Int) -> Bool { @to <= at < @to + 4 }
@@ -56,14 +72,15 @@ pub spec fn Link.covers(self, at: Int) -> Bool { @to <= at < @to + 4 }
 pub spec fn Conversion.covers(self, at: Int) -> Bool { @to <= at < @to + @kind.size }
 
 pub spec fn Conversion.is_sound(self) -> Bool {
-  @field.kind != :ref and @field.kind != @kind and @change.is_between(@field.kind, @kind)
+  @field.kind != :ref and @change.is_between(@field.kind, @kind)
 }
 
 // Whether the links and conversions write just the bytes that the pieces leave for later.
 pub spec fn fill_the_rest(links: [Link], conversions: [Conversion], bytes: [Byte]) -> Bool {
-  (every link in links { are_parts(bytes, link.to, link.from, :ref, :ref) })
+  (every link in links { are_parts(bytes, link.to, link.from, :ref, :ref, Map()) })
     and (every step in conversions {
-      step.is_sound() and are_parts(bytes, step.to, step.from, step.field.kind, step.kind)
+      step.is_sound()
+        and are_parts(bytes, step.to, step.from, step.field.kind, step.kind, step.replacements)
     })
     and every at, byte in bytes {
       if byte is :later(_) {
@@ -87,16 +104,24 @@ spec fn is_blank(bytes: [Byte], to: Int, size: Int) -> Bool {
   0 <= to <= bytes.size - size and every at in to..to + size { bytes[at] is :fixed(0) }
 }
 
-spec fn only_moves(from: Kind, to: Kind) -> Bool {
-  from != :ref and (from == to or from.only_gains_zeros(to))
+spec fn only_moves(from: Kind, to: Kind, replacements: Replacements) -> Bool {
+  from != :ref and replacements.is_empty() and (from == to or from.only_gains_zeros(to))
 }
 
 // Whether a field's bytes, in a row that begins at `start`, come from its source.
-spec fn has_field(bytes: [Byte], start: Int, slot: Slot, source: Source) -> Bool {
+spec fn has_field(
+  bytes: [Byte],
+  start: Int,
+  slot: Slot,
+  source: Source,
+  replacements: Replacements,
+) -> Bool {
   to = start + slot.offset
   match source {
     :constant(bits) => is_constant(bytes, to, slot.kind.size, bits)
-    :field(field) if only_moves(field.kind, slot.kind) => 0 <= to <= bytes.size - slot.kind.size
+    :field(field) if only_moves(field.kind, slot.kind, replacements) => 0
+        <= to
+        <= bytes.size - slot.kind.size
       and every at in to..to + slot.kind.size {
         if at - to < field.kind.size {
           bytes[at] is :moved(from) and from == 8 + field.offset + at - to
@@ -104,24 +129,29 @@ spec fn has_field(bytes: [Byte], start: Int, slot: Slot, source: Source) -> Bool
           bytes[at] is :fixed(0)
         }
       }
-    :field(field) => are_parts(bytes, to, 8 + field.offset, field.kind, slot.kind)
+    :field(field) => are_parts(bytes, to, 8 + field.offset, field.kind, slot.kind, replacements)
   }
 }
 
-pub spec fn has_fields(bytes: [Byte], start: Int, after: Shape, sources: [Source]) -> Bool {
-  sources.size == after.slots.size
-    and every i, slot in after.slots { has_field(bytes, start, slot, sources[i]) }
+pub spec fn has_fields(bytes: [Byte], start: Int, after: Shape, mapping: Mapping) -> Bool {
+  mapping.has_size(after.slots.size) and every i, slot in after.slots {
+    has_field(bytes, start, slot, mapping.sources[i], mapping.replacements[i])
+  }
 }
 
-spec fn Conversion.is_of(self, field: Slot, slot: Slot) -> Bool {
-  @field == field and @from == 8 + field.offset and @kind == slot.kind
+spec fn Conversion.is_of(self, field: Slot, slot: Slot, replacements: Replacements) -> Bool {
+  @field == field
+    and @from == 8 + field.offset
+    and @kind == slot.kind
+    and identical(@replacements, replacements)
 }
 
 // Whether each conversion is of a field that the update keeps.
-spec fn come_from(conversions: [Conversion], after: Shape, sources: [Source]) -> Bool {
-  every step in conversions {
-    any i in 0..min(sources.size, after.slots.size) {
-      sources[i] is :field(field) and step.is_of(field, after.slots[i])
+spec fn come_from(conversions: [Conversion], after: Shape, mapping: Mapping) -> Bool {
+  mapping.has_size(after.slots.size) and every step in conversions {
+    any i in 0..after.slots.size {
+      mapping.sources[i] is :field(field)
+        and step.is_of(field, after.slots[i], mapping.replacements[i])
     }
   }
 }
@@ -132,10 +162,10 @@ pub spec fn Recipe.is_for(self, before: Shape, after: Shape, mapping: Mapping) -
     and @record_words == 1 + (after.row_size + 7) / 8
     and @record.bytes.size == 8 * @record_words
     and is_constant(@record.bytes, 0, 8, u64(mapping.type_id) | (u64(1) << 32))
-    and has_fields(@record.bytes, 8, after, mapping.sources)
-    and come_from(@row.conversions, after, mapping.sources)
+    and has_fields(@record.bytes, 8, after, mapping)
+    and come_from(@row.conversions, after, mapping)
     and @row.bytes.size == after.row_size
-    and has_fields(@row.bytes, 0, after, mapping.sources)
+    and has_fields(@row.bytes, 0, after, mapping)
     and if @is_verbatim {
       before.row_size == after.row_size
         and every at, byte in @row.bytes { byte is :moved(from) and from == 8 + at }
@@ -160,7 +190,8 @@ pub spec fn Byte.is_right(self, original: Original, from: Int, value: u8) -> Boo
     :moved(at) => value == byte_at(original.bytes, from + at)
     :fixed(constant) => value == constant
     :later(part) => 0 <= part.index < 8
-      and original.new_bits(from + part.from, part.old_kind, part.kind) is some(bits)
+      and original.new_bits(from + part.from, part.old_kind, part.kind, part.replacements)
+        is some(bits)
       and value == byte_of(bits, part.index)
   }
 }
@@ -175,16 +206,18 @@ proof fn right_bytes_make_a_field(
   start: Int,
   slot: Slot,
   source: Source,
+  replacements: Replacements,
   original: Original,
   from: Int,
   space: [u8],
   to: Int,
 ) {
-  require has_field(bytes, start, slot, source), are_right(bytes, original, from, space, to)
-  claim original.bits_from(source, from + 8, slot.kind) is some(bits)
+  require has_field(bytes, start, slot, source, replacements),
+    are_right(bytes, original, from, space, to)
+  claim original.bits_from(source, replacements, from + 8, slot.kind) is some(bits)
     and holds(space, to + start + slot.offset, slot.kind.size, bits)
 
-  if source is :field(field) and only_moves(field.kind, slot.kind) {
+  if source is :field(field) and only_moves(field.kind, slot.kind, replacements) {
     at = from + 8 + field.offset
     adding_zeros_converts(field.kind, slot.kind, bits_at(original.bytes, at, field.kind.size))
 
@@ -197,19 +230,30 @@ pub proof fn right_bytes_make_a_row(
   bytes: [Byte],
   start: Int,
   after: Shape,
-  sources: [Source],
+  mapping: Mapping,
   original: Original,
   from: Int,
   space: [u8],
   to: Int,
 ) {
-  require has_fields(bytes, start, after, sources), are_right(bytes, original, from, space, to)
-  claim original.is_row(from + 8, after, sources, space, to + start)
+  require has_fields(bytes, start, after, mapping), are_right(bytes, original, from, space, to)
+  claim original.is_row(from + 8, after, mapping, space, to + start)
 
   prove every i, slot in after.slots {
-    original.bits_from(sources[i], from + 8, slot.kind) is some(bits)
+    original.bits_from(mapping.sources[i], mapping.replacements[i], from + 8, slot.kind)
+        is some(bits)
       and holds(space, to + start + slot.offset, slot.kind.size, bits)
   } by {
-    right_bytes_make_a_field(bytes, start, slot, sources[i], original, from, space, to)
+    right_bytes_make_a_field(
+      bytes,
+      start,
+      slot,
+      mapping.sources[i],
+      mapping.replacements[i],
+      original,
+      from,
+      space,
+      to,
+    )
   }
 }

@@ -17,11 +17,14 @@ proof fn other_types_rules_are_ignored(
   before: Shape,
   after: Shape,
   sources: [Source],
+  replacements: [Replacements],
   chosen: [Rule],
   rules: [Rule],
 ) {
   require are_for(before.name, chosen, rules), obeys(before, after, sources, chosen)
+  require are_replaced(before.name, after.slots, sources, replacements, chosen)
   claim obeys(before, after, sources, rules)
+  claim are_replaced(before.name, after.slots, sources, replacements, rules)
 }
 
 // Whether the rules so far allow each of these sources, apart from its kind.
@@ -43,6 +46,22 @@ spec fn are_given(before: Shape, after: Shape, sources: Map<Text, Source>, rules
 
 spec fn share_a_field(a: Source, b: Source) -> Bool {
   a is :field(first) and b is :field(second) and first.name == second.name
+}
+
+spec fn share_no_field(sources: [Source]) -> Bool {
+  every j in 0..sources.size {
+    every i in 0..j { not share_a_field(sources[i], sources[j]) }
+  }
+}
+
+// Whether `kept` has the position and kind of old fields among these sources.
+spec fn are_kept(kept: Map<Text, (Size, Kind)>, sources: [Source]) -> Bool {
+  every name, found in kept {
+    found.0 < sources.size
+      and sources[found.0] is :field(slot)
+      and slot.name == name
+      and slot.kind == found.1
+  }
 }
 
 spec fn is_one_to_one(sources: Map<Text, Source>) -> Bool {

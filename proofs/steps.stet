@@ -48,12 +48,13 @@ spec fn Rows.have_field(
   old_kind: Kind,
   to: Int,
   kind: Kind,
+  replacements: Replacements,
   space: [u8],
 ) -> Bool {
   opaque
 
   done <= min(@from.size, @to.size) and every i in 0..done {
-    original.new_bits(@from[i] + from, old_kind, kind) is some(bits)
+    original.new_bits(@from[i] + from, old_kind, kind, replacements) is some(bits)
       and holds(space, @to[i] + to, kind.size, bits)
   }
 }
@@ -147,7 +148,8 @@ proof fn after_a_conversion(
 
   require rows.change_only(rows.to.size, step.to, step.kind.size, before, after)
   require rows.have_field(
-    rows.to.size, original, step.from, step.field.kind, step.to, step.kind, after,
+    rows.to.size, original, step.from, step.field.kind, step.to, step.kind, step.replacements,
+    after,
   )
 
   claim rows.are_done(steps, steps.pieces.size, done + 1, 0, original, first, after)
