@@ -1,9 +1,11 @@
-// Laws about integers and new addresses. Nothing imports this file.
+// Laws about numbers, new addresses and surveys. Nothing imports this file.
 import ./graphs { graph_of, is_set }
-import ./meanings { fits, meaning, value_count }
+import ./layouts { Slot }
+import ./meanings { converted, fits, meaning, updated, value_count }
 import ./memory { Address, Memory, null }
-import ./numbers { Integer, Kind }
+import ./numbers { Integer, Kind, Number, Replacements }
 import ./planning { Plan, totals_only_grow }
+import ./rules { Rule, Source, are_replaced, replaces }
 
 // The copier skips the cast for a widening that only adds zeros, which keeps the value too.
 pub proof fn adding_zeros_keeps_the_value(from: Kind, to: Kind, bits: u64) {
@@ -27,6 +29,109 @@ pub proof fn reading_gives_the_value(kind: Kind, bits: u64) {
   require bits < value_count(kind)
 
   claim kind.decode(bits) is some(:int(value)) and value == meaning(kind, bits)
+}
+
+// Whether two of a field's bit patterns are the same number. This is written from IEEE 754: apart
+// from its sign, a zero has no bits set, and a NaN's are above an infinity's.
+spec fn are_same_number(kind: Kind, a: u64, b: u64) -> Bool {
+  if kind is not :f32 | :f64 { return a == b }
+  sign = if kind is :f32 { 2_147_483_648 } else { 2_147_483_648 * 4_294_967_296 }
+  infinity = if kind is :f32 { 255 * 8_388_608 } else { 2047 * 4_503_599_627_370_496 }
+  a == b or a % sign == 0 and b % sign == 0 or a % sign > infinity and b % sign > infinity
+}
+
+// If a rule names the value that has these bits, returns what it says that the value becomes.
+spec fn replacement_by(rule: Rule, type_name: Str, field: Slot, bits: u64) -> Number? {
+  :replace(name, old_name, from, to) = rule else return none
+  named = try field.kind.encode(from)
+  if name == type_name and old_name == field.name and are_same_number(field.kind, named, bits) {
+    to
+  } else {
+    none
+  }
+}
+
+proof fn canonical_bits_match(kind: Kind, a: u64, b: u64) {
+  require a <= kind.mask(), b <= kind.mask()
+  claim (kind.canonical(a) == kind.canonical(b)) == are_same_number(kind, a, b)
+}
+
+proof fn a_number_fits_its_kind(kind: Kind, number: Number) {
+  claim if kind.encode(number) is some(bits) { bits <= kind.mask() }
+}
+
+proof fn a_rule_matches_by_number(
+  rule: Rule,
+  type_name: Str,
+  field: Slot,
+  kind: Kind,
+  bits: u64,
+  new_bits: u64,
+) {
+  require bits <= field.kind.mask()
+  claim replaces(rule, type_name, field, kind, field.kind.canonical(bits), new_bits)
+    == (replacement_by(rule, type_name, field, bits) is some(to) and kind.encode(to) == new_bits)
+
+  if rule is :replace(_, _, from, _) and field.kind.encode(from) is some(named) {
+    a_number_fits_its_kind(field.kind, from)
+    canonical_bits_match(field.kind, named, bits)
+  }
+}
+
+// A value is replaced just as a rule for that very value says, and any other is treated as it would
+// be with no such rules. `Heap.measure` proves the first `require` for each type that it keeps.
+pub proof fn only_a_named_value_is_replaced(
+  type_name: Str,
+  after: [Slot],
+  sources: [Source],
+  replacements: [Replacements],
+  rules: [Rule],
+  i: Size,
+  field: Slot,
+  bits: u64,
+) {
+  require are_replaced(type_name, after, sources, replacements, rules)
+  require i < sources.size, sources[i] == :field(field), bits <= field.kind.mask()
+
+  spec kind = after[i].kind
+  spec arrives = updated(field.kind, kind, replacements[i], bits)
+  claim every rule in rules {
+    if replacement_by(rule, type_name, field, bits) is some(to)
+        and kind.encode(to) is some(new_bits) {
+      arrives == new_bits
+    }
+  }
+
+  claim arrives == converted(field.kind, kind, bits)
+    or any rule in rules { replacement_by(rule, type_name, field, bits) is not none }
+
+  key = field.kind.canonical(bits)
+  prove every rule in rules {
+    every new_bits: u64 {
+      replaces(rule, type_name, field, kind, key, new_bits)
+        == (replacement_by(rule, type_name, field, bits) is some(to)
+          and kind.encode(to) == new_bits)
+    }
+  } by {
+    a_rule_matches_by_number(rule, type_name, field, kind, bits, new_bits)
+  }
+
+  prove every new_bits: u64 {
+    (replacements[i].get(key) == new_bits)
+      == any rule in rules { replaces(rule, type_name, field, kind, key, new_bits) }
+  }
+
+  prove arrives == (replacements[i].get(key) else converted(field.kind, kind, bits))
+  prove every rule in rules {
+    if replacement_by(rule, type_name, field, bits) is some(to)
+        and kind.encode(to) is some(new_bits) {
+      replaces(rule, type_name, field, kind, key, new_bits) and replacements[i].get(key) == new_bits
+    }
+  }
+
+  if replacements[i].get(key) is some(new_bits) {
+    prove any rule in rules { replaces(rule, type_name, field, kind, key, new_bits) }
+  }
 }
 
 // No two live objects are merged or overlap, and none becomes null or lies outside the new heap.
