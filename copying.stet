@@ -13,7 +13,7 @@ import ./meanings { a_field_fits_its_kind, byte_at, converted, holds, loading_fo
 import ./meanings { casting_converts, updated }
 import ./memory { Address, Header, Memory, block_words, first_row_of, header_at, load_bits }
 import ./memory { object_words, prefetch_block, start_of, store_bits, word_size }
-import ./misfits { Place, next_misfit, recipe_at }
+import ./misfits { Misfits, Place, copied_values_fit, next_misfit, recipe_at }
 import ./numbers { Kind, Replacements }
 import ./planning { Plan, blocks_between, first_object, is_rest, next_object, totals_only_grow }
 import ./recipes { Conversion, Piece, Recipe, Steps, widen_float, widest_piece }
@@ -37,6 +37,7 @@ type Refused {}
 // Returns the upgraded heap's bytes, and the address of each object in it.
 pub fn copy_live(memory: Memory, plan: Plan) -> (List<u8>, BitSet) fails Unconvertible {
   spec upgrade = plan.upgrade_of(memory)
+  spec misfits = plan.misfits(memory.bytes)
   proved require plan.migration.is_sound_for(memory.schema.shapes), plan.is_right_for(memory)
   claim if succeeds {
     result.0.size == plan.cost.new_heap_bytes
@@ -44,6 +45,8 @@ pub fn copy_live(memory: Memory, plan: Plan) -> (List<u8>, BitSet) fails Unconve
   }
 
   claim if fails problem { problem.is_true(memory, plan.migration) }
+  claim if succeeds { misfits.is_empty() }
+  claim if fails problem { problem.is_for_first(memory, plan.migration, misfits) }
 
   var space = List.filled(plan.cost.new_heap_bytes, u8(0))
   var starts = List.filled(blocks_between(0, space.size), u64(0))
@@ -53,6 +56,7 @@ pub fn copy_live(memory: Memory, plan: Plan) -> (List<u8>, BitSet) fails Unconve
     // The parts so far have their copies, which later parts leave alone.
     invariant first < bounds.size
       and upgrade.has_copies(0, first_word(plan, first), space[..bounds[first]], 0)
+    invariant not misfits.are_in(0, first_word(plan, first))
 
     end = min(first + plan.grain.parts_at_once, bounds.size - 1)
     spec before = space
@@ -108,6 +112,12 @@ fn copy_parts(
   proved require space.size == plan.part_bounds[end] - plan.part_bounds[first]
   claim if succeeds {
     upgrade.has_copies(first_word(plan, first), first_word(plan, end), space, origin)
+      and not plan.misfits(bytes).are_in(first_word(plan, first), first_word(plan, end))
+  }
+
+  claim if fails refused {
+    first <= refused.part < end
+      and not plan.misfits(bytes).are_in(first_word(plan, first), first_word(plan, refused.part))
   }
 
   if end == first + 1 {
@@ -115,6 +125,14 @@ fn copy_parts(
       fail PartRefused { part: first }
     }
 
+    proof copied_values_fit(
+      upgrade,
+      plan.recipes,
+      first_word(plan, first),
+      first_word(plan, end),
+      space,
+      origin,
+    )
     return [starts]
   }
 
@@ -589,12 +607,16 @@ inline fn redirect(
 
 // Goes over a part that was refused, one value at a time, to find the first that doesn't fit.
 fn first_misfit(memory: Memory, plan: Plan, part: Int) -> Unconvertible {
+  spec misfits = plan.misfits(memory.bytes)
   proved require are_recipes(plan.recipes, memory.schema.shapes, plan.migration)
-  claim result.is_true(memory, plan.migration)
+  proved require part >= 0, not misfits.are_in(0, first_word(plan, part))
+  claim result.is_true(memory, plan.migration), result.is_for_first(memory, plan.migration, misfits)
 
   for word in plan.first_block(part) * block_words..plan.first_block(part + 1) * block_words {
-    if (plan.live[word / block_words] >> (word % block_words)) & 1 == 0 { continue }
-    if misfit_in(memory, plan.recipes, u32(word), proof_only(plan.migration)) is some(misfit) {
+    invariant not misfits.are_in(0, word)
+
+    if not plan.has_header_at(word * word_size) { continue }
+    if misfit_in(memory, plan, u32(word)) is some(misfit) {
       return unconvertible(memory, plan.migration, plan.live, u32(word), :does_not_fit(misfit))
     }
   }
@@ -602,19 +624,19 @@ fn first_misfit(memory: Memory, plan: Plan, part: Int) -> Unconvertible {
   panic("a part is only refused for a value that doesn't fit")
 }
 
-fn misfit_in(
-  memory: Memory,
-  recipes: [Recipe?],
-  object: Address,
-  migration: ProofOnly<Migration>,
-) -> Misfit? {
-  proved require are_recipes(recipes, memory.schema.shapes, migration)
+fn misfit_in(memory: Memory, plan: Plan, object: Address) -> Misfit? {
+  spec misfits = plan.misfits(memory.bytes)
+  proved require are_recipes(plan.recipes, memory.schema.shapes, plan.migration)
+  proved require misfits.is_live(object), not misfits.are_in(0, object)
   claim if result is some(misfit) {
-    Reason.does_not_fit(misfit).is_true_of(memory, migration, object)
+    Reason.does_not_fit(misfit).is_true_of(memory, plan.migration, object)
+      and misfits.start_with(object, misfit.row, misfit.field)
+  } else {
+    not misfits.are_in(object, object + 1)
   }
 
   bytes = memory.bytes[..]
-  recipe = recipe_at(bytes, recipes, object)
+  recipe = recipe_at(bytes, plan.recipes, object)
   place = try next_misfit(bytes, recipe, Place { object })
   step = recipe.row.conversions[place.step]
   value = step.value_of(place.bits(bytes, recipe))

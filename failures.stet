@@ -2,6 +2,7 @@
 import ./graphs { graph_of }
 import ./meanings { bits_at, updated }
 import ./memory { Address, Memory }
+import ./misfits { Misfits }
 import ./numbers { Kind, Number }
 import ./rules { Migration }
 import ./paths { ObjectPath, path_to }
@@ -67,6 +68,19 @@ internal spec fn Unconvertible.is_true(self, memory: Memory, migration: Migratio
   }
 }
 
+// Whether this is the refusal of the first of these misfits.
+internal spec fn Unconvertible.is_for_first(
+  self,
+  memory: Memory,
+  migration: Migration,
+  misfits: Misfits,
+) -> Bool {
+  @reason is :does_not_fit(misfit) and any object: Address {
+    @path.leads_to(memory, migration, object)
+      and misfits.start_with(object, misfit.row, misfit.field)
+  }
+}
+
 // `live` has a bit for each live object.
 pub fn unconvertible(
   memory: Memory,
@@ -77,6 +91,7 @@ pub fn unconvertible(
 ) -> Unconvertible {
   proved require reason.is_true_of(memory, migration, address)
   claim result.is_true(memory, migration)
+  claim result.path.leads_to(memory, migration, address), identical(result.reason, reason)
 
   path = path_to(memory, migration, address, live.sum(bits => bits.count_ones()))
   Unconvertible { path, type_name: memory.shape_at(address).name, reason }

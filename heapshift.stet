@@ -139,6 +139,12 @@ pub fn Heap.upgrade(edit self) fails NotMeasured | Unconvertible {
     @plan is some(plan) and problem.is_true(@memory, plan.migration)
   }
 
+  claim if old @plan is some(plan) {
+    misfits = plan.misfits(old @memory.bytes)
+    (if succeeds { misfits.is_empty() })
+      and if fails Unconvertible(problem) { problem.is_for_first(@memory, plan.migration, misfits) }
+  }
+
   claim if succeeds { @plan is none }
   claim if succeeds and old @plan is some(plan) {
     @memory.bytes.size == plan.cost.new_heap_bytes
@@ -174,6 +180,7 @@ pub fn Heap.upgrade(edit self) fails NotMeasured | Unconvertible {
 pub fn Heap.survey(self, limit: Int) -> Survey fails NotMeasured {
   require limit >= 0
   claim fails == (@plan is none)
+  claim if succeeds and @plan is some(plan) { result.is_for(plan.misfits(@memory.bytes), limit) }
 
   surveys.survey(@memory, @plan else fail NotMeasured {}, limit, @generation)
 }

@@ -1,20 +1,84 @@
 // Finds the values that won't fit, one at a time. A refusal and a survey both look for them here,
 // so they find the same ones in the same order.
+import ./copies { Upgrade }
 import ./meanings { a_field_fits_its_kind, bits_at, updated }
-import ./memory { Address, Memory, header_at, load_bits, start_of }
-import ./recipes { Conversion, Recipe }
+import ./memory { Address, header_at, load_bits, start_of }
+import ./recipes { Recipe, are_recipes }
+
+part proofs/misfits
 
 // A value that's converted: its object, its row, and a position in its recipe's conversions. Those
 // are in the new layout's order, so places are in the order in which upgrades refuse them.
 pub data Place { object: Address, row: u32 = 0, step: Size = 0 }
 
+pub spec fn Place.is_before(self, other: Place) -> Bool {
+  @object < other.object
+    or @object == other.object and (@row < other.row or @row == other.row and @step < other.step)
+}
+
 // Whether an object with this recipe has a value here that doesn't fit, and that no rule replaces.
 pub spec fn Place.is_misfit(self, bytes: [u8], recipe: Recipe) -> Bool {
+  opaque
+
+  claim if result {
+    8 * @object + 8 <= bytes.size
+      and @row < bytes.load_le32(8 * @object + 4)
+      and @step < recipe.row.conversions.size
+  }
+
   if 8 * @object + 8 > bytes.size or @row >= bytes.load_le32(8 * @object + 4) { return false }
   step = recipe.row.conversions.get(@step) else return false
-  at = 8 * @object + @row * recipe.old_row_size + step.from
-  updated(step.field.kind, step.kind, step.replacements, bits_at(bytes, at, step.field.kind.size))
-    is none
+  bits = bits_at(bytes, 8 * @object + @row * recipe.old_row_size + step.from, step.field.kind.size)
+  updated(step.field.kind, step.kind, step.replacements, bits) is none
+}
+
+// The values that won't fit in a heap's live objects.
+pub spec data Misfits { bytes: List<u8>, recipes: List<Recipe?>, live: List<u64> }
+
+pub spec fn Misfits.is_live(self, object: Int) -> Bool {
+  0 <= object < 64 * @live.size and has_bit(@live[object / 64], object % 64)
+}
+
+spec fn Misfits.recipe_of(self, object: Int) -> Recipe? {
+  if not 0 <= 8 * object <= @bytes.size - 8 { return none }
+  if @bytes.load_le32(8 * object) < @recipes.size {
+    @recipes[@bytes.load_le32(8 * object)]
+  } else {
+    none
+  }
+}
+
+pub spec fn Misfits.has(self, place: Place) -> Bool {
+  @is_live(place.object)
+    and @recipe_of(place.object) is some(recipe)
+    and place.is_misfit(@bytes, recipe)
+}
+
+// Whether any is in an object with one of these addresses.
+pub spec fn Misfits.are_in(self, from: Int, to: Int) -> Bool {
+  any place: Place { from <= place.object < to and @has(place) }
+}
+
+pub spec fn Misfits.is_empty(self) -> Bool { not @are_in(0, 64 * @live.size) }
+
+// Whether one is at this place, and is in the field with this old name.
+pub spec fn Misfits.has_named(self, place: Place, field: Str) -> Bool {
+  @has(place)
+    and @recipe_of(place.object) is some(recipe)
+    and recipe.row.conversions.get(place.step) is some(step)
+    and step.field.name == field
+}
+
+// Whether the first of them is in this object, row and field.
+pub spec fn Misfits.start_with(self, object: Address, row: u32, field: Str) -> Bool {
+  any place: Place {
+    place.object == object
+      and place.row == row
+      and @has_named(place, field)
+      and every other: Place {
+        if other.is_before(place) { not @has(other) }
+      }
+  }
 }
 
 pub inline fn Place.next(self) -> Place { Place { ..self, step: @step + 1 } }
@@ -31,22 +95,47 @@ pub inline fn Place.bits(self, bytes: [u8], recipe: Recipe) -> u64 {
   load_bits(bytes, start_of(@object) + @row * recipe.old_row_size + step.from, step.field.kind.size)
 }
 
+inline fn Place.is_refused(self, bytes: [u8], recipe: Recipe) -> Bool {
+  proved require 8 * @object + 8 <= bytes.size, @row < bytes.load_le32(8 * @object + 4)
+  claim result == @is_misfit(bytes, recipe)
+
+  step = recipe.row.conversions[@step]
+  proof a_field_fits_its_kind(
+    bytes,
+    8 * @object + @row * recipe.old_row_size + step.from,
+    step.field.kind,
+  )
+  step.refuses(@bits(bytes, recipe))
+}
+
 // Returns the first place in an object, from `start` on, whose value won't fit.
 pub inline fn next_misfit(bytes: [u8], recipe: Recipe, start: Place) -> Place? {
   claim if result is some(found) {
     found.object == start.object and found.is_misfit(bytes, recipe)
   }
 
-  steps = recipe.row.conversions[..]
+  claim every other: Place {
+    if other.object == start.object
+        and not other.is_before(start)
+        and other.is_misfit(bytes, recipe) {
+      result is some(found) and not other.is_before(found)
+    }
+  }
+
+  steps = recipe.row.conversions.size
 
   // A type with no fields can have billions of rows in one word.
-  if steps.is_empty() { return none }
+  if steps == 0 { return none }
 
   rows = header_at(bytes, start.object).rows
   var place = start
   while place.row < rows {
-    while place.step < steps.size {
-      if steps[place.step].refuses(place.bits(bytes, recipe)) { return place }
+    invariant all_fit(bytes, recipe, start, place)
+
+    while place.step < steps {
+      invariant all_fit(bytes, recipe, start, place), place.row < rows
+
+      if place.is_refused(bytes, recipe) { return place }
       place.step += 1
     }
 

@@ -7,6 +7,7 @@ import ./forwarding { Block, Forwarding, empty_blocks }
 import ./graphs { graph_of }
 import ./memory { Address, Grain, Memory, block_words, header_at, max_words, object_words }
 import ./memory { prefetch_block, rank, word_size }
+import ./misfits { Misfits }
 import ./paths { path_bytes, search_bytes }
 import ./recipes { Recipe, are_recipes, recipes_for }
 import ./rules { Migration }
@@ -80,6 +81,10 @@ type Removed { address: Address }
 
 pub spec fn Plan.survivors(self, bytes: [u8]) -> Survivors {
   Survivors { bytes, migration: @migration, live: @live }
+}
+
+pub spec fn Plan.misfits(self, bytes: [u8]) -> Misfits {
+  Misfits { bytes, recipes: @recipes, live: @live }
 }
 
 pub spec fn Plan.upgrade_of(self, memory: Memory) -> Upgrade {

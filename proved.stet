@@ -1,4 +1,5 @@
 // Laws about numbers, new addresses and surveys. Nothing imports this file.
+import ./failures { Unconvertible }
 import ./graphs { graph_of, is_set }
 import ./layouts { Slot }
 import ./meanings { converted, fits, meaning, updated, value_count }
@@ -6,6 +7,7 @@ import ./memory { Address, Memory, null }
 import ./numbers { Integer, Kind, Number, Replacements }
 import ./planning { Plan, totals_only_grow }
 import ./rules { Rule, Source, are_replaced, replaces }
+import ./surveys { Survey }
 
 // The copier skips the cast for a widening that only adds zeros, which keeps the value too.
 pub proof fn adding_zeros_keeps_the_value(from: Kind, to: Kind, bits: u64) {
@@ -174,4 +176,32 @@ pub proof fn a_reference_follows_its_target(
   // The parent can be reached, so its child can, and the child's place is within the new heap.
   prove graph.reaches(parent) by { prove is_set(plan.live, parent) }
   totals_only_grow(heap, child + 1, 64 * heap.live.size)
+}
+
+// If nothing changes after a survey, the upgrade succeeds if it counted nothing, and otherwise is
+// refused for the first value that it lists. `Heap.survey` proves the first `require`, and
+// `Heap.upgrade` the second.
+pub proof fn a_survey_foretells_the_upgrade(
+  plan: Plan,
+  memory: Memory,
+  limit: Int,
+  survey: Survey,
+  refusal: Unconvertible?,
+) {
+  spec misfits = plan.misfits(memory.bytes)
+
+  require limit >= 0, survey.is_for(misfits, limit)
+  require match refusal {
+    some(problem) => problem.is_for_first(memory, plan.migration, misfits)
+    none => misfits.is_empty()
+  }
+
+  claim (survey.count == 0) == (refusal is none)
+  claim if limit > 0 and refusal is some(problem) {
+    survey.listed.first() is some(first)
+      and problem.path.leads_to(memory, plan.migration, first.object.address)
+      and problem.reason is :does_not_fit(misfit)
+      and misfit.row == first.row
+      and misfit.field == first.field
+  }
 }
