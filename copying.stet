@@ -613,6 +613,7 @@ fn first_misfit(memory: Memory, plan: Plan, part: Int) -> Unconvertible {
   claim result.is_true(memory, plan.migration), result.is_for_first(memory, plan.migration, misfits)
 
   for word in plan.first_block(part) * block_words..plan.first_block(part + 1) * block_words {
+    // The earlier parts were copied, so the first misfit in this one is the first of all.
     invariant not misfits.are_in(0, word)
 
     if not plan.has_header_at(word * word_size) { continue }

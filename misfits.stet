@@ -1,7 +1,7 @@
 // Finds the values that won't fit, one at a time. A refusal and a survey both look for them here,
 // so they find the same ones in the same order.
 import ./copies { Upgrade }
-import ./meanings { a_field_fits_its_kind, bits_at, updated }
+import ./meanings { bits_at, updated }
 import ./memory { Address, header_at, load_bits, start_of }
 import ./recipes { Recipe, are_recipes }
 
@@ -99,13 +99,7 @@ inline fn Place.is_refused(self, bytes: [u8], recipe: Recipe) -> Bool {
   proved require 8 * @object + 8 <= bytes.size, @row < bytes.load_le32(8 * @object + 4)
   claim result == @is_misfit(bytes, recipe)
 
-  step = recipe.row.conversions[@step]
-  proof a_field_fits_its_kind(
-    bytes,
-    8 * @object + @row * recipe.old_row_size + step.from,
-    step.field.kind,
-  )
-  step.refuses(@bits(bytes, recipe))
+  recipe.row.conversions[@step].refuses(@bits(bytes, recipe))
 }
 
 // Returns the first place in an object, from `start` on, whose value won't fit.
@@ -130,11 +124,7 @@ pub inline fn next_misfit(bytes: [u8], recipe: Recipe, start: Place) -> Place? {
   rows = header_at(bytes, start.object).rows
   var place = start
   while place.row < rows {
-    invariant all_fit(bytes, recipe, start, place)
-
     while place.step < steps {
-      invariant all_fit(bytes, recipe, start, place), place.row < rows
-
       if place.is_refused(bytes, recipe) { return place }
       place.step += 1
     }

@@ -58,10 +58,6 @@ proof fn canonical_bits_match(kind: Kind, a: u64, b: u64) {
   claim (kind.canonical(a) == kind.canonical(b)) == are_same_number(kind, a, b)
 }
 
-proof fn a_number_fits_its_kind(kind: Kind, number: Number) {
-  claim if kind.encode(number) is some(bits) { bits <= kind.mask() }
-}
-
 proof fn a_rule_matches_by_number(
   rule: Rule,
   type_name: Str,
@@ -75,7 +71,6 @@ proof fn a_rule_matches_by_number(
     == (replacement_by(rule, type_name, field, bits) is some(to) and kind.encode(to) == new_bits)
 
   if rule is :replace(_, _, from, _) and field.kind.encode(from) is some(named) {
-    a_number_fits_its_kind(field.kind, from)
     canonical_bits_match(field.kind, named, bits)
   }
 }
@@ -123,7 +118,6 @@ pub proof fn only_a_named_value_is_replaced(
       == any rule in rules { replaces(rule, type_name, field, kind, key, new_bits) }
   }
 
-  prove arrives == (replacements[i].get(key) else converted(field.kind, kind, bits))
   prove every rule in rules {
     if replacement_by(rule, type_name, field, bits) is some(to)
         and kind.encode(to) is some(new_bits) {

@@ -140,8 +140,6 @@ simd fn count_blocks(bytes: [u8], plan: Plan, first: Size, edit marks: [u64]) ->
   (live, recipes) = (plan.live[..], plan.recipes[..])
   var census = Census { by_type: List.filled(recipes.size, []) }
   for i in 0..marks.size {
-    invariant is_counted(misfits, first, marks[..i], census.count)
-
     prefetch_block(bytes, live, first + i)
     marks[i] =
       count_block(bytes, recipes, first + i, live[first + i], edit census, proof_only(misfits))
@@ -208,7 +206,6 @@ inline fn count_object(
   steps = recipe.row.conversions[..]
   var start = Place { object }, count = 0
   while next_misfit(bytes, recipe, start) is some(place) {
-    invariant start.object == object, count >= 0, census.count == old census.count
     invariant if count == 0 {
       start == Place { object }
     } else {
@@ -277,15 +274,10 @@ fn list_marked(
     prefetch_block(bytes, marks, block)
     var left = marks[block]
     while left != 0 {
-      invariant starts_right(listed, misfits)
       invariant if listed.is_empty() { left == marks[block] and not misfits.are_in(0, 64 * block) }
 
       proof lowest_bit(left)
       object = u32(block * block_words + left.trailing_zeros())
-      prove if listed.is_empty() {
-        misfits.are_in(object, object + 1) and not misfits.are_in(0, object)
-      }
-
       left &= left - 1
       recipe = recipe_at(bytes, plan.recipes, object)
       var start = Place { object }

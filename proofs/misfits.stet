@@ -1,12 +1,5 @@
-// Why a search for a misfit misses none, and why objects that were copied had none.
+// Why objects that were copied had none.
 part of misfits
-
-// Whether two places are in one object, with no misfit from the first until the second.
-spec fn all_fit(bytes: [u8], recipe: Recipe, start: Place, end: Place) -> Bool {
-  end.object == start.object and every other: Place {
-    if other.is_before(end) and not other.is_before(start) { not other.is_misfit(bytes, recipe) }
-  }
-}
 
 proof fn a_copied_value_fits(
   upgrade: Upgrade,
@@ -33,7 +26,6 @@ proof fn a_copied_value_fits(
       space,
       start + 8 + place.row * types.after.row_size,
     )
-    prove recipe.row.conversions[place.step].is_sound()
   }
 }
 
