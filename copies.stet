@@ -47,8 +47,8 @@ pub spec fn Original.is_row(
 ) -> Bool {
   opaque
 
-  mapping.has_size(after.slots.size) and every i, slot in after.slots {
-    @bits_from(mapping.sources[i], mapping.replacements[i], old_row, slot.kind) is some(bits)
+  mapping.sources.size == after.slots.size and every i, slot in after.slots {
+    @bits_from(mapping.sources[i], mapping.replacements_for(i), old_row, slot.kind) is some(bits)
       and holds(space, new_row + slot.offset, slot.kind.size, bits)
   }
 }

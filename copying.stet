@@ -422,18 +422,11 @@ inline fn convert(
 
     spec before = space
     proof changes_convert(step)
+
+    // A field with no replacements gets a loop that doesn't look for any.
+    is_plain = step.replacements.is_empty()
     match step.change {
-      _ if not step.replacements.is_empty() => change(
-        bytes,
-        step,
-        edit space,
-        count,
-        place,
-        rows,
-        proof_only(original),
-        bits => step.new_bits(bits),
-      )
-      :cast(cast) => change(
+      :cast(cast) if is_plain => change(
         bytes,
         step,
         edit space,
@@ -443,7 +436,7 @@ inline fn convert(
         proof_only(original),
         bits => cast.apply(bits),
       )
-      :widen_float => change(
+      :widen_float if is_plain => change(
         bytes,
         step,
         edit space,
@@ -453,7 +446,7 @@ inline fn convert(
         proof_only(original),
         bits => widen_float(bits),
       )
-      :keep | :convert => change(
+      :convert if is_plain => change(
         bytes,
         step,
         edit space,
@@ -461,7 +454,17 @@ inline fn convert(
         place,
         rows,
         proof_only(original),
-        bits => step.apply(bits),
+        bits => step.convert(bits),
+      )
+      else => change(
+        bytes,
+        step,
+        edit space,
+        count,
+        place,
+        rows,
+        proof_only(original),
+        bits => step.new_bits(bits),
       )
     }
 
@@ -591,7 +594,7 @@ inline fn redirect(
   }
 
   claim rows.change_only(count, link.to, 4, old space, space)
-  claim rows.have_field(count, original, link.from, :ref, link.to, :ref, Map(), space)
+  claim rows.have_field(count, original, link.from, :ref, link.to, :ref, Replacements(), space)
 
   from = link.from
   to = link.to

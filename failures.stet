@@ -42,7 +42,7 @@ internal spec fn Reason.is_true_of(
   :does_not_fit(misfit) = self else return false
   after = migration.schema.shapes.get(mapping.type_id) else return false
   misfit.row < graph.rows(object)
-    and mapping.has_size(after.slots.size)
+    and mapping.sources.size == after.slots.size
     and any i in 0..after.slots.size {
       mapping.sources[i] is :field(field)
         and field.name == misfit.field
@@ -51,7 +51,7 @@ internal spec fn Reason.is_true_of(
         and updated(
           field.kind,
           misfit.kind,
-          mapping.replacements[i],
+          mapping.replacements_for(i),
           bits_at(
             memory.bytes,
             graph.row_start(object, misfit.row) + field.offset,

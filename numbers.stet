@@ -127,7 +127,24 @@ fn exact_float(number: Number) -> F64? {
 }
 
 // The new bits for each old value of a field that a rule replaces, by that value's canonical bits.
-pub type Replacements = Map<u64, u64>
+// Most fields have none, which takes one word, and nothing to copy or to free.
+pub type Replacements { values: Frozen<Map<u64, u64>>? = none }
+
+pub inline fn Replacements.new() -> Replacements { Replacements {} }
+
+pub inline fn Replacements.is_empty(self) -> Bool { @values is none }
+
+pub inline fn Replacements.get(self, old_bits: u64) -> u64? { (try @values).get(old_bits) }
+
+pub fn Replacements.put(edit self, old_bits: u64, new_bits: u64) {
+  claim every bits: u64 {
+    @get(bits) == if bits == old_bits { new_bits } else { (old self).get(bits) }
+  }
+
+  var values = @values.take() else Frozen.of(Map<u64, u64>())
+  values.edit_value((edit map) => { map[old_bits] = new_bits })
+  @values = values
+}
 
 // A conversion between two integer kinds, worked out once so that each value takes one comparison.
 // The values that both kinds can hold are `lowest` and the `span` values after it.

@@ -4,9 +4,9 @@ import ./graphs { graph_of, is_set }
 import ./layouts { Slot }
 import ./meanings { converted, fits, meaning, updated, value_count }
 import ./memory { Address, Memory, null }
-import ./numbers { Integer, Kind, Number, Replacements }
+import ./numbers { Integer, Kind, Number }
 import ./planning { Plan, totals_only_grow }
-import ./rules { Rule, Source, are_replaced, replaces }
+import ./rules { Mapping, Rule, are_replaced, replaces }
 import ./surveys { Survey }
 
 // The copier skips the cast for a widening that only adds zeros, which keeps the value too.
@@ -80,18 +80,18 @@ proof fn a_rule_matches_by_number(
 pub proof fn only_a_named_value_is_replaced(
   type_name: Str,
   after: [Slot],
-  sources: [Source],
-  replacements: [Replacements],
+  mapping: Mapping,
   rules: [Rule],
   i: Size,
   field: Slot,
   bits: u64,
 ) {
-  require are_replaced(type_name, after, sources, replacements, rules)
-  require i < sources.size, sources[i] == :field(field), bits <= field.kind.mask()
+  require are_replaced(type_name, after, mapping.sources, mapping.replacements, rules)
+  require i < mapping.sources.size, mapping.sources[i] == :field(field), bits <= field.kind.mask()
 
   spec kind = after[i].kind
-  spec arrives = updated(field.kind, kind, replacements[i], bits)
+  spec replacements = mapping.replacements_for(i)
+  spec arrives = updated(field.kind, kind, replacements, bits)
   claim every rule in rules {
     if replacement_by(rule, type_name, field, bits) is some(to)
         and kind.encode(to) is some(new_bits) {
@@ -114,18 +114,18 @@ pub proof fn only_a_named_value_is_replaced(
   }
 
   prove every new_bits: u64 {
-    (replacements[i].get(key) == new_bits)
+    (replacements.get(key) == new_bits)
       == any rule in rules { replaces(rule, type_name, field, kind, key, new_bits) }
   }
 
   prove every rule in rules {
     if replacement_by(rule, type_name, field, bits) is some(to)
         and kind.encode(to) is some(new_bits) {
-      replaces(rule, type_name, field, kind, key, new_bits) and replacements[i].get(key) == new_bits
+      replaces(rule, type_name, field, kind, key, new_bits) and replacements.get(key) == new_bits
     }
   }
 
-  if replacements[i].get(key) is some(new_bits) {
+  if replacements.get(key) is some(new_bits) {
     prove any rule in rules { replaces(rule, type_name, field, kind, key, new_bits) }
   }
 }

@@ -86,7 +86,7 @@ pub fn recipes_for(before: [Shape], migration: Migration) -> List<Recipe?> {
 }
 
 fn Recipe.new(before: Shape, after: Shape, mapping: Mapping) -> Recipe {
-  proved require keeps_links_apart(after.slots, mapping.sources), mapping.has_size(after.slots.size)
+  proved require keeps_links_apart(after.slots, mapping.sources)
   claim result.is_for(before, after, mapping)
 
   is_verbatim = is_unchanged(before, after, mapping)
@@ -94,7 +94,7 @@ fn Recipe.new(before: Shape, after: Shape, mapping: Mapping) -> Recipe {
   for i, source in mapping.sources {
     // The fields so far have their bytes, and the rest are still blank.
     invariant every j in 0..i {
-      has_field(row.bytes, 0, after.slots[j], mapping.sources[j], mapping.replacements[j])
+      has_field(row.bytes, 0, after.slots[j], mapping.sources[j], mapping.replacements_for(j))
     }
 
     invariant every j in i..after.slots.size {
@@ -106,7 +106,7 @@ fn Recipe.new(before: Shape, after: Shape, mapping: Mapping) -> Recipe {
     slot = after.slots[i]
     match source {
       :constant(bits) => row.set_fixed(slot.offset, slot.kind.size, bits)
-      :field(field) => row.add_field(field, slot, mapping.replacements[i])
+      :field(field) => row.add_field(field, slot, mapping.replacements_for(i))
     }
   }
 
@@ -127,8 +127,8 @@ fn Recipe.new(before: Shape, after: Shape, mapping: Mapping) -> Recipe {
 fn is_unchanged(before: Shape, after: Shape, mapping: Mapping) -> Bool {
   claim if result {
     before.row_size == after.row_size and every i, slot in after.slots {
-      i < min(mapping.sources.size, mapping.replacements.size)
-        and mapping.replacements[i].is_empty()
+      i < mapping.sources.size
+        and mapping.replacements_for(i).is_empty()
         and mapping.sources[i] is :field(field)
         and slot.kind != :ref
         and field.kind == slot.kind
@@ -139,7 +139,7 @@ fn is_unchanged(before: Shape, after: Shape, mapping: Mapping) -> Bool {
   for i, slot in after.slots {
     :field(field) = mapping.sources[i] else return false
     if slot.kind is :ref or field.kind != slot.kind or field.offset != slot.offset { return false }
-    if not mapping.replacements[i].is_empty() { return false }
+    if not mapping.replacements_for(i).is_empty() { return false }
   }
 
   before.slots.size == after.slots.size and before.row_size == after.row_size
@@ -342,9 +342,11 @@ pub fn Conversion.apply(self, bits: u64) -> u64? {
     :keep => bits
     :cast(cast) => cast.apply(bits)
     :widen_float => widen_float(bits)
-    :convert => @kind.encode(@value_of(bits))
+    :convert => @convert(bits)
   }
 }
+
+pub inline fn Conversion.convert(self, bits: u64) -> u64? { @kind.encode(@value_of(bits)) }
 
 pub inline fn widen_float(bits: u64) -> u64 { F64(F32.from_bits(u32(bits))).bits() }
 

@@ -55,12 +55,12 @@ BadRules is Shown {
 // Where a new field's value comes from: an old field, or the same bits in every row.
 pub type Source = field(Slot) | constant(u64)
 
-// What an old type becomes. For each of the new type's fields, in their order, it has a source, and
-// the values of that source that are replaced.
-pub data Mapping { type_id: u32, sources: List<Source>, replacements: List<Replacements> }
+// What an old type becomes. It has a source for each of the new type's fields, in their order, and
+// by their positions, the replacements of those that have any.
+pub data Mapping { type_id: u32, sources: List<Source>, replacements: Map<Int, Replacements> }
 
-pub spec fn Mapping.has_size(self, fields: Int) -> Bool {
-  @sources.size == fields and @replacements.size == fields
+pub inline fn Mapping.replacements_for(self, position: Int) -> Replacements {
+  @replacements.get(position) else Replacements()
 }
 
 // There's a mapping for each old type, by its id. It's none if the update removes that type.
@@ -136,14 +136,14 @@ pub spec fn are_replaced(
   type_name: Str,
   after: [Slot],
   sources: [Source],
-  replacements: [Replacements],
+  replacements: Map<Int, Replacements>,
   rules: [Rule],
 ) -> Bool {
-  sources.size == after.size and replacements.size == after.size and every i, source in sources {
+  sources.size == after.size and every i, source in sources {
     if source is :field(field) {
       every old_bits: u64 {
         every new_bits: u64 {
-          (replacements[i].get(old_bits) == new_bits) == any rule in rules {
+          (replacements.get(i)?.get(old_bits) == new_bits) == any rule in rules {
             replaces(rule, type_name, field, after[i].kind, old_bits, new_bits)
           }
         }
@@ -202,7 +202,6 @@ pub spec fn Migration.is_sound_for(self, before: [Shape]) -> Bool {
   @mappings.size == before.size and every kept in @mappings {
     if kept is some(mapping) {
       mapping.type_id < @schema.shapes.size
-        and mapping.replacements.size == mapping.sources.size
         and keeps_links_apart(@schema.shapes[mapping.type_id].slots, mapping.sources)
     }
   }
@@ -445,18 +444,18 @@ fn check_kinds(type_name: Str, sources: [Source], new_slots: [Slot], rules: [Rul
   }
 }
 
-// Returns the values that the rules replace, for each new field.
+// Returns the values that the rules replace, by their new field's position.
 fn match_values(
   type_name: Str,
   sources: [Source],
   new_slots: [Slot],
   rules: [Rule],
-) -> List<Replacements> {
+) -> Map<Int, Replacements> {
   proved require sources.size == new_slots.size, share_no_field(sources)
   proved require every rule in rules { rule.type_name() == type_name }
   claim if succeeds { are_replaced(type_name, new_slots, sources, result, rules) }
 
-  var replacements = List.filled(sources.size, Replacements())
+  var replacements = Map<Int, Replacements>()
   if not rules.any(rule => rule is :replace(_, _, _, _)) { return replacements }
 
   var kept = Map<Text, (Size, Kind)>()  // Each kept field's new position and old kind, by old name.
@@ -473,8 +472,9 @@ fn match_values(
     (i, kind) = kept.get(field) else fail BadRules.mismatch(rule)
     old_bits = kind.canonical(kind.encode(from) else fail BadRules.mismatch(rule))
     new_bits = new_slots[i].kind.encode(to) else fail BadRules.mismatch(rule)
-    if replacements[i].has(old_bits) { fail BadRules.conflict(rule) }
-    replacements[i][old_bits] = new_bits
+    edit values = replacements.get_or_insert(i, Replacements())
+    if values.get(old_bits) is not none { fail BadRules.conflict(rule) }
+    values.put(old_bits, new_bits)
   }
 
   replacements

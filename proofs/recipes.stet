@@ -77,7 +77,9 @@ pub spec fn Conversion.is_sound(self) -> Bool {
 
 // Whether the links and conversions write just the bytes that the pieces leave for later.
 pub spec fn fill_the_rest(links: [Link], conversions: [Conversion], bytes: [Byte]) -> Bool {
-  (every link in links { are_parts(bytes, link.to, link.from, :ref, :ref, Map()) })
+  (every link in links {
+    are_parts(bytes, link.to, link.from, :ref, :ref, Replacements())
+  })
     and (every step in conversions {
       step.is_sound()
         and are_parts(bytes, step.to, step.from, step.field.kind, step.kind, step.replacements)
@@ -134,8 +136,8 @@ spec fn has_field(
 }
 
 pub spec fn has_fields(bytes: [Byte], start: Int, after: Shape, mapping: Mapping) -> Bool {
-  mapping.has_size(after.slots.size) and every i, slot in after.slots {
-    has_field(bytes, start, slot, mapping.sources[i], mapping.replacements[i])
+  mapping.sources.size == after.slots.size and every i, slot in after.slots {
+    has_field(bytes, start, slot, mapping.sources[i], mapping.replacements_for(i))
   }
 }
 
@@ -148,10 +150,10 @@ spec fn Conversion.is_of(self, field: Slot, slot: Slot, replacements: Replacemen
 
 // Whether each conversion is of a field that the update keeps.
 spec fn come_from(conversions: [Conversion], after: Shape, mapping: Mapping) -> Bool {
-  mapping.has_size(after.slots.size) and every step in conversions {
+  mapping.sources.size == after.slots.size and every step in conversions {
     any i in 0..after.slots.size {
       mapping.sources[i] is :field(field)
-        and step.is_of(field, after.slots[i], mapping.replacements[i])
+        and step.is_of(field, after.slots[i], mapping.replacements_for(i))
     }
   }
 }
@@ -240,7 +242,7 @@ pub proof fn right_bytes_make_a_row(
   claim original.is_row(from + 8, after, mapping, space, to + start)
 
   prove every i, slot in after.slots {
-    original.bits_from(mapping.sources[i], mapping.replacements[i], from + 8, slot.kind)
+    original.bits_from(mapping.sources[i], mapping.replacements_for(i), from + 8, slot.kind)
         is some(bits)
       and holds(space, to + start + slot.offset, slot.kind.size, bits)
   } by {
@@ -249,7 +251,7 @@ pub proof fn right_bytes_make_a_row(
       start,
       slot,
       mapping.sources[i],
-      mapping.replacements[i],
+      mapping.replacements_for(i),
       original,
       from,
       space,

@@ -17,7 +17,7 @@ proof fn other_types_rules_are_ignored(
   before: Shape,
   after: Shape,
   sources: [Source],
-  replacements: [Replacements],
+  replacements: Map<Int, Replacements>,
   chosen: [Rule],
   rules: [Rule],
 ) {
