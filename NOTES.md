@@ -2,8 +2,8 @@
 
 ## Open questions about the spec
 - **Is a survey to be as quick as the pause whatever its limit?** Assumed only for a list that a
-  person would read or mend. Counting is, however many values are bad. But each value that's listed
-  takes time as well as memory, so listing millions takes longer than the pause.
+  person would read or mend. On the wind farm it is, with a limit of 100,000 and 12 million bad
+  values. But each listed value takes about 50 ns, so listing a million takes as long as the pause.
 
 ## Rules that must always hold
 1. A failed upgrade leaves my heap byte for byte as it was.

@@ -34,8 +34,8 @@ fn main() {
 }
 ```
 
-demo/main.stet updates a small wind farm, is refused, mends the value and tries again. Build it with
-`stet build demo/main.stet -o tmp/demo`, and run `tmp/demo`.
+demo/main.stet surveys a small wind farm, replaces one value by a rule, is refused for another,
+mends it and tries again. Build it with `stet build demo/main.stet -o tmp/demo`, and run `tmp/demo`.
 
 ## The heap
 A field is one of `u8`, `u16`, `u32`, `u64`, `i8`, `i16`, `i32`, `i64`, `f32`, `f64` or `ref`, and
@@ -79,6 +79,7 @@ needs a rule. Rules use the **old** names of types and fields.
 | `:widen(type, field)` | A number gets a kind with more bytes |
 | `:convert(type, field)` | A number gets any other number kind, even a narrower one |
 | `:drop(type, field)` | The value goes, and so do objects that only it kept alive |
+| `:replace(type, field, old_value, new_value)` | Every row that holds the old number at the pause gets the new one |
 | `:rename_type(type, new_name)` | Its objects become the new type |
 
 A value fits only if its new kind holds it exactly, so -1 doesn't fit a `u32`, 2.5 doesn't fit an
@@ -86,8 +87,43 @@ A value fits only if its new kind holds it exactly, so -1 doesn't fit a `u32`, 2
 part of its value, so a NaN that changes kind may lose it. A type can be left out of the new
 layouts, but if one of its objects is still live, `measure` fails with that object's path.
 
+`:replace("Mast", "wind", :int(-1), :int(65_535))` says what a marker becomes. It applies even if
+the old value would have fitted, or the kind stays, and a change of kind still needs its own rule. A
+field may have many, and each looks only at the old value, so two can swap 1 and 2. Values match as
+numbers: -1 is -1.0, 0 is -0.0, and any NaN matches every NaN. There's no range and no catch-all.
+`measure` refuses the rule unless it's for an old number field that's kept, each value fits its own
+kind, and no earlier rule names the same old value of that field.
+
+## Surveying
+After `measure`, `survey(limit)` finds every value that would stop the upgrade, as the numbers are
+now. It looks only at live objects and kept fields, and a value that's replaced fits.
+
+```stet
+survey = heap.survey(100)
+for summary in survey.summaries {
+  Console.print("{summary}")  // Mast.wind: 3 won't fit in u16, from -999 to -1
+}
+
+for found in survey.listed { heap.set(found.object, found.field, :int(0), found.row) }
+```
+
+| Part of a `Survey` | What it has |
+|-|-|
+| `count` | How many values won't fit. If it's 0 and you change nothing, `upgrade` succeeds |
+| `summaries` | For each field that has any: its `type_name`, `field`, new `kind`, `count`, `lowest` and `highest` |
+| `listed` | The first `limit` of them, which may be 0, as upgrades would refuse them: each one's `object`, `type_name`, `field`, `row`, `value` and new `kind` |
+
+The names are the old ones, and each is a `Frozen<Text>`.
+
+`path_to(object)` gives the path that a refusal of that object would, or none if the object won't
+survive. Each call makes a search of its own, as a refusal does, so ask only for those you need.
+
+Both fail with `NotMeasured` as `upgrade` does, and both fit in the measured memory. A survey may
+also take 80 bytes for each listed value, and for each core, 500 for each type and each field that's
+converted or replaced. Like a path, a survey that you still hold at the pause isn't in the cost.
+
 ## Speed
-`measure` and `upgrade` use every core, up to `STET_CORES`. Where Stet runs parallel loops in order,
+`measure`, `survey` and `upgrade` use every core, up to `STET_CORES`. Where Stet runs parallel loops in order,
 as in a server's request, they use one. The answers are the same on any number.
 
 These are rough times on four cores of a shared Xeon, for a wind farm of 10 million objects of 12
@@ -99,11 +135,15 @@ types (571 MiB). On one core they're about three times as long.
 | `measure`, if the update drops no reference, and no object, link or root has changed since the last upgrade | 25 ms |
 | `upgrade` | 90 ms |
 | An `upgrade` that's refused, with its search for the path | 180 ms |
+| `survey` | 20 to 40 ms |
+| `survey`, if all 12 million values of a field are bad | 40 to 60 ms |
+| `upgrade`, if it replaces them all | 120 ms |
 
 The pause needs the old heap, the new one, and tables of about 6% of the old one's size. Where
 objects average under 24 bytes, the tables take up to 8 bytes more for each, as room for a path.
 Times grow about in proportion, up to the 100 million objects that were tried. One long list is
-traced on one core, and one large array is copied on one.
+traced on one core, and one large array is copied or surveyed on one. A survey lists its values on
+one core too, at about 50 ns each.
 
 The package sets no limit on a pause's length: it reports the work, and you decide. That work is the
 copy's. It doesn't count the roots (about 18 ms for a million), or a refusal's search, which can
@@ -119,12 +159,14 @@ don't rule out a panic or a hang. They assume that parallel work has a plain loo
 | Rule | Proved | Only tested |
 |-|-|-|
 | 1 | A failed `upgrade` leaves the heap exactly as it was. `measure` never changes its bytes, roots or layouts. | |
-| 2 | After an `upgrade`, each field of each row of each live object has its old bits, its starting value or its converted value. An integer that changes to another integer kind keeps its exact value. | That a conversion to or from a float is exact. The proof only shows that the right one is applied. Padding. |
+| 2 | After an `upgrade`, each field of each row of each live object has its old bits, its starting value, its converted value or its replacement. A value is replaced as a rule that names that number in that field says, and never otherwise. An integer that changes to another integer kind keeps its exact value. | That a conversion to or from a float is exact. The proof only shows that the right one is applied. The same for putting a rule's two values in their kinds, where a float is involved. Padding. |
 | 3 | Each live object gets a place of its own, in order and with no gaps, and is copied there. Each kept reference to it, and each root, gets that address. | The new heap's index of where objects start, which checks each `Ref`. That a `Ref` from before the upgrade is refused. |
 | 4 | `measure` takes as live just the objects that a root reaches through fields that are kept. | The same where it skips the trace: when no reference is dropped, and no object, link or root has changed since the last upgrade. Rule 3's proof about references stops there too. |
-| 5 | A refusal's path leads from a root, through fields that are kept, to an object whose type is removed or whose named field and row don't fit. A type counts as removed only if no rule renames it, and its name is gone or was given to another. So `upgrade` never refuses a measured heap without cause. | That the path is a shortest one, and the object the first. The value and the type's name in the report. |
-| 6 | The cost's bytes of new heap, live objects and fields are the totals for the live objects. The new heap has just that size. | `table_bytes`, and so that a refusal and its path fit in it. The heap's count of objects, which `dead_objects` comes from. That `TooLarge` is reported only past 32 GiB. |
-| 7 | A new field comes from the old one that the rules name, or else the one of its own name, or from a rule that adds it. No field of a kept type is lost or changes kind without a rule, and no two types are merged. | That `measure` accepts valid layouts and rules, and refuses rules that match nothing or conflict. That `widen` can't narrow. |
+| 5 | A refusal's path leads from a root, through fields that are kept, to an object whose type is removed or whose named field and row don't fit. A type counts as removed only if no rule renames it, and its name is gone or was given to another. So `upgrade` never refuses a measured heap without cause. `path_to` gives a path just for the objects that were measured as live, and it leads there. | That the path is a shortest one, and the object the first. The value and the type's name in the report. |
+| 6 | The cost's bytes of new heap, live objects and fields are the totals for the live objects. The new heap has just that size. | `table_bytes`, and so that a refusal, a path and a survey fit in it. The heap's count of objects, which `dead_objects` comes from. That `TooLarge` is reported only past 32 GiB. |
+| 7 | A new field comes from the old one that the rules name, or else the one of its own name, or from a rule that adds it. No field of a kept type is lost or changes kind without a rule, and no two types are merged. | That `measure` accepts valid layouts and rules, and refuses rules that match nothing or conflict. That `widen` can't narrow, and that a replacement's values have to fit. |
+| 8 | An `upgrade` succeeds just if a survey of the same heap counted nothing. Otherwise it's refused for the object, row and field that the survey lists first. | A count's size, the summaries, the rest of the list, and each listed value, kind and type's name. |
+| 9 | `survey` and `path_to` can only read the heap and its measurement, which the compiler checks. | |
 
 It's also proved that each other method of `Heap`, even one that's added later, either changes only
 bytes of number fields, or discards the measurement and makes the next `measure` trace. That objects
@@ -133,17 +175,20 @@ and that the calls which read and write a heap find the right field.
 
 Some things are **checked on every call,** which panics if they're wrong, and the proofs rely on that:
 - A refusal's fault, and each step of its path, are confirmed in the heap as the report is made.
+- A survey finds as many values to list as it counted, up to its limit.
 - `set` never writes in a measured object's header.
 - Indexes and sums that aren't proved safe are in range.
 
 The claims are in heapshift.stet and proved.stet. Their terms are defined in meanings.stet,
-graphs.stet, survivors.stet, copies.stet, rules.stet, failures.stet and paths.stet, and proofs/ has
-most of the lemmas. A proof from nothing takes about two minutes on four cores.
+graphs.stet, survivors.stet, copies.stet, rules.stet, failures.stet, paths.stet, misfits.stet and
+surveys.stet, and proofs/ has most of the lemmas. A proof from nothing takes about two minutes on
+four cores.
 
 ### The tests
 - tests/trials.stet edits random heaps and upgrades them by random rules, and compares each result
   with a plain model's, byte for byte. The model writes its own bytes, and judges numbers in integer
-  arithmetic, including NaNs, infinities, -0.0 and subnormals.
+  arithmetic, including NaNs, infinities, -0.0 and subnormals. The rules replace values too, and each
+  upgrade follows a survey, which is compared with the model's.
 - test/random_heaps.stet does the same on all cores, with up to 200,000 objects. For a longer search,
   build it and give it a count of heaps and a first seed. Only the scripts in test/ use several
   cores, and only those that are idle.
@@ -157,3 +202,4 @@ most of the lemmas. A proof from nothing takes about two minutes on four cores.
   cost says, and for two hundred drawn ones that it holds no more, whether or not it's refused. Its
   paths have up to a million steps, through any fields and rows, and names of up to 200,000 letters.
   It allows 64 KB, and what NOTES.md says that a cost leaves out, which is nothing for a step.
+  Surveys and `path_to` get the same room, with a million bad values, 2,000 bad fields or huge names.
