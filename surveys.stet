@@ -64,6 +64,18 @@ spec fn is_mark(misfits: Misfits, block: Int, bits: u64) -> Bool {
   }
 }
 
+proof fn none_before_the_first_mark(misfits: Misfits, block: Int, bits: u64) {
+  require is_mark(misfits, block, bits), not misfits.are_in(0, 64 * block)
+  claim not misfits.are_in(0, 64 * block + bits.trailing_zeros())
+
+  lowest_bit(bits)
+  prove every place: Place {
+    if 64 * block <= place.object < 64 * block + bits.trailing_zeros() {
+      not has_bit(bits, place.object - 64 * block) and not misfits.has(place)
+    }
+  }
+}
+
 // Whether a count and its marks agree with the misfits in their blocks.
 spec fn is_counted(misfits: Misfits, first: Int, marks: [u64], count: Int) -> Bool {
   are_marks(misfits, first, marks)
@@ -273,6 +285,9 @@ fn list_marked(
 
     prefetch_block(bytes, marks, block)
     var left = marks[block]
+
+    // Without this, the proof takes a long search.
+    proof if listed.is_empty() { none_before_the_first_mark(misfits, block, left) }
     while left != 0 {
       invariant if listed.is_empty() { left == marks[block] and not misfits.are_in(0, 64 * block) }
 
