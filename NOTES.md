@@ -1,14 +1,16 @@
 # Notes
 
 ## Open questions about the spec
-- **Is a survey to be as quick as the pause whatever its limit?** Assumed only for a list that a
-  person would read or mend. On the wind farm it is, with a limit of 100,000 and 12 million bad
-  values. But each listed value takes about 50 ns, so listing a million takes as long as the pause.
+- **May a scaled float be rounded?** Assumed not, by rule 2: the exact product has to fit, or the
+  upgrade stops. That will refuse most measured floats. The `f64` nearest to 0.1, times 10, is a
+  little over 1, and no kind holds it. The `f32` nearest to 21.3, times 10, isn't a whole 213. An
+  `f32` that's widened to `f64` always fits with a factor up to 500 million, but an `f64` has no
+  such way out. Rounding would need a rule that asks for it.
 
 ## Rules that must always hold
 1. A failed upgrade leaves my heap byte for byte as it was.
-2. No value is truncated or rounded. It arrives as it was, or as a rule for that very value says, or
-   the upgrade stops.
+2. No value is truncated or rounded. It arrives as it was, or as exactly that times its field's
+   factor, or as a rule for that very value says, or the upgrade stops.
 3. What was one object is still one object, so sharing and cycles survive.
 4. Everything that I can still reach survives, and nothing else does. What was reachable only
    through dropped fields is gone, and can't stop the upgrade.
@@ -20,6 +22,10 @@
 8. If I change nothing after a survey, the upgrade succeeds if it counted nothing, and otherwise is
    refused for the first value that it would list.
 9. A survey, or asking for a path, changes neither my heap nor my measurement.
+10. A value is scaled once, however many references lead to its object, and however often I have to
+    try the upgrade.
+11. An update that scales nothing gives the same answers as it did before there was scaling, and is
+    no slower.
 
 ## Other rules that a user would notice
 - Survivors keep their order in the heap, with no gaps.
@@ -32,9 +38,14 @@
 - A survey lists values in that same order, but its summaries are in the old layouts' order. A NaN
   counts as highest, whatever its sign, and is the lowest too if there's nothing else.
 - Without a current measurement, `path_to` fails with `NotMeasured`, even if its `Ref` is stale too.
-- Replacing changes no figure of the cost.
+- A survey need only be as quick as the pause for a list of up to 100,000 values.
+- Replacing and scaling change no figure of the cost.
 - A rule that replaces a value is a `conflict` if an earlier one names the same old value of that
   field, and a `mismatch` for any other fault of its own. It needn't match any value in the heap.
+- A rule that scales is a `conflict` if an earlier one scales that field, even by 1, and a
+  `mismatch` for any other fault of its own.
+- Only a scaled value's product has to fit, and only in the new kind. If it doesn't, a refusal or a
+  survey gives the value as the heap has it, in the old unit.
 - A failed `upgrade` keeps the measurement. A failed `measure` discards the one before it.
 - `Cost.table_bytes` is the most that the pause holds at once, beyond the new heap's size, in tables
   that grow with the heap. That covers a refusal's search and its path too. It leaves out half a KB
