@@ -4,7 +4,7 @@
 import ./forwarding { Forwarding }
 import ./layouts { Shape }
 import ./meanings { bits_at, holds, updated }
-import ./numbers { Kind, Replacements }
+import ./numbers { Kind, Adjustment }
 import ./rules { Mapping, Source }
 import ./survivors { Survivors }
 
@@ -12,27 +12,21 @@ import ./survivors { Survivors }
 pub spec data Original { bytes: List<u8>, forwarding: Forwarding }
 
 // What the old field at this offset becomes, or none if it doesn't fit.
-pub spec fn Original.new_bits(
-  self,
-  at: Int,
-  from: Kind,
-  to: Kind,
-  replacements: Replacements,
-) -> u64? {
+pub spec fn Original.new_bits(self, at: Int, from: Kind, to: Kind, adjustment: Adjustment) -> u64? {
   bits = bits_at(@bytes, at, from.size)
-  if from is :ref { @forwarding.target(bits) } else { updated(from, to, replacements, bits) }
+  if from is :ref { @forwarding.target(bits) } else { updated(from, to, adjustment, bits) }
 }
 
 pub spec fn Original.bits_from(
   self,
   source: Source,
-  replacements: Replacements,
+  adjustment: Adjustment,
   old_row: Int,
   kind: Kind,
 ) -> u64? {
   match source {
     :constant(bits) => bits
-    :field(field) => @new_bits(old_row + field.offset, field.kind, kind, replacements)
+    :field(field) => @new_bits(old_row + field.offset, field.kind, kind, adjustment)
   }
 }
 
@@ -48,7 +42,7 @@ pub spec fn Original.is_row(
   opaque
 
   mapping.sources.size == after.slots.size and every i, slot in after.slots {
-    @bits_from(mapping.sources[i], mapping.replacements_for(i), old_row, slot.kind) is some(bits)
+    @bits_from(mapping.sources[i], mapping.adjustment_for(i), old_row, slot.kind) is some(bits)
       and holds(space, new_row + slot.offset, slot.kind.size, bits)
   }
 }

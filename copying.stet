@@ -14,7 +14,7 @@ import ./meanings { casting_converts, updated }
 import ./memory { Address, Header, Memory, block_words, first_row_of, header_at, load_bits }
 import ./memory { object_words, prefetch_block, start_of, store_bits, word_size }
 import ./misfits { Misfits, Place, copied_values_fit, next_misfit, recipe_at }
-import ./numbers { Kind, Replacements }
+import ./numbers { Kind, Adjustment }
 import ./planning { Plan, blocks_between, first_object, is_rest, next_object, totals_only_grow }
 import ./recipes { Conversion, Piece, Recipe, Steps, widen_float, widest_piece }
 import ./recipes { Link, are_recipes, are_right, leaves, right_bytes_make_a_row }
@@ -423,8 +423,8 @@ inline fn convert(
     spec before = space
     proof changes_convert(step)
 
-    // A field with no replacements gets a loop that doesn't look for any.
-    is_plain = step.replacements.is_empty()
+    // A field with no adjustment gets a loop that doesn't look for one.
+    is_plain = step.adjustment.is_empty()
     match step.change {
       :cast(cast) if is_plain => change(
         bytes,
@@ -552,21 +552,21 @@ inline fn change(
 
   proved require every bits: u64 {
     if bits <= step.field.kind.mask() and apply(bits) returns found {
-      found == updated(step.field.kind, step.kind, step.replacements, bits)
+      found == updated(step.field.kind, step.kind, step.adjustment, bits)
     }
   }
 
   claim if succeeds {
     rows.change_only(count, step.to, step.kind.size, old space, space)
       and rows.have_field(
-        count, original, step.from, step.field.kind, step.to, step.kind, step.replacements, space,
+        count, original, step.from, step.field.kind, step.to, step.kind, step.adjustment, space,
       )
   }
 
   (from, old_size, to, new_size) = (step.from, step.field.kind.size, step.to, step.kind.size)
   for i in 0..count {
     invariant rows.have_field(
-      i, original, from, step.field.kind, to, step.kind, step.replacements, space,
+      i, original, from, step.field.kind, to, step.kind, step.adjustment, space,
     )
 
     (old_row, new_row) = place(i)
@@ -594,7 +594,7 @@ inline fn redirect(
   }
 
   claim rows.change_only(count, link.to, 4, old space, space)
-  claim rows.have_field(count, original, link.from, :ref, link.to, :ref, Replacements(), space)
+  claim rows.have_field(count, original, link.from, :ref, link.to, :ref, Adjustment(), space)
 
   from = link.from
   to = link.to

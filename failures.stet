@@ -51,7 +51,7 @@ internal spec fn Reason.is_true_of(
         and updated(
           field.kind,
           misfit.kind,
-          mapping.replacements_for(i),
+          mapping.adjustment_for(i),
           bits_at(
             memory.bytes,
             graph.row_start(object, misfit.row) + field.offset,

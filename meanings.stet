@@ -1,6 +1,6 @@
 // What a field's bytes mean, for claims to use. Integers are stated against the textbook ranges and
 // two's complement, and share nothing with the code that they judge.
-import ./numbers { IntegerCast, Kind, Replacements }
+import ./numbers { IntegerCast, Kind, Adjustment }
 
 // How many values an integer kind has. It's 0 for the other kinds.
 pub spec fn value_count(kind: Kind) -> Int {
@@ -42,13 +42,13 @@ pub spec fn converted(from: Kind, to: Kind, bits: u64) -> u64? {
   }
 }
 
-// The same, for a field that has these replacements.
-pub spec fn updated(from: Kind, to: Kind, replacements: Replacements, bits: u64) -> u64? {
+// The same, for a field that has this adjustment.
+pub spec fn updated(from: Kind, to: Kind, adjustment: Adjustment, bits: u64) -> u64? {
   opaque
 
-  claim if replacements.is_empty() { result == converted(from, to, bits) }
+  claim if adjustment.is_empty() { result == converted(from, to, bits) }
 
-  replacements.get(from.canonical(bits)) else converted(from, to, bits)
+  adjustment.replacement(from.canonical(bits)) else converted(from, to, bits)
 }
 
 pub fn through_a_number(from: Kind, to: Kind, bits: u64) -> u64? {

@@ -29,7 +29,7 @@ pub spec fn Place.is_misfit(self, bytes: [u8], recipe: Recipe) -> Bool {
   if 8 * @object + 8 > bytes.size or @row >= bytes.load_le32(8 * @object + 4) { return false }
   step = recipe.row.conversions.get(@step) else return false
   bits = bits_at(bytes, 8 * @object + @row * recipe.old_row_size + step.from, step.field.kind.size)
-  updated(step.field.kind, step.kind, step.replacements, bits) is none
+  updated(step.field.kind, step.kind, step.adjustment, bits) is none
 }
 
 // The values that won't fit in a heap's live objects.

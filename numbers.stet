@@ -126,24 +126,29 @@ fn exact_float(number: Number) -> F64? {
   }
 }
 
-// The new bits for each old value of a field that a rule replaces, by that value's canonical bits.
-// Most fields have none, which takes one word, and nothing to copy or to free.
-pub type Replacements { values: Frozen<Map<u64, u64>>? = none }
+// What the rules do to a field's values, apart from changing their kind. Most fields have none of
+// this, which leaves nothing to copy or to free.
+pub type Adjustment {
+  // The new bits for each old value that a rule replaces, by that value's canonical bits.
+  replacements: Frozen<Map<u64, u64>>? = none,
+}
 
-pub inline fn Replacements.new() -> Replacements { Replacements {} }
+pub inline fn Adjustment.new() -> Adjustment { Adjustment {} }
 
-pub inline fn Replacements.is_empty(self) -> Bool { @values is none }
+pub inline fn Adjustment.is_empty(self) -> Bool { @replacements is none }
 
-pub inline fn Replacements.get(self, old_bits: u64) -> u64? { (try @values).get(old_bits) }
+pub inline fn Adjustment.replacement(self, old_bits: u64) -> u64? {
+  (try @replacements).get(old_bits)
+}
 
-pub fn Replacements.put(edit self, old_bits: u64, new_bits: u64) {
+pub fn Adjustment.replace(edit self, old_bits: u64, new_bits: u64) {
   claim every bits: u64 {
-    @get(bits) == if bits == old_bits { new_bits } else { (old self).get(bits) }
+    @replacement(bits) == if bits == old_bits { new_bits } else { (old self).replacement(bits) }
   }
 
-  var values = @values.take() else Frozen.of(Map<u64, u64>())
+  var values = @replacements.take() else Frozen.of(Map<u64, u64>())
   values.edit_value((edit map) => { map[old_bits] = new_bits })
-  @values = values
+  @replacements = values
 }
 
 // A conversion between two integer kinds, worked out once so that each value takes one comparison.

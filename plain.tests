@@ -72,7 +72,7 @@ fn keeps_padding(before: Shape, after: Shape, mapping: Mapping) -> Bool {
   for i, source in mapping.sources {
     :field(slot) = source else return false
     if slot.kind == :ref or slot.kind != after.slots[i].kind { return false }
-    if slot.offset != after.slots[i].offset or not mapping.replacements_for(i).is_empty() {
+    if slot.offset != after.slots[i].offset or not mapping.adjustment_for(i).is_empty() {
       return false
     }
   }
@@ -122,8 +122,9 @@ fn copy_object(
           found = field_bits(memory, address, row, slot)
           match slot.kind.decode(found) {
             none => if found == null { 0 } else { u64(moves[u32(found)]) }
-            some(_) if mapping.replacements_for(i).get(slot.kind.canonical(found)) is some(bits) =>
-              bits
+            some(_)
+              if mapping.adjustment_for(i).replacement(slot.kind.canonical(found)) is some(bits) =>
+                bits
             some(_) if kind == slot.kind => found
             some(value) => kind.encode(value) else {
               misfit = Misfit { field: slot.name, row: u32(row), value, kind }

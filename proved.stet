@@ -86,12 +86,12 @@ pub proof fn only_a_named_value_is_replaced(
   field: Slot,
   bits: u64,
 ) {
-  require are_replaced(type_name, after, mapping.sources, mapping.replacements, rules)
+  require are_replaced(type_name, after, mapping.sources, mapping.adjustments, rules)
   require i < mapping.sources.size, mapping.sources[i] == :field(field), bits <= field.kind.mask()
 
   spec kind = after[i].kind
-  spec replacements = mapping.replacements_for(i)
-  spec arrives = updated(field.kind, kind, replacements, bits)
+  spec adjustment = mapping.adjustment_for(i)
+  spec arrives = updated(field.kind, kind, adjustment, bits)
   claim every rule in rules {
     if replacement_by(rule, type_name, field, bits) is some(to)
         and kind.encode(to) is some(new_bits) {
@@ -114,18 +114,19 @@ pub proof fn only_a_named_value_is_replaced(
   }
 
   prove every new_bits: u64 {
-    (replacements.get(key) == new_bits)
+    (adjustment.replacement(key) == new_bits)
       == any rule in rules { replaces(rule, type_name, field, kind, key, new_bits) }
   }
 
   prove every rule in rules {
     if replacement_by(rule, type_name, field, bits) is some(to)
         and kind.encode(to) is some(new_bits) {
-      replaces(rule, type_name, field, kind, key, new_bits) and replacements.get(key) == new_bits
+      replaces(rule, type_name, field, kind, key, new_bits)
+        and adjustment.replacement(key) == new_bits
     }
   }
 
-  if replacements.get(key) is some(new_bits) {
+  if adjustment.replacement(key) is some(new_bits) {
     prove any rule in rules { replaces(rule, type_name, field, kind, key, new_bits) }
   }
 }

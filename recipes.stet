@@ -8,7 +8,7 @@ import ./meanings {
 }
 import ./meanings { casting_converts, converted, holds, updated }
 import ./memory { Header, object_words, word_size }
-import ./numbers { IntegerCast, Kind, Number, Replacements, Width }
+import ./numbers { IntegerCast, Kind, Number, Adjustment, Width }
 import ./rules { Mapping, Migration, Source, keeps_links_apart }
 
 part proofs/recipes
@@ -42,14 +42,14 @@ pub spec fn Change.is_between(self, from: Kind, to: Kind) -> Bool {
   }
 }
 
-// A number whose kind changes, or that has replacements. `change` is for its other values.
+// A number whose kind changes, or that's adjusted. `change` is for values that aren't replaced.
 pub data Conversion {
   from: Size,
   to: Size,
   field: Slot,
   kind: Kind,
   change: Change,
-  replacements: Replacements,
+  adjustment: Adjustment,
 }
 
 // Every byte is written by one of these, padding included. An offset `from` counts from the word
@@ -94,7 +94,7 @@ fn Recipe.new(before: Shape, after: Shape, mapping: Mapping) -> Recipe {
   for i, source in mapping.sources {
     // The fields so far have their bytes, and the rest are still blank.
     invariant every j in 0..i {
-      has_field(row.bytes, 0, after.slots[j], mapping.sources[j], mapping.replacements_for(j))
+      has_field(row.bytes, 0, after.slots[j], mapping.sources[j], mapping.adjustment_for(j))
     }
 
     invariant every j in i..after.slots.size {
@@ -106,7 +106,7 @@ fn Recipe.new(before: Shape, after: Shape, mapping: Mapping) -> Recipe {
     slot = after.slots[i]
     match source {
       :constant(bits) => row.set_fixed(slot.offset, slot.kind.size, bits)
-      :field(field) => row.add_field(field, slot, mapping.replacements_for(i))
+      :field(field) => row.add_field(field, slot, mapping.adjustment_for(i))
     }
   }
 
@@ -128,7 +128,7 @@ fn is_unchanged(before: Shape, after: Shape, mapping: Mapping) -> Bool {
   claim if result {
     before.row_size == after.row_size and every i, slot in after.slots {
       i < mapping.sources.size
-        and mapping.replacements_for(i).is_empty()
+        and mapping.adjustment_for(i).is_empty()
         and mapping.sources[i] is :field(field)
         and slot.kind != :ref
         and field.kind == slot.kind
@@ -139,7 +139,7 @@ fn is_unchanged(before: Shape, after: Shape, mapping: Mapping) -> Bool {
   for i, slot in after.slots {
     :field(field) = mapping.sources[i] else return false
     if slot.kind is :ref or field.kind != slot.kind or field.offset != slot.offset { return false }
-    if not mapping.replacements_for(i).is_empty() { return false }
+    if not mapping.adjustment_for(i).is_empty() { return false }
   }
 
   before.slots.size == after.slots.size and before.row_size == after.row_size
@@ -149,7 +149,7 @@ fn is_unchanged(before: Shape, after: Shape, mapping: Mapping) -> Bool {
 pub type Byte = moved(Size) | fixed(u8) | later(ProofOnly<Part>)
 
 // One byte of what the field at the offset `from` becomes.
-pub spec data Part { from: Int, old_kind: Kind, kind: Kind, replacements: Replacements, index: Int }
+pub spec data Part { from: Int, old_kind: Kind, kind: Kind, adjustment: Adjustment, index: Int }
 
 type Draft { bytes: List<Byte>, links: List<Link> = [], conversions: List<Conversion> = [] }
 
@@ -170,19 +170,18 @@ fn Draft.set_moved(edit self, from: Size, to: Size, size: Size) {
   for i in 0..size { @bytes[to + i] = :moved(from + i) }
 }
 
-fn Draft.add_field(edit self, field: Slot, slot: Slot, replacements: Replacements) {
+fn Draft.add_field(edit self, field: Slot, slot: Slot, adjustment: Adjustment) {
   proved require (field.kind is :ref) == (slot.kind is :ref)
   proved require is_blank(@bytes, slot.offset, slot.kind.size),
     fill_the_rest(@links, @conversions, @bytes)
   claim differ_only_in(old @bytes, @bytes, slot.offset, slot.kind.size)
-  claim has_field(@bytes, 0, slot, :field(field), replacements),
+  claim has_field(@bytes, 0, slot, :field(field), adjustment),
     fill_the_rest(@links, @conversions, @bytes)
   claim every step in @conversions {
-    step.is_of(field, slot, replacements)
-      or any other in old @conversions { identical(other, step) }
+    step.is_of(field, slot, adjustment) or any other in old @conversions { identical(other, step) }
   }
 
-  claim if only_moves(field.kind, slot.kind, replacements) {
+  claim if only_moves(field.kind, slot.kind, adjustment) {
     identical(@links, old @links) and identical(@conversions, old @conversions)
   }
 
@@ -190,18 +189,18 @@ fn Draft.add_field(edit self, field: Slot, slot: Slot, replacements: Replacement
   to = slot.offset
   if field.kind is :ref {
     @links.push(Link { from, to })
-  } else if replacements.is_empty()
+  } else if adjustment.is_empty()
       and (field.kind == slot.kind or field.kind.only_gains_zeros(slot.kind)) {
     @set_moved(from, to, field.kind.size)
     return
   } else {
     change = change_between(field.kind, slot.kind)
-    @conversions.push(Conversion { from, to, field, kind: slot.kind, change, replacements })
+    @conversions.push(Conversion { from, to, field, kind: slot.kind, change, adjustment })
   }
 
   for index in 0..slot.kind.size {
     @bytes[to + index] =
-      :later(proof_only(Part { from, old_kind: field.kind, kind: slot.kind, replacements, index }))
+      :later(proof_only(Part { from, old_kind: field.kind, kind: slot.kind, adjustment, index }))
   }
 }
 
@@ -307,7 +306,7 @@ fn shift_of(bytes: [Byte], start: Size) -> Int? {
 // Returns the new field's bits, or none if the value doesn't fit and no rule replaces it.
 pub inline fn Conversion.new_bits(self, bits: u64) -> u64? {
   claim if @is_sound() and bits <= @field.kind.mask() {
-    result == updated(@field.kind, @kind, @replacements, bits)
+    result == updated(@field.kind, @kind, @adjustment, bits)
   }
 
   @replacement(bits) else @apply(bits)
@@ -316,14 +315,14 @@ pub inline fn Conversion.new_bits(self, bits: u64) -> u64? {
 // Whether that's none. Most values fit, so this looks for a replacement last.
 pub inline fn Conversion.refuses(self, bits: u64) -> Bool {
   claim if @is_sound() and bits <= @field.kind.mask() {
-    result == (updated(@field.kind, @kind, @replacements, bits) is none)
+    result == (updated(@field.kind, @kind, @adjustment, bits) is none)
   }
 
   @apply(bits) is none and @replacement(bits) is none
 }
 
 inline fn Conversion.replacement(self, bits: u64) -> u64? {
-  @replacements.get(@field.kind.canonical(bits))
+  @adjustment.replacement(@field.kind.canonical(bits))
 }
 
 // Returns the value's bits in the new kind, or none if it doesn't fit.

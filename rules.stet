@@ -2,7 +2,7 @@
 // value comes from. Types and fields are matched by name, and every other difference between two
 // matched types needs a rule, so that a slip in a layout can't silently lose or reset a field.
 import ./layouts { Schema, Shape, Slot }
-import ./numbers { Kind, Number, Replacements }
+import ./numbers { Kind, Number, Adjustment }
 
 part proofs/rules
 
@@ -56,11 +56,11 @@ BadRules is Shown {
 pub type Source = field(Slot) | constant(u64)
 
 // What an old type becomes. It has a source for each of the new type's fields, in their order, and
-// by their positions, the replacements of those that have any.
-pub data Mapping { type_id: u32, sources: List<Source>, replacements: Map<Int, Replacements> }
+// by their positions, the adjustments of those that have any.
+pub data Mapping { type_id: u32, sources: List<Source>, adjustments: Map<Int, Adjustment> }
 
-pub inline fn Mapping.replacements_for(self, position: Int) -> Replacements {
-  @replacements.get(position) else Replacements()
+pub inline fn Mapping.adjustment_for(self, position: Int) -> Adjustment {
+  @adjustments.get(position) else Adjustment()
 }
 
 // There's a mapping for each old type, by its id. It's none if the update removes that type.
@@ -136,14 +136,14 @@ pub spec fn are_replaced(
   type_name: Str,
   after: [Slot],
   sources: [Source],
-  replacements: Map<Int, Replacements>,
+  adjustments: Map<Int, Adjustment>,
   rules: [Rule],
 ) -> Bool {
   sources.size == after.size and every i, source in sources {
     if source is :field(field) {
       every old_bits: u64 {
         every new_bits: u64 {
-          (replacements.get(i)?.get(old_bits) == new_bits) == any rule in rules {
+          (adjustments.get(i)?.replacement(old_bits) == new_bits) == any rule in rules {
             replaces(rule, type_name, field, after[i].kind, old_bits, new_bits)
           }
         }
@@ -189,7 +189,7 @@ pub spec fn Migration.obeys(self, before: Schema, rules: [Rule]) -> Bool {
       after = @schema.shapes[mapping.type_id]
       may_become(shape.name, after.name, rules)
         and obeys(shape, after, mapping.sources, rules)
-        and are_replaced(shape.name, after.slots, mapping.sources, mapping.replacements, rules)
+        and are_replaced(shape.name, after.slots, mapping.sources, mapping.adjustments, rules)
         and every other in 0..id { @mappings[other]?.type_id != mapping.type_id }
     } else {
       is_removed(shape.name, @schema, rules)
@@ -224,17 +224,17 @@ pub fn Migration.new(before: Schema, take after: Schema, rules: [Rule]) -> Migra
 
   mappings = List.filled_by(before.shapes.size, id => successors[id].map(type_id => {
     sources = match_fields(before.shapes[id], after.shapes[type_id], rules_by_type[id])
-    replacements =
+    adjustments =
       match_values(before.shapes[id].name, sources, after.shapes[type_id].slots, rules_by_type[id])
     proof other_types_rules_are_ignored(
       before.shapes[id],
       after.shapes[type_id],
       sources,
-      replacements,
+      adjustments,
       rules_by_type[id],
       rules,
     )
-    Mapping { type_id, sources, replacements }
+    Mapping { type_id, sources, adjustments }
   }))
 
   Migration { schema: after, mappings }
@@ -450,13 +450,13 @@ fn match_values(
   sources: [Source],
   new_slots: [Slot],
   rules: [Rule],
-) -> Map<Int, Replacements> {
+) -> Map<Int, Adjustment> {
   proved require sources.size == new_slots.size, share_no_field(sources)
   proved require every rule in rules { rule.type_name() == type_name }
   claim if succeeds { are_replaced(type_name, new_slots, sources, result, rules) }
 
-  var replacements = Map<Int, Replacements>()
-  if not rules.any(rule => rule is :replace(_, _, _, _)) { return replacements }
+  var adjustments = Map<Int, Adjustment>()
+  if not rules.any(rule => rule is :replace(_, _, _, _)) { return adjustments }
 
   var kept = Map<Text, (Size, Kind)>()  // Each kept field's new position and old kind, by old name.
   for i, source in sources {
@@ -466,16 +466,16 @@ fn match_values(
   }
 
   for at, rule in rules {
-    invariant are_replaced(type_name, new_slots, sources, replacements, rules[..at])
+    invariant are_replaced(type_name, new_slots, sources, adjustments, rules[..at])
 
     :replace(_, field, from, to) = rule else continue
     (i, kind) = kept.get(field) else fail BadRules.mismatch(rule)
     old_bits = kind.canonical(kind.encode(from) else fail BadRules.mismatch(rule))
     new_bits = new_slots[i].kind.encode(to) else fail BadRules.mismatch(rule)
-    edit values = replacements.get_or_insert(i, Replacements())
-    if values.get(old_bits) is not none { fail BadRules.conflict(rule) }
-    values.put(old_bits, new_bits)
+    edit adjustment = adjustments.get_or_insert(i, Adjustment())
+    if adjustment.replacement(old_bits) is not none { fail BadRules.conflict(rule) }
+    adjustment.replace(old_bits, new_bits)
   }
 
-  replacements
+  adjustments
 }

@@ -42,14 +42,14 @@ pub spec fn is_part(
   from: Int,
   old_kind: Kind,
   kind: Kind,
-  replacements: Replacements,
+  adjustment: Adjustment,
   index: Int,
 ) -> Bool {
   byte is :later(part)
     and part.from == from
     and part.old_kind == old_kind
     and part.kind == kind
-    and (old_kind is :ref or identical(part.replacements, replacements))
+    and (old_kind is :ref or identical(part.adjustment, adjustment))
     and part.index == index
 }
 
@@ -60,10 +60,10 @@ pub spec fn are_parts(
   from: Int,
   old_kind: Kind,
   kind: Kind,
-  replacements: Replacements,
+  adjustment: Adjustment,
 ) -> Bool {
   0 <= to <= bytes.size - kind.size and every at in to..to + kind.size {
-    is_part(bytes[at], from, old_kind, kind, replacements, at - to)
+    is_part(bytes[at], from, old_kind, kind, adjustment, at - to)
   }
 }
 
@@ -78,11 +78,11 @@ pub spec fn Conversion.is_sound(self) -> Bool {
 // Whether the links and conversions write just the bytes that the pieces leave for later.
 pub spec fn fill_the_rest(links: [Link], conversions: [Conversion], bytes: [Byte]) -> Bool {
   (every link in links {
-    are_parts(bytes, link.to, link.from, :ref, :ref, Replacements())
+    are_parts(bytes, link.to, link.from, :ref, :ref, Adjustment())
   })
     and (every step in conversions {
       step.is_sound()
-        and are_parts(bytes, step.to, step.from, step.field.kind, step.kind, step.replacements)
+        and are_parts(bytes, step.to, step.from, step.field.kind, step.kind, step.adjustment)
     })
     and every at, byte in bytes {
       if byte is :later(_) {
@@ -106,8 +106,8 @@ spec fn is_blank(bytes: [Byte], to: Int, size: Int) -> Bool {
   0 <= to <= bytes.size - size and every at in to..to + size { bytes[at] is :fixed(0) }
 }
 
-spec fn only_moves(from: Kind, to: Kind, replacements: Replacements) -> Bool {
-  from != :ref and replacements.is_empty() and (from == to or from.only_gains_zeros(to))
+spec fn only_moves(from: Kind, to: Kind, adjustment: Adjustment) -> Bool {
+  from != :ref and adjustment.is_empty() and (from == to or from.only_gains_zeros(to))
 }
 
 // Whether a field's bytes, in a row that begins at `start`, come from its source.
@@ -116,12 +116,12 @@ spec fn has_field(
   start: Int,
   slot: Slot,
   source: Source,
-  replacements: Replacements,
+  adjustment: Adjustment,
 ) -> Bool {
   to = start + slot.offset
   match source {
     :constant(bits) => is_constant(bytes, to, slot.kind.size, bits)
-    :field(field) if only_moves(field.kind, slot.kind, replacements) => 0
+    :field(field) if only_moves(field.kind, slot.kind, adjustment) => 0
         <= to
         <= bytes.size - slot.kind.size
       and every at in to..to + slot.kind.size {
@@ -131,21 +131,21 @@ spec fn has_field(
           bytes[at] is :fixed(0)
         }
       }
-    :field(field) => are_parts(bytes, to, 8 + field.offset, field.kind, slot.kind, replacements)
+    :field(field) => are_parts(bytes, to, 8 + field.offset, field.kind, slot.kind, adjustment)
   }
 }
 
 pub spec fn has_fields(bytes: [Byte], start: Int, after: Shape, mapping: Mapping) -> Bool {
   mapping.sources.size == after.slots.size and every i, slot in after.slots {
-    has_field(bytes, start, slot, mapping.sources[i], mapping.replacements_for(i))
+    has_field(bytes, start, slot, mapping.sources[i], mapping.adjustment_for(i))
   }
 }
 
-spec fn Conversion.is_of(self, field: Slot, slot: Slot, replacements: Replacements) -> Bool {
+spec fn Conversion.is_of(self, field: Slot, slot: Slot, adjustment: Adjustment) -> Bool {
   @field == field
     and @from == 8 + field.offset
     and @kind == slot.kind
-    and identical(@replacements, replacements)
+    and identical(@adjustment, adjustment)
 }
 
 // Whether each conversion is of a field that the update keeps.
@@ -153,7 +153,7 @@ spec fn come_from(conversions: [Conversion], after: Shape, mapping: Mapping) -> 
   mapping.sources.size == after.slots.size and every step in conversions {
     any i in 0..after.slots.size {
       mapping.sources[i] is :field(field)
-        and step.is_of(field, after.slots[i], mapping.replacements_for(i))
+        and step.is_of(field, after.slots[i], mapping.adjustment_for(i))
     }
   }
 }
@@ -192,7 +192,7 @@ pub spec fn Byte.is_right(self, original: Original, from: Int, value: u8) -> Boo
     :moved(at) => value == byte_at(original.bytes, from + at)
     :fixed(constant) => value == constant
     :later(part) => 0 <= part.index < 8
-      and original.new_bits(from + part.from, part.old_kind, part.kind, part.replacements)
+      and original.new_bits(from + part.from, part.old_kind, part.kind, part.adjustment)
         is some(bits)
       and value == byte_of(bits, part.index)
   }
@@ -208,18 +208,18 @@ proof fn right_bytes_make_a_field(
   start: Int,
   slot: Slot,
   source: Source,
-  replacements: Replacements,
+  adjustment: Adjustment,
   original: Original,
   from: Int,
   space: [u8],
   to: Int,
 ) {
-  require has_field(bytes, start, slot, source, replacements),
+  require has_field(bytes, start, slot, source, adjustment),
     are_right(bytes, original, from, space, to)
-  claim original.bits_from(source, replacements, from + 8, slot.kind) is some(bits)
+  claim original.bits_from(source, adjustment, from + 8, slot.kind) is some(bits)
     and holds(space, to + start + slot.offset, slot.kind.size, bits)
 
-  if source is :field(field) and only_moves(field.kind, slot.kind, replacements) {
+  if source is :field(field) and only_moves(field.kind, slot.kind, adjustment) {
     at = from + 8 + field.offset
     adding_zeros_converts(field.kind, slot.kind, bits_at(original.bytes, at, field.kind.size))
 
@@ -242,7 +242,7 @@ pub proof fn right_bytes_make_a_row(
   claim original.is_row(from + 8, after, mapping, space, to + start)
 
   prove every i, slot in after.slots {
-    original.bits_from(mapping.sources[i], mapping.replacements_for(i), from + 8, slot.kind)
+    original.bits_from(mapping.sources[i], mapping.adjustment_for(i), from + 8, slot.kind)
         is some(bits)
       and holds(space, to + start + slot.offset, slot.kind.size, bits)
   } by {
@@ -251,7 +251,7 @@ pub proof fn right_bytes_make_a_row(
       start,
       slot,
       mapping.sources[i],
-      mapping.replacements_for(i),
+      mapping.adjustment_for(i),
       original,
       from,
       space,

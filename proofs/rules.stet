@@ -17,14 +17,14 @@ proof fn other_types_rules_are_ignored(
   before: Shape,
   after: Shape,
   sources: [Source],
-  replacements: Map<Int, Replacements>,
+  adjustments: Map<Int, Adjustment>,
   chosen: [Rule],
   rules: [Rule],
 ) {
   require are_for(before.name, chosen, rules), obeys(before, after, sources, chosen)
-  require are_replaced(before.name, after.slots, sources, replacements, chosen)
+  require are_replaced(before.name, after.slots, sources, adjustments, chosen)
   claim obeys(before, after, sources, rules)
-  claim are_replaced(before.name, after.slots, sources, replacements, rules)
+  claim are_replaced(before.name, after.slots, sources, adjustments, rules)
 }
 
 // Whether the rules so far allow each of these sources, apart from its kind.

@@ -48,13 +48,13 @@ spec fn Rows.have_field(
   old_kind: Kind,
   to: Int,
   kind: Kind,
-  replacements: Replacements,
+  adjustment: Adjustment,
   space: [u8],
 ) -> Bool {
   opaque
 
   done <= min(@from.size, @to.size) and every i in 0..done {
-    original.new_bits(@from[i] + from, old_kind, kind, replacements) is some(bits)
+    original.new_bits(@from[i] + from, old_kind, kind, adjustment) is some(bits)
       and holds(space, @to[i] + to, kind.size, bits)
   }
 }
@@ -148,8 +148,7 @@ proof fn after_a_conversion(
 
   require rows.change_only(rows.to.size, step.to, step.kind.size, before, after)
   require rows.have_field(
-    rows.to.size, original, step.from, step.field.kind, step.to, step.kind, step.replacements,
-    after,
+    rows.to.size, original, step.from, step.field.kind, step.to, step.kind, step.adjustment, after,
   )
 
   claim rows.are_done(steps, steps.pieces.size, done + 1, 0, original, first, after)
