@@ -24,6 +24,9 @@ pub table Kind | size: Width | family: Family {
 pub type Integer = i128 where -0x8000_0000_0000_0000 <= it <= 0xffff_ffff_ffff_ffff
 pub type Number = int(Integer) | float(F64)
 
+// What a rule may multiply a field's values by.
+pub type Factor = Int where 1 <= it <= 1_000_000_000
+
 Number is Shown {
   fn text(self) -> Text {
     match self {
@@ -75,12 +78,19 @@ internal fn Kind.encode(self, number: Number) -> u64? {
       if F64(narrow) == wide or wide.is_nan() { u64(narrow.bits()) } else { none }
     }
     :f64 => (try exact_float(number)).bits()
-    else => {
-      value = try exact_integer(number)
-      if not @lowest() <= value <= @highest() { return none }
-      u64(if value < 0 { value + @mask() + 1 } else { value })
-    }
+    else => @encode_integer(try exact_integer(number))
   }
+}
+
+// The same, for the number times a factor. Only the product has to fit, and only in this kind.
+internal fn Kind.encode_product(self, number: Number, factor: Factor) -> u64? {
+  if @is_integer() { return @encode_integer(try integer_product(number, factor)) }
+  @encode(:float(try float_product(number, factor)))
+}
+
+inline fn Kind.encode_integer(self, value: i128) -> u64? {
+  if not @lowest() <= value <= @highest() { return none }
+  u64(if value < 0 { value + @mask() + 1 } else { value })
 }
 
 // Numbers a field's values from the lowest up, so that they can be compared as u64s. A NaN loses
@@ -124,6 +134,30 @@ fn exact_float(number: Number) -> F64? {
     :float(value) => value
     :int(value) => if exact_integer(:float(F64(value))) == value { F64(value) } else { none }
   }
+}
+
+// Returns none if the product isn't whole, and may if it's too large for any integer kind.
+fn integer_product(number: Number, factor: Factor) -> i128? {
+  match number {
+    :int(value) => value * factor
+    :float(value) => {
+      // A u64 has more digits than a float, so only the factor's twos are applied to the float.
+      // They never round it, and the odd part that's left can't make a fraction whole.
+      twos = factor.trailing_zeros()
+      (try exact_integer(:float(value * F64(1 << twos)))) * (factor >> twos)
+    }
+  }
+}
+
+// Returns none if the product would be rounded, or would overflow to an infinity.
+fn float_product(number: Number, factor: Factor) -> F64? {
+  // If an integer has too many digits for a float, so do all its multiples.
+  value = try exact_float(number)
+  if not value.is_finite() { return value }
+
+  // `mul_add` gives just what the product lost. With a whole factor, that can't underflow to 0.
+  product = value * F64(factor)
+  if value.mul_add(F64(factor), -product) == 0.0 { product } else { none }
 }
 
 // What the rules do to a field's values, apart from changing their kind. Most fields have none of

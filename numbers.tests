@@ -49,6 +49,56 @@ test Kind.encode {
   :u64, :float(F64.infinity())               => none
 }
 
+test Kind.encode_product {
+  :u8, :int(51), 5                             => 255
+  :u8, :int(128), 2                            => none
+  :i8, :int(-64), 2                            => 0x80
+  :i8, :int(-43), 3                            => none
+  :u64, :int(18_446_744_073), 1_000_000_000    => 18_446_744_073_000_000_000
+  :u64, :int(18_446_744_074), 1_000_000_000    => none
+  :u64, :float(9_007_199_254_740_991.0), 1000  => 9_007_199_254_740_991_000
+  :i16, :float(21.5), 10                       => 215
+  :i16, :float(21.25), 10                      => none
+  :i16, :float(0.1), 10                        => none
+  :i16, :float(F64.infinity()), 10             => none
+  :f64, :float(0.1), 10                        => none
+  :f64, :float(0.1), 2                         => 0x3fc9_9999_9999_999a
+  :f64, :float(-0.0), 10                       => 0x8000_0000_0000_0000
+  :f64, :float(5e-324), 1000                   => 1000
+  :f64, :float(1e308), 2                       => none
+  :f64, :int(9_223_372_036_854_775_808), 2     => 0x43f0_0000_0000_0000
+  :f32, :float(16_777_215.0), 3                => none
+  :f32, :float(F64(F32.max_value())), 2        => none
+  :f32, :float(F64(F32.from_bits(1)) / 2.0), 2 => 1
+  :f32, :float(-F64.infinity()), 10            => 0xff80_0000
+  :ref, :int(0), 2                             => none
+}
+
+fn expect_exact_product(value: exact.Real, from: Kind, factor: Factor) {
+  number = exact.number_of(value, from)
+  for to in Kind.all.filter(kind => kind != :ref) {
+    found = to.encode_product(number, factor).map(bits => exact.real_of(bits, to))
+    expect found == exact.stored(exact.times(value, factor), to)
+  }
+}
+
+test "a product at any kind's limits is exact, or is refused" {
+  from = each(Kind.i64, Kind.u64, Kind.f64)
+  factor = each<Factor>(1, 2, 3, 10, 1000, 1 << 29, 999_999_999, 1_000_000_000)
+  for value in exact.edges_of(from) + exact.edges_before_scaling(from, factor) {
+    expect_exact_product(value, from, factor)
+  }
+}
+
+test "any product is exact, or is refused" (raw: u64, factor: Factor) {
+  from = each(Kind.i64, Kind.u64, Kind.f64)
+
+  // With fewer bits set, a product is more likely to fit.
+  for cut in 0..64 {
+    expect_exact_product(exact.real_of((raw >> cut) << cut, from), from, factor)
+  }
+}
+
 test "a NaN stays a NaN in either float kind" {
   kind = each(Kind.f32, Kind.f64)
   expect kind.decode(try kind.encode(:float(F64.nan()))) is some(:float(value)) and value.is_nan()

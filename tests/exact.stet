@@ -21,6 +21,11 @@ pub fn scaled(is_negative: Bool, magnitude: i128, exponent: Int) -> Real {
 
 pub fn whole(value: i128) -> Real { scaled(value < 0, value.abs(), 0) }
 
+pub fn times(real: Real, factor: Int) -> Real {
+  :finite(Finite { is_negative, odd, exponent }) = real else return real
+  scaled(is_negative, odd * factor, exponent)
+}
+
 type Format = unsigned(Int) | signed(Int) | float(FloatFormat)
 
 // How many bits a float has for each of these.
@@ -191,3 +196,24 @@ fn list_edges() -> List<Real> {
 }
 
 pub fn edges_of(kind: Kind) -> List<Real> { edges.filter(real => stored(real, kind) == real) }
+
+// The numbers of this kind whose products are nearest to the edges, on either side.
+pub fn edges_before_scaling(kind: Kind, factor: Int) -> List<Real> {
+  var reals = Set<Real>()
+  for edge in edges {
+    :finite(Finite { is_negative, odd, exponent }) = edge else continue
+    if odd == 0 { continue }
+
+    // The quotient is cut to a whole number, and to about as many digits as each float has.
+    size = digits_in(odd) - digits_in(factor)
+    for shift in [exponent, 23 - size, 52 - size] {
+      if not -100 < shift < 100 - digits_in(odd) { continue }
+      quotient = odd * two_to(max(shift, 0)) / (factor * two_to(max(-shift, 0)))
+      for step in [0, 1] {
+        reals.add(scaled(is_negative, quotient + step, exponent - shift))
+      }
+    }
+  }
+
+  reals.filter(real => stored(real, kind) == real).keys()
+}
