@@ -4,7 +4,7 @@
 import ./forwarding { Forwarding }
 import ./layouts { Shape }
 import ./meanings { bits_at, holds, updated }
-import ./numbers { Kind, Adjustment }
+import ./numbers { Adjustment, Kind }
 import ./rules { Mapping, Source }
 import ./survivors { Survivors }
 

@@ -1,6 +1,6 @@
 // What a field's bytes mean, for claims to use. Integers are stated against the textbook ranges and
 // two's complement, and share nothing with the code that they judge.
-import ./numbers { IntegerCast, Kind, Adjustment }
+import ./numbers { Adjustment, Factor, IntegerCast, Kind }
 
 // How many values an integer kind has. It's 0 for the other kinds.
 pub spec fn value_count(kind: Kind) -> Int {
@@ -27,6 +27,11 @@ pub spec fn meaning(kind: Kind, bits: Int) -> Int {
   if is_signed(kind) and 2 * bits >= value_count(kind) { bits - value_count(kind) } else { bits }
 }
 
+spec fn bits_for(kind: Kind, value: Int) -> u64? {
+  if not fits(kind, value) { return none }
+  u64.of(if value < 0 { value + value_count(kind) } else { value })
+}
+
 // The bits that a number has in its new kind, or none if it doesn't fit. To or from a float, that's
 // whatever `decode` and `encode` say, which is only tested.
 pub spec fn converted(from: Kind, to: Kind, bits: u64) -> u64? {
@@ -34,12 +39,22 @@ pub spec fn converted(from: Kind, to: Kind, bits: u64) -> u64? {
 
   if from == to { return bits }
   if value_count(from) == 0 or value_count(to) == 0 { return through_a_number(from, to, bits) }
-  value = meaning(from, bits)
-  if fits(to, value) {
-    u64.of(if value < 0 { value + value_count(to) } else { value })
-  } else {
-    none
+  bits_for(to, meaning(from, bits))
+}
+
+// The same, for the number times a factor. Where a float is involved, it's what `encode_product`
+// says.
+pub spec fn scaled(from: Kind, to: Kind, factor: Factor, bits: u64) -> u64? {
+  opaque
+
+  claim if factor == 1 { result == converted(from, to, bits) }
+
+  if factor == 1 { return converted(from, to, bits) }
+  if value_count(from) == 0 or value_count(to) == 0 {
+    return through_a_product(from, to, factor, bits)
   }
+
+  bits_for(to, meaning(from, bits) * factor)
 }
 
 // The same, for a field that has this adjustment.
@@ -48,11 +63,15 @@ pub spec fn updated(from: Kind, to: Kind, adjustment: Adjustment, bits: u64) -> 
 
   claim if adjustment.is_empty() { result == converted(from, to, bits) }
 
-  adjustment.replacement(from.canonical(bits)) else converted(from, to, bits)
+  adjustment.replacement(from.canonical(bits)) else scaled(from, to, adjustment.factor, bits)
 }
 
 pub fn through_a_number(from: Kind, to: Kind, bits: u64) -> u64? {
   if bits > from.mask() { none } else { to.encode(try from.decode(bits)) }
+}
+
+pub fn through_a_product(from: Kind, to: Kind, factor: Factor, bits: u64) -> u64? {
+  if bits > from.mask() { none } else { to.encode_product(try from.decode(bits), factor) }
 }
 
 pub spec fn byte_at(bytes: [u8], at: Int) -> u8 {

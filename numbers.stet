@@ -163,19 +163,22 @@ fn float_product(number: Number, factor: Factor) -> F64? {
 // What the rules do to a field's values, apart from changing their kind. Most fields have none of
 // this, which leaves nothing to copy or to free.
 pub type Adjustment {
+  pub factor: Factor = 1,  // For the values that aren't replaced.
+
   // The new bits for each old value that a rule replaces, by that value's canonical bits.
   replacements: Frozen<Map<u64, u64>>? = none,
 }
 
 pub inline fn Adjustment.new() -> Adjustment { Adjustment {} }
 
-pub inline fn Adjustment.is_empty(self) -> Bool { @replacements is none }
+pub inline fn Adjustment.is_empty(self) -> Bool { @factor == 1 and @replacements is none }
 
 pub inline fn Adjustment.replacement(self, old_bits: u64) -> u64? {
   (try @replacements).get(old_bits)
 }
 
 pub fn Adjustment.replace(edit self, old_bits: u64, new_bits: u64) {
+  claim @factor == old @factor
   claim every bits: u64 {
     @replacement(bits) == if bits == old_bits { new_bits } else { (old self).replacement(bits) }
   }

@@ -120,13 +120,14 @@ fn copy_object(
         :constant(bits) => bits
         :field(slot) => {
           found = field_bits(memory, address, row, slot)
+          factor = mapping.adjustment_for(i).factor
           match slot.kind.decode(found) {
             none => if found == null { 0 } else { u64(moves[u32(found)]) }
             some(_)
               if mapping.adjustment_for(i).replacement(slot.kind.canonical(found)) is some(bits) =>
                 bits
-            some(_) if kind == slot.kind => found
-            some(value) => kind.encode(value) else {
+            some(_) if kind == slot.kind and factor == 1 => found
+            some(value) => kind.encode_product(value, factor) else {
               misfit = Misfit { field: slot.name, row: u32(row), value, kind }
               fail refusal(memory, migration, address, :does_not_fit(misfit))
             }

@@ -1,14 +1,14 @@
 // Works out how to turn an old row into a new one in as few steps as it can. Most of a row is bytes
 // that only move, so those are carried in wide pieces. References, and numbers that change kind or
-// may be replaced, are then written over them.
+// are adjusted, are then written over them.
 import ./copies { Original }
 import ./layouts { Shape, Slot }
 import ./meanings {
   a_field_fits_its_kind, adding_zeros_converts, bits_at, byte_at, bytes_of_a_field,
 }
-import ./meanings { casting_converts, converted, holds, updated }
+import ./meanings { casting_converts, converted, holds, scaled, updated }
 import ./memory { Header, object_words, word_size }
-import ./numbers { IntegerCast, Kind, Number, Adjustment, Width }
+import ./numbers { Adjustment, Factor, IntegerCast, Kind, Number, Width }
 import ./rules { Mapping, Migration, Source, keeps_links_apart }
 
 part proofs/recipes
@@ -31,14 +31,16 @@ pub type Change =
   | cast(IntegerCast)
   | widen_float
   | convert  // Any other change to or from a float.
+  | scale    // Only this has a factor other than 1. The kind may stay or change.
 
-pub spec fn Change.is_between(self, from: Kind, to: Kind) -> Bool {
-  match self {
+pub spec fn Change.is_between(self, from: Kind, to: Kind, factor: Factor) -> Bool {
+  (self is :scale) == (factor != 1) and match self {
     :keep => from == to
     :cast(cast) =>
       from != to and from.is_integer() and to.is_integer() and cast == IntegerCast(from, to)
     :widen_float => from is :f32 and to is :f64
     :convert => from != to and not (from.is_integer() and to.is_integer())
+    :scale => true
   }
 }
 
@@ -194,7 +196,7 @@ fn Draft.add_field(edit self, field: Slot, slot: Slot, adjustment: Adjustment) {
     @set_moved(from, to, field.kind.size)
     return
   } else {
-    change = change_between(field.kind, slot.kind)
+    change = change_between(field.kind, slot.kind, adjustment.factor)
     @conversions.push(Conversion { from, to, field, kind: slot.kind, change, adjustment })
   }
 
@@ -204,9 +206,10 @@ fn Draft.add_field(edit self, field: Slot, slot: Slot, adjustment: Adjustment) {
   }
 }
 
-fn change_between(from: Kind, to: Kind) -> Change {
-  claim result.is_between(from, to)
+fn change_between(from: Kind, to: Kind, factor: Factor) -> Change {
+  claim result.is_between(from, to, factor)
 
+  if factor != 1 { return :scale }
   if from == to { return :keep }
   if from is :f32 and to is :f64 { return :widen_float }
   if from.is_integer() and to.is_integer() { :cast(IntegerCast(from, to)) } else { :convert }
@@ -325,15 +328,13 @@ inline fn Conversion.replacement(self, bits: u64) -> u64? {
   @adjustment.replacement(@field.kind.canonical(bits))
 }
 
-// Returns the value's bits in the new kind, or none if it doesn't fit.
+// Returns the bits of the value times its factor in the new kind, or none if it doesn't fit.
 pub fn Conversion.apply(self, bits: u64) -> u64? {
-  claim if @change.is_between(@field.kind, @kind) and bits <= @field.kind.mask() {
-    result == converted(@field.kind, @kind, bits)
+  claim if @is_sound() and bits <= @field.kind.mask() {
+    result == scaled(@field.kind, @kind, @adjustment.factor, bits)
   }
 
-  proof if @change is :cast(_)
-      and @change.is_between(@field.kind, @kind)
-      and bits <= @field.kind.mask() {
+  proof if @change is :cast(_) and @is_sound() and bits <= @field.kind.mask() {
     casting_converts(@field.kind, @kind, bits)
   }
 
@@ -342,6 +343,7 @@ pub fn Conversion.apply(self, bits: u64) -> u64? {
     :cast(cast) => cast.apply(bits)
     :widen_float => widen_float(bits)
     :convert => @convert(bits)
+    :scale => @kind.encode_product(@value_of(bits), @adjustment.factor)
   }
 }
 

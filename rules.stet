@@ -2,7 +2,7 @@
 // value comes from. Types and fields are matched by name, and every other difference between two
 // matched types needs a rule, so that a slip in a layout can't silently lose or reset a field.
 import ./layouts { Schema, Shape, Slot }
-import ./numbers { Kind, Number, Adjustment }
+import ./numbers { Adjustment, Factor, Kind, Number }
 
 part proofs/rules
 
@@ -16,6 +16,7 @@ pub type Rule =
   | convert(Text, Text)      // A number field whose kind changes in any way.
   | drop(Text, Text)
   | replace(Text, Text, Number, Number)  // One old value of a number field, and what it becomes.
+  | scale(Text, Text, Int)               // A number field, and the factor for its other values.
 
 // Types are named as they were before the update, and so are fields that aren't new.
 pub type BadRules =
@@ -36,6 +37,7 @@ Rule is Shown {
       :convert(name, field) => "convert {name}.{field}"
       :drop(name, field) => "drop {name}.{field}"
       :replace(name, field, from, to) => "replace {from} by {to} in {name}.{field}"
+      :scale(name, field, factor) => "scale {name}.{field} by {factor}"
     }
   }
 }
@@ -244,6 +246,7 @@ fn Rule.type_name(self) -> Str {
   match self {
     :rename_type(name, _) | :rename(name, _, _) | :add(name, _, _) | :add_ref(name, _) => name
     :widen(name, _) | :convert(name, _) | :drop(name, _) | :replace(name, _, _, _) => name
+    :scale(name, _, _) => name
   }
 }
 
@@ -390,7 +393,8 @@ fn source_given(rule: Rule, before: Shape, after: Shape) -> (Text, Source)? {
       if after.slot(field)?.kind != :ref { fail BadRules.mismatch(rule) }
       (field, :constant(0))
     }
-    :rename_type(_, _) | :widen(_, _) | :convert(_, _) | :drop(_, _) | :replace(_, _, _, _) => none
+    :rename_type(_, _) | :widen(_, _) | :convert(_, _) | :drop(_, _) => none
+    :replace(_, _, _, _) | :scale(_, _, _) => none
   }
 }
 
@@ -444,7 +448,7 @@ fn check_kinds(type_name: Str, sources: [Source], new_slots: [Slot], rules: [Rul
   }
 }
 
-// Returns the values that the rules replace, by their new field's position.
+// Returns what the rules replace and scale, by each new field's position.
 fn match_values(
   type_name: Str,
   sources: [Source],
@@ -456,7 +460,7 @@ fn match_values(
   claim if succeeds { are_replaced(type_name, new_slots, sources, result, rules) }
 
   var adjustments = Map<Int, Adjustment>()
-  if not rules.any(rule => rule is :replace(_, _, _, _)) { return adjustments }
+  if not rules.any(rule => rule is :replace(_, _, _, _) | :scale(_, _, _)) { return adjustments }
 
   var kept = Map<Text, (Size, Kind)>()  // Each kept field's new position and old kind, by old name.
   for i, source in sources {
@@ -465,16 +469,23 @@ fn match_values(
     if source is :field(slot) { kept[slot.name] = (i, slot.kind) }
   }
 
+  var scaled = Set<Int>()  // A factor of 1 leaves no other trace.
   for at, rule in rules {
     invariant are_replaced(type_name, new_slots, sources, adjustments, rules[..at])
 
-    :replace(_, field, from, to) = rule else continue
+    :replace(_, field, _, _) | :scale(_, field, _) = rule else continue
     (i, kind) = kept.get(field) else fail BadRules.mismatch(rule)
-    old_bits = kind.canonical(kind.encode(from) else fail BadRules.mismatch(rule))
-    new_bits = new_slots[i].kind.encode(to) else fail BadRules.mismatch(rule)
     edit adjustment = adjustments.get_or_insert(i, Adjustment())
-    if adjustment.replacement(old_bits) is not none { fail BadRules.conflict(rule) }
-    adjustment.replace(old_bits, new_bits)
+    if rule is :replace(_, _, from, to) {
+      old_bits = kind.canonical(kind.encode(from) else fail BadRules.mismatch(rule))
+      new_bits = new_slots[i].kind.encode(to) else fail BadRules.mismatch(rule)
+      if adjustment.replacement(old_bits) is not none { fail BadRules.conflict(rule) }
+      adjustment.replace(old_bits, new_bits)
+    } else if rule is :scale(_, _, factor) {
+      if kind is :ref { fail BadRules.mismatch(rule) }
+      adjustment.factor = Factor.of(factor) else fail BadRules.mismatch(rule)
+      if not scaled.add(i) { fail BadRules.conflict(rule) }
+    }
   }
 
   adjustments

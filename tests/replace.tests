@@ -1,23 +1,10 @@
 import heapshift { BadRules, Field, Heap, Kind, Layout, Number, Rule }
+import ./columns { array_of, values_in }
 import ./masts { marked_farm, refusal, to_unsigned, unsigned_types }
 
 const nan = F64.from_bits(0x7ff8_0000_0000_0000)
 
 fn wind_rule(from: Number, to: Number) -> Rule { :replace("Mast", "wind", from, to) }
-
-// The root "all" is an array with one field, whose rows hold these values.
-fn array_of(type_name: Str, field: Field, values: [Number]) -> Heap {
-  var heap = Heap([Layout(type_name, [field])])
-  array = heap.allocate(type_name, u32(values.size))
-  heap.set_root("all", array)
-  for row, value in values { heap.set(array, field.name, value, row) }
-  heap
-}
-
-fn values_in(heap: Heap, field: Str) -> Text {
-  array = heap.root("all") else panic("roots survive")
-  List.filled_by(heap.rows(array), row => "{heap.get(array, field, row)}").join(" ")
-}
 
 test "a replaced value fits, and any other is treated as before" {
   var (heap, masts) = marked_farm()
