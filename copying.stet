@@ -644,5 +644,11 @@ fn misfit_in(memory: Memory, plan: Plan, object: Address) -> Misfit? {
   place = try next_misfit(bytes, recipe, Place { object })
   step = recipe.row.conversions[place.step]
   value = step.value_of(place.bits(bytes, recipe))
-  Misfit { field: step.field.name, row: place.row, value, kind: step.kind }
+  Misfit {
+    field: step.field.name,
+    row: place.row,
+    value,
+    kind: step.kind,
+    factor: step.adjustment.factor,
+  }
 }

@@ -7,8 +7,9 @@ import ./numbers { Kind, Number }
 import ./rules { Migration }
 import ./paths { ObjectPath, path_to }
 
-// A value that its field's new kind can't hold. The field has its old name.
-pub data Misfit { field: Text, row: u32, value: Number, kind: Kind }
+// A value that its field's new kind can't hold, once it's scaled by `factor`. The field has its old
+// name, and the value its old unit.
+pub data Misfit { field: Text, row: u32, value: Number, kind: Kind, factor: Int = 1 }
 
 pub type Reason = type_removed | does_not_fit(Misfit)
 
@@ -22,11 +23,17 @@ Unconvertible is Shown {
       :does_not_fit(misfit) => {
         row = if misfit.row == 0 { "" } else { " in row {misfit.row}" }
         "{misfit.field}{row} is {misfit.value}, which doesn't fit in {misfit.kind.name}"
+          + when_scaled(misfit.factor)
       }
     }
 
     "can't convert the {@type_name} at {@path}: {why}"
   }
+}
+
+// A scaled value may well fit as it is, so a report has to say that it's scaled.
+pub fn when_scaled(factor: Int) -> Text {
+  if factor == 1 { "" } else { " when scaled by {factor}" }
 }
 
 // Whether the object at this address can't be converted, for just this reason.
@@ -48,6 +55,7 @@ internal spec fn Reason.is_true_of(
         and field.name == misfit.field
         and field.kind != :ref
         and after.slots[i].kind == misfit.kind
+        and mapping.adjustment_for(i).factor == misfit.factor
         and updated(
           field.kind,
           misfit.kind,

@@ -128,7 +128,7 @@ fn copy_object(
                 bits
             some(_) if kind == slot.kind and factor == 1 => found
             some(value) => kind.encode_product(value, factor) else {
-              misfit = Misfit { field: slot.name, row: u32(row), value, kind }
+              misfit = Misfit { field: slot.name, row: u32(row), value, kind, factor }
               fail refusal(memory, migration, address, :does_not_fit(misfit))
             }
           }

@@ -3,13 +3,15 @@
 // All cores count, and mark each object that has such a value. One core then lists values from the
 // marked objects, so nothing is kept for a value that isn't listed.
 import parallel
+import ./failures { when_scaled }
 import ./memory { Address, Memory, Ref, block_words, header_at, prefetch_block, set_bit }
 import ./misfits { Misfits, Place, next_misfit, recipe_at }
 import ./numbers { Kind, Number }
 import ./planning { Plan, lowest_bit, without_lowest_bit }
 import ./recipes { Recipe }
 
-// All of one field's values that won't fit in its new kind. A NaN counts as the highest.
+// All of one field's values that won't fit in its new kind, once they're scaled by `factor`. The
+// lowest and highest are in the old unit, and a NaN counts as the highest.
 pub data Summary {
   type_name: Frozen<Text>,
   field: Frozen<Text>,
@@ -17,15 +19,17 @@ pub data Summary {
   count: Int,
   lowest: Number,
   highest: Number,
+  factor: Int = 1,
 }
 
 Summary is Shown {
   fn text(self) -> Text {
-    "{@type_name}.{@field}: {@count} won't fit in {@kind.name}, from {@lowest} to {@highest}"
+    "{@type_name}.{@field}: {@count} won't fit in {@kind.name}{when_scaled(@factor)}, "
+      + "from {@lowest} to {@highest}"
   }
 }
 
-// One value that won't fit in its field's new kind.
+// One value that won't fit in its field's new kind, as the heap has it.
 pub data Finding {
   object: Ref,
   type_name: Frozen<Text>,
@@ -255,6 +259,7 @@ fn summaries_of(census: Census, memory: Memory, recipes: [Recipe?]) -> List<Summ
         count: tally.count,
         lowest: step.value_of(step.field.kind.from_ordinal(tally.lowest)),
         highest: step.value_of(step.field.kind.from_ordinal(tally.highest)),
+        factor: step.adjustment.factor,
       })
     }
   }

@@ -113,8 +113,26 @@ test "a product that would wrap, round or overflow stops the upgrade" {
   before = copy heap.bytes()
   _ = heap.measure(heap.layouts(), [:scale("T", "x", 10)])
   expect heap.survey(10).listed.map(found => (found.row, found.value)) == [(1, value)]
-  expect refusal(edit heap).starts_with("can't convert the T at all: x in row 1 is {value},")
+  expect refusal(edit heap)
+    == "can't convert the T at all: x in row 1 is {value}, "
+      + "which doesn't fit in {kind.name} when scaled by 10"
   expect heap.bytes() == before
+}
+
+test "a survey gives scaled values in the old unit, which is how a rule replaces them" {
+  var (heap, _) = farm()
+  var rules: List<Rule> = [to_u16, :scale("Mast", "wind", 9000)]
+  _ = heap.measure(unsigned_types, rules)
+  survey = heap.survey(10)
+  expect survey.summaries.map(summary => "{summary}")
+    == ["Mast.wind: 2 won't fit in u16 when scaled by 9000, from -1 to 12"]
+
+  for found in survey.listed {
+    rules.push(:replace("Mast", "wind", found.value, :int(65_535)))
+  }
+
+  _ = heap.measure(unsigned_types, rules)
+  expect refusal(edit heap) == "upgraded"
 }
 
 test "a rule to scale is refused if its field or its factor is wrong" {
