@@ -4,7 +4,7 @@ import random { Rng }
 import ./layouts { Field, Layout, Schema }
 import ./memory { Address, Header, Memory, first_row_of, header_at, null, start_of, store_bits }
 import ./rules { Migration }
-import ./tests/random_worlds { add_replacements, any_kind, random_update }
+import ./tests/random_worlds { add_factors, add_replacements, any_kind, random_update }
 
 fn random_types(edit rng: Rng) -> List<Layout> {
   List.filled_by(1 + rng.below(5), t => {
@@ -59,6 +59,7 @@ pub fn sample(seed: Int) -> (Memory, Migration) {
   for i in 0..1 + rng.below(12) { memory.roots["root{i}"] = objects[rng.below(objects.size)] }
   var (update, rules) = random_update(edit rng, types, "_new")
   add_replacements(edit rng, types, edit update, edit rules)
+  add_factors(edit rng, types, edit update, edit rules)
   migration = Migration(memory.schema, Schema(update.types), rules)
   (memory, migration)
 }

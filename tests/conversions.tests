@@ -1,5 +1,5 @@
 // Takes one value through a whole upgrade, for every pair of number kinds.
-import heapshift { BadAccess, Field, Heap, Kind, Layout, Unconvertible }
+import heapshift { BadAccess, Field, Heap, Kind, Layout, Rule, Unconvertible }
 import random
 import ./exact { Real }
 
@@ -16,12 +16,16 @@ fn heap_with(bits: u64, kind: Kind, rows: u32) -> Heap {
 }
 
 // Records and arrays are copied by different steps, so `rows` is 1 or more.
-fn expect_exact(bits: u64, from: Kind, to: Kind, rows: u32) {
+fn expect_exact(bits: u64, from: Kind, to: Kind, rows: u32, factor: Int = 1) {
   value = exact.real_of(bits, from)
+  expected = exact.stored(exact.times(value, factor), to)
+  var rules = List<Rule>()
+  if from != to { rules.push(:convert("T", "x")) }
+  if factor != 1 { rules.push(:scale("T", "x", factor)) }
   var heap = heap_with(bits, from, rows)
-  _ = heap.measure([Layout("T", [Field("x", to)])], [:convert("T", "x")])
+  _ = heap.measure([Layout("T", [Field("x", to)])], rules)
   heap.upgrade() catch Unconvertible(problem) {
-    expect exact.stored(value, to) is none
+    expect expected is none
     expect problem.reason is :does_not_fit(misfit)
       and exact.value_of(misfit.value) == value
       and (misfit.row, misfit.kind) == (rows - 1, to)
@@ -32,7 +36,7 @@ fn expect_exact(bits: u64, from: Kind, to: Kind, rows: u32) {
   size = exact.size_of(to)
   var word = [u8(0); 8]
   word[..size].copy_from(heap.bytes()[16 + (rows - 1) * size..][..size])
-  expect exact.real_of(word.load_le64(0), to) == exact.stored(value, to)
+  expect exact.real_of(word.load_le64(0), to) == expected
 }
 
 test "a value at any kind's limits arrives exactly, or stops the upgrade" {
@@ -40,6 +44,18 @@ test "a value at any kind's limits arrives exactly, or stops the upgrade" {
   to = each(number_kinds.filter(kind => kind != from))
   for value in exact.edges_of(from) {
     for rows in [u32(1), 3] { expect_exact(try exact.bits_of(value, from), from, to, rows) }
+  }
+}
+
+test "a scaled value at any kind's limits arrives exactly, or stops the upgrade" {
+  from = each(number_kinds)
+  factor = each(2, 3, 1000, 1_000_000_000)
+  for value in exact.edges_of(from) + exact.edges_before_scaling(from, factor) {
+    for to in number_kinds {
+      for rows in [u32(1), 3] {
+        expect_exact(try exact.bits_of(value, from), from, to, rows, factor)
+      }
+    }
   }
 }
 

@@ -10,22 +10,33 @@ pub data World { types: List<Layout>, objects: List<Object>, roots: Map<Text, In
 
 // An update says outright what each old type becomes, and where each new field comes from.
 pub type Origin = old_field(Int) | initial(Value)
-pub data Successor { type_index: Int, origins: List<Origin>, replacements: Replacements = Map() }
+
+pub data Successor {
+  type_index: Int,
+  origins: List<Origin>,
+  replacements: Replacements = Map(),
+  factors: Map<Int, Int> = Map(),  // By each scaled field's position in the old layout.
+}
+
 pub data Update { types: List<Layout>, successors: List<Successor?> }
 
 // What each replaced value becomes, by its field's position in the old layout.
 pub type Replacements = Map<(Int, Real), Real>
 
-fn Successor.replaced(self, field: Int, value: Value) -> Value {
+pub fn Successor.factor(self, field: Int) -> Int { @factors.get(field) else 1 }
+
+// A replacement comes first, and isn't scaled.
+fn Successor.new_value(self, field: Int, value: Value) -> Value {
   :number(real) = value else return value
-  :number(@replacements.get((field, exact.without_signed_zero(real))) else real)
+  replacement = @replacements.get((field, exact.without_signed_zero(real)))
+  :number(replacement else exact.times(real, @factor(field)))
 }
 
 // Returns an object in its new shape, with its links as they were, or none if its type is removed.
 fn reshaped(object: Object, update: Update) -> Object? {
   successor = try update.successors[object.type_index]
   rows = object.rows.map(row => successor.origins.map(origin => match origin {
-    :old_field(i) => successor.replaced(i, row[i])
+    :old_field(i) => successor.new_value(i, row[i])
     :initial(value) => value
   }))
 
@@ -67,8 +78,8 @@ fn converted(old_object: Object, update: Update) -> Object? {
 
 pub fn can_convert(object: Object, update: Update) -> Bool { converted(object, update) is not none }
 
-// A value that its new kind can't hold. `field` is a position in the old layout.
-pub data Misfit { object: Int, row: Int, field: Int, value: Real, kind: Kind }
+// An old value whose new one doesn't fit its kind. `field` is a position in the old layout.
+pub data Misfit { object: Int, row: Int, field: Int, value: Real, kind: Kind, factor: Int }
 
 // Returns the survivors' misfits by object, then by row, and then in the new layout's order.
 pub fn misfits(world: World, update: Update) -> List<Misfit> {
@@ -79,8 +90,10 @@ pub fn misfits(world: World, update: Update) -> List<Misfit> {
     for row, values in object.rows {
       for i, Field { kind, .. } in update.types[object.type_index].fields {
         :old_field(field) = successor.origins[i] else continue
-        if values[i] is :number(value) and exact.stored(value, kind) is none {
-          found.push(Misfit { object: index, row, field, value, kind })
+        :number(value) = world.objects[index].rows[row][field] else continue
+        if values[i] is :number(new_value) and exact.stored(new_value, kind) is none {
+          factor = successor.factor(field)
+          found.push(Misfit { object: index, row, field, value, kind, factor })
         }
       }
     }

@@ -165,3 +165,23 @@ pub fn add_replacements(
 
   rng.shuffle(edit rules)
 }
+
+// Has an update scale some of the number fields that it keeps. Nearly every factor leaves room for
+// the numbers that aren't extreme, or no large heap would be upgraded.
+pub fn add_factors(edit rng: Rng, types: [Layout], edit update: Update, edit rules: List<Rule>) {
+  rate = [0.0, 0.2, 0.8][rng.below(3)]
+  for index, layout in types {
+    edit successor = update.successors[index] else continue
+    for i in 0..successor.origins.size {
+      :old_field(field) = successor.origins[i] else continue
+      if layout.fields[field].kind is :ref or not rng.chance(rate) { continue }
+      factor = [1, 2, 10, 1000, 1_000_000_000, 1 + rng.below(1 << rng.below(30))][rng.below(6)]
+      kind = update.types[successor.type_index].fields[i].kind
+      if exact.stored(exact.whole(127 * factor), kind) is none and rng.chance(0.97) { continue }
+      successor.factors[field] = factor
+      rules.push(:scale(layout.name, layout.fields[field].name, factor))
+    }
+  }
+
+  rng.shuffle(edit rules)
+}

@@ -5,7 +5,7 @@ import random
 import ./edits { Edit }
 import ./exact
 import ./model { Misfit, Update, World }
-import ./random_worlds { add_replacements, random_update, random_world }
+import ./random_worlds { add_factors, add_replacements, random_update, random_world }
 
 pub type Ending = upgraded | removed | misfit
 
@@ -76,7 +76,9 @@ fn check_refusal(problem: Unconvertible, heap: Heap, world: World, update: Updat
       :number(real) = object.rows[misfit.row][i] else panic("a link was blamed")
       value = exact.number_of(real, layout.fields[i].kind)
       found = heap.object_at(problem.path) else panic("the heap can't follow the path")
-      insist(exact.stored(real, misfit.kind) is none, "the value that's blamed doesn't fit")
+      product = exact.times(real, misfit.factor)
+      insist(update.successors[object.type_index]?.factor(i) == misfit.factor, "it has the factor")
+      insist(exact.stored(product, misfit.kind) is none, "the value that's blamed doesn't fit")
       insist(exact.is_same(misfit.value, value), "a refusal has the field's value")
       insist(exact.is_same(heap.get(found, misfit.field, misfit.row), value), "it's still there")
     }
@@ -88,8 +90,9 @@ fn summaries_of(misfits: [Misfit], world: World) -> List<Text> {
   by_field.keys().sorted().map(((type_index, i)) => {
     found = by_field[(type_index, i)].sorted_by(misfit => exact.rank(misfit.value))
     field = world.types[type_index].fields[i]
-    "{world.types[type_index].name}.{field.name}: {found.size} won't fit in {found[0].kind.name}, "
-      + "from {exact.number_of(found[0].value, field.kind)} "
+    "{world.types[type_index].name}.{field.name}: {found.size} won't fit in {found[0].kind.name}"
+      + (if found[0].factor == 1 { "" } else { " when scaled by {found[0].factor}" })
+      + ", from {exact.number_of(found[0].value, field.kind)} "
       + "to {exact.number_of(found[found.size - 1].value, field.kind)}"
   })
 }
@@ -103,7 +106,7 @@ fn check_survey(heap: Heap, limit: Int, world: World, update: Update) -> Survey 
   insist(summaries == summaries_of(misfits, world), "the summaries are the model's")
   insist(survey.listed.size == min(limit, misfits.size), "a survey lists up to its limit")
   for k, found in survey.listed {
-    Misfit { object, row, field, value, kind } = misfits[k]
+    Misfit { object, row, field, value, kind, .. } = misfits[k]
     layout = world.types[world.objects[object].type_index]
     number = exact.number_of(value, layout.fields[field].kind)
     insist(
@@ -143,6 +146,7 @@ pub fn run(seed: Int, count: Int) -> List<Outcome> {
 
     var (update, rules) = random_update(edit rng, world.types, "_{round}")
     add_replacements(edit rng, world.types, edit update, edit rules)
+    add_factors(edit rng, world.types, edit update, edit rules)
     survivors = model.survivors(world, update).size
     {
       cost = heap.measure(update.types, rules)
