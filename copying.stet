@@ -18,7 +18,6 @@ import ./numbers { Adjustment, Kind }
 import ./planning { Plan, blocks_between, first_object, is_rest, next_object, totals_only_grow }
 import ./recipes { Conversion, Piece, Recipe, Steps, widen_float, widest_piece }
 import ./recipes { Link, are_recipes, are_right, leaves, right_bytes_make_a_row }
-import ./rules { Migration }
 
 part proofs/steps, proofs/copying
 
@@ -649,6 +648,6 @@ fn misfit_in(memory: Memory, plan: Plan, object: Address) -> Misfit? {
     row: place.row,
     value,
     kind: step.kind,
-    factor: step.adjustment.factor,
+    factor: step.adjustment.factor(),
   }
 }

@@ -55,7 +55,7 @@ internal spec fn Reason.is_true_of(
         and field.name == misfit.field
         and field.kind != :ref
         and after.slots[i].kind == misfit.kind
-        and mapping.adjustment_for(i).factor == misfit.factor
+        and mapping.adjustment_for(i).factor() == misfit.factor
         and updated(
           field.kind,
           misfit.kind,

@@ -63,7 +63,7 @@ pub spec fn updated(from: Kind, to: Kind, adjustment: Adjustment, bits: u64) -> 
 
   claim if adjustment.is_empty() { result == converted(from, to, bits) }
 
-  adjustment.replacement(from.canonical(bits)) else scaled(from, to, adjustment.factor, bits)
+  adjustment.replacement(from.canonical(bits)) else scaled(from, to, adjustment.factor(), bits)
 }
 
 pub fn through_a_number(from: Kind, to: Kind, bits: u64) -> u64? {

@@ -161,31 +161,41 @@ fn float_product(number: Number, factor: Factor) -> F64? {
 }
 
 // What the rules do to a field's values, apart from changing their kind. Most fields have none of
-// this, which leaves nothing to copy or to free.
-pub type Adjustment {
-  pub factor: Factor = 1,  // For the values that aren't replaced.
+// this, which takes one word, and nothing to copy or to free.
+pub type Adjustment { terms: Frozen<Terms>? = none }
 
-  // The new bits for each old value that a rule replaces, by that value's canonical bits.
-  replacements: Frozen<Map<u64, u64>>? = none,
-}
+// The new bits for each old value that's replaced, by its canonical bits, and the others' factor.
+type Terms { replacements: Map<u64, u64> = Map(), factor: Factor = 1 }
 
 pub inline fn Adjustment.new() -> Adjustment { Adjustment {} }
 
-pub inline fn Adjustment.is_empty(self) -> Bool { @factor == 1 and @replacements is none }
+pub inline fn Adjustment.is_empty(self) -> Bool { @terms is none }
+
+pub inline fn Adjustment.factor(self) -> Factor { @terms?.factor else 1 }
 
 pub inline fn Adjustment.replacement(self, old_bits: u64) -> u64? {
-  (try @replacements).get(old_bits)
+  (try @terms).replacements.get(old_bits)
 }
 
 pub fn Adjustment.replace(edit self, old_bits: u64, new_bits: u64) {
-  claim @factor == old @factor
+  claim @factor() == (old self).factor()
   claim every bits: u64 {
     @replacement(bits) == if bits == old_bits { new_bits } else { (old self).replacement(bits) }
   }
 
-  var values = @replacements.take() else Frozen.of(Map<u64, u64>())
-  values.edit_value((edit map) => { map[old_bits] = new_bits })
-  @replacements = values
+  var terms = @terms.take() else Frozen.of(Terms {})
+  terms.edit_value((edit value) => { value.replacements[old_bits] = new_bits })
+  @terms = terms
+}
+
+pub fn Adjustment.scale(edit self, factor: Factor) {
+  claim @factor() == factor
+  claim every bits: u64 { @replacement(bits) == (old self).replacement(bits) }
+
+  if factor == @factor() { return }
+  var terms = @terms.take() else Frozen.of(Terms {})
+  terms.edit_value((edit value) => { value.factor = factor })
+  @terms = terms
 }
 
 // A conversion between two integer kinds, worked out once so that each value takes one comparison.

@@ -120,7 +120,7 @@ fn copy_object(
         :constant(bits) => bits
         :field(slot) => {
           found = field_bits(memory, address, row, slot)
-          factor = mapping.adjustment_for(i).factor
+          factor = mapping.adjustment_for(i).factor()
           match slot.kind.decode(found) {
             none => if found == null { 0 } else { u64(moves[u32(found)]) }
             some(_)

@@ -1,6 +1,7 @@
 // Works out how to turn an old row into a new one in as few steps as it can. Most of a row is bytes
 // that only move, so those are carried in wide pieces. References, and numbers that change kind or
 // are adjusted, are then written over them.
+import hint
 import ./copies { Original }
 import ./layouts { Shape, Slot }
 import ./meanings {
@@ -30,17 +31,16 @@ pub type Change =
   | keep  // The kind stays, so this is only for a field that has replacements.
   | cast(IntegerCast)
   | widen_float
-  | convert  // Any other change to or from a float.
-  | scale    // Only this has a factor other than 1. The kind may stay or change.
+  | convert  // Any other change to or from a float, and any change of a field that's scaled.
 
 pub spec fn Change.is_between(self, from: Kind, to: Kind, factor: Factor) -> Bool {
-  (self is :scale) == (factor != 1) and match self {
+  if factor != 1 { return self is :convert }
+  match self {
     :keep => from == to
     :cast(cast) =>
       from != to and from.is_integer() and to.is_integer() and cast == IntegerCast(from, to)
     :widen_float => from is :f32 and to is :f64
     :convert => from != to and not (from.is_integer() and to.is_integer())
-    :scale => true
   }
 }
 
@@ -196,7 +196,7 @@ fn Draft.add_field(edit self, field: Slot, slot: Slot, adjustment: Adjustment) {
     @set_moved(from, to, field.kind.size)
     return
   } else {
-    change = change_between(field.kind, slot.kind, adjustment.factor)
+    change = change_between(field.kind, slot.kind, adjustment.factor())
     @conversions.push(Conversion { from, to, field, kind: slot.kind, change, adjustment })
   }
 
@@ -209,7 +209,7 @@ fn Draft.add_field(edit self, field: Slot, slot: Slot, adjustment: Adjustment) {
 fn change_between(from: Kind, to: Kind, factor: Factor) -> Change {
   claim result.is_between(from, to, factor)
 
-  if factor != 1 { return :scale }
+  if factor != 1 { return :convert }
   if from == to { return :keep }
   if from is :f32 and to is :f64 { return :widen_float }
   if from.is_integer() and to.is_integer() { :cast(IntegerCast(from, to)) } else { :convert }
@@ -331,7 +331,7 @@ inline fn Conversion.replacement(self, bits: u64) -> u64? {
 // Returns the bits of the value times its factor in the new kind, or none if it doesn't fit.
 pub fn Conversion.apply(self, bits: u64) -> u64? {
   claim if @is_sound() and bits <= @field.kind.mask() {
-    result == scaled(@field.kind, @kind, @adjustment.factor, bits)
+    result == scaled(@field.kind, @kind, @adjustment.factor(), bits)
   }
 
   proof if @change is :cast(_) and @is_sound() and bits <= @field.kind.mask() {
@@ -342,9 +342,14 @@ pub fn Conversion.apply(self, bits: u64) -> u64? {
     :keep => bits
     :cast(cast) => cast.apply(bits)
     :widen_float => widen_float(bits)
-    :convert => @convert(bits)
-    :scale => @kind.encode_product(@value_of(bits), @adjustment.factor)
+    :convert => if @adjustment.factor() == 1 { @convert(bits) } else { @scale(bits) }
   }
+}
+
+// A case of its own, or a copy of this in each loop, would slow the fields that aren't scaled.
+fn Conversion.scale(self, bits: u64) -> u64? {
+  hint.no_inline()
+  @kind.encode_product(@value_of(bits), @adjustment.factor())
 }
 
 pub inline fn Conversion.convert(self, bits: u64) -> u64? { @kind.encode(@value_of(bits)) }

@@ -483,7 +483,7 @@ fn match_values(
       adjustment.replace(old_bits, new_bits)
     } else if rule is :scale(_, _, factor) {
       if kind is :ref { fail BadRules.mismatch(rule) }
-      adjustment.factor = Factor.of(factor) else fail BadRules.mismatch(rule)
+      adjustment.scale(Factor.of(factor) else fail BadRules.mismatch(rule))
       if not scaled.add(i) { fail BadRules.conflict(rule) }
     }
   }

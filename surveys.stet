@@ -259,7 +259,7 @@ fn summaries_of(census: Census, memory: Memory, recipes: [Recipe?]) -> List<Summ
         count: tally.count,
         lowest: step.value_of(step.field.kind.from_ordinal(tally.lowest)),
         highest: step.value_of(step.field.kind.from_ordinal(tally.highest)),
-        factor: step.adjustment.factor,
+        factor: step.adjustment.factor(),
       })
     }
   }

@@ -72,7 +72,7 @@ pub spec fn Link.covers(self, at: Int) -> Bool { @to <= at < @to + 4 }
 pub spec fn Conversion.covers(self, at: Int) -> Bool { @to <= at < @to + @kind.size }
 
 pub spec fn Conversion.is_sound(self) -> Bool {
-  @field.kind != :ref and @change.is_between(@field.kind, @kind, @adjustment.factor)
+  @field.kind != :ref and @change.is_between(@field.kind, @kind, @adjustment.factor())
 }
 
 // Whether the links and conversions write just the bytes that the pieces leave for later.
