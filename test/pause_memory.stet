@@ -361,7 +361,7 @@ const bytes_per_converted_field = 500
 
 // Surveys objects of one type, whose every value is a -1 that has to become a u8. It doesn't get
 // the new heap's room, which would hide a few copies of a name.
-fn check_a_survey(layout: Layout, count: Int, limit: Int) {
+fn check_a_survey(layout: Layout, count: Int, limit: Int, more_rules: [Rule] = []) {
   width = layout.fields.size
   var bytes = List.filled(8, u8(0)), roots = Map<Text, Int>()
   for i in 0..count {
@@ -373,7 +373,7 @@ fn check_a_survey(layout: Layout, count: Int, limit: Int) {
   trial = Trial {
     heap: Heap.load([layout], bytes, roots),
     types: [Layout(layout.name, layout.fields.map(field => Field(field.name, :u8)))],
-    rules: layout.fields.map(field => Rule.convert(layout.name, field.name)),
+    rules: layout.fields.map(field => Rule.convert(layout.name, field.name)) + more_rules,
   }
 
   new_heap_bytes = count * (8 + width.round_up(8))
@@ -382,11 +382,13 @@ fn check_a_survey(layout: Layout, count: Int, limit: Int) {
   insist(survey.summaries.size == width and survey.listed.size == limit, "every field is bad")
 }
 
-// The first has names that are too long to copy, and the second has many fields in many parts.
+// The first has names that are too long to copy, and the others have many fields in many parts.
 fn check_large_surveys() {
   name = "n".repeat(1 << 20)
   check_a_survey(Layout(name, [Field(name, :i64)]), 50_000, 50_000)
-  check_a_survey(Layout("Wide", List.filled_by(2000, i => Field("f{i}", :i64))), 2000, 0)
+  wide = Layout("Wide", List.filled_by(2000, i => Field("f{i}", :i64)))
+  check_a_survey(wide, 2000, 0)
+  check_a_survey(wide, 2000, 0, wide.fields.map(field => Rule.scale("Wide", field.name, 10)))
 }
 
 fn check_drawn(trial: Trial, name: Str) {

@@ -1,5 +1,5 @@
-// Builds a wind farm's heap, takes it through five updates and a survey, and prints the times. It
-// uses the package as any caller would. The arguments are all optional:
+// Builds a wind farm's heap, takes it through five updates, a survey and some scaling, and prints
+// the times. It uses the package as any caller would. The arguments are all optional:
 //
 //   wind_farm OBJECTS FAR_PERCENT ALARM_LISTS
 import heapshift { Field, Heap, Kind, Layout, Ref, Rule, Unconvertible }
@@ -280,6 +280,35 @@ fn replace_markers(edit heap: Heap) {
   Log.line("with every marker bad: survey {surveying}, pause {Clock.monotonic() - resumed}")
 }
 
+// Gives every row of every History 5 of something, and scales that by 1000. The heap then has to be
+// the one that adding 5000 makes.
+fn scale_energy(edit heap: Heap, kind: Kind) {
+  without = heap.layouts()
+  var layouts = copy without
+  at = layouts.find_where(layout => layout.name == "History") else panic("no type")
+  layouts[at].fields.push(Field("energy", kind))
+  _ = heap.measure(layouts, [:add("History", "energy", :int(5))])
+  heap.upgrade()
+
+  cost = heap.measure(layouts, [])
+  if heap.measure(layouts, [:scale("History", "energy", 1000)]) != cost {
+    panic("scaling changed the cost")
+  }
+
+  start = Clock.monotonic()
+  if heap.survey(1000).count != 0 { panic("5000 doesn't fit") }
+  resumed = Clock.monotonic()
+  heap.upgrade()
+  Log.line("scaling {kind.name}: survey {resumed - start}, pause {Clock.monotonic() - resumed}")
+
+  sum = checksum(heap.bytes())
+  _ = heap.measure(layouts, [:drop("History", "energy"), :add("History", "energy", :int(5000))])
+  heap.upgrade()
+  if checksum(heap.bytes()) != sum { panic("a value wasn't scaled just once") }
+  _ = heap.measure(without, [:drop("History", "energy")])
+  heap.upgrade()
+}
+
 fn argument(index: Int, default: Int) -> Int {
   text = Env.args().get(index) else return default
   text.to_int() else panic("the arguments are numbers")
@@ -326,4 +355,5 @@ fn main() {
 
   Log.line("five updates in {total}")
   replace_markers(edit heap)
+  for kind in [Kind.u32, Kind.f32] { scale_energy(edit heap, kind) }
 }
