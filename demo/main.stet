@@ -18,6 +18,7 @@ const version_2: List<Layout> = [
 const changes: List<Rule> = [
   :rename("Turbine", "kwh", "energy"),
   :widen("Turbine", "kwh"),
+  :scale("Turbine", "kwh", 1000),
   :add("Turbine", "rpm_limit", :float(14.5)),
   :drop("Turbine", "debug_log"),
   :widen("Mast", "wind"),
@@ -48,7 +49,7 @@ fn print_turbines(heap: Heap) {
     turbine = heap.follow(bays, "turbine", row) else continue
     mast = heap.follow(turbine, "mast") else continue
     Console.print(
-      "turbine {row}: {heap.get(turbine, "energy")} kWh, limit {heap.get(turbine, "rpm_limit")}, "
+      "turbine {row}: {heap.get(turbine, "energy")} Wh, limit {heap.get(turbine, "rpm_limit")}, "
         + "wind {heap.get(mast, "wind")} from the mast at byte {mast.offset()}"
     )
   }

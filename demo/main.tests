@@ -15,10 +15,10 @@ test "the farm is upgraded on the second try" {
     refused: can't convert the Mast at farm[2].turbine.mast: wind is -999, which doesn't fit in u32
     the old heap is unchanged: true
     upgraded: 3392 bytes became 160
-    turbine 0: 4000000000 kWh, limit 14.5, wind 4294967295 from the mast at byte 32
-    turbine 1: 4000000001 kWh, limit 14.5, wind 4294967295 from the mast at byte 32
-    turbine 2: 4000000002 kWh, limit 14.5, wind 0 from the mast at byte 48
-    turbine 3: 4000000003 kWh, limit 14.5, wind 0 from the mast at byte 48
+    turbine 0: 4000000000000 Wh, limit 14.5, wind 4294967295 from the mast at byte 32
+    turbine 1: 4000000001000 Wh, limit 14.5, wind 4294967295 from the mast at byte 32
+    turbine 2: 4000000002000 Wh, limit 14.5, wind 0 from the mast at byte 48
+    turbine 3: 4000000003000 Wh, limit 14.5, wind 0 from the mast at byte 48
 
     """
 }
