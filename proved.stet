@@ -2,11 +2,11 @@
 import ./failures { Unconvertible }
 import ./graphs { graph_of, is_set }
 import ./layouts { Slot }
-import ./meanings { converted, fits, meaning, updated, value_count }
+import ./meanings { converted, fits, meaning, scaled, updated, value_count }
 import ./memory { Address, Memory, null }
 import ./numbers { Integer, Kind, Number }
 import ./planning { Plan, totals_only_grow }
-import ./rules { Mapping, Rule, are_replaced, replaces }
+import ./rules { Mapping, Rule, are_replaced, are_scaled, factor_by, replaces }
 import ./surveys { Survey }
 
 // The copier skips the cast for a widening that only adds zeros, which keeps the value too.
@@ -99,7 +99,7 @@ pub proof fn only_a_named_value_is_replaced(
     }
   }
 
-  claim arrives == converted(field.kind, kind, bits)
+  claim arrives == scaled(field.kind, kind, adjustment.factor(), bits)
     or any rule in rules { replacement_by(rule, type_name, field, bits) is not none }
 
   key = field.kind.canonical(bits)
@@ -128,6 +128,38 @@ pub proof fn only_a_named_value_is_replaced(
 
   if adjustment.replacement(key) is some(new_bits) {
     prove any rule in rules { replaces(rule, type_name, field, kind, key, new_bits) }
+  }
+}
+
+// A field that no rule scales is only converted. An integer that's scaled into an integer kind
+// arrives as its value times the rule's factor, and is refused exactly when that doesn't fit.
+// `Heap.measure` proves the first `require` for each type that it keeps.
+pub proof fn a_value_is_scaled_once(
+  type_name: Str,
+  mapping: Mapping,
+  rules: [Rule],
+  i: Size,
+  field: Slot,
+  kind: Kind,
+  bits: u64,
+) {
+  require are_scaled(type_name, mapping.sources, mapping.adjustments, rules)
+  require i < mapping.sources.size, mapping.sources[i] == :field(field), bits <= field.kind.mask()
+
+  spec arrives = scaled(field.kind, kind, mapping.adjustment_for(i).factor(), bits)
+  claim arrives == converted(field.kind, kind, bits)
+    or any rule in rules { factor_by(rule, type_name, field) is not none }
+
+  claim every rule in rules {
+    if factor_by(rule, type_name, field) is some(factor)
+        and value_count(field.kind) > 0
+        and value_count(kind) > 0 {
+      product = meaning(field.kind, bits) * factor
+      match arrives {
+        some(new_bits) => new_bits < value_count(kind) and meaning(kind, new_bits) == product
+        none => not fits(kind, product)
+      }
+    }
   }
 }
 

@@ -154,6 +154,30 @@ pub spec fn are_replaced(
   }
 }
 
+// If a rule scales this field, returns its factor.
+pub spec fn factor_by(rule: Rule, type_name: Str, field: Slot) -> Int? {
+  :scale(name, old_name, factor) = rule else return none
+  if name == type_name and old_name == field.name { factor } else { none }
+}
+
+// Whether each field that's kept has the factor that the rules give it, or 1 if they give none.
+pub spec fn are_scaled(
+  type_name: Str,
+  sources: [Source],
+  adjustments: Map<Int, Adjustment>,
+  rules: [Rule],
+) -> Bool {
+  every i, source in sources {
+    if source is :field(field) {
+      factor = adjustments.get(i)?.factor() else 1
+      (factor == 1 or any rule in rules { factor_by(rule, type_name, field) == factor })
+        and every rule in rules {
+          if factor_by(rule, type_name, field) is some(given) { given == factor }
+        }
+    }
+  }
+}
+
 // Whether each new field has a source, and no reference becomes a number or a number a reference.
 pub spec fn keeps_links_apart(after: [Slot], sources: [Source]) -> Bool {
   sources.size == after.size and every i, source in sources {
@@ -192,6 +216,7 @@ pub spec fn Migration.obeys(self, before: Schema, rules: [Rule]) -> Bool {
       may_become(shape.name, after.name, rules)
         and obeys(shape, after, mapping.sources, rules)
         and are_replaced(shape.name, after.slots, mapping.sources, mapping.adjustments, rules)
+        and are_scaled(shape.name, mapping.sources, mapping.adjustments, rules)
         and every other in 0..id { @mappings[other]?.type_id != mapping.type_id }
     } else {
       is_removed(shape.name, @schema, rules)
@@ -458,6 +483,7 @@ fn match_values(
   proved require sources.size == new_slots.size, share_no_field(sources)
   proved require every rule in rules { rule.type_name() == type_name }
   claim if succeeds { are_replaced(type_name, new_slots, sources, result, rules) }
+  claim if succeeds { are_scaled(type_name, sources, result, rules) }
 
   var adjustments = Map<Int, Adjustment>()
   if not rules.any(rule => rule is :replace(_, _, _, _) | :scale(_, _, _)) { return adjustments }
@@ -472,6 +498,12 @@ fn match_values(
   var scaled = Set<Int>()  // A factor of 1 leaves no other trace.
   for at, rule in rules {
     invariant are_replaced(type_name, new_slots, sources, adjustments, rules[..at])
+    invariant are_scaled(type_name, sources, adjustments, rules[..at])
+    invariant every i, source in sources {
+      if source is :field(slot) and not scaled.has(i) {
+        every earlier in rules[..at] { factor_by(earlier, type_name, slot) is none }
+      }
+    }
 
     :replace(_, field, _, _) | :scale(_, field, _) = rule else continue
     (i, kind) = kept.get(field) else fail BadRules.mismatch(rule)

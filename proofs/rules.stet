@@ -23,8 +23,10 @@ proof fn other_types_rules_are_ignored(
 ) {
   require are_for(before.name, chosen, rules), obeys(before, after, sources, chosen)
   require are_replaced(before.name, after.slots, sources, adjustments, chosen)
+  require are_scaled(before.name, sources, adjustments, chosen)
   claim obeys(before, after, sources, rules)
   claim are_replaced(before.name, after.slots, sources, adjustments, rules)
+  claim are_scaled(before.name, sources, adjustments, rules)
 }
 
 // Whether the rules so far allow each of these sources, apart from its kind.
