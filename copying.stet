@@ -351,10 +351,13 @@ simd fn copy_array(
     from = first_row_of(object)
     size = new_size * rows
     space[word_size..word_size + size].copy_from(bytes[from..from + size])
+
+    // Each byte of such a row only moves, so one copy does them all.
     proof verbatim_rows(original, object, recipe, rows, space)
   } else if new_size > 0 {
     var first = 0
     while first < rows {
+      // The header stays, and the rows so far are done.
       invariant 0 <= first <= rows, space.size == headed.size, space[..8] == headed[..8]
       invariant have_rows(original, object, recipe, first, space)
 

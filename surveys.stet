@@ -73,11 +73,6 @@ proof fn none_before_the_first_mark(misfits: Misfits, block: Int, bits: u64) {
   claim not misfits.are_in(0, 64 * block + bits.trailing_zeros())
 
   lowest_bit(bits)
-  prove every place: Place {
-    if 64 * block <= place.object < 64 * block + bits.trailing_zeros() {
-      not has_bit(bits, place.object - 64 * block) and not misfits.has(place)
-    }
-  }
 }
 
 // Whether a count and its marks agree with the misfits in their blocks.
@@ -296,7 +291,6 @@ fn list_marked(
     while left != 0 {
       invariant if listed.is_empty() { left == marks[block] and not misfits.are_in(0, 64 * block) }
 
-      proof lowest_bit(left)
       object = u32(block * block_words + left.trailing_zeros())
       left &= left - 1
       recipe = recipe_at(bytes, plan.recipes, object)

@@ -224,8 +224,6 @@ inline fn mark_targets(
   claim every i in old found.size..found.size { graph.links(address, found[i]) }
   claim every child: Address {
     if graph.links(address, child) { stripes.has(marks, child) }
-  } by {
-    unfold graph.links(address, child)
   }
 
   header = header_at(bytes, address)

@@ -222,12 +222,7 @@ proof fn after_a_group(
 
   claim marker.is_working(after, outbox, unread, batch, targets[at + 64..])
 
-  prove every k, object in group { object == null or marker.graph.reaches(object) } by {
-    prove object == targets[at..][k]
-  }
-
   prove every object in unread { marker.graph.reaches(object) }
-  prove every object in earlier { unread.has(object) }
   prove every object: Address {
     if is_in(marker.stripes, unsent, object) { is_in(marker.stripes, outbox, object) }
   }

@@ -18,7 +18,6 @@ proof fn a_copied_value_fits(
   if misfits.has(place)
       and misfits.recipe_of(place.object) is some(recipe)
       and upgrade.succession(place.object) is some(types) {
-    prove recipe.is_for(types.before, types.after, types.mapping)
     prove upgrade.original().is_row(
       8 * place.object + 8 + place.row * types.before.row_size,
       types.after,
