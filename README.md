@@ -35,7 +35,8 @@ fn main() {
 ```
 
 demo/main.stet surveys a small wind farm, replaces one value by a rule, is refused for another,
-mends it and tries again. Build it with `stet build demo/main.stet -o tmp/demo`, and run `tmp/demo`.
+mends it and tries again. Its energy goes from kWh to Wh. Build it with
+`stet build demo/main.stet -o tmp/demo`, and run `tmp/demo`.
 
 ## The heap
 A field is one of `u8`, `u16`, `u32`, `u64`, `i8`, `i16`, `i32`, `i64`, `f32`, `f64` or `ref`, and
@@ -80,12 +81,13 @@ needs a rule. Rules use the **old** names of types and fields.
 | `:convert(type, field)` | A number gets any other number kind, even a narrower one |
 | `:drop(type, field)` | The value goes, and so do objects that only it kept alive |
 | `:replace(type, field, old_value, new_value)` | Every row that holds the old number at the pause gets the new one |
+| `:scale(type, field, factor)` | Every row gets the number that it holds at the pause, times the factor |
 | `:rename_type(type, new_name)` | Its objects become the new type |
 
 A value fits only if its new kind holds it exactly, so -1 doesn't fit a `u32`, 2.5 doesn't fit an
 `i64`, and 0.1 doesn't fit an `f32`. But -0.0 may become the integer 0, and a NaN's payload isn't
-part of its value, so a NaN that changes kind may lose it. A type can be left out of the new
-layouts, but if one of its objects is still live, `measure` fails with that object's path.
+part of its value, so a NaN that changes kind or is scaled may lose it. A type can be left out of the
+new layouts, but if one of its objects is still live, `measure` fails with that object's path.
 
 `:replace("Mast", "wind", :int(-1), :int(65_535))` says what a marker becomes. It applies even if
 the old value would have fitted, or the kind stays, and a change of kind still needs its own rule. A
@@ -93,6 +95,19 @@ field may have many, and each looks only at the old value, so two can swap 1 and
 numbers: -1 is -1.0, 0 is -0.0, and any NaN matches every NaN. There's no range and no catch-all.
 `measure` refuses the rule unless it's for an old number field that's kept, each value fits its own
 kind, and no earlier rule names the same old value of that field.
+
+`:scale("Turbine", "kwh", 1000)` changes a field's unit, by a whole factor from 1 to 1,000,000,000.
+It works on integers and floats. The kind may stay, and a change of kind still needs its own rule. A
+NaN stays a NaN, and an infinity stays that infinity. A replacement comes first: it looks at the old
+value in the old unit, and its new value is stored unscaled. There's no dividing and no offset.
+`measure` refuses the rule unless it's for an old number field that's kept, the factor is in range,
+and no earlier rule scales that field. The cost is the same as without it.
+
+The exact product has to fit the new kind, so 21.5 times 10 can become an `i16`. One that doesn't
+fit stops the upgrade, as in "wind is 7000, which doesn't fit in u16 when scaled by 10". The
+refusal's `value` is in the old unit, and it has the `factor` too. **A float's product is never
+rounded,** so the `f64` 0.1 can't be scaled by 10, and nor can most measured floats. Survey first.
+An `f32` that's widened to `f64` always fits, with any factor up to 500 million.
 
 ## Surveying
 After `measure`, `survey(limit)` finds every value that would stop the upgrade, as the numbers are
@@ -110,17 +125,19 @@ for found in survey.listed { heap.set(found.object, found.field, :int(0), found.
 | Part of a `Survey` | What it has |
 |-|-|
 | `count` | How many values won't fit. If it's 0 and you change nothing, `upgrade` succeeds |
-| `summaries` | For each field that has any: its `type_name`, `field`, new `kind`, `count`, `lowest` and `highest` |
+| `summaries` | For each field that has any: its `type_name`, `field`, new `kind`, `factor`, `count`, `lowest` and `highest` |
 | `listed` | The first `limit` of them, which may be 0, as upgrades would refuse them: each one's `object`, `type_name`, `field`, `row`, `value` and new `kind` |
 
-The names are the old ones, and each is a `Frozen<Text>`.
+The names are the old ones, and each is a `Frozen<Text>`. Values are in the old unit, and `factor`
+is 1 unless the field is scaled.
 
 `path_to(object)` gives the path that a refusal of that object would, or none if the object won't
 survive. Each call makes a search of its own, as a refusal does, so ask only for those you need.
 
 Both fail with `NotMeasured` as `upgrade` does, and both fit in the measured memory. A survey may
 also take 80 bytes for each listed value, and for each core, 500 for each type and each field that's
-converted or replaced. Like a path, a survey that you still hold at the pause isn't in the cost.
+converted, replaced or scaled. Like a path, a survey that you still hold at the pause isn't in the
+cost.
 
 ## Speed
 `measure`, `survey` and `upgrade` use every core, up to `STET_CORES`. Where Stet runs parallel loops in order,
@@ -138,6 +155,8 @@ types (571 MiB). On one core they're about three times as long.
 | `survey` | 20 to 40 ms |
 | `survey`, if all 12 million values of a field are bad | 40 to 60 ms |
 | `upgrade`, if it replaces them all | 120 ms |
+| `survey`, if the update scales 12 million values | 50 to 80 ms |
+| `upgrade`, if it scales them | 150 to 200 ms |
 
 The pause needs the old heap, the new one, and tables of about 6% of the old one's size. Where
 objects average under 24 bytes, the tables take up to 8 bytes more for each, as room for a path.
@@ -159,14 +178,16 @@ don't rule out a panic or a hang. They assume that parallel work has a plain loo
 | Rule | Proved | Only tested |
 |-|-|-|
 | 1 | A failed `upgrade` leaves the heap exactly as it was. `measure` never changes its bytes, roots or layouts. | |
-| 2 | After an `upgrade`, each field of each row of each live object has its old bits, its starting value, its converted value or its replacement. A value is replaced as a rule that names that number in that field says, and never otherwise. An integer that changes to another integer kind keeps its exact value. | That a conversion to or from a float is exact. The proof only shows that the right one is applied. The same for putting a rule's two values in their kinds, where a float is involved. Padding. |
+| 2 | After an `upgrade`, each field of each row of each live object has its old bits, its starting value, its converted or scaled value, or its replacement. A value is replaced as a rule that names that number in that field says, and never otherwise. An integer that changes to another integer kind keeps its exact value, unless it's scaled. | That a conversion or a scaling to or from a float is exact. The proof only shows that the right one is applied. The same for putting a rule's two values in their kinds, where a float is involved. Padding. |
 | 3 | Each live object gets a place of its own, in order and with no gaps, and is copied there. Each kept reference to it, and each root, gets that address. | The new heap's index of where objects start, which checks each `Ref`. That a `Ref` from before the upgrade is refused. |
 | 4 | `measure` takes as live just the objects that a root reaches through fields that are kept. | The same where it skips the trace: when no reference is dropped, and no object, link or root has changed since the last upgrade. Rule 3's proof about references stops there too. |
 | 5 | A refusal's path leads from a root, through fields that are kept, to an object whose type is removed or whose named field and row don't fit. A type counts as removed only if no rule renames it, and its name is gone or was given to another. So `upgrade` never refuses a measured heap without cause. `path_to` gives a path just for the objects that were measured as live, and it leads there. | That the path is a shortest one, and the object the first. The value and the type's name in the report. |
 | 6 | The cost's bytes of new heap, live objects and fields are the totals for the live objects. The new heap has just that size. | `table_bytes`, and so that a refusal, a path and a survey fit in it. The heap's count of objects, which `dead_objects` comes from. That `TooLarge` is reported only past 32 GiB. |
-| 7 | A new field comes from the old one that the rules name, or else the one of its own name, or from a rule that adds it. No field of a kept type is lost or changes kind without a rule, and no two types are merged. | That `measure` accepts valid layouts and rules, and refuses rules that match nothing or conflict. That `widen` can't narrow, and that a replacement's values have to fit. |
+| 7 | A new field comes from the old one that the rules name, or else the one of its own name, or from a rule that adds it. No field of a kept type is lost or changes kind without a rule, and no two types are merged. | That `measure` accepts valid layouts and rules, and refuses rules that match nothing or conflict. That `widen` can't narrow, that a replacement's values have to fit, and which rules to scale are refused. |
 | 8 | An `upgrade` succeeds just if a survey of the same heap counted nothing. Otherwise it's refused for the object, row and field that the survey lists first. | A count's size, the summaries, the rest of the list, and each listed value, kind and type's name. |
 | 9 | `survey` and `path_to` can only read the heap and its measurement, which the compiler checks. | |
+| 10 | A value that isn't replaced is scaled by the factor that a rule gives its field. An integer that's scaled into an integer kind arrives as exactly its old value times that factor, and is refused just if that doesn't fit. By rules 1 and 3, neither a refusal nor sharing scales it again, and an `upgrade` that succeeds discards its measurement. | The product's value, where a float is involved. That scaling changes no figure of the cost. |
+| 11 | A field that no rule scales is only converted or replaced, as for rule 2. | The words of a refusal or a summary. Speed was compared by hand, and no test asserts it. |
 
 It's also proved that each other method of `Heap`, even one that's added later, either changes only
 bytes of number fields, or discards the measurement and makes the next `measure` trace. That objects
@@ -187,12 +208,13 @@ four cores.
 ### The tests
 - tests/trials.stet edits random heaps and upgrades them by random rules, and compares each result
   with a plain model's, byte for byte. The model writes its own bytes, and judges numbers in integer
-  arithmetic, including NaNs, infinities, -0.0 and subnormals. The rules replace values too, and each
-  upgrade follows a survey, which is compared with the model's.
+  arithmetic, including NaNs, infinities, -0.0 and subnormals. The rules replace and scale values too,
+  and each upgrade follows a survey, which is compared with the model's.
 - test/random_heaps.stet does the same on all cores, with up to 200,000 objects. For a longer search,
   build it and give it a count of heaps and a first seed. Only the scripts in test/ use several
   cores, and only those that are idle.
-- tests/conversions.tests takes each kind's limits through an upgrade to every other kind.
+- tests/conversions.tests takes each kind's limits through an upgrade to every other kind. It also
+  scales the values whose products are nearest to those limits.
 - tests/damage.tests compares `Heap.load` with a plain reading of randomly damaged heaps.
 - tests/any_rules.tests judges valid rules and their near misses by the words of this page, on
   layouts whose fields swap and reuse names.

@@ -100,6 +100,13 @@ test "a product only has to fit the new kind" {
   expect values_in(heap, "uptime") == "3000000000"
 }
 
+test "any f32 can be scaled by up to 500 million if it's widened" (bits: u32) {
+  var heap = array_of("T", Field("x", :f32), [:float(F64(F32.from_bits(bits)))])
+  types = [Layout("T", [Field("x", :f64)])]
+  _ = heap.measure(types, [:widen("T", "x"), :scale("T", "x", each(10, 499_999_999))])
+  expect refusal(edit heap) == "upgraded"
+}
+
 test "a product that would wrap, round or overflow stops the upgrade" {
   (kind, value) = each<(Kind, Number)>(
     (:u16, :int(6554)),
