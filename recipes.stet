@@ -1,7 +1,6 @@
 // Works out how to turn an old row into a new one in as few steps as it can. Most of a row is bytes
 // that only move, so those are carried in wide pieces. References, and numbers that change kind or
 // are adjusted, are then written over them.
-import hint
 import ./copies { Original }
 import ./layouts { Shape, Slot }
 import ./meanings {
@@ -346,9 +345,8 @@ pub fn Conversion.apply(self, bits: u64) -> u64? {
   }
 }
 
-// A case of its own, or a copy of this in each loop, would slow the fields that aren't scaled.
+// This has no case of its own in `Change`, since a fifth would slow the fields that aren't scaled.
 fn Conversion.scale(self, bits: u64) -> u64? {
-  hint.no_inline()
   @kind.encode_product(@value_of(bits), @adjustment.factor())
 }
 
