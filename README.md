@@ -165,34 +165,43 @@ traced on one core, and one large array is copied or surveyed on one. A survey l
 one core too, at about 50 ns each.
 
 The package sets no limit on a pause's length: it reports the work, and you decide. That work is the
-copy's. It doesn't count the roots (about 18 ms for a million), or a refusal's search, which can
-take five times as long as the copy.
+copy's. It doesn't count the roots (about 18 ms for a million), or a refusal's search. Down one
+long list, that search takes about five times as long as the copy, and 50 times if the list is
+scattered through the heap: 2 s for 5 million objects.
 
 To time your machine, run `stet build test/wind_farm.stet -o tmp/farm`, and then `tmp/farm`.
 test/large_heaps.stet times a chain, two trees and an array.
 
 ## What's proved, and what's tested
-The numbers are those of the rules in NOTES.md. The proofs are about calls that return, so they
-don't rule out a panic or a hang. They assume that parallel work has a plain loop's result.
+The rules are numbered as in NOTES.md. These limits apply to all of them:
+- The proofs are about calls that return, so they don't rule out a panic, a hang or running out of
+  memory. They assume that work on several cores gives the same result as on one.
+- **Arithmetic with floats is only tested.** If a value is a float or becomes one, no proof says
+  whether it fits, or that it arrives exactly. That includes products, and the values in your rules.
+- **Which objects are live isn't proved when `measure` takes its shortcut.** If the update drops no
+  reference, and no object, link or root has changed since the last upgrade, it takes every object
+  as live without looking. Rule 4, and rule 3's references and roots, are then only tested.
+- Building and reading a heap is only tested: `Heap.load`'s checks, that fields are placed as in a C
+  struct, that objects never overlap, that calls such as `get` and `set` use the right field and
+  value, and that a current `Ref` is accepted and one from before an upgrade is refused.
 
 | Rule | Proved | Only tested |
 |-|-|-|
-| 1 | A failed `upgrade` leaves the heap exactly as it was. `measure` never changes its bytes, roots or layouts. | |
-| 2 | After an `upgrade`, each field of each row of each live object has its old bits, its starting value, its converted or scaled value, or its replacement. A value is replaced as a rule that names that number in that field says, and never otherwise. An integer that changes to another integer kind keeps its exact value, unless it's scaled. | That a conversion or a scaling to or from a float is exact. The proof only shows that the right one is applied. The same for putting a rule's two values in their kinds, where a float is involved. Padding. |
-| 3 | Each live object gets a place of its own, in order and with no gaps, and is copied there. Each kept reference to it, and each root, gets that address. | The new heap's index of where objects start, which checks each `Ref`. That a `Ref` from before the upgrade is refused. |
-| 4 | `measure` takes as live just the objects that a root reaches through fields that are kept. | The same where it skips the trace: when no reference is dropped, and no object, link or root has changed since the last upgrade. Rule 3's proof about references stops there too. |
-| 5 | A refusal's path leads from a root, through fields that are kept, to an object whose type is removed or whose named field and row don't fit. A type counts as removed only if no rule renames it, and its name is gone or was given to another. So `upgrade` never refuses a measured heap without cause. `path_to` gives a path just for the objects that were measured as live, and it leads there. | That the path is a shortest one, and the object the first. The value and the type's name in the report. |
-| 6 | The cost's bytes of new heap, live objects and fields are the totals for the live objects. The new heap has just that size. | `table_bytes`, and so that a refusal, a path and a survey fit in it. The heap's count of objects, which `dead_objects` comes from. That `TooLarge` is reported only past 32 GiB. |
-| 7 | A new field comes from the old one that the rules name, or else the one of its own name, or from a rule that adds it. No field of a kept type is lost or changes kind without a rule, and no two types are merged. | That `measure` accepts valid layouts and rules, and refuses rules that match nothing or conflict. That `widen` can't narrow, that a replacement's values have to fit, and which rules to scale are refused. |
-| 8 | An `upgrade` succeeds just if a survey of the same heap counted nothing. Otherwise it's refused for the object, row and field that the survey lists first. | A count's size, the summaries, the rest of the list, and each listed value, kind and type's name. |
-| 9 | `survey` and `path_to` can only read the heap and its measurement, which the compiler checks. | |
-| 10 | A value that isn't replaced is scaled by the factor that a rule gives its field. An integer that's scaled into an integer kind arrives as exactly its old value times that factor, and is refused just if that doesn't fit. By rules 1 and 3, neither a refusal nor sharing scales it again, and an `upgrade` that succeeds discards its measurement. | The product's value, where a float is involved. That scaling changes no figure of the cost. |
-| 11 | A field that no rule scales is only converted or replaced, as for rule 2. | The words of a refusal or a summary. Speed was compared by hand, and no test asserts it. |
+| 1. A failure changes nothing | A failed `upgrade` leaves the heap exactly as it was. `measure` never changes its bytes, roots or layouts. | |
+| 2. No value is truncated | After an `upgrade`, every number of every live object is its old value, converted or scaled as the rules say, or its replacement, or a new field's starting value. Between integer kinds, that's exact. A value is replaced if a rule names that number in that field, and never otherwise. | The padding between fields. |
+| 3. Sharing and cycles survive | Each live object is copied to a place of its own, in order and with no gaps. Every root and kept reference that led to it leads to the copy. | |
+| 4. Just what's reachable survives | The live objects are just those that a root reaches through kept fields. | |
+| 5. A refusal has a true path | The path leads from a root, through kept fields, to an object that can't be converted: the named field and row don't fit, or its type is removed. A type counts as removed only if no rule renames it, and its name is gone or was given to another. If `path_to` accepts a `Ref`, it gives a path to that object if it's live, and none if it isn't. | That the path is a shortest one. Which of several faults is reported. The value and the type's name in the report. |
+| 6. The cost is right | `new_heap_bytes`, `live_objects` and `fields` are the totals for the live objects. The new heap has just that size. | `table_bytes`, and so **that an upgrade, a refusal, a path or a survey fits in the measured memory.** `dead_objects`. That `TooLarge` is reported only past 32 GiB. |
+| 7. No field is lost or made up | Each new field comes from the old one that a rule renames to it, or the one of the same name, or a rule that adds it. No field of a kept type is lost or changes kind without a rule. No two types are merged. | That `measure` accepts valid layouts and rules. That it refuses bad rules, such as those that match nothing or conflict, a `widen` that narrows, a replacement that doesn't fit, or scaling a reference. |
+| 8. A survey foretells the upgrade | If nothing changes after a survey that counted nothing, `upgrade` succeeds. If it counted any, `upgrade` is refused for the object, row and field that it lists first. | The exact count, the summaries, the rest of the list, and each listed value, kind and type's name. |
+| 9. Looking changes nothing | `survey` and `path_to` can only read the heap and its measurement, which the compiler checks. | |
+| 10. A value is scaled once | A value that isn't replaced is scaled by its rule's factor once, however many references lead to it, and however many refusals came first. Between integer kinds, the exact product arrives if it fits, and otherwise the upgrade stops. Calling `upgrade` again after it succeeded is refused. But if you measure the same rule again, that's a new update, and **it scales again.** | That scaling changes no figure of the cost. |
+| 11. Other updates are as before | A field that no rule scales isn't scaled, and rule 2 holds for it. | The words of a refusal or a summary. Speed was compared by hand, and no test asserts it. |
 
-It's also proved that each other method of `Heap`, even one that's added later, either changes only
-bytes of number fields, or discards the measurement and makes the next `measure` trace. That objects
-never overlap, so that those bytes are no reference's, is only tested. So are `Heap.load`'s checks,
-and that the calls which read and write a heap find the right field.
+It's also proved that a measurement can't outlive a change of shape. Each public method of `Heap`
+besides `measure` and `upgrade`, even one that's added later, either changes nothing but number
+fields, or discards the measurement and stops the next `measure` from taking its shortcut.
 
 Some things are **checked on every call,** which panics if they're wrong, and the proofs rely on that:
 - A refusal's fault, and each step of its path, are confirmed in the heap as the report is made.
