@@ -37,3 +37,60 @@ README.md or NOTES.md allows each of these, but each could hurt. Times are from 
 7. **The cost doesn't show the work of scaling,** as the ticket asked. Arrays of 50 million `u16`
    values in all paused for 13 ms unscaled, and for 240 ms scaled. One array is scaled on one core,
    so 2^32 - 1 `u8` rows took 67 s, and their survey 56 s.
+
+## 2027-01-07, at 85583a1, a second look
+**One bug, of speed.** I found no wrong answer, lost data or panic. I looked where the review above
+didn't, from callers that aren't committed. Times are from four shared cores.
+
+- Surveys against their pauses, on the wind farm and on heaps of long arrays.
+- Rule 11: 16 updates that scale nothing gave the same bytes as at f39785b, in about the same time.
+- The process's resident memory on all cores, through a refusal and a retry of up to 200 million
+  objects. Pauses of 2 GiB heaps that are nearly all garbage.
+- The project's random trials with new seeds: 400 large heaps on 2, 3, 7 and 64 threads, and 9,600
+  upgrades built for JavaScript or Wasm. All agreed with its model.
+- 200 images of 4 million objects with up to 60 bad references. `Heap.load` always named the first.
+- 200,000 replacements of floats, rules with two faults, the text of refusals for extreme floats,
+  and `stet release` of README.md's example.
+
+### Bug: a survey with a short list can take longer than the pause
+**Input.** A Sample has one field, an `i16` `wind`. One root array leads to 1,000 arrays of 50,000
+Samples. Each holds 0 to 29, except that the last row of each array holds -1. Measure with `wind`
+converted to `u16`, and time `survey(100_000)`. Set the listed values to 0, and time `upgrade`.
+
+**Right.** The survey takes no longer than the pause. The ticket and NOTES.md ask that for a list of
+up to 100,000 values, and an earlier ticket asked it of the wind farm by name. README.md says that a
+listed value takes about 50 ns, so listing these 1,000 should add almost nothing.
+
+**Seen.** The survey's answer is right, but it takes five times as long as the pause, and each listed
+value adds about 120,000 ns. It's slower than the pause on test/wind_farm.stet's heap too, with a
+bad value in the last row of each live History. Those two lines are medians of 15 runs.
+
+| Heap and update | Listed | `survey(0)` | `survey(100_000)` | `upgrade` |
+|-|-|-|-|-|
+| The input above | 1,000 | 39 ms | 160 ms | 30 ms |
+| The same with 500 arrays of 525,600 rows | 500 | 170 ms | 800 ms | 230 ms |
+| Wind farm: `History.value` becomes `i32`, and the bad value is 0.5 | 39,920 | 40 ms | 148 ms | 109 ms |
+| Wind farm: `History.raw` becomes `u16`, scaled by 10, and the bad value is -1 | 39,920 | 39 ms | 151 ms | 112 ms |
+
+On the first heap, a survey that lists nothing is also a little slower than the pause.
+
+### For the owner to decide
+The seven above still stand. These are new.
+
+1. **A refusal can take a few MB more from the system than its cost.** For one list of a million
+   16-byte Alarms with a bad value at its end, the cost was 24,170 KB, and the process's peak grew by
+   26,292 KB. The largest excess was 7 MB, at 20 million, and it didn't grow with larger heaps. I saw
+   no crash, but had no limit from the system to try. test/pause_memory.stet uses the runtime's count
+   on one core, so its 64 KB isn't a safe margin for a controller's real memory.
+2. **An `f32` marker such as -999.9 can't be replaced as it's written.** `:float(-999.9)` as the old
+   value is refused with "doesn't match the old and new layouts", which doesn't say why.
+   `:float(-999.9000244140625)` works.
+3. **A path that's kept across an upgrade can find another object, with no warning.** Take the path
+   `top.a`, and upgrade with the references `a` and `b` renamed to each other. `object_at` then gives
+   the object that was at `top.b`. A `Ref` of the same age is refused.
+4. **Types with no objects lengthen the pause, and no cost shows it.** Collecting 4,097 small objects
+   spread through 2 GiB of garbage took 12 ms with 2 types, 45 ms with 2,000 and over 600 ms with
+   20,000. The cost was the same each time.
+5. **A rule with two faults is a `mismatch`, where NOTES.md reads as if it's a `conflict`.** That's so
+   for scaling a field by 10 and then by 0, and for replacing 1 by 2 and then by 70000 in an `i16`.
+   The right rule is named, and either reason is true.
