@@ -131,6 +131,20 @@ pub fn real_of(bits: u64, kind: Kind) -> Real {
 // Returns a number as a field would hold it, which only changes -0 in an integer kind.
 pub fn stored(real: Real, kind: Kind) -> Real? { real_of(try bits_of(real, kind), kind) }
 
+// Rounds a finite number to a float kind, with ties to even. Returns none for an integer kind, or
+// if that would make an infinity.
+pub fn rounded(real: Real, kind: Kind) -> Real? {
+  :float(format) = format_of(kind) else return none
+  :finite(Finite { is_negative, odd, exponent }) = real else return none
+  last = max(exponent + digits_in(odd) - 1 - format.fraction, format.lowest())
+  if last <= exponent { return stored(real, kind) }
+  if last > exponent + digits_in(odd) { return scaled(is_negative, 0, 0) }
+  unit = two_to(last - exponent)
+  (kept, lost) = (odd / unit, odd % unit)
+  goes_up = 2 * lost > unit or 2 * lost == unit and kept % 2 == 1
+  stored(scaled(is_negative, kept + Int(goes_up), last), kind)
+}
+
 // Returns a number that the kind holds, as the package would give it.
 pub fn number_of(real: Real, kind: Kind) -> Number {
   if format_of(kind) is :float(_) {

@@ -19,6 +19,16 @@ test bits_of {
   :nan, :i64                              => none
 }
 
+test rounded {
+  whole(16_777_217), :f32              => whole(16_777_216)
+  whole(16_777_219), :f32              => whole(16_777_220)
+  whole(16_777_217), :i16              => none
+  scaled(true, 1, -150), :f32          => scaled(true, 0, 0)
+  scaled(false, 3, -151), :f32         => scaled(false, 1, -149)
+  scaled(false, 0x3ff_fffd, 102), :f32 => scaled(false, 0xff_ffff, 104)
+  scaled(false, 0x1ff_ffff, 103), :f32 => none
+}
+
 test "any bits but a NaN's are written as they were read" (raw: u64) {
   for kind in Kind.all {
     bits = raw >> (64 - 8 * size_of(kind))
