@@ -40,10 +40,11 @@
 - Without a current measurement, `path_to` fails with `NotMeasured`, even if its `Ref` is stale too.
 - A survey need only be as quick as the pause for a list of up to 100,000 values.
 - Replacing and scaling change no figure of the cost.
-- A rule that replaces a value is a `conflict` if an earlier one names the same old value of that
-  field, and a `mismatch` for any other fault of its own. It needn't match any value in the heap.
-- A rule that scales is a `conflict` if an earlier one scales that field, even by 1, and a
-  `mismatch` for any other fault of its own.
+- A rule that replaces a value conflicts with an earlier one that names the same old value of that
+  field. It needn't match any value in the heap.
+- A rule that scales conflicts with an earlier one that scales that field, even by 1.
+- A value or a factor for a reference field is a `mismatch`, whatever the number.
+- A `BadValue`'s `nearest` is always a `:float`, and is a zero for a value that's small enough.
 - Only a scaled value's product has to fit, and only in the new kind. If it doesn't, a refusal or a
   survey gives the value as the heap has it, in the old unit.
 - A failed `upgrade` keeps the measurement. A failed `measure` discards the one before it.

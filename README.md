@@ -109,6 +109,19 @@ refusal's `value` is in the old unit, and it has the `factor` too. **A float's p
 rounded,** so the `f64` 0.1 can't be scaled by 10, and nor can most measured floats. Survey first.
 An `f32` that's widened to `f64` always fits, with any factor up to 500 million.
 
+`measure` refuses a rule by failing with `BadRules`. Of that rule's faults, it gives the first here:
+
+| Case | Fault |
+|-|-|
+| `mismatch(rule)` | It doesn't match the old and new layouts |
+| `bad_factor(rule)` | Its factor is out of range |
+| `bad_value(rule, bad)` | Its starting value, its old value, or else its new value doesn't fit |
+| `conflict(rule)` | It repeats or contradicts an earlier rule |
+
+`bad` has the `value` and its `kind`. For a float kind, `nearest` is what ordinary rounding would
+make, ties to even, unless that's an infinity. So an `f32` marker that you know as -999.9 is refused
+with "the nearest is -999.9000244140625", and that's the value to replace.
+
 ## Surveying
 After `measure`, `survey(limit)` finds every value that would stop the upgrade, as the numbers are
 now. It looks only at live objects and kept fields, and a value that's replaced fits.

@@ -24,6 +24,7 @@ pub type BadLayout = layouts.BadLayout
 pub type BadImage = images.BadImage
 pub type Rule = rules.Rule
 pub type BadRules = rules.BadRules
+pub type BadValue = rules.BadValue
 pub type Cost = planning.Cost
 pub type TooLarge = planning.TooLarge
 pub type Unconvertible = failures.Unconvertible

@@ -25,7 +25,9 @@ pub type Integer = i128 where -0x8000_0000_0000_0000 <= it <= 0xffff_ffff_ffff_f
 pub type Number = int(Integer) | float(F64)
 
 // What a rule may multiply a field's values by.
-pub type Factor = Int where 1 <= it <= 1_000_000_000
+pub type Factor = Int where 1 <= it <= max_factor
+
+pub const max_factor = 1_000_000_000
 
 Number is Shown {
   fn text(self) -> Text {
@@ -86,6 +88,18 @@ internal fn Kind.encode(self, number: Number) -> u64? {
 internal fn Kind.encode_product(self, number: Number, factor: Factor) -> u64? {
   if @is_integer() { return @encode_integer(try integer_product(number, factor)) }
   @encode(:float(try float_product(number, factor)))
+}
+
+// What ordinary rounding makes of a number, for a refusal to suggest. It's none unless that's a
+// finite float.
+internal fn Kind.nearest(self, number: Number) -> Number? {
+  if @family is not :float { return none }
+  rounded = match number {
+    :int(value) => if self is :f32 { F64(F32(value)) } else { F64(value) }
+    :float(value) => if self is :f32 { F64(F32(value)) } else { value }
+  }
+
+  if rounded.is_finite() { :float(rounded) } else { none }
 }
 
 inline fn Kind.encode_integer(self, value: i128) -> u64? {

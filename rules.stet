@@ -2,7 +2,7 @@
 // value comes from. Types and fields are matched by name, and every other difference between two
 // matched types needs a rule, so that a slip in a layout can't silently lose or reset a field.
 import ./layouts { Schema, Shape, Slot }
-import ./numbers { Adjustment, Factor, Kind, Number }
+import ./numbers { Adjustment, Factor, Kind, Number, max_factor }
 
 part proofs/rules
 
@@ -21,10 +21,16 @@ pub type Rule =
 // Types are named as they were before the update, and so are fields that aren't new.
 pub type BadRules =
   | mismatch(Rule)
+  | bad_factor(Rule)
+  | bad_value(Rule, BadValue)
   | conflict(Rule)
   | lost_field(Text, Text)
   | unfilled_field(Text, Text)
   | changed_kind(Text, Text)
+
+// A rule's old, new or starting value that its kind can't hold. For a float kind, `nearest` is what
+// rounding would make of it, unless that's an infinity.
+pub data BadValue { value: Number, kind: Kind, nearest: Number? }
 
 Rule is Shown {
   fn text(self) -> Text {
@@ -46,6 +52,10 @@ BadRules is Shown {
   fn text(self) -> Text {
     match self {
       :mismatch(rule) => "the rule \"{rule}\" doesn't match the old and new layouts"
+      :bad_factor(rule) => "the rule \"{rule}\" needs a factor from 1 to {max_factor.with_commas()}"
+      :bad_value(rule, BadValue { value, kind, nearest }) =>
+        "the rule \"{rule}\" has {value}, which doesn't fit in {kind.name}"
+          + (nearest.map(number => "; the nearest is {number}") else "")
       :conflict(rule) => "the rule \"{rule}\" conflicts with an earlier one"
       :lost_field(name, field) => "{name}.{field} would be lost, but no rule drops it"
       :unfilled_field(name, field) => "{name}.{field} is new, but no rule adds it"
@@ -412,7 +422,7 @@ fn source_given(rule: Rule, before: Shape, after: Shape) -> (Text, Source)? {
     }
     :add(_, field, number) => {
       slot = after.slot(field) else fail BadRules.mismatch(rule)
-      (field, :constant(slot.kind.encode(number) else fail BadRules.mismatch(rule)))
+      (field, :constant(bits_in_rule(rule, number, slot.kind)))
     }
     :add_ref(_, field) => {
       if after.slot(field)?.kind != :ref { fail BadRules.mismatch(rule) }
@@ -421,6 +431,13 @@ fn source_given(rule: Rule, before: Shape, after: Shape) -> (Text, Source)? {
     :rename_type(_, _) | :widen(_, _) | :convert(_, _) | :drop(_, _) => none
     :replace(_, _, _, _) | :scale(_, _, _) => none
   }
+}
+
+// Returns the bits that one of a rule's values has in a field of this kind.
+fn bits_in_rule(rule: Rule, value: Number, kind: Kind) -> u64 {
+  if kind is :ref { fail BadRules.mismatch(rule) }
+  kind.encode(value)
+    else fail BadRules.bad_value(rule, BadValue { value, kind, nearest: kind.nearest(value) })
 }
 
 // Checks that the fields whose kind changes are just those that have a rule for it.
@@ -509,13 +526,13 @@ fn match_values(
     (i, kind) = kept.get(field) else fail BadRules.mismatch(rule)
     edit adjustment = adjustments.get_or_insert(i, Adjustment())
     if rule is :replace(_, _, from, to) {
-      old_bits = kind.canonical(kind.encode(from) else fail BadRules.mismatch(rule))
-      new_bits = new_slots[i].kind.encode(to) else fail BadRules.mismatch(rule)
+      old_bits = kind.canonical(bits_in_rule(rule, from, kind))
+      new_bits = bits_in_rule(rule, to, new_slots[i].kind)
       if adjustment.replacement(old_bits) is not none { fail BadRules.conflict(rule) }
       adjustment.replace(old_bits, new_bits)
     } else if rule is :scale(_, _, factor) {
       if kind is :ref { fail BadRules.mismatch(rule) }
-      adjustment.scale(Factor.of(factor) else fail BadRules.mismatch(rule))
+      adjustment.scale(Factor.of(factor) else fail BadRules.bad_factor(rule))
       if not scaled.add(i) { fail BadRules.conflict(rule) }
     }
   }

@@ -60,7 +60,6 @@ test "a rule that doesn't match the layouts is refused" {
     :rename("T", "z", "a"),
     :rename("T", "a", "z"),
     :add("T", "z", :int(0)),
-    :add("T", "a", :int(40_000)),
     :add("T", "next", :int(0)),
     :add_ref("T", "a"),
     :add_ref("T", "z"),
@@ -71,6 +70,12 @@ test "a rule that doesn't match the layouts is refused" {
   )
 
   expect sources(plain, [rule]) fails BadRules.mismatch(rule)
+}
+
+test "a starting value has to fit" {
+  rule = Rule.add("T", "a", :int(40_000))
+  bad = BadValue { value: :int(40_000), kind: :i16, nearest: none }
+  expect sources(plain, [rule]) fails BadRules.bad_value(rule, bad)
 }
 
 test "only convert can narrow a field, and nothing turns a reference into a number" {

@@ -1,4 +1,4 @@
-import heapshift { BadRules, Field, Heap, Kind, Layout, Number, Rule }
+import heapshift { BadRules, BadValue, Field, Heap, Kind, Layout, Number, Rule }
 import ./columns { array_of, values_in }
 import ./masts { marked_farm, refusal, to_unsigned, unsigned_types }
 
@@ -81,19 +81,28 @@ test "a float that keeps its kind keeps its bits, unless it's replaced" {
   expect heap.bytes() == bytes
 }
 
-test "a rule is refused if its field or either value is wrong" {
+test "a rule is refused if its field is wrong" {
   var (heap, _) = marked_farm()
   rule = each<Rule>(
     :replace("Turbine", "mast", :int(0), :int(0)),
     :replace("Mast", "gust", :int(0), :int(0)),
     :replace("Vane", "wind", :int(0), :int(0)),
-    wind_rule(:int(40_000), :int(0)),
-    wind_rule(:float(0.5), :int(0)),
-    wind_rule(:int(-1), :int(70_000)),
-    wind_rule(:int(-1), :int(-1)),
   )
 
   expect heap.measure(unsigned_types, to_unsigned + [rule]) fails BadRules.mismatch(rule)
+}
+
+test "a rule is refused if either value doesn't fit its own kind" {
+  var (heap, _) = marked_farm()
+  (rule, value, kind) = each<(Rule, Number, Kind)>(
+    (wind_rule(:int(40_000), :int(0)), :int(40_000), :i16),
+    (wind_rule(:float(0.5), :int(0)), :float(0.5), :i16),
+    (wind_rule(:int(-1), :int(70_000)), :int(70_000), :u16),
+    (wind_rule(:int(-1), :int(-1)), :int(-1), :u16),
+  )
+
+  bad = BadValue { value, kind, nearest: none }
+  expect heap.measure(unsigned_types, to_unsigned + [rule]) fails BadRules.bad_value(rule, bad)
 }
 
 test "a rule is refused if its field is dropped or new, or changes kind with no rule" {

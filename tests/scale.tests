@@ -142,12 +142,15 @@ test "a survey gives scaled values in the old unit, which is how a rule replaces
   expect refusal(edit heap) == "upgraded"
 }
 
-test "a rule to scale is refused if its field or its factor is wrong" {
+test "a rule to scale is refused if its factor is out of range" {
+  var (heap, _) = farm()
+  rule = Rule.scale("Mast", "wind", each(0, -1, 1_000_000_001))
+  expect heap.measure(unsigned_types, [to_u16, rule]) fails BadRules.bad_factor(rule)
+}
+
+test "a rule to scale is refused if its field is wrong" {
   var (heap, _) = farm()
   rule = each<Rule>(
-    :scale("Mast", "wind", 0),
-    :scale("Mast", "wind", -1),
-    :scale("Mast", "wind", 1_000_000_001),
     :scale("Turbine", "mast", 10),
     :scale("Turbine", "mast", 1),
     :scale("Mast", "gust", 10),
