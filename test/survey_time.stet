@@ -1,0 +1,117 @@
+// Checks that a survey takes no longer than the pause, once its values are mended.
+import heapshift { Field, Heap, Kind, Layout, Rule, Survey }
+import ../tests/exact
+import ../tests/stopwatch { median, micros, on_chosen_cores }
+
+// The root `logs` leads to arrays of Samples. Each field holds its row's number modulo 30, but the
+// last, `wind`, holds -1 in the row `first_bad`, and in every `period` rows after it.
+data Logs {
+  arrays: Int,
+  rows: Int,
+  first_bad: Int,
+  period: Int = 1 << 32,
+  fields: Int = 1,
+  from: Kind = :i16,
+  to: Kind = :u16,
+  factor: Int = 1,
+}
+
+const limit = 100_000
+
+fn Logs.types(self, kind: Kind) -> List<Layout> {
+  others = List.filled_by(@fields - 1, i => Field("f{i}", kind))
+  [Layout("Sample", others + [Field("wind", kind)]), Layout("Index", [Field("log", :ref)])]
+}
+
+fn Logs.bad_rows(self) -> List<Int> {
+  List.filled_by((@rows - @first_bad).ceil_div(@period), i => @first_bad + i * @period)
+}
+
+// One array's bytes. Setting each value would take much longer.
+fn Logs.array(self) -> List<u8> {
+  size = exact.size_of(@from)
+  values = List.filled_by(31, i => {
+    (exact.bits_of(exact.whole(i - 1), @from) else panic("the kind is signed")).le_bytes()
+  })
+
+  var bytes = List<u8>()
+  bytes.put_le64(u64(@rows) << 32)
+  for row in 0..@rows {
+    is_bad = row >= @first_bad and (row - @first_bad) % @period == 0
+    for _ in 1..@fields { bytes.extend(values[1 + row % 30][..size]) }
+    bytes.extend(values[if is_bad { 0 } else { 1 + row % 30 }][..size])
+  }
+
+  bytes.grow_to(bytes.size.round_up(8), 0)
+  bytes
+}
+
+fn Logs.measured(self) -> Heap {
+  array = @array()
+  var bytes = List.filled(8, u8(0))
+  for _ in 0..@arrays { bytes.extend(array) }
+  roots = Map<Text, Int>.of_pairs([("logs", bytes.size)])
+  bytes.put_le64(1 | (u64(@arrays) << 32))
+  for i in 0..@arrays { bytes.put_le32(u32(1 + i * array.size / 8)) }
+  bytes.grow_to(bytes.size.round_up(8), 0)
+
+  var heap = Heap.load(@types(@from), bytes, roots), rules = List<Rule>()
+  for field in @types(@from)[0].fields {
+    rules.extend([:convert("Sample", field.name), :scale("Sample", field.name, @factor)])
+  }
+
+  _ = heap.measure(@types(@to), rules)
+  heap
+}
+
+fn Logs.check_answer(self, heap: Heap, survey: Survey) {
+  bad_rows = @bad_rows()
+  count = @arrays * bad_rows.size
+  scaled = if @factor == 1 { "" } else { " when scaled by {@factor}" }
+  words = "Sample.wind: {count} won't fit in {@to.name}{scaled}, from -1 to -1"
+  if survey.summaries.map(summary => "{summary}") != [words] { panic("the summary is wrong") }
+  if survey.listed.size != min(count, limit) { panic("the list has the wrong length") }
+
+  index = heap.root("logs") else panic("it's a root")
+  for i, found in survey.listed {
+    if heap.follow(index, "log", i / bad_rows.size) != found.object
+        or found.row != bad_rows[i % bad_rows.size]
+        or found.field.value != "wind"
+        or "{found.value}" != "-1" {
+      panic("value {i} of the list is wrong")
+    }
+  }
+}
+
+fn check(logs: Logs) {
+  heap = logs.measured()
+  logs.check_answer(heap, heap.survey(limit))
+  [counting, listing] = [0, limit].map(most => median(() => {
+    start = micros()
+    survey = heap.survey(most)
+    elapsed = micros() - start
+    if survey.listed.size != min(most, survey.count) { panic("the list has the wrong length") }
+    elapsed
+  })) else panic("there are two limits")
+
+  mended = Logs { ..logs, first_bad: logs.rows }.measured()
+  pause = median(() => {
+    var upgraded = copy mended
+    start = micros()
+    upgraded.upgrade()
+    elapsed = micros() - start
+    if upgraded.object_count() != logs.arrays + 1 { panic("an array is lost") }
+    elapsed
+  })
+
+  Console.print("{logs}\n  counting {counting} us, listing {listing} us, pause {pause} us")
+  if max(counting, listing) > pause { panic("the survey outlasts the pause") }
+}
+
+fn main() {
+  on_chosen_cores(() => {
+    check(Logs { arrays: 1000, rows: 50_000, first_bad: 49_999 })
+    check(Logs { arrays: 1000, rows: 50_000, first_bad: 0 })
+    check(Logs { arrays: 40_000, rows: 300, first_bad: 299 })
+  })
+}
