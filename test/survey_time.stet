@@ -83,7 +83,7 @@ fn Logs.check_answer(self, heap: Heap, survey: Survey) {
   }
 }
 
-fn check(logs: Logs) {
+fn is_quick(logs: Logs) -> Bool {
   heap = logs.measured()
   logs.check_answer(heap, heap.survey(limit))
   [counting, listing] = [0, limit].map(most => median(() => {
@@ -105,13 +105,34 @@ fn check(logs: Logs) {
   })
 
   Console.print("{logs}\n  counting {counting} us, listing {listing} us, pause {pause} us")
-  if max(counting, listing) > pause { panic("the survey outlasts the pause") }
+  max(counting, listing) <= pause
 }
+
+const heaps: List<Logs> = [
+  Logs { arrays: 1000, rows: 50_000, first_bad: 49_999 },
+  Logs { arrays: 1000, rows: 50_000, first_bad: 0 },
+  Logs { arrays: 40_000, rows: 300, first_bad: 299 },
+
+  // One array, whose bad values are anywhere from far apart to side by side.
+  Logs { arrays: 1, rows: 20_000_000, first_bad: 19_999_999 },
+  Logs { arrays: 1, rows: 20_000_000, first_bad: 7, period: 200 },
+  Logs { arrays: 1, rows: 20_000_000, first_bad: 0, period: 1 },
+
+  // Here it's fields that come between the bad values.
+  Logs { arrays: 100_000, rows: 1, first_bad: 0, fields: 300 },
+  Logs { arrays: 20_000, rows: 5, first_bad: 0, period: 1, fields: 300 },
+  Logs { arrays: 1000, rows: 5000, first_bad: 2500, fields: 3 },
+
+  // Each other way to convert a value.
+  Logs { arrays: 1000, rows: 3000, first_bad: 2999, factor: 10 },
+  Logs { arrays: 1000, rows: 3000, first_bad: 2999, from: :f32 },
+  Logs { arrays: 1000, rows: 3000, first_bad: 2999, from: :f64, to: :u8, factor: 2 },
+  Logs { arrays: 1000, rows: 10_000, first_bad: 9999, from: :i64, to: :u8 },
+]
 
 fn main() {
   on_chosen_cores(() => {
-    check(Logs { arrays: 1000, rows: 50_000, first_bad: 49_999 })
-    check(Logs { arrays: 1000, rows: 50_000, first_bad: 0 })
-    check(Logs { arrays: 40_000, rows: 300, first_bad: 299 })
+    slow = heaps.count(logs => not is_quick(logs))
+    if slow > 0 { panic("{slow} of {heaps.size} surveys outlast the pause") }
   })
 }
