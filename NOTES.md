@@ -6,6 +6,9 @@
   little over 1, and no kind holds it. The `f32` nearest to 21.3, times 10, isn't a whole 213. An
   `f32` that's widened to `f64` always fits with a factor up to 500 million, but an `f64` has no
   such way out. Rounding would need a rule that asks for it.
+- **Must a long list beat even a very short pause?** Assumed not. Making 100,000 entries takes about
+  2 ms, and a heap with nothing but those values can pause for 0.2 ms. So the count has to be the
+  quicker, and the list adds only README.md's time for each value.
 
 ## Rules that must always hold
 1. A failed upgrade leaves my heap byte for byte as it was.

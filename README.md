@@ -174,8 +174,13 @@ types (571 MiB). On one core they're about three times as long.
 The pause needs the old heap, the new one, and tables of about 6% of the old one's size. Where
 objects average under 24 bytes, the tables take up to 8 bytes more for each, as room for a path.
 Times grow about in proportion, up to the 100 million objects that were tried. One long list is
-traced on one core, and one large array is copied or surveyed on one. A survey lists its values on
-one core too, at about 50 ns each.
+traced on one core, and one large array is copied or surveyed on one.
+
+Counting a survey's values takes from half of the pause's time or less, for long arrays, to nearly
+all of it, for small objects that are all converted. Listing them adds up to about 100 ns for
+each, on one core, wherever in an array they are. (On an EPYC, it was 20 to 60 ns.) So the whole
+survey is quicker than the pause too, unless the pause is short and the list is long. If there are
+far more bad values than you list, having a list can also add a tenth to the count's time.
 
 The package sets no limit on a pause's length: it reports the work, and you decide. That work is the
 copy's. It doesn't count the roots (about 18 ms for a million), or a refusal's search. Down one
@@ -240,8 +245,12 @@ four cores.
 - tests/damage.tests compares `Heap.load` with a plain reading of randomly damaged heaps.
 - tests/any_rules.tests judges valid rules and their near misses by the words of this page, on
   layouts whose fields swap and reuse names.
+- tests/bad_numbers.tests judges what's said of a rule's value or factor, and the nearest float.
 - plain.tests is compared with the tuned tracer, copier and path search, with the work cut into small
   parts.
+- `test/times.sh all-cores` checks that surveys of 16 large heaps, with up to 100,000 values listed,
+  take no longer than their pauses. Without that argument, as among the other scripts, it counts one
+  core's time, and allows a quarter more for the five heaps of short arrays.
 - test/pause_memory.stet checks, for eight large heaps on one core, that the pause holds what its
   cost says, and for two hundred drawn ones that it holds no more, whether or not it's refused. Its
   paths have up to a million steps, through any fields and rows, and names of up to 200,000 letters.

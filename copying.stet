@@ -15,7 +15,8 @@ import ./memory { Address, Header, Memory, block_words, first_row_of, header_at,
 import ./memory { object_words, prefetch_block, start_of, store_bits, word_size }
 import ./misfits { Misfits, Place, copied_values_fit, next_misfit, recipe_at }
 import ./numbers { Adjustment, Kind }
-import ./planning { Plan, blocks_between, first_object, is_rest, next_object, totals_only_grow }
+import ./planning { Plan, blocks_between, first_object, first_word, is_rest, next_object }
+import ./planning { totals_only_grow }
 import ./recipes { Conversion, Piece, Recipe, Steps, widen_float, widest_piece }
 import ./recipes { Link, are_recipes, are_right, leaves, right_bytes_make_a_row }
 

@@ -1,9 +1,9 @@
-// Finds the values that won't fit, one at a time. A refusal and a survey both look for them here,
-// so they find the same ones in the same order.
+// Says which values won't fit, and in what order, for both a refusal and a survey.
 import ./copies { Upgrade }
-import ./meanings { bits_at, updated }
+import ./meanings { a_field_fits_its_kind, bits_at, casting_converts, scaled, updated }
 import ./memory { Address, header_at, load_bits, start_of }
-import ./recipes { Recipe, are_recipes }
+import ./planning { lowest_bit, without_lowest_bit }
+import ./recipes { Conversion, Recipe, are_recipes }
 
 part proofs/misfits
 
@@ -133,4 +133,108 @@ pub inline fn next_misfit(bytes: [u8], recipe: Recipe, start: Place) -> Place? {
   }
 
   none
+}
+
+// One field's bits in this many rows, so that a u64 has a bit for each.
+pub const column_rows = 64
+
+pub type Column = [u64; column_rows]
+
+// Whether `found` has a bit for just the misfits in the 64 rows from `top` down.
+pub spec fn are_misfit_rows(bytes: [u8], recipe: Recipe, top: Place, found: u64) -> Bool {
+  (every k in 0..64 {
+    if has_bit(found, k) {
+      u32.of(top.row + k) is some(row) and Place { ..top, row }.is_misfit(bytes, recipe)
+    }
+  })
+    and every place: Place {
+      if place.object == top.object
+          and place.step == top.step
+          and 0 <= place.row - top.row < 64
+          and place.is_misfit(bytes, recipe) {
+        has_bit(found, place.row - top.row)
+      }
+    }
+}
+
+// Reads a column from `top` down, and returns a bit for each row whose value won't fit. In a long
+// array this is quicker than `next_misfit`, since it chooses how to convert just once.
+pub inline fn misfit_rows(bytes: [u8], recipe: Recipe, top: Place, edit column: Column) -> u64 {
+  claim are_misfit_rows(bytes, recipe, top, result)
+
+  step = recipe.row.conversions[top.step]
+  count = Size(min(Int(header_at(bytes, top.object).rows) - top.row, column_rows))
+  (stride, size) = (recipe.old_row_size, step.field.kind.size)
+  first = Size(start_of(top.object) + top.row * stride + step.from)
+  for k in 0..count {
+    invariant every j in 0..k {
+      column[j] == bits_at(bytes, first + j * stride, size) and column[j] <= step.field.kind.mask()
+    }
+
+    proof a_field_fits_its_kind(bytes, first + k * stride, step.field.kind)
+    column[k] = load_bits(bytes, first + k * stride, size)
+  }
+
+  found = refused_among(step, column[..count])
+  proof a_column_has_its_rows(bytes, recipe, top, column[..count], found)
+  found
+}
+
+inline fn refused_among(step: Conversion, values: [u64]) -> u64 {
+  proved require values.size <= 64,
+    step.is_sound(),
+    every bits in values { bits <= step.field.kind.mask() }
+  claim are_refused(step, values, result)
+
+  factor = step.adjustment.factor()
+  proof changes_scale(step)
+  unfit: u64 = match step.change {
+    :keep | :widen_float => 0
+    :cast(cast) => which(values, bits => not cast.fits(bits))
+    :convert if factor == 1 => which(values, bits => not step.kind.holds(step.value_of(bits)))
+    :convert => which(values, bits => not step.kind.holds_product(step.value_of(bits), factor))
+  }
+
+  prove every k in 0..64 {
+    has_bit(unfit, k)
+      == (k < values.size and scaled(step.field.kind, step.kind, factor, values[k]) is none)
+  }
+
+  if unfit == 0 or step.adjustment.is_empty() { return unfit }
+  var left = unfit, refused: u64 = 0
+  while left != 0 {
+    invariant every k in 0..64 {
+      (if has_bit(left, k) { has_bit(unfit, k) })
+        and has_bit(refused, k)
+          == (not has_bit(left, k) and k < values.size and is_refused(step, values[k]))
+    }
+
+    proof lowest_bit(left)
+    proof without_lowest_bit(left)
+    k = left.trailing_zeros()
+    left &= left - 1
+    if step.replacement(values[k]) is none { refused |= u64(1) << k }
+  }
+
+  refused
+}
+
+// Returns a bit for each value, which is set if it passes the test.
+inline fn which(values: [u64], test: fn(u64) -> Bool) -> u64 {
+  require values.size <= 64
+
+  var found: u64 = 0
+  for k, bits in values {
+    invariant every j in 0..64 {
+      if j < k {
+        if test(values[j]) returns passes { has_bit(found, j) == passes }
+      } else {
+        not has_bit(found, j)
+      }
+    }
+
+    found |= if test(bits) { u64(1) << k } else { 0 }
+  }
+
+  found
 }

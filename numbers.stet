@@ -90,6 +90,17 @@ internal fn Kind.encode_product(self, number: Number, factor: Factor) -> u64? {
   @encode(:float(try float_product(number, factor)))
 }
 
+// These two say whether those have any bits, which for an integer kind is quicker than making them.
+internal inline fn Kind.holds(self, number: Number) -> Bool {
+  if not @is_integer() { return @encode(number) is not none }
+  exact_integer(number) is some(value) and @lowest() <= value <= @highest()
+}
+
+internal inline fn Kind.holds_product(self, number: Number, factor: Factor) -> Bool {
+  if not @is_integer() { return @encode_product(number, factor) is not none }
+  integer_product(number, factor) is some(value) and @lowest() <= value <= @highest()
+}
+
 // What ordinary rounding makes of a number, for a refusal to suggest. It's none unless that's a
 // finite float.
 internal fn Kind.nearest(self, number: Number) -> Number? {
@@ -132,7 +143,7 @@ inline fn Kind.is_nan(self, bits: u64) -> Bool {
 
 const two_to_63 = 9_223_372_036_854_775_808.0
 
-fn exact_integer(number: Number) -> i128? {
+inline fn exact_integer(number: Number) -> i128? {
   match number {
     :int(value) => value
     :float(value) if value.trunc() != value => none
@@ -231,7 +242,11 @@ pub fn IntegerCast.new(from: Kind, to: Kind) -> IntegerCast {
 
 // Returns the new field's bits, or none if the value doesn't fit.
 pub inline fn IntegerCast.apply(self, bits: u64) -> u64? {
-  // This is the value in 64-bit two's complement, so one that's too low wraps to a large offset.
-  extended = (bits ^ @sign_bit) -% @sign_bit
-  if extended -% @lowest <= @span { extended & @mask } else { none }
+  if @fits(bits) { @extended(bits) & @mask } else { none }
 }
+
+// A value that's too low wraps to a large offset.
+pub inline fn IntegerCast.fits(self, bits: u64) -> Bool { @extended(bits) -% @lowest <= @span }
+
+// The value in 64-bit two's complement.
+inline fn IntegerCast.extended(self, bits: u64) -> u64 { (bits ^ @sign_bit) -% @sign_bit }

@@ -320,10 +320,21 @@ pub inline fn Conversion.refuses(self, bits: u64) -> Bool {
     result == (updated(@field.kind, @kind, @adjustment, bits) is none)
   }
 
-  @apply(bits) is none and @replacement(bits) is none
+  proof if @change is :cast(_) and @is_sound() and bits <= @field.kind.mask() {
+    casting_converts(@field.kind, @kind, bits)
+  }
+
+  fits = match @change {
+    :keep | :widen_float => true
+    :cast(cast) => cast.fits(bits)
+    :convert if @adjustment.factor() == 1 => @kind.holds(@value_of(bits))
+    :convert => @kind.holds_product(@value_of(bits), @adjustment.factor())
+  }
+
+  not fits and @replacement(bits) is none
 }
 
-inline fn Conversion.replacement(self, bits: u64) -> u64? {
+pub inline fn Conversion.replacement(self, bits: u64) -> u64? {
   @adjustment.replacement(@field.kind.canonical(bits))
 }
 

@@ -1,14 +1,22 @@
 // Counts and lists the values that would stop an upgrade, without trying it.
 //
-// All cores count, and mark each object that has such a value. One core then lists values from the
-// marked objects, so nothing is kept for a value that isn't listed.
+// All cores count, and note where the first values of each part of the heap are. One core then
+// lists values from those notes, and doesn't search for them again.
 import parallel
 import ./failures { when_scaled }
-import ./memory { Address, Memory, Ref, block_words, header_at, prefetch_block, set_bit }
-import ./misfits { Misfits, Place, next_misfit, recipe_at }
+import ./memory { Address, Memory, Ref, block_words, header_at, load_bits, prefetch_block }
+import ./memory { start_of }
+import ./misfits { Column, Misfits, Place, are_misfit_rows, column_rows, misfit_rows, recipe_at }
 import ./numbers { Kind, Number }
-import ./planning { Plan, lowest_bit, without_lowest_bit }
+import ./planning { Plan, first_word, is_rest, lowest_bit, without_lowest_bit }
 import ./recipes { Recipe }
+import ./trails { Trail }
+
+part proofs/surveys
+
+// An object with fewer rows than this, or wider ones, is quicker to read a row at a time.
+const fewest_column_rows = 10
+const widest_column_row = 1000
 
 // All of one field's values that won't fit in its new kind, once they're scaled by `factor`. The
 // lowest and highest are in the old unit, and a NaN counts as the highest.
@@ -57,31 +65,6 @@ internal spec fn Survey.is_for(self, misfits: Misfits, limit: Int) -> Bool {
     and starts_right(@listed, misfits)
 }
 
-// Whether these marks, for the blocks from `first` on, are on just the objects that have a misfit.
-spec fn are_marks(misfits: Misfits, first: Int, marks: [u64]) -> Bool {
-  every i, bits in marks { is_mark(misfits, first + i, bits) }
-}
-
-spec fn is_mark(misfits: Misfits, block: Int, bits: u64) -> Bool {
-  every k in 0..64 {
-    has_bit(bits, k) == misfits.are_in(64 * block + k, 64 * block + k + 1)
-  }
-}
-
-proof fn none_before_the_first_mark(misfits: Misfits, block: Int, bits: u64) {
-  require is_mark(misfits, block, bits), not misfits.are_in(0, 64 * block)
-  claim not misfits.are_in(0, 64 * block + bits.trailing_zeros())
-
-  lowest_bit(bits)
-}
-
-// Whether a count and its marks agree with the misfits in their blocks.
-spec fn is_counted(misfits: Misfits, first: Int, marks: [u64], count: Int) -> Bool {
-  are_marks(misfits, first, marks)
-    and count >= 0
-    and (count > 0) == misfits.are_in(64 * first, 64 * (first + marks.size))
-}
-
 // One field's misfits so far. The extremes are as `Kind.to_ordinal` gives them.
 type Tally { count: Int = 0, lowest: u64 = u64.max_value(), highest: u64 = 0 }
 
@@ -91,8 +74,23 @@ inline fn Tally.add(edit self, more: Tally) {
   @highest = max(@highest, more.highest)
 }
 
+inline fn tally_of(kind: Kind, column: Column, chosen: u64) -> Tally {
+  var lowest = u64.max_value(), highest: u64 = 0
+  for k in chosen.trailing_zeros()..column_rows - chosen.leading_zeros() {
+    ordinal = kind.to_ordinal(column[k])
+    is_chosen = (chosen >> k) & 1 == 1
+    lowest = min(lowest, if is_chosen { ordinal } else { u64.max_value() })
+    highest = max(highest, if is_chosen { ordinal } else { 0 })
+  }
+
+  Tally { count: chosen.count_ones(), lowest, highest }
+}
+
 // The misfits in some parts of the heap. An old type that has any has a tally for each conversion.
-type Census { count: Int = 0, by_type: List<List<Tally>> }
+type Census { count: Int = 0, by_type: List<List<Tally>>, parts: List<BadPart> = [] }
+
+// A part of the heap that has `count` misfits, and the places of the first of them.
+type BadPart { number: Size, count: Int, trail: Trail }
 
 inline fn Census.add(edit self, type_id: Int, steps: Size, step: Size, more: Tally) {
   edit tallies = @by_type[type_id]
@@ -104,37 +102,34 @@ inline fn Census.add(edit self, type_id: Int, steps: Size, step: Size, more: Tal
 pub fn survey(memory: Memory, plan: Plan, limit: Int, generation: Int) -> Survey {
   claim if plan.is_right_for(memory) { result.is_for(plan.misfits(memory.bytes), limit) }
 
-  // The cost has room for these marks, since a refusal's search takes as many.
-  var marks = List.filled(plan.live.size, u64(0))
-  census = count_parts(memory.bytes, plan, 0, plan.part_bounds.size - 1, edit marks)
+  var census = count_parts(memory.bytes, plan, 0, plan.part_bounds.size - 1, limit)
+  wanted = min(limit, census.count)
+  keep_wanted(memory.bytes, plan, wanted, edit census.parts)
   Survey {
     count: census.count,
     summaries: summaries_of(census, memory, plan.recipes),
-    listed: list_marked(memory, plan, marks, min(limit, census.count), generation),
+    listed: list_parts(memory, plan, census.parts, wanted, generation),
   }
 }
 
-// Counts the parts `first..end` on all cores, and sets the `marks` that are theirs. Halves are
-// joined as they finish, since a census for every part might not fit in the measured memory.
-fn count_parts(bytes: [u8], plan: Plan, first: Size, end: Size, edit marks: [u64]) -> Census {
+// Counts the parts `first..end` on all cores. Halves are joined as they finish, since a census for
+// every part might not fit in the measured memory.
+fn count_parts(bytes: [u8], plan: Plan, first: Size, end: Size, limit: Int) -> Census {
   require first < end
   decreases end - first
-  require marks.size == plan.first_block(end) - plan.first_block(first)
-  claim is_counted(plan.misfits(bytes), plan.first_block(first), marks, result.count)
+  claim result.is_for(plan, bytes, first, end)
 
   if end == first + 1 {
-    return count_blocks(bytes, plan, plan.first_block(first), edit marks)
+    return count_part(bytes, plan, first, quota_of(plan, first, limit))
   }
 
   middle = (first + end) / 2
-  var (census, later) = marks.edit_split(
-    plan.first_block(middle) - plan.first_block(first),
-    (edit front, edit back) => parallel.both_complete(
-      () => count_parts(bytes, plan, first, middle, edit front),
-      () => count_parts(bytes, plan, middle, end, edit back),
-    ),
+  var (census, later) = parallel.both_complete(
+    () => count_parts(bytes, plan, first, middle, limit),
+    () => count_parts(bytes, plan, middle, end, limit),
   )
 
+  census.parts.append(later.parts.take())
   census.count += later.count
   for type_id, tallies in later.by_type {
     for step, tally in tallies { census.add(type_id, tallies.size, step, tally) }
@@ -143,99 +138,211 @@ fn count_parts(bytes: [u8], plan: Plan, first: Size, end: Size, edit marks: [u64
   census
 }
 
-// Counts as many blocks as there are `marks`, from the `first`.
-simd fn count_blocks(bytes: [u8], plan: Plan, first: Size, edit marks: [u64]) -> Census {
-  spec misfits = plan.misfits(bytes)
-  claim is_counted(misfits, first, marks, result.count)
+// How many places a part notes. It can't know how many the earlier parts will list, and noting the
+// whole limit in each would be slow. So it notes eight times its share, or one for every 256 bytes
+// if that's more. A part that needed more is counted again, but that's at most a quarter of the
+// heap, and 256 bytes for each value that's listed.
+fn quota_of(plan: Plan, part: Size, limit: Int) -> Int {
+  if limit == 0 { return 0 }
+  bytes_per_place = (plan.cost.new_heap_bytes / 8 / limit).clamp(1, 256)
+  min(limit, (plan.part_bounds[part + 1] - plan.part_bounds[part]).ceil_div(bytes_per_place))
+}
+
+// Counts one part, and notes `quota` places.
+type Counter {
+  quota: Int,
+  census: Census,
+  trail: Trail = Trail(),
+
+  // These are scratch space for `add_columns`: a column, and each conversion's misfit rows.
+  column: Column = [0; column_rows],
+  masks: List<u64> = [],
+}
+
+simd fn count_part(bytes: [u8], plan: Plan, number: Size, quota: Int) -> Census {
+  spec sweep = Sweep { misfits: plan.misfits(bytes), from: first_word(plan, number) }
+  claim result.is_for(plan, bytes, number, number + 1)
 
   (live, recipes) = (plan.live[..], plan.recipes[..])
-  var census = Census { by_type: List.filled(recipes.size, []) }
-  for i in 0..marks.size {
-    prefetch_block(bytes, live, first + i)
-    marks[i] =
-      count_block(bytes, recipes, first + i, live[first + i], edit census, proof_only(misfits))
+  var counter = Counter { quota, census: Census { by_type: List.filled(recipes.size, []) } }
+  for block in plan.first_block(number)..plan.first_block(number + 1) {
+    invariant counter.has_reached(sweep, 64 * block, 0)
+
+    prefetch_block(bytes, live, block)
+    counter.add_block(bytes, recipes, block, live[block], proof_only(sweep))
+  }
+
+  var Counter { census, trail, .. } = take counter
+  if census.count > 0 {
+    census.parts = [BadPart { number, count: census.count, trail }]
   }
 
   census
 }
 
-// Counts a block's live objects, and returns its marks.
-inline fn count_block(
+inline fn Counter.add_block(
+  edit self,
   bytes: [u8],
   recipes: [Recipe?],
   block: Size,
   live: u64,
-  edit census: Census,
-  misfits: ProofOnly<Misfits>,
-) -> u64 {
-  proved require misfits.bytes == bytes, identical(misfits.recipes, recipes)
-  proved require block < misfits.live.size, misfits.live[block] == live
-  claim is_mark(misfits, block, result), census.count >= old census.count
-  claim (census.count > old census.count) == misfits.are_in(64 * block, 64 * block + 64)
+  sweep: ProofOnly<Sweep>,
+) {
+  proved require sweep.misfits.bytes == bytes, identical(sweep.misfits.recipes, recipes)
+  proved require block < sweep.misfits.live.size, sweep.misfits.live[block] == live
+  proved require @has_reached(sweep, 64 * block, 0)
+  claim @has_reached(sweep, 64 * block + 64, 0)
 
-  var left = live, marks: u64 = 0
+  var left = live
+  proof lowest_bit(left)
   while left != 0 {
-    invariant every k in 0..64 {
-      if has_bit(left, k) {
-        has_bit(live, k) and not has_bit(marks, k)
-      } else {
-        has_bit(marks, k) == misfits.are_in(64 * block + k, 64 * block + k + 1)
-      }
-    }
+    spec at = left.trailing_zeros()
 
-    invariant census.count >= old census.count
-    invariant (census.count > old census.count) == any k in 0..64 { has_bit(marks, k) }
+    invariant is_rest(left, live, at),
+      (left == 0) == (at == 64),
+      @has_reached(sweep, 64 * block + at, 0)
 
     proof lowest_bit(left)
     proof without_lowest_bit(left)
     object = u32(block * block_words + left.trailing_zeros())
     left &= left - 1
-    if count_object(bytes, recipes, object, edit census, misfits) {
-      _ = set_bit(edit marks, object)
+    proof lowest_bit(left)
+    recipe = recipe_at(bytes, recipes, object)
+
+    // A type with no fields can have billions of rows in one word.
+    if recipe.row.conversions.is_empty() { continue }
+
+    header = header_at(bytes, object)
+    if header.rows == 1 {
+      @add_row(bytes, recipe, header.type_id, object, 0, sweep)
+    } else if header.rows < fewest_column_rows or recipe.old_row_size > widest_column_row {
+      @add_rows(bytes, recipe, object, sweep)
+    } else {
+      @add_columns(bytes, recipe, object, sweep)
     }
   }
-
-  marks
 }
 
-// Returns whether the object has any misfit.
-inline fn count_object(
+simd fn Counter.add_rows(
+  edit self,
   bytes: [u8],
-  recipes: [Recipe?],
+  recipe: Recipe,
   object: Address,
-  edit census: Census,
-  misfits: ProofOnly<Misfits>,
-) -> Bool {
-  proved require misfits.bytes == bytes,
-    identical(misfits.recipes, recipes),
-    misfits.is_live(object)
-  claim result == misfits.are_in(object, object + 1)
-  claim census.count >= old census.count, result == (census.count > old census.count)
+  sweep: ProofOnly<Sweep>,
+) {
+  proved require sweep.is_on(bytes, recipe, object), @has_reached(sweep, object, 0)
+  claim @has_reached(sweep, object + 1, 0)
 
-  type_id = header_at(bytes, object).type_id
-  recipe = recipe_at(bytes, recipes, object)
+  header = header_at(bytes, object)
+  for row in 0..header.rows {
+    @add_row(bytes, recipe, header.type_id, object, u32(row), sweep)
+  }
+}
+
+inline fn Counter.add_row(
+  edit self,
+  bytes: [u8],
+  recipe: Recipe,
+  type_id: u32,
+  object: Address,
+  row: u32,
+  sweep: ProofOnly<Sweep>,
+) {
+  proved require sweep.is_on(bytes, recipe, object), @has_reached(sweep, object, row)
+  proved require 8 * object + 8 <= bytes.size, row < bytes.load_le32(8 * object + 4)
+  claim @has_reached(sweep, object, row + 1)
+
   steps = recipe.row.conversions[..]
-  var start = Place { object }, count = 0
-  while next_misfit(bytes, recipe, start) is some(place) {
-    invariant if count == 0 {
-      start == Place { object }
-    } else {
-      misfits.are_in(object, object + 1)
+  row_start = Size(start_of(object) + row * recipe.old_row_size)
+  for k, step in steps {
+    invariant @has_reached_step(sweep, object, row, k)
+
+    bits = load_bits(bytes, row_start + step.from, step.field.kind.size)
+    is_misfit = step.refuses(bits)
+    prove is_misfit == Place { object, row, step: k }.is_misfit(bytes, recipe)
+    if not is_misfit { continue }
+    ordinal = step.field.kind.to_ordinal(bits)
+    @census.add(type_id, steps.size, k, Tally { count: 1, lowest: ordinal, highest: ordinal })
+    @census.count += 1
+    if @trail.size < @quota { @trail.add(Place { object, row, step: k }, steps.size) }
+  }
+}
+
+simd fn Counter.add_columns(
+  edit self,
+  bytes: [u8],
+  recipe: Recipe,
+  object: Address,
+  sweep: ProofOnly<Sweep>,
+) {
+  proved require sweep.is_on(bytes, recipe, object), @has_reached(sweep, object, 0)
+  claim @has_reached(sweep, object + 1, 0)
+
+  header = header_at(bytes, object)
+  steps = recipe.row.conversions[..]
+  var row = 0
+  @masks.grow_to(steps.size, 0)
+  while row < header.rows {
+    invariant @has_reached(sweep, object, row)
+
+    top = Place { object, row: u32(row) }
+    var bad_rows: u64 = 0, count = 0
+    for step in 0..steps.size {
+      invariant @has_reached(sweep, object, row), step <= @masks.size
+      invariant are_masks(bytes, recipe, top, @masks[..step], bad_rows)
+      invariant count >= 0, (count > 0) == (bad_rows != 0)
+
+      found = misfit_rows(bytes, recipe, Place { ..top, step }, edit @column)
+      @masks[step] = found
+      if found == 0 { continue }
+      bad_rows |= found
+      count += found.count_ones()
+      @census.add(
+        header.type_id,
+        steps.size,
+        step,
+        tally_of(steps[step].field.kind, @column, found),
+      )
     }
 
-    ordinal = steps[place.step].field.kind.to_ordinal(place.bits(bytes, recipe))
-    census.add(type_id, steps.size, place.step, Tally {
-      count: 1,
-      lowest: ordinal,
-      highest: ordinal,
-    })
-
-    count += 1
-    start = place.next()
+    spec before = self
+    @census.count += count
+    note_rows(top, @masks[..steps.size], bad_rows, @quota, edit @trail)
+    proof after_some_rows(sweep, recipe, top, @masks[..steps.size], bad_rows, before, self)
+    row += column_rows
   }
+}
 
-  census.count += count
-  count > 0
+// Adds the misfits of some columns to a trail, a row at a time, until it has its quota.
+inline fn note_rows(top: Place, masks: [u64], bad_rows: u64, quota: Int, edit trail: Trail) {
+  proved require is_union(masks, bad_rows)
+  claim has_noted(top, masks, bad_rows, quota, old trail, trail)
+
+  var left = bad_rows
+  proof lowest_bit(left)
+  while left != 0 and trail.size < quota {
+    invariant if trail.size == 0 {
+      left == bad_rows and old trail.size == 0
+    } else {
+      has_noted(top, masks, bad_rows, quota, old trail, trail)
+    }
+
+    k = left.trailing_zeros()
+    left &= left - 1
+    for step, mask in masks {
+      invariant if trail.size == 0 {
+        old trail.size == 0
+          and k == bad_rows.trailing_zeros()
+          and every j in 0..step { not has_bit(masks[j], k) }
+      } else {
+        has_noted(top, masks, bad_rows, quota, old trail, trail)
+      }
+
+      if (mask >> k) & 1 == 1 and trail.size < quota {
+        trail.add(Place { ..top, row: u32(top.row + k), step }, masks.size)
+      }
+    }
+  }
 }
 
 fn summaries_of(census: Census, memory: Memory, recipes: [Recipe?]) -> List<Summary> {
@@ -262,62 +369,85 @@ fn summaries_of(census: Census, memory: Memory, recipes: [Recipe?]) -> List<Summ
   summaries
 }
 
-// Returns the first `count` misfits of the marked objects.
-fn list_marked(
+// Cuts the parts' counts down to the first `wanted` misfits, and sees that their trails have those.
+fn keep_wanted(bytes: [u8], plan: Plan, wanted: Size, edit parts: [BadPart]) {
+  proved require if parts.size > 0 { parts[0].is_first(plan, bytes, 0) }
+  claim if parts.size > 0 and wanted > 0 { parts[0].is_first(plan, bytes, 0) }
+
+  var left = Int(wanted)
+  for edit part in parts {
+    part.count = min(part.count, left)
+    left -= part.count
+  }
+
+  parts.parallel_each((_, edit part) => {
+    if part.trail.size < part.count {
+      part.trail = count_part(bytes, plan, part.number, part.count).parts[0].trail
+    }
+  })
+}
+
+// Returns the first `count` misfits of these parts.
+fn list_parts(
   memory: Memory,
   plan: Plan,
-  marks: [u64],
+  parts: [BadPart],
   count: Size,
   generation: Int,
 ) -> List<Finding> {
   spec misfits = plan.misfits(memory.bytes)
-  proved require are_marks(misfits, 0, marks)
+  proved require if parts.size > 0 and count > 0 { parts[0].is_first(plan, memory.bytes, 0) }
   claim result.size == count, starts_right(result, misfits)
 
-  bytes = memory.bytes[..]
   var listed = List<Finding>()
   if count == 0 { return listed }
 
   listed.reserve_exact(count)
-  for block in 0..marks.size {
-    invariant starts_right(listed, misfits),
-      if listed.is_empty() { not misfits.are_in(0, 64 * block) }
+  for i, part in parts {
+    invariant starts_right(listed, misfits), listed.is_empty() == (i == 0)
 
-    prefetch_block(bytes, marks, block)
-    var left = marks[block]
-
-    // Without this, the proof takes a long search.
-    proof if listed.is_empty() { none_before_the_first_mark(misfits, block, left) }
-    while left != 0 {
-      invariant if listed.is_empty() { left == marks[block] and not misfits.are_in(0, 64 * block) }
-
-      object = u32(block * block_words + left.trailing_zeros())
-      left &= left - 1
-      recipe = recipe_at(bytes, plan.recipes, object)
-      var start = Place { object }
-      while next_misfit(bytes, recipe, start) is some(place) {
-        invariant starts_right(listed, misfits), start.object == object
-        invariant if listed.is_empty() {
-          start == Place { object }
-            and misfits.are_in(object, object + 1)
-            and not misfits.are_in(0, object)
-        }
-
-        step = recipe.row.conversions[place.step]
-        listed.push(Finding {
-          object: Ref { address: object, generation },
-          type_name: memory.shape_at(object).name,
-          field: step.field.name,
-          row: place.row,
-          value: step.value_of(place.bits(bytes, recipe)),
-          kind: step.kind,
-        })
-
-        if listed.size == count { return listed }
-        start = place.next()
-      }
-    }
+    list_trail(memory, plan, part.trail, part.count, generation, edit listed)
+    if listed.size == count { return listed }
   }
 
-  panic("each value that was counted is in a marked object")
+  panic("each value that was counted is in one of the parts")
+}
+
+// Adds the values at a trail's first `count` places.
+fn list_trail(
+  memory: Memory,
+  plan: Plan,
+  trail: Trail,
+  count: Size,
+  generation: Int,
+  edit listed: List<Finding>,
+) {
+  spec misfits = plan.misfits(memory.bytes)
+  require count <= trail.size
+  proved require starts_right(listed, misfits),
+    if listed.is_empty() { starts_first(trail, misfits, 0) }
+  claim listed.size == old listed.size + count, starts_right(listed, misfits)
+
+  bytes = memory.bytes[..]
+  var place = trail.first, at = 0
+  for i in 0..count {
+    invariant listed.size == old listed.size + i,
+      starts_right(listed, misfits),
+      i > 0 or place == trail.first
+
+    recipe = recipe_at(bytes, plan.recipes, place.object)
+    step = recipe.row.conversions[place.step]
+    listed.push(Finding {
+      object: Ref { address: place.object, generation },
+      type_name: memory.shape_at(place.object).name,
+      field: step.field.name,
+      row: place.row,
+      value: step.value_of(place.bits(bytes, recipe)),
+      kind: step.kind,
+    })
+
+    if i + 1 < count {
+      place = trail.after(place, recipe.row.conversions.size, edit at)
+    }
+  }
 }

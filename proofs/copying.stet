@@ -141,10 +141,6 @@ proof fn a_copy_is_its_bytes(
   }
 }
 
-spec fn first_word(plan: Plan, part: Int) -> Int {
-  64 * min(part * plan.grain.part_blocks, plan.live.size)
-}
-
 spec fn is_ready(upgrade: Upgrade, bytes: [u8], plan: Plan) -> Bool {
   identical(upgrade.heap, plan.survivors(bytes))
     and identical(upgrade.forwarding, plan.forwarding)

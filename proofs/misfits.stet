@@ -1,4 +1,4 @@
-// Why objects that were copied had none.
+// Why objects that were copied had none, and why a column has the same ones as its rows.
 part of misfits
 
 proof fn a_copied_value_fits(
@@ -53,5 +53,48 @@ pub proof fn copied_values_fit(
       space,
       8 * (upgrade.heap.new_address(place.object) - origin),
     )
+  }
+}
+
+spec fn is_refused(step: Conversion, bits: u64) -> Bool {
+  updated(step.field.kind, step.kind, step.adjustment, bits) is none
+}
+
+spec fn are_refused(step: Conversion, values: [u64], found: u64) -> Bool {
+  every k in 0..64 {
+    has_bit(found, k) == (k < values.size and is_refused(step, values[k]))
+  }
+}
+
+proof fn changes_scale(step: Conversion) {
+  require step.is_sound()
+  claim every bits: u64 {
+    if bits <= step.field.kind.mask() and step.change is :cast(cast) {
+      cast.fits(bits) == (scaled(step.field.kind, step.kind, 1, bits) is not none)
+    }
+  } by {
+    if step.change is :cast(_) { casting_converts(step.field.kind, step.kind, bits) }
+  }
+}
+
+proof fn a_column_has_its_rows(bytes: [u8], recipe: Recipe, top: Place, values: [u64], found: u64) {
+  require 8 * top.object + 8 <= bytes.size, top.step < recipe.row.conversions.size
+
+  spec step = recipe.row.conversions[top.step]
+  spec first = 8 * top.object + top.row * recipe.old_row_size + step.from
+
+  require values.size == min(bytes.load_le32(8 * top.object + 4) - top.row, 64)
+  require every k, bits in values {
+    bits == bits_at(bytes, first + k * recipe.old_row_size, step.field.kind.size)
+  }
+
+  require are_refused(step, values, found)
+
+  claim are_misfit_rows(bytes, recipe, top, found)
+
+  prove every place: Place {
+    if place.object == top.object and place.step == top.step and 0 <= place.row - top.row < 64 {
+      place.is_misfit(bytes, recipe) == has_bit(found, place.row - top.row)
+    }
   }
 }

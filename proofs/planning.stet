@@ -175,6 +175,10 @@ pub proof fn totals_only_grow(heap: Survivors, from: Int, to: Int) {
   claim heap.before(from).words <= heap.before(to).words
 }
 
+pub spec fn first_word(plan: Plan, part: Int) -> Int {
+  64 * min(part * plan.grain.part_blocks, plan.live.size)
+}
+
 // Whether each part of the old heap has the bounds in the new one that its objects need.
 pub spec fn Plan.has_bounds_for(self, heap: Survivors) -> Bool {
   size = @grain.part_blocks

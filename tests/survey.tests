@@ -1,4 +1,6 @@
-import heapshift { Field, Heap, Layout, NotMeasured, Survey }
+import heapshift { Field, Heap, Kind, Layout, NotMeasured, Rule, Survey }
+import random
+import ./exact
 import ./masts { marked_farm, measured_farm, refusal, to_unsigned, unsigned_types }
 
 fn summaries(survey: Survey) -> List<Text> { survey.summaries.map(summary => "{summary}") }
@@ -92,4 +94,68 @@ test "a survey takes no time over rows that have no fields" {
   }
 
   expect heap.measure(heap.layouts(), []).live_objects == 100 and heap.survey(1).count == 0
+}
+
+// Arrays of any length have two fields, which swap places, and are converted, scaled and replaced.
+// Their values are 0 but for a few, or most, that are at some kind's limits.
+test "a survey finds just the values that won't fit, wherever in an array they are" {
+  var rng = random.new(each(0..200))
+  kinds = Kind.all.filter(kind => kind is not :ref)
+  (from, to) = (kinds[rng.below(kinds.size)], kinds[rng.below(kinds.size)])
+  (factor, edges) = ([1, 1, 10][rng.below(3)], exact.edges_of(from))
+  marker: exact.Real? = if rng.chance(0.5) { edges[rng.below(edges.size)] } else { none }
+  var heap = Heap([Layout("T", [Field("a", from), Field("b", from)])])
+  var expected = List<Text>(), bad = Map<Text, List<exact.Real>>()
+  for i in 0..4 {
+    array = heap.allocate("T", u32([1, 9, 10, 63, 64, 65, 128, 300][rng.below(8)]))
+    heap.set_root("{i}", array)
+    density = [0.01, 0.2, 1.0][rng.below(3)]
+    for row in 0..heap.rows(array) {
+      for field in ["b", "a"] {
+        if not rng.chance(density) { continue }
+        real = edges[rng.below(edges.size)]
+        heap.set(array, field, exact.number_of(real, from), row)
+        is_replaced = marker.map(exact.without_signed_zero) == exact.without_signed_zero(real)
+        if is_replaced or exact.stored(exact.times(real, factor), to) is not none { continue }
+        expected.push("{array.offset()} {row} {field} {exact.number_of(real, from)}")
+        bad.get_or_insert(field, []).push(real)
+      }
+    }
+  }
+
+  var rules = List<Rule>()
+  for field in ["a", "b"] {
+    rules.push(:scale("T", field, factor))
+    if from != to { rules.push(:convert("T", field)) }
+    if marker is some(real) {
+      rules.push(:replace("T", field, exact.number_of(real, from), :int(0)))
+    }
+  }
+
+  _ = heap.measure([Layout("T", [Field("b", to), Field("a", to)])], rules)
+  for limit in [0, 1, rng.below(100), 10_000] {
+    survey = heap.survey(limit)
+    expect survey.count == expected.size and survey.summaries.size == bad.size
+    expect survey.listed.map(one => "{one.object.offset()} {one.row} {one.field} {one.value}")
+      == expected.first_items(limit)
+    for summary in survey.summaries {
+      ranks = bad[summary.field.value].map(exact.rank).sorted()
+      expect summary.count == ranks.size
+      expect exact.rank(exact.value_of(summary.lowest)) == ranks.first()
+      expect exact.rank(exact.value_of(summary.highest)) == ranks.last()
+    }
+  }
+}
+
+test "values are listed in full where a small part of the heap has them all" {
+  var heap = Heap([Layout("T", [Field("x", :i64)])])
+  arrays = [u32(70_000), 500, 70_000, 500].map(rows => heap.allocate("T", rows))
+  for i, array in arrays { heap.set_root("{i}", array) }
+  for i in 0..1000 {
+    heap.set(arrays[1 + i / 500 * 2], "x", :int(-1 - i), i % 500)
+  }
+
+  _ = heap.measure([Layout("T", [Field("x", :u8)])], [:convert("T", "x")])
+  limit = each(499, 500, 700, 1000)
+  expect listed(heap.survey(limit)) == List.filled_by(limit, i => "T[{i % 500}].x = {-1 - i} as u8")
 }
