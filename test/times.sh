@@ -4,7 +4,7 @@
 set -e
 folder=$(mktemp -d)
 trap 'rm -rf "$folder"' EXIT
-for name in survey_time; do
+for name in survey_time unused_types; do
   stet build "timing/$name.stet" -o "$folder/$name"
   "$folder/$name" "$@"
 done
