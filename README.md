@@ -176,6 +176,8 @@ objects average under 24 bytes, the tables take up to 8 bytes more for each, as 
 Times grow about in proportion, up to the 100 million objects that were tried. One long list is
 traced on one core, and one large array is copied or surveyed on one.
 
+Types with no live objects add about 100 ns each to the pause, however large the heap is.
+
 Counting a survey's values takes from half of the pause's time or less, for long arrays, to nearly
 all of it, for small objects that are all converted. Listing them adds up to about 100 ns for
 each, on one core, wherever in an array they are. (On an EPYC, it was 20 to 60 ns.) So the whole
@@ -250,7 +252,8 @@ four cores.
   parts.
 - `test/times.sh all-cores` checks that surveys of 16 large heaps, with up to 100,000 values listed,
   take no longer than their pauses. Without that argument, as among the other scripts, it counts one
-  core's time, and allows a quarter more for the five heaps of short arrays.
+  core's time, and allows a quarter more for the five heaps of short arrays. It also checks that
+  20,000 unused types add little to any call on a large heap. It needs about 5 GB.
 - test/pause_memory.stet checks, for eight large heaps on one core, that the pause holds what its
   cost says, and for two hundred drawn ones that it holds no more, whether or not it's refused. Its
   paths have up to a million steps, through any fields and rows, and names of up to 200,000 letters.

@@ -18,7 +18,7 @@ import ./numbers { Adjustment, Kind }
 import ./planning { Plan, blocks_between, first_object, first_word, is_rest, next_object }
 import ./planning { totals_only_grow }
 import ./recipes { Conversion, Piece, Recipe, Steps, widen_float, widest_piece }
-import ./recipes { Link, are_recipes, are_right, leaves, right_bytes_make_a_row }
+import ./recipes { Link, are_numbered, are_recipes, are_right, leaves, right_bytes_make_a_row }
 
 part proofs/steps, proofs/copying
 
@@ -171,6 +171,7 @@ simd fn copy_part(
   spec job = Job {
     upgrade,
     recipes: plan.recipes,
+    live_types: plan.live_types,
     from: first_word(plan, part),
     to: first_word(plan, part + 1),
   }
@@ -186,7 +187,7 @@ simd fn copy_part(
   start = plan.part_bounds[part]
   skipped = start / word_size % block_words
   var starts = List.filled(blocks_between(start, start + space.size), u64(0))
-  var batches = List.filled(recipes.size, Batch {}), to: Size = 0
+  var batches = List.filled(plan.live_types.size, Batch {}), to: Size = 0
   for block in plan.first_block(part)..plan.first_block(part + 1) {
     invariant job.has_reached(64 * block, batches, space) and 8 * to == job.offset(64 * block)
 
@@ -220,10 +221,11 @@ simd fn copy_part(
     }
   }
 
-  for id in 0..recipes.size {
-    invariant job.has_reached(job.to, batches, space) and batches.size == recipes.size
+  for number, id in plan.live_types {
+    invariant job.has_reached(job.to, batches, space) and batches.size == plan.live_types.size
+    invariant every batch in batches[..number] { batch.count == 0 }
 
-    if batches[id].count == 0 { continue }
+    if batches[number].count == 0 { continue }
     flush(
       bytes,
       plan.forwarding,
@@ -274,7 +276,7 @@ inline fn copy_object(
     return words
   }
 
-  edit batch = batches[header.type_id]
+  edit batch = batches[recipe.number]
   batch.moves[batch.count] = Move { from: object, to: u32(to) }
   batch.count += 1
   is_full = batch.count == batch_size
@@ -305,22 +307,22 @@ simd fn flush(
   job: ProofOnly<Job>,
   reached: ProofOnly<Int>,
 ) fails Refused {
-  proved require job.is_on(bytes, forwarding, recipes),
-    job.has_reached(reached, batches, space),
-    id < batches.size
+  proved require job.is_on(bytes, forwarding, recipes), job.has_reached(reached, batches, space)
   claim if succeeds {
-    job.has_reached(reached, batches, space) and is_emptied(old batches, batches, id)
+    job.has_reached(reached, batches, space)
+      and recipes[id] is some(recipe)
+      and is_emptied(old batches, batches, recipe.number)
   }
 
   recipe = recipes[id] else panic("a batch's type has a recipe")
-  moves = batches[id].moves[..batches[id].count]
+  moves = batches[recipe.number].moves[..batches[recipe.number].count]
   spec rows = rows_of(moves, recipe.record.bytes.size)
   proof a_batch_is_apart(job, reached, id, recipe, batches, space)
   convert(bytes, forwarding, recipe.record, edit space, moves.size, i => {
     (start_of(moves[i].from), start_of(moves[i].to))
   }, proof_only(rows))
 
-  batches[id].count = 0
+  batches[recipe.number].count = 0
   proof after_a_batch(job, reached, id, recipe, old batches, batches, old space, space)
 }
 

@@ -9,7 +9,7 @@ import ./memory { Address, Grain, Memory, block_words, header_at, max_words, obj
 import ./memory { prefetch_block, rank, word_size }
 import ./misfits { Misfits }
 import ./paths { path_bytes, search_bytes }
-import ./recipes { Recipe, are_recipes, recipes_for }
+import ./recipes { Recipe, are_numbered, are_recipes, are_rising, recipes_for }
 import ./rules { Migration }
 import ./survivors { Survivors, Totals }
 import ./tracing { find_live }
@@ -52,6 +52,10 @@ pub data Plan {
   grain: Grain,
   part_bounds: List<Int>,  // Where each part starts in the new heap's bytes, and the last one ends.
   cost: Cost,
+
+  // The old types that have live objects. What's kept for each type in each part goes by this list,
+  // so that other types cost nothing there.
+  live_types: List<u32>,
 }
 
 // Whether a live object's header has the byte at this offset.
@@ -74,7 +78,19 @@ type Tally {
   objects: Size = 0,
   fields: Int = 0,
   listed: List<Address> = [],
+  types: List<u32> = [],  // Their old types, which may repeat.
   removed: Address? = none,
+}
+
+// Gathers the types in a part, in time that doesn't depend on how many the layouts have. `latest`
+// has one more than the last id with each remainder, which keeps most repeats out.
+type TypesMet { ids: List<u32> = [], latest: [u32; 1024] = [0; 1024] }
+
+inline fn TypesMet.add(edit self, id: u32) {
+  edit latest = @latest[id % 1024]
+  if latest == id + 1 { return }
+  latest = id + 1
+  @ids.push(id)
 }
 
 type Removed { address: Address }
@@ -97,6 +113,7 @@ pub spec fn Plan.is_right_for(self, memory: Memory) -> Bool {
   all = heap.all()
   all.removed == 0
     and are_recipes(@recipes, memory.schema.shapes, @migration)
+    and are_numbered(@recipes, @live_types)
     and @has_bounds_for(heap)
     and 1 + all.words <= 1 << 32
     and @cost.new_heap_bytes == 8 * (1 + all.words)
@@ -188,8 +205,21 @@ pub fn Plan.new(memory: Memory, take migration: Migration, grain: Grain = Grain 
     fields: tallies.sum(tally => tally.fields),
   }
 
-  recipes = recipes_for(memory.schema.shapes, migration)
-  Plan { migration, recipes, live, forwarding, grain, part_bounds, cost }
+  live_types = types_in(tallies, footprints.size)
+  recipes = recipes_for(memory.schema.shapes, migration, live_types)
+  Plan { migration, recipes, live, live_types, forwarding, grain, part_bounds, cost }
+}
+
+// Of this many types, returns those that any part has, in order.
+fn types_in(tallies: [Tally], count: Size) -> List<u32> {
+  claim are_rising(result)
+
+  var is_met = List.filled(count, false)
+  for tally in tallies {
+    for id in tally.types { is_met[id] = true }
+  }
+
+  List.filled_by(count, id => u32(id)).filter(id => is_met[id])
 }
 
 // Lays out each part of `size` blocks by itself.
@@ -312,7 +342,7 @@ simd fn lay_out(
       and (result.objects > 0 or every i in 0..blocks.size { live[first_block + i] == 0 })
   }
 
-  var words = 0, objects = 0, fields = 0, listed = List<Address>()
+  var words = 0, objects = 0, fields = 0, listed = List<Address>(), types = TypesMet {}
   for i, edit block in blocks {
     invariant add_up(heap, first_block, first_block + i, words, objects, fields)
     invariant every j in 0..i {
@@ -337,6 +367,7 @@ simd fn lay_out(
       edit block,
       edit words,
       edit fields,
+      edit types,
       heap,
     ) catch removed {
       return Tally { words, removed: removed.address }
@@ -352,7 +383,7 @@ simd fn lay_out(
     prove is_laid_out(heap, first_block, 0, number, block, listed)
   }
 
-  Tally { words, objects, fields, listed }
+  Tally { words, objects, fields, listed, types: take types.ids }
 }
 
 // Returns the new size of the object at this address, in words and in fields.
@@ -383,6 +414,7 @@ inline fn pack(
   edit block: Block,
   edit words: Int,
   edit fields: Int,
+  edit types: TypesMet,
   heap: ProofOnly<Survivors>,
 ) -> Bool fails Removed {
   proved require heap.bytes == bytes, are_footprints(footprints, heap.migration)
@@ -421,7 +453,9 @@ inline fn pack(
 
     proof next_object(heap, number, left)
     position = left.trailing_zeros()
-    (size, count) = measure_object(bytes, footprints, u32(number * block_words + position), heap)
+    address = u32(number * block_words + position)
+    (size, count) = measure_object(bytes, footprints, address, heap)
+    types.add(header_at(bytes, address).type_id)
     words += size
     fields += count
     left &= left - 1

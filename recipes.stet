@@ -67,6 +67,9 @@ pub type Steps {
 
 // How to convert one old type.
 pub data Recipe {
+  // The old type's position in the plan's `live_types`, or their count if it isn't one.
+  number: u32,
+
   type_id: u32,
   old_row_size: Size,
   new_row_size: Size,
@@ -77,18 +80,28 @@ pub data Recipe {
 }
 
 // Returns a recipe for each old type that the update keeps.
-pub fn recipes_for(before: [Shape], migration: Migration) -> List<Recipe?> {
+pub fn recipes_for(before: [Shape], migration: Migration, live_types: [u32]) -> List<Recipe?> {
   proved require migration.is_sound_for(before)
-  claim are_recipes(result, before, migration)
+  proved require are_rising(live_types)
+
+  claim are_recipes(result, before, migration), are_numbered(result, live_types)
 
   List.filled_by(before.size, id => migration.mappings[id].map(mapping => {
-    Recipe(before[id], migration.schema.shapes[mapping.type_id], mapping)
+    Recipe(before[id], migration.schema.shapes[mapping.type_id], mapping, number_of(id, live_types))
   }))
 }
 
-fn Recipe.new(before: Shape, after: Shape, mapping: Mapping) -> Recipe {
+fn number_of(id: Int, live_types: [u32]) -> u32 {
+  proved require are_rising(live_types)
+  claim every number, live in live_types { (live == id) == (number == result) }
+
+  at = live_types.partition_point(live => live < id)
+  u32(if at < live_types.size and live_types[at] == id { at } else { live_types.size })
+}
+
+fn Recipe.new(before: Shape, after: Shape, mapping: Mapping, number: u32) -> Recipe {
   proved require keeps_links_apart(after.slots, mapping.sources)
-  claim result.is_for(before, after, mapping)
+  claim result.is_for(before, after, mapping), result.number == number
 
   is_verbatim = is_unchanged(before, after, mapping)
   var row = Draft { bytes: List.filled(after.row_size, Byte.fixed(0)) }
@@ -115,6 +128,7 @@ fn Recipe.new(before: Shape, after: Shape, mapping: Mapping) -> Recipe {
   record_words = object_words(after.row_size, 1)
   record = row.as_record(Header { type_id: mapping.type_id, rows: 1 }, record_words)
   Recipe {
+    number,
     type_id: mapping.type_id,
     old_row_size: before.row_size,
     new_row_size: after.row_size,

@@ -86,14 +86,15 @@ inline fn tally_of(kind: Kind, column: Column, chosen: u64) -> Tally {
   Tally { count: chosen.count_ones(), lowest, highest }
 }
 
-// The misfits in some parts of the heap. An old type that has any has a tally for each conversion.
+// The misfits in some parts of the heap. `by_type` goes by the recipes' numbers, and a type that
+// has any misfit has a tally for each conversion.
 type Census { count: Int = 0, by_type: List<List<Tally>>, parts: List<BadPart> = [] }
 
 // A part of the heap that has `count` misfits, and the places of the first of them.
 type BadPart { number: Size, count: Int, trail: Trail }
 
-inline fn Census.add(edit self, type_id: Int, steps: Size, step: Size, more: Tally) {
-  edit tallies = @by_type[type_id]
+inline fn Census.add(edit self, number: Int, steps: Size, step: Size, more: Tally) {
+  edit tallies = @by_type[number]
   if tallies.is_empty() { tallies = List.filled(steps, Tally {}) }
   tallies[step].add(more)
 }
@@ -107,7 +108,7 @@ pub fn survey(memory: Memory, plan: Plan, limit: Int, generation: Int) -> Survey
   keep_wanted(memory.bytes, plan, wanted, edit census.parts)
   Survey {
     count: census.count,
-    summaries: summaries_of(census, memory, plan.recipes),
+    summaries: summaries_of(census, memory, plan),
     listed: list_parts(memory, plan, census.parts, wanted, generation),
   }
 }
@@ -131,8 +132,8 @@ fn count_parts(bytes: [u8], plan: Plan, first: Size, end: Size, limit: Int) -> C
 
   census.parts.append(later.parts.take())
   census.count += later.count
-  for type_id, tallies in later.by_type {
-    for step, tally in tallies { census.add(type_id, tallies.size, step, tally) }
+  for number, tallies in later.by_type {
+    for step, tally in tallies { census.add(number, tallies.size, step, tally) }
   }
 
   census
@@ -164,7 +165,7 @@ simd fn count_part(bytes: [u8], plan: Plan, number: Size, quota: Int) -> Census 
   claim result.is_for(plan, bytes, number, number + 1)
 
   (live, recipes) = (plan.live[..], plan.recipes[..])
-  var counter = Counter { quota, census: Census { by_type: List.filled(recipes.size, []) } }
+  var counter = Counter { quota, census: Census { by_type: List.filled(plan.live_types.size, []) } }
   for block in plan.first_block(number)..plan.first_block(number + 1) {
     invariant counter.has_reached(sweep, 64 * block, 0)
 
@@ -212,10 +213,10 @@ inline fn Counter.add_block(
     // A type with no fields can have billions of rows in one word.
     if recipe.row.conversions.is_empty() { continue }
 
-    header = header_at(bytes, object)
-    if header.rows == 1 {
-      @add_row(bytes, recipe, header.type_id, object, 0, sweep)
-    } else if header.rows < fewest_column_rows or recipe.old_row_size > widest_column_row {
+    rows = header_at(bytes, object).rows
+    if rows == 1 {
+      @add_row(bytes, recipe, object, 0, sweep)
+    } else if rows < fewest_column_rows or recipe.old_row_size > widest_column_row {
       @add_rows(bytes, recipe, object, sweep)
     } else {
       @add_columns(bytes, recipe, object, sweep)
@@ -233,17 +234,13 @@ simd fn Counter.add_rows(
   proved require sweep.is_on(bytes, recipe, object), @has_reached(sweep, object, 0)
   claim @has_reached(sweep, object + 1, 0)
 
-  header = header_at(bytes, object)
-  for row in 0..header.rows {
-    @add_row(bytes, recipe, header.type_id, object, u32(row), sweep)
-  }
+  for row in 0..header_at(bytes, object).rows { @add_row(bytes, recipe, object, u32(row), sweep) }
 }
 
 inline fn Counter.add_row(
   edit self,
   bytes: [u8],
   recipe: Recipe,
-  type_id: u32,
   object: Address,
   row: u32,
   sweep: ProofOnly<Sweep>,
@@ -262,7 +259,7 @@ inline fn Counter.add_row(
     prove is_misfit == Place { object, row, step: k }.is_misfit(bytes, recipe)
     if not is_misfit { continue }
     ordinal = step.field.kind.to_ordinal(bits)
-    @census.add(type_id, steps.size, k, Tally { count: 1, lowest: ordinal, highest: ordinal })
+    @census.add(recipe.number, steps.size, k, Tally { count: 1, lowest: ordinal, highest: ordinal })
     @census.count += 1
     if @trail.size < @quota { @trail.add(Place { object, row, step: k }, steps.size) }
   }
@@ -278,11 +275,11 @@ simd fn Counter.add_columns(
   proved require sweep.is_on(bytes, recipe, object), @has_reached(sweep, object, 0)
   claim @has_reached(sweep, object + 1, 0)
 
-  header = header_at(bytes, object)
+  rows = header_at(bytes, object).rows
   steps = recipe.row.conversions[..]
   var row = 0
   @masks.grow_to(steps.size, 0)
-  while row < header.rows {
+  while row < rows {
     invariant @has_reached(sweep, object, row)
 
     top = Place { object, row: u32(row) }
@@ -297,12 +294,7 @@ simd fn Counter.add_columns(
       if found == 0 { continue }
       bad_rows |= found
       count += found.count_ones()
-      @census.add(
-        header.type_id,
-        steps.size,
-        step,
-        tally_of(steps[step].field.kind, @column, found),
-      )
+      @census.add(recipe.number, steps.size, step, tally_of(steps[step].field.kind, @column, found))
     }
 
     spec before = self
@@ -345,11 +337,12 @@ inline fn note_rows(top: Place, masks: [u64], bad_rows: u64, quota: Int, edit tr
   }
 }
 
-fn summaries_of(census: Census, memory: Memory, recipes: [Recipe?]) -> List<Summary> {
+fn summaries_of(census: Census, memory: Memory, plan: Plan) -> List<Summary> {
   var summaries = List<Summary>()
   summaries.reserve_exact(census.by_type.sum(tallies => tallies.count(tally => tally.count > 0)))
-  for type_id, tallies in census.by_type {
-    steps = recipes[type_id]?.row.conversions else continue
+  for number, tallies in census.by_type {
+    type_id = plan.live_types[number]
+    steps = plan.recipes[type_id]?.row.conversions else panic("a live type has a recipe")
     in_old_order = List.filled_by(tallies.size, k => k).sorted_by(k => steps[k].field.offset)
     for k in in_old_order {
       (step, tally) = (steps[k], tallies[k])

@@ -146,15 +146,23 @@ spec fn is_ready(upgrade: Upgrade, bytes: [u8], plan: Plan) -> Bool {
     and identical(upgrade.forwarding, plan.forwarding)
     and plan.has_bounds_for(upgrade.heap)
     and are_recipes(plan.recipes, upgrade.shapes, plan.migration)
+    and are_numbered(plan.recipes, plan.live_types)
 }
 
 // The copying of one part, whose old addresses are `from..to`.
-spec data Job { upgrade: Upgrade, recipes: List<Recipe?>, from: Int, to: Int }
+spec data Job {
+  upgrade: Upgrade,
+  recipes: List<Recipe?>,
+  live_types: List<u32>,
+  from: Int,
+  to: Int,
+}
 
 spec fn Job.is_on(self, bytes: [u8], forwarding: Forwarding, recipes: [Recipe?]) -> Bool {
   identical(@upgrade.original(), Original { bytes, forwarding })
     and identical(@recipes, recipes)
     and are_recipes(@recipes, @upgrade.shapes, @upgrade.heap.migration)
+    and are_numbered(@recipes, @live_types)
 }
 
 spec fn Job.origin(self) -> Int { @upgrade.heap.new_address(@from) }
@@ -198,8 +206,8 @@ spec fn Job.has_reached(self, reached: Int, batches: [Batch], space: [u8]) -> Bo
 
   @from <= reached <= @to
     and space.size == @offset(@to)
-    and batches.size == @recipes.size
-    and (every id, batch in batches { @is_batch(reached, id, batch) })
+    and batches.size == @live_types.size
+    and (every number, batch in batches { @is_batch(reached, @live_types[number], batch) })
     and every object in @from..reached {
       if @upgrade.heap.has(object) {
         @is_copied(object, space) or any batch in batches { batch.has(object) }
@@ -277,6 +285,8 @@ spec fn Job.has_recipe(self, id: Int, recipe: Recipe) -> Bool {
     and 0 <= id < @recipes.size
     and @recipes[id] is some(found)
     and identical(found, recipe)
+    and recipe.number < @live_types.size
+    and @live_types[recipe.number] == id
 }
 
 proof fn a_record_has_its_size(job: Job, object: Int, id: Int, recipe: Recipe) {
@@ -294,10 +304,10 @@ proof fn a_batch_is_apart(
 ) {
   require job.has_reached(reached, batches, space),
     job.has_recipe(id, recipe),
-    id < batches.size,
-    batches[id].count <= batch_size
+    recipe.number < batches.size,
+    batches[recipe.number].count <= batch_size
 
-  spec moves = batches[id].moves[..batches[id].count]
+  spec moves = batches[recipe.number].moves[..batches[recipe.number].count]
   spec size = recipe.record.bytes.size
   claim rows_of(moves, size).are_apart(moves.size, space.size)
 
@@ -312,9 +322,9 @@ proof fn a_batch_is_apart(
   }
 }
 
-spec fn is_emptied(before: [Batch], after: [Batch], id: Int) -> Bool {
+spec fn is_emptied(before: [Batch], after: [Batch], number: Int) -> Bool {
   after.size == before.size and every other, batch in after {
-    if other == id { batch.count == 0 } else { identical(batch, before[other]) }
+    if other == number { batch.count == 0 } else { identical(batch, before[other]) }
   }
 }
 
@@ -391,18 +401,18 @@ proof fn after_a_batch(
 ) {
   require job.has_reached(reached, full, before),
     job.has_recipe(id, recipe),
-    id < full.size,
-    full[id].count <= batch_size
+    recipe.number < full.size,
+    full[recipe.number].count <= batch_size
 
-  spec moves = full[id].moves[..full[id].count]
+  spec moves = full[recipe.number].moves[..full[recipe.number].count]
   spec rows = rows_of(moves, recipe.record.bytes.size)
 
   require rows.are_written(recipe.record, job.upgrade.original(), before, after),
-    is_emptied(full, emptied, id)
+    is_emptied(full, emptied, recipe.number)
 
   claim job.has_reached(reached, emptied, after)
 
-  prove every i in 0..moves.size { job.is_copied(full[id].moves[i].from, after) } by {
+  prove every i in 0..moves.size { job.is_copied(full[recipe.number].moves[i].from, after) } by {
     right_bytes_make_a_record(job, moves[i].from, id, recipe, after)
   }
 
@@ -411,8 +421,8 @@ proof fn after_a_batch(
       job.is_copied(object, after) or any batch in emptied { batch.has(object) }
     }
   } by {
-    if not full[id].has(object) and job.is_copied(object, before) {
-      a_batch_spares_others(job, reached, id, recipe, full[id], object, before, after)
+    if not full[recipe.number].has(object) and job.is_copied(object, before) {
+      a_batch_spares_others(job, reached, id, recipe, full[recipe.number], object, before, after)
     }
   }
 }

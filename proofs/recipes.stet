@@ -186,6 +186,20 @@ pub spec fn are_recipes(recipes: [Recipe?], before: [Shape], migration: Migratio
     }
 }
 
+pub spec fn are_rising(ids: [u32]) -> Bool {
+  every j in 0..ids.size {
+    every i in 0..j { ids[i] < ids[j] }
+  }
+}
+
+pub spec fn are_numbered(recipes: [Recipe?], live_types: [u32]) -> Bool {
+  every id, found in recipes {
+    if found is some(recipe) {
+      every number, live in live_types { (live == id) == (number == recipe.number) }
+    }
+  }
+}
+
 // Whether a new byte has what it should, when offsets in the old heap count from `from`.
 pub spec fn Byte.is_right(self, original: Original, from: Int, value: u8) -> Bool {
   match self {

@@ -1,4 +1,4 @@
-import heapshift { BadRules, Cost, Field, Heap, Kind, Layout, TooLarge, Unconvertible }
+import heapshift { BadRules, Cost, Field, Heap, Kind, Layout, Rule, TooLarge, Unconvertible }
 import ./farm { changes, farm, new_types, turbine_in }
 
 test "the cost, worked by hand" {
@@ -55,4 +55,28 @@ test "a heap is too large wherever it passes the limit" {
 
   types = [Layout("Empty", [Field("x", each(Kind.u32, Kind.u64))])]
   expect heap.measure(types, [:add("Empty", "x", :int(0))]) fails TooLarge {}
+}
+
+test "any of many types can be the ones with live objects" {
+  types = List.filled_by(2100, t => Layout("T{t}", [Field("x", :i16)]))
+  var heap = Heap(types)
+  used = [2051, 3, 1027, 3, 2099, 2051]
+  for i, t in used {
+    _ = heap.allocate("T{t - 1}")
+    object = heap.allocate("T{t}")
+    heap.set(object, "x", :int(-t))
+    heap.set_root("{i}", object)
+  }
+
+  unsigned = types.map(layout => Layout(layout.name, [Field("x", :u16)]))
+  _ = heap.measure(unsigned, types.map(layout => Rule.convert(layout.name, "x")))
+  expect heap.survey(0).summaries.map(summary => "{summary.type_name} {summary.count}")
+    == ["T3 2", "T1027 1", "T2051 2", "T2099 1"]
+
+  _ = heap.measure(types.reversed(), [])
+  heap.upgrade()
+  for i, t in used {
+    object = try heap.root("{i}")
+    expect heap.type_of(object) == "T{t}" and heap.get(object, "x") == :int(-t)
+  }
 }
