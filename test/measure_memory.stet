@@ -1,7 +1,9 @@
 // Checks that measuring gives a cost or a refusal with just the room that README.md states.
 import heapshift { Cost, Field, Heap, Layout, Ref, Rule, Unconvertible }
+import random { Rng }
 import runtime
 import tasks
+import ../tests/random_worlds { add_factors, add_replacements, any_kind, random_update }
 
 // A heap, and the update that it's about to be measured for.
 data Trial { heap: Heap, types: List<Layout>, rules: List<Rule> = [] }
@@ -112,7 +114,108 @@ fn check_many_references() {
   check_cost(trial, 302, 8_004_832)
 }
 
+fn one_of(edit rng: Rng, choices: [Int]) -> Int { choices[rng.below(choices.size)] }
+
+// Where a drawn heap's references lead: to any object, to a few, down a tree, or to a layer of
+// objects further on, so that each round of a search sends all its work to another place.
+type Aim = anywhere | few | tree | layers
+
+// Draws records or arrays that are nothing but references, with few or many roots. Half the time
+// they grow too much for the forwarding table, and half the time the last leads to a removed type.
+fn drawn_graph(seed: Int) -> Trial {
+  var rng = random.new(seed)
+  links = List.filled_by(one_of(edit rng, [1, 2, 4, 5, 60]), i => Field("f{i}", :ref))
+  rows = one_of(edit rng, [1, 1, 3, 100, 2000])
+  (width, aim) = (rows * links.size, Aim.all[rng.below(Aim.all.size)])
+  words = 1 + width.ceil_div(2)
+  count = one_of(edit rng, [70_000, 400_000, 1_200_000]).ceil_div(words)
+  (bytes, roots) = graph_bytes(edit rng, count, rows, width, aim)
+  added = List.filled_by(one_of(edit rng, [0, 9]), i => Field("new{i}", :u64))
+  var types = [Layout("Node", links + added)].list()
+  if rng.chance(0.5) { types.push(note) }
+  Trial {
+    heap: Heap.load([Layout("Node", links), note], bytes, roots),
+    types,
+    rules: added.map(field => Rule.add("Node", field.name, :int(0))),
+  }
+}
+
+// Returns the bytes and roots of `count` objects with `width` references each, and then a Note.
+fn graph_bytes(
+  edit rng: Rng,
+  count: Int,
+  rows: Int,
+  width: Int,
+  aim: Aim,
+) -> (List<u8>, Map<Text, Int>) {
+  words = 1 + width.ceil_div(2)
+  rooted = one_of(edit rng, [1, 300, 100_000])
+  var bytes = List.filled(8, u8(0)), roots = Map<Text, Int>()
+  for i in 0..count {
+    if i < rooted { roots["{i}"] = bytes.size }
+    bytes.put_le64(u64(rows) << 32)
+    for k in 0..width {
+      target = match aim {
+        :anywhere => rng.below(count + 1)
+        :few => if k < 2 { 2 * i + k + 1 } else { k % 3 }
+        :tree => width * i + k + 1
+        :layers => i + count.ceil_div(18) + k % 300
+      }
+
+      bytes.put_le32(u32(1 + words * min(target, count)))
+    }
+
+    bytes.grow_to(bytes.size.round_up(8), 0)
+  }
+
+  bytes.put_le64(1)
+  (bytes, roots)
+}
+
+// Draws an empty heap whose layouts and rules are large in one way.
+fn drawn_layouts(seed: Int) -> Trial {
+  var rng = random.new(seed)
+  (count, width, letters) =
+    [(5000, 0, 1), (5000, 1, 1), (500, 9, 1), (3, 1100, 1), (3, 3, 500_000)][seed % 5]
+  types = List.filled_by(count, t => {
+    fields = List.filled_by(width, i => Field("f{i}".pad_end(letters, '_'), any_kind(edit rng)))
+    Layout("T{t}".pad_end(letters, '_'), fields)
+  })
+
+  var (update, rules) = random_update(edit rng, types, "_new")
+  add_replacements(edit rng, types, edit update, edit rules)
+  add_factors(edit rng, types, edit update, edit rules)
+  Trial { heap: Heap(types), types: update.types, rules }
+}
+
+// The longest path that its objects allow, beside the largest table of addresses.
+fn grown_list() -> Trial {
+  var heap = Heap([alarm, note])
+  last = add_alarms(edit heap, 1_000_000)
+  heap.link(last, "next", heap.allocate("Note"))
+  added = List.filled_by(9, i => Field("new{i}", :u64))
+  rules = added.map(field => Rule.add("Alarm", field.name, :int(0)))
+  Trial { heap, types: [Layout("Alarm", alarm.fields + added)], rules }
+}
+
+// Whether the stated room gives the answer that all cores do with no limit.
+fn fits(take trial: Trial, name: Str) -> Bool {
+  limited = trial.in_stated_room()
+  if limited == trial.measure() { return true }
+  Console.print("{name} doesn't fit")
+  false
+}
+
+fn check_drawn_heaps() {
+  var verdicts = [fits(grown_list(), "the grown list")].list()
+  for seed in 0..80 { verdicts.push(fits(drawn_graph(seed), "graph {seed}")) }
+  for seed in 0..10 { verdicts.push(fits(drawn_layouts(seed), "layouts {seed}")) }
+  misses = verdicts.count(verdict => not verdict)
+  if misses > 0 { panic("{misses} of {verdicts.size} heaps need more than the stated room") }
+}
+
 fn main() {
+  check_drawn_heaps()
   check_a_list()
   check_cost(indexed(1_000_000, 1), 1_000_001, 20_000_016)
   check_many_references()
