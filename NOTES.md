@@ -29,6 +29,8 @@
     try the upgrade.
 11. An update that scales nothing gives the same answers as it did before there was scaling, and is
     no slower.
+12. If I have the room that README.md states, measuring gives me a cost or a refusal, and never a
+    crash.
 
 ## Other rules that a user would notice
 - Survivors keep their order in the heap, with no gaps.
@@ -57,9 +59,8 @@
   and one copy each of the names of the root, the type and the field that doesn't fit.
 - Room for a path adds at most 8 bytes to `table_bytes` for each live object, and nothing if they
   average 24 bytes or more in the new heap.
-- No cost counts what `measure` takes for itself. It frees a bit for each word of the heap and a few
-  bytes for each reference, and keeps a few hundred bytes for each field of the layouts and each
-  value that a rule replaces.
+- Beyond the cost's tables, a measurement keeps a few hundred bytes for each field of the layouts
+  and each value that a rule replaces.
 - `measure` fails with `TooLarge` if the new heap would pass 32 GiB.
 - `set` and a rule's starting value refuse to round too, so `:float(0.1)` can't go in an `f32`.
 - A NaN or an infinity fits either float kind and no integer kind.

@@ -59,6 +59,22 @@ It returns a `Cost`: the bytes for the new heap and the side tables, and the obj
 copy. The program can go on reading, and setting numbers. If it allocates, links or changes a root,
 it has to measure again.
 
+`measure` needs memory of its own, which no cost counts. **Keep this much free before you call it,**
+and you get a cost or a refusal. That includes the whole path to an object whose type is removed.
+
+| Bytes | For |
+|-|-|
+| 1,000,000 | Any heap, on any number of cores |
+| Half of `bytes().size` | The heap |
+| 20 | Each object, live or not, as `object_count()` counts them |
+| 4 | Each root |
+| 1,000 | Each type and each field, in both the old layouts and the new, and each rule |
+| 10 | Each byte of the names in those layouts and rules |
+
+That's about 29 MB for a list of a million 16-byte Alarms, and 31 MB for a 20 MB heap with an array
+that leads to a million objects. It doesn't cover a refusal's text. Like a cost, it's in the bytes
+that Stet's runtime counts. The process may hold a few MB more, for threads and for what it's freed.
+
 `upgrade()` is the pause: one pass over the live objects. It fails with `Unconvertible`, or with
 `NotMeasured` if there's no current measurement. A `Ref` from before an upgrade that succeeded is
 refused. Use a `Ref` only with its own heap, since another may take it for one of its objects, and
@@ -213,11 +229,12 @@ The rules are numbered as in NOTES.md. These limits apply to all of them:
 | 4. Just what's reachable survives | The live objects are just those that a root reaches through kept fields. | |
 | 5. A refusal has a true path | The path leads from a root, through kept fields, to an object that can't be converted: the named field and row don't fit, or its type is removed. A type counts as removed only if no rule renames it, and its name is gone or was given to another. If `path_to` accepts a `Ref`, it gives a path to that object if it's live, and none if it isn't. | That the path is a shortest one. Which of several faults is reported. The value and the type's name in the report. |
 | 6. The cost is right | `new_heap_bytes`, `live_objects` and `fields` are the totals for the live objects. The new heap has just that size. | `table_bytes`, and so **that an upgrade, a refusal, a path or a survey fits in the measured memory.** `dead_objects`. That `TooLarge` is reported only past 32 GiB. |
-| 7. No field is lost or made up | Each new field comes from the old one that a rule renames to it, or the one of the same name, or a rule that adds it. No field of a kept type is lost or changes kind without a rule. No two types are merged. | That `measure` accepts valid layouts and rules. That it refuses bad rules, such as those that match nothing or conflict, a `widen` that narrows, a replacement that doesn't fit, or scaling a reference. |
+| 7. No field is lost or made up | Each new field comes from the old one that a rule renames to it, or the one of the same name, or a rule that adds it. No field of a kept type is lost or changes kind without a rule. No two types are merged. | That `measure` accepts valid layouts and rules. That it refuses bad rules, such as those that match nothing or conflict, a `widen` that narrows, a replacement that doesn't fit, or scaling a reference. The reason that it gives. |
 | 8. A survey foretells the upgrade | If nothing changes after a survey that counted nothing, `upgrade` succeeds. If it counted any, `upgrade` is refused for the object, row and field that it lists first. | The exact count, the summaries, the rest of the list, and each listed value, kind and type's name. |
 | 9. Looking changes nothing | `survey` and `path_to` can only read the heap and its measurement, which the compiler checks. | |
 | 10. A value is scaled once | A value that isn't replaced is scaled by its rule's factor once, however many references lead to it, and however many refusals came first. Between integer kinds, the exact product arrives if it fits, and otherwise the upgrade stops. Calling `upgrade` again after it succeeded is refused. But if you measure the same rule again, that's a new update, and **it scales again.** | That scaling changes no figure of the cost. |
 | 11. Other updates are as before | A field that no rule scales isn't scaled, and rule 2 holds for it. | The words of a refusal or a summary. Speed was compared by hand, and no test asserts it. |
+| 12. Measuring has a stated room | | **That `measure` fits in it.** |
 
 It's also proved that a measurement can't outlive a change of shape. Each public method of `Heap`
 besides `measure` and `upgrade`, even one that's added later, either changes nothing but number
@@ -254,6 +271,8 @@ four cores.
   take no longer than their pauses. Without that argument, as among the other scripts, it counts one
   core's time, and allows a quarter more for the five heaps of short arrays. It also checks that
   20,000 unused types add little to any call on a large heap. It needs about 5 GB.
+- test/measure_memory.stet measures about a hundred heaps on one core, with just the stated room
+  free. They have long paths, millions of references, or large layouts and rules.
 - test/pause_memory.stet checks, for eight large heaps on one core, that the pause holds what its
   cost says, and for two hundred drawn ones that it holds no more, whether or not it's refused. Its
   paths have up to a million steps, through any fields and rows, and names of up to 200,000 letters.

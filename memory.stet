@@ -38,6 +38,7 @@ pub data Grain {
   parts_at_once: Size = 256,  // A refusal can't stop the other cores, so they're given this many.
   stripe_shift: Int = 16,     // The heap is marked in stripes of `1 << stripe_shift` words.
   worth_sharing: Size = 256,  // Fewer objects than this are read on one core.
+  least_mail: Size = 16_384,  // In any heap, a round of marking may mail this many references.
 }
 
 pub data Memory {
@@ -134,14 +135,6 @@ pub inline fn set_bit(edit word: u64, address: Address) -> Bool {
   was_clear = word & bit_of(address) == 0
   word |= bit_of(address)
   was_clear
-}
-
-pub inline fn clear_bit(edit word: u64, address: Address) {
-  claim every k in 0..64 {
-    has_bit(word, k) == (k != address % 64 and has_bit(old word, k))
-  }
-
-  word &= ~bit_of(address)
 }
 
 // How many bits are set below this position.

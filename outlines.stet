@@ -95,32 +95,48 @@ pub inline fn each_target(
   }
 }
 
-// Whether the header of each of these objects is in the heap, and `targets` has their kept
-// references and nothing else but nulls.
-pub spec fn are_targets(graph: Graph, objects: [Address], targets: [Address]) -> Bool {
+// Whether the header of each of these objects is in the heap, and `targets` has the kept references
+// of those that aren't put off, and nothing but references of theirs and nulls.
+pub spec fn are_targets(
+  graph: Graph,
+  objects: [Address],
+  targets: [Address],
+  put_off: [Address],
+) -> Bool {
   (every object in objects {
-    8 * object + 8 <= graph.bytes.size and every child: Address {
-      if graph.links(object, child) { targets.has(child) }
-    }
+    8 * object + 8 <= graph.bytes.size
+      and (put_off.has(object) or every child: Address {
+        if graph.links(object, child) { targets.has(child) }
+      })
   })
+    and (every object in put_off { objects.has(object) })
     and every target in targets {
       target == null or any object in objects { graph.links(object, target) }
     }
 }
 
+// How many kept references an object has, including nulls.
+pub inline fn link_count(bytes: [u8], outlines: [Outline], address: Address) -> Int {
+  header = header_at(bytes, address)
+  outlines[header.type_id].kept.size * header.rows
+}
+
 // Replaces `targets` with the kept references of some objects, in no fixed order and mixed with
-// nulls. It starts to load the `upcoming` objects as it goes.
+// nulls. Beyond a few for each object, it takes at most `room`, and puts off the objects that would
+// need more. It starts to load the `upcoming` objects as it goes.
 pub inline fn gather(
   bytes: [u8],
   outlines: [Outline],
   objects: [Address],
   upcoming: [Address],
+  room: Int,
   edit targets: List<Address>,
+  edit put_off: List<Address>,
   graph: ProofOnly<Graph>,
 ) {
   require objects.size <= 64
-  proved require are_outlines(outlines, bytes, graph)
-  claim are_targets(graph, objects, targets)
+  proved require are_outlines(outlines, bytes, graph), put_off.is_empty()
+  claim are_targets(graph, objects, targets, put_off)
 
   targets.truncate(objects.size * quick_links)
   targets.grow_to(objects.size * quick_links, null)
@@ -129,17 +145,26 @@ pub inline fn gather(
   for i, address in objects {
     if i < upcoming.size { prefetch_object(bytes, upcoming[i]) }
     (found, is_slow) = quick_targets(bytes, outlines, address, graph)
-    edit room = slots.chunk(i, quick_links)
-    for k in 0..quick_links { room[k] = found[k] }
+    edit own = slots.chunk(i, quick_links)
+    for k in 0..quick_links { own[k] = found[k] }
     slow |= u64(is_slow) << i
   }
 
   for i in objects.size..upcoming.size { prefetch_object(bytes, upcoming[i]) }
   proof after_the_quick_targets(graph, objects, slow, targets)
   while slow != 0 {
-    spec before = targets
-    push_targets(bytes, outlines, objects[slow.trailing_zeros()], edit targets, graph)
-    proof after_a_slow_object(graph, objects, slow, before, targets)
+    invariant has_gathered(graph, objects, slow, targets, put_off)
+
+    spec (before, earlier) = (targets, put_off)
+    object = objects[slow.trailing_zeros()]
+    if targets.size + link_count(bytes, outlines, object) <= objects.size * quick_links + room {
+      push_targets(bytes, outlines, object, edit targets, graph)
+      proof after_a_slow_object(graph, objects, slow, before, targets, put_off)
+    } else {
+      put_off.push(object)
+      proof after_putting_off(graph, objects, slow, targets, earlier)
+    }
+
     slow &= slow - 1
   }
 }

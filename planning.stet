@@ -150,7 +150,7 @@ pub fn Plan.new(memory: Memory, take migration: Migration, grain: Grain = Grain 
   var words = 1, listed = List<Address>(), part_bounds = List<Int>(), listed_before = List<Size>()
   listed.reserve_exact(tallies.sum(tally => tally.listed.size))
   part_bounds.reserve_exact(tallies.size + 1)
-  for k, tally in tallies {
+  for k in 0..tallies.size {
     invariant 1 <= words <= max_words, part_bounds.size == k, listed_before.size == k
     invariant add_up(
       heap,
@@ -164,8 +164,13 @@ pub fn Plan.new(memory: Memory, take migration: Migration, grain: Grain = Grain 
       is_joined(heap, j * size, tallies[j], part_bounds[j], listed_before[j], listed)
     }
 
+    tally = tallies[k]
     if tally.words > max_words - words { fail TooLarge {} }
     if tally.removed is some(at) {
+      // The room that README.md states counts on the path, and the search for it, having this.
+      blocks = []
+      tallies = []
+      listed = []
       fail unconvertible(memory, migration, live, at, :type_removed)
     }
 

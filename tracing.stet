@@ -4,12 +4,15 @@
 // objects, so cores share nothing that they write. In a round, each marker follows references for
 // as long as they stay in its own stripes, and mails the rest to their markers for the next round.
 // While there's too little to share out, as along one long list, one core does it all.
+//
+// README.md's room for measuring allows for a few lists of objects, but not for a list of all the
+// references. So a marker mails only so many in a round, and keeps its other objects for the next.
 import parallel
 import ./graphs { Graph, a_closed_set_has_all, graph_of, is_set }
-import ./memory { Address, Grain, Memory, block_words, clear_bit, first_row_of, header_at, null }
+import ./memory { Address, Grain, Memory, block_words, first_row_of, header_at, null }
 import ./memory { set_bit }
 import ./outlines { Outline, few_lists, gather, keeps_every_link, outlines_of, prefetch_object }
-import ./outlines { a_target_is_a_link, are_outlines, are_targets, prefetch_onward }
+import ./outlines { a_target_is_a_link, are_outlines, are_targets, link_count, prefetch_onward }
 import ./planning { lowest_bit, without_lowest_bit }
 import ./rules { Migration }
 
@@ -49,20 +52,11 @@ inline fn Stripes.mark(self, address: Address, edit marks: [u64]) -> Bool {
   }
 
   was_clear = set_bit(edit marks[@index(address)], address)
-  proof changing_a_mark(self, address, true, old marks, marks)
+  proof setting_a_mark(self, address, old marks, marks)
   was_clear
 }
 
-inline fn Stripes.unmark(self, address: Address, edit marks: [u64]) {
-  claim every other: Address {
-    @has(marks, other) == (other != address and @has(old marks, other))
-  }
-
-  clear_bit(edit marks[@index(address)], address)
-  proof changing_a_mark(self, address, false, old marks, marks)
-}
-
-// What one marker has sent to each of the others: objects that are live, and may be marked already.
+// A list of live objects for each marker. Those that one marker sends may be marked already.
 type Mail = List<List<Address>>
 
 // Returns a bit for each word of the heap, which is set if a live object starts there.
@@ -103,7 +97,7 @@ pub fn find_live(memory: Memory, migration: Migration, grain: Grain = Grain {}) 
     // Each marked object can be reached, and its targets are marked or are in `reached`.
     invariant is_tracing(graph, stripes, marks, reached, [])
 
-    reached = trace_alone(
+    unread = trace_alone(
       memory.bytes,
       outlines,
       stripes,
@@ -112,14 +106,31 @@ pub fn find_live(memory: Memory, migration: Migration, grain: Grain = Grain {}) 
       edit marks,
       proof_only(graph),
     )
-    if reached.is_empty() { break }
-    reached =
-      trace_together(memory.bytes, outlines, stripes, reached, grain, edit marks, proof_only(graph))
+    reached = []
+    if unread.is_empty() { break }
+    reached = trace_together(
+      memory.bytes,
+      outlines,
+      stripes,
+      unread,
+      grain,
+      mail_room(memory, grain),
+      edit marks,
+      proof_only(graph),
+    )
   }
 
   live = in_heap_order(stripes, marks, memory.blocks())
   proof after_every_mark(graph, stripes, marks, live)
   live
+}
+
+// How many references a marker may mail in a round. With the last round's mail, the targets in hand
+// and lists' spare capacity, each takes up to 32 bytes. So all the markers and their marks take
+// under half of the heap's size, 4 bytes for each object, and 1 MB. Less would make more rounds.
+fn mail_room(memory: Memory, grain: Grain) -> Int {
+  with_stripes = min(memory.words().ceil_div(1 << grain.stripe_shift), markers)
+  (grain.least_mail + memory.bytes.size / 70 + memory.objects / 8).ceil_div(with_stripes)
 }
 
 fn in_heap_order(stripes: Stripes, marks: [u64], blocks: Size) -> List<u64> {
@@ -149,7 +160,7 @@ fn in_heap_order(stripes: Stripes, marks: [u64], blocks: Size) -> List<u64> {
 }
 
 // Marks the objects that were reached, and those that they lead to. If it finds `limit` or more
-// that are still to be read, it returns them unmarked.
+// that are still to be read, it returns them.
 simd fn trace_alone(
   bytes: [u8],
   outlines: [Outline],
@@ -161,7 +172,7 @@ simd fn trace_alone(
 ) -> List<Address> {
   proved require are_outlines(outlines, bytes, graph),
     is_tracing(graph, stripes, marks, reached, [])
-  claim is_tracing(graph, stripes, marks, result, []), limit is not none or result.is_empty()
+  claim is_tracing(graph, stripes, marks, [], result), limit is not none or result.is_empty()
 
   var unread = List<Address>(), found = List<Address>()
   for i, address in reached {
@@ -193,15 +204,6 @@ simd fn trace_alone(
 
     swap(edit unread, edit found)
     found.clear()
-  }
-
-  spec marked = marks
-  for i, address in unread {
-    invariant every object: Address {
-      stripes.has(marks, object) == (stripes.has(marked, object) and not unread[..i].has(object))
-    }
-
-    stripes.unmark(address, edit marks)
   }
 
   unread
@@ -261,103 +263,161 @@ inline fn mark_targets(
   }
 }
 
-// Runs rounds for as long as their mail brings enough new objects, and returns what's left of it.
+// Runs rounds until each marked object has been read and the mail brings few new ones. Returns
+// what's left of the mail.
 fn trace_together(
   bytes: [u8],
   outlines: [Outline],
   stripes: Stripes,
-  reached: [Address],
+  take marked: List<Address>,
   grain: Grain,
+  room: Int,
   edit marks: [u64],
   graph: ProofOnly<Graph>,
 ) -> List<Address> {
   proved require are_outlines(outlines, bytes, graph), marks.size == markers * stripes.share
-  proved require is_tracing(graph, stripes, marks, reached, [])
+  proved require is_tracing(graph, stripes, marks, [], marked)
   claim is_tracing(graph, stripes, marks, result, [])
 
   var mail = List.filled(markers, Mail.filled(markers, [])), sent = copy mail
-  mail[0] = addressed(stripes, reached)
-  proof the_first_mail(graph, stripes, marks, reached, mail)
+  var unread = Mail.filled(markers, [])
+  spec (first, empty) = (marked, unread)
+  deal(stripes, marked, edit unread)
+  proof the_first_round(graph, stripes, marks, first, mail, empty, unread)
   share = Int(stripes.share)
   var arrivals = [0; markers]
   loop {
     // Between rounds, whatever has been reached and isn't marked is in the mail.
-    invariant is_tracing(graph, stripes, marks, all_in(mail), []) and is_post(graph, stripes, mail)
+    invariant is_between_rounds(graph, stripes, marks, mail, unread)
 
-    spec before = marks
+    spec (before, held) = (marks, unread)
     parallel.each_index(markers, k => {
       invariant marks.size == before.size
         and every at in k * share..marks.size { marks[at] == before[at] }
+      invariant unread.size == markers and every j in k..markers { unread[j] == held[j] }
       invariant sent.size == markers and every outbox in sent { outbox.size == markers }
       invariant every j in 0..k {
-        has_run(
-          graph,
-          stripes,
-          j,
-          mail,
-          share_of(before, j, share),
-          share_of(marks, j, share),
-          sent[j],
-        )
+        marker_of(graph, stripes, j, before, held[j])
+          .has_run(mail, share_of(marks, j, share), sent[j], unread[j])
       }
 
+      prove marks[k * share..k * share + share] == share_of(before, k, share)
       arrivals[k] = run_marker(
         bytes,
         outlines,
         stripes,
         u32(k),
         mail,
+        room,
         edit marks.chunk(k, share),
+        edit unread[k],
         edit sent[k],
         graph,
       )
     })
 
-    proof after_a_round(graph, stripes, before, marks, mail, sent)
+    proof after_a_round(graph, stripes, before, marks, mail, sent, held, unread)
     swap(edit mail, edit sent)
-    if 2 * arrivals.sum() < grain.worth_sharing { return mail.flat_map(boxes => boxes.flatten()) }
+    read_huge_objects(
+      bytes,
+      outlines,
+      stripes,
+      room,
+      edit marks,
+      edit unread,
+      graph,
+      proof_only(mail),
+    )
+    if 2 * arrivals.sum() < grain.worth_sharing and unread.all(objects => objects.is_empty()) {
+      proof after_the_last_round(graph, stripes, marks, mail, unread)
+      return mail.flat_map(boxes => boxes.flatten())
+    }
   }
 }
 
-fn addressed(stripes: Stripes, objects: [Address]) -> Mail {
-  claim result.size == markers
-  claim every object in objects { result[stripes.owner(object)].has(object) }
-  claim every k, box in result {
-    every object in box { stripes.owner(object) == k and objects.has(object) }
+// Adds each object to its marker's list.
+fn deal(stripes: Stripes, take objects: List<Address>, edit lists: Mail) {
+  proved require lists.size == markers
+  claim is_dealt(stripes, objects, old lists, lists)
+
+  for i, address in objects {
+    invariant is_dealt(stripes, objects[..i], old lists, lists)
+
+    lists[stripes.owner(address)].push(address)
   }
+}
 
-  var boxes = Mail.filled(markers, [])
-  for address in objects { boxes[stripes.owner(address)].push(address) }
+// A marker stops at an object with more references than a round has room for. One core reads those,
+// since it needs no mail.
+simd fn read_huge_objects(
+  bytes: [u8],
+  outlines: [Outline],
+  stripes: Stripes,
+  room: Int,
+  edit marks: [u64],
+  edit unread: Mail,
+  graph: ProofOnly<Graph>,
+  mail: ProofOnly<List<Mail>>,
+) {
+  proved require are_outlines(outlines, bytes, graph)
+  proved require is_between_rounds(graph, stripes, marks, mail, unread)
+  claim is_between_rounds(graph, stripes, marks, mail, unread)
 
-  boxes
+  for k in 0..markers {
+    while unread[k].last() is some(object) and link_count(bytes, outlines, object) > room {
+      invariant is_between_rounds(graph, stripes, marks, mail, unread)
+
+      spec (before, held) = (marks, unread)
+      var found = List<Address>()
+      _ = unread[k].pop()
+      mark_targets(bytes, outlines, stripes, object, false, edit marks, edit found, graph)
+      spec (fresh, rest) = (found, unread)
+      deal(stripes, found, edit unread)
+      proof after_a_huge_object(
+        graph, stripes, k, object, before, marks, mail, held, rest, fresh, unread,
+      )
+    }
+  }
 }
 
 // One marker's part in a round. It reads its mail a little at a time, so that the objects near one
-// that it was sent are read while they're still in the cache. Returns how many of those that it
-// was sent were new.
+// that it was sent are read while they're still in the cache. Once it has no room to mail more, it
+// only marks the rest, and leaves them in `unread`. Returns how many new objects it was given.
 simd fn run_marker(
   bytes: [u8],
   outlines: [Outline],
   stripes: Stripes,
   number: u32,
   mail: [Mail],
+  room: Int,
   edit marks: [u64],
+  edit unread: List<Address>,
   edit outbox: Mail,
   graph: ProofOnly<Graph>,
 ) -> Int {
-  spec marker = Marker { graph, stripes, number, first: old marks }
+  spec marker = Marker { graph, stripes, number, first: old marks, held: old unread }
   proved require are_outlines(outlines, bytes, graph), is_post(graph, stripes, mail)
   proved require number < markers, outbox.size == markers
-  claim has_run(graph, stripes, number, mail, old marks, marks, outbox), outbox.size == markers
+  proved require every object in unread { graph.reaches(object) }
+  claim marker.has_run(mail, marks, outbox, unread), outbox.size == markers
 
-  for edit box in outbox { box.clear() }
-  var unread = List<Address>(), targets = List<Address>(), sender = 0, opened: Size = 0
-  var batch = [null; batch_size], size: Size = 0, arrivals = 0
+  // A large box gives its memory back, or in time each might have room for a whole round's mail.
+  for edit box in outbox {
+    if box.size > room / (4 * markers) { box = [] } else { box.clear() }
+  }
+
+  var targets = List<Address>(), put_off = List<Address>(), sender = 0, opened: Size = 0
+  var batch = [null; batch_size], size: Size = 0, arrivals = unread.size, room_left = room
   loop {
-    invariant size <= batch_size and marker.is_working(marks, outbox, unread, batch[..size], [])
+    invariant size <= batch_size
+      and marker.is_working(marks, outbox, unread, batch[..size] + put_off, [])
     invariant marker.has_opened(mail, sender, opened, marks)
 
-    while unread.size < batch_size and sender < mail.size {
+    is_full = room_left <= 0 or not put_off.is_empty()
+    while (is_full or unread.size < batch_size) and sender < mail.size {
+      invariant marker.is_working(marks, outbox, unread, batch[..size] + put_off, [])
+      invariant marker.has_opened(mail, sender, opened, marks)
+
       inbox = mail[sender][number][opened..]
       group = inbox.first_items(32)
       for soon in inbox[group.size..].first_items(32) {
@@ -369,11 +429,16 @@ simd fn run_marker(
       (sender, opened) = if inbox.size > 32 { (sender, opened + 32) } else { (sender + 1, 0) }
     }
 
-    if size == 0 and unread.is_empty() { return arrivals }
+    if is_full or size == 0 and unread.is_empty() {
+      proof leaving_the_rest(marker, mail, marks, outbox, unread, batch[..size], put_off)
+      unread.extend(batch[..size])
+      unread.extend(put_off)
+      return arrivals
+    }
 
     spec (was_unread, was_read, unswept) = (unread, batch[..size], marks)
     next = unread.last_items(batch_size)
-    gather(bytes, outlines, batch[..size], next, edit targets, graph)
+    gather(bytes, outlines, batch[..size], next, room_left, edit targets, edit put_off, graph)
     size = next.size
     batch[..size].copy_from(next)
     unread.truncate(unread.size - size)
@@ -388,11 +453,18 @@ simd fn run_marker(
       was_read,
       unread,
       batch[..size],
+      put_off,
       gathered,
       targets,
     )
     for part in 0..targets.size / 64 {
-      invariant marker.is_working(marks, outbox, unread, batch[..size], targets[64 * part..])
+      invariant marker.is_working(
+        marks,
+        outbox,
+        unread,
+        batch[..size] + put_off,
+        targets[64 * part..],
+      )
 
       group = targets[64 * part..64 * part + 64]
       linked = which(group, target => target != null)
@@ -400,6 +472,7 @@ simd fn run_marker(
       spec (before, earlier, unsent) = (marks, unread, outbox)
       _ = mark(group, linked & mine, stripes, edit marks, edit unread, proof_only(marker))
       send(group, linked & ~mine, stripes, edit outbox)
+      room_left -= (linked & ~mine).count_ones()
       proof after_a_group(
         marker,
         targets,
@@ -412,7 +485,7 @@ simd fn run_marker(
         outbox,
         earlier,
         unread,
-        batch[..size],
+        batch[..size] + put_off,
       )
     }
   }

@@ -34,7 +34,8 @@ fn drop_spare() -> Migration {
 }
 
 fn live_list(memory: Memory, migration: Migration) -> List<Size> {
-  grain = Grain { stripe_shift: 6, worth_sharing: each(1, 8, 1000) }
+  (worth_sharing, least_mail) = each((1, 1 << 20), (8, 1 << 20), (1000, 1), (1, 1), (8, 300))
+  grain = Grain { stripe_shift: 6, worth_sharing, least_mail }
   BitSet.of_words(find_live(memory, migration, grain)).list()
 }
 

@@ -1,8 +1,14 @@
 // Why a round of markers, each with its own share of the marks, loses no object and adds none.
 part of tracing
 
-// One marker in one round, and its share of the marks when that began.
-spec data Marker { graph: Graph, stripes: Stripes, number: Int, first: List<u64> }
+// One marker in one round, and its share of the marks and its unread objects when that began.
+spec data Marker {
+  graph: Graph,
+  stripes: Stripes,
+  number: Int,
+  first: List<u64>,
+  held: List<Address>,
+}
 
 // Whether an object is this marker's, and is marked in its share.
 spec fn Marker.has(self, marks: [u64], object: Address) -> Bool {
@@ -119,6 +125,13 @@ spec fn Marker.has_read(
   }
 }
 
+// Whether these objects can be reached, and this marker has marked them or began with them.
+spec fn Marker.holds(self, marks: [u64], objects: [Address]) -> Bool {
+  every object in objects {
+    @graph.reaches(object) and (@has(marks, object) or @held.has(object))
+  }
+}
+
 // What's true throughout a marker's work.
 spec fn Marker.is_working(
   self,
@@ -134,11 +147,11 @@ spec fn Marker.is_working(
 
   @keeps(@first, marks)
     and is_outbox(@graph, @stripes, outbox)
-    and (every object in unread { @graph.reaches(object) })
-    and (every object in batch { @graph.reaches(object) })
+    and @holds(marks, unread)
+    and @holds(marks, batch)
     and (every object in targets { object == null or @graph.reaches(object) })
     and every object: Address {
-      if @has(marks, object) and not @has(@first, object) {
+      if @has(marks, object) and (not @has(@first, object) or @held.has(object)) {
         @graph.reaches(object)
           and (unread.has(object) or batch.has(object) or @has_read(marks, outbox, targets, object))
       }
@@ -154,20 +167,31 @@ spec fn Marker.has_opened(self, mail: [Mail], sender: Int, opened: Int, marks: [
   }
 }
 
-// Whether a marker has marked all its mail, and has read each object that it marked.
-spec fn has_run(
-  graph: Graph,
-  stripes: Stripes,
-  number: Int,
+// Whether a marker has marked all its mail, and has read each of its objects that isn't `unread`.
+spec fn Marker.has_run(
+  self,
   mail: [Mail],
-  before: [u64],
-  after: [u64],
+  marks: [u64],
   outbox: [List<Address>],
+  unread: [Address],
 ) -> Bool {
   opaque
 
-  marker = Marker { graph, stripes, number, first: before }
-  marker.has_opened(mail, mail.size, 0, after) and marker.is_working(after, outbox, [], [], [])
+  @has_opened(mail, mail.size, 0, marks) and @is_working(marks, outbox, unread, [], [])
+}
+
+proof fn leaving_the_rest(
+  marker: Marker,
+  mail: [Mail],
+  marks: [u64],
+  outbox: [List<Address>],
+  unread: [Address],
+  batch: [Address],
+  put_off: [Address],
+) {
+  require marker.has_opened(mail, mail.size, 0, marks)
+  require marker.is_working(marks, outbox, unread, batch + put_off, [])
+  claim marker.has_run(mail, marks, outbox, unread + batch + put_off)
 }
 
 proof fn after_gathering(
@@ -178,13 +202,14 @@ proof fn after_gathering(
   read: [Address],
   unread: [Address],
   batch: [Address],
+  put_off: [Address],
   gathered: [Address],
   targets: [Address],
 ) {
   require marker.is_working(marks, outbox, was_unread, read, []), was_unread == unread + batch
-  require are_targets(marker.graph, read, gathered), gathered.is_prefix_of(targets)
+  require are_targets(marker.graph, read, gathered, put_off), gathered.is_prefix_of(targets)
   require every i in gathered.size..targets.size { targets[i] == null }
-  claim marker.is_working(marks, outbox, unread, batch, targets)
+  claim marker.is_working(marks, outbox, unread, batch + put_off, targets)
 
   unfold marker.is_working(marks, outbox, was_unread, read, [])
   prove every object in read {
@@ -222,7 +247,7 @@ proof fn after_a_group(
 
   claim marker.is_working(after, outbox, unread, batch, targets[at + 64..])
 
-  prove every object in unread { marker.graph.reaches(object) }
+  prove marker.holds(after, unread)
   prove every object: Address {
     if is_in(marker.stripes, unsent, object) { is_in(marker.stripes, outbox, object) }
   }
@@ -254,26 +279,111 @@ proof fn the_mail_is_its_boxes(graph: Graph, stripes: Stripes, mail: [Mail]) {
   }
 }
 
-proof fn the_first_mail(
+spec fn all_of(lists: [List<Address>]) -> [Address] { lists.flat_map(list => list) }
+
+proof fn each_is_in_its_own_list(graph: Graph, stripes: Stripes, lists: [List<Address>]) {
+  require is_outbox(graph, stripes, lists)
+  claim every object: Address { all_of(lists).has(object) == is_in(stripes, lists, object) }
+  claim every object in all_of(lists) { is_in(stripes, lists, object) }
+}
+
+// Whether these objects have been added to their markers' lists.
+spec fn is_dealt(
+  stripes: Stripes,
+  objects: [Address],
+  before: [List<Address>],
+  after: [List<Address>],
+) -> Bool {
+  after.size == before.size
+    and (every object in objects { is_in(stripes, after, object) })
+    and every k, list in after {
+      before[k].is_prefix_of(list) and every i in before[k].size..list.size {
+        stripes.owner(list[i]) == k and objects.has(list[i])
+      }
+    }
+}
+
+spec fn is_between_rounds(
   graph: Graph,
   stripes: Stripes,
   marks: [u64],
-  reached: [Address],
   mail: [Mail],
+  unread: [List<Address>],
+) -> Bool {
+  is_post(graph, stripes, mail)
+    and is_outbox(graph, stripes, unread)
+    and is_tracing(graph, stripes, marks, all_in(mail), all_of(unread))
+}
+
+proof fn the_first_round(
+  graph: Graph,
+  stripes: Stripes,
+  marks: [u64],
+  marked: [Address],
+  mail: [Mail],
+  empty: [List<Address>],
+  unread: [List<Address>],
 ) {
-  require is_tracing(graph, stripes, marks, reached, []), mail.size == markers
-  require every boxes in mail { boxes.size == markers }
-  require every object in reached { is_in(stripes, mail[0], object) }
-  require every boxes in mail {
-    every k, box in boxes {
-      every object in box { stripes.owner(object) == k and reached.has(object) }
-    }
+  require is_tracing(graph, stripes, marks, [], marked), is_post(graph, stripes, mail)
+  require empty.size == markers, every list in empty { list.is_empty() }
+  require is_dealt(stripes, marked, empty, unread)
+  claim is_between_rounds(graph, stripes, marks, mail, unread)
+
+  each_is_in_its_own_list(graph, stripes, unread)
+  the_mail_is_its_boxes(graph, stripes, mail)
+}
+
+proof fn after_the_last_round(
+  graph: Graph,
+  stripes: Stripes,
+  marks: [u64],
+  mail: [Mail],
+  unread: [List<Address>],
+) {
+  require is_between_rounds(graph, stripes, marks, mail, unread)
+  require every list in unread { list.is_empty() }
+  claim is_tracing(graph, stripes, marks, all_in(mail), [])
+
+  each_is_in_its_own_list(graph, stripes, unread)
+}
+
+proof fn after_a_huge_object(
+  graph: Graph,
+  stripes: Stripes,
+  number: Int,
+  object: Address,
+  before: [u64],
+  after: [u64],
+  mail: [Mail],
+  held: [List<Address>],
+  rest: [List<Address>],
+  found: [Address],
+  unread: [List<Address>],
+) {
+  require is_between_rounds(graph, stripes, before, mail, held), 0 <= number < markers
+  require rest.size == markers, held[number] == rest[number] + [object]
+  require every k, list in rest { k == number or list == held[k] }
+  require has_marked(stripes, before, after, [], found), is_dealt(stripes, found, rest, unread)
+  require 8 * object + 8 <= graph.bytes.size, every child in found { graph.links(object, child) }
+  require every child: Address {
+    if graph.links(object, child) { stripes.has(after, child) }
   }
 
-  claim is_post(graph, stripes, mail), is_tracing(graph, stripes, marks, all_in(mail), [])
+  claim is_between_rounds(graph, stripes, after, mail, unread)
 
-  prove is_post(graph, stripes, mail)
-  prove every object in reached { all_in(mail).has(object) }
+  prove graph.reaches(object)
+  prove every child in found { graph.reaches(child) }
+  prove is_outbox(graph, stripes, rest)
+  prove every other: Address {
+    if is_in(stripes, held, other) { other == object or is_in(stripes, unread, other) }
+  }
+
+  prove every other: Address {
+    if is_in(stripes, unread, other) { is_in(stripes, held, other) or found.has(other) }
+  }
+
+  each_is_in_its_own_list(graph, stripes, held)
+  each_is_in_its_own_list(graph, stripes, unread)
 }
 
 spec fn share_of(marks: [u64], number: Int, share: Int) -> [u64] {
@@ -284,6 +394,16 @@ spec fn share_of(marks: [u64], number: Int, share: Int) -> [u64] {
   }
 }
 
+spec fn marker_of(
+  graph: Graph,
+  stripes: Stripes,
+  number: Int,
+  marks: [u64],
+  held: [Address],
+) -> Marker {
+  Marker { graph, stripes, number, first: share_of(marks, number, stripes.share), held }
+}
+
 // What a round did with one object, which is all its own marker's doing.
 spec fn is_handled(
   graph: Graph,
@@ -292,15 +412,23 @@ spec fn is_handled(
   after: [u64],
   mail: [Mail],
   outbox: [List<Address>],
+  held: [Address],
+  unread: [Address],
   object: Address,
 ) -> Bool {
-  (if stripes.has(before, object) or any boxes in mail { is_in(stripes, boxes, object) } {
+  (if stripes.has(before, object)
+      or unread.has(object)
+      or any boxes in mail { is_in(stripes, boxes, object) } {
     stripes.has(after, object)
   })
-    and if stripes.has(after, object) and not stripes.has(before, object) {
-      graph.reaches(object) and 8 * object + 8 <= graph.bytes.size and every child: Address {
-        if graph.links(object, child) { stripes.has(after, child) or is_in(stripes, outbox, child) }
-      }
+    and if stripes.has(after, object) and (not stripes.has(before, object) or held.has(object)) {
+      graph.reaches(object)
+        and (unread.has(object)
+          or 8 * object + 8 <= graph.bytes.size and every child: Address {
+            if graph.links(object, child) {
+              stripes.has(after, child) or is_in(stripes, outbox, child)
+            }
+          })
     }
 }
 
@@ -312,17 +440,23 @@ proof fn after_one_marker(
   after: [u64],
   mail: [Mail],
   outbox: [List<Address>],
+  held: [Address],
+  unread: [Address],
 ) {
-  spec marker = Marker { graph, stripes, number, first: share_of(before, number, stripes.share) }
+  spec marker = marker_of(graph, stripes, number, before, held)
   spec marks = share_of(after, number, stripes.share)
 
   require 0 <= number < markers, before.size == markers * stripes.share, after.size == before.size
-  require has_run(graph, stripes, number, mail, marker.first, marks, outbox)
+  require marker.has_run(mail, marks, outbox, unread)
+  require every object in held {
+    stripes.owner(object) == number and stripes.has(before, object)
+  }
 
   claim is_outbox(graph, stripes, outbox)
+  claim every object in unread { stripes.owner(object) == number and graph.reaches(object) }
   claim every object: Address {
     if stripes.owner(object) == number {
-      is_handled(graph, stripes, before, after, mail, outbox, object)
+      is_handled(graph, stripes, before, after, mail, outbox, held, unread, object)
     }
   }
 }
@@ -334,37 +468,44 @@ proof fn after_a_round(
   after: [u64],
   mail: [Mail],
   sent: [Mail],
+  held: [List<Address>],
+  unread: [List<Address>],
 ) {
-  require is_tracing(graph, stripes, before, all_in(mail), []), is_post(graph, stripes, mail)
+  require is_between_rounds(graph, stripes, before, mail, held), unread.size == markers
   require before.size == markers * stripes.share, after.size == before.size, sent.size == markers
   require every k in 0..markers {
-    has_run(
-      graph,
-      stripes,
-      k,
-      mail,
-      share_of(before, k, stripes.share),
-      share_of(after, k, stripes.share),
-      sent[k],
-    )
+    marker_of(graph, stripes, k, before, held[k])
+      .has_run(mail, share_of(after, k, stripes.share), sent[k], unread[k])
   }
 
-  claim is_post(graph, stripes, sent), is_tracing(graph, stripes, after, all_in(sent), [])
+  claim is_between_rounds(graph, stripes, after, sent, unread)
+
+  each_is_in_its_own_list(graph, stripes, held)
+  prove every k in 0..markers {
+    every object in held[k] { all_of(held).has(object) }
+  }
+
+  prove every k in 0..markers {
+    every object in held[k] { stripes.has(before, object) }
+  }
+
+  prove every k in 0..markers {
+    is_outbox(graph, stripes, sent[k])
+      and every object in unread[k] { stripes.owner(object) == k and graph.reaches(object) }
+  } by {
+    after_one_marker(graph, stripes, k, before, after, mail, sent[k], held[k], unread[k])
+  }
 
   prove every object: Address {
-    is_handled(graph, stripes, before, after, mail, sent[stripes.owner(object)], object)
+    k = stripes.owner(object)
+    is_handled(graph, stripes, before, after, mail, sent[k], held[k], unread[k], object)
   } by {
-    after_one_marker(
-      graph,
-      stripes,
-      stripes.owner(object),
-      before,
-      after,
-      mail,
-      sent[stripes.owner(object)],
-    )
+    j = stripes.owner(object)
+    after_one_marker(graph, stripes, j, before, after, mail, sent[j], held[j], unread[j])
   }
 
   the_mail_is_its_boxes(graph, stripes, mail)
   the_mail_is_its_boxes(graph, stripes, sent)
+  each_is_in_its_own_list(graph, stripes, held)
+  each_is_in_its_own_list(graph, stripes, unread)
 }

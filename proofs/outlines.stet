@@ -43,15 +43,22 @@ proof fn reading_a_record(graph: Graph, object: Address, found: [Address; quick_
 }
 
 // Whether `targets` is right, apart from the objects that still have a bit in `slow`.
-spec fn has_gathered(graph: Graph, objects: [Address], slow: u64, targets: [Address]) -> Bool {
+spec fn has_gathered(
+  graph: Graph,
+  objects: [Address],
+  slow: u64,
+  targets: [Address],
+  put_off: [Address],
+) -> Bool {
   opaque
 
   (every i, object in objects {
     8 * object + 8 <= graph.bytes.size
-      and (has_bit(slow, i) or every child: Address {
+      and (has_bit(slow, i) or put_off.has(object) or every child: Address {
         if graph.links(object, child) { targets.has(child) }
       })
   })
+    and (every object in put_off { objects.has(object) })
     and every target in targets {
       target == null or any object in objects { graph.links(object, target) }
     }
@@ -71,7 +78,7 @@ proof fn after_the_quick_targets(graph: Graph, objects: [Address], slow: u64, ta
     )
   }
 
-  claim has_gathered(graph, objects, slow, targets)
+  claim has_gathered(graph, objects, slow, targets, [])
 }
 
 proof fn after_a_slow_object(
@@ -80,10 +87,11 @@ proof fn after_a_slow_object(
   slow: u64,
   before: [Address],
   after: [Address],
+  put_off: [Address],
 ) {
   require slow != 0,
     slow.trailing_zeros() < objects.size,
-    has_gathered(graph, objects, slow, before)
+    has_gathered(graph, objects, slow, before, put_off)
 
   spec object = objects[slow.trailing_zeros()]
 
@@ -93,9 +101,23 @@ proof fn after_a_slow_object(
     if graph.links(object, child) { after.has(child) }
   }
 
-  claim has_gathered(graph, objects, slow & (slow - 1), after)
+  claim has_gathered(graph, objects, slow & (slow - 1), after, put_off)
 
   prove every child: Address {
     if before.has(child) { after.has(child) }
   }
+}
+
+proof fn after_putting_off(
+  graph: Graph,
+  objects: [Address],
+  slow: u64,
+  targets: [Address],
+  put_off: [Address],
+) {
+  require slow != 0, slow.trailing_zeros() < objects.size
+  require has_gathered(graph, objects, slow, targets, put_off)
+
+  spec object = objects[slow.trailing_zeros()]
+  claim has_gathered(graph, objects, slow & (slow - 1), targets, put_off + [object])
 }

@@ -20,13 +20,7 @@ proof fn each_object_has_its_own_mark(stripes: Stripes, a: Address, b: Address) 
   claim a == b
 }
 
-proof fn changing_a_mark(
-  stripes: Stripes,
-  object: Address,
-  is_set: Bool,
-  before: [u64],
-  after: [u64],
-) {
+proof fn setting_a_mark(stripes: Stripes, object: Address, before: [u64], after: [u64]) {
   spec index = Int(stripes.owner(object)) * stripes.share + stripes.index_in_share(object)
 
   require stripes.index_in_share(object) < stripes.share,
@@ -34,13 +28,13 @@ proof fn changing_a_mark(
     after.size == before.size
   require every at in 0..after.size { at == index or after[at] == before[at] }
   require every k in 0..64 {
-    has_bit(after[index], k) == if k == object % 64 { is_set } else { has_bit(before[index], k) }
+    has_bit(after[index], k) == (k == object % 64 or has_bit(before[index], k))
   }
 
   claim stripes.has(before, object) == has_bit(before[index], object % 64)
 
   claim every other: Address {
-    stripes.has(after, other) == if other == object { is_set } else { stripes.has(before, other) }
+    stripes.has(after, other) == (other == object or stripes.has(before, other))
   } by {
     if stripes.index_in_share(other) < stripes.share
         and Int(stripes.owner(other)) * stripes.share + stripes.index_in_share(other) == index

@@ -19,11 +19,11 @@ fn Trial.stated_room(self) -> Int {
   }
 
   1_000_000
-    + @heap.bytes().size / 4
-    + 24 * @heap.object_count()
+    + @heap.bytes().size / 2
+    + 20 * @heap.object_count()
     + 4 * @heap.root_names().size
-    + names.sum(name => 2000 + 10 * name.size)
-    + @rules.sum(rule => 2000 + 10 * letters_in(rule))
+    + names.sum(name => 1000 + 10 * name.size)
+    + @rules.sum(rule => 1000 + 10 * letters_in(rule))
 }
 
 fn letters_in(rule: Rule) -> Int {
@@ -211,7 +211,9 @@ fn check_drawn_heaps() {
   for seed in 0..80 { verdicts.push(fits(drawn_graph(seed), "graph {seed}")) }
   for seed in 0..10 { verdicts.push(fits(drawn_layouts(seed), "layouts {seed}")) }
   misses = verdicts.count(verdict => not verdict)
-  if misses > 0 { panic("{misses} of {verdicts.size} heaps need more than the stated room") }
+  if misses > 0 {
+    panic("{misses} of {verdicts.size} heaps need more than the stated room")
+  }
 }
 
 fn main() {
