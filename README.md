@@ -51,7 +51,12 @@ array. References are 32 bits, which limits a heap to 32 GiB. memory.stet descri
 | `follow`, `link` | Read and write a reference, which is none if it's null |
 | `root`, `set_root`, `remove_root`, `root_names` | Named roots, which keep objects alive |
 | `bytes`, `layouts`, `object_count`, `type_of`, `rows` | Describe the heap or an object |
-| `object_at(path)` | Finds the object that a refusal names |
+| `object_at(path)` | Follows a path from a refusal or `path_to`, in the heap as it is now |
+
+**A path is only names and rows, so an old one can find another object, with no warning.** It still
+leads to the same object after a plain collection. But it may not once you change a link or a root,
+or an upgrade renames or drops one of its fields. If `a` and `b` are renamed to each other, `top.a`
+then leads to the object that was at `top.b`.
 
 ## Upgrading
 `measure(layouts, rules)` checks the rules, finds the live objects and plans their new addresses.

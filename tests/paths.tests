@@ -1,4 +1,4 @@
-import heapshift { BadAccess, NotMeasured }
+import heapshift { BadAccess, Field, Heap, Layout, NotMeasured }
 import ./masts { marked_farm, measured_farm, to_unsigned, unsigned_types }
 
 test "an object has a path just if it will survive" {
@@ -31,4 +31,24 @@ test "an object has its path when measuring skips the trace" {
   _ = heap.measure(heap.layouts(), [])
   spare = try heap.follow(try heap.root("farm"), "spare")
   expect "{try heap.path_to(spare)}" == "farm[0].spare"
+}
+
+test "a path is only names and rows, followed in the heap as it is now" {
+  var heap = Heap([Layout("Node", [Field("a", :ref), Field("b", :ref), Field("x", :i32)])])
+  (top, one, two) = (heap.allocate("Node"), heap.allocate("Node"), heap.allocate("Node"))
+  heap.set_root("top", top)
+  heap.link(top, "a", one)
+  heap.link(top, "b", two)
+  heap.set(one, "x", :int(1))
+  heap.set(two, "x", :int(2))
+
+  _ = heap.measure(heap.layouts(), [])
+  path = try heap.path_to(one)
+  expect "{path}" == "top.a"
+  heap.upgrade()
+  expect heap.get(try heap.object_at(path), "x") == :int(1)
+
+  _ = heap.measure(heap.layouts(), [:rename("Node", "a", "b"), :rename("Node", "b", "a")])
+  heap.upgrade()
+  expect heap.get(try heap.object_at(path), "x") == :int(2)
 }
