@@ -222,7 +222,6 @@ simd fn copy_part(
   }
 
   for number, id in plan.live_types {
-    invariant job.has_reached(job.to, batches, space) and batches.size == plan.live_types.size
     invariant every batch in batches[..number] { batch.count == 0 }
 
     if batches[number].count == 0 { continue }

@@ -1,6 +1,6 @@
 // Says which values won't fit, and in what order, for both a refusal and a survey.
 import ./copies { Upgrade }
-import ./meanings { a_field_fits_its_kind, bits_at, casting_converts, scaled, updated }
+import ./meanings { bits_at, casting_converts, scaled, updated }
 import ./memory { Address, header_at, load_bits, start_of }
 import ./planning { lowest_bit, without_lowest_bit }
 import ./recipes { Conversion, Recipe, are_recipes }
@@ -166,14 +166,7 @@ pub inline fn misfit_rows(bytes: [u8], recipe: Recipe, top: Place, edit column: 
   count = Size(min(Int(header_at(bytes, top.object).rows) - top.row, column_rows))
   (stride, size) = (recipe.old_row_size, step.field.kind.size)
   first = Size(start_of(top.object) + top.row * stride + step.from)
-  for k in 0..count {
-    invariant every j in 0..k {
-      column[j] == bits_at(bytes, first + j * stride, size) and column[j] <= step.field.kind.mask()
-    }
-
-    proof a_field_fits_its_kind(bytes, first + k * stride, step.field.kind)
-    column[k] = load_bits(bytes, first + k * stride, size)
-  }
+  for k in 0..count { column[k] = load_bits(bytes, first + k * stride, size) }
 
   found = refused_among(step, column[..count])
   proof a_column_has_its_rows(bytes, recipe, top, column[..count], found)

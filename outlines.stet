@@ -153,8 +153,6 @@ pub inline fn gather(
   for i in objects.size..upcoming.size { prefetch_object(bytes, upcoming[i]) }
   proof after_the_quick_targets(graph, objects, slow, targets)
   while slow != 0 {
-    invariant has_gathered(graph, objects, slow, targets, put_off)
-
     spec (before, earlier) = (targets, put_off)
     object = objects[slow.trailing_zeros()]
     if targets.size + link_count(bytes, outlines, object) <= objects.size * quick_links + room {

@@ -167,6 +167,7 @@ simd fn count_part(bytes: [u8], plan: Plan, number: Size, quota: Int) -> Census 
   (live, recipes) = (plan.live[..], plan.recipes[..])
   var counter = Counter { quota, census: Census { by_type: List.filled(plan.live_types.size, []) } }
   for block in plan.first_block(number)..plan.first_block(number + 1) {
+    // Something has been counted just if the earlier blocks have a misfit, and the first is noted.
     invariant counter.has_reached(sweep, 64 * block, 0)
 
     prefetch_block(bytes, live, block)
@@ -195,7 +196,6 @@ inline fn Counter.add_block(
   claim @has_reached(sweep, 64 * block + 64, 0)
 
   var left = live
-  proof lowest_bit(left)
   while left != 0 {
     spec at = left.trailing_zeros()
 
@@ -280,14 +280,10 @@ simd fn Counter.add_columns(
   var row = 0
   @masks.grow_to(steps.size, 0)
   while row < rows {
-    invariant @has_reached(sweep, object, row)
-
     top = Place { object, row: u32(row) }
     var bad_rows: u64 = 0, count = 0
     for step in 0..steps.size {
-      invariant @has_reached(sweep, object, row), step <= @masks.size
       invariant are_masks(bytes, recipe, top, @masks[..step], bad_rows)
-      invariant count >= 0, (count > 0) == (bad_rows != 0)
 
       found = misfit_rows(bytes, recipe, Place { ..top, step }, edit @column)
       @masks[step] = found
@@ -311,14 +307,7 @@ inline fn note_rows(top: Place, masks: [u64], bad_rows: u64, quota: Int, edit tr
   claim has_noted(top, masks, bad_rows, quota, old trail, trail)
 
   var left = bad_rows
-  proof lowest_bit(left)
   while left != 0 and trail.size < quota {
-    invariant if trail.size == 0 {
-      left == bad_rows and old trail.size == 0
-    } else {
-      has_noted(top, masks, bad_rows, quota, old trail, trail)
-    }
-
     k = left.trailing_zeros()
     left &= left - 1
     for step, mask in masks {

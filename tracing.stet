@@ -301,7 +301,6 @@ fn trace_together(
           .has_run(mail, share_of(marks, j, share), sent[j], unread[j])
       }
 
-      prove marks[k * share..k * share + share] == share_of(before, k, share)
       arrivals[k] = run_marker(
         bytes,
         outlines,
@@ -340,11 +339,7 @@ fn deal(stripes: Stripes, take objects: List<Address>, edit lists: Mail) {
   proved require lists.size == markers
   claim is_dealt(stripes, objects, old lists, lists)
 
-  for i, address in objects {
-    invariant is_dealt(stripes, objects[..i], old lists, lists)
-
-    lists[stripes.owner(address)].push(address)
-  }
+  for address in objects { lists[stripes.owner(address)].push(address) }
 }
 
 // A marker stops at an object with more references than a round has room for. One core reads those,
@@ -365,8 +360,6 @@ simd fn read_huge_objects(
 
   for k in 0..markers {
     while unread[k].last() is some(object) and link_count(bytes, outlines, object) > room {
-      invariant is_between_rounds(graph, stripes, marks, mail, unread)
-
       spec (before, held) = (marks, unread)
       var found = List<Address>()
       _ = unread[k].pop()
@@ -415,9 +408,6 @@ simd fn run_marker(
 
     is_full = room_left <= 0 or not put_off.is_empty()
     while (is_full or unread.size < batch_size) and sender < mail.size {
-      invariant marker.is_working(marks, outbox, unread, batch[..size] + put_off, [])
-      invariant marker.has_opened(mail, sender, opened, marks)
-
       inbox = mail[sender][number][opened..]
       group = inbox.first_items(32)
       for soon in inbox[group.size..].first_items(32) {

@@ -211,13 +211,6 @@ proof fn after_gathering(
   require every i in gathered.size..targets.size { targets[i] == null }
   claim marker.is_working(marks, outbox, unread, batch + put_off, targets)
 
-  unfold marker.is_working(marks, outbox, was_unread, read, [])
-  prove every object in read {
-    every child in gathered {
-      if marker.graph.links(object, child) { marker.graph.reaches(child) }
-    }
-  }
-
   prove every object in targets { object == null or marker.graph.reaches(object) }
   prove every object in was_unread { unread.has(object) or batch.has(object) }
 }
@@ -343,8 +336,6 @@ proof fn after_the_last_round(
   require is_between_rounds(graph, stripes, marks, mail, unread)
   require every list in unread { list.is_empty() }
   claim is_tracing(graph, stripes, marks, all_in(mail), [])
-
-  each_is_in_its_own_list(graph, stripes, unread)
 }
 
 proof fn after_a_huge_object(
@@ -371,9 +362,7 @@ proof fn after_a_huge_object(
 
   claim is_between_rounds(graph, stripes, after, mail, unread)
 
-  prove graph.reaches(object)
   prove every child in found { graph.reaches(child) }
-  prove is_outbox(graph, stripes, rest)
   prove every other: Address {
     if is_in(stripes, held, other) { other == object or is_in(stripes, unread, other) }
   }
@@ -481,9 +470,6 @@ proof fn after_a_round(
   claim is_between_rounds(graph, stripes, after, sent, unread)
 
   each_is_in_its_own_list(graph, stripes, held)
-  prove every k in 0..markers {
-    every object in held[k] { all_of(held).has(object) }
-  }
 
   prove every k in 0..markers {
     every object in held[k] { stripes.has(before, object) }
@@ -492,8 +478,6 @@ proof fn after_a_round(
   prove every k in 0..markers {
     is_outbox(graph, stripes, sent[k])
       and every object in unread[k] { stripes.owner(object) == k and graph.reaches(object) }
-  } by {
-    after_one_marker(graph, stripes, k, before, after, mail, sent[k], held[k], unread[k])
   }
 
   prove every object: Address {
@@ -506,6 +490,5 @@ proof fn after_a_round(
 
   the_mail_is_its_boxes(graph, stripes, mail)
   the_mail_is_its_boxes(graph, stripes, sent)
-  each_is_in_its_own_list(graph, stripes, held)
   each_is_in_its_own_list(graph, stripes, unread)
 }

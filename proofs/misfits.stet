@@ -91,10 +91,4 @@ proof fn a_column_has_its_rows(bytes: [u8], recipe: Recipe, top: Place, values: 
   require are_refused(step, values, found)
 
   claim are_misfit_rows(bytes, recipe, top, found)
-
-  prove every place: Place {
-    if place.object == top.object and place.step == top.step and 0 <= place.row - top.row < 64 {
-      place.is_misfit(bytes, recipe) == has_bit(found, place.row - top.row)
-    }
-  }
 }
