@@ -9,6 +9,9 @@ part proofs/outlines
 // A record with up to this many references is read with no branch that depends on its type.
 const quick_links = 4
 
+// An array with this many rows is quicker to read a field at a time.
+const long_array = 32
+
 // The references of an old type that are in its new layout too. If there are few enough, `offsets`
 // has their distances from a record's start, and `masks` has ones for each that's in use.
 pub type Outline {
@@ -156,7 +159,12 @@ pub inline fn gather(
     spec (before, earlier) = (targets, put_off)
     object = objects[slow.trailing_zeros()]
     if targets.size + link_count(bytes, outlines, object) <= objects.size * quick_links + room {
-      push_targets(bytes, outlines, object, edit targets, graph)
+      if header_at(bytes, object).rows < long_array {
+        push_targets(bytes, outlines, object, edit targets, graph)
+      } else {
+        push_columns(bytes, outlines, object, edit targets, graph)
+      }
+
       proof after_a_slow_object(graph, objects, slow, before, targets, put_off)
     } else {
       put_off.push(object)
@@ -245,6 +253,43 @@ inline fn push_targets(
     }
 
     row_start += outline.row_size
+  }
+}
+
+// Adds an array's kept references, with any nulls.
+simd fn push_columns(
+  bytes: [u8],
+  outlines: [Outline],
+  address: Address,
+  edit targets: List<Address>,
+  graph: ProofOnly<Graph>,
+) {
+  proved require are_outlines(outlines, bytes, graph)
+  claim has_gained_links(graph, address, old targets, targets)
+  claim every child: Address {
+    if graph.links(address, child) { targets.has(child) }
+  }
+
+  header = header_at(bytes, address)
+  outline = outlines[header.type_id]
+  for k, slot in outline.kept {
+    invariant has_gained_links(graph, address, old targets, targets)
+    invariant every j in 0..k {
+      every row in 0..header.rows { targets.has(graph.target(address, row, outline.kept[j])) }
+    }
+
+    (first, stride) = (Size(first_row_of(address) + slot.offset), outline.row_size)
+    spec before = targets
+    start = targets.size
+    targets.grow_by(header.rows, null)
+    for row, edit target in targets[start..] { target = bytes.load_le32(first + row * stride) }
+    prove before.is_prefix_of(targets)
+    prove every row in 0..header.rows { targets[start + row] == graph.target(address, row, slot) }
+    prove every i in start..targets.size {
+      targets[i] == null or graph.links(address, targets[i])
+    } by {
+      a_target_is_a_link(graph, address, i - start, k)
+    }
   }
 }
 

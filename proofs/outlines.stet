@@ -81,6 +81,17 @@ proof fn after_the_quick_targets(graph: Graph, objects: [Address], slow: u64, ta
   claim has_gathered(graph, objects, slow, targets, [])
 }
 
+// Whether a list has gained nothing but this object's targets, and nulls.
+spec fn has_gained_links(
+  graph: Graph,
+  object: Address,
+  before: [Address],
+  after: [Address],
+) -> Bool {
+  before.is_prefix_of(after)
+    and every i in before.size..after.size { after[i] == null or graph.links(object, after[i]) }
+}
+
 proof fn after_a_slow_object(
   graph: Graph,
   objects: [Address],
@@ -95,8 +106,7 @@ proof fn after_a_slow_object(
 
   spec object = objects[slow.trailing_zeros()]
 
-  require before.is_prefix_of(after),
-    every i in before.size..after.size { graph.links(object, after[i]) }
+  require has_gained_links(graph, object, before, after)
   require every child: Address {
     if graph.links(object, child) { after.has(child) }
   }
