@@ -55,8 +55,8 @@
 - A failed `upgrade` keeps the measurement. A failed `measure` discards the one before it.
 - `Cost.table_bytes` is the most that the pause holds at once, beyond the new heap's size, in tables
   that grow with the heap. That covers a refusal's search and its path too. It leaves out half a KB
-  for each live type and core, and in a refusal, up to 100 bytes for each reference field of the layouts,
-  and one copy each of the names of the root, the type and the field that doesn't fit.
+  for each live type and core, and in a refusal, up to 100 bytes for each reference field of the
+  layouts, and one copy each of the names of the root, the type and the field that doesn't fit.
 - Room for a path adds at most 8 bytes to `table_bytes` for each live object, and nothing if they
   average 24 bytes or more in the new heap.
 - Beyond the cost's tables, a measurement keeps a few hundred bytes for each field of the layouts

@@ -199,9 +199,9 @@ traced on one core, and one large array is copied or surveyed on one.
 
 Types with no live objects add about 100 ns each to the pause, however large the heap is.
 
-Counting a survey's values takes from half of the pause's time or less, for long arrays, to nearly
-all of it, for small objects that are all converted. Listing them adds up to about 100 ns for
-each, on one core, wherever in an array they are. (On an EPYC, it was 20 to 60 ns.) So the whole
+Counting a survey's values takes about half of the pause's time where long arrays are converted, and
+nearly all of it where every field of many small objects is. Listing them adds up to about 100 ns
+for each, on one core, wherever in an array they are. (On an EPYC, it was 20 to 60 ns.) So the whole
 survey is quicker than the pause too, unless the pause is short and the list is long. If there are
 far more bad values than you list, having a list can also add a tenth to the count's time.
 

@@ -391,6 +391,28 @@ fn check_large_surveys() {
   check_a_survey(wide, 2000, 0, wide.fields.map(field => Rule.scale("Wide", field.name, 10)))
 }
 
+// Each value is bad, and has just one byte of the new heap's room for a note of its place.
+fn check_a_survey_of_bytes(arrays: Int, rows: u32) {
+  var bytes = List.filled(8, u8(0)), roots = Map<Text, Int>()
+  for i in 0..arrays {
+    roots["{i}"] = bytes.size
+    bytes.put_le64(u64(rows) << 32)
+    bytes.grow_by(Int(rows).round_up(8), 0xff)
+  }
+
+  trial = Trial {
+    heap: Heap.load([Layout("Byte", [Field("x", :i8)])], bytes, roots),
+    types: [Layout("Byte", [Field("x", :u8)])],
+    rules: [:convert("Byte", "x")],
+  }
+
+  for limit in [1, 70_000] {
+    spare = allowance(trial) + bytes_per_finding * limit
+    listed = in_measured_room(trial, spare, (edit heap, _) => heap.survey(limit).listed.size)
+    insist(listed == limit, "every byte is bad")
+  }
+}
+
 fn check_drawn(trial: Trial, name: Str) {
   in_measured_room(trial, allowance(trial), (edit heap, _) => {
     survey = heap.survey(10)
@@ -432,6 +454,9 @@ fn main() {
   check_the_names_in_a_report()
   check_a_survey_of_alarms()
   check_large_surveys()
+  check_a_survey_of_bytes(1, 70_000)
+  check_a_survey_of_bytes(16, 530_000)
+  check_a_survey_of_bytes(70_000, 1)
 
   for seed in 0..100 {
     check_drawn(drawn(seed), "heap {seed}")
