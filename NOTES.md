@@ -1,36 +1,22 @@
 # Notes
 
-## Open questions about the spec
-- **May a scaled float be rounded?** Assumed not, by rule 2: the exact product has to fit, or the
-  upgrade stops. That will refuse most measured floats. The `f64` nearest to 0.1, times 10, is a
-  little over 1, and no kind holds it. The `f32` nearest to 21.3, times 10, isn't a whole 213. An
-  `f32` that's widened to `f64` always fits with a factor up to 500 million, but an `f64` has no
-  such way out. Rounding would need a rule that asks for it.
-- **Must a long list beat even a very short pause?** Assumed not. Making 100,000 entries takes about
-  2 ms, and a heap with nothing but those values can pause for 0.2 ms. So the count has to be the
-  quicker, and the list adds only README.md's time for each value.
-
 ## Rules that must always hold
-1. A failed upgrade leaves my heap byte for byte as it was.
+1. A failed upgrade, a survey or asking for a path leaves my heap byte for byte as it was, and keeps
+   my measurement.
 2. No value is truncated or rounded. It arrives as it was, or as exactly that times its field's
-   factor, or as a rule for that very value says, or the upgrade stops.
+   factor, or as a rule for that very value says, or the upgrade stops. It's scaled just once,
+   however many references lead to its object, and however often I have to try the upgrade.
 3. What was one object is still one object, so sharing and cycles survive.
 4. Everything that I can still reach survives, and nothing else does. What was reachable only
    through dropped fields is gone, and can't stop the upgrade.
 5. When an object can't be converted, I get a path that really leads to it from a root.
 6. The space and work that were measured are what the upgrade takes. If I have that memory, I get
    the upgraded heap or the whole path, however long, and never a crash. A survey, or a path that I
-   ask for, fits in it too, with a little for each listed value and for the layouts.
+   ask for, fits in it too, with a little for each listed value and for the layouts. Measuring itself
+   gives me a cost or a refusal, and never a crash, if I have the room that README.md states.
 7. No field is lost or made up unless one of my rules says so.
 8. If I change nothing after a survey, the upgrade succeeds if it counted nothing, and otherwise is
    refused for the first value that it would list.
-9. A survey, or asking for a path, changes neither my heap nor my measurement.
-10. A value is scaled once, however many references lead to its object, and however often I have to
-    try the upgrade.
-11. An update that scales nothing gives the same answers as it did before there was scaling, and is
-    no slower.
-12. If I have the room that README.md states, measuring gives me a cost or a refusal, and never a
-    crash.
 
 ## Other rules that a user would notice
 - Survivors keep their order in the heap, with no gaps.
@@ -43,29 +29,24 @@
 - A survey lists values in that same order, but its summaries are in the old layouts' order. A NaN
   counts as highest, whatever its sign, and is the lowest too if there's nothing else.
 - Without a current measurement, `path_to` fails with `NotMeasured`, even if its `Ref` is stale too.
-- A survey need only be as quick as the pause for a list of up to 100,000 values.
+- A survey need only be as quick as the pause for a list of up to 100,000 values, and even then
+  with README.md's exception for a very short pause.
 - Replacing and scaling change no figure of the cost.
-- A rule that replaces a value conflicts with an earlier one that names the same old value of that
-  field. It needn't match any value in the heap.
-- A rule that scales conflicts with an earlier one that scales that field, even by 1.
+- A rule that replaces a value needn't match any value in the heap.
+- Even a rule that scales by 1 conflicts with another that scales that field.
 - A value or a factor for a reference field is a `mismatch`, whatever the number.
 - A `BadValue`'s `nearest` is always a `:float`, and is a zero for a value that's small enough.
-- Only a scaled value's product has to fit, and only in the new kind. If it doesn't, a refusal or a
-  survey gives the value as the heap has it, in the old unit.
-- A failed `upgrade` keeps the measurement. A failed `measure` discards the one before it.
+- A failed `measure` discards the measurement before it.
 - `Cost.table_bytes` is the most that the pause holds at once, beyond the new heap's size, in tables
   that grow with the heap. That covers a refusal's search and its path too. It leaves out half a KB
   for each live type and core, and in a refusal, up to 100 bytes for each reference field of the
   layouts, and one copy each of the names of the root, the type and the field that doesn't fit.
-- Room for a path adds at most 8 bytes to `table_bytes` for each live object, and nothing if they
-  average 24 bytes or more in the new heap.
 - Beyond the cost's tables, a measurement keeps a few hundred bytes for each field of the layouts
   and each value that a rule replaces.
 - `measure` fails with `TooLarge` if the new heap would pass 32 GiB.
 - `set` and a rule's starting value refuse to round too, so `:float(0.1)` can't go in an `f32`.
 - A NaN or an infinity fits either float kind and no integer kind.
-- A rule that matches nothing in the layouts, or that repeats or contradicts another, is refused.
-  Renaming something to its own name is allowed, and so is replacing a value by itself.
+- Renaming something to its own name is allowed, and so is replacing a value by itself.
 - A field is reset by dropping it and adding one of the same name.
 - If a type is renamed to another old type's name, that other type counts as removed, unless it's
   renamed too. Two types can't be merged.

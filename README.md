@@ -193,7 +193,8 @@ types (571 MiB). On one core they're about three times as long.
 | `upgrade`, if it scales them | 150 to 200 ms |
 
 The pause needs the old heap, the new one, and tables of about 6% of the old one's size. Where
-objects average under 24 bytes, the tables take up to 8 bytes more for each, as room for a path.
+objects average under 24 bytes in the new heap, the tables take up to 8 bytes more for each live
+object, as room for a path.
 Times grow about in proportion, up to the 100 million objects that were tried. One long list is
 traced on one core, and one large array is copied or surveyed on one.
 
@@ -228,18 +229,14 @@ The rules are numbered as in NOTES.md. These limits apply to all of them:
 
 | Rule | Proved | Only tested |
 |-|-|-|
-| 1. A failure changes nothing | A failed `upgrade` leaves the heap exactly as it was. `measure` never changes its bytes, roots or layouts. | |
-| 2. No value is truncated | After an `upgrade`, every number of every live object is its old value, converted or scaled as the rules say, or its replacement, or a new field's starting value. Between integer kinds, that's exact. A value is replaced if a rule names that number in that field, and never otherwise. | The padding between fields. |
+| 1. Failing or looking changes nothing | A failed `upgrade` leaves the heap and its measurement exactly as they were. `survey` and `path_to` can only read them, which the compiler checks. `measure` never changes the heap's bytes, roots or layouts. | |
+| 2. No value is truncated | After an `upgrade`, every number of every live object is its old value, converted or scaled as the rules say, or its replacement, or a new field's starting value. Between integer kinds, the exact value or product arrives if it fits, and otherwise the upgrade stops. A value is replaced if a rule names that number in that field, and never otherwise. Any other value is scaled once by its rule's factor, or not at all if it has no such rule, however many references lead to it and however many refusals came first. Calling `upgrade` again after it succeeded is refused. But if you measure the same rule again, that's a new update, and **it scales again.** | The padding between fields. |
 | 3. Sharing and cycles survive | Each live object is copied to a place of its own, in order and with no gaps. Every root and kept reference that led to it leads to the copy. | |
 | 4. Just what's reachable survives | The live objects are just those that a root reaches through kept fields. | |
-| 5. A refusal has a true path | The path leads from a root, through kept fields, to an object that can't be converted: the named field and row don't fit, or its type is removed. A type counts as removed only if no rule renames it, and its name is gone or was given to another. If `path_to` accepts a `Ref`, it gives a path to that object if it's live, and none if it isn't. | That the path is a shortest one. Which of several faults is reported. The value and the type's name in the report. |
-| 6. The cost is right | `new_heap_bytes`, `live_objects` and `fields` are the totals for the live objects. The new heap has just that size. | `table_bytes`, and so **that an upgrade, a refusal, a path or a survey fits in the measured memory.** `dead_objects`. That `TooLarge` is reported only past 32 GiB. |
+| 5. A refusal has a true path | The path leads from a root, through kept fields, to an object that can't be converted: the named field and row don't fit, or its type is removed. A type counts as removed only if no rule renames it, and its name is gone or was given to another. If `path_to` accepts a `Ref`, it gives a path to that object if it's live, and none if it isn't. | That the path is a shortest one. Which of several faults is reported. The value and the type's name in the report, and its words. |
+| 6. The cost is right | `new_heap_bytes`, `live_objects` and `fields` are the totals for the live objects. The new heap has just that size. | `table_bytes`, and so **that an upgrade, a refusal, a path or a survey fits in the measured memory. That `measure` fits in its stated room.** `dead_objects`. That replacing and scaling change no figure of the cost. That `TooLarge` is reported only past 32 GiB. |
 | 7. No field is lost or made up | Each new field comes from the old one that a rule renames to it, or the one of the same name, or a rule that adds it. No field of a kept type is lost or changes kind without a rule. No two types are merged. | That `measure` accepts valid layouts and rules. That it refuses bad rules, such as those that match nothing or conflict, a `widen` that narrows, a replacement that doesn't fit, or scaling a reference. The reason that it gives. |
-| 8. A survey foretells the upgrade | If nothing changes after a survey that counted nothing, `upgrade` succeeds. If it counted any, `upgrade` is refused for the object, row and field that it lists first. | The exact count, the summaries, the rest of the list, and each listed value, kind and type's name. |
-| 9. Looking changes nothing | `survey` and `path_to` can only read the heap and its measurement, which the compiler checks. | |
-| 10. A value is scaled once | A value that isn't replaced is scaled by its rule's factor once, however many references lead to it, and however many refusals came first. Between integer kinds, the exact product arrives if it fits, and otherwise the upgrade stops. Calling `upgrade` again after it succeeded is refused. But if you measure the same rule again, that's a new update, and **it scales again.** | That scaling changes no figure of the cost. |
-| 11. Other updates are as before | A field that no rule scales isn't scaled, and rule 2 holds for it. | The words of a refusal or a summary. Speed was compared by hand, and no test asserts it. |
-| 12. Measuring has a stated room | | **That `measure` fits in it.** |
+| 8. A survey foretells the upgrade | If nothing changes after a survey that counted nothing, `upgrade` succeeds. If it counted any, `upgrade` is refused for the object, row and field that it lists first. | The exact count, the summaries and their words, the rest of the list, and each listed value, kind and type's name. |
 
 It's also proved that a measurement can't outlive a change of shape. Each public method of `Heap`
 besides `measure` and `upgrade`, even one that's added later, either changes nothing but number
