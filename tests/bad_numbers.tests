@@ -60,6 +60,12 @@ test "a mismatch comes before a bad number, and good numbers can still conflict"
     == `the rule "scale Mast.wind by 2" conflicts with an earlier one`
 }
 
+test "of a bad factor and a bad replacement, the earlier rule is reported" {
+  (scale, replace) = (Rule.scale("Mast", "wind", 0), wind_rule(:int(1), :int(70_000)))
+  expect refusal(whole_mast, whole_mast, [scale, replace]) is some(:bad_factor(_))
+  expect refusal(whole_mast, whole_mast, [replace, scale]) is some(:bad_value(_, _))
+}
+
 // What a refusal has to say after the rule, if this number doesn't fit.
 fn complaint(number: Number, kind: Kind) -> Text? {
   real = exact.value_of(number)
