@@ -3,14 +3,10 @@ import ./layouts { Field, Layout, Schema }
 import ./plain
 import ./rules { Migration, Rule }
 import ./samples { sample }
+import ./tests/refusals { words_of }
 
 fn upgraded(memory: Memory, migration: Migration, grain: Grain) -> (List<u8>, BitSet) {
   copy_live(memory, Plan(memory, migration, grain))
-}
-
-fn refusal(memory: Memory, migration: Migration, grain: Grain) -> Text {
-  _ = upgraded(memory, migration, grain) catch Unconvertible(problem) { return "{problem}" }
-  "upgraded"
 }
 
 fn expect_as_plain(seed: Int) {
@@ -21,7 +17,7 @@ fn expect_as_plain(seed: Int) {
 fn expect_same(memory: Memory, migration: Migration) {
   grain = each(Grain {}, Grain { part_blocks: 2, parts_at_once: 3 })
   (bytes, moves) = plain.upgraded(memory, migration) catch Unconvertible(problem) {
-    expect refusal(memory, migration, grain) == "{problem}"
+    expect words_of(() => upgraded(memory, migration, grain)) == "{problem}"
     return
   }
 

@@ -59,7 +59,7 @@ fn field_bits(memory: Memory, address: Address, row: Int, slot: Slot) -> u64 {
   load_bits(memory.bytes, at, slot.kind.size)
 }
 
-fn refusal(memory: Memory, migration: Migration, at: Address, reason: Reason) -> Unconvertible {
+fn report(memory: Memory, migration: Migration, at: Address, reason: Reason) -> Unconvertible {
   Unconvertible {
     path: path_to(memory, migration, at),
     type_name: memory.shape_at(at).name,
@@ -85,8 +85,8 @@ pub fn upgraded(memory: Memory, migration: Migration) -> (List<u8>, Map<Address,
   var moves = Map<Address, Address>(), words = 1
   for address in live_objects(memory, migration) {
     header = header_at(memory.bytes, address)
-    mapping = migration.mappings[header.type_id]
-      else fail refusal(memory, migration, address, :type_removed)
+    mapping =
+      migration.mappings[header.type_id] else fail report(memory, migration, address, :type_removed)
 
     moves[address] = u32(words)
     words += object_words(migration.schema.shapes[mapping.type_id].row_size, header.rows)
@@ -129,7 +129,7 @@ fn copy_object(
             some(_) if kind == slot.kind and factor == 1 => found
             some(value) => kind.encode_product(value, factor) else {
               misfit = Misfit { field: slot.name, row: u32(row), value, kind, factor }
-              fail refusal(memory, migration, address, :does_not_fit(misfit))
+              fail report(memory, migration, address, :does_not_fit(misfit))
             }
           }
         }

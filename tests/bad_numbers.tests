@@ -2,20 +2,19 @@
 import heapshift { BadRules, Field, Heap, Kind, Layout, Number, Rule }
 import ./columns { array_of, values_in }
 import ./exact
+import ./masts { wind_rule }
 
 const float_mast: List<Field> = [Field("wind", :f32)]
 const whole_mast: List<Field> = [Field("wind", :i16), Field("spare", :ref)]
 
-fn wind_rule(from: Number, to: Number) -> Rule { :replace("Mast", "wind", from, to) }
-
-fn refusal(before: [Field], after: [Field], rules: [Rule]) -> BadRules? {
+fn bad_rules(before: [Field], after: [Field], rules: [Rule]) -> BadRules? {
   var heap = Heap([Layout("Mast", before)])
   _ = heap.measure([Layout("Mast", after)], rules) catch BadRules(problem) { return problem }
   none
 }
 
 fn answer(fields: [Field], rules: [Rule], added: [Field] = []) -> Text {
-  refusal(fields, fields + added, rules).map(problem => "{problem}") else "accepted"
+  bad_rules(fields, fields + added, rules).map(problem => "{problem}") else "accepted"
 }
 
 test "a value that a float can't hold is refused with the nearest that it can" {
@@ -55,15 +54,15 @@ test "a mismatch comes before a bad number, and good numbers can still conflict"
     :replace("Mast", "spare", :int(1), :int(2)),
   )
 
-  expect refusal(whole_mast, whole_mast, [rule]) == BadRules.mismatch(rule)
+  expect bad_rules(whole_mast, whole_mast, [rule]) == BadRules.mismatch(rule)
   expect answer(whole_mast, [:scale("Mast", "wind", 10), :scale("Mast", "wind", 2)])
     == `the rule "scale Mast.wind by 2" conflicts with an earlier one`
 }
 
 test "of a bad factor and a bad replacement, the earlier rule is reported" {
   (scale, replace) = (Rule.scale("Mast", "wind", 0), wind_rule(:int(1), :int(70_000)))
-  expect refusal(whole_mast, whole_mast, [scale, replace]) is some(:bad_factor(_))
-  expect refusal(whole_mast, whole_mast, [replace, scale]) is some(:bad_value(_, _))
+  expect bad_rules(whole_mast, whole_mast, [scale, replace]) is some(:bad_factor(_))
+  expect bad_rules(whole_mast, whole_mast, [replace, scale]) is some(:bad_value(_, _))
 }
 
 // What a refusal has to say after the rule, if this number doesn't fit.
@@ -82,7 +81,7 @@ fn expect_answer(kind: Kind, rule: Rule, fault: Text?) {
   added: List<Field> = if rule is :add(_, _, _) { [Field("gust", kind)] } else { [] }
   fields = [Field("wind", kind)]
   if kind is :ref {
-    expect refusal(fields, fields + added, [rule]) is some(:mismatch(_))
+    expect bad_rules(fields, fields + added, [rule]) is some(:mismatch(_))
     return
   }
 

@@ -1,9 +1,7 @@
 // Takes one value through a whole upgrade, for every pair of number kinds.
 import heapshift { BadAccess, Field, Heap, Kind, Layout, Rule, Unconvertible }
 import random
-import ./exact { Real }
-
-const number_kinds: List<Kind> = Kind.all.filter(kind => kind != :ref)
+import ./exact { Real, number_kinds }
 
 // Loads an object that has these bits in its last row, with zeros in any rows before it.
 fn heap_with(bits: u64, kind: Kind, rows: u32) -> Heap {

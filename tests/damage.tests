@@ -4,6 +4,7 @@ import random
 import ./exact
 import ./model
 import ./random_worlds { random_world }
+import ./refusals { damage_in }
 
 // Returns the size of a row, and the offset in it of each reference.
 fn placed(layout: Layout) -> (Int, List<Int>) {
@@ -42,11 +43,6 @@ fn first_damage(types: [Layout], bytes: [u8]) -> BadImage? {
   })
 
   :bad_reference(try bad.min())
-}
-
-fn damage_in(types: [Layout], bytes: [u8]) -> BadImage? {
-  _ = Heap.load(types, bytes, Map()) catch BadImage(damage) { return damage }
-  none
 }
 
 // Overwrites a few runs of a heap's bytes with numbers that could be types, counts or addresses.

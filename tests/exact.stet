@@ -2,6 +2,8 @@
 // arithmetic, so it shares no float operation with the package, or with the processor.
 import heapshift { Kind, Number }
 
+pub const number_kinds: List<Kind> = Kind.all.filter(kind => kind != :ref)
+
 // The number `odd * 2^exponent`. Zero has 0 for both, and can be negative.
 pub data Finite { is_negative: Bool, odd: i128, exponent: Int }
 

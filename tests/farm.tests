@@ -50,6 +50,12 @@ pub fn farm() -> Heap {
   heap
 }
 
+pub fn measured_farm() -> Heap {
+  var heap = farm()
+  _ = heap.measure(new_types, changes)
+  heap
+}
+
 pub fn turbine_in(heap: Heap, row: Int) -> Ref {
   slots = heap.root("farm") else panic("the farm has a root")
   heap.follow(slots, "turbine", row) else panic("each slot has a turbine")

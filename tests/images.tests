@@ -1,5 +1,6 @@
 import heapshift { BadImage, Field, Heap, Layout, Unconvertible }
 import ./farm { changes, farm, new_types, old_types, turbine_in }
+import ./refusals { damage_in }
 
 fn farm_roots() -> Map<Text, Int> {
   Map.of_pairs([("farm", farm().root("farm")?.offset() else panic("the farm has a root"))])
@@ -15,11 +16,6 @@ fn with_u32(at: Int, value: u32) -> List<u8> {
   var bytes = copy farm().bytes()
   bytes.store_le32(at, value)
   bytes
-}
-
-fn damage_in(bytes: [u8]) -> BadImage? {
-  _ = Heap.load(old_types, bytes, farm_roots()) catch BadImage(damage) { return damage }
-  none
 }
 
 test "a loaded heap upgrades as the original does" {
@@ -44,7 +40,7 @@ test "a damaged heap is refused, with the place of the damage" {
     (with_u32(at + 12, 0xffff_ffff), BadImage.bad_reference(at + 12)),
   )
 
-  expect damage_in(bytes) == damage
+  expect damage_in(old_types, bytes, farm_roots()) == damage
 }
 
 test "a root has to be an object's offset" {

@@ -1,5 +1,5 @@
-// A farm whose masts hold markers that an unsigned field can't, which several tests share.
-import heapshift { Field, Heap, Layout, Ref, Rule, Unconvertible }
+// Masts that hold markers that an unsigned field can't, which several tests share.
+import heapshift { Field, Heap, Layout, Number, Ref, Rule }
 
 pub const unsigned_types: List<Layout> = [
   Layout("Turbine", [Field("mast", :ref)]),
@@ -9,7 +9,7 @@ pub const unsigned_types: List<Layout> = [
 pub const to_unsigned: List<Rule> = [:drop("Turbine", "spare"), :convert("Mast", "wind")]
 
 // Returns the heap, and its Masts A to F. Only a `spare` leads to E, and nothing leads to F.
-pub fn marked_farm() -> (Heap, List<Ref>) {
+pub fn marked_masts() -> (Heap, List<Ref>) {
   var heap = Heap([
     Layout("Turbine", [Field("mast", :ref), Field("spare", :ref)]),
     Layout("Mast", [Field("wind", :i16)]),
@@ -24,13 +24,10 @@ pub fn marked_farm() -> (Heap, List<Ref>) {
   (heap, masts)
 }
 
-pub fn measured_farm() -> (Heap, List<Ref>) {
-  var (heap, masts) = marked_farm()
+pub fn measured_masts() -> (Heap, List<Ref>) {
+  var (heap, masts) = marked_masts()
   _ = heap.measure(unsigned_types, to_unsigned)
   (heap, masts)
 }
 
-pub fn refusal(edit heap: Heap) -> Text {
-  heap.upgrade() catch Unconvertible(problem) { return "{problem}" }
-  "upgraded"
-}
+pub fn wind_rule(from: Number, to: Number) -> Rule { :replace("Mast", "wind", from, to) }

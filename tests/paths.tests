@@ -1,15 +1,15 @@
 import heapshift { BadAccess, Field, Heap, Layout, NotMeasured }
-import ./masts { marked_farm, measured_farm, to_unsigned, unsigned_types }
+import ./masts { marked_masts, measured_masts, to_unsigned, unsigned_types }
 
 test "an object has a path just if it will survive" {
-  (heap, masts) = measured_farm()
+  (heap, masts) = measured_masts()
   expect masts.map(mast => heap.path_to(mast).map(path => "{path}") else "none")
     == ["farm[1].mast", "farm[3].mast", "farm[4].mast", "farm[0].mast", "none", "none"]
   expect "{try heap.path_to(try heap.root("farm"))}" == "farm"
 }
 
 test "a path needs a current measurement, and a current reference" {
-  var (heap, masts) = marked_farm()
+  var (heap, masts) = marked_masts()
   expect heap.path_to(masts[0]) fails NotMeasured {}
 
   _ = heap.measure(unsigned_types, to_unsigned)
@@ -25,7 +25,7 @@ test "a path needs a current measurement, and a current reference" {
 }
 
 test "an object has its path when measuring skips the trace" {
-  var (heap, _) = marked_farm()
+  var (heap, _) = marked_masts()
   _ = heap.measure(heap.layouts(), [])
   heap.upgrade()
   _ = heap.measure(heap.layouts(), [])

@@ -1,10 +1,8 @@
 // Random heaps and updates, in the model's terms.
 import heapshift { Field, Kind, Layout, Number, Rule }
 import random { Rng }
-import ./exact { Real }
+import ./exact { Real, number_kinds }
 import ./model { Object, Origin, Successor, Update, Value, World }
-
-const number_kinds: List<Kind> = Kind.all.filter(kind => kind != :ref)
 
 fn number_kind(edit rng: Rng) -> Kind { number_kinds[rng.below(number_kinds.size)] }
 

@@ -1,13 +1,12 @@
 import heapshift { BadRules, BadValue, Field, Heap, Kind, Layout, Number, Rule }
 import ./columns { array_of, values_in }
-import ./masts { marked_farm, refusal, to_unsigned, unsigned_types }
+import ./masts { marked_masts, to_unsigned, unsigned_types, wind_rule }
+import ./refusals { try_upgrade }
 
 const nan = F64.from_bits(0x7ff8_0000_0000_0000)
 
-fn wind_rule(from: Number, to: Number) -> Rule { :replace("Mast", "wind", from, to) }
-
 test "a replaced value fits, and any other is treated as before" {
-  var (heap, masts) = marked_farm()
+  var (heap, masts) = marked_masts()
   cost = heap.measure(unsigned_types, to_unsigned)
   expect (cost.new_heap_bytes, cost.live_objects, cost.dead_objects, cost.fields) == (104, 5, 2, 9)
 
@@ -16,7 +15,7 @@ test "a replaced value fits, and any other is treated as before" {
   expect heap.measure(unsigned_types, rules) == cost
   expect heap.survey(10).summaries.map(summary => "{summary}")
     == ["Mast.wind: 1 won't fit in u16, from -999 to -999"]
-  expect refusal(edit heap)
+  expect try_upgrade(edit heap)
     == "can't convert the Mast at farm[4].mast: wind is -999, which doesn't fit in u16"
   expect heap.bytes() == before and heap.get(masts[0], "wind") == :int(-1)
 
@@ -82,7 +81,7 @@ test "a float that keeps its kind keeps its bits, unless it's replaced" {
 }
 
 test "a rule is refused if its field is wrong" {
-  var (heap, _) = marked_farm()
+  var (heap, _) = marked_masts()
   rule = each<Rule>(
     :replace("Turbine", "mast", :int(0), :int(0)),
     :replace("Mast", "gust", :int(0), :int(0)),
@@ -93,7 +92,7 @@ test "a rule is refused if its field is wrong" {
 }
 
 test "a rule is refused if either value doesn't fit its own kind" {
-  var (heap, _) = marked_farm()
+  var (heap, _) = marked_masts()
   (rule, value, kind) = each<(Rule, Number, Kind)>(
     (wind_rule(:int(40_000), :int(0)), :int(40_000), :i16),
     (wind_rule(:float(0.5), :int(0)), :float(0.5), :i16),
@@ -106,7 +105,7 @@ test "a rule is refused if either value doesn't fit its own kind" {
 }
 
 test "a rule is refused if its field is dropped or new, or changes kind with no rule" {
-  var (heap, _) = marked_farm()
+  var (heap, _) = marked_masts()
   rule = wind_rule(:int(-1), :int(0))
   rules: List<Rule> = [:drop("Turbine", "spare"), rule]
   dropped = rules + [Rule.drop("Mast", "wind")]

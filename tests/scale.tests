@@ -1,11 +1,12 @@
 import heapshift { BadRules, Field, Heap, Kind, Layout, NotMeasured, Number, Ref, Rule }
 import ./columns { array_of, values_in }
-import ./masts { refusal, unsigned_types }
+import ./masts { unsigned_types }
+import ./refusals { try_upgrade }
 
 const to_u16 = Rule.convert("Mast", "wind")
 
 // Returns the heap, and its Masts A, B and C. The first two Turbines share A.
-fn farm() -> (Heap, List<Ref>) {
+fn shared_masts() -> (Heap, List<Ref>) {
   var heap = Heap([unsigned_types[0], Layout("Mast", [Field("wind", :i16)])])
   turbines = heap.allocate("Turbine", rows: 4)
   heap.set_root("farm", turbines)
@@ -38,7 +39,7 @@ test "a field that keeps its kind is scaled by that update alone" {
 }
 
 test "a shared value is scaled once, as it is at the pause, unless it's replaced" {
-  var (heap, masts) = farm()
+  var (heap, masts) = shared_masts()
   _ = heap.measure(unsigned_types, [
     to_u16,
     :scale("Mast", "wind", 10),
@@ -82,7 +83,7 @@ test "a value is scaled once, however often the upgrade is tried" {
   types = [Layout("Meter", [Field("kwh", :u32), Field("level", :u8)])]
   _ = heap.measure(types, [:scale("Meter", "kwh", 1000), :convert("Meter", "level")])
   for _ in 0..each(1, 3) {
-    expect refusal(edit heap)
+    expect try_upgrade(edit heap)
       == "can't convert the Meter at meter: level is -1, which doesn't fit in u8"
     expect heap.get(meter, "kwh") == :int(5)
   }
@@ -104,7 +105,7 @@ test "any f32 can be scaled by up to 500 million if it's widened" (bits: u32) {
   var heap = array_of("T", Field("x", :f32), [:float(F64(F32.from_bits(bits)))])
   types = [Layout("T", [Field("x", :f64)])]
   _ = heap.measure(types, [:widen("T", "x"), :scale("T", "x", each(10, 499_999_999))])
-  expect refusal(edit heap) == "upgraded"
+  expect try_upgrade(edit heap) == "upgraded"
 }
 
 test "a product that would wrap, round or overflow stops the upgrade" {
@@ -120,14 +121,14 @@ test "a product that would wrap, round or overflow stops the upgrade" {
   before = copy heap.bytes()
   _ = heap.measure(heap.layouts(), [:scale("T", "x", 10)])
   expect heap.survey(10).listed.map(found => (found.row, found.value)) == [(1, value)]
-  expect refusal(edit heap)
+  expect try_upgrade(edit heap)
     == "can't convert the T at all: x in row 1 is {value}, "
       + "which doesn't fit in {kind.name} when scaled by 10"
   expect heap.bytes() == before
 }
 
 test "a survey gives scaled values in the old unit, which is how a rule replaces them" {
-  var (heap, _) = farm()
+  var (heap, _) = shared_masts()
   var rules: List<Rule> = [to_u16, :scale("Mast", "wind", 9000)]
   _ = heap.measure(unsigned_types, rules)
   survey = heap.survey(10)
@@ -139,17 +140,17 @@ test "a survey gives scaled values in the old unit, which is how a rule replaces
   }
 
   _ = heap.measure(unsigned_types, rules)
-  expect refusal(edit heap) == "upgraded"
+  expect try_upgrade(edit heap) == "upgraded"
 }
 
 test "a rule to scale is refused if its factor is out of range" {
-  var (heap, _) = farm()
+  var (heap, _) = shared_masts()
   rule = Rule.scale("Mast", "wind", each(0, -1, 1_000_000_001))
   expect heap.measure(unsigned_types, [to_u16, rule]) fails BadRules.bad_factor(rule)
 }
 
 test "a rule to scale is refused if its field is wrong" {
-  var (heap, _) = farm()
+  var (heap, _) = shared_masts()
   rule = each<Rule>(
     :scale("Turbine", "mast", 10),
     :scale("Turbine", "mast", 1),
@@ -161,7 +162,7 @@ test "a rule to scale is refused if its field is wrong" {
 }
 
 test "a rule to scale is refused if its field is new or dropped" {
-  var (heap, _) = farm()
+  var (heap, _) = shared_masts()
   (name, fields, rules) = each<(Text, List<Text>, List<Rule>)>(
     ("gust", ["wind", "gust"], [:add("Mast", "gust", :int(1))]),
     ("gust", ["gust"], [:rename("Mast", "wind", "gust")]),
@@ -175,7 +176,7 @@ test "a rule to scale is refused if its field is new or dropped" {
 }
 
 test "a field can't be scaled twice, or change its kind by scaling" {
-  var (heap, _) = farm()
+  var (heap, _) = shared_masts()
   first = Rule.scale("Mast", "wind", each(10, 2, 1))
   second = Rule.scale("Mast", "wind", 2)
   expect heap.measure(heap.layouts(), [first, second]) fails BadRules.conflict(second)

@@ -1,7 +1,8 @@
 import heapshift { Field, Heap, Kind, Layout, NotMeasured, Rule, Survey }
 import random
 import ./exact
-import ./masts { marked_farm, measured_farm, refusal, to_unsigned, unsigned_types }
+import ./masts { marked_masts, measured_masts, to_unsigned, unsigned_types }
+import ./refusals { try_upgrade }
 
 fn summaries(survey: Survey) -> List<Text> { survey.summaries.map(summary => "{summary}") }
 
@@ -12,7 +13,7 @@ fn listed(survey: Survey) -> List<Text> {
 }
 
 test "a survey counts each live value that won't fit once, and lists the first of them" {
-  (heap, masts) = measured_farm()
+  (heap, masts) = measured_masts()
   limit = each(0, 1, 3, 10, Int.max_value())
   survey = heap.survey(limit)
   expect survey.count == 3
@@ -22,13 +23,13 @@ test "a survey counts each live value that won't fit once, and lists the first o
 }
 
 test "a survey judges the numbers as they are now, and leaves the measurement" {
-  var (heap, masts) = measured_farm()
+  var (heap, masts) = measured_masts()
   for found in heap.survey(10).listed { heap.set(found.object, found.field, :int(0), found.row) }
   expect heap.survey(10) == Survey { count: 0, summaries: [], listed: [] }
 
   heap.set(masts[1], "wind", :int(-4))
   expect heap.survey(10).listed.map(found => found.object) == [masts[1]]
-  expect refusal(edit heap)
+  expect try_upgrade(edit heap)
     == "can't convert the Mast at farm[3].mast: wind is -4, which doesn't fit in u16"
 
   heap.set(masts[1], "wind", :int(7))
@@ -37,7 +38,7 @@ test "a survey judges the numbers as they are now, and leaves the measurement" {
 }
 
 test "a survey needs a current measurement" {
-  var (heap, masts) = marked_farm()
+  var (heap, masts) = marked_masts()
   expect heap.survey(0) fails NotMeasured {}
 
   _ = heap.measure(unsigned_types, to_unsigned)

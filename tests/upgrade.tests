@@ -1,17 +1,6 @@
 import heapshift { BadAccess, BadRules, Field, Heap, Kind, Layout, NotMeasured, Rule }
-import heapshift { Unconvertible }
-import ./farm { changes, farm, new_types, old_types, turbine_in }
-
-fn measured_farm() -> Heap {
-  var heap = farm()
-  _ = heap.measure(new_types, changes)
-  heap
-}
-
-fn refusal(edit heap: Heap) -> Text {
-  heap.upgrade() catch Unconvertible(problem) { return "{problem}" }
-  "upgraded"
-}
+import ./farm { changes, farm, measured_farm, new_types, old_types, turbine_in }
+import ./refusals { try_upgrade }
 
 test "fields are renamed, added, widened and dropped" {
   var heap = measured_farm()
@@ -37,7 +26,7 @@ test "a value that doesn't fit stops the upgrade, which works once it's mended" 
   turbine = turbine_in(heap, 1)
   heap.set(turbine, "pitch", :int(-1))
   before = copy heap.bytes()
-  expect refusal(edit heap)
+  expect try_upgrade(edit heap)
     == "can't convert the Turbine at farm[1].turbine: pitch is -1, which doesn't fit in u16"
   expect heap.bytes() == before and heap.layouts() == old_types
 
@@ -52,7 +41,7 @@ test "a refusal names the row, and a float is never rounded" {
   heap.set_root("wind", wind)
   heap.set(wind, "speed", :float(0.1), row: 3)
   _ = heap.measure([Layout("Wind", [Field("speed", :f32)])], [:convert("Wind", "speed")])
-  expect refusal(edit heap)
+  expect try_upgrade(edit heap)
     == "can't convert the Wind at wind: speed in row 3 is 0.1, which doesn't fit in f32"
 }
 

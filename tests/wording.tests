@@ -1,5 +1,6 @@
 // The exact words of refusals, on one small heap.
 import heapshift { Field, Heap, Layout, Ref, Rule }
+import ./refusals { words_of }
 
 const wind = Field("wind", :i16)
 const spare = Field("spare", :ref)
@@ -12,11 +13,6 @@ fn two_masts() -> (Heap, Ref, Ref) {
   heap.link(a, "spare", b)
   heap.set_root("north", a)
   (heap, a, b)
-}
-
-fn words_of<R, E: Shown>(call: fn() -> R fails E) -> Text {
-  _ = call() catch problem { return "{problem}" }
-  "accepted"
 }
 
 test "an upgrade needs a measurement, and leaves old references stale" {
