@@ -2,6 +2,7 @@
 // the number of rows in each heap, which is a million by default.
 import heapshift { Field, Heap, Layout, Number, Ref, Rule, Unconvertible }
 import random
+import ../tests/scripts { argument }
 
 const old_types: List<Layout> = [
   Layout("Node", [
@@ -114,7 +115,7 @@ fn time_refusal(edit heap: Heap, node: Ref, row: Int) -> Duration {
 }
 
 fn main() {
-  count = (Env.args().first() else "1000000").to_int() else 0
+  count = argument(0, 1_000_000)
   if count < 1 { panic("the argument is a number of rows") }
   for graph in Graph.all {
     var (heap, nodes) = build(graph, count)

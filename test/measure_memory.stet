@@ -4,6 +4,8 @@ import random { Rng }
 import runtime
 import tasks
 import ../tests/random_worlds { add_factors, add_replacements, any_kind, random_update }
+import ../tests/raw_heaps { RawHeap, put_reference }
+import ../tests/scripts { insist }
 
 // A heap, and the update that it's about to be measured for.
 data Trial { heap: Heap, types: List<Layout>, rules: List<Rule> = [] }
@@ -54,10 +56,6 @@ fn Trial.in_stated_room(self) -> Answer? {
     if stop.reason is not :memory { panic("{stop}") }
     none
   }
-}
-
-fn insist(holds: Bool, rule: Str) {
-  if not holds { panic("it's not true that {rule}") }
 }
 
 fn check_cost(trial: Trial, live_objects: Int, new_heap_bytes: Int) {
@@ -129,47 +127,41 @@ fn drawn_graph(seed: Int) -> Trial {
   (width, aim) = (rows * links.size, Aim.all[rng.below(Aim.all.size)])
   words = 1 + width.ceil_div(2)
   count = one_of(edit rng, [70_000, 400_000, 1_200_000]).ceil_div(words)
-  (bytes, roots) = graph_bytes(edit rng, count, rows, width, aim)
+  raw = raw_graph(edit rng, count, rows, width, aim)
   added = List.filled_by(one_of(edit rng, [0, 9]), i => Field("new{i}", :u64))
   var types = [Layout("Node", links + added)].list()
   if rng.chance(0.5) { types.push(note) }
   Trial {
-    heap: Heap.load([Layout("Node", links), note], bytes, roots),
+    heap: raw.load([Layout("Node", links), note]),
     types,
     rules: added.map(field => Rule.add("Node", field.name, :int(0))),
   }
 }
 
-// Returns the bytes and roots of `count` objects with `width` references each, and then a Note.
-fn graph_bytes(
-  edit rng: Rng,
-  count: Int,
-  rows: Int,
-  width: Int,
-  aim: Aim,
-) -> (List<u8>, Map<Text, Int>) {
-  words = 1 + width.ceil_div(2)
+// Returns `count` objects with `width` references each, and then a Note.
+fn raw_graph(edit rng: Rng, count: Int, rows: Int, width: Int, aim: Aim) -> RawHeap {
+  size = 8 + (4 * width).round_up(8)
   rooted = one_of(edit rng, [1, 300, 100_000])
-  var bytes = List.filled(8, u8(0)), roots = Map<Text, Int>()
+  var raw = RawHeap()
   for i in 0..count {
-    if i < rooted { roots["{i}"] = bytes.size }
-    bytes.put_le64(u64(rows) << 32)
-    for k in 0..width {
-      target = match aim {
-        :anywhere => rng.below(count + 1)
-        :few => if k < 2 { 2 * i + k + 1 } else { k % 3 }
-        :tree => width * i + k + 1
-        :layers => i + count.ceil_div(18) + k % 300
+    offset = raw.add(0, rows, (edit bytes) => {
+      for k in 0..width {
+        target = match aim {
+          :anywhere => rng.below(count + 1)
+          :few => if k < 2 { 2 * i + k + 1 } else { k % 3 }
+          :tree => width * i + k + 1
+          :layers => i + count.ceil_div(18) + k % 300
+        }
+
+        put_reference(edit bytes, 8 + size * min(target, count))
       }
+    })
 
-      bytes.put_le32(u32(1 + words * min(target, count)))
-    }
-
-    bytes.grow_to(bytes.size.round_up(8), 0)
+    if i < rooted { raw.roots["{i}"] = offset }
   }
 
-  bytes.put_le64(1)
-  (bytes, roots)
+  _ = raw.add(1, 1, (edit _) => {})
+  raw
 }
 
 // Draws an empty heap whose layouts and rules are large in one way.

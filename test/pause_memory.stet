@@ -6,6 +6,9 @@ import random { Rng }
 import runtime
 import tasks
 import ../tests/random_worlds { any_kind, random_update }
+import ../tests/raw_heaps { RawHeap }
+import ../tests/refusals { refusal_of }
+import ../tests/scripts { insist }
 
 // This covers what NOTES.md says that a cost leaves out, and the allocator's rounding. Each table
 // of these heaps that has an entry for every block is at least twice as large.
@@ -182,11 +185,6 @@ fn kept_for_layouts(trial: Trial) -> Int {
   kept
 }
 
-fn refusal_of(edit heap: Heap) -> Unconvertible? {
-  heap.upgrade() catch Unconvertible(problem) { return problem }
-  none
-}
-
 // Measures a copy of the heap, and calls `pause` with only the old heap's memory, the cost's, and
 // this many bytes more.
 fn in_measured_room<R: Copy + Owned, E: Copy>(
@@ -236,10 +234,6 @@ fn alarms(count: Int, links: [Str], ways: [Str], rows: Int = 1, code: Int = -1) 
 
 // What a list of Alarms may take beyond its cost.
 const alarms_allowance = 64 << 10
-
-fn insist(holds: Bool, rule: Str) {
-  if not holds { panic("it's not true that {rule}") }
-}
 
 // Returns the cost and the refusal of a list of Alarms, which has to name the last one.
 fn refused_alarms(trial: Trial) -> (Cost, Unconvertible) {
@@ -359,19 +353,23 @@ fn check_a_survey_of_alarms() {
 const bytes_per_finding = 80
 const bytes_per_converted_field = 500
 
+// Returns objects that each have a root. All their fields have one signed kind, and hold -1.
+fn all_minus_one(layout: Layout, count: Int, rows: Int) -> Heap {
+  size = rows * layout.fields.sum(field => field.kind.size)
+  var raw = RawHeap()
+  for i in 0..count {
+    raw.roots["{i}"] = raw.add(0, rows, (edit bytes) => bytes.grow_by(size, 0xff))
+  }
+
+  raw.load([layout])
+}
+
 // Surveys objects of one type, whose every value is a -1 that has to become a u8. It doesn't get
 // the new heap's room, which would hide a few copies of a name.
 fn check_a_survey(layout: Layout, count: Int, limit: Int, more_rules: [Rule] = []) {
   width = layout.fields.size
-  var bytes = List.filled(8, u8(0)), roots = Map<Text, Int>()
-  for i in 0..count {
-    roots["{i}"] = bytes.size
-    bytes.put_le64(1 << 32)
-    bytes.grow_by(8 * width, 0xff)
-  }
-
   trial = Trial {
-    heap: Heap.load([layout], bytes, roots),
+    heap: all_minus_one(layout, count, rows: 1),
     types: [Layout(layout.name, layout.fields.map(field => Field(field.name, :u8)))],
     rules: layout.fields.map(field => Rule.convert(layout.name, field.name)) + more_rules,
   }
@@ -393,15 +391,8 @@ fn check_large_surveys() {
 
 // Each value is bad, and has just one byte of the new heap's room for a note of its place.
 fn check_a_survey_of_bytes(arrays: Int, rows: u32) {
-  var bytes = List.filled(8, u8(0)), roots = Map<Text, Int>()
-  for i in 0..arrays {
-    roots["{i}"] = bytes.size
-    bytes.put_le64(u64(rows) << 32)
-    bytes.grow_by(Int(rows).round_up(8), 0xff)
-  }
-
   trial = Trial {
-    heap: Heap.load([Layout("Byte", [Field("x", :i8)])], bytes, roots),
+    heap: all_minus_one(Layout("Byte", [Field("x", :i8)]), arrays, rows),
     types: [Layout("Byte", [Field("x", :u8)])],
     rules: [:convert("Byte", "x")],
   }

@@ -2,17 +2,13 @@
 // all of them, and its heaps span many parts and stripes. The arguments are optional:
 //
 //   random_heaps HEAPS FIRST_SEED
+import ../tests/scripts { argument }
 import ../tests/trials { Ending, Outcome }
 
 const sizes = [5_000, 40_000, 80_000, 200_000]
 
 // With fewer survivors than this, little of the work is shared among cores.
 const many = 20_000
-
-fn argument(index: Int, default: Int) -> Int {
-  text = Env.args().get(index) else return default
-  text.to_int() else panic("the arguments are numbers")
-}
 
 fn main() {
   first = argument(1, 0)

@@ -4,6 +4,7 @@
 //   wind_farm OBJECTS FAR_PERCENT ALARM_LISTS
 import heapshift { Field, Heap, Kind, Layout, Ref, Rule, Unconvertible }
 import random { Rng }
+import ../tests/scripts { argument }
 
 // Each type has its share of every 200 objects.
 const types_and_shares: List<(Layout, Int)> = [
@@ -307,11 +308,6 @@ fn scale_energy(edit heap: Heap, kind: Kind) {
   if checksum(heap.bytes()) != sum { panic("a value wasn't scaled just once") }
   _ = heap.measure(without, [:drop("History", "energy")])
   heap.upgrade()
-}
-
-fn argument(index: Int, default: Int) -> Int {
-  text = Env.args().get(index) else return default
-  text.to_int() else panic("the arguments are numbers")
 }
 
 fn main() {

@@ -2,15 +2,18 @@
 import heapshift { BadAccess, Field, Heap, Kind, Layout, Rule, Unconvertible }
 import random
 import ./exact { Real, number_kinds }
+import ./raw_heaps { RawHeap }
 
 // Loads an object that has these bits in its last row, with zeros in any rows before it.
 fn heap_with(bits: u64, kind: Kind, rows: u32) -> Heap {
-  var bytes = List.filled(12, u8(0))
-  bytes.put_le32(rows)
-  bytes.grow_by((rows - 1) * exact.size_of(kind), 0)
-  bytes.extend(bits.le_bytes()[..exact.size_of(kind)])
-  bytes.grow_to(bytes.size.round_up(8), 0)
-  Heap.load([Layout("T", [Field("x", kind)])], bytes, Map.of_pairs([("t", 8)]))
+  size = exact.size_of(kind)
+  var raw = RawHeap()
+  raw.roots["t"] = raw.add(0, rows, (edit bytes) => {
+    bytes.grow_by((rows - 1) * size, 0)
+    bytes.extend(bits.le_bytes()[..size])
+  })
+
+  raw.load([Layout("T", [Field("x", kind)])])
 }
 
 // Records and arrays are copied by different steps, so `rows` is 1 or more.

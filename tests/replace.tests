@@ -1,6 +1,7 @@
 import heapshift { BadRules, BadValue, Field, Heap, Kind, Layout, Number, Rule }
 import ./columns { array_of, values_in }
 import ./masts { marked_masts, to_unsigned, unsigned_types, wind_rule }
+import ./raw_heaps { RawHeap }
 import ./refusals { try_upgrade }
 
 const nan = F64.from_bits(0x7ff8_0000_0000_0000)
@@ -71,13 +72,16 @@ test "floats match as numbers, and a NaN counts as highest" {
 
 test "a float that keeps its kind keeps its bits, unless it's replaced" {
   // The rows are a signaling NaN, -0.0, 1.0 and 2.0.
-  var bytes = List.filled(12, u8(0))
-  for bits in [u32(4), 0x7f80_0001, 0x8000_0000, 0x3f80_0000, 0x4000_0000] { bytes.put_le32(bits) }
-  var heap = Heap.load([Layout("T", [Field("x", :f32)])], bytes, Map.of_pairs([("all", 8)]))
+  var raw = RawHeap()
+  raw.roots["all"] = raw.add(0, 4, (edit bytes) => {
+    for bits in [u32(0x7f80_0001), 0x8000_0000, 0x3f80_0000, 0x4000_0000] { bytes.put_le32(bits) }
+  })
+
+  var heap = raw.load([Layout("T", [Field("x", :f32)])])
   _ = heap.measure(heap.layouts(), [:replace("T", "x", :int(1), :float(-0.0))])
   heap.upgrade()
-  bytes.store_le32(24, 0x8000_0000)
-  expect heap.bytes() == bytes
+  raw.bytes.store_le32(24, 0x8000_0000)
+  expect heap.bytes() == raw.bytes
 }
 
 test "a rule is refused if its field is wrong" {

@@ -6,15 +6,12 @@ import ./edits { Edit }
 import ./exact
 import ./model { Misfit, Update, World }
 import ./random_worlds { add_factors, add_replacements, random_update, random_world }
+import ./scripts { insist }
 
 pub type Ending = upgraded | removed | misfit
 
 // How an update ended, and how many objects it found alive.
 pub data Outcome { ending: Ending, survivors: Int }
-
-fn insist(holds: Bool, rule: Str) {
-  if not holds { panic("the package broke a rule: {rule}") }
-}
 
 fn check_heap(heap: Heap, world: World) {
   (bytes, offsets) = model.image(world)

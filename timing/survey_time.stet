@@ -1,6 +1,7 @@
 // Checks that a survey takes no longer than the pause, once its values are mended.
 import heapshift { Field, Heap, Kind, Layout, Rule, Survey }
 import ../tests/exact
+import ../tests/raw_heaps { RawHeap, put_reference }
 import ./stopwatch { at_some_try, is_on_all_cores, median, micros, on_chosen_cores }
 
 // The root `logs` leads to arrays of Samples. Each field holds its row's number modulo 30, but the
@@ -27,7 +28,7 @@ fn Logs.bad_rows(self) -> List<Int> {
   List.filled_by((@rows - @first_bad).ceil_div(@period), i => @first_bad + i * @period)
 }
 
-// One array's bytes. Setting each value would take much longer.
+// The bytes of one array's rows. Setting each value would take much longer.
 fn Logs.array(self) -> List<u8> {
   size = exact.size_of(@from)
   values = List.filled_by(31, i => {
@@ -35,27 +36,24 @@ fn Logs.array(self) -> List<u8> {
   })
 
   var bytes = List<u8>()
-  bytes.put_le64(u64(@rows) << 32)
   for row in 0..@rows {
     is_bad = row >= @first_bad and (row - @first_bad) % @period == 0
     for _ in 1..@fields { bytes.extend(values[1 + row % 30][..size]) }
     bytes.extend(values[if is_bad { 0 } else { 1 + row % 30 }][..size])
   }
 
-  bytes.grow_to(bytes.size.round_up(8), 0)
   bytes
 }
 
 fn Logs.measured(self) -> Heap {
   array = @array()
-  var bytes = List.filled(8, u8(0))
-  for _ in 0..@arrays { bytes.extend(array) }
-  roots = Map<Text, Int>.of_pairs([("logs", bytes.size)])
-  bytes.put_le64(1 | (u64(@arrays) << 32))
-  for i in 0..@arrays { bytes.put_le32(u32(1 + i * array.size / 8)) }
-  bytes.grow_to(bytes.size.round_up(8), 0)
+  var raw = RawHeap()
+  offsets = List.filled_by(@arrays, _ => raw.add(0, @rows, (edit bytes) => bytes.extend(array)))
+  raw.roots["logs"] = raw.add(1, @arrays, (edit bytes) => {
+    for offset in offsets { put_reference(edit bytes, offset) }
+  })
 
-  var heap = Heap.load(@types(@from), bytes, roots), rules = List<Rule>()
+  var heap = raw.load(@types(@from)), rules = List<Rule>()
   for field in @types(@from)[0].fields {
     rules.extend([:convert("Sample", field.name), :scale("Sample", field.name, @factor)])
   }
