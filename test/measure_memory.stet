@@ -1,31 +1,29 @@
 // Checks that measuring gives a cost or a refusal with just the room that README.md states.
 import heapshift { Cost, Field, Heap, Layout, Ref, Rule, Unconvertible }
 import random { Rng }
-import runtime
 import tasks
+import ../tests/alarms { add_alarms, alarm }
 import ../tests/random_worlds { add_factors, add_replacements, any_kind, random_update }
 import ../tests/raw_heaps { RawHeap, put_reference }
+import ../tests/rooms { Trial, insist_out_of_memory, memory_left, with_ballast }
 import ../tests/scripts { insist }
-
-// A heap, and the update that it's about to be measured for.
-data Trial { heap: Heap, types: List<Layout>, rules: List<Rule> = [] }
 
 type Answer = cost(Cost) | refusal(Text)
 
 // This is README.md's table.
-fn Trial.stated_room(self) -> Int {
+fn stated_room(trial: Trial) -> Int {
   var names = List<Text>()
-  for layout in @heap.layouts() + @types {
+  for layout in trial.heap.layouts() + trial.types {
     names.push(layout.name)
     for field in layout.fields { names.push(field.name) }
   }
 
   1_000_000
-    + @heap.bytes().size / 2
-    + 20 * @heap.object_count()
-    + 4 * @heap.root_names().size
+    + trial.heap.bytes().size / 2
+    + 20 * trial.heap.object_count()
+    + 4 * trial.heap.root_names().size
     + names.sum(name => 1000 + 10 * name.size)
-    + @rules.sum(rule => 1000 + 10 * letters_in(rule))
+    + trial.rules.sum(rule => 1000 + 10 * letters_in(rule))
 }
 
 fn letters_in(rule: Rule) -> Int {
@@ -36,51 +34,36 @@ fn letters_in(rule: Rule) -> Int {
   }
 }
 
-fn Trial.measure(edit self) -> Answer {
-  cost = @heap.measure(@types, @rules) catch Unconvertible(problem) { return :refusal("{problem}") }
+fn measure(edit trial: Trial) -> Answer {
+  cost = trial.heap.measure(trial.types, trial.rules) catch Unconvertible(problem) {
+    return :refusal("{problem}")
+  }
 
   :cost(cost)
 }
 
 // Returns none if measuring runs out of memory.
-fn Trial.in_stated_room(self) -> Answer? {
-  room = @stated_room()
+fn in_stated_room(trial: Trial) -> Answer? {
+  room = stated_room(trial)
   tasks.isolated(limits: tasks.Limits { memory: 512 << 20 }, () => {
-    var trial = copy self
-    left = runtime.read(:memory_left) else panic("the call has a limit")
-    ballast = List.filled(left - room, u8(0))
-    answer: Answer? = trial.measure()
-    if ballast.last() != 0 { panic("this keeps the ballast until measuring is over") }
+    var own = copy trial
+    answer: Answer? = with_ballast(memory_left() - room, () => measure(edit own))
     answer
   }) catch tasks.StopReport(stop) {
-    if stop.reason is not :memory { panic("{stop}") }
+    insist_out_of_memory(stop)
     none
   }
 }
 
 fn check_cost(trial: Trial, live_objects: Int, new_heap_bytes: Int) {
-  insist(trial.stated_room() < 32_000_000, "the room is under 32 MB")
-  some(:cost(cost)) = trial.in_stated_room() else panic("there's no cost in the stated room")
+  insist(stated_room(trial) < 32_000_000, "the room is under 32 MB")
+  some(:cost(cost)) = in_stated_room(trial) else panic("there's no cost in the stated room")
   insist((cost.live_objects, cost.new_heap_bytes) == (live_objects, new_heap_bytes), "it's right")
 }
 
-const alarm: Layout = Layout("Alarm", [Field("next", :ref), Field("code", :i32)])
 const note: Layout = Layout("Note", [])
 const sample: Layout = Layout("Sample", [Field("wind", :i16)])
 const index: Layout = Layout("Index", [Field("log", :ref)])
-
-// Returns the last of them.
-fn add_alarms(edit heap: Heap, count: Int) -> Ref {
-  var last = heap.allocate("Alarm")
-  heap.set_root("alarms", last)
-  for _ in 1..count {
-    next = heap.allocate("Alarm")
-    heap.link(last, "next", next)
-    last = next
-  }
-
-  last
-}
 
 fn check_a_list() {
   var heap = Heap([alarm, note])
@@ -89,7 +72,7 @@ fn check_a_list() {
 
   heap.link(last, "next", heap.allocate("Note"))
   refusal = "can't convert the Note at alarms.next*1000000: the update has no such type"
-  insist(Trial { heap, types: [alarm] }.in_stated_room() == :refusal(refusal), "a Note is refused")
+  insist(in_stated_room(Trial { heap, types: [alarm] }) == :refusal(refusal), "a Note is refused")
 }
 
 // Each Sample has this many rows of the index.
@@ -192,8 +175,8 @@ fn grown_list() -> Trial {
 
 // Whether the stated room gives the answer that all cores do with no limit.
 fn fits(take trial: Trial, name: Str) -> Bool {
-  limited = trial.in_stated_room()
-  if limited == trial.measure() { return true }
+  limited = in_stated_room(trial)
+  if limited == measure(edit trial) { return true }
   Console.print("{name} doesn't fit")
   false
 }

@@ -3,37 +3,26 @@
 // So the log shows stopped tasks. Surveys, and paths that are asked for, get the same room.
 import heapshift { Cost, Field, Heap, Layout, Ref, Rule, Unconvertible }
 import random { Rng }
-import runtime
-import tasks
+import ../tests/alarms { add_alarms }
 import ../tests/random_worlds { any_kind, random_update }
 import ../tests/raw_heaps { RawHeap }
 import ../tests/refusals { refusal_of }
+import ../tests/rooms { Trial, allowance, in_measured_room, pause_fits }
 import ../tests/scripts { insist }
 
-// This covers what NOTES.md says that a cost leaves out, and the allocator's rounding. Each table
-// of these heaps that has an entry for every block is at least twice as large.
-fn allowance(trial: Trial) -> Int {
-  types = trial.heap.layouts()
-  always = (64 << 10) + 600 * types.size
-  links = types.sum(layout => layout.fields.count(field => field.kind is :ref))
-  if trial.is_refused { always + 100 * links } else { always }
-}
-
+// With this many, each table that has an entry for every block is at least twice the allowance.
 const objects = 1_000_000
 const node_fields: List<Field> = [Field("next", :ref), Field("x", :u32)]
 
 // `grown` objects outgrow the forwarding table's digits, and `collected` ones aren't traced again.
 type Form = records | garbage | array | rooted | grown | collected | many_types
 
-// A heap, and the update that it's about to get.
-data Trial { heap: Heap, types: List<Layout>, rules: List<Rule>, is_refused: Bool = false }
-
 // Narrows `x` in the last type, which is Node, and gives this node a value that won't fit.
-fn Trial.spoil(edit self, node: Ref) {
-  @heap.set(node, "x", :int(1 << 31))
-  @types[@types.size - 1].fields[1].kind = :i32
-  @rules.push(:convert("Node", "x"))
-  @is_refused = true
+fn spoil(edit trial: Trial, node: Ref) {
+  trial.heap.set(node, "x", :int(1 << 31))
+  trial.types[trial.types.size - 1].fields[1].kind = :i32
+  trial.rules.push(:convert("Node", "x"))
+  trial.is_refused = true
 }
 
 // Types that a large program would have, though this heap has none of their objects.
@@ -76,7 +65,7 @@ fn refused_among_garbage() -> Trial {
   nodes = List.filled_by(objects, _ => heap.allocate("Node"))
   heap.set_root("only", nodes[0])
   var trial = Trial { types: heap.layouts(), heap, rules: [] }
-  trial.spoil(nodes[0])
+  spoil(edit trial, nodes[0])
   trial
 }
 
@@ -91,7 +80,7 @@ fn refused_behind_arrays() -> Trial {
   }
 
   var trial = Trial { types: heap.layouts(), heap, rules: [] }
-  trial.spoil(goal)
+  spoil(edit trial, goal)
   trial
 }
 
@@ -134,7 +123,7 @@ fn drawn(seed: Int) -> Trial {
   }
 
   for (node, row) in vacancies[filled..] { heap.link(node, "next", root, row) }
-  if rng.chance(0.5) { trial.spoil(vacancies[vacancies.size - 1].0) }
+  if rng.chance(0.5) { spoil(edit trial, vacancies[vacancies.size - 1].0) }
   trial
 }
 
@@ -167,66 +156,16 @@ fn drawn_list(seed: Int) -> Trial {
 
   rules = dropped.map(field => Rule.drop("Link", field.name))
   var trial = Trial { heap, types: [Layout("Link", links)] + others, rules }
-  trial.spoil(goal)
+  spoil(edit trial, goal)
   trial
 }
 
-fn memory_left() -> Int {
-  runtime.read(:memory_left) else panic("the call has a limit")
-}
-
-// What `measure` keeps about the layouts and rules, which is the same for an empty heap.
-fn kept_for_layouts(trial: Trial) -> Int {
-  var empty = Heap(trial.heap.layouts())
-  before = memory_left()
-  _ = empty.measure(trial.types, trial.rules)
-  kept = before - memory_left()
-  empty.upgrade()
-  kept
-}
-
-// Measures a copy of the heap, and calls `pause` with only the old heap's memory, the cost's, and
-// this many bytes more.
-fn in_measured_room<R: Copy + Owned, E: Copy>(
-  trial: Trial,
-  spare: Int,
-  pause: fn(edit Heap, Cost) -> R fails E,
-) -> R {
-  tasks.isolated(limits: tasks.Limits { memory: 256 << 20 }, () => {
-    var heap = copy trial.heap
-    kept = kept_for_layouts(trial)
-    before = memory_left() - kept
-    cost = heap.measure(trial.types, trial.rules)
-    ballast = List.filled(before - cost.new_heap_bytes - cost.table_bytes - spare, u8(0))
-    outcome = pause(edit heap, cost)
-    if ballast.last() != 0 { panic("this keeps the ballast until the pause is over") }
-    outcome
-  })
-}
-
-fn fits(trial: Trial, spare: Int) -> Bool {
-  in_measured_room(trial, spare, (edit heap, _) => {
-    if (refusal_of(edit heap) is not none) != trial.is_refused { panic("it ended the wrong way") }
-    true
-  }) catch tasks.StopReport(stop) {
-    if stop.reason is not :memory { panic("{stop}") }
-    false
-  }
-}
-
-// A list of Alarms, whose `code` becomes a u32. Alarm k leads on by field k of `ways` in row k,
-// each taken in a circle. The last row of the last Alarm has this code.
-fn alarms(count: Int, links: [Str], ways: [Str], rows: Int = 1, code: Int = -1) -> Trial {
+// A list of Alarms that have these references, and whose `code` becomes a u32. The last row of the
+// last Alarm has this code.
+fn alarm_trial(count: Int, links: [Str], ways: [Str], rows: Int = 1, code: Int = -1) -> Trial {
   fields = links.map(name => Field(name, :ref))
   var heap = Heap([Layout("Alarm", fields + [Field("code", :i32)])])
-  var last = heap.allocate("Alarm", u32(rows))
-  heap.set_root("alarms", last)
-  for k in 0..count - 1 {
-    next = heap.allocate("Alarm", u32(rows))
-    heap.link(last, ways[k % ways.size], next, k % rows)
-    last = next
-  }
-
+  last = add_alarms(edit heap, count, ways, rows)
   heap.set(last, "code", :int(code), rows - 1)
   types = [Layout("Alarm", fields + [Field("code", :u32)])].list()
   Trial { heap, types, rules: [:convert("Alarm", "code")], is_refused: code < 0 }
@@ -248,7 +187,7 @@ fn refused_alarms(trial: Trial) -> (Cost, Unconvertible) {
 }
 
 fn check_a_short_list() {
-  trial = alarms(3000, ["next", "other"], ["next"])
+  trial = alarm_trial(3000, ["next", "other"], ["next"])
   (cost, problem) = refused_alarms(trial)
   insist((cost.new_heap_bytes, cost.table_bytes) == (72_008, 5656), "3,000 Alarms have their cost")
   insist(
@@ -270,24 +209,24 @@ fn check_a_short_list() {
 
 fn check_a_long_name() {
   name = "previous_alarm_in_this_turbines_history"
-  (cost, problem) = refused_alarms(alarms(objects, [name, "other"], [name]))
+  (cost, problem) = refused_alarms(alarm_trial(objects, [name, "other"], [name]))
   insist("{problem.path}" == "alarms.{name}*999999", "a long name is in the path")
   insist(cost.new_heap_bytes == 24_000_008, "an Alarm with two references takes 24 bytes")
   insist(cost.table_bytes <= 9_875_656, "a path adds at most 8 bytes for each Alarm")
 }
 
 fn check_steps_that_alternate() {
-  (_, problem) = refused_alarms(alarms(objects, ["next", "other"], ["next", "other"]))
+  (_, problem) = refused_alarms(alarm_trial(objects, ["next", "other"], ["next", "other"]))
   insist(problem.path.steps.size == 999_999, "a path has every step")
   insist("{problem.path}" == "alarms" + ".next.other".repeat(499_999) + ".next", "steps alternate")
 }
 
 fn check_small_alarms() {
-  (cost, problem) = refused_alarms(alarms(objects, ["next"], ["next"]))
+  (cost, problem) = refused_alarms(alarm_trial(objects, ["next"], ["next"]))
   insist(cost.new_heap_bytes == 16_000_008, "an Alarm with one reference takes 16 bytes")
   insist("{problem.path}" == "alarms.next*999999", "small Alarms have their path")
 
-  sound = alarms(objects, ["next"], ["next"], code: 0)
+  sound = alarm_trial(objects, ["next"], ["next"], code: 0)
   survivors = in_measured_room(sound, alarms_allowance, (edit heap, _) => {
     heap.upgrade()
     heap.object_count()
@@ -297,7 +236,7 @@ fn check_small_alarms() {
 }
 
 fn check_a_list_of_arrays() {
-  (_, problem) = refused_alarms(alarms(100_000, ["next", "other"], ["next"], rows: 3))
+  (_, problem) = refused_alarms(alarm_trial(100_000, ["next", "other"], ["next"], rows: 3))
   insist(problem.path.steps.size == 99_999, "a path has a step for each array")
   path = "alarms" + "[0].next[1].next[2].next".repeat(33_333)
   insist(
@@ -316,11 +255,14 @@ fn check_the_names_in_a_report() {
   heap.set_root(name, object)
   types = [Layout(name, [Field(name, :u32)])].list()
   trial = Trial { heap, types, rules: [:convert(name, name)], is_refused: true }
-  insist(fits(trial, allowance(trial) + 3 * name.size), "a report copies only its three names")
+  insist(
+    pause_fits(trial, allowance(trial) + 3 * name.size),
+    "a report copies only its three names",
+  )
 }
 
 fn check_a_survey_of_alarms() {
-  var trial = alarms(objects, ["next"], ["next"])
+  var trial = alarm_trial(objects, ["next"], ["next"])
   var alarm = trial.heap.root("alarms") else panic("the list has a root"), first = List<Ref>()
   while trial.heap.follow(alarm, "next") is some(next) {
     trial.heap.set(alarm, "code", :int(-1))
@@ -413,7 +355,7 @@ fn check_drawn(trial: Trial, name: Str) {
     }
   })
 
-  if not fits(trial, allowance(trial)) {
+  if not pause_fits(trial, allowance(trial)) {
     Console.print(name)
     panic("a drawn heap's pause holds more than its cost")
   }
@@ -423,18 +365,18 @@ fn main() {
   for form in Form.all {
     trial = build(form)
     spare = allowance(trial)
-    if not fits(trial, spare) { panic("{form.name}: the pause holds more than its cost") }
-    if fits(trial, -spare) { panic("{form.name}: the pause holds less than its cost") }
+    if not pause_fits(trial, spare) { panic("{form.name}: the pause holds more than its cost") }
+    if pause_fits(trial, -spare) { panic("{form.name}: the pause holds less than its cost") }
     Console.print("{form.name}: as measured")
   }
 
   for trial in [refused_among_garbage(), refused_behind_arrays()] {
-    if not fits(trial, allowance(trial)) { panic("a refusal holds more than the cost") }
+    if not pause_fits(trial, allowance(trial)) { panic("a refusal holds more than the cost") }
   }
 
   // Here the cost is the search's, and then the path's, since the copy would take less.
-  for trial in [refused_among_garbage(), alarms(objects, ["next"], ["next"])] {
-    if fits(trial, -allowance(trial)) { panic("a refusal holds less than the cost") }
+  for trial in [refused_among_garbage(), alarm_trial(objects, ["next"], ["next"])] {
+    if pause_fits(trial, -allowance(trial)) { panic("a refusal holds less than the cost") }
   }
 
   check_a_short_list()

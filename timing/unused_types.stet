@@ -1,32 +1,41 @@
 // Checks that types with no objects add only a little time, which doesn't grow with the heap.
 import heapshift { Cost, Field, Heap, Layout, Ref, Unconvertible }
+import ../tests/alarms { add_alarm_after, add_alarms, alarm }
 import ./stopwatch { at_some_try, median, micros, on_chosen_cores }
 
-const alarm: Layout = Layout("Alarm", [Field("next", :ref), Field("code", :i32)])
 const junk: Layout = Layout("Junk", [Field("x", :u64)])
 
 fn unused(count: Int) -> List<Layout> {
   List.filled_by(count, i => Layout("Unused{i}", [Field("x", :u32)]))
 }
 
-// A list of Alarms, with half a MiB of garbage between each and the next.
-fn spread_alarms(types: [Layout], count: Int) -> Heap {
-  var heap = Heap(types), last = heap.allocate("Alarm")
-  heap.set_root("alarms", last)
-  for _ in 1..count {
-    _ = heap.allocate("Junk", 65_533)
-    next = heap.allocate("Alarm")
-    heap.link(last, "next", next)
-    last = next
+// What fills about half a MiB: an array of Junk, which may be live, and then some Alarms of one
+// list, the last of which has this code. With `exact_garbage`, it's half a MiB to the byte.
+table Filling   | junk_rows: u32 | is_live: Bool | alarms: Int | code: Int {
+  garbage       | 64_000         | false         | 1           | -1
+  arrays        | 64_000         | true          | 1           | -1
+  records       | 64_000         | false         | 700         | -1
+  exact_garbage | 65_533         | false         | 1           | 0
+}
+
+// Returns a heap with one Alarm and then this many fillings, and its last Alarm.
+fn filled(types: [Layout], filling: Filling, count: Int) -> (Heap, Ref) {
+  var heap = Heap(types), last = add_alarms(edit heap, 1)
+  for i in 0..count {
+    array = heap.allocate("Junk", filling.junk_rows)
+    if filling.is_live { heap.set_root("{i}", array) }
+    for _ in 0..filling.alarms { last = add_alarm_after(edit heap, last) }
+    heap.set(last, "code", :int(filling.code))
   }
 
-  heap
+  (heap, last)
 }
 
 data Collection { cost: Cost, bytes: List<u8>, survey: Int, pause: Int }
 
 fn collect(unused_types: Int) -> Collection {
-  var heap = spread_alarms([alarm, junk] + unused(unused_types), 4097), bytes = List<u8>()
+  var (heap, _) = filled([alarm, junk] + unused(unused_types), :exact_garbage, 4096)
+  var bytes = List<u8>()
   cost = heap.measure(heap.layouts(), [])
   survey = median(() => {
     start = micros()
@@ -56,28 +65,6 @@ fn is_collected_as_quickly() -> Bool {
 
   if many.cost != few.cost or many.bytes != few.bytes { panic("unused types changed an answer") }
   many.pause <= 2 * few.pause and many.survey <= many.pause
-}
-
-// What comes between the Alarms: garbage, live arrays or more Alarms.
-type Filling = garbage | arrays | records
-
-// Returns a heap of this many half MiBs, and its last Alarm. Each of those has an Alarm with a -1.
-fn filled(types: [Layout], filling: Filling, count: Int) -> (Heap, Ref) {
-  var heap = Heap(types), last = heap.allocate("Alarm")
-  heap.set_root("alarms", last)
-  for i in 0..count {
-    array = heap.allocate("Junk", 64_000)
-    if filling is :arrays { heap.set_root("{i}", array) }
-    for _ in 0..if filling is :records { 700 } else { 1 } {
-      next = heap.allocate("Alarm")
-      heap.link(last, "next", next)
-      last = next
-    }
-
-    heap.set(last, "code", :int(-1))
-  }
-
-  (heap, last)
 }
 
 type Call = measure | survey | path | refusal | pause
@@ -126,7 +113,7 @@ fn is_paid_once(filling: Filling) -> Bool {
 
 fn main() {
   on_chosen_cores(() => {
-    for filling in Filling.all {
+    for filling in [Filling.garbage, Filling.arrays, Filling.records] {
       if not at_some_try(() => is_paid_once(filling)) {
         panic("unused types cost more in a large heap")
       }
