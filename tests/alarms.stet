@@ -1,5 +1,6 @@
 // Lists of Alarms, which give the longest paths that their objects allow.
 import heapshift { Field, Heap, Layout, Ref }
+import ./rooms { Trial }
 
 pub const alarm: Layout = Layout("Alarm", [Field("next", :ref), Field("code", :i32)])
 
@@ -20,3 +21,17 @@ pub fn add_alarm_after(edit heap: Heap, last: Ref, field: Str = "next", row: Int
   heap.link(last, field, next, row)
   next
 }
+
+// A list of Alarms that have these references, and whose `code` becomes a u32. The last row of the
+// last Alarm has this code.
+pub fn alarm_trial(count: Int, links: [Str], ways: [Str], rows: Int = 1, code: Int = -1) -> Trial {
+  fields = links.map(name => Field(name, :ref))
+  var heap = Heap([Layout("Alarm", fields + [Field("code", :i32)])])
+  last = add_alarms(edit heap, count, ways, rows)
+  heap.set(last, "code", :int(code), rows - 1)
+  types = [Layout("Alarm", fields + [Field("code", :u32)])].list()
+  Trial { heap, types, rules: [:convert("Alarm", "code")], is_refused: code < 0 }
+}
+
+// What a list of Alarms may take beyond its cost.
+pub const alarms_allowance = 64 << 10
