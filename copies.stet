@@ -1,10 +1,11 @@
 // What it means for the new heap to have a true copy of an object, for claims to use. This reads
 // the heap's format for itself, and shares no code with the recipes or the copier. Padding is left
 // out.
+import ./adjustments { Adjustment }
 import ./forwarding { Forwarding }
 import ./layouts { Shape }
 import ./meanings { bits_at, holds, updated }
-import ./numbers { Adjustment, Kind }
+import ./numbers { Kind }
 import ./rules { Mapping, Source }
 import ./survivors { Survivors }
 

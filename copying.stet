@@ -6,6 +6,8 @@
 // no choice to make in it, and lets its cache misses overlap.
 import bitset { BitSet }
 import parallel
+import ./adjustments { Adjustment }
+import ./bitmaps { is_rest }
 import ./copies { Original, Succession, Upgrade }
 import ./failures { Misfit, Reason, Unconvertible, unconvertible }
 import ./forwarding { Forwarding }
@@ -14,8 +16,8 @@ import ./meanings { casting_converts, updated }
 import ./memory { Address, Header, Memory, block_words, first_row_of, header_at, load_bits }
 import ./memory { object_words, prefetch_block, start_of, store_bits, word_size }
 import ./misfits { Misfits, Place, copied_values_fit, next_misfit, recipe_at }
-import ./numbers { Adjustment, Kind }
-import ./planning { Plan, blocks_between, first_object, first_word, is_rest, next_object }
+import ./numbers { Kind }
+import ./planning { Plan, blocks_between, first_object, first_word, next_object }
 import ./planning { totals_only_grow }
 import ./recipes { Conversion, Piece, Recipe, Steps, widen_float, widest_piece }
 import ./recipes { Link, are_numbered, are_recipes, are_right, leaves, right_bytes_make_a_row }

@@ -3,7 +3,8 @@
 // A copying collector usually leaves a forwarding address in each object that it moves, but that
 // would spoil the old heap. So the addresses are kept in a table, which is laid out so that
 // following a reference reads one cache line, and has no entry for each object.
-import ./memory { Address, block_words, null, rank }
+import ./bitmaps { rank }
+import ./memory { Address, block_words, null }
 
 part proofs/forwarding
 

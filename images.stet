@@ -1,9 +1,10 @@
 // Checks a heap that arrives as bytes. The collector relies on all that's checked here.
 import bitset { BitSet }
 import parallel
+import ./bitmaps { each_bit }
 import ./layouts { Schema }
 import ./memory { Address, Memory, first_row_of, header_at, max_words, null, object_words }
-import ./memory { Grain, block_words, each_bit, start_of, word_size }
+import ./memory { Grain, block_words, start_of, word_size }
 
 // Each number is the offset of the header or the field at fault.
 pub type BadImage =

@@ -1,6 +1,7 @@
 // What a field's bytes mean, for claims to use. Integers are stated against the textbook ranges and
 // two's complement, and share nothing with the code that they judge.
-import ./numbers { Adjustment, Factor, IntegerCast, Kind }
+import ./adjustments { Adjustment }
+import ./numbers { Factor, IntegerCast, Kind }
 
 // How many values an integer kind has. It's 0 for the other kinds.
 pub spec fn value_count(kind: Kind) -> Int {

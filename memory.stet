@@ -137,22 +137,6 @@ pub inline fn set_bit(edit word: u64, address: Address) -> Bool {
   was_clear
 }
 
-// How many bits are set below this position.
-pub spec fn rank(bits: u64, position: Int) -> Int {
-  require 0 <= position < 64
-
-  (bits & ((u64(1) << position) - 1)).count_ones()
-}
-
-// Calls visit with the position of each bit that's set, from the lowest.
-pub inline fn each_bit<E>(bits: u64, visit: fn(Int) fails E) fails E {
-  var left = bits
-  while left != 0 {
-    visit(left.trailing_zeros())
-    left &= left - 1
-  }
-}
-
 // For a pass over the live objects in order, starts to load a block that it will soon reach.
 pub inline fn prefetch_block(bytes: [u8], live: [u64], current: Int) {
   block = current + 8

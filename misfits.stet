@@ -1,8 +1,8 @@
 // Says which values won't fit, and in what order, for both a refusal and a survey.
+import ./bitmaps { lowest_bit, which, without_lowest_bit }
 import ./copies { Upgrade }
 import ./meanings { bits_at, casting_converts, scaled, updated }
 import ./memory { Address, header_at, load_bits, start_of }
-import ./planning { lowest_bit, without_lowest_bit }
 import ./recipes { Conversion, Recipe, are_recipes }
 
 part proofs/misfits
@@ -210,24 +210,4 @@ inline fn refused_among(step: Conversion, values: [u64]) -> u64 {
   }
 
   refused
-}
-
-// Returns a bit for each value, which is set if it passes the test.
-inline fn which(values: [u64], test: fn(u64) -> Bool) -> u64 {
-  require values.size <= 64
-
-  var found: u64 = 0
-  for k, bits in values {
-    invariant every j in 0..64 {
-      if j < k {
-        if test(values[j]) returns passes { has_bit(found, j) == passes }
-      } else {
-        not has_bit(found, j)
-      }
-    }
-
-    found |= if test(bits) { u64(1) << k } else { 0 }
-  }
-
-  found
 }

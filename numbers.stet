@@ -1,5 +1,5 @@
-// The kinds of field, and how a number is kept in one. Nothing here rounds or truncates: a number
-// is stored exactly, or not at all.
+// The kinds of field, and how a number is kept in one. A number is stored exactly, or not at all.
+// Only `Kind.nearest` rounds, and its answer is just a suggestion for a refusal to make.
 //
 // A field's "bits" are its little-endian bytes, read as an unsigned number.
 
@@ -183,44 +183,6 @@ fn float_product(number: Number, factor: Factor) -> F64? {
   // `mul_add` gives just what the product lost. With a whole factor, that can't underflow to 0.
   product = value * F64(factor)
   if value.mul_add(F64(factor), -product) == 0.0 { product } else { none }
-}
-
-// What the rules do to a field's values, apart from changing their kind. Most fields have none of
-// this, which takes one word, and nothing to copy or to free.
-pub type Adjustment { terms: Frozen<Terms>? = none }
-
-// The new bits for each old value that's replaced, by its canonical bits, and the others' factor.
-type Terms { replacements: Map<u64, u64> = Map(), factor: Factor = 1 }
-
-pub inline fn Adjustment.new() -> Adjustment { Adjustment {} }
-
-pub inline fn Adjustment.is_empty(self) -> Bool { @terms is none }
-
-pub inline fn Adjustment.factor(self) -> Factor { @terms?.factor else 1 }
-
-pub inline fn Adjustment.replacement(self, old_bits: u64) -> u64? {
-  (try @terms).replacements.get(old_bits)
-}
-
-pub fn Adjustment.replace(edit self, old_bits: u64, new_bits: u64) {
-  claim @factor() == (old self).factor()
-  claim every bits: u64 {
-    @replacement(bits) == if bits == old_bits { new_bits } else { (old self).replacement(bits) }
-  }
-
-  var terms = @terms.take() else Frozen.of(Terms {})
-  terms.edit_value((edit value) => { value.replacements[old_bits] = new_bits })
-  @terms = terms
-}
-
-pub fn Adjustment.scale(edit self, factor: Factor) {
-  claim @factor() == factor
-  claim every bits: u64 { @replacement(bits) == (old self).replacement(bits) }
-
-  if factor == @factor() { return }
-  var terms = @terms.take() else Frozen.of(Terms {})
-  terms.edit_value((edit value) => { value.factor = factor })
-  @terms = terms
 }
 
 // A conversion between two integer kinds, worked out once so that each value takes one comparison.

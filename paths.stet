@@ -1,6 +1,7 @@
 // Finds the way from a root to a live object, for the report of a refusal.
+import ./bitmaps { each_bit }
 import ./graphs { Graph, graph_of }
-import ./memory { Address, Grain, Memory, bit_of, block_words, each_bit, header_at, set_bit }
+import ./memory { Address, Grain, Memory, bit_of, block_words, header_at, set_bit }
 import ./memory { word_size }
 import ./outlines { Outline, each_target, few_lists, outlines_of, prefetch_object, prefetch_onward }
 import ./outlines { are_outlines }

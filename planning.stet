@@ -1,12 +1,13 @@
 // Measures an upgrade, and gives each live object its new address. Since they're all known before
 // the pause, the copy needs no search, and each part of the heap can be copied by itself.
 import parallel
+import ./bitmaps { is_rest, lowest_bit, rank, rank_counts_the_rest, without_lowest_bit }
 import ./copies { Upgrade }
 import ./failures { Unconvertible, unconvertible }
 import ./forwarding { Block, Forwarding, empty_blocks }
 import ./graphs { graph_of }
 import ./memory { Address, Grain, Memory, block_words, header_at, max_words, object_words }
-import ./memory { prefetch_block, rank, word_size }
+import ./memory { prefetch_block, word_size }
 import ./misfits { Misfits }
 import ./paths { path_bytes, search_bytes }
 import ./recipes { Recipe, are_numbered, are_recipes, are_rising, recipes_for }

@@ -1,6 +1,7 @@
 // Works out how to turn an old row into a new one in as few steps as it can. Most of a row is bytes
 // that only move, so those are carried in wide pieces. References, and numbers that change kind or
 // are adjusted, are then written over them.
+import ./adjustments { Adjustment }
 import ./copies { Original }
 import ./layouts { Shape, Slot }
 import ./meanings {
@@ -8,7 +9,7 @@ import ./meanings {
 }
 import ./meanings { casting_converts, converted, holds, scaled, updated }
 import ./memory { Header, object_words, word_size }
-import ./numbers { Adjustment, Factor, IntegerCast, Kind, Number, Width }
+import ./numbers { Factor, IntegerCast, Kind, Number, Width }
 import ./rules { Mapping, Migration, Source, keeps_links_apart }
 
 part proofs/recipes

@@ -1,8 +1,9 @@
 // Checks an update's rules against the old and new layouts, and works out where each new field's
 // value comes from. Types and fields are matched by name, and every other difference between two
 // matched types needs a rule, so that a slip in a layout can't silently lose or reset a field.
+import ./adjustments { Adjustment }
 import ./layouts { Schema, Shape, Slot }
-import ./numbers { Adjustment, Factor, Kind, Number, max_factor }
+import ./numbers { Factor, Kind, Number, max_factor }
 
 part proofs/rules
 

@@ -3,12 +3,13 @@
 // All cores count, and note where the first values of each part of the heap are. One core then
 // lists values from those notes, and doesn't search for them again.
 import parallel
+import ./bitmaps { is_rest, lowest_bit, without_lowest_bit }
 import ./failures { when_scaled }
 import ./memory { Address, Memory, Ref, block_words, header_at, load_bits, prefetch_block }
 import ./memory { start_of }
 import ./misfits { Column, Misfits, Place, are_misfit_rows, column_rows, misfit_rows, recipe_at }
 import ./numbers { Kind, Number }
-import ./planning { Plan, first_word, is_rest, lowest_bit, without_lowest_bit }
+import ./planning { Plan, first_word }
 import ./recipes { Recipe }
 import ./trails { Trail }
 

@@ -8,12 +8,12 @@
 // README.md's room for measuring allows for a few lists of objects, but not for a list of all the
 // references. So a marker mails only so many in a round, and keeps its other objects for the next.
 import parallel
+import ./bitmaps { lowest_bit, which, without_lowest_bit }
 import ./graphs { Graph, a_closed_set_has_all, graph_of, is_set }
 import ./memory { Address, Grain, Memory, block_words, first_row_of, header_at, null }
 import ./memory { set_bit }
 import ./outlines { Outline, few_lists, gather, keeps_every_link, outlines_of, prefetch_object }
 import ./outlines { a_target_is_a_link, are_outlines, are_targets, link_count, prefetch_onward }
-import ./planning { lowest_bit, without_lowest_bit }
 import ./rules { Migration }
 
 part proofs/tracing, proofs/markers
@@ -479,27 +479,6 @@ simd fn run_marker(
       )
     }
   }
-}
-
-// Returns a bit for each of 64 addresses, which is set if it passes the test.
-inline fn which(group: [Address], test: fn(Address) -> Bool) -> u64 {
-  require group.size == 64
-  claim every k in 0..64 { has_bit(result, k) == test(group[k]) }
-
-  var low: u32 = 0, high: u32 = 0
-  for k in 0..32 {
-    invariant every j in 0..32 { has_bit32(low, j) == (j < k and test(group[j])) }
-
-    low |= if test(group[k]) { u32(1) << k } else { 0 }
-  }
-
-  for k in 0..32 {
-    invariant every j in 0..32 { has_bit32(high, j) == (j < k and test(group[32 + j])) }
-
-    high |= if test(group[32 + k]) { u32(1) << k } else { 0 }
-  }
-
-  u64(low) | (u64(high) << 32)
 }
 
 // Marks the chosen addresses, adds the new ones to `unread` and counts them. Whether one is new

@@ -47,28 +47,6 @@ spec fn add_up(
   heap.before(64 * end) == heap.before(64 * first).plus(Totals { words, objects, fields })
 }
 
-// What's left of a block's bits at this position.
-pub spec fn is_rest(left: u64, bits: u64, position: Int) -> Bool {
-  0 <= position <= 64
-    and every k in 0..64 { has_bit(left, k) == (has_bit(bits, k) and k >= position) }
-}
-
-pub proof fn lowest_bit(bits: u64) {
-  claim if bits == 0 { bits.trailing_zeros() == 64 } else { has_bit(bits, bits.trailing_zeros()) }
-  claim every k in 0..64 {
-    if k < bits.trailing_zeros() { not has_bit(bits, k) }
-  }
-}
-
-pub proof fn without_lowest_bit(bits: u64) {
-  require bits != 0
-  claim every k in 0..64 {
-    has_bit(bits & (bits - 1), k) == (has_bit(bits, k) and k != bits.trailing_zeros())
-  }
-
-  claim (bits & (bits - 1)).count_ones() == bits.count_ones() - 1
-}
-
 proof fn dead_words_add_nothing(heap: Survivors, block: Int, from: Int, to: Int) {
   require 0 <= block < heap.live.size, 0 <= from <= to <= 64
   require every k in from..to { not has_bit(heap.live[block], k) }
@@ -109,18 +87,6 @@ pub proof fn next_object(heap: Survivors, block: Int, left: u64) {
   lowest_bit(rest)
   prove position < next
   dead_words_add_nothing(heap, block, position + 1, next)
-}
-
-proof fn rank_counts_the_rest(left: u64, bits: u64, position: Int) {
-  require 0 <= position < 64, is_rest(left, bits, position)
-  claim rank(bits, position) == bits.count_ones() - left.count_ones()
-
-  prove left == bits & ~((u64(1) << position) - 1) by bits
-  prove (bits & ((u64(1) << position) - 1)).count_ones()
-        + (bits & ~((u64(1) << position) - 1)).count_ones()
-      == bits.count_ones() by {
-    cases position
-  }
 }
 
 // Whether a part's tally and blocks are right, unless its count stopped early.
