@@ -8,18 +8,18 @@ import bitset { BitSet }
 import parallel
 import ./adjustments { Adjustment }
 import ./bitmaps { is_rest }
+import ./conversions { Conversion, changes_are_exact }
 import ./copies { Original, Succession, Upgrade }
 import ./failures { Misfit, Reason, Unconvertible, unconvertible }
 import ./forwarding { Forwarding }
-import ./meanings { a_field_fits_its_kind, byte_at, converted, holds, loading_four_bytes }
-import ./meanings { casting_converts, updated }
+import ./meanings { a_field_fits_its_kind, byte_at, holds, loading_four_bytes, updated }
 import ./memory { Address, Header, Memory, block_words, first_row_of, header_at, load_bits }
 import ./memory { object_words, prefetch_block, start_of, store_bits, word_size }
 import ./misfits { Misfits, Place, copied_values_fit, next_misfit, recipe_at }
 import ./numbers { Kind }
 import ./planning { Plan, blocks_between, first_object, first_word, next_object }
 import ./planning { totals_only_grow }
-import ./recipes { Conversion, Piece, Recipe, Steps, widen_float, widest_piece }
+import ./recipes { Piece, Recipe, Steps, widest_piece }
 import ./recipes { Link, are_numbered, are_recipes, are_right, leaves, right_bytes_make_a_row }
 
 part proofs/steps, proofs/copying
@@ -423,55 +423,24 @@ inline fn convert(
     proof after_a_piece(rows, steps, done, original, old space, before, space)
   }
 
+  source: ProofOnly<Original> = proof_only(original)
   for done, step in steps.conversions {
     invariant rows.are_done(steps, steps.pieces.size, done, 0, original, old space, space)
 
     spec before = space
-    proof changes_convert(step)
+    proof changes_are_exact(step)
 
-    // A field with no adjustment gets a loop that doesn't look for one.
-    is_plain = step.adjustment.is_empty()
-    match step.change {
-      :cast(cast) if is_plain => change(
-        bytes,
-        step,
-        edit space,
-        count,
-        place,
-        rows,
-        proof_only(original),
-        bits => cast.apply(bits),
-      )
-      :widen_float if is_plain => change(
-        bytes,
-        step,
-        edit space,
-        count,
-        place,
-        rows,
-        proof_only(original),
-        bits => widen_float(bits),
-      )
-      :convert if is_plain => change(
-        bytes,
-        step,
-        edit space,
-        count,
-        place,
-        rows,
-        proof_only(original),
-        bits => step.convert(bits),
-      )
-      else => change(
-        bytes,
-        step,
-        edit space,
-        count,
-        place,
-        rows,
-        proof_only(original),
-        bits => step.new_bits(bits),
-      )
+    // For speed, a field with no replacements gets a loop that doesn't look for any.
+    if step.adjustment.has_replacements() {
+      convert_field(bytes, step, edit space, count, place, rows, source, bits => {
+        step.new_bits(bits)
+      })
+    } else {
+      step.change.specialize(change => {
+        convert_field(bytes, step, edit space, count, place, rows, source, bits => {
+          change.apply(bits)
+        })
+      })
     }
 
     proof after_a_conversion(rows, steps, done, original, old space, before, space)
@@ -538,7 +507,7 @@ inline fn mask<n>(source: [u8], keep: [u8; n], fill: [u8; n], edit target: [u8])
   for k in 0..n { target[k] = lanes[k] }
 }
 
-inline fn change(
+inline fn convert_field(
   bytes: [u8],
   step: Conversion,
   edit space: [u8],

@@ -1,9 +1,8 @@
 // Says which values won't fit, and in what order, for both a refusal and a survey.
-import ./bitmaps { lowest_bit, which, without_lowest_bit }
 import ./copies { Upgrade }
-import ./meanings { bits_at, casting_converts, scaled, updated }
+import ./meanings { bits_at, updated }
 import ./memory { Address, header_at, load_bits, start_of }
-import ./recipes { Conversion, Recipe, are_recipes }
+import ./recipes { Recipe, are_recipes }
 
 part proofs/misfits
 
@@ -168,46 +167,7 @@ pub inline fn misfit_rows(bytes: [u8], recipe: Recipe, top: Place, edit column: 
   first = Size(start_of(top.object) + top.row * stride + step.from)
   for k in 0..count { column[k] = load_bits(bytes, first + k * stride, size) }
 
-  found = refused_among(step, column[..count])
+  found = step.refused_among(column[..count])
   proof a_column_has_its_rows(bytes, recipe, top, column[..count], found)
   found
-}
-
-inline fn refused_among(step: Conversion, values: [u64]) -> u64 {
-  proved require values.size <= 64,
-    step.is_sound(),
-    every bits in values { bits <= step.field.kind.mask() }
-  claim are_refused(step, values, result)
-
-  factor = step.adjustment.factor()
-  proof changes_scale(step)
-  unfit: u64 = match step.change {
-    :keep | :widen_float => 0
-    :cast(cast) => which(values, bits => not cast.fits(bits))
-    :convert if factor == 1 => which(values, bits => not step.kind.holds(step.value_of(bits)))
-    :convert => which(values, bits => not step.kind.holds_product(step.value_of(bits), factor))
-  }
-
-  prove every k in 0..64 {
-    has_bit(unfit, k)
-      == (k < values.size and scaled(step.field.kind, step.kind, factor, values[k]) is none)
-  }
-
-  if unfit == 0 or step.adjustment.is_empty() { return unfit }
-  var left = unfit, refused: u64 = 0
-  while left != 0 {
-    invariant every k in 0..64 {
-      (if has_bit(left, k) { has_bit(unfit, k) })
-        and has_bit(refused, k)
-          == (not has_bit(left, k) and k < values.size and is_refused(step, values[k]))
-    }
-
-    proof lowest_bit(left)
-    proof without_lowest_bit(left)
-    k = left.trailing_zeros()
-    left &= left - 1
-    if step.replacement(values[k]) is none { refused |= u64(1) << k }
-  }
-
-  refused
 }

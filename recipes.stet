@@ -2,14 +2,12 @@
 // that only move, so those are carried in wide pieces. References, and numbers that change kind or
 // are adjusted, are then written over them.
 import ./adjustments { Adjustment }
+import ./conversions { Change, Conversion }
 import ./copies { Original }
 import ./layouts { Shape, Slot }
-import ./meanings {
-  a_field_fits_its_kind, adding_zeros_converts, bits_at, byte_at, bytes_of_a_field,
-}
-import ./meanings { casting_converts, converted, holds, scaled, updated }
+import ./meanings { adding_zeros_converts, bits_at, byte_at, bytes_of_a_field, holds }
 import ./memory { Header, object_words, word_size }
-import ./numbers { Factor, IntegerCast, Kind, Number, Width }
+import ./numbers { Kind, Width }
 import ./rules { Mapping, Migration, Source, keeps_links_apart }
 
 part proofs/recipes
@@ -26,33 +24,6 @@ pub data Piece {
 }
 
 pub data Link { from: Size, to: Size }
-
-pub type Change =
-  | keep  // The kind stays, so this is only for a field that has replacements.
-  | cast(IntegerCast)
-  | widen_float
-  | convert  // Any other change to or from a float, and any change of a field that's scaled.
-
-pub spec fn Change.is_between(self, from: Kind, to: Kind, factor: Factor) -> Bool {
-  if factor != 1 { return self is :convert }
-  match self {
-    :keep => from == to
-    :cast(cast) =>
-      from != to and from.is_integer() and to.is_integer() and cast == IntegerCast(from, to)
-    :widen_float => from is :f32 and to is :f64
-    :convert => from != to and not (from.is_integer() and to.is_integer())
-  }
-}
-
-// A number whose kind changes, or that's adjusted. `change` is for values that aren't replaced.
-pub data Conversion {
-  from: Size,
-  to: Size,
-  field: Slot,
-  kind: Kind,
-  change: Change,
-  adjustment: Adjustment,
-}
 
 // Every byte is written by one of these, padding included. An offset `from` counts from the word
 // before the old row, which always exists, and is a record's header.
@@ -194,7 +165,7 @@ fn Draft.add_field(edit self, field: Slot, slot: Slot, adjustment: Adjustment) {
   claim has_field(@bytes, 0, slot, :field(field), adjustment),
     fill_the_rest(@links, @conversions, @bytes)
   claim every step in @conversions {
-    step.is_of(field, slot, adjustment) or any other in old @conversions { identical(other, step) }
+    is_of(step, field, slot, adjustment) or any other in old @conversions { identical(other, step) }
   }
 
   claim if only_moves(field.kind, slot.kind, adjustment) {
@@ -210,7 +181,7 @@ fn Draft.add_field(edit self, field: Slot, slot: Slot, adjustment: Adjustment) {
     @set_moved(from, to, field.kind.size)
     return
   } else {
-    change = change_between(field.kind, slot.kind, adjustment.factor())
+    change = Change(field.kind, slot.kind, adjustment.factor())
     @conversions.push(Conversion { from, to, field, kind: slot.kind, change, adjustment })
   }
 
@@ -218,15 +189,6 @@ fn Draft.add_field(edit self, field: Slot, slot: Slot, adjustment: Adjustment) {
     @bytes[to + index] =
       :later(proof_only(Part { from, old_kind: field.kind, kind: slot.kind, adjustment, index }))
   }
-}
-
-fn change_between(from: Kind, to: Kind, factor: Factor) -> Change {
-  claim result.is_between(from, to, factor)
-
-  if factor != 1 { return :convert }
-  if from == to { return :keep }
-  if from is :f32 and to is :f64 { return :widen_float }
-  if from.is_integer() and to.is_integer() { :cast(IntegerCast(from, to)) } else { :convert }
 }
 
 // Puts a header before a row, and padding after it.
@@ -318,68 +280,4 @@ fn shift_of(bytes: [Byte], start: Size) -> Int? {
   }
 
   none
-}
-
-// Returns the new field's bits, or none if the value doesn't fit and no rule replaces it.
-pub inline fn Conversion.new_bits(self, bits: u64) -> u64? {
-  claim if @is_sound() and bits <= @field.kind.mask() {
-    result == updated(@field.kind, @kind, @adjustment, bits)
-  }
-
-  @replacement(bits) else @apply(bits)
-}
-
-// Whether that's none. Most values fit, so this looks for a replacement last.
-pub inline fn Conversion.refuses(self, bits: u64) -> Bool {
-  claim if @is_sound() and bits <= @field.kind.mask() {
-    result == (updated(@field.kind, @kind, @adjustment, bits) is none)
-  }
-
-  proof if @change is :cast(_) and @is_sound() and bits <= @field.kind.mask() {
-    casting_converts(@field.kind, @kind, bits)
-  }
-
-  fits = match @change {
-    :keep | :widen_float => true
-    :cast(cast) => cast.fits(bits)
-    :convert if @adjustment.factor() == 1 => @kind.holds(@value_of(bits))
-    :convert => @kind.holds_product(@value_of(bits), @adjustment.factor())
-  }
-
-  not fits and @replacement(bits) is none
-}
-
-pub inline fn Conversion.replacement(self, bits: u64) -> u64? {
-  @adjustment.replacement(@field.kind.canonical(bits))
-}
-
-// Returns the bits of the value times its factor in the new kind, or none if it doesn't fit.
-pub fn Conversion.apply(self, bits: u64) -> u64? {
-  claim if @is_sound() and bits <= @field.kind.mask() {
-    result == scaled(@field.kind, @kind, @adjustment.factor(), bits)
-  }
-
-  proof if @change is :cast(_) and @is_sound() and bits <= @field.kind.mask() {
-    casting_converts(@field.kind, @kind, bits)
-  }
-
-  match @change {
-    :keep => bits
-    :cast(cast) => cast.apply(bits)
-    :widen_float => widen_float(bits)
-    :convert => if @adjustment.factor() == 1 { @convert(bits) } else { @scale(bits) }
-  }
-}
-
-// This has no case of its own in `Change`, since a fifth would slow the fields that aren't scaled.
-fn Conversion.scale(self, bits: u64) -> u64? {
-  @kind.encode_product(@value_of(bits), @adjustment.factor())
-}
-
-pub inline fn Conversion.convert(self, bits: u64) -> u64? { @kind.encode(@value_of(bits)) }
-
-pub inline fn widen_float(bits: u64) -> u64 { F64(F32.from_bits(u32(bits))).bits() }
-
-pub fn Conversion.value_of(self, bits: u64) -> Number {
-  @field.kind.decode(bits) else panic("no rule converts a reference")
 }

@@ -56,27 +56,6 @@ pub proof fn copied_values_fit(
   }
 }
 
-spec fn is_refused(step: Conversion, bits: u64) -> Bool {
-  updated(step.field.kind, step.kind, step.adjustment, bits) is none
-}
-
-spec fn are_refused(step: Conversion, values: [u64], found: u64) -> Bool {
-  every k in 0..64 {
-    has_bit(found, k) == (k < values.size and is_refused(step, values[k]))
-  }
-}
-
-proof fn changes_scale(step: Conversion) {
-  require step.is_sound()
-  claim every bits: u64 {
-    if bits <= step.field.kind.mask() and step.change is :cast(cast) {
-      cast.fits(bits) == (scaled(step.field.kind, step.kind, 1, bits) is not none)
-    }
-  } by {
-    if step.change is :cast(_) { casting_converts(step.field.kind, step.kind, bits) }
-  }
-}
-
 proof fn a_column_has_its_rows(bytes: [u8], recipe: Recipe, top: Place, values: [u64], found: u64) {
   require 8 * top.object + 8 <= bytes.size, top.step < recipe.row.conversions.size
 
@@ -88,7 +67,7 @@ proof fn a_column_has_its_rows(bytes: [u8], recipe: Recipe, top: Place, values: 
     bits == bits_at(bytes, first + k * recipe.old_row_size, step.field.kind.size)
   }
 
-  require are_refused(step, values, found)
+  require step.are_refused(values, found)
 
   claim are_misfit_rows(bytes, recipe, top, found)
 }

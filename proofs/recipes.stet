@@ -69,12 +69,6 @@ pub spec fn are_parts(
 
 pub spec fn Link.covers(self, at: Int) -> Bool { @to <= at < @to + 4 }
 
-pub spec fn Conversion.covers(self, at: Int) -> Bool { @to <= at < @to + @kind.size }
-
-pub spec fn Conversion.is_sound(self) -> Bool {
-  @field.kind != :ref and @change.is_between(@field.kind, @kind, @adjustment.factor())
-}
-
 // Whether the links and conversions write just the bytes that the pieces leave for later.
 pub spec fn fill_the_rest(links: [Link], conversions: [Conversion], bytes: [Byte]) -> Bool {
   (every link in links {
@@ -141,11 +135,11 @@ pub spec fn has_fields(bytes: [Byte], start: Int, after: Shape, mapping: Mapping
   }
 }
 
-spec fn Conversion.is_of(self, field: Slot, slot: Slot, adjustment: Adjustment) -> Bool {
-  @field == field
-    and @from == 8 + field.offset
-    and @kind == slot.kind
-    and identical(@adjustment, adjustment)
+spec fn is_of(conversion: Conversion, field: Slot, slot: Slot, adjustment: Adjustment) -> Bool {
+  conversion.field == field
+    and conversion.from == 8 + field.offset
+    and conversion.kind == slot.kind
+    and identical(conversion.adjustment, adjustment)
 }
 
 // Whether each conversion is of a field that the update keeps.
@@ -153,7 +147,7 @@ spec fn come_from(conversions: [Conversion], after: Shape, mapping: Mapping) -> 
   mapping.sources.size == after.slots.size and every step in conversions {
     any i in 0..after.slots.size {
       mapping.sources[i] is :field(field)
-        and step.is_of(field, after.slots[i], mapping.adjustment_for(i))
+        and is_of(step, field, after.slots[i], mapping.adjustment_for(i))
     }
   }
 }

@@ -204,21 +204,3 @@ proof fn one_more_row(
   claim rows.change_only(done + 1, offset, size, first, after)
   claim every i in 0..done { rows.to[i] + rows.size <= rows.to[done] }
 }
-
-// Each of the ways that `convert` changes a number is the one that `converted` means.
-proof fn changes_convert(step: Conversion) {
-  require step.is_sound()
-  claim every bits: u64 {
-    if bits <= step.field.kind.mask() and step.change is :cast(cast) {
-      cast.apply(bits) == converted(step.field.kind, step.kind, bits)
-    }
-  } by {
-    casting_converts(step.field.kind, step.kind, bits)
-  }
-
-  claim every bits: u64 {
-    if bits <= step.field.kind.mask() and step.change is :widen_float {
-      converted(step.field.kind, step.kind, bits) == widen_float(bits)
-    }
-  }
-}
