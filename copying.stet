@@ -2,8 +2,8 @@
 // the copy takes nothing more than dropping it.
 //
 // Each part of the heap is copied by itself, on any core. Its records are gathered in batches by
-// type, and each step of a recipe is done for a whole batch. That makes each inner loop short, with
-// no choice to make in it, and lets its cache misses overlap.
+// type, and each of a recipe's writes is done for a whole batch. That makes each inner loop short,
+// with no choice to make in it, and lets its cache misses overlap.
 import bitset { BitSet }
 import parallel
 import ./adjustments { Adjustment }
@@ -19,12 +19,12 @@ import ./misfits { Misfits, Place, copied_values_fit, next_misfit, recipe_at }
 import ./numbers { Kind }
 import ./planning { Plan, blocks_between, first_object, first_word, next_object }
 import ./planning { totals_only_grow }
-import ./recipes { Piece, Recipe, Steps, widest_piece }
+import ./recipes { Piece, Recipe, Writes, widest_piece }
 import ./recipes { Link, are_numbered, are_recipes, are_right, leaves, right_bytes_make_a_row }
 
-part proofs/steps, proofs/copying
+part proofs/writes, proofs/copying
 
-// These many rows should stay in the first-level cache from one step to the next.
+// These many rows should stay in the first-level cache from one write to the next.
 const batch_size = 64
 const array_batch_size = 512
 
@@ -319,7 +319,7 @@ simd fn flush(
   moves = batches[recipe.number].moves[..batches[recipe.number].count]
   spec rows = rows_of(moves, recipe.record.bytes.size)
   proof a_batch_is_apart(job, reached, id, recipe, batches, space)
-  convert(bytes, forwarding, recipe.record, edit space, moves.size, i => {
+  write_rows(bytes, forwarding, recipe.record, edit space, moves.size, i => {
     (start_of(moves[i].from), start_of(moves[i].to))
   }, proof_only(rows))
 
@@ -371,7 +371,7 @@ simd fn copy_array(
       spec batch = rows_in_turn(from, old_size, to, new_size, count)
       spec before = space
       proof rows_in_turn_are_apart(from, old_size, first, new_size, count, rows, space.size)
-      convert(bytes, forwarding, recipe.row, edit space, count, i => {
+      write_rows(bytes, forwarding, recipe.row, edit space, count, i => {
         (from + i * old_size, to + i * new_size)
       }, proof_only(batch))
 
@@ -383,32 +383,32 @@ simd fn copy_array(
   proof rows_make_an_object(original, object, types, recipe, rows, space)
 }
 
-// Does the steps for `count` rows. `place` gives a row's offsets in `bytes` and in `space`.
-inline fn convert(
+// Does the writes for `count` rows. `place` gives a row's offsets in `bytes` and in `space`.
+inline fn write_rows(
   bytes: [u8],
   forwarding: Forwarding,
-  steps: Steps,
+  writes: Writes,
   edit space: [u8],
   count: Size,
   place: fn(Size) -> (Size, Size),
   rows: ProofOnly<Rows>,
 ) fails Refused {
   spec original = Original { bytes, forwarding }
-  proved require rows.size == steps.bytes.size, rows.are_apart(count, space.size)
+  proved require rows.size == writes.bytes.size, rows.are_apart(count, space.size)
   proved require every i in 0..count {
     if place(i) returns (from, to) { from == rows.from[i] and to == rows.to[i] }
   }
 
-  claim if succeeds { rows.are_written(steps, original, old space, space) }
+  claim if succeeds { rows.are_written(writes, original, old space, space) }
 
-  for link in steps.links {
+  for link in writes.links {
     from = link.from
     for i in 0..count { forwarding.prefetch(bytes.load_le32(place(i).0 + from)) }
   }
 
-  proof before_any_step(rows, steps, original, space)
-  for done, piece in steps.pieces {
-    invariant rows.are_done(steps, done, 0, 0, original, old space, space)
+  proof before_any_write(rows, writes, original, space)
+  for done, piece in writes.pieces {
+    invariant rows.are_done(writes, done, 0, 0, original, old space, space)
 
     spec before = space
     match piece.size {
@@ -420,37 +420,37 @@ inline fn convert(
       else => carry<widest_piece>(bytes, piece, edit space, count, place, rows)
     }
 
-    proof after_a_piece(rows, steps, done, original, old space, before, space)
+    proof after_a_piece(rows, writes, done, original, old space, before, space)
   }
 
   source: ProofOnly<Original> = proof_only(original)
-  for done, step in steps.conversions {
-    invariant rows.are_done(steps, steps.pieces.size, done, 0, original, old space, space)
+  for done, conversion in writes.conversions {
+    invariant rows.are_done(writes, writes.pieces.size, done, 0, original, old space, space)
 
     spec before = space
-    proof changes_are_exact(step)
+    proof changes_are_exact(conversion)
 
     // For speed, a field with no replacements gets a loop that doesn't look for any.
-    if step.adjustment.has_replacements() {
-      convert_field(bytes, step, edit space, count, place, rows, source, bits => {
-        step.new_bits(bits)
+    if conversion.adjustment.has_replacements() {
+      convert_field(bytes, conversion, edit space, count, place, rows, source, bits => {
+        conversion.new_bits(bits)
       })
     } else {
-      step.change.specialize(change => {
-        convert_field(bytes, step, edit space, count, place, rows, source, bits => {
+      conversion.change.specialize(change => {
+        convert_field(bytes, conversion, edit space, count, place, rows, source, bits => {
           change.apply(bits)
         })
       })
     }
 
-    proof after_a_conversion(rows, steps, done, original, old space, before, space)
+    proof after_a_conversion(rows, writes, done, original, old space, before, space)
   }
 
-  for done, link in steps.links {
+  for done, link in writes.links {
     invariant rows.are_done(
-      steps,
-      steps.pieces.size,
-      steps.conversions.size,
+      writes,
+      writes.pieces.size,
+      writes.conversions.size,
       done,
       original,
       old space,
@@ -509,7 +509,7 @@ inline fn mask<n>(source: [u8], keep: [u8; n], fill: [u8; n], edit target: [u8])
 
 inline fn convert_field(
   bytes: [u8],
-  step: Conversion,
+  conversion: Conversion,
   edit space: [u8],
   count: Size,
   place: fn(Size) -> (Size, Size),
@@ -518,34 +518,36 @@ inline fn convert_field(
   apply: fn(u64) -> u64?,
 ) fails Refused {
   proved require original.bytes == bytes,
-    step.is_sound(),
-    step.to + step.kind.size <= rows.size,
+    conversion.is_sound(),
+    conversion.to + conversion.kind.size <= rows.size,
     rows.are_apart(count, space.size)
   proved require every i in 0..count {
     if place(i) returns (from, to) { from == rows.from[i] and to == rows.to[i] }
   }
 
   proved require every bits: u64 {
-    if bits <= step.field.kind.mask() and apply(bits) returns found {
-      found == updated(step.field.kind, step.kind, step.adjustment, bits)
+    if bits <= conversion.field.kind.mask() and apply(bits) returns found {
+      found == updated(conversion.field.kind, conversion.kind, conversion.adjustment, bits)
     }
   }
 
   claim if succeeds {
-    rows.change_only(count, step.to, step.kind.size, old space, space)
+    rows.change_only(count, conversion.to, conversion.kind.size, old space, space)
       and rows.have_field(
-        count, original, step.from, step.field.kind, step.to, step.kind, step.adjustment, space,
+        count, original, conversion.from, conversion.field.kind, conversion.to, conversion.kind,
+        conversion.adjustment, space,
       )
   }
 
-  (from, old_size, to, new_size) = (step.from, step.field.kind.size, step.to, step.kind.size)
+  (from, old_size, to, new_size) =
+    (conversion.from, conversion.field.kind.size, conversion.to, conversion.kind.size)
   for i in 0..count {
     invariant rows.have_field(
-      i, original, from, step.field.kind, to, step.kind, step.adjustment, space,
+      i, original, from, conversion.field.kind, to, conversion.kind, conversion.adjustment, space,
     )
 
     (old_row, new_row) = place(i)
-    proof a_field_fits_its_kind(bytes, old_row + from, step.field.kind)
+    proof a_field_fits_its_kind(bytes, old_row + from, conversion.field.kind)
     bits = apply(load_bits(bytes, old_row + from, old_size)) else fail Refused {}
     spec before = space
     store_bits(edit space, new_row + to, new_size, bits)
@@ -617,13 +619,13 @@ fn misfit_in(memory: Memory, plan: Plan, object: Address) -> Misfit? {
   bytes = memory.bytes[..]
   recipe = recipe_at(bytes, plan.recipes, object)
   place = try next_misfit(bytes, recipe, Place { object })
-  step = recipe.row.conversions[place.step]
-  value = step.value_of(place.bits(bytes, recipe))
+  conversion = recipe.row.conversions[place.column]
+  value = conversion.value_of(place.bits(bytes, recipe))
   Misfit {
-    field: step.field.name,
+    field: conversion.field.name,
     row: place.row,
     value,
-    kind: step.kind,
-    factor: step.adjustment.factor(),
+    kind: conversion.kind,
+    factor: conversion.adjustment.factor(),
   }
 }

@@ -6,13 +6,14 @@ import ./recipes { Recipe, are_recipes }
 
 part proofs/misfits
 
-// A value that's converted: its object, its row, and a position in its recipe's conversions. Those
-// are in the new layout's order, so places are in the order in which upgrades refuse them.
-pub data Place { object: Address, row: u32 = 0, step: Size = 0 }
+// A value that's converted. Its `column` is a position in its recipe's conversions. Those are in
+// the new layout's order, so places are in the order in which upgrades refuse them.
+pub data Place { object: Address, row: u32 = 0, column: Size = 0 }
 
 pub spec fn Place.is_before(self, other: Place) -> Bool {
   @object < other.object
-    or @object == other.object and (@row < other.row or @row == other.row and @step < other.step)
+    or @object == other.object
+      and (@row < other.row or @row == other.row and @column < other.column)
 }
 
 // Whether an object with this recipe has a value here that doesn't fit, and that no rule replaces.
@@ -22,13 +23,17 @@ pub spec fn Place.is_misfit(self, bytes: [u8], recipe: Recipe) -> Bool {
   claim if result {
     8 * @object + 8 <= bytes.size
       and @row < bytes.load_le32(8 * @object + 4)
-      and @step < recipe.row.conversions.size
+      and @column < recipe.row.conversions.size
   }
 
   if 8 * @object + 8 > bytes.size or @row >= bytes.load_le32(8 * @object + 4) { return false }
-  step = recipe.row.conversions.get(@step) else return false
-  bits = bits_at(bytes, 8 * @object + @row * recipe.old_row_size + step.from, step.field.kind.size)
-  updated(step.field.kind, step.kind, step.adjustment, bits) is none
+  conversion = recipe.row.conversions.get(@column) else return false
+  bits = bits_at(
+    bytes,
+    8 * @object + @row * recipe.old_row_size + conversion.from,
+    conversion.field.kind.size,
+  )
+  updated(conversion.field.kind, conversion.kind, conversion.adjustment, bits) is none
 }
 
 // The values that won't fit in a heap's live objects.
@@ -64,8 +69,8 @@ pub spec fn Misfits.is_empty(self) -> Bool { not @are_in(0, 64 * @live.size) }
 pub spec fn Misfits.has_named(self, place: Place, field: Str) -> Bool {
   @has(place)
     and @recipe_of(place.object) is some(recipe)
-    and recipe.row.conversions.get(place.step) is some(step)
-    and step.field.name == field
+    and recipe.row.conversions.get(place.column) is some(conversion)
+    and conversion.field.name == field
 }
 
 // Whether the first of them is in this object, row and field.
@@ -80,8 +85,6 @@ pub spec fn Misfits.start_with(self, object: Address, row: u32, field: Str) -> B
   }
 }
 
-pub inline fn Place.next(self) -> Place { Place { ..self, step: @step + 1 } }
-
 pub inline fn recipe_at(bytes: [u8], recipes: [Recipe?], object: Address) -> read Recipe {
   from recipes
 
@@ -90,15 +93,19 @@ pub inline fn recipe_at(bytes: [u8], recipes: [Recipe?], object: Address) -> rea
 }
 
 pub inline fn Place.bits(self, bytes: [u8], recipe: Recipe) -> u64 {
-  step = recipe.row.conversions[@step]
-  load_bits(bytes, start_of(@object) + @row * recipe.old_row_size + step.from, step.field.kind.size)
+  conversion = recipe.row.conversions[@column]
+  load_bits(
+    bytes,
+    start_of(@object) + @row * recipe.old_row_size + conversion.from,
+    conversion.field.kind.size,
+  )
 }
 
 inline fn Place.is_refused(self, bytes: [u8], recipe: Recipe) -> Bool {
   proved require 8 * @object + 8 <= bytes.size, @row < bytes.load_le32(8 * @object + 4)
   claim result == @is_misfit(bytes, recipe)
 
-  recipe.row.conversions[@step].refuses(@bits(bytes, recipe))
+  recipe.row.conversions[@column].refuses(@bits(bytes, recipe))
 }
 
 // Returns the first place in an object, from `start` on, whose value won't fit.
@@ -115,17 +122,17 @@ pub inline fn next_misfit(bytes: [u8], recipe: Recipe, start: Place) -> Place? {
     }
   }
 
-  steps = recipe.row.conversions.size
+  columns = recipe.row.conversions.size
 
   // A type with no fields can have billions of rows in one word.
-  if steps == 0 { return none }
+  if columns == 0 { return none }
 
   rows = header_at(bytes, start.object).rows
   var place = start
   while place.row < rows {
-    while place.step < steps {
+    while place.column < columns {
       if place.is_refused(bytes, recipe) { return place }
-      place.step += 1
+      place.column += 1
     }
 
     place = Place { object: place.object, row: place.row + 1 }
@@ -134,10 +141,10 @@ pub inline fn next_misfit(bytes: [u8], recipe: Recipe, start: Place) -> Place? {
   none
 }
 
-// One field's bits in this many rows, so that a u64 has a bit for each.
-pub const column_rows = 64
+// A strip has one column's bits in this many rows, so that a u64 has a bit for each.
+pub const strip_rows = 64
 
-pub type Column = [u64; column_rows]
+pub type Strip = [u64; strip_rows]
 
 // Whether `found` has a bit for just the misfits in the 64 rows from `top` down.
 pub spec fn are_misfit_rows(bytes: [u8], recipe: Recipe, top: Place, found: u64) -> Bool {
@@ -148,7 +155,7 @@ pub spec fn are_misfit_rows(bytes: [u8], recipe: Recipe, top: Place, found: u64)
   })
     and every place: Place {
       if place.object == top.object
-          and place.step == top.step
+          and place.column == top.column
           and 0 <= place.row - top.row < 64
           and place.is_misfit(bytes, recipe) {
         has_bit(found, place.row - top.row)
@@ -156,18 +163,18 @@ pub spec fn are_misfit_rows(bytes: [u8], recipe: Recipe, top: Place, found: u64)
     }
 }
 
-// Reads a column from `top` down, and returns a bit for each row whose value won't fit. In a long
+// Reads a strip from `top` down, and returns a bit for each row whose value won't fit. In a long
 // array this is quicker than `next_misfit`, since it chooses how to convert just once.
-pub inline fn misfit_rows(bytes: [u8], recipe: Recipe, top: Place, edit column: Column) -> u64 {
+pub inline fn misfit_rows(bytes: [u8], recipe: Recipe, top: Place, edit strip: Strip) -> u64 {
   claim are_misfit_rows(bytes, recipe, top, result)
 
-  step = recipe.row.conversions[top.step]
-  count = Size(min(Int(header_at(bytes, top.object).rows) - top.row, column_rows))
-  (stride, size) = (recipe.old_row_size, step.field.kind.size)
-  first = Size(start_of(top.object) + top.row * stride + step.from)
-  for k in 0..count { column[k] = load_bits(bytes, first + k * stride, size) }
+  conversion = recipe.row.conversions[top.column]
+  count = Size(min(Int(header_at(bytes, top.object).rows) - top.row, strip_rows))
+  (stride, size) = (recipe.old_row_size, conversion.field.kind.size)
+  first = Size(start_of(top.object) + top.row * stride + conversion.from)
+  for k in 0..count { strip[k] = load_bits(bytes, first + k * stride, size) }
 
-  found = step.refused_among(column[..count])
-  proof a_column_has_its_rows(bytes, recipe, top, column[..count], found)
+  found = conversion.refused_among(strip[..count])
+  proof a_column_has_its_rows(bytes, recipe, top, strip[..count], found)
   found
 }

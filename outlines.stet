@@ -306,8 +306,8 @@ pub const few_lists = 4
 // runs one way through the heap, so after a short step, this starts to load what's further that
 // way.
 pub inline fn prefetch_onward(bytes: [u8], from: Address, to: Address) {
-  step = start_of(to) - start_of(from)
-  if step.abs() > 2048 { return }
-  ahead = start_of(to) + if step < 0 { -2048 } else { 1536 }
+  distance = start_of(to) - start_of(from)
+  if distance.abs() > 2048 { return }
+  ahead = start_of(to) + if distance < 0 { -2048 } else { 1536 }
   for line in 0..8 { bytes.prefetch(ahead + 64 * line) }
 }

@@ -1,6 +1,6 @@
-// Works out how to turn an old row into a new one in as few steps as it can. Most of a row is bytes
-// that only move, so those are carried in wide pieces. References, and numbers that change kind or
-// are adjusted, are then written over them.
+// Works out how to turn an old row into a new one in as few writes as it can. Most of a row is
+// bytes that only move, so those are carried in wide pieces. References, and numbers that change
+// kind or are adjusted, are then written over them.
 import ./adjustments { Adjustment }
 import ./conversions { Change, Conversion }
 import ./copies { Original }
@@ -27,7 +27,7 @@ pub data Link { from: Size, to: Size }
 
 // Every byte is written by one of these, padding included. An offset `from` counts from the word
 // before the old row, which always exists, and is a record's header.
-pub type Steps {
+pub type Writes {
   pub readonly pieces: List<Piece>,
   pub readonly links: List<Link>,
   pub readonly conversions: List<Conversion>,
@@ -46,8 +46,8 @@ pub data Recipe {
   old_row_size: Size,
   new_row_size: Size,
   record_words: Size,  // The new size of an object with one row.
-  record: Steps,       // For the whole of such an object, with its header.
-  row: Steps,          // For a row of any other.
+  record: Writes,      // For the whole of such an object, with its header.
+  row: Writes,         // For a row of any other.
   is_verbatim: Bool,   // Whether its rows are copied as they are, with their padding.
 }
 
@@ -132,7 +132,7 @@ fn is_unchanged(before: Shape, after: Shape, mapping: Mapping) -> Bool {
   before.slots.size == after.slots.size and before.row_size == after.row_size
 }
 
-// What goes in one new byte: the old one at an offset, a constant, or whatever a later step writes.
+// What goes in one new byte: the old one at an offset, a constant, or whatever is written later.
 pub type Byte = moved(Size) | fixed(u8) | later(ProofOnly<Part>)
 
 // One byte of what the field at the offset `from` becomes.
@@ -164,8 +164,9 @@ fn Draft.add_field(edit self, field: Slot, slot: Slot, adjustment: Adjustment) {
   claim differ_only_in(old @bytes, @bytes, slot.offset, slot.kind.size)
   claim has_field(@bytes, 0, slot, :field(field), adjustment),
     fill_the_rest(@links, @conversions, @bytes)
-  claim every step in @conversions {
-    is_of(step, field, slot, adjustment) or any other in old @conversions { identical(other, step) }
+  claim every conversion in @conversions {
+    is_of(conversion, field, slot, adjustment)
+      or any other in old @conversions { identical(other, conversion) }
   }
 
   claim if only_moves(field.kind, slot.kind, adjustment) {
@@ -202,7 +203,10 @@ fn Draft.as_record(self, header: Header, words: Size) -> Draft {
   var record = Draft {
     bytes: List.filled(word_size, Byte.fixed(0)) + @bytes,
     links: @links.map(link => Link { ..link, to: word_size + link.to }),
-    conversions: @conversions.map(step => Conversion { ..step, to: word_size + step.to }),
+    conversions: @conversions.map(conversion => Conversion {
+      ..conversion,
+      to: word_size + conversion.to,
+    }),
   }
 
   record.set_fixed(0, word_size, header.bits())
@@ -211,7 +215,7 @@ fn Draft.as_record(self, header: Header, words: Size) -> Draft {
 }
 
 // Covers the bytes with pieces, none of which reads past the offset `readable`.
-fn Draft.finish(take self, readable: Size) -> Steps {
+fn Draft.finish(take self, readable: Size) -> Writes {
   proved require fill_the_rest(@links, @conversions, @bytes)
   claim identical(result.bytes, @bytes), identical(result.conversions, @conversions)
 
@@ -226,7 +230,7 @@ fn Draft.finish(take self, readable: Size) -> Steps {
     done = end
   }
 
-  Steps { pieces, links: take @links, conversions: take @conversions, bytes: proof_only(@bytes) }
+  Writes { pieces, links: take @links, conversions: take @conversions, bytes: proof_only(@bytes) }
 }
 
 // Returns the narrowest of the pieces that get furthest from `next`, and where it stops being
@@ -243,7 +247,7 @@ fn best_piece(bytes: [Byte], next: Size, readable: Size) -> (Piece, Size) {
       or best.is_within(bytes.size)
         and best.to <= next
         and best_end <= best.to + best.size
-        and is_in_step(bytes, best.to, best_end, best.from - best.to)
+        and share_a_shift(bytes, best.to, best_end, best.from - best.to)
 
     if size > min(bytes.size, readable) { break }
 

@@ -7,7 +7,7 @@ import ./bitmaps { is_rest, lowest_bit, without_lowest_bit }
 import ./failures { when_scaled }
 import ./memory { Address, Memory, Ref, block_words, header_at, load_bits, prefetch_block }
 import ./memory { start_of }
-import ./misfits { Column, Misfits, Place, are_misfit_rows, column_rows, misfit_rows, recipe_at }
+import ./misfits { Strip, Misfits, Place, are_misfit_rows, strip_rows, misfit_rows, recipe_at }
 import ./numbers { Kind, Number }
 import ./planning { Plan, first_word }
 import ./recipes { Recipe }
@@ -75,10 +75,10 @@ inline fn Tally.add(edit self, more: Tally) {
   @highest = max(@highest, more.highest)
 }
 
-inline fn tally_of(kind: Kind, column: Column, chosen: u64) -> Tally {
+inline fn tally_of(kind: Kind, strip: Strip, chosen: u64) -> Tally {
   var lowest = u64.max_value(), highest: u64 = 0
-  for k in chosen.trailing_zeros()..column_rows - chosen.leading_zeros() {
-    ordinal = kind.to_ordinal(column[k])
+  for k in chosen.trailing_zeros()..strip_rows - chosen.leading_zeros() {
+    ordinal = kind.to_ordinal(strip[k])
     is_chosen = (chosen >> k) & 1 == 1
     lowest = min(lowest, if is_chosen { ordinal } else { u64.max_value() })
     highest = max(highest, if is_chosen { ordinal } else { 0 })
@@ -94,10 +94,10 @@ type Census { count: Int = 0, by_type: List<List<Tally>>, parts: List<BadPart> =
 // A part of the heap that has `count` misfits, and the places of the first of them.
 type BadPart { number: Size, count: Int, trail: Trail }
 
-inline fn Census.add(edit self, number: Int, steps: Size, step: Size, more: Tally) {
+inline fn Census.add(edit self, number: Int, columns: Size, column: Size, more: Tally) {
   edit tallies = @by_type[number]
-  if tallies.is_empty() { tallies = List.filled(steps, Tally {}) }
-  tallies[step].add(more)
+  if tallies.is_empty() { tallies = List.filled(columns, Tally {}) }
+  tallies[column].add(more)
 }
 
 // `generation` is the heap's, for the references that are listed.
@@ -134,7 +134,7 @@ fn count_parts(bytes: [u8], plan: Plan, first: Size, end: Size, limit: Int) -> C
   census.parts.append(later.parts.take())
   census.count += later.count
   for number, tallies in later.by_type {
-    for step, tally in tallies { census.add(number, tallies.size, step, tally) }
+    for column, tally in tallies { census.add(number, tallies.size, column, tally) }
   }
 
   census
@@ -156,8 +156,8 @@ type Counter {
   census: Census,
   trail: Trail = Trail(),
 
-  // These are scratch space for `add_columns`: a column, and each conversion's misfit rows.
-  column: Column = [0; column_rows],
+  // These are scratch space for `add_columns`: a strip, and each column's misfit rows.
+  strip: Strip = [0; strip_rows],
   masks: List<u64> = [],
 }
 
@@ -250,19 +250,26 @@ inline fn Counter.add_row(
   proved require 8 * object + 8 <= bytes.size, row < bytes.load_le32(8 * object + 4)
   claim @has_reached(sweep, object, row + 1)
 
-  steps = recipe.row.conversions[..]
+  conversions = recipe.row.conversions[..]
   row_start = Size(start_of(object) + row * recipe.old_row_size)
-  for k, step in steps {
-    invariant @has_reached_step(sweep, object, row, k)
+  for k, conversion in conversions {
+    invariant @has_reached_column(sweep, object, row, k)
 
-    bits = load_bits(bytes, row_start + step.from, step.field.kind.size)
-    is_misfit = step.refuses(bits)
-    prove is_misfit == Place { object, row, step: k }.is_misfit(bytes, recipe)
+    bits = load_bits(bytes, row_start + conversion.from, conversion.field.kind.size)
+    is_misfit = conversion.refuses(bits)
+    prove is_misfit == Place { object, row, column: k }.is_misfit(bytes, recipe)
     if not is_misfit { continue }
-    ordinal = step.field.kind.to_ordinal(bits)
-    @census.add(recipe.number, steps.size, k, Tally { count: 1, lowest: ordinal, highest: ordinal })
+    ordinal = conversion.field.kind.to_ordinal(bits)
+    @census.add(recipe.number, conversions.size, k, Tally {
+      count: 1,
+      lowest: ordinal,
+      highest: ordinal,
+    })
+
     @census.count += 1
-    if @trail.size < @quota { @trail.add(Place { object, row, step: k }, steps.size) }
+    if @trail.size < @quota {
+      @trail.add(Place { object, row, column: k }, conversions.size)
+    }
   }
 }
 
@@ -277,28 +284,33 @@ simd fn Counter.add_columns(
   claim @has_reached(sweep, object + 1, 0)
 
   rows = header_at(bytes, object).rows
-  steps = recipe.row.conversions[..]
+  conversions = recipe.row.conversions[..]
   var row = 0
-  @masks.grow_to(steps.size, 0)
+  @masks.grow_to(conversions.size, 0)
   while row < rows {
     top = Place { object, row: u32(row) }
     var bad_rows: u64 = 0, count = 0
-    for step in 0..steps.size {
-      invariant are_masks(bytes, recipe, top, @masks[..step], bad_rows)
+    for column in 0..conversions.size {
+      invariant are_masks(bytes, recipe, top, @masks[..column], bad_rows)
 
-      found = misfit_rows(bytes, recipe, Place { ..top, step }, edit @column)
-      @masks[step] = found
+      found = misfit_rows(bytes, recipe, Place { ..top, column }, edit @strip)
+      @masks[column] = found
       if found == 0 { continue }
       bad_rows |= found
       count += found.count_ones()
-      @census.add(recipe.number, steps.size, step, tally_of(steps[step].field.kind, @column, found))
+      @census.add(
+        recipe.number,
+        conversions.size,
+        column,
+        tally_of(conversions[column].field.kind, @strip, found),
+      )
     }
 
     spec before = self
     @census.count += count
-    note_rows(top, @masks[..steps.size], bad_rows, @quota, edit @trail)
-    proof after_some_rows(sweep, recipe, top, @masks[..steps.size], bad_rows, before, self)
-    row += column_rows
+    note_rows(top, @masks[..conversions.size], bad_rows, @quota, edit @trail)
+    proof after_some_rows(sweep, recipe, top, @masks[..conversions.size], bad_rows, before, self)
+    row += strip_rows
   }
 }
 
@@ -311,17 +323,17 @@ inline fn note_rows(top: Place, masks: [u64], bad_rows: u64, quota: Int, edit tr
   while left != 0 and trail.size < quota {
     k = left.trailing_zeros()
     left &= left - 1
-    for step, mask in masks {
+    for column, mask in masks {
       invariant if trail.size == 0 {
         old trail.size == 0
           and k == bad_rows.trailing_zeros()
-          and every j in 0..step { not has_bit(masks[j], k) }
+          and every j in 0..column { not has_bit(masks[j], k) }
       } else {
         has_noted(top, masks, bad_rows, quota, old trail, trail)
       }
 
       if (mask >> k) & 1 == 1 and trail.size < quota {
-        trail.add(Place { ..top, row: u32(top.row + k), step }, masks.size)
+        trail.add(Place { ..top, row: u32(top.row + k), column }, masks.size)
       }
     }
   }
@@ -332,19 +344,19 @@ fn summaries_of(census: Census, memory: Memory, plan: Plan) -> List<Summary> {
   summaries.reserve_exact(census.by_type.sum(tallies => tallies.count(tally => tally.count > 0)))
   for number, tallies in census.by_type {
     type_id = plan.live_types[number]
-    steps = plan.recipes[type_id]?.row.conversions else panic("a live type has a recipe")
-    in_old_order = List.filled_by(tallies.size, k => k).sorted_by(k => steps[k].field.offset)
+    conversions = plan.recipes[type_id]?.row.conversions else panic("a live type has a recipe")
+    in_old_order = List.filled_by(tallies.size, k => k).sorted_by(k => conversions[k].field.offset)
     for k in in_old_order {
-      (step, tally) = (steps[k], tallies[k])
+      (conversion, tally) = (conversions[k], tallies[k])
       if tally.count == 0 { continue }
       summaries.push(Summary {
         type_name: memory.schema.shapes[type_id].name,
-        field: step.field.name,
-        kind: step.kind,
+        field: conversion.field.name,
+        kind: conversion.kind,
         count: tally.count,
-        lowest: step.value_of(step.field.kind.from_ordinal(tally.lowest)),
-        highest: step.value_of(step.field.kind.from_ordinal(tally.highest)),
-        factor: step.adjustment.factor(),
+        lowest: conversion.value_of(conversion.field.kind.from_ordinal(tally.lowest)),
+        highest: conversion.value_of(conversion.field.kind.from_ordinal(tally.highest)),
+        factor: conversion.adjustment.factor(),
       })
     }
   }
@@ -419,14 +431,14 @@ fn list_trail(
       i > 0 or place == trail.first
 
     recipe = recipe_at(bytes, plan.recipes, place.object)
-    step = recipe.row.conversions[place.step]
+    conversion = recipe.row.conversions[place.column]
     listed.push(Finding {
       object: Ref { address: place.object, generation },
       type_name: memory.shape_at(place.object).name,
-      field: step.field.name,
+      field: conversion.field.name,
       row: place.row,
-      value: step.value_of(place.bits(bytes, recipe)),
-      kind: step.kind,
+      value: conversion.value_of(place.bits(bytes, recipe)),
+      kind: conversion.kind,
     })
 
     if i + 1 < count {

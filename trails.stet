@@ -2,7 +2,8 @@
 //
 // Each core keeps its own before it can know whether they'll be listed, so they have to fit in the
 // new heap's room, which may be a byte for each value. So a place is written as its distance in
-// values from the one before. In a new object, it's 0, the distance in words, its row and its step.
+// values from the one before. In a new object, it's 0, the distance in words, its row and its
+// column.
 import leb128
 import ./misfits { Place }
 
@@ -15,19 +16,19 @@ pub type Trail {
 
 pub fn Trail.new() -> Trail { Trail {} }
 
-// Adds a place that comes after all the others. Each row of its object has `steps` values.
-pub inline fn Trail.add(edit self, place: Place, steps: Size) {
+// Adds a place that comes after all the others. Each row of its object has `columns` values.
+pub inline fn Trail.add(edit self, place: Place, columns: Size) {
   claim @size == old @size + 1, @first == if old @size == 0 { place } else { old @first }
 
   if @size == 0 {
     @first = place
   } else if place.object == @last.object {
-    @write((place.row - @last.row) * steps + place.step - @last.step)
+    @write((place.row - @last.row) * columns + place.column - @last.column)
   } else {
     @write(0)
     @write(place.object - @last.object)
     @write(place.row)
-    @write(place.step)
+    @write(place.column)
   }
 
   @last = place
@@ -37,16 +38,16 @@ pub inline fn Trail.add(edit self, place: Place, steps: Size) {
 inline fn Trail.write(edit self, number: Size) { leb128.put(edit @rest, u64(number)) }
 
 // Returns the place after this one. `at` is how much has been read, which is 0 at the first place.
-pub inline fn Trail.after(self, place: Place, steps: Size, edit at: Int) -> Place {
+pub inline fn Trail.after(self, place: Place, columns: Size, edit at: Int) -> Place {
   distance = @read(edit at)
   if distance == 0 {
     object = u32(place.object + @read(edit at))
     row = u32(@read(edit at))
-    return Place { object, row, step: @read(edit at) }
+    return Place { object, row, column: @read(edit at) }
   }
 
-  ahead = place.step + distance
-  Place { object: place.object, row: u32(place.row + ahead / steps), step: ahead % steps }
+  ahead = place.column + distance
+  Place { object: place.object, row: u32(place.row + ahead / columns), column: ahead % columns }
 }
 
 inline fn Trail.read(self, edit at: Int) -> Size {

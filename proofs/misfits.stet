@@ -57,17 +57,17 @@ pub proof fn copied_values_fit(
 }
 
 proof fn a_column_has_its_rows(bytes: [u8], recipe: Recipe, top: Place, values: [u64], found: u64) {
-  require 8 * top.object + 8 <= bytes.size, top.step < recipe.row.conversions.size
+  require 8 * top.object + 8 <= bytes.size, top.column < recipe.row.conversions.size
 
-  spec step = recipe.row.conversions[top.step]
-  spec first = 8 * top.object + top.row * recipe.old_row_size + step.from
+  spec conversion = recipe.row.conversions[top.column]
+  spec first = 8 * top.object + top.row * recipe.old_row_size + conversion.from
 
   require values.size == min(bytes.load_le32(8 * top.object + 4) - top.row, 64)
   require every k, bits in values {
-    bits == bits_at(bytes, first + k * recipe.old_row_size, step.field.kind.size)
+    bits == bits_at(bytes, first + k * recipe.old_row_size, conversion.field.kind.size)
   }
 
-  require step.are_refused(values, found)
+  require conversion.are_refused(values, found)
 
   claim are_misfit_rows(bytes, recipe, top, found)
 }

@@ -69,7 +69,7 @@ pub proof fn first_object(heap: Survivors, block: Int) {
   dead_words_add_nothing(heap, block, 0, bits.trailing_zeros())
 }
 
-// Each step of that walk passes just one object.
+// Each turn of that walk passes just one object.
 pub proof fn next_object(heap: Survivors, block: Int, left: u64) {
   require 0 <= block < heap.live.size, left != 0
   require is_rest(left, heap.live[block], left.trailing_zeros())

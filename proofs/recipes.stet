@@ -1,4 +1,4 @@
-// Why a recipe's steps write what each field should get.
+// Why a recipe writes what each field should get.
 part of recipes
 
 pub spec fn Piece.is_within(self, size: Int) -> Bool {
@@ -7,7 +7,7 @@ pub spec fn Piece.is_within(self, size: Int) -> Bool {
 
 pub spec fn Piece.covers(self, at: Int) -> Bool { @to <= at < @to + @size }
 
-// Whether a piece writes what this byte should get. Any value will do if a later step replaces it.
+// Whether a piece writes what this byte should get. Any value will do if a later write replaces it.
 pub spec fn Piece.writes(self, at: Int, byte: Byte) -> Bool {
   i = at - @to
   0 <= i < min(@size, widest_piece) and match byte {
@@ -31,7 +31,7 @@ spec fn is_blank_piece(piece: Piece) -> Bool {
 }
 
 // Whether all the moved bytes in a range come from the same distance away.
-spec fn is_in_step(bytes: [Byte], start: Int, end: Int, shift: Int) -> Bool {
+spec fn share_a_shift(bytes: [Byte], start: Int, end: Int, shift: Int) -> Bool {
   0 <= start and end <= bytes.size and every at in start..end {
     if bytes[at] is :moved(from) { from == at + shift }
   }
@@ -74,13 +74,17 @@ pub spec fn fill_the_rest(links: [Link], conversions: [Conversion], bytes: [Byte
   (every link in links {
     are_parts(bytes, link.to, link.from, :ref, :ref, Adjustment())
   })
-    and (every step in conversions {
-      step.is_sound()
-        and are_parts(bytes, step.to, step.from, step.field.kind, step.kind, step.adjustment)
+    and (every conversion in conversions {
+      conversion.is_sound()
+        and are_parts(
+          bytes, conversion.to, conversion.from, conversion.field.kind, conversion.kind,
+          conversion.adjustment,
+        )
     })
     and every at, byte in bytes {
       if byte is :later(_) {
-        (any link in links { link.covers(at) }) or any step in conversions { step.covers(at) }
+        (any link in links { link.covers(at) })
+          or any conversion in conversions { conversion.covers(at) }
       }
     }
 }
@@ -144,10 +148,10 @@ spec fn is_of(conversion: Conversion, field: Slot, slot: Slot, adjustment: Adjus
 
 // Whether each conversion is of a field that the update keeps.
 spec fn come_from(conversions: [Conversion], after: Shape, mapping: Mapping) -> Bool {
-  mapping.sources.size == after.slots.size and every step in conversions {
+  mapping.sources.size == after.slots.size and every conversion in conversions {
     any i in 0..after.slots.size {
       mapping.sources[i] is :field(field)
-        and is_of(step, field, after.slots[i], mapping.adjustment_for(i))
+        and is_of(conversion, field, after.slots[i], mapping.adjustment_for(i))
     }
   }
 }

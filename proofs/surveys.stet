@@ -19,8 +19,8 @@ spec fn starts_first(trail: Trail, misfits: Misfits, from: Int) -> Bool {
   }
 }
 
-// Whether a count and its trail are right for the misfits before this object, row and step.
-spec fn Counter.has_reached_step(self, sweep: Sweep, object: Int, row: Int, step: Int) -> Bool {
+// Whether a count and its trail are right for the misfits before this object, row and column.
+spec fn Counter.has_reached_column(self, sweep: Sweep, object: Int, row: Int, column: Int) -> Bool {
   sweep.from <= object
     and @census.count >= 0
     and @census.parts.is_empty()
@@ -29,12 +29,13 @@ spec fn Counter.has_reached_step(self, sweep: Sweep, object: Int, row: Int, step
     and (@census.count > 0) == any place: Place {
       sweep.misfits.has(place)
         and (sweep.from <= place.object < object
-          or place.object == object and (place.row < row or place.row == row and place.step < step))
+          or place.object == object
+            and (place.row < row or place.row == row and place.column < column))
     }
 }
 
 spec fn Counter.has_reached(self, sweep: Sweep, object: Int, row: Int) -> Bool {
-  @has_reached_step(sweep, object, row, 0)
+  @has_reached_column(sweep, object, row, 0)
 }
 
 // Whether this is the first part that has a misfit, from this address on.
@@ -56,15 +57,15 @@ spec fn Census.is_for(self, plan: Plan, bytes: [u8], first: Int, end: Int) -> Bo
 
 spec fn is_union(masks: [u64], all: u64) -> Bool {
   every k in 0..64 {
-    has_bit(all, k) == any step in 0..masks.size { has_bit(masks[step], k) }
+    has_bit(all, k) == any column in 0..masks.size { has_bit(masks[column], k) }
   }
 }
 
 // Whether these are the misfit rows of the first conversions, and `all` has those of any of them.
 spec fn are_masks(bytes: [u8], recipe: Recipe, top: Place, masks: [u64], all: u64) -> Bool {
-  is_union(masks, all) and every step: Size {
-    if step < masks.size {
-      are_misfit_rows(bytes, recipe, Place { ..top, step }, masks[step])
+  is_union(masks, all) and every column: Size {
+    if column < masks.size {
+      are_misfit_rows(bytes, recipe, Place { ..top, column }, masks[column])
     }
   }
 }
@@ -84,9 +85,9 @@ spec fn has_noted(
   after.size > 0
     and first.object == top.object
     and first.row == top.row + k
-    and first.step < masks.size
-    and has_bit(masks[first.step], k)
-    and every step in 0..first.step { not has_bit(masks[step], k) }
+    and first.column < masks.size
+    and has_bit(masks[first.column], k)
+    and every column in 0..first.column { not has_bit(masks[column], k) }
 }
 
 proof fn after_some_rows(

@@ -16,7 +16,7 @@ fn heap_with(bits: u64, kind: Kind, rows: u32) -> Heap {
   raw.load([Layout("T", [Field("x", kind)])])
 }
 
-// Records and arrays are copied by different steps, so `rows` is 1 or more.
+// Records and arrays are copied by different code, so `rows` is 1 or more.
 fn expect_exact(bits: u64, from: Kind, to: Kind, rows: u32, factor: Int = 1) {
   value = exact.real_of(bits, from)
   expected = exact.stored(exact.times(value, factor), to)

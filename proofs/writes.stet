@@ -1,4 +1,4 @@
-// Why steps that are done a batch at a time give each row its bytes.
+// Why writes that are done a batch at a time give each row its bytes.
 part of copying
 
 // The offsets of some rows of `size` bytes, in the old heap and in the new space.
@@ -71,18 +71,21 @@ spec fn Rows.have_piece(self, done: Int, bytes: [u8], piece: Piece, space: [u8])
 }
 
 // Whether a byte is final once these first pieces, conversions and links are done.
-spec fn is_final(steps: Steps, pieces: Int, conversions: Int, links: Int, at: Int) -> Bool {
-  require 0 <= pieces <= steps.pieces.size, 0 <= conversions <= steps.conversions.size
-  require 0 <= links <= steps.links.size, 0 <= at < steps.bytes.size
+spec fn is_final(writes: Writes, pieces: Int, conversions: Int, links: Int, at: Int) -> Bool {
+  require 0 <= pieces <= writes.pieces.size, 0 <= conversions <= writes.conversions.size
+  require 0 <= links <= writes.links.size, 0 <= at < writes.bytes.size
 
-  if steps.bytes[at] is not :later(_) { return leaves(steps.pieces[..pieces], at, steps.bytes[at]) }
-  (any i in 0..conversions { steps.conversions[i].covers(at) })
-    or any i in 0..links { steps.links[i].covers(at) }
+  if writes.bytes[at] is not :later(_) {
+    return leaves(writes.pieces[..pieces], at, writes.bytes[at])
+  }
+
+  (any i in 0..conversions { writes.conversions[i].covers(at) })
+    or any i in 0..links { writes.links[i].covers(at) }
 }
 
 spec fn Rows.are_done(
   self,
-  steps: Steps,
+  writes: Writes,
   pieces: Int,
   conversions: Int,
   links: Int,
@@ -92,72 +95,73 @@ spec fn Rows.are_done(
 ) -> Bool {
   opaque
 
-  0 <= pieces <= steps.pieces.size
-    and 0 <= conversions <= steps.conversions.size
-    and 0 <= links <= steps.links.size
-    and @size == steps.bytes.size
+  0 <= pieces <= writes.pieces.size
+    and 0 <= conversions <= writes.conversions.size
+    and 0 <= links <= writes.links.size
+    and @size == writes.bytes.size
     and space.size == before.size
     and @are_apart(@to.size, space.size)
     and (every at in 0..space.size { @cover(at) or space[at] == before[at] })
     and every i in 0..@to.size {
       every at in 0..@size {
-        if is_final(steps, pieces, conversions, links, at) {
-          steps.bytes[at].is_right(original, @from[i], space[@to[i] + at])
+        if is_final(writes, pieces, conversions, links, at) {
+          writes.bytes[at].is_right(original, @from[i], space[@to[i] + at])
         }
       }
     }
 }
 
-proof fn before_any_step(rows: Rows, steps: Steps, original: Original, space: [u8]) {
-  require rows.size == steps.bytes.size, rows.are_apart(rows.to.size, space.size)
-  claim rows.are_done(steps, 0, 0, 0, original, space, space)
+proof fn before_any_write(rows: Rows, writes: Writes, original: Original, space: [u8]) {
+  require rows.size == writes.bytes.size, rows.are_apart(rows.to.size, space.size)
+  claim rows.are_done(writes, 0, 0, 0, original, space, space)
 }
 
 proof fn after_a_piece(
   rows: Rows,
-  steps: Steps,
+  writes: Writes,
   done: Int,
   original: Original,
   first: [u8],
   before: [u8],
   after: [u8],
 ) {
-  require 0 <= done < steps.pieces.size, rows.are_done(steps, done, 0, 0, original, first, before)
+  require 0 <= done < writes.pieces.size, rows.are_done(writes, done, 0, 0, original, first, before)
 
-  spec piece = steps.pieces[done]
+  spec piece = writes.pieces[done]
 
   require rows.change_only(rows.to.size, piece.to, piece.size, before, after)
   require rows.have_piece(rows.to.size, original.bytes, piece, after)
 
-  claim rows.are_done(steps, done + 1, 0, 0, original, first, after)
+  claim rows.are_done(writes, done + 1, 0, 0, original, first, after)
 }
 
 proof fn after_a_conversion(
   rows: Rows,
-  steps: Steps,
+  writes: Writes,
   done: Int,
   original: Original,
   first: [u8],
   before: [u8],
   after: [u8],
 ) {
-  require 0 <= done < steps.conversions.size,
-    rows.are_done(steps, steps.pieces.size, done, 0, original, first, before)
+  require 0 <= done < writes.conversions.size,
+    rows.are_done(writes, writes.pieces.size, done, 0, original, first, before)
 
-  spec step = steps.conversions[done]
+  spec conversion = writes.conversions[done]
 
-  require rows.change_only(rows.to.size, step.to, step.kind.size, before, after)
+  require rows.change_only(rows.to.size, conversion.to, conversion.kind.size, before, after)
   require rows.have_field(
-    rows.to.size, original, step.from, step.field.kind, step.to, step.kind, step.adjustment, after,
+    rows.to.size, original, conversion.from, conversion.field.kind, conversion.to, conversion.kind,
+    conversion.adjustment, after,
   )
 
-  claim rows.are_done(steps, steps.pieces.size, done + 1, 0, original, first, after)
+  claim rows.are_done(writes, writes.pieces.size, done + 1, 0, original, first, after)
 }
 
 // Whether each row has all its bytes, and nothing else has changed.
 spec fn Rows.are_written(
   self,
-  steps: Steps,
+  writes: Writes,
   original: Original,
   before: [u8],
   space: [u8],
@@ -165,7 +169,7 @@ spec fn Rows.are_written(
   space.size == before.size
     and @from.size == @to.size
     and (every at in 0..space.size { @cover(at) or space[at] == before[at] })
-    and every i in 0..@to.size { are_right(steps.bytes, original, @from[i], space, @to[i]) }
+    and every i in 0..@to.size { are_right(writes.bytes, original, @from[i], space, @to[i]) }
 }
 
 spec fn rows_of(moves: [Move], size: Int) -> Rows {
