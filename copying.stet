@@ -10,12 +10,12 @@ import ./adjustments { Adjustment }
 import ./bitmaps { is_rest }
 import ./conversions { Conversion, changes_are_exact }
 import ./copies { Original, Succession, Upgrade }
-import ./failures { Misfit, Reason, Unconvertible, unconvertible }
+import ./failures { Unconvertible, misfit_at, unconvertible }
 import ./forwarding { Forwarding }
 import ./meanings { a_field_fits_its_kind, byte_at, holds, loading_four_bytes, updated }
 import ./memory { Address, Header, Memory, block_words, first_row_of, header_at, load_bits }
 import ./memory { object_words, prefetch_block, start_of, store_bits, word_size }
-import ./misfits { Misfits, Place, copied_values_fit, next_misfit, recipe_at }
+import ./misfits { copied_values_fit, first_misfit }
 import ./numbers { Kind }
 import ./planning { Plan, blocks_between, first_object, first_word, next_object }
 import ./planning { totals_only_grow }
@@ -73,7 +73,14 @@ pub fn copy_live(memory: Memory, plan: Plan) -> (List<u8>, BitSet) fails Unconve
       // The cost counts on the path, and the search for it, having this memory.
       space = []
       starts = []
-      fail first_misfit(memory, plan, refused.part)
+      (from, to) = (plan.first_block(refused.part), plan.first_block(refused.part + 1))
+      place = first_misfit(memory.bytes, plan.recipes, plan.live, from, to)
+        else panic("a part is only refused for a value that doesn't fit")
+
+      // The earlier parts were copied, so the first misfit in this one is the first of all.
+      misfit = misfit_at(memory, plan.recipes, place, proof_only(plan.migration))
+      prove misfits.start_with(place.object, misfit.row, misfit.field)
+      fail unconvertible(memory, plan.migration, plan.live, place.object, :does_not_fit(misfit))
     }
 
     proof joining_copies(
@@ -582,50 +589,5 @@ inline fn redirect(
     spec before = space
     store_bits(edit space, new_row + to, 4, forwarding.new_address(target))
     proof one_more_row(rows, i, to, 4, old space, before, space)
-  }
-}
-
-// Goes over a part that was refused, one value at a time, to find the first that doesn't fit.
-fn first_misfit(memory: Memory, plan: Plan, part: Int) -> Unconvertible {
-  spec misfits = plan.misfits(memory.bytes)
-  proved require are_recipes(plan.recipes, memory.schema.shapes, plan.migration)
-  proved require part >= 0, not misfits.are_in(0, first_word(plan, part))
-  claim result.is_true(memory, plan.migration), result.is_for_first(memory, plan.migration, misfits)
-
-  for word in plan.first_block(part) * block_words..plan.first_block(part + 1) * block_words {
-    // The earlier parts were copied, so the first misfit in this one is the first of all.
-    invariant not misfits.are_in(0, word)
-
-    if not plan.has_header_at(word * word_size) { continue }
-    if misfit_in(memory, plan, u32(word)) is some(misfit) {
-      return unconvertible(memory, plan.migration, plan.live, u32(word), :does_not_fit(misfit))
-    }
-  }
-
-  panic("a part is only refused for a value that doesn't fit")
-}
-
-fn misfit_in(memory: Memory, plan: Plan, object: Address) -> Misfit? {
-  spec misfits = plan.misfits(memory.bytes)
-  proved require are_recipes(plan.recipes, memory.schema.shapes, plan.migration)
-  proved require misfits.is_live(object), not misfits.are_in(0, object)
-  claim if result is some(misfit) {
-    Reason.does_not_fit(misfit).is_true_of(memory, plan.migration, object)
-      and misfits.start_with(object, misfit.row, misfit.field)
-  } else {
-    not misfits.are_in(object, object + 1)
-  }
-
-  bytes = memory.bytes[..]
-  recipe = recipe_at(bytes, plan.recipes, object)
-  place = try next_misfit(bytes, recipe, Place { object })
-  conversion = recipe.row.conversions[place.column]
-  value = conversion.value_of(place.bits(bytes, recipe))
-  Misfit {
-    field: conversion.field.name,
-    row: place.row,
-    value,
-    kind: conversion.kind,
-    factor: conversion.adjustment.factor(),
   }
 }

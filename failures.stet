@@ -2,10 +2,11 @@
 import ./graphs { graph_of }
 import ./meanings { bits_at, updated }
 import ./memory { Address, Memory }
-import ./misfits { Misfits }
+import ./misfits { Misfits, Place, recipe_at }
 import ./numbers { Kind, Number }
-import ./rules { Migration }
 import ./paths { ObjectPath, path_to }
+import ./recipes { Recipe, are_recipes }
+import ./rules { Migration }
 
 // A value that its field's new kind can't hold, once it's scaled by `factor`. The field has its old
 // name, and the value its old unit.
@@ -86,6 +87,32 @@ internal spec fn Unconvertible.is_for_first(
   @reason is :does_not_fit(misfit) and any object: Address {
     @path.leads_to(memory, migration, object)
       and misfits.start_with(object, misfit.row, misfit.field)
+  }
+}
+
+// Describes the value at a place where it doesn't fit.
+pub fn misfit_at(
+  memory: Memory,
+  recipes: [Recipe?],
+  place: Place,
+  migration: ProofOnly<Migration>,
+) -> Misfit {
+  proved require are_recipes(recipes, memory.schema.shapes, migration)
+  claim if recipe_at(memory.bytes, recipes, place.object) returns found
+      and place.is_misfit(memory.bytes, found) {
+    Reason.does_not_fit(result).is_true_of(memory, migration, place.object)
+      and result.row == place.row
+      and found.row.conversions[place.column].field.name == result.field
+  }
+
+  recipe = recipe_at(memory.bytes, recipes, place.object)
+  conversion = recipe.row.conversions[place.column]
+  Misfit {
+    field: conversion.field.name,
+    row: place.row,
+    value: conversion.value_of(place.bits(memory.bytes, recipe)),
+    kind: conversion.kind,
+    factor: conversion.adjustment.factor(),
   }
 }
 

@@ -1,7 +1,7 @@
 // Says which values won't fit, and in what order, for both a refusal and a survey.
 import ./copies { Upgrade }
 import ./meanings { bits_at, updated }
-import ./memory { Address, header_at, load_bits, start_of }
+import ./memory { Address, bit_of, block_words, header_at, load_bits, start_of }
 import ./recipes { Recipe, are_recipes }
 
 part proofs/misfits
@@ -92,13 +92,14 @@ pub inline fn recipe_at(bytes: [u8], recipes: [Recipe?], object: Address) -> rea
     else panic("a plan has no live object of a removed type")
 }
 
+// Where the value is in the old heap's bytes.
+inline fn Place.offset(self, recipe: Recipe) -> Int {
+  row_start = Size(start_of(@object) + @row * recipe.old_row_size)
+  row_start + recipe.row.conversions[@column].from
+}
+
 pub inline fn Place.bits(self, bytes: [u8], recipe: Recipe) -> u64 {
-  conversion = recipe.row.conversions[@column]
-  load_bits(
-    bytes,
-    start_of(@object) + @row * recipe.old_row_size + conversion.from,
-    conversion.field.kind.size,
-  )
+  load_bits(bytes, @offset(recipe), recipe.row.conversions[@column].field.kind.size)
 }
 
 inline fn Place.is_refused(self, bytes: [u8], recipe: Recipe) -> Bool {
@@ -108,16 +109,33 @@ inline fn Place.is_refused(self, bytes: [u8], recipe: Recipe) -> Bool {
   recipe.row.conversions[@column].refuses(@bits(bytes, recipe))
 }
 
-// Returns the first place in an object, from `start` on, whose value won't fit.
-pub inline fn next_misfit(bytes: [u8], recipe: Recipe, start: Place) -> Place? {
-  claim if result is some(found) {
-    found.object == start.object and found.is_misfit(bytes, recipe)
+// Returns the first misfit in the blocks `from..to`. It goes over them one value at a time.
+pub fn first_misfit(bytes: [u8], recipes: [Recipe?], live: [u64], from: Size, to: Size) -> Place? {
+  spec misfits = Misfits { bytes, recipes, live }
+  claim if result is some(found) { misfits.has(found) and found.object < 64 * to }
+  claim every other: Place {
+    if 64 * from <= other.object < 64 * to and misfits.has(other) {
+      result is some(found) and not other.is_before(found)
+    }
   }
 
+  for word in from * block_words..to * block_words {
+    invariant not misfits.are_in(64 * from, word)
+
+    object = u32(word)
+    if live[object / block_words] & bit_of(object) == 0 { continue }
+    if first_misfit_in(bytes, recipe_at(bytes, recipes, object), object) is some(place) {
+      return place
+    }
+  }
+
+  none
+}
+
+inline fn first_misfit_in(bytes: [u8], recipe: Recipe, object: Address) -> Place? {
+  claim if result is some(found) { found.object == object and found.is_misfit(bytes, recipe) }
   claim every other: Place {
-    if other.object == start.object
-        and not other.is_before(start)
-        and other.is_misfit(bytes, recipe) {
+    if other.object == object and other.is_misfit(bytes, recipe) {
       result is some(found) and not other.is_before(found)
     }
   }
@@ -127,15 +145,11 @@ pub inline fn next_misfit(bytes: [u8], recipe: Recipe, start: Place) -> Place? {
   // A type with no fields can have billions of rows in one word.
   if columns == 0 { return none }
 
-  rows = header_at(bytes, start.object).rows
-  var place = start
-  while place.row < rows {
-    while place.column < columns {
+  for row in 0..header_at(bytes, object).rows {
+    for column in 0..columns {
+      place = Place { object, row: u32(row), column }
       if place.is_refused(bytes, recipe) { return place }
-      place.column += 1
     }
-
-    place = Place { object: place.object, row: place.row + 1 }
   }
 
   none
@@ -164,14 +178,14 @@ pub spec fn are_misfit_rows(bytes: [u8], recipe: Recipe, top: Place, found: u64)
 }
 
 // Reads a strip from `top` down, and returns a bit for each row whose value won't fit. In a long
-// array this is quicker than `next_misfit`, since it chooses how to convert just once.
+// array this is quicker than going by rows, since it chooses how to convert just once.
 pub inline fn misfit_rows(bytes: [u8], recipe: Recipe, top: Place, edit strip: Strip) -> u64 {
   claim are_misfit_rows(bytes, recipe, top, result)
 
   conversion = recipe.row.conversions[top.column]
   count = Size(min(Int(header_at(bytes, top.object).rows) - top.row, strip_rows))
   (stride, size) = (recipe.old_row_size, conversion.field.kind.size)
-  first = Size(start_of(top.object) + top.row * stride + conversion.from)
+  first = top.offset(recipe)
   for k in 0..count { strip[k] = load_bits(bytes, first + k * stride, size) }
 
   found = conversion.refused_among(strip[..count])

@@ -5,8 +5,7 @@
 import parallel
 import ./bitmaps { is_rest, lowest_bit, without_lowest_bit }
 import ./failures { when_scaled }
-import ./memory { Address, Memory, Ref, block_words, header_at, load_bits, prefetch_block }
-import ./memory { start_of }
+import ./memory { Address, Memory, Ref, block_words, header_at, prefetch_block }
 import ./misfits { Strip, Misfits, Place, are_misfit_rows, strip_rows, misfit_rows, recipe_at }
 import ./numbers { Kind, Number }
 import ./planning { Plan, first_word }
@@ -251,25 +250,23 @@ inline fn Counter.add_row(
   claim @has_reached(sweep, object, row + 1)
 
   conversions = recipe.row.conversions[..]
-  row_start = Size(start_of(object) + row * recipe.old_row_size)
-  for k, conversion in conversions {
-    invariant @has_reached_column(sweep, object, row, k)
+  for column, conversion in conversions {
+    invariant @has_reached_column(sweep, object, row, column)
 
-    bits = load_bits(bytes, row_start + conversion.from, conversion.field.kind.size)
+    place = Place { object, row, column }
+    bits = place.bits(bytes, recipe)
     is_misfit = conversion.refuses(bits)
-    prove is_misfit == Place { object, row, column: k }.is_misfit(bytes, recipe)
+    prove is_misfit == place.is_misfit(bytes, recipe)
     if not is_misfit { continue }
     ordinal = conversion.field.kind.to_ordinal(bits)
-    @census.add(recipe.number, conversions.size, k, Tally {
+    @census.add(recipe.number, conversions.size, column, Tally {
       count: 1,
       lowest: ordinal,
       highest: ordinal,
     })
 
     @census.count += 1
-    if @trail.size < @quota {
-      @trail.add(Place { object, row, column: k }, conversions.size)
-    }
+    if @trail.size < @quota { @trail.add(place, conversions.size) }
   }
 }
 
