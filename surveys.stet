@@ -66,15 +66,15 @@ internal spec fn Survey.is_for(self, misfits: Misfits, limit: Int) -> Bool {
 }
 
 // One field's misfits so far. The extremes are as `Kind.to_ordinal` gives them.
-type Tally { count: Int = 0, lowest: u64 = u64.max_value(), highest: u64 = 0 }
+type FieldTally { count: Int = 0, lowest: u64 = u64.max_value(), highest: u64 = 0 }
 
-inline fn Tally.add(edit self, more: Tally) {
+inline fn FieldTally.add(edit self, more: FieldTally) {
   @count += more.count
   @lowest = min(@lowest, more.lowest)
   @highest = max(@highest, more.highest)
 }
 
-inline fn tally_of(kind: Kind, strip: Strip, chosen: u64) -> Tally {
+inline fn tally_of(kind: Kind, strip: Strip, chosen: u64) -> FieldTally {
   var lowest = u64.max_value(), highest: u64 = 0
   for k in chosen.trailing_zeros()..strip_rows - chosen.leading_zeros() {
     ordinal = kind.to_ordinal(strip[k])
@@ -83,32 +83,36 @@ inline fn tally_of(kind: Kind, strip: Strip, chosen: u64) -> Tally {
     highest = max(highest, if is_chosen { ordinal } else { 0 })
   }
 
-  Tally { count: chosen.count_ones(), lowest, highest }
+  FieldTally { count: chosen.count_ones(), lowest, highest }
 }
 
-// The misfits in some parts of the heap. `by_type` goes by the recipes' numbers, and a type that
-// has any misfit has a tally for each conversion.
-type Census { count: Int = 0, by_type: List<List<Tally>>, parts: List<BadPart> = [] }
+// Each field's tally, by its recipe's number and its column. A type has none until it has a misfit.
+type FieldTallies { by_type: List<List<FieldTally>> }
 
-// A part of the heap that has `count` misfits, and the places of the first of them.
-type BadPart { number: Size, count: Int, trail: Trail }
-
-inline fn Census.add(edit self, number: Int, columns: Size, column: Size, more: Tally) {
+inline fn FieldTallies.add(edit self, number: Int, columns: Size, column: Size, more: FieldTally) {
   edit tallies = @by_type[number]
-  if tallies.is_empty() { tallies = List.filled(columns, Tally {}) }
+  if tallies.is_empty() { tallies = List.filled(columns, FieldTally {}) }
   tallies[column].add(more)
 }
+
+// One part's misfits so far, and the places of the first of them.
+type PartTally { number: Size, count: Int = 0, trail: Trail = Trail() }
+
+// Each misfit is tallied twice: by its field for the summaries, and by its part of the heap for the
+// list. Only the parts that have any are kept, in order.
+type Census { fields: FieldTallies, parts: List<PartTally> }
 
 // `generation` is the heap's, for the references that are listed.
 pub fn survey(memory: Memory, plan: Plan, limit: Int, generation: Int) -> Survey {
   claim if plan.is_right_for(memory) { result.is_for(plan.misfits(memory.bytes), limit) }
 
   var census = count_parts(memory.bytes, plan, 0, plan.part_bounds.size - 1, limit)
-  wanted = min(limit, census.count)
+  count = census.parts.sum(part => part.count)
+  wanted = min(limit, count)
   keep_wanted(memory.bytes, plan, wanted, edit census.parts)
   Survey {
-    count: census.count,
-    summaries: summaries_of(census, memory, plan),
+    count,
+    summaries: summaries_of(census.fields, memory, plan),
     listed: list_parts(memory, plan, census.parts, wanted, generation),
   }
 }
@@ -131,9 +135,8 @@ fn count_parts(bytes: [u8], plan: Plan, first: Size, end: Size, limit: Int) -> C
   )
 
   census.parts.append(later.parts.take())
-  census.count += later.count
-  for number, tallies in later.by_type {
-    for column, tally in tallies { census.add(number, tallies.size, column, tally) }
+  for number, tallies in later.fields.by_type {
+    for column, tally in tallies { census.fields.add(number, tallies.size, column, tally) }
   }
 
   census
@@ -149,11 +152,11 @@ fn quota_of(plan: Plan, part: Size, limit: Int) -> Int {
   min(limit, (plan.part_bounds[part + 1] - plan.part_bounds[part]).ceil_div(bytes_per_place))
 }
 
-// Counts one part, and notes `quota` places.
-type Counter {
+// Goes over one part and tallies its misfits. It notes the places of the first `quota`.
+type Scanner {
   quota: Int,
-  census: Census,
-  trail: Trail = Trail(),
+  fields: FieldTallies,
+  part: PartTally,
 
   // These are scratch space for `add_columns`: a strip, and each column's misfit rows.
   strip: Strip = [0; strip_rows],
@@ -165,24 +168,21 @@ simd fn count_part(bytes: [u8], plan: Plan, number: Size, quota: Int) -> Census 
   claim result.is_for(plan, bytes, number, number + 1)
 
   (live, recipes) = (plan.live[..], plan.recipes[..])
-  var counter = Counter { quota, census: Census { by_type: List.filled(plan.live_types.size, []) } }
+  untallied = FieldTallies { by_type: List.filled(plan.live_types.size, []) }
+  var scanner = Scanner { quota, fields: untallied, part: PartTally { number } }
   for block in plan.first_block(number)..plan.first_block(number + 1) {
     // Something has been counted just if the earlier blocks have a misfit, and the first is noted.
-    invariant counter.has_reached(sweep, 64 * block, 0)
+    invariant scanner.has_reached(sweep, 64 * block, 0)
 
     prefetch_block(bytes, live, block)
-    counter.add_block(bytes, recipes, block, live[block], proof_only(sweep))
+    scanner.add_block(bytes, recipes, block, live[block], proof_only(sweep))
   }
 
-  var Counter { census, trail, .. } = take counter
-  if census.count > 0 {
-    census.parts = [BadPart { number, count: census.count, trail }]
-  }
-
-  census
+  Scanner { fields, part, .. } = take scanner
+  Census { fields, parts: if part.count > 0 { [part] } else { [] } }
 }
 
-inline fn Counter.add_block(
+inline fn Scanner.add_block(
   edit self,
   bytes: [u8],
   recipes: [Recipe?],
@@ -224,7 +224,7 @@ inline fn Counter.add_block(
   }
 }
 
-simd fn Counter.add_rows(
+simd fn Scanner.add_rows(
   edit self,
   bytes: [u8],
   recipe: Recipe,
@@ -237,7 +237,7 @@ simd fn Counter.add_rows(
   for row in 0..header_at(bytes, object).rows { @add_row(bytes, recipe, object, u32(row), sweep) }
 }
 
-inline fn Counter.add_row(
+inline fn Scanner.add_row(
   edit self,
   bytes: [u8],
   recipe: Recipe,
@@ -259,18 +259,18 @@ inline fn Counter.add_row(
     prove is_misfit == place.is_misfit(bytes, recipe)
     if not is_misfit { continue }
     ordinal = conversion.field.kind.to_ordinal(bits)
-    @census.add(recipe.number, conversions.size, column, Tally {
+    @fields.add(recipe.number, conversions.size, column, FieldTally {
       count: 1,
       lowest: ordinal,
       highest: ordinal,
     })
 
-    @census.count += 1
-    if @trail.size < @quota { @trail.add(place, conversions.size) }
+    @part.count += 1
+    if @part.trail.size < @quota { @part.trail.add(place, conversions.size) }
   }
 }
 
-simd fn Counter.add_columns(
+simd fn Scanner.add_columns(
   edit self,
   bytes: [u8],
   recipe: Recipe,
@@ -295,7 +295,7 @@ simd fn Counter.add_columns(
       if found == 0 { continue }
       bad_rows |= found
       count += found.count_ones()
-      @census.add(
+      @fields.add(
         recipe.number,
         conversions.size,
         column,
@@ -304,8 +304,8 @@ simd fn Counter.add_columns(
     }
 
     spec before = self
-    @census.count += count
-    note_rows(top, @masks[..conversions.size], bad_rows, @quota, edit @trail)
+    @part.count += count
+    note_rows(top, @masks[..conversions.size], bad_rows, @quota, edit @part.trail)
     proof after_some_rows(sweep, recipe, top, @masks[..conversions.size], bad_rows, before, self)
     row += strip_rows
   }
@@ -336,10 +336,10 @@ inline fn note_rows(top: Place, masks: [u64], bad_rows: u64, quota: Int, edit tr
   }
 }
 
-fn summaries_of(census: Census, memory: Memory, plan: Plan) -> List<Summary> {
+fn summaries_of(fields: FieldTallies, memory: Memory, plan: Plan) -> List<Summary> {
   var summaries = List<Summary>()
-  summaries.reserve_exact(census.by_type.sum(tallies => tallies.count(tally => tally.count > 0)))
-  for number, tallies in census.by_type {
+  summaries.reserve_exact(fields.by_type.sum(tallies => tallies.count(tally => tally.count > 0)))
+  for number, tallies in fields.by_type {
     type_id = plan.live_types[number]
     conversions = plan.recipes[type_id]?.row.conversions else panic("a live type has a recipe")
     in_old_order = List.filled_by(tallies.size, k => k).sorted_by(k => conversions[k].field.offset)
@@ -362,7 +362,7 @@ fn summaries_of(census: Census, memory: Memory, plan: Plan) -> List<Summary> {
 }
 
 // Cuts the parts' counts down to the first `wanted` misfits, and sees that their trails have those.
-fn keep_wanted(bytes: [u8], plan: Plan, wanted: Size, edit parts: [BadPart]) {
+fn keep_wanted(bytes: [u8], plan: Plan, wanted: Size, edit parts: [PartTally]) {
   proved require if parts.size > 0 { parts[0].is_first(plan, bytes, 0) }
   claim if parts.size > 0 and wanted > 0 { parts[0].is_first(plan, bytes, 0) }
 
@@ -383,7 +383,7 @@ fn keep_wanted(bytes: [u8], plan: Plan, wanted: Size, edit parts: [BadPart]) {
 fn list_parts(
   memory: Memory,
   plan: Plan,
-  parts: [BadPart],
+  parts: [PartTally],
   count: Size,
   generation: Int,
 ) -> List<Finding> {

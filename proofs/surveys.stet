@@ -20,13 +20,12 @@ spec fn starts_first(trail: Trail, misfits: Misfits, from: Int) -> Bool {
 }
 
 // Whether a count and its trail are right for the misfits before this object, row and column.
-spec fn Counter.has_reached_column(self, sweep: Sweep, object: Int, row: Int, column: Int) -> Bool {
+spec fn Scanner.has_reached_column(self, sweep: Sweep, object: Int, row: Int, column: Int) -> Bool {
   sweep.from <= object
-    and @census.count >= 0
-    and @census.parts.is_empty()
-    and (@trail.size > 0) == (@census.count > 0 and @quota > 0)
-    and starts_first(@trail, sweep.misfits, sweep.from)
-    and (@census.count > 0) == any place: Place {
+    and @part.count >= 0
+    and (@part.trail.size > 0) == (@part.count > 0 and @quota > 0)
+    and starts_first(@part.trail, sweep.misfits, sweep.from)
+    and (@part.count > 0) == any place: Place {
       sweep.misfits.has(place)
         and (sweep.from <= place.object < object
           or place.object == object
@@ -34,12 +33,12 @@ spec fn Counter.has_reached_column(self, sweep: Sweep, object: Int, row: Int, co
     }
 }
 
-spec fn Counter.has_reached(self, sweep: Sweep, object: Int, row: Int) -> Bool {
+spec fn Scanner.has_reached(self, sweep: Sweep, object: Int, row: Int) -> Bool {
   @has_reached_column(sweep, object, row, 0)
 }
 
 // Whether this is the first part that has a misfit, from this address on.
-spec fn BadPart.is_first(self, plan: Plan, bytes: [u8], from: Int) -> Bool {
+spec fn PartTally.is_first(self, plan: Plan, bytes: [u8], from: Int) -> Bool {
   misfits = plan.misfits(bytes)
   @count > 0
     and not misfits.are_in(from, first_word(plan, @number))
@@ -49,9 +48,8 @@ spec fn BadPart.is_first(self, plan: Plan, bytes: [u8], from: Int) -> Bool {
 // Whether a census is right for the parts `first..end`.
 spec fn Census.is_for(self, plan: Plan, bytes: [u8], first: Int, end: Int) -> Bool {
   from = first_word(plan, first)
-  @count >= 0
-    and (@count > 0) == plan.misfits(bytes).are_in(from, first_word(plan, end))
-    and (@count > 0) == (@parts.size > 0)
+  (every part in @parts { part.count > 0 })
+    and (@parts.size > 0) == plan.misfits(bytes).are_in(from, first_word(plan, end))
     and if @parts.size > 0 { @parts[0].is_first(plan, bytes, from) }
 }
 
@@ -96,17 +94,17 @@ proof fn after_some_rows(
   top: Place,
   masks: [u64],
   all: u64,
-  before: Counter,
-  after: Counter,
+  before: Scanner,
+  after: Scanner,
 ) {
   spec bytes = sweep.misfits.bytes
 
   require sweep.is_on(bytes, recipe, top.object), before.has_reached(sweep, top.object, top.row)
   require masks.size == recipe.row.conversions.size, are_masks(bytes, recipe, top, masks, all)
-  require after.quota == before.quota, after.census.parts.is_empty()
-  require after.census.count >= before.census.count,
-    (after.census.count > before.census.count) == (all != 0)
-  require has_noted(top, masks, all, before.quota, before.trail, after.trail)
+  require after.quota == before.quota
+  require after.part.count >= before.part.count,
+    (after.part.count > before.part.count) == (all != 0)
+  require has_noted(top, masks, all, before.quota, before.part.trail, after.part.trail)
 
   claim after.has_reached(sweep, top.object, top.row + 64)
 
