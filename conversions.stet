@@ -4,13 +4,14 @@ import ./adjustments { Adjustment }
 import ./bitmaps { lowest_bit, which, without_lowest_bit }
 import ./layouts { Slot }
 import ./meanings { casting_converts, scaled, updated }
+import ./memory { load_bits }
 import ./numbers { Factor, IntegerCast, Kind, Number }
 
 // What's done to a value that no rule replaces. Its old kind comes before its new one.
 pub type Change =
   | keep  // The kind stays, so this is only for a field that has replacements.
-  | cast(IntegerCast)
   | widen_float
+  | cast(IntegerCast)
   | convert(Kind, Kind)  // Any other change to or from a float.
   | scale(Kind, Kind, Factor)
 
@@ -58,7 +59,7 @@ inline fn Change.fits(self, bits: u64) -> Bool {
   }
 }
 
-inline fn Change.always_fits(self) -> Bool { self is :keep | :widen_float }
+pub inline fn Change.always_fits(self) -> Bool { self is :keep | :widen_float }
 
 // This is `run(self)`, written out for speed. Each arm gets its own copy of `run`, in which the
 // case is known, so a loop there doesn't choose again for each value.
@@ -72,7 +73,7 @@ pub inline fn Change.specialize<R, E>(self, run: fn(Change) -> R fails E) -> R f
   }
 }
 
-fn number_in(kind: Kind, bits: u64) -> Number {
+inline fn number_in(kind: Kind, bits: u64) -> Number {
   kind.decode(bits) else panic("no rule converts a reference")
 }
 
@@ -116,6 +117,11 @@ pub proof fn changes_are_exact(conversion: Conversion) {
   } by {
     if conversion.change is :cast(_) { casting_converts(from, to, bits) }
   }
+}
+
+// Reads the field in the row that has this origin.
+pub inline fn Conversion.old_bits(self, bytes: [u8], row_origin: Size) -> u64 {
+  load_bits(bytes, row_origin + @from, @field.kind.size)
 }
 
 pub fn Conversion.value_of(self, bits: u64) -> Number { number_in(@field.kind, bits) }

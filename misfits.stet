@@ -1,7 +1,7 @@
 // Says which values won't fit, and in what order, for both a refusal and a survey.
 import ./copies { Upgrade }
 import ./meanings { bits_at, updated }
-import ./memory { Address, bit_of, block_words, header_at, load_bits, start_of }
+import ./memory { Address, bit_of, block_words, header_at }
 import ./recipes { Recipe, are_recipes }
 
 part proofs/misfits
@@ -24,6 +24,7 @@ pub spec fn Place.is_misfit(self, bytes: [u8], recipe: Recipe) -> Bool {
     8 * @object + 8 <= bytes.size
       and @row < bytes.load_le32(8 * @object + 4)
       and @column < recipe.row.conversions.size
+      and recipe.row.can_refuse
   }
 
   if 8 * @object + 8 > bytes.size or @row >= bytes.load_le32(8 * @object + 4) { return false }
@@ -92,14 +93,8 @@ pub inline fn recipe_at(bytes: [u8], recipes: [Recipe?], object: Address) -> rea
     else panic("a plan has no live object of a removed type")
 }
 
-// Where the value is in the old heap's bytes.
-inline fn Place.offset(self, recipe: Recipe) -> Int {
-  row_start = Size(start_of(@object) + @row * recipe.old_row_size)
-  row_start + recipe.row.conversions[@column].from
-}
-
 pub inline fn Place.bits(self, bytes: [u8], recipe: Recipe) -> u64 {
-  load_bits(bytes, @offset(recipe), recipe.row.conversions[@column].field.kind.size)
+  recipe.row.conversions[@column].old_bits(bytes, recipe.row_origin(@object, @row))
 }
 
 inline fn Place.is_refused(self, bytes: [u8], recipe: Recipe) -> Bool {
@@ -184,9 +179,8 @@ pub inline fn misfit_rows(bytes: [u8], recipe: Recipe, top: Place, edit strip: S
 
   conversion = recipe.row.conversions[top.column]
   count = Size(min(Int(header_at(bytes, top.object).rows) - top.row, strip_rows))
-  (stride, size) = (recipe.old_row_size, conversion.field.kind.size)
-  first = top.offset(recipe)
-  for k in 0..count { strip[k] = load_bits(bytes, first + k * stride, size) }
+  (first, stride) = (recipe.row_origin(top.object, top.row), recipe.old_row_size)
+  for k in 0..count { strip[k] = conversion.old_bits(bytes, first + k * stride) }
 
   found = conversion.refused_among(strip[..count])
   proof a_column_has_its_rows(bytes, recipe, top, strip[..count], found)

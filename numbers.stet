@@ -59,7 +59,7 @@ fn Kind.lowest(self) -> i128 { -i128(@sign_bit()) }
 fn Kind.highest(self) -> i128 { i128(@mask()) - @sign_bit() }
 
 // Returns the number that a field's bits stand for, or none if the field is a reference.
-internal fn Kind.decode(self, bits: u64) -> Number? {
+internal inline fn Kind.decode(self, bits: u64) -> Number? {
   require bits <= @mask()
 
   match self {

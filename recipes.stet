@@ -6,7 +6,7 @@ import ./conversions { Change, Conversion }
 import ./copies { Original }
 import ./layouts { Shape, Slot }
 import ./meanings { adding_zeros_converts, bits_at, byte_at, bytes_of_a_field, holds }
-import ./memory { Header, object_words, word_size }
+import ./memory { Address, Header, object_words, start_of, word_size }
 import ./numbers { Kind, Width }
 import ./rules { Mapping, Migration, Source, keeps_links_apart }
 
@@ -31,11 +31,13 @@ pub type Writes {
   pub readonly pieces: List<Piece>,
   pub readonly links: List<Link>,
   pub readonly conversions: List<Conversion>,
+  pub readonly can_refuse: Bool,
   pub readonly bytes: ProofOnly<List<Byte>>,  // What they leave in each byte.
 }
   claim every piece in @pieces { piece.is_within(@bytes.size) }
   claim every at, byte in @bytes { leaves(@pieces, at, byte) }
   claim fill_the_rest(@links, @conversions, @bytes)
+  claim @can_refuse or every conversion in @conversions { conversion.change.always_fits() }
 
 // How to convert one old type.
 pub data Recipe {
@@ -49,6 +51,11 @@ pub data Recipe {
   record: Writes,      // For the whole of such an object, with its header.
   row: Writes,         // For a row of any other.
   is_verbatim: Bool,   // Whether its rows are copied as they are, with their padding.
+}
+
+// The offset in the old heap that each `from` counts from, for one row of an object.
+pub inline fn Recipe.row_origin(self, object: Address, row: u32) -> Size {
+  start_of(object) + row * @old_row_size
 }
 
 // Returns a recipe for each old type that the update keeps.
@@ -230,7 +237,14 @@ fn Draft.finish(take self, readable: Size) -> Writes {
     done = end
   }
 
-  Writes { pieces, links: take @links, conversions: take @conversions, bytes: proof_only(@bytes) }
+  can_refuse = @conversions.any(conversion => not conversion.change.always_fits())
+  Writes {
+    pieces,
+    links: take @links,
+    conversions: take @conversions,
+    can_refuse,
+    bytes: proof_only(@bytes),
+  }
 }
 
 // Returns the narrowest of the pieces that get furthest from `next`, and where it stops being

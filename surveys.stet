@@ -210,8 +210,8 @@ inline fn Scanner.add_block(
     proof lowest_bit(left)
     recipe = recipe_at(bytes, recipes, object)
 
-    // A type with no fields can have billions of rows in one word.
-    if recipe.row.conversions.is_empty() { continue }
+    // This also skips a type with no fields, which can have billions of rows in one word.
+    if not recipe.row.can_refuse { continue }
 
     rows = header_at(bytes, object).rows
     if rows == 1 {
@@ -250,11 +250,12 @@ inline fn Scanner.add_row(
   claim @has_reached(sweep, object, row + 1)
 
   conversions = recipe.row.conversions[..]
+  origin = recipe.row_origin(object, row)
   for column, conversion in conversions {
     invariant @has_reached_column(sweep, object, row, column)
 
     place = Place { object, row, column }
-    bits = place.bits(bytes, recipe)
+    bits = conversion.old_bits(bytes, origin)
     is_misfit = conversion.refuses(bits)
     prove is_misfit == place.is_misfit(bytes, recipe)
     if not is_misfit { continue }
