@@ -1,12 +1,7 @@
 // Finds the objects that an update keeps.
 //
-// The heap is cut into stripes, which are dealt out to markers. Only a stripe's marker may mark its
-// objects, so cores share nothing that they write. In a round, each marker follows references for
-// as long as they stay in its own stripes, and mails the rest to their markers for the next round.
-// While there's too little to share out, as along one long list, one core does it all.
-//
-// README.md's room for measuring allows for a few lists of objects, but not for a list of all the
-// references. So a marker mails only so many in a round, and keeps its other objects for the next.
+// The heap is cut into stripes, so that cores can share the work, as markers.stet describes. While
+// there's too little to share out, as along one long list, one core does it all.
 import parallel
 import ./bitmaps { lowest_bit, which, without_lowest_bit }
 import ./graphs { Graph, a_closed_set_has_all, graph_of, is_set }
@@ -16,16 +11,14 @@ import ./outlines { Outline, few_lists, gather, keeps_every_link, outlines_of, p
 import ./outlines { a_target_is_a_link, are_outlines, are_targets, link_count, prefetch_onward }
 import ./rules { Migration }
 
-part proofs/tracing, proofs/markers
+part markers, proofs/tracing, proofs/markers
 
 const markers = 16
 
-// A marker fetches this many objects while it reads the ones before them.
-const batch_size = 48
-
 // A stripe has `1 << shift` words. The marks have a bit for each word, with all of a marker's
 // stripes side by side, so that each marker's share is one slice.
-type Stripes { shift: Int where 6 <= it <= 24, share: u32 }
+type Stripes { shift: Shift, share: u32 }
+type Shift = Int where 6 <= it <= 24
 
 inline fn Stripes.blocks(self) -> u32 { u32(1) << (@shift - 6) }
 
@@ -56,9 +49,6 @@ inline fn Stripes.mark(self, address: Address, edit marks: [u64]) -> Bool {
   was_clear
 }
 
-// A list of live objects for each marker. Those that one marker sends may be marked already.
-type Mail = List<List<Address>>
-
 // Returns a bit for each word of the heap, which is set if a live object starts there.
 pub fn find_live(memory: Memory, migration: Migration, grain: Grain = Grain {}) -> List<u64> {
   spec graph = graph_of(memory, migration)
@@ -66,71 +56,67 @@ pub fn find_live(memory: Memory, migration: Migration, grain: Grain = Grain {}) 
 
   outlines = outlines_of(memory, migration)
   if memory.is_all_live and keeps_every_link(memory, outlines, proof_only(graph)) {
-    var live = List.filled(memory.blocks(), u64(0))
-    live[..memory.starts.key().size].copy_from(memory.starts.key())
-    return live
+    every_object(memory)
+  } else if memory.blocks() <= (1 << grain.stripe_shift) / block_words {
+    trace_one_stripe(memory, outlines, grain.stripe_shift, proof_only(graph))
+  } else {
+    trace_stripes(memory, outlines, grain, proof_only(graph))
   }
+}
+
+fn every_object(memory: Memory) -> List<u64> {
+  var live = List.filled(memory.blocks(), u64(0))
+  live[..memory.starts.key().size].copy_from(memory.starts.key())
+  live
+}
+
+// A single stripe needs no markers, and its marks are already in the heap's order.
+fn trace_one_stripe(
+  memory: Memory,
+  outlines: [Outline],
+  shift: Shift,
+  graph: ProofOnly<Graph>,
+) -> List<u64> {
+  require memory.blocks() <= (1 << shift) / block_words
+  proved require are_outlines(outlines, memory.bytes, graph), graph.roots == memory.roots.values()
+  claim graph.has_survivors(result)
+
+  var live = List.filled(memory.blocks(), u64(0))
+  stripes = Stripes { shift, share: u32(live.size) }
+  _ = trace_alone(memory.bytes, outlines, stripes, memory.roots.values(), none, edit live, graph)
+  proof one_stripe_is_in_order(stripes, live)
+  proof after_every_mark(graph, stripes, live, live)
+  live
+}
+
+// Traces alone until there's enough to share, and then together until there isn't, in turns.
+fn trace_stripes(
+  memory: Memory,
+  outlines: [Outline],
+  grain: Grain,
+  graph: ProofOnly<Graph>,
+) -> List<u64> {
+  proved require are_outlines(outlines, memory.bytes, graph), graph.roots == memory.roots.values()
+  claim graph.has_survivors(result)
 
   stripe_blocks = (1 << grain.stripe_shift) / block_words
-  if memory.blocks() <= stripe_blocks {
-    // A single stripe's marks are already in the heap's order.
-    var live = List.filled(memory.blocks(), u64(0))
-    stripes = Stripes { shift: grain.stripe_shift, share: u32(live.size) }
-    _ = trace_alone(
-      memory.bytes,
-      outlines,
-      stripes,
-      memory.roots.values(),
-      none,
-      edit live,
-      proof_only(graph),
-    )
-    proof one_stripe_is_in_order(stripes, live)
-    proof after_every_mark(graph, stripes, live, live)
-    return live
-  }
-
   share = memory.blocks().ceil_div(markers * stripe_blocks) * stripe_blocks
   stripes = Stripes { shift: grain.stripe_shift, share: u32(share) }
+  (bytes, room) = (memory.bytes[..], mail_room(memory, grain))
   var marks = List.filled(markers * share, u64(0)), reached = memory.roots.values()
   loop {
     // Each marked object can be reached, and its targets are marked or are in `reached`.
     invariant is_tracing(graph, stripes, marks, reached, [])
 
-    unread = trace_alone(
-      memory.bytes,
-      outlines,
-      stripes,
-      reached,
-      grain.worth_sharing,
-      edit marks,
-      proof_only(graph),
-    )
+    unread = trace_alone(bytes, outlines, stripes, reached, grain.worth_sharing, edit marks, graph)
     reached = []
     if unread.is_empty() { break }
-    reached = trace_together(
-      memory.bytes,
-      outlines,
-      stripes,
-      unread,
-      grain,
-      mail_room(memory, grain),
-      edit marks,
-      proof_only(graph),
-    )
+    reached = trace_together(bytes, outlines, stripes, unread, grain, room, edit marks, graph)
   }
 
   live = in_heap_order(stripes, marks, memory.blocks())
   proof after_every_mark(graph, stripes, marks, live)
   live
-}
-
-// How many references a marker may mail in a round. With the last round's mail, the targets in hand
-// and lists' spare capacity, each takes up to 32 bytes. So all the markers and their marks take
-// under half of the heap's size, 4 bytes for each object, and 1 MB. Less would make more rounds.
-fn mail_room(memory: Memory, grain: Grain) -> Int {
-  with_stripes = min(memory.words().ceil_div(1 << grain.stripe_shift), markers)
-  (grain.least_mail + memory.bytes.size / 70 + memory.objects / 8).ceil_div(with_stripes)
 }
 
 fn in_heap_order(stripes: Stripes, marks: [u64], blocks: Size) -> List<u64> {
@@ -260,298 +246,5 @@ inline fn mark_targets(
     }
 
     row_start += outline.row_size
-  }
-}
-
-// Runs rounds until each marked object has been read and the mail brings few new ones. Returns
-// what's left of the mail.
-fn trace_together(
-  bytes: [u8],
-  outlines: [Outline],
-  stripes: Stripes,
-  take marked: List<Address>,
-  grain: Grain,
-  room: Int,
-  edit marks: [u64],
-  graph: ProofOnly<Graph>,
-) -> List<Address> {
-  proved require are_outlines(outlines, bytes, graph), marks.size == markers * stripes.share
-  proved require is_tracing(graph, stripes, marks, [], marked)
-  claim is_tracing(graph, stripes, marks, result, [])
-
-  var mail = List.filled(markers, Mail.filled(markers, [])), sent = copy mail
-  var unread = Mail.filled(markers, [])
-  spec (first, empty) = (marked, unread)
-  deal(stripes, marked, edit unread)
-  proof the_first_round(graph, stripes, marks, first, mail, empty, unread)
-  share = Int(stripes.share)
-  var arrivals = [0; markers]
-  loop {
-    // Between rounds, whatever has been reached and isn't marked is in the mail.
-    invariant is_between_rounds(graph, stripes, marks, mail, unread)
-
-    spec (before, held) = (marks, unread)
-    parallel.each_index(markers, k => {
-      invariant marks.size == before.size
-        and every at in k * share..marks.size { marks[at] == before[at] }
-      invariant unread.size == markers and every j in k..markers { unread[j] == held[j] }
-      invariant sent.size == markers and every outbox in sent { outbox.size == markers }
-      invariant every j in 0..k {
-        marker_of(graph, stripes, j, before, held[j])
-          .has_run(mail, share_of(marks, j, share), sent[j], unread[j])
-      }
-
-      arrivals[k] = run_marker(
-        bytes,
-        outlines,
-        stripes,
-        u32(k),
-        mail,
-        room,
-        edit marks.chunk(k, share),
-        edit unread[k],
-        edit sent[k],
-        graph,
-      )
-    })
-
-    proof after_a_round(graph, stripes, before, marks, mail, sent, held, unread)
-    swap(edit mail, edit sent)
-    read_huge_objects(
-      bytes,
-      outlines,
-      stripes,
-      room,
-      edit marks,
-      edit unread,
-      graph,
-      proof_only(mail),
-    )
-    if 2 * arrivals.sum() < grain.worth_sharing and unread.all(objects => objects.is_empty()) {
-      proof after_the_last_round(graph, stripes, marks, mail, unread)
-      return mail.flat_map(boxes => boxes.flatten())
-    }
-  }
-}
-
-// Adds each object to its marker's list.
-fn deal(stripes: Stripes, take objects: List<Address>, edit lists: Mail) {
-  proved require lists.size == markers
-  claim is_dealt(stripes, objects, old lists, lists)
-
-  for address in objects { lists[stripes.owner(address)].push(address) }
-}
-
-// A marker stops at an object with more references than a round has room for. One core reads those,
-// since it needs no mail.
-simd fn read_huge_objects(
-  bytes: [u8],
-  outlines: [Outline],
-  stripes: Stripes,
-  room: Int,
-  edit marks: [u64],
-  edit unread: Mail,
-  graph: ProofOnly<Graph>,
-  mail: ProofOnly<List<Mail>>,
-) {
-  proved require are_outlines(outlines, bytes, graph)
-  proved require is_between_rounds(graph, stripes, marks, mail, unread)
-  claim is_between_rounds(graph, stripes, marks, mail, unread)
-
-  for k in 0..markers {
-    while unread[k].last() is some(object) and link_count(bytes, outlines, object) > room {
-      spec (before, held) = (marks, unread)
-      var found = List<Address>()
-      _ = unread[k].pop()
-      mark_targets(bytes, outlines, stripes, object, false, edit marks, edit found, graph)
-      spec (fresh, rest) = (found, unread)
-      deal(stripes, found, edit unread)
-      proof after_a_huge_object(
-        graph, stripes, k, object, before, marks, mail, held, rest, fresh, unread,
-      )
-    }
-  }
-}
-
-// One marker's part in a round. It reads its mail a little at a time, so that the objects near one
-// that it was sent are read while they're still in the cache. Once it has no room to mail more, it
-// only marks the rest, and leaves them in `unread`. Returns how many new objects it was given.
-simd fn run_marker(
-  bytes: [u8],
-  outlines: [Outline],
-  stripes: Stripes,
-  number: u32,
-  mail: [Mail],
-  room: Int,
-  edit marks: [u64],
-  edit unread: List<Address>,
-  edit outbox: Mail,
-  graph: ProofOnly<Graph>,
-) -> Int {
-  spec marker = Marker { graph, stripes, number, first: old marks, held: old unread }
-  proved require are_outlines(outlines, bytes, graph), is_post(graph, stripes, mail)
-  proved require number < markers, outbox.size == markers
-  proved require every object in unread { graph.reaches(object) }
-  claim marker.has_run(mail, marks, outbox, unread), outbox.size == markers
-
-  // A large box gives its memory back, or in time each might have room for a whole round's mail.
-  for edit box in outbox {
-    if box.size > room / (4 * markers) { box = [] } else { box.clear() }
-  }
-
-  var targets = List<Address>(), put_off = List<Address>(), sender = 0, opened: Size = 0
-  var batch = [null; batch_size], size: Size = 0, arrivals = unread.size, room_left = room
-  loop {
-    invariant size <= batch_size
-      and marker.is_working(marks, outbox, unread, batch[..size] + put_off, [])
-    invariant marker.has_opened(mail, sender, opened, marks)
-
-    is_full = room_left <= 0 or not put_off.is_empty()
-    while (is_full or unread.size < batch_size) and sender < mail.size {
-      inbox = mail[sender][number][opened..]
-      group = inbox.first_items(32)
-      for soon in inbox[group.size..].first_items(32) {
-        marks.prefetch(stripes.index_in_share(soon))
-      }
-
-      all = (u64(1) << group.size) - 1
-      arrivals += mark(group, all, stripes, edit marks, edit unread, proof_only(marker))
-      (sender, opened) = if inbox.size > 32 { (sender, opened + 32) } else { (sender + 1, 0) }
-    }
-
-    if is_full or size == 0 and unread.is_empty() {
-      proof leaving_the_rest(marker, mail, marks, outbox, unread, batch[..size], put_off)
-      unread.extend(batch[..size])
-      unread.extend(put_off)
-      return arrivals
-    }
-
-    spec (was_unread, was_read, unswept) = (unread, batch[..size], marks)
-    next = unread.last_items(batch_size)
-    gather(bytes, outlines, batch[..size], next, room_left, edit targets, edit put_off, graph)
-    size = next.size
-    batch[..size].copy_from(next)
-    unread.truncate(unread.size - size)
-
-    spec gathered = targets
-    targets.grow_to(targets.size.round_up(64), null)
-    proof after_gathering(
-      marker,
-      marks,
-      outbox,
-      was_unread,
-      was_read,
-      unread,
-      batch[..size],
-      put_off,
-      gathered,
-      targets,
-    )
-    for part in 0..targets.size / 64 {
-      invariant marker.is_working(
-        marks,
-        outbox,
-        unread,
-        batch[..size] + put_off,
-        targets[64 * part..],
-      )
-
-      group = targets[64 * part..64 * part + 64]
-      linked = which(group, target => target != null)
-      mine = which(group, target => stripes.owner(target) == number)
-      spec (before, earlier, unsent) = (marks, unread, outbox)
-      _ = mark(group, linked & mine, stripes, edit marks, edit unread, proof_only(marker))
-      send(group, linked & ~mine, stripes, edit outbox)
-      room_left -= (linked & ~mine).count_ones()
-      proof after_a_group(
-        marker,
-        targets,
-        64 * part,
-        linked & mine,
-        linked & ~mine,
-        before,
-        marks,
-        unsent,
-        outbox,
-        earlier,
-        unread,
-        batch[..size] + put_off,
-      )
-    }
-  }
-}
-
-// Marks the chosen addresses, adds the new ones to `unread` and counts them. Whether one is new
-// can't be predicted, so that's kept as a bit and not branched on.
-inline fn mark(
-  group: [Address],
-  chosen: u64,
-  stripes: Stripes,
-  edit marks: [u64],
-  edit unread: List<Address>,
-  marker: ProofOnly<Marker>,
-) -> Int {
-  proved require marker.stripes == stripes
-  proved require every k, object in group {
-    if has_bit(chosen, k) { stripes.owner(object) == marker.number }
-  }
-
-  claim marker.has_marked(group, chosen, old marks, marks, old unread, unread)
-
-  var fresh: u64 = 0, left = chosen
-  while left != 0 {
-    invariant every k in 0..64 {
-      if has_bit(left, k) or has_bit(fresh, k) { has_bit(chosen, k) }
-    }
-
-    invariant every k, object in group {
-      if has_bit(chosen, k) and not has_bit(left, k) { marker.has(marks, object) }
-    }
-
-    invariant every object: Address {
-      if marker.has(marks, object) and not marker.has(old marks, object) {
-        is_chosen(group, fresh, object)
-      }
-    }
-
-    k = left.trailing_zeros()
-    spec before = marks
-    was_clear = set_bit(edit marks[stripes.index_in_share(group[k])], group[k])
-    proof marking_in_a_share(marker, group[k], before, marks)
-    fresh |= u64(was_clear) << k
-    left &= left - 1
-  }
-
-  left = fresh
-  while left != 0 {
-    invariant every k, object in group {
-      if has_bit(fresh, k) and not has_bit(left, k) { unread.has(object) }
-    }
-
-    unread.push(group[left.trailing_zeros()])
-    left &= left - 1
-  }
-
-  fresh.count_ones()
-}
-
-// Mails the chosen addresses to their markers.
-inline fn send(group: [Address], chosen: u64, stripes: Stripes, edit outbox: Mail) {
-  proved require outbox.size == markers
-  claim has_sent(stripes, group, chosen, 0, old outbox, outbox)
-
-  var left = chosen
-  while left != 0 {
-    invariant every k in 0..64 {
-      if has_bit(left, k) { has_bit(chosen, k) }
-    }
-
-    invariant has_sent(stripes, group, chosen, left, old outbox, outbox)
-
-    proof lowest_bit(left)
-    proof without_lowest_bit(left)
-    object = group[left.trailing_zeros()]
-    outbox[stripes.owner(object)].push(object)
-    left &= left - 1
   }
 }

@@ -1,0 +1,318 @@
+// Traces on all cores, in rounds.
+//
+// The stripes are dealt out to markers. Only a stripe's marker may mark its objects, so cores share
+// nothing that they write. In a round, each marker follows references for as long as they stay in
+// its own stripes, and mails the rest to their markers for the next round.
+part of tracing
+
+// A marker fetches this many objects while it reads the ones before them.
+const batch_size = 48
+
+// What one marker sends in a round, in a box for each marker. The objects may be marked already.
+type Mail = List<List<Address>>
+
+// For each marker, the objects that are marked, but whose references are still to be read.
+type Backlog = List<List<Address>>
+
+// README.md's room for measuring allows for a few lists of objects, but not for a list of all the
+// references. So a marker mails only so many in a round, and keeps its other objects for the next.
+// How many references a marker may mail in a round. With the last round's mail, the targets in hand
+// and lists' spare capacity, each takes up to 32 bytes. So all the markers and their marks take
+// under half of the heap's size, 4 bytes for each object, and 1 MB. Less would make more rounds.
+fn mail_room(memory: Memory, grain: Grain) -> Int {
+  with_stripes = min(memory.words().ceil_div(1 << grain.stripe_shift), markers)
+  (grain.least_mail + memory.bytes.size / 70 + memory.objects / 8).ceil_div(with_stripes)
+}
+
+// Runs rounds until each marked object has been read and the mail brings few new ones. Returns
+// what's left of the mail.
+fn trace_together(
+  bytes: [u8],
+  outlines: [Outline],
+  stripes: Stripes,
+  take marked: List<Address>,
+  grain: Grain,
+  room: Int,
+  edit marks: [u64],
+  graph: ProofOnly<Graph>,
+) -> List<Address> {
+  proved require are_outlines(outlines, bytes, graph), marks.size == markers * stripes.share
+  proved require is_tracing(graph, stripes, marks, [], marked)
+  claim is_tracing(graph, stripes, marks, result, [])
+
+  var mail = List.filled(markers, Mail.filled(markers, [])), sent = copy mail
+  var unread = Backlog.filled(markers, [])
+  spec (first, empty) = (marked, unread)
+  deal(stripes, marked, edit unread)
+  proof the_first_round(graph, stripes, marks, first, mail, empty, unread)
+  share = Int(stripes.share)
+  var arrivals = [0; markers]
+  loop {
+    // Between rounds, whatever has been reached and isn't marked is in the mail.
+    invariant is_between_rounds(graph, stripes, marks, mail, unread)
+
+    spec (before, held) = (marks, unread)
+    parallel.each_index(markers, k => {
+      invariant marks.size == before.size
+        and every at in k * share..marks.size { marks[at] == before[at] }
+      invariant unread.size == markers and every j in k..markers { unread[j] == held[j] }
+      invariant sent.size == markers and every outbox in sent { outbox.size == markers }
+      invariant every j in 0..k {
+        marker_of(graph, stripes, j, before, held[j])
+          .has_run(mail, share_of(marks, j, share), sent[j], unread[j])
+      }
+
+      arrivals[k] = run_marker(
+        bytes,
+        outlines,
+        stripes,
+        u32(k),
+        mail,
+        room,
+        edit marks.chunk(k, share),
+        edit unread[k],
+        edit sent[k],
+        graph,
+      )
+    })
+
+    proof after_a_round(graph, stripes, before, marks, mail, sent, held, unread)
+    swap(edit mail, edit sent)
+    read_huge_objects(
+      bytes,
+      outlines,
+      stripes,
+      room,
+      edit marks,
+      edit unread,
+      graph,
+      proof_only(mail),
+    )
+    if 2 * arrivals.sum() < grain.worth_sharing and unread.all(objects => objects.is_empty()) {
+      proof after_the_last_round(graph, stripes, marks, mail, unread)
+      return mail.flat_map(boxes => boxes.flatten())
+    }
+  }
+}
+
+// Adds each object to its marker's list.
+fn deal(stripes: Stripes, take objects: List<Address>, edit lists: Backlog) {
+  proved require lists.size == markers
+  claim is_dealt(stripes, objects, old lists, lists)
+
+  for address in objects { lists[stripes.owner(address)].push(address) }
+}
+
+// A marker stops at an object with more references than a round has room for. One core reads those,
+// since it needs no mail.
+simd fn read_huge_objects(
+  bytes: [u8],
+  outlines: [Outline],
+  stripes: Stripes,
+  room: Int,
+  edit marks: [u64],
+  edit unread: Backlog,
+  graph: ProofOnly<Graph>,
+  mail: ProofOnly<List<Mail>>,
+) {
+  proved require are_outlines(outlines, bytes, graph)
+  proved require is_between_rounds(graph, stripes, marks, mail, unread)
+  claim is_between_rounds(graph, stripes, marks, mail, unread)
+
+  for k in 0..markers {
+    while unread[k].last() is some(object) and link_count(bytes, outlines, object) > room {
+      spec (before, held) = (marks, unread)
+      var found = List<Address>()
+      _ = unread[k].pop()
+      mark_targets(bytes, outlines, stripes, object, false, edit marks, edit found, graph)
+      spec (fresh, rest) = (found, unread)
+      deal(stripes, found, edit unread)
+      proof after_a_huge_object(
+        graph, stripes, k, object, before, marks, mail, held, rest, fresh, unread,
+      )
+    }
+  }
+}
+
+// One marker's part in a round. It reads its mail a little at a time, so that the objects near one
+// that it was sent are read while they're still in the cache. Once it has no room to mail more, it
+// only marks the rest, and leaves them in `unread`. Returns how many new objects it was given.
+simd fn run_marker(
+  bytes: [u8],
+  outlines: [Outline],
+  stripes: Stripes,
+  number: u32,
+  mail: [Mail],
+  room: Int,
+  edit marks: [u64],
+  edit unread: List<Address>,
+  edit outbox: Mail,
+  graph: ProofOnly<Graph>,
+) -> Int {
+  spec marker = Marker { graph, stripes, number, first: old marks, held: old unread }
+  proved require are_outlines(outlines, bytes, graph), is_post(graph, stripes, mail)
+  proved require number < markers, outbox.size == markers
+  proved require every object in unread { graph.reaches(object) }
+  claim marker.has_run(mail, marks, outbox, unread), outbox.size == markers
+
+  // A large box gives its memory back, or in time each might have room for a whole round's mail.
+  for edit box in outbox {
+    if box.size > room / (4 * markers) { box = [] } else { box.clear() }
+  }
+
+  var targets = List<Address>(), put_off = List<Address>(), sender = 0, opened: Size = 0
+  var batch = [null; batch_size], size: Size = 0, arrivals = unread.size, room_left = room
+  loop {
+    invariant size <= batch_size
+      and marker.is_working(marks, outbox, unread, batch[..size] + put_off, [])
+    invariant marker.has_opened(mail, sender, opened, marks)
+
+    is_full = room_left <= 0 or not put_off.is_empty()
+    while (is_full or unread.size < batch_size) and sender < mail.size {
+      inbox = mail[sender][number][opened..]
+      group = inbox.first_items(32)
+      for soon in inbox[group.size..].first_items(32) {
+        marks.prefetch(stripes.index_in_share(soon))
+      }
+
+      all = (u64(1) << group.size) - 1
+      arrivals += mark(group, all, stripes, edit marks, edit unread, proof_only(marker))
+      (sender, opened) = if inbox.size > 32 { (sender, opened + 32) } else { (sender + 1, 0) }
+    }
+
+    if is_full or size == 0 and unread.is_empty() {
+      proof leaving_the_rest(marker, mail, marks, outbox, unread, batch[..size], put_off)
+      unread.extend(batch[..size])
+      unread.extend(put_off)
+      return arrivals
+    }
+
+    spec (was_unread, was_read, unswept) = (unread, batch[..size], marks)
+    next = unread.last_items(batch_size)
+    gather(bytes, outlines, batch[..size], next, room_left, edit targets, edit put_off, graph)
+    size = next.size
+    batch[..size].copy_from(next)
+    unread.truncate(unread.size - size)
+
+    spec gathered = targets
+    targets.grow_to(targets.size.round_up(64), null)
+    proof after_gathering(
+      marker,
+      marks,
+      outbox,
+      was_unread,
+      was_read,
+      unread,
+      batch[..size],
+      put_off,
+      gathered,
+      targets,
+    )
+    for part in 0..targets.size / 64 {
+      invariant marker.is_working(
+        marks,
+        outbox,
+        unread,
+        batch[..size] + put_off,
+        targets[64 * part..],
+      )
+
+      group = targets[64 * part..64 * part + 64]
+      linked = which(group, target => target != null)
+      mine = which(group, target => stripes.owner(target) == number)
+      spec (before, earlier, unsent) = (marks, unread, outbox)
+      _ = mark(group, linked & mine, stripes, edit marks, edit unread, proof_only(marker))
+      send(group, linked & ~mine, stripes, edit outbox)
+      room_left -= (linked & ~mine).count_ones()
+      proof after_a_group(
+        marker,
+        targets,
+        64 * part,
+        linked & mine,
+        linked & ~mine,
+        before,
+        marks,
+        unsent,
+        outbox,
+        earlier,
+        unread,
+        batch[..size] + put_off,
+      )
+    }
+  }
+}
+
+// Marks the chosen addresses, adds the new ones to `unread` and counts them. Whether one is new
+// can't be predicted, so that's kept as a bit and not branched on.
+inline fn mark(
+  group: [Address],
+  chosen: u64,
+  stripes: Stripes,
+  edit marks: [u64],
+  edit unread: List<Address>,
+  marker: ProofOnly<Marker>,
+) -> Int {
+  proved require marker.stripes == stripes
+  proved require every k, object in group {
+    if has_bit(chosen, k) { stripes.owner(object) == marker.number }
+  }
+
+  claim marker.has_marked(group, chosen, old marks, marks, old unread, unread)
+
+  var fresh: u64 = 0, left = chosen
+  while left != 0 {
+    invariant every k in 0..64 {
+      if has_bit(left, k) or has_bit(fresh, k) { has_bit(chosen, k) }
+    }
+
+    invariant every k, object in group {
+      if has_bit(chosen, k) and not has_bit(left, k) { marker.has(marks, object) }
+    }
+
+    invariant every object: Address {
+      if marker.has(marks, object) and not marker.has(old marks, object) {
+        is_chosen(group, fresh, object)
+      }
+    }
+
+    k = left.trailing_zeros()
+    spec before = marks
+    was_clear = set_bit(edit marks[stripes.index_in_share(group[k])], group[k])
+    proof marking_in_a_share(marker, group[k], before, marks)
+    fresh |= u64(was_clear) << k
+    left &= left - 1
+  }
+
+  left = fresh
+  while left != 0 {
+    invariant every k, object in group {
+      if has_bit(fresh, k) and not has_bit(left, k) { unread.has(object) }
+    }
+
+    unread.push(group[left.trailing_zeros()])
+    left &= left - 1
+  }
+
+  fresh.count_ones()
+}
+
+// Mails the chosen addresses to their markers.
+inline fn send(group: [Address], chosen: u64, stripes: Stripes, edit outbox: Mail) {
+  proved require outbox.size == markers
+  claim has_sent(stripes, group, chosen, 0, old outbox, outbox)
+
+  var left = chosen
+  while left != 0 {
+    invariant every k in 0..64 {
+      if has_bit(left, k) { has_bit(chosen, k) }
+    }
+
+    invariant has_sent(stripes, group, chosen, left, old outbox, outbox)
+
+    proof lowest_bit(left)
+    proof without_lowest_bit(left)
+    object = group[left.trailing_zeros()]
+    outbox[stripes.owner(object)].push(object)
+    left &= left - 1
+  }
+}
