@@ -16,12 +16,32 @@ type Backlog = List<List<Address>>
 
 // README.md's room for measuring allows for a few lists of objects, but not for a list of all the
 // references. So a marker mails only so many in a round, and keeps its other objects for the next.
-// How many references a marker may mail in a round. With the last round's mail, the targets in hand
-// and lists' spare capacity, each takes up to 32 bytes. So all the markers and their marks take
-// under half of the heap's size, 4 bytes for each object, and 1 MB. Less would make more rounds.
+//
+// A reference takes 4 bytes, and may be counted in three lists at once: the targets in hand, this
+// round's mail and the last round's. A list grows by doubling, which makes that 24. The other 8 are
+// for the small boxes that `empty_boxes` keeps, and for a list's old copy while it grows.
+const bytes_per_mailed = 32
+
+// Of the 20 bytes that README.md allows for each object, the mail gets 32 / 8 = 4. The other 16 are
+// for two lists of unread objects, at 4 bytes each, doubled.
+const objects_per_mailed = 8
+
+// README.md allows half of the heap's size. The marks take 1 / 64 of that size, which leaves the
+// mail 31 / 64. That's a reference for every 32 * 64 / 31 = 66.1 bytes, and this rounds it up.
+const heap_bytes_per_mailed = 70
+
+// How many references all the markers may mail in a round. Fewer would make more rounds. In any
+// heap they may mail `least`, which takes about half of README.md's first million bytes.
+fn mail_limit(heap_bytes: Size, objects: Size, least: Size) -> Int {
+  claim bytes_per_mailed * (result - least) + heap_bytes / 64 <= heap_bytes / 2 + 4 * objects
+
+  least + heap_bytes / heap_bytes_per_mailed + objects / objects_per_mailed
+}
+
+// One marker's share of that.
 fn mail_room(memory: Memory, grain: Grain) -> Int {
   with_stripes = min(memory.words().ceil_div(1 << grain.stripe_shift), markers)
-  (grain.least_mail + memory.bytes.size / 70 + memory.objects / 8).ceil_div(with_stripes)
+  mail_limit(memory.bytes.size, memory.objects, grain.least_mail).ceil_div(with_stripes)
 }
 
 // Runs rounds until each marked object has been read and the mail brings few new ones. Returns

@@ -175,7 +175,9 @@ pub inline fn gather(
   }
 }
 
-// Returns a record's kept references and nulls, or says that the object needs `push_targets`.
+// Returns a record's kept references and nulls, or says that the object is slow: it's an array, or
+// has too many. `gather` then reads it by `push_targets`, or by `push_columns` if it's a long
+// array.
 inline fn quick_targets(
   bytes: [u8],
   outlines: [Outline],
