@@ -175,47 +175,36 @@ simd fn run_marker(
   proved require every object in unread { graph.reaches(object) }
   claim marker.has_run(mail, marks, outbox, unread), outbox.size == markers
 
-  // A large box gives its memory back, or in time each might have room for a whole round's mail.
-  for edit box in outbox {
-    if box.size > room / (4 * markers) { box = [] } else { box.clear() }
-  }
-
-  var targets = List<Address>(), put_off = List<Address>(), sender = 0, opened: Size = 0
+  empty_boxes(edit outbox, room)
+  var targets = List<Address>(), put_off = List<Address>(), opened = Opened {}
   var batch = [null; batch_size], size: Size = 0, arrivals = unread.size, room_left = room
   loop {
     invariant size <= batch_size
       and marker.is_working(marks, outbox, unread, batch[..size] + put_off, [])
-    invariant marker.has_opened(mail, sender, opened, marks)
+    invariant marker.has_opened(mail, opened.sender, opened.count, marks)
 
     is_full = room_left <= 0 or not put_off.is_empty()
-    while (is_full or unread.size < batch_size) and sender < mail.size {
-      inbox = mail[sender][number][opened..]
-      group = inbox.first_items(32)
-      for soon in inbox[group.size..].first_items(32) {
-        marks.prefetch(stripes.index_in_share(soon))
-      }
-
-      all = (u64(1) << group.size) - 1
-      arrivals += mark(group, all, stripes, edit marks, edit unread, proof_only(marker))
-      (sender, opened) = if inbox.size > 32 { (sender, opened + 32) } else { (sender + 1, 0) }
+    while (is_full or unread.size < batch_size) and opened.sender < mail.size {
+      arrivals += open_mail(
+        mail,
+        stripes,
+        number,
+        edit opened,
+        edit marks,
+        edit unread,
+        proof_only(marker),
+      )
     }
 
-    if is_full or size == 0 and unread.is_empty() {
-      proof leaving_the_rest(marker, mail, marks, outbox, unread, batch[..size], put_off)
-      unread.extend(batch[..size])
-      unread.extend(put_off)
-      return arrivals
-    }
+    if is_full or size == 0 and unread.is_empty() { break }
 
-    spec (was_unread, was_read, unswept) = (unread, batch[..size], marks)
+    // This reads one batch while it starts to load the next.
+    spec (was_unread, was_read) = (unread, batch[..size])
     next = unread.last_items(batch_size)
     gather(bytes, outlines, batch[..size], next, room_left, edit targets, edit put_off, graph)
     size = next.size
     batch[..size].copy_from(next)
     unread.truncate(unread.size - size)
-
-    spec gathered = targets
-    targets.grow_to(targets.size.round_up(64), null)
     proof after_gathering(
       marker,
       marks,
@@ -225,41 +214,109 @@ simd fn run_marker(
       unread,
       batch[..size],
       put_off,
-      gathered,
       targets,
     )
-    for part in 0..targets.size / 64 {
-      invariant marker.is_working(
-        marks,
-        outbox,
-        unread,
-        batch[..size] + put_off,
-        targets[64 * part..],
-      )
 
-      group = targets[64 * part..64 * part + 64]
-      linked = which(group, target => target != null)
-      mine = which(group, target => stripes.owner(target) == number)
-      spec (before, earlier, unsent) = (marks, unread, outbox)
-      _ = mark(group, linked & mine, stripes, edit marks, edit unread, proof_only(marker))
-      send(group, linked & ~mine, stripes, edit outbox)
-      room_left -= (linked & ~mine).count_ones()
-      proof after_a_group(
-        marker,
-        targets,
-        64 * part,
-        linked & mine,
-        linked & ~mine,
-        before,
-        marks,
-        unsent,
-        outbox,
-        earlier,
-        unread,
-        batch[..size] + put_off,
-      )
-    }
+    room_left -= mark_or_send(
+      edit targets,
+      stripes,
+      number,
+      edit marks,
+      edit unread,
+      edit outbox,
+      proof_only(marker),
+      proof_only(batch[..size] + put_off),
+    )
   }
+
+  proof leaving_the_rest(marker, mail, marks, outbox, unread, batch[..size], put_off)
+  unread.extend(batch[..size])
+  unread.extend(put_off)
+  arrivals
+}
+
+// A large box gives its memory back, or in time each might have room for a whole round's mail.
+// Those that keep theirs had a quarter of the room between them, at most.
+inline fn empty_boxes(edit outbox: Mail, room: Int) {
+  claim outbox.size == old outbox.size, every box in outbox { box.is_empty() }
+
+  for edit box in outbox {
+    if box.size > room / (4 * markers) { box = [] } else { box.clear() }
+  }
+}
+
+// How far a marker is through its mail: past the earlier senders', and `count` into this one's.
+type Opened { sender: Size = 0, count: Size = 0 }
+
+// Marks the next few objects in a marker's mail, adds the new ones to `unread` and counts them.
+inline fn open_mail(
+  mail: [Mail],
+  stripes: Stripes,
+  number: u32,
+  edit opened: Opened,
+  edit marks: [u64],
+  edit unread: List<Address>,
+  marker: ProofOnly<Marker>,
+) -> Int {
+  proved require marker.stripes == stripes, marker.number == number, opened.sender < mail.size
+  proved require is_post(marker.graph, stripes, mail)
+  proved require marker.has_opened(mail, opened.sender, opened.count, marks)
+  claim marker.has_opened(mail, opened.sender, opened.count, marks)
+  claim marker.has_received(old marks, marks, old unread, unread)
+
+  inbox = mail[opened.sender][number][opened.count..]
+  group = inbox.first_items(32)
+  for soon in inbox[group.size..].first_items(32) { marks.prefetch(stripes.index_in_share(soon)) }
+  if inbox.size > 32 { opened.count += 32 } else { opened = Opened { sender: opened.sender + 1 } }
+  mark(group, (u64(1) << group.size) - 1, stripes, edit marks, edit unread, marker)
+}
+
+// Marks the targets that are this marker's, and mails the others. Returns how many it mailed.
+inline fn mark_or_send(
+  edit targets: List<Address>,
+  stripes: Stripes,
+  number: u32,
+  edit marks: [u64],
+  edit unread: List<Address>,
+  edit outbox: Mail,
+  marker: ProofOnly<Marker>,
+  batch: ProofOnly<List<Address>>,
+) -> Int {
+  proved require marker.stripes == stripes, marker.number == number
+  proved require marker.is_working(marks, outbox, unread, batch, targets)
+  claim marker.is_working(marks, outbox, unread, batch, []), marker.keeps(old marks, marks)
+
+  var mailed = 0
+  targets.grow_to(targets.size.round_up(64), null)
+  for part in 0..targets.size / 64 {
+    invariant marker.is_working(marks, outbox, unread, batch, targets[64 * part..])
+    invariant marker.keeps(old marks, marks)
+
+    group = targets[64 * part..64 * part + 64]
+    linked = which(group, target => target != null)
+    mine = which(group, target => stripes.owner(target) == number)
+    (kept, sent) = (linked & mine, linked & ~mine)
+    spec (before, earlier, unsent) = (marks, unread, outbox)
+    _ = mark(group, kept, stripes, edit marks, edit unread, marker)
+    send(group, sent, stripes, edit outbox)
+    mailed += sent.count_ones()
+    proof after_a_group(
+      marker,
+      targets,
+      64 * part,
+      kept,
+      sent,
+      before,
+      marks,
+      unsent,
+      outbox,
+      earlier,
+      unread,
+      batch,
+    )
+  }
+
+  mailed
 }
 
 // Marks the chosen addresses, adds the new ones to `unread` and counts them. Whether one is new

@@ -132,6 +132,25 @@ spec fn Marker.holds(self, marks: [u64], objects: [Address]) -> Bool {
   }
 }
 
+// Whether each object that's newly marked has been added to `unread`, which has gained only marked
+// objects that can be reached.
+spec fn Marker.has_received(
+  self,
+  before: [u64],
+  after: [u64],
+  earlier: [Address],
+  unread: [Address],
+) -> Bool {
+  @keeps(before, after)
+    and earlier.is_prefix_of(unread)
+    and (every i in earlier.size..unread.size {
+      @graph.reaches(unread[i]) and @has(after, unread[i])
+    })
+    and every object: Address {
+      if @has(after, object) and not @has(before, object) { unread.has(object) }
+    }
+}
+
 // What's true throughout a marker's work.
 spec fn Marker.is_working(
   self,
@@ -203,12 +222,10 @@ proof fn after_gathering(
   unread: [Address],
   batch: [Address],
   put_off: [Address],
-  gathered: [Address],
   targets: [Address],
 ) {
   require marker.is_working(marks, outbox, was_unread, read, []), was_unread == unread + batch
-  require are_targets(marker.graph, read, gathered, put_off), gathered.is_prefix_of(targets)
-  require every i in gathered.size..targets.size { targets[i] == null }
+  require are_targets(marker.graph, read, targets, put_off)
   claim marker.is_working(marks, outbox, unread, batch + put_off, targets)
 
   prove every object in targets { object == null or marker.graph.reaches(object) }
