@@ -74,7 +74,7 @@ type Footprint { row_size: Size, fields: Size }
 
 // What the live objects in one part of the heap will take. The count stops early at an object whose
 // type is removed, or once it's past what a heap can hold.
-type Tally {
+type Subtotal {
   words: Int = 0,
   objects: Size = 0,
   fields: Int = 0,
@@ -92,6 +92,16 @@ inline fn TypesMet.add(edit self, id: u32) {
   if latest == id + 1 { return }
   latest = id + 1
   @ids.push(id)
+}
+
+// Where all the live objects go, and what they take. `words` includes the new heap's unused one.
+type Placement {
+  forwarding: Forwarding,
+  part_bounds: List<Int>,
+  words: Int,
+  objects: Size,
+  fields: Int,
+  live_types: List<u32>,
 }
 
 type Removed { address: Address }
@@ -144,46 +154,67 @@ pub fn Plan.new(memory: Memory, take migration: Migration, grain: Grain = Grain 
   claim if fails Unconvertible(problem) { problem.is_true(memory, migration) }
 
   live = find_live(memory, migration, grain)
-  footprints = footprints_of(migration)
   spec heap = Survivors { bytes: memory.bytes, migration, live }
-  size = grain.part_blocks
-  var (blocks, tallies) = lay_out_parts(memory.bytes, footprints, live, size, proof_only(heap))
+  placement = place_objects(
+    memory.bytes,
+    footprints_of(migration),
+    live,
+    grain.part_blocks,
+    proof_only(heap),
+  ) catch Removed(removed) {
+    // Its tables are freed by now. README.md's room counts on the path's search having that memory.
+    fail unconvertible(memory, migration, live, removed.address, :type_removed)
+  }
+
+  cost = placement.cost(memory.objects, grain)
+  Placement { forwarding, part_bounds, live_types, .. } = take placement
+  recipes = recipes_for(memory.schema.shapes, migration, live_types)
+  Plan { migration, recipes, live, live_types, forwarding, grain, part_bounds, cost }
+}
+
+// Gives each live object its new address, by laying out each part and then joining them in order.
+fn place_objects(
+  bytes: [u8],
+  footprints: [Footprint?],
+  live: [u64],
+  size: Size,
+  heap: ProofOnly<Survivors>,
+) -> Placement fails Removed | TooLarge {
+  proved require heap.bytes == bytes, heap.live == live, are_footprints(footprints, heap.migration)
+  claim if succeeds { result.is_right_for(heap, size) }
+  claim if fails Removed(removed) { heap.is_removed(removed.address) }
+
+  var (blocks, subtotals) = lay_out_parts(bytes, footprints, live, size, heap)
   var words = 1, listed = List<Address>(), part_bounds = List<Int>(), listed_before = List<Size>()
-  listed.reserve_exact(tallies.sum(tally => tally.listed.size))
-  part_bounds.reserve_exact(tallies.size + 1)
-  for k in 0..tallies.size {
+  listed.reserve_exact(subtotals.sum(subtotal => subtotal.listed.size))
+  part_bounds.reserve_exact(subtotals.size + 1)
+  for k in 0..subtotals.size {
     invariant 1 <= words <= max_words, part_bounds.size == k, listed_before.size == k
     invariant add_up(
       heap,
       0,
       min(k * size, live.size),
       words - 1,
-      tallies[..k].sum(part => part.objects),
-      tallies[..k].sum(part => part.fields),
+      subtotals[..k].sum(part => part.objects),
+      subtotals[..k].sum(part => part.fields),
     )
     invariant every j in 0..k {
-      is_joined(heap, j * size, tallies[j], part_bounds[j], listed_before[j], listed)
+      is_joined(heap, j * size, subtotals[j], part_bounds[j], listed_before[j], listed)
     }
 
-    tally = tallies[k]
-    if tally.words > max_words - words { fail TooLarge {} }
-    if tally.removed is some(at) {
-      // The room that README.md states counts on the path, and the search for it, having this.
-      blocks = []
-      tallies = []
-      listed = []
-      fail unconvertible(memory, migration, live, at, :type_removed)
-    }
+    subtotal = subtotals[k]
+    if subtotal.words > max_words - words { fail TooLarge {} }
+    if subtotal.removed is some(address) { fail Removed { address } }
 
     part_bounds.push(words * word_size)
     listed_before.push(listed.size)
-    add_shifted(tally.listed, words, edit listed)
-    words += tally.words
+    add_shifted(subtotal.listed, words, edit listed)
+    words += subtotal.words
   }
 
   part_bounds.push(words * word_size)
   spec unshifted = blocks
-  shift_parts(edit blocks, size, tallies, part_bounds, listed_before)
+  shift_parts(edit blocks, size, subtotals, part_bounds, listed_before)
   prove every number in 0..live.size {
     is_laid_out(heap, 0, 1, number, blocks[number], listed)
   } by {
@@ -192,7 +223,7 @@ pub fn Plan.new(memory: Memory, take migration: Migration, grain: Grain = Grain 
       heap,
       k * size,
       number,
-      tallies[k],
+      subtotals[k],
       unshifted[number],
       blocks[number],
       part_bounds[k],
@@ -201,28 +232,23 @@ pub fn Plan.new(memory: Memory, take migration: Migration, grain: Grain = Grain 
     )
   }
 
-  forwarding = Forwarding { blocks, listed }
-  live_objects = tallies.sum(tally => tally.objects)
-  cost = Cost {
-    new_heap_bytes: words * word_size,
-    table_bytes: table_bytes(forwarding, part_bounds, live_objects, grain),
-    live_objects,
-    dead_objects: memory.objects - live_objects,
-    fields: tallies.sum(tally => tally.fields),
+  Placement {
+    forwarding: Forwarding { blocks, listed },
+    part_bounds,
+    words,
+    objects: subtotals.sum(subtotal => subtotal.objects),
+    fields: subtotals.sum(subtotal => subtotal.fields),
+    live_types: types_in(subtotals, footprints.size),
   }
-
-  live_types = types_in(tallies, footprints.size)
-  recipes = recipes_for(memory.schema.shapes, migration, live_types)
-  Plan { migration, recipes, live, live_types, forwarding, grain, part_bounds, cost }
 }
 
 // Of this many types, returns those that any part has, in order.
-fn types_in(tallies: [Tally], count: Size) -> List<u32> {
+fn types_in(subtotals: [Subtotal], count: Size) -> List<u32> {
   claim are_rising(result)
 
   var is_met = List.filled(count, false)
-  for tally in tallies {
-    for id in tally.types { is_met[id] = true }
+  for subtotal in subtotals {
+    for id in subtotal.types { is_met[id] = true }
   }
 
   List.filled_by(count, id => u32(id)).filter(id => is_met[id])
@@ -235,19 +261,21 @@ fn lay_out_parts(
   live: [u64],
   size: Size,
   heap: ProofOnly<Survivors>,
-) -> (List<Block>, List<Tally>) {
+) -> (List<Block>, List<Subtotal>) {
   proved require heap.bytes == bytes, heap.live == live, are_footprints(footprints, heap.migration)
   claim size > 0, result.0.size == live.size, result.1.size == live.size.ceil_div(size)
-  claim every k, tally in result.1 {
-    is_tallied(heap, k * size, min(k * size + size, live.size), tally, result.0)
+  claim every k, subtotal in result.1 {
+    is_subtotal(heap, k * size, min(k * size + size, live.size), subtotal, result.0)
   }
 
-  var blocks = empty_blocks(live.size), tallies = List.filled(live.size.ceil_div(size), Tally {})
-  parallel.each_index(tallies.size, k => {
-    tallies[k] = lay_out(bytes, footprints, live, k * size, edit blocks.chunk_up_to(k, size), heap)
+  var blocks = empty_blocks(live.size)
+  var subtotals = List.filled(live.size.ceil_div(size), Subtotal {})
+  parallel.each_index(subtotals.size, k => {
+    subtotals[k] =
+      lay_out(bytes, footprints, live, k * size, edit blocks.chunk_up_to(k, size), heap)
   })
 
-  (blocks, tallies)
+  (blocks, subtotals)
 }
 
 fn add_shifted(addresses: [Address], words: Int, edit listed: List<Address>) {
@@ -261,20 +289,20 @@ fn add_shifted(addresses: [Address], words: Int, edit listed: List<Address>) {
 fn shift_parts(
   edit blocks: [Block],
   size: Size,
-  tallies: [Tally],
+  subtotals: [Subtotal],
   part_bounds: [Int],
   listed_before: [Size],
 ) {
-  proved require size > 0, tallies.size == blocks.size.ceil_div(size)
-  proved require part_bounds.size > tallies.size, listed_before.size == tallies.size
+  proved require size > 0, subtotals.size == blocks.size.ceil_div(size)
+  proved require part_bounds.size > subtotals.size, listed_before.size == subtotals.size
   claim every i, block in blocks {
-    tallies[i / size].objects == 0
+    subtotals[i / size].objects == 0
       or block.is_shifted((old blocks)[i], part_bounds[i / size] / 8, listed_before[i / size])
   }
 
   blocks.parallel_chunks(size, (first, edit part) => {
     k = first / size
-    if tallies[k].objects == 0 { return }
+    if subtotals[k].objects == 0 { return }
     for edit block in part { block.shift(part_bounds[k] / word_size, listed_before[k]) }
   })
 }
@@ -285,20 +313,24 @@ pub fn blocks_between(from: Size, to: Size) -> Int {
   (to / word_size).ceil_div(block_words) - from / word_size / block_words
 }
 
+fn Placement.cost(self, old_objects: Size, grain: Grain) -> Cost {
+  Cost {
+    new_heap_bytes: @words * word_size,
+    table_bytes: @table_bytes(grain),
+    live_objects: @objects,
+    dead_objects: old_objects - @objects,
+    fields: @fields,
+  }
+}
+
 // The most that the pause holds beside the two heaps, however it ends. A refusal frees the new heap
 // and its starts before it searches, and all of the search but its queue before it makes the path.
-fn table_bytes(
-  forwarding: Forwarding,
-  part_bounds: [Int],
-  live_objects: Size,
-  grain: Grain,
-) -> Int {
-  blocks = forwarding.blocks.size
-  planned = forwarding.size_in_bytes() + (blocks + part_bounds.size) * word_size
-  copying = start_words(part_bounds, grain) * word_size
-  new_size = part_bounds[part_bounds.size - 1]
-  refusing = max(search_bytes(blocks, live_objects), path_bytes(live_objects, new_size / word_size))
-  planned + max(copying, refusing - new_size)
+fn Placement.table_bytes(self, grain: Grain) -> Int {
+  blocks = @forwarding.blocks.size
+  planned = @forwarding.size_in_bytes() + (blocks + @part_bounds.size) * word_size
+  copying = start_words(@part_bounds, grain) * word_size
+  refusing = max(search_bytes(blocks, @objects), path_bytes(@objects, @words))
+  planned + max(copying, refusing - @words * word_size)
 }
 
 // The pause marks where the new objects start, in a word for each block. The parts that it copies
@@ -329,7 +361,7 @@ simd fn lay_out(
   first_block: Size,
   edit blocks: [Block],
   heap: ProofOnly<Survivors>,
-) -> Tally {
+) -> Subtotal {
   proved require heap.bytes == bytes, heap.live == live, are_footprints(footprints, heap.migration)
   claim if result.removed is some(address) { heap.is_removed(address) }
   claim if result.removed is none and result.words < max_words {
@@ -362,7 +394,7 @@ simd fn lay_out(
     bits = live[number]
     proof first_object(heap, number)
     if bits == 0 { continue }
-    if words >= max_words { return Tally { words: max_words } }
+    if words >= max_words { return Subtotal { words: max_words } }
 
     base = words
     fits = pack(
@@ -376,12 +408,12 @@ simd fn lay_out(
       edit types,
       heap,
     ) catch removed {
-      return Tally { words, removed: removed.address }
+      return Subtotal { words, removed: removed.address }
     }
 
     objects += bits.count_ones()
     if not fits {
-      if words > max_words { return Tally { words } }
+      if words > max_words { return Subtotal { words } }
       block = Block.listed_from(bits, listed.size)
       list_addresses(bytes, footprints, number, bits, base, edit listed, heap)
     }
@@ -389,7 +421,7 @@ simd fn lay_out(
     prove is_laid_out(heap, first_block, 0, number, block, listed)
   }
 
-  Tally { words, objects, fields, listed, types: take types.ids }
+  Subtotal { words, objects, fields, listed, types: take types.ids }
 }
 
 // Returns the new size of the object at this address, in words and in fields.

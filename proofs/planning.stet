@@ -1,4 +1,4 @@
-// Why the parts' tallies and blocks add up to the whole heap's.
+// Why the parts' subtotals and blocks add up to the whole heap's.
 part of planning
 
 spec fn are_footprints(footprints: [Footprint?], migration: Migration) -> Bool {
@@ -89,16 +89,22 @@ pub proof fn next_object(heap: Survivors, block: Int, left: u64) {
   dead_words_add_nothing(heap, block, position + 1, next)
 }
 
-// Whether a part's tally and blocks are right, unless its count stopped early.
-spec fn is_tallied(heap: Survivors, first: Int, end: Int, tally: Tally, blocks: [Block]) -> Bool {
-  if tally.removed is some(address) { return heap.is_removed(address) }
-  if tally.words < max_words {
+// Whether a part's subtotal and blocks are right, unless its count stopped early.
+spec fn is_subtotal(
+  heap: Survivors,
+  first: Int,
+  end: Int,
+  subtotal: Subtotal,
+  blocks: [Block],
+) -> Bool {
+  if subtotal.removed is some(address) { return heap.is_removed(address) }
+  if subtotal.words < max_words {
     0 <= first <= end <= min(blocks.size, heap.live.size)
-      and add_up(heap, first, end, tally.words, tally.objects, tally.fields)
-      and tally.words >= 0
+      and add_up(heap, first, end, subtotal.words, subtotal.objects, subtotal.fields)
+      and subtotal.words >= 0
       and every number in first..end {
-        is_laid_out(heap, first, 0, number, blocks[number], tally.listed)
-          and (tally.objects > 0 or heap.live[number] == 0)
+        is_laid_out(heap, first, 0, number, blocks[number], subtotal.listed)
+          and (subtotal.objects > 0 or heap.live[number] == 0)
       }
   }
 }
@@ -107,33 +113,48 @@ spec fn is_tallied(heap: Survivors, first: Int, end: Int, tally: Tally, blocks: 
 spec fn is_joined(
   heap: Survivors,
   first: Int,
-  tally: Tally,
+  subtotal: Subtotal,
   bound: Int,
   start: Int,
   listed: [Address],
 ) -> Bool {
-  tally.removed is none
-    and tally.words < max_words
+  subtotal.removed is none
+    and subtotal.words < max_words
     and bound == 8 * heap.new_address(64 * first)
-    and 0 <= start <= listed.size - tally.listed.size
-    and every i, address in tally.listed { listed[start + i] == bound / 8 + address }
+    and 0 <= start <= listed.size - subtotal.listed.size
+    and every i, address in subtotal.listed { listed[start + i] == bound / 8 + address }
 }
 
 proof fn shifting_a_block(
   heap: Survivors,
   first: Int,
   number: Int,
-  tally: Tally,
+  subtotal: Subtotal,
   before: Block,
   after: Block,
   bound: Int,
   start: Int,
   listed: [Address],
 ) {
-  require is_laid_out(heap, first, 0, number, before, tally.listed)
-  require is_joined(heap, first, tally, bound, start, listed)
+  require is_laid_out(heap, first, 0, number, before, subtotal.listed)
+  require is_joined(heap, first, subtotal, bound, start, listed)
   require heap.live[number] == 0 or after.is_shifted(before, bound / 8, start)
   claim is_laid_out(heap, 0, 1, number, after, listed)
+}
+
+// Whether the addresses, bounds and totals are right, for parts of `size` blocks.
+spec fn Placement.is_right_for(self, heap: Survivors, size: Int) -> Bool {
+  heap.all() == Totals { words: @words - 1, objects: @objects, fields: @fields }
+    and @words <= 1 << 32
+    and are_rising(@live_types)
+    and size > 0
+    and @part_bounds.size == heap.live.size.ceil_div(size) + 1
+    and (every part, bound in @part_bounds {
+      bound == 8 * heap.new_address(64 * min(part * size, heap.live.size))
+    })
+    and every address in 0..64 * heap.live.size {
+      if heap.has(address) { @forwarding.leads(address, heap.new_address(address)) }
+    }
 }
 
 pub proof fn totals_only_grow(heap: Survivors, from: Int, to: Int) {
