@@ -325,7 +325,12 @@ fn check_kinds(type_name: Str, sources: [Source], new_slots: [Slot], rules: [Rul
   }
 }
 
-// Returns what the rules replace and scale, by each new field's position.
+// An old field that's kept, at this new position. `is_scaled` is there to catch a second rule,
+// since a factor of 1 leaves no trace in an adjustment.
+type KeptField { position: Size, old_kind: Kind, kind: Kind, is_scaled: Bool = false }
+
+// Returns what the rules replace and scale, by each new field's position. It takes the rules in one
+// pass, so that the first bad one is reported, whichever sort it is.
 fn match_values(
   type_name: Str,
   sources: [Source],
@@ -340,37 +345,46 @@ fn match_values(
   var adjustments = Map<Int, Adjustment>()
   if not rules.any(rule => rule is :replace(_, _, _, _) | :scale(_, _, _)) { return adjustments }
 
-  var kept = Map<Text, (Size, Kind)>()  // Each kept field's new position and old kind, by old name.
-  for i, source in sources {
-    invariant are_kept(kept, sources[..i])
-
-    if source is :field(slot) { kept[slot.name] = (i, slot.kind) }
-  }
-
-  var scaled = Set<Int>()  // A factor of 1 leaves no other trace.
+  var kept = kept_fields(sources, new_slots)
   for at, rule in rules {
     invariant are_replaced(type_name, new_slots, sources, adjustments, rules[..at])
     invariant are_scaled(type_name, sources, adjustments, rules[..at])
-    invariant every i, source in sources {
-      if source is :field(slot) and not scaled.has(i) {
-        every earlier in rules[..at] { factor_by(earlier, type_name, slot) is none }
-      }
-    }
+    invariant are_kept(kept, sources, new_slots), are_scalings_noted(kept, rules[..at])
 
-    :replace(_, field, _, _) | :scale(_, field, _) = rule else continue
-    (i, kind) = kept.get(field) else fail BadRules.mismatch(rule)
-    edit adjustment = adjustments.get_or_insert(i, Adjustment())
-    if rule is :replace(_, _, from, to) {
-      old_bits = kind.canonical(bits_in_rule(rule, from, kind))
-      new_bits = bits_in_rule(rule, to, new_slots[i].kind)
-      if adjustment.replacement(old_bits) is not none { fail BadRules.conflict(rule) }
-      adjustment.replace(old_bits, new_bits)
-    } else if rule is :scale(_, _, factor) {
-      if kind is :ref { fail BadRules.mismatch(rule) }
-      adjustment.scale(Factor.of(factor) else fail BadRules.bad_factor(rule))
-      if not scaled.add(i) { fail BadRules.conflict(rule) }
-    }
+    :replace(_, name, _, _) | :scale(_, name, _) = rule else continue
+    edit field = kept.get(name) else fail BadRules.mismatch(rule)
+    edit adjustment = adjustments.get_or_insert(field.position, Adjustment())
+    if rule is :replace(_, _, from, to) { field.replace(rule, from, to, edit adjustment) }
+    if rule is :scale(_, _, factor) { field.scale(rule, factor, edit adjustment) }
   }
 
   adjustments
+}
+
+// Returns them by their old names.
+fn kept_fields(sources: [Source], new_slots: [Slot]) -> Map<Text, KeptField> {
+  claim are_kept(result, sources, new_slots)
+
+  var kept = Map<Text, KeptField>()
+  for position, source in sources {
+    :field(slot) = source else continue
+    kept[slot.name] = KeptField { position, old_kind: slot.kind, kind: new_slots[position].kind }
+  }
+
+  kept
+}
+
+fn KeptField.replace(self, rule: Rule, from: Number, to: Number, edit adjustment: Adjustment) {
+  old_bits = @old_kind.canonical(bits_in_rule(rule, from, @old_kind))
+  new_bits = bits_in_rule(rule, to, @kind)
+  if adjustment.replacement(old_bits) is not none { fail BadRules.conflict(rule) }
+  adjustment.replace(old_bits, new_bits)
+}
+
+fn KeptField.scale(edit self, rule: Rule, factor: Int, edit adjustment: Adjustment) {
+  if @old_kind is :ref { fail BadRules.mismatch(rule) }
+  checked = Factor.of(factor) else fail BadRules.bad_factor(rule)
+  if @is_scaled { fail BadRules.conflict(rule) }
+  @is_scaled = true
+  adjustment.scale(checked)
 }

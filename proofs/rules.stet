@@ -56,13 +56,20 @@ spec fn share_no_field(sources: [Source]) -> Bool {
   }
 }
 
-// Whether `kept` has the position and kind of old fields among these sources.
-spec fn are_kept(kept: Map<Text, (Size, Kind)>, sources: [Source]) -> Bool {
-  every name, found in kept {
-    found.0 < sources.size
-      and sources[found.0] is :field(slot)
+// Whether `kept` has the position and kinds of old fields among these sources.
+spec fn are_kept(kept: Map<Text, KeptField>, sources: [Source], new_slots: [Slot]) -> Bool {
+  every name, field in kept {
+    field.position < min(sources.size, new_slots.size)
+      and sources[field.position] is :field(slot)
       and slot.name == name
-      and slot.kind == found.1
+      and slot.kind == field.old_kind
+      and new_slots[field.position].kind == field.kind
+  }
+}
+
+spec fn are_scalings_noted(kept: Map<Text, KeptField>, rules: [Rule]) -> Bool {
+  every rule in rules {
+    if rule is :scale(_, name, _) { kept.get(name) is some(field) and field.is_scaled }
   }
 }
 
