@@ -48,9 +48,8 @@ pub inline fn Change.apply(self, bits: u64) -> u64? {
 }
 
 // Whether `apply` gives any bits. This is a copy for speed, since a survey needn't make them.
+// `changes_are_exact` holds the two to one meaning.
 inline fn Change.fits(self, bits: u64) -> Bool {
-  claim result == (@apply(bits) is not none)
-
   match self {
     :keep | :widen_float => true
     :cast(cast) => cast.fits(bits)
@@ -112,7 +111,9 @@ pub proof fn changes_are_exact(conversion: Conversion) {
   spec (from, to) = (conversion.field.kind, conversion.kind)
   claim every bits: u64 {
     if bits <= from.mask() {
-      conversion.change.apply(bits) == scaled(from, to, conversion.adjustment.factor(), bits)
+      meant = scaled(from, to, conversion.adjustment.factor(), bits)
+      (if conversion.change.apply(bits) returns found { found == meant })
+        and if conversion.change.fits(bits) returns fits { fits == (meant is not none) }
     }
   } by {
     if conversion.change is :cast(_) { casting_converts(from, to, bits) }

@@ -30,6 +30,10 @@ fn check_a_short_list() {
     "3,000 Alarms have their refusal",
   )
 
+  var unlimited = copy trial.heap
+  _ = unlimited.measure(trial.types, trial.rules)
+  insist(refusal_of(edit unlimited) == problem, "a refusal is the same on all cores")
+
   size = in_measured_room(trial, alarms_allowance, (edit heap, _) => {
     path = refusal_of(edit heap)?.path else panic("-1 was accepted as a u32")
     heap.set(heap.object_at(path) else panic("the path leads nowhere"), "code", :int(7))

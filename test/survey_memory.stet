@@ -3,6 +3,7 @@ import heapshift { Field, Heap, Layout, Ref, Rule }
 import ../tests/alarms { alarm_trial, alarms_allowance }
 import ../tests/drawn_trials { drawn_list, drawn_tree }
 import ../tests/raw_heaps { RawHeap }
+import ../tests/refusals { refusal_of }
 import ../tests/rooms { Trial, allowance, in_measured_room }
 import ../tests/scripts { insist }
 
@@ -28,6 +29,7 @@ fn check_a_survey_of_alarms() {
   var unlimited = copy trial.heap
   _ = unlimited.measure(trial.types, trial.rules)
   insist(unlimited.survey(100) == survey, "a survey is the same on all cores")
+  insist(refusal_of(edit unlimited)?.path.steps.size == 0, "the first Alarm is the one refused")
 
   trial.rules.push(:replace("Alarm", "code", :int(-1), :int(0)))
   size = in_measured_room(trial, alarms_allowance, (edit heap, _) => {
