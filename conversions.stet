@@ -141,7 +141,20 @@ pub inline fn Conversion.new_bits(self, bits: u64) -> u64? {
   @replacement(bits) else @change.apply(bits)
 }
 
-// Whether that's none. Most values fit, so this looks for a replacement last.
+// The same, for a field that has no replacements. `change` is its own, as `specialize` gives it.
+pub inline fn Conversion.new_bits_by(self, change: Change, bits: u64) -> u64? {
+  claim if @is_sound()
+      and bits <= @field.kind.mask()
+      and change == @change
+      and not @adjustment.has_replacements() {
+    result == updated(@field.kind, @kind, @adjustment, bits)
+  }
+
+  proof if @is_sound() { changes_are_exact(self) }
+  change.apply(bits)
+}
+
+// Whether `new_bits` is none. Most values fit, so this looks for a replacement last.
 pub inline fn Conversion.refuses(self, bits: u64) -> Bool {
   claim if @is_sound() and bits <= @field.kind.mask() { result == @should_refuse(bits) }
 

@@ -445,7 +445,7 @@ inline fn write_rows(
     } else {
       conversion.change.specialize(change => {
         convert_field(bytes, conversion, edit space, count, place, rows, source, bits => {
-          change.apply(bits)
+          conversion.new_bits_by(change, bits)
         })
       })
     }
