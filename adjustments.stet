@@ -14,12 +14,6 @@ pub inline fn Adjustment.is_empty(self) -> Bool { @terms is none }
 
 pub inline fn Adjustment.factor(self) -> Factor { @terms?.factor else 1 }
 
-pub inline fn Adjustment.has_replacements(self) -> Bool {
-  claim result or every bits: u64 { @replacement(bits) is none }
-
-  @terms is some(terms) and not terms.replacements.is_empty()
-}
-
 pub inline fn Adjustment.replacement(self, old_bits: u64) -> u64? {
   (try @terms).replacements.get(old_bits)
 }

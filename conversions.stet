@@ -141,12 +141,12 @@ pub inline fn Conversion.new_bits(self, bits: u64) -> u64? {
   @replacement(bits) else @change.apply(bits)
 }
 
-// The same, for a field that has no replacements. `change` is its own, as `specialize` gives it.
+// The same, for a field that has no adjustment. `change` is its own, as `specialize` gives it.
 pub inline fn Conversion.new_bits_by(self, change: Change, bits: u64) -> u64? {
   claim if @is_sound()
       and bits <= @field.kind.mask()
       and change == @change
-      and not @adjustment.has_replacements() {
+      and @adjustment.is_empty() {
     result == updated(@field.kind, @kind, @adjustment, bits)
   }
 
@@ -176,7 +176,7 @@ pub inline fn Conversion.refused_among(self, values: [u64]) -> u64 {
       == (k < values.size and scaled(@field.kind, @kind, @adjustment.factor(), values[k]) is none)
   }
 
-  if unfit == 0 or not @adjustment.has_replacements() { return unfit }
+  if unfit == 0 or @adjustment.is_empty() { return unfit }
   var left = unfit, refused: u64 = 0
   while left != 0 {
     invariant every k in 0..64 {

@@ -437,16 +437,16 @@ inline fn write_rows(
     spec before = space
     proof changes_are_exact(conversion)
 
-    // For speed, a field with no replacements gets a loop that doesn't look for any.
-    if conversion.adjustment.has_replacements() {
-      convert_field(bytes, conversion, edit space, count, place, rows, source, bits => {
-        conversion.new_bits(bits)
-      })
-    } else {
+    // For speed, a field with no adjustment gets a loop that doesn't look for one.
+    if conversion.adjustment.is_empty() {
       conversion.change.specialize(change => {
         convert_field(bytes, conversion, edit space, count, place, rows, source, bits => {
           conversion.new_bits_by(change, bits)
         })
+      })
+    } else {
+      convert_field(bytes, conversion, edit space, count, place, rows, source, bits => {
+        conversion.new_bits(bits)
       })
     }
 
