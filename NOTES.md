@@ -12,8 +12,8 @@
 5. When an object can't be converted, I get a path that really leads to it from a root.
 6. The space and work that were measured are what the upgrade takes. If I have that memory, I get
    the upgraded heap or the whole path, however long, and never a crash. A survey, or a path that I
-   ask for, fits in it too, with a little for each listed value and for the layouts. Measuring itself
-   gives me a cost or a refusal, and never a crash, if I have the room that README.md states.
+   ask for, fits in it too, with a little for each listed value and for the layouts. Measuring
+   itself gives me a cost or a refusal, and never a crash, if I have the room that README.md states.
 7. No field is lost or made up unless one of my rules says so.
 8. If I change nothing after a survey, the upgrade succeeds if it counted nothing, and otherwise is
    refused for the first value that it would list.
@@ -28,10 +28,9 @@
 - `measure` doesn't look at numbers, so only `survey` and `upgrade` find a value that doesn't fit.
 - A survey lists values in that same order, but its summaries are in the old layouts' order. A NaN
   counts as highest, whatever its sign, and is the lowest too if there's nothing else.
-- Without a current measurement, `path_to` fails with `NotMeasured`, even if its `Ref` is stale too.
+- If there's no measurement and its `Ref` is stale too, `path_to` fails with `NotMeasured`.
 - A survey need only be as quick as the pause for a list of up to 100,000 values, and even then
   with README.md's exception for a very short pause.
-- Replacing and scaling change no figure of the cost.
 - A rule that replaces a value needn't match any value in the heap.
 - Even a rule that scales by 1 conflicts with another that scales that field.
 - A value or a factor for a reference field is a `mismatch`, whatever the number.
