@@ -1,5 +1,5 @@
 // Checks that measuring gives a cost or a refusal with just the room that README.md states.
-import heapshift { Cost, Field, Heap, Layout, Ref, Rule, Unconvertible }
+import heapshift { Cost, Field, Heap, Layout, Rule, Unconvertible }
 import random { Rng }
 import tasks
 import ../tests/alarms { add_alarms, alarm }

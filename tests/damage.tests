@@ -1,5 +1,5 @@
 // Damages random heaps, and compares what `Heap.load` says with a plain reading of the format.
-import heapshift { BadImage, Heap, Layout }
+import heapshift { BadImage, Layout }
 import random
 import ./exact
 import ./model

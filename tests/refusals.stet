@@ -1,5 +1,5 @@
 // Makes a call that may be refused, and returns the refusal as a value.
-import heapshift { BadImage, BadRules, Heap, Layout, Rule, Unconvertible }
+import heapshift { BadImage, Heap, Layout, Unconvertible }
 
 pub fn words_of<R, E: Shown>(call: fn() -> R fails E) -> Text {
   _ = call() catch problem { return "{problem}" }

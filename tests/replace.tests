@@ -1,4 +1,4 @@
-import heapshift { BadRules, BadValue, Field, Heap, Kind, Layout, Number, Rule }
+import heapshift { BadRules, BadValue, Field, Kind, Layout, Number, Rule }
 import ./columns { array_of, values_in }
 import ./masts { marked_masts, to_unsigned, unsigned_types, wind_rule }
 import ./raw_heaps { RawHeap }
