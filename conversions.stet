@@ -105,7 +105,7 @@ pub spec fn Conversion.are_refused(self, values: [u64], found: u64) -> Bool {
 }
 
 // Each way to change a number gives what meanings.stet says that it should.
-pub proof fn changes_are_exact(conversion: Conversion) {
+proof fn changes_are_exact(conversion: Conversion) {
   require conversion.is_sound()
 
   spec (from, to) = (conversion.field.kind, conversion.kind)

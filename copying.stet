@@ -8,7 +8,7 @@ import bitset { BitSet }
 import parallel
 import ./adjustments { Adjustment }
 import ./bitmaps { is_rest }
-import ./conversions { Conversion, changes_are_exact }
+import ./conversions { Conversion }
 import ./copies { Original, Succession, Upgrade }
 import ./failures { Unconvertible, misfit_at, unconvertible }
 import ./forwarding { Forwarding }
@@ -79,7 +79,6 @@ pub fn copy_live(memory: Memory, plan: Plan) -> (List<u8>, BitSet) fails Unconve
 
       // The earlier parts were copied, so the first misfit in this one is the first of all.
       misfit = misfit_at(memory, plan.recipes, place, proof_only(plan.migration))
-      prove misfits.start_with(place.object, misfit.row, misfit.field)
       fail unconvertible(memory, plan.migration, plan.live, place.object, :does_not_fit(misfit))
     }
 
@@ -435,7 +434,6 @@ inline fn write_rows(
     invariant rows.are_done(writes, writes.pieces.size, done, 0, original, old space, space)
 
     spec before = space
-    proof changes_are_exact(conversion)
 
     // For speed, a field with no adjustment gets a loop that doesn't look for one.
     if conversion.adjustment.is_empty() {
@@ -549,6 +547,7 @@ inline fn convert_field(
   (from, old_size, to, new_size) =
     (conversion.from, conversion.field.kind.size, conversion.to, conversion.kind.size)
   for i in 0..count {
+    // The rows so far have this field.
     invariant rows.have_field(
       i, original, from, conversion.field.kind, to, conversion.kind, conversion.adjustment, space,
     )

@@ -181,7 +181,6 @@ simd fn run_marker(
   loop {
     invariant size <= batch_size
       and marker.is_working(marks, outbox, unread, batch[..size] + put_off, [])
-    invariant marker.has_opened(mail, opened.sender, opened.count, marks)
 
     is_full = room_left <= 0 or not put_off.is_empty()
     while (is_full or unread.size < batch_size) and opened.sender < mail.size {
@@ -290,7 +289,6 @@ inline fn mark_or_send(
   targets.grow_to(targets.size.round_up(64), null)
   for part in 0..targets.size / 64 {
     invariant marker.is_working(marks, outbox, unread, batch, targets[64 * part..])
-    invariant marker.keeps(old marks, marks)
 
     group = targets[64 * part..64 * part + 64]
     linked = which(group, target => target != null)

@@ -115,6 +115,7 @@ pub fn first_misfit(bytes: [u8], recipes: [Recipe?], live: [u64], from: Size, to
   }
 
   for word in from * block_words..to * block_words {
+    // The objects so far have none, so the next one found is the first.
     invariant not misfits.are_in(64 * from, word)
 
     object = u32(word)

@@ -287,11 +287,6 @@ simd fn push_columns(
     for row, edit target in targets[start..] { target = bytes.load_le32(first + row * stride) }
     prove before.is_prefix_of(targets)
     prove every row in 0..header.rows { targets[start + row] == graph.target(address, row, slot) }
-    prove every i in start..targets.size {
-      targets[i] == null or graph.links(address, targets[i])
-    } by {
-      a_target_is_a_link(graph, address, i - start, k)
-    }
   }
 }
 

@@ -289,6 +289,7 @@ simd fn Scanner.add_columns(
     top = Place { object, row: u32(row) }
     var bad_rows: u64 = 0, count = 0
     for column in 0..conversions.size {
+      // Each column so far has its mask, and `bad_rows` is their union.
       invariant are_masks(bytes, recipe, top, @masks[..column], bad_rows)
 
       found = misfit_rows(bytes, recipe, Place { ..top, column }, edit @strip)
